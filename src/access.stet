@@ -15,10 +15,12 @@ pub fn is_auditor(user: User) -> Bool { user.role >= Role.auditor.rank() }
 // This is the only way to look inside a factory's rows. Someone who has no business there gets the
 // same answer whether or not the factory exists.
 pub fn viewer(db: State, user: User, factory_id: Str) -> Viewer {
-  claim succeeds == (db.factories.has(factory_id) and user.role >= Role.auditor.rank())
+  spec belongs = user.role >= Role.auditor.rank() or db.contacts.row(user.id) == factory_id
+  claim succeeds == (belongs and db.factories.has(factory_id))
   claim if succeeds { result.reader.owner == factory_id }
 
-  if not is_auditor(user) or not db.factories.has(factory_id) {
+  may_see = is_auditor(user) or db.contacts.get(user.id) == factory_id
+  if not may_see or not db.factories.has(factory_id) {
     fail calls.not_found("We can't find that factory.")
   }
 
@@ -27,7 +29,8 @@ pub fn viewer(db: State, user: User, factory_id: Str) -> Viewer {
 
 // The ids of the factories that someone may see.
 pub fn factory_ids(db: State, user: User) -> List<Text> {
-  if is_auditor(user) { db.factories.all().keys() } else { [] }
+  if is_auditor(user) { return db.factories.all().keys() }
+  if db.contacts.get(user.id) is some(id) { [id] } else { [] }
 }
 
 pub fn Viewer.factory_id(self) -> Str { @reader.owner }

@@ -1,9 +1,10 @@
-// What staff and admins do to other people's accounts. Each can change those of a lower rank, and
-// admins can also demote or disable each other. Nobody can change their own, so an admin is always
-// left.
+// What auditors and admins do to other people's accounts. Each can change those of a lower rank,
+// and admins can also demote or disable each other. Nobody can change their own, so an admin is
+// always left.
 //
 // Nothing here sets a password or an address, since whoever can do that can sign in as anyone, and
 // read what's private to them. People choose their own passwords, by a link that's mailed to them.
+import calls
 import server/backend { After, Staff, Tx }
 import server/members
 import server/password_reset
@@ -31,6 +32,7 @@ pub data Person {
   name: Text,
   email: Text,
   role: Role,
+  factory_id: Text?,
   is_invited: Bool,
   is_disabled: Bool,
   may_change: Bool,
@@ -42,6 +44,7 @@ export query list(staff: Staff) -> List<Person> {
     name: account.name_of(database.state(), member.id),
     email: member.name,
     role: roles.with_rank(member.role),
+    factory_id: database.state().contacts.get(member.id),
     is_invited: member.invited,
     is_disabled: member.disabled,
     may_change: member.role < staff.role
@@ -52,12 +55,18 @@ export query list(staff: Staff) -> List<Person> {
 // Adds a member, and mails them a link. Until they've used it, inviting them again sends a new one.
 // Checking the mail settings needs a port, which a transaction can't use. So this returns `After`,
 // and Invitation's `save` is the transaction.
-export mutation invite(_: Staff, name: Name, email: Text, role: Role) -> After<Invitation, ()> {
+export mutation invite(
+  _: Staff,
+  name: Name,
+  email: Text,
+  role: Role,
+  factory_id: Text? = none,
+) -> After<Invitation, ()> {
   account_mail.check_can_send()
-  After(Invitation { name, email, role })
+  After(Invitation { name, email, role, factory_id })
 }
 
-data Invitation { name: Name, email: Text, role: Role }
+data Invitation { name: Name, email: Text, role: Role, factory_id: Text? }
 
 Invitation is backend.Change {
   fn save(self, staff: Staff, edit db: State, edit tx: Tx) {
@@ -65,6 +74,7 @@ Invitation is backend.Change {
     member = password_reset.invite(edit tx, @email, members.as_staff(staff), database)
     members.set_role(edit tx, member.id, @role.rank(), members.as_staff(staff), database)
     db.names.put(member.id, @name)
+    link(edit db, member.id, @role, @factory_id)
   }
 }
 
@@ -72,11 +82,27 @@ Invitation is backend.Change {
 export mutation withdraw(staff: Staff, edit db: State, edit tx: Tx, id: Text) {
   members.withdraw_invitation(edit tx, id, members.as_staff(staff), database)
   db.names.remove(id)
+  db.contacts.remove(id)
 }
 
-export mutation set_role(staff: Staff, edit _db: State, edit tx: Tx, id: Text, role: Role) {
+// A contact who becomes an auditor leaves their factory.
+export mutation set_role(staff: Staff, edit db: State, edit tx: Tx, id: Text, role: Role) {
   roles.check_at_least(staff.role, :admin)
   members.set_role(edit tx, id, role.rank(), members.as_staff(staff), database)
+  if role is not :contact { db.contacts.remove(id) }
+}
+
+// Moves a contact to another factory, or to none.
+export mutation set_factory(_: Staff, edit db: State, edit tx: Tx, id: Text, factory_id: Text?) {
+  member = tx.members.get(id) else fail calls.not_found("That person's account has been removed.")
+  link(edit db, id, roles.with_rank(member.role), factory_id)
+}
+
+fn link(edit db: State, user_id: Str, role: Role, factory_id: Text?) {
+  id = factory_id else return db.contacts.remove(user_id)
+  if role is not :contact { fail calls.invalid("An auditor can't belong to a factory.") }
+  if not db.factories.has(id) { fail calls.not_found("We can't find that factory.") }
+  db.contacts.put(user_id, id)
 }
 
 // For someone who has left. They're signed out and can't sign in, and their rows stay.

@@ -1,17 +1,22 @@
 import test_tabs { open_tab }
 import server/scenarios { TestClient, anonymous, checkpoint }
 import ./account { mailed_code, signed_in }
+import ./factories { add_factory }
 import ./main { play }
 import ./people
 import ./reset
 import ./roles { Role }
 
 // Returns someone whom the admin has invited, and their account's id.
-pub fn invited(name: Str, role: Role = :contact) -> (TestClient, Text) {
+pub fn invited(name: Str, role: Role = :contact, factory_id: Text? = none) -> (TestClient, Text) {
   (admin, since) = (signed_in("admin"), checkpoint())
-  admin.send(Server.people.invite(name, "{name}@example.com", role))
+  admin.send(Server.people.invite(name, "{name}@example.com", role, factory_id))
   anonymous().send(Server.reset.set_password(mailed_code(name, since), "a-password"))
   (signed_in(name), id_of(admin, name))
+}
+
+pub fn contact_at(factory_id: Str, name: Str) -> TestClient {
+  invited(name, factory_id: Text(factory_id)).0
 }
 
 fn id_of(staff: TestClient, name: Str) -> Text {
@@ -56,5 +61,38 @@ test "an admin can disable another, even the first, but not themselves" with sce
     ann.send(Server.people.set_disabled(id_of(ann, "admin"), true))
     expect first.send(Server.people.list()) fails e and e.kind is :signed_out
     expect ann.send(Server.people.set_disabled(ann_id, true)) fails e and e.kind is :forbidden
+  })
+}
+
+fn factories_seen_by(person: TestClient) -> List<Text> {
+  person.send(Server.factories.list()).map(factory => factory.name)
+}
+
+test "a contact sees only the factory that an auditor has put them in" with scenarios {
+  play(() => {
+    admin = signed_in("admin")
+    (mill, forge) = (add_factory(admin, "Mill"), add_factory(admin, "Forge"))
+    (ann, ann_id) = invited("ann", factory_id: mill)
+    expect factories_seen_by(ann) == ["Mill"] and factories_seen_by(admin) == ["Mill", "Forge"]
+    expect ann.send(Server.people.set_factory(ann_id, forge)) fails e and e.kind is :forbidden
+
+    admin.send(Server.people.set_factory(ann_id, forge))
+    expect factories_seen_by(ann) == ["Forge"]
+    admin.send(Server.people.set_factory(ann_id, none))
+    expect factories_seen_by(ann).is_empty()
+  })
+}
+
+test "a contact who becomes an auditor leaves their factory, and can't rejoin it" with scenarios {
+  play(() => {
+    admin = signed_in("admin")
+    mill = add_factory(admin, "Mill")
+    (ann, ann_id) = invited("ann", factory_id: mill)
+    admin.send(Server.people.set_role(ann_id, :auditor))
+    expect ann.send(Server.people.set_factory(ann_id, mill)) fails e
+      and e.message == "An auditor can't belong to a factory."
+
+    admin.send(Server.people.set_role(ann_id, :contact))
+    expect factories_seen_by(ann).is_empty()
   })
 }

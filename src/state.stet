@@ -11,9 +11,18 @@ import ./roles { Role }
 pub type State {
   pub names: store.Table<Text, Name> = store.Table(),                  // by user id
   pub factories: store.Table<Text, Private<Factory>> = store.Table(),  // by id
+
+  // The id of each contact's factory, by their user id.
+  pub contacts: store.Table<Text, Text, store.InMemory, ContactIndexes> = store.Table(),
 }
 
 pub State is store.Tables
+
+pub data ContactIndexes { factory: store.Index<Text> }
+
+pub ContactIndexes is store.Indexes<Text, Text> {
+  fn add_keys(edit self, _user_id: Text, factory_id: Text) { @factory.add(factory_id) }
+}
 
 pub const database = saved_state.Database<State>.new()
 
@@ -34,7 +43,7 @@ pub State is saved_state.Stored {
   // This runs after every change, whichever mutation or job made it. If a rule is broken, nothing
   // is saved. `stet prove` shows that no mutation breaks one that has a `proved require`.
   fn rules(before: State, after: State, edit tx: saved_state.Tx) {
-    State { names, factories } = after
+    State { names, factories, contacts } = after
     is_auditor = tx.role >= Role.auditor.rank()
 
     only_own_name = names.all_changes(before.names, (user_id, _, _) => user_id == tx.user_id)
@@ -49,5 +58,10 @@ pub State is saved_state.Stored {
       auditors_keep_factories,
     )
     proved require kept_factories
+
+    auditors_link_contacts = contacts.all_changes(before.contacts, (_, _, _) => is_auditor)
+    kept_contacts =
+      tx.keeps_rule("only an auditor says who belongs to a factory", auditors_link_contacts)
+    proved require kept_contacts
   }
 }

@@ -1,7 +1,7 @@
 // These tests break each rule in `State.rules` on purpose. The mutations never do, so nothing else
 // would notice if a rule were weakened or removed.
 
-// Ines is the only auditor.
+// Ines is the only auditor. Ann is the mill's contact, and Bo is the forge's.
 fn rank_of(user_id: Str) -> Int {
   if user_id == "ines" { Role.auditor.rank() } else { Role.contact.rank() }
 }
@@ -13,6 +13,8 @@ fn factory(owner: Str) -> Private<Factory> {
 fn sample_state() -> State {
   var sample = State {}
   for id in ["mill", "forge"] { sample.factories.insert(id, factory(id)) }
+  sample.contacts.insert("ann", "mill")
+  sample.contacts.insert("bo", "forge")
   sample
 }
 
@@ -34,4 +36,10 @@ test "only an auditor adds or edits a factory, and nobody removes one" {
   expect not is_allowed("ann", db => db.factories.put("kiln", factory("kiln")))
   expect not is_allowed("ines", db => db.factories.put("kiln", factory("mill")))
   expect not is_allowed("ines", db => db.factories.remove("forge"))
+}
+
+test "only an auditor says who belongs to a factory" {
+  expect is_allowed("ines", db => db.contacts.put("ann", "forge"))
+  expect not is_allowed("ann", db => db.contacts.put("ann", "forge"))
+  expect not is_allowed("ann", db => db.contacts.remove("bo"))
 }
