@@ -1,0 +1,152 @@
+// Turns what an auditor saw into a visit's scored lines. The server saves the answer, and the page
+// uses the same code to show it beforehand.
+import time { Date }
+import ./ratings { Rating, Severity }
+import ./topics { Topic }
+
+// A factory's visits are numbered from 1. A visit raises at most one finding on a topic, so those
+// two tell a finding from all the factory's others.
+pub type VisitNumber = Size
+
+// One finding, as it counted at one visit.
+pub data Line {
+  key topic: Topic,
+  raised_at: VisitNumber,
+  severity: Severity,
+  repeat_of: VisitNumber? = none,  // the visit that raised the finding whose fix didn't last
+}
+
+pub fn Line.rating(self) -> Rating { ratings.rating(@severity, is_repeat: @repeat_of is not none) }
+
+pub fn Line.points(self) -> Size { @rating().points }
+
+// A finding as it last counted, and the day that a fix for it was accepted.
+pub data Earlier { line: Line, fixed_on: Date? = none }
+
+// All that a new visit's score depends on. Both lists have the oldest first.
+pub data Past { visit_days: List<Date> = [], findings: List<Earlier> = [] }
+
+pub fn Past.next_number(self) -> VisitNumber { @visit_days.size + 1 }
+
+// The day of the visit before last. With fewer than two visits, every fix is recent enough.
+pub fn Past.watched_since(self) -> Date? { @visit_days.get(@visit_days.size - 2) }
+
+// A visit may be written up days later, so what matters is how things stood on its own day.
+pub fn Past.open_finding(self, topic: Topic, day: Date) -> Earlier? {
+  @findings.last_where(earlier => {
+    earlier.line.topic == topic and not (earlier.fixed_on is some(fixed) and fixed <= day)
+  })
+}
+
+// The finding that a new one on this topic would repeat.
+pub fn Past.watched_finding(self, topic: Topic, day: Date) -> Earlier? {
+  since = @watched_since()
+  @findings.last_where(earlier => {
+    fixed = earlier.fixed_on else return false
+    earlier.line.topic == topic and fixed <= day and (since is not some(start) or start <= fixed)
+  })
+}
+
+// How one topic counts at a visit on `day`. `seen` is none if the auditor found nothing wrong.
+pub fn Past.line_for(self, day: Date, topic: Topic, seen: Severity?) -> Line? {
+  spec is_open = any earlier in @findings { was_open(earlier, topic, day) }
+  spec was_fixed = any earlier in @findings { was_fixed_lately(self, earlier, topic, day) }
+
+  // A topic counts just when something was seen, or a finding on it is still open.
+  claim (result is not none) == (seen is not none or is_open)
+  claim result?.topic == topic or result is none
+
+  // What's still open is carried over. It makes no new finding, and doesn't become a repeat.
+  claim if is_open and result is some(line) {
+    any earlier in @findings {
+      was_open(earlier, topic, day)
+        and line.raised_at == earlier.line.raised_at
+        and line.repeat_of == earlier.line.repeat_of
+        and (line.severity == :major) == (earlier.line.severity == :major or seen == some(:major))
+    }
+  }
+
+  // Anything else is a new finding, which is a repeat just when the topic was fixed lately.
+  claim if not is_open and result is some(line) {
+    line.raised_at == @visit_days.size + 1
+      and seen == line.severity
+      and (line.repeat_of is not none) == was_fixed
+  }
+
+  if @open_finding(topic, day) is some(open) {
+    return Line { ..open.line, severity: ratings.worse_of(open.line.severity, seen else :minor) }
+  }
+
+  severity = try seen
+  repeat_of = @watched_finding(topic, day)?.line.raised_at
+  Line { topic, raised_at: @next_number(), severity, repeat_of }
+}
+
+// Every finding that counts at a visit on `day`, in the order of the topics.
+pub fn Past.score(self, day: Date, seen: Map<Topic, Severity>) -> List<Line> {
+  claim every line in result { @line_for(day, line.topic, seen.get(line.topic)) == line }
+
+  // Nothing is counted twice, and nothing that should count is left out.
+  claim every i in 0..result.size {
+    every j in 0..i { result[i].topic != result[j].topic }
+  }
+
+  claim every topic: Topic {
+    if @line_for(day, topic, seen.get(topic)) is some(line) { result.has(line) }
+  }
+
+  var lines = List<Line>()
+  for done, topic in Topic.all {
+    invariant every line in lines { Int(line.topic) < done }
+
+    if @line_for(day, topic, seen.get(topic)) is some(line) { lines.push(line) }
+  }
+
+  lines
+}
+
+pub fn points(lines: [Line]) -> Size { lines.sum(line => line.points()) }
+
+// What the same findings would have cost if none of them had come back.
+pub fn points_without_repeats(lines: [Line]) -> Size {
+  claim result <= points(lines)
+  claim (result < points(lines)) == lines.any(line => line.repeat_of is not none)
+
+  lines.sum(line => ratings.rating(line.severity, is_repeat: false).points)
+}
+
+// ## The rules as NOTES.md has them, for the claims above
+
+spec fn was_open(earlier: Earlier, topic: Topic, day: Date) -> Bool {
+  earlier.line.topic == topic and if earlier.fixed_on is some(fixed) { day < fixed } else { true }
+}
+
+spec fn was_fixed_lately(past: Past, earlier: Earlier, topic: Topic, day: Date) -> Bool {
+  visits = past.visit_days.size
+  earlier.line.topic == topic
+    and earlier.fixed_on is some(fixed)
+    and fixed <= day
+    and (visits < 2 or past.visit_days[visits - 2] <= fixed)
+}
+
+// A factory isn't blamed for a repeat unless one of its fixes on that topic had been accepted by
+// the day of the visit, and the repeat points to that finding.
+pub proof fn no_repeat_without_a_fix(past: Past, day: Date, topic: Topic, seen: Severity?) {
+  require every earlier in past.findings { earlier.line.raised_at <= past.visit_days.size }
+  claim if past.line_for(day, topic, seen) is some(line)
+      and line.raised_at > past.visit_days.size
+      and line.repeat_of is some(number) {
+    any earlier in past.findings {
+      earlier.line.topic == topic
+        and earlier.line.raised_at == number
+        and earlier.fixed_on is some(fixed)
+        and fixed <= day
+    }
+  }
+}
+
+// A factory can't earn a clean visit by ignoring a finding.
+pub proof fn ignoring_never_pays(past: Past, day: Date, seen: Map<Topic, Severity>) {
+  require any earlier in past.findings { earlier.fixed_on is none }
+  claim points(past.score(day, seen)) > 0
+}
