@@ -3,7 +3,7 @@
 import calls
 import server/backend { User }
 import server/private_rows { Private, Reader }
-import ./records { Factory }
+import ./records { Factory, Visit }
 import ./roles { Role }
 import ./state { State }
 
@@ -41,4 +41,9 @@ fn Viewer.open<T: Copy + Owned>(self, row: Private<T>) -> T {
 
 pub fn Viewer.factory(self, db: State) -> Factory {
   @open(db.factories.get(@factory_id()) else panic("a factory is never removed"))
+}
+
+// Oldest first.
+pub fn Viewer.visits(self, db: State) -> List<Visit> {
+  db.visits.all().under(@factory_id()).values().map(row => @open(row))
 }

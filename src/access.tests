@@ -4,6 +4,7 @@ import server/two_worlds
 import ./account { joined, signed_in }
 import ./factories { add_factory }
 import ./main { play }
+import ./visits { record_visit }
 import ./people { contact_at, invited }
 
 // This fails if a user can see or change what's another's, or use what's only for staff. It finds
@@ -45,13 +46,17 @@ fn set_up_users(name: Str) -> Customer {
   (signed_out, admin) = (joined("old-{name}"), signed_in("admin"))
   factory_id = add_factory(admin, "{name} mill")
   user = contact_at(factory_id, name)
+  record_visit(admin, factory_id, "2027-01-04", [(:fire, :minor)], note: "{name} blocks its exits")
   expect signed_out.post("/_calls/sign_out", "").status() == 204
   ((auditor, _), (leaver, leaver_id)) =
     (invited("auditor-{name}", :auditor), invited("left-{name}", factory_id: factory_id))
   Customer {
     people: [user],
     staff: [copy admin, copy auditor],  // They may see every user's data.
-    staff_only: ["/_calls/people/*", "/_calls/factories/add"],
+    staff_only: [
+      "/_calls/people/*", "/_calls/factories/add", "/_calls/visits/record",
+      "/_calls/visits/blank_form",
+    ],
     refused: [(signed_out, "/_calls/account/me"), (auditor, only_for_admins)],
     leavers: [(leaver, admin.new_call(Server.people.set_disabled(leaver_id, true)))],
   }

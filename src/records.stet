@@ -1,4 +1,11 @@
 // The rows that the server saves. A form shows the message that follows each `where`.
+import time { Date }
+import tzdata
+import ../share/checklist { Note }
+import ../share/ratings { Severity }
+import ../share/schedule { VisitDay }
+import ../share/scoring { Line }
+import ../share/topics { Topic }
 
 pub type Name = Text
   where not it.is_blank() and it.char_count() <= 100, "Enter a name of up to 100 characters."
@@ -14,3 +21,25 @@ pub data Details {
 }
 
 pub data Factory { details: Details }
+
+// An auditor travels, so every day in a factory's records is the factory's own.
+pub fn Factory.today(self, now: Moment) -> Date {
+  zone = tzdata.load(@details.time_zone else "UTC") else panic("its zone was checked when saved")
+  zone.to_local(now).date
+}
+
+// A problem that the auditor saw on one topic.
+pub data Observation { key topic: Topic, severity: Severity, note: Note }
+
+// `observations` is what the auditor entered, and `lines` is how it was scored.
+pub data Visit {
+  day: VisitDay,
+  auditor_id: Text,
+  summary: Note,
+  observations: List<Observation>,
+  lines: List<Line>,
+}
+
+pub fn Visit.observation(self, topic: Topic) -> Observation? {
+  @observations.first_where(observation => observation.topic == topic)
+}

@@ -4,7 +4,8 @@ import server/members
 import server/private_rows { Private }
 import server/saved_state
 import server/store
-import ./records { Factory, Name }
+import ../share/scoring { VisitNumber }
+import ./records { Factory, Name, Visit }
 import ./roles { Role }
 
 // A private row's owner is its factory's id, and only access.stet can look inside one.
@@ -14,6 +15,9 @@ pub type State {
 
   // The id of each contact's factory, by their user id.
   pub contacts: store.Table<Text, Text, store.InMemory, ContactIndexes> = store.Table(),
+
+  // By factory and number.
+  pub visits: store.Table<(Text, VisitNumber), Private<Visit>> = store.Table(),
 }
 
 pub State is store.Tables
@@ -43,7 +47,7 @@ pub State is saved_state.Stored {
   // This runs after every change, whichever mutation or job made it. If a rule is broken, nothing
   // is saved. `stet prove` shows that no mutation breaks one that has a `proved require`.
   fn rules(before: State, after: State, edit tx: saved_state.Tx) {
-    State { names, factories, contacts } = after
+    State { names, factories, contacts, visits } = after
     is_auditor = tx.role >= Role.auditor.rank()
 
     only_own_name = names.all_changes(before.names, (user_id, _, _) => user_id == tx.user_id)
@@ -63,5 +67,35 @@ pub State is saved_state.Stored {
     kept_contacts =
       tx.keeps_rule("only an auditor says who belongs to a factory", auditors_link_contacts)
     proved require kept_contacts
+
+    auditors_record_visits = visits.all_changes(before.visits, (key, _, visit) => {
+      is_auditor and (visit is none or visit?.owner == key.0)
+    })
+
+    kept_visits = tx.keeps_rule("only an auditor records a visit", auditors_record_visits)
+    proved require kept_visits
+
+    are_in_order = visits.all_changes(before.visits, (key, _, _) => after.is_in_order(key, tx.now))
+    tx.guard_rule("visits are in the order of their days, and none is in the future", are_in_order)
   }
+}
+
+// ## What the rules look at
+// These share no code with the mutations, so that a slip there can't also be made here.
+
+// This is private, and only the rules may call it (main.stet).
+fn opened<T: Copy + Owned>(row: Private<T>?) -> T? {
+  stored = try row
+  stored.read(private_rows.read_as(stored.owner))
+}
+
+fn State.is_in_order(self, key: (Text, VisitNumber), now: Moment) -> Bool {
+  (factory_id, number) = key
+  visit = opened(@visits.get(key)) else return true
+  factory = opened(@factories.get(factory_id)) else return false
+  if visit.day > factory.today(now) { return false }
+  number == 1
+    or (number > 1
+      and opened(@visits.get((factory_id, number - 1))) is some(last)
+      and last.day < visit.day)
 }
