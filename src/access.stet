@@ -3,9 +3,11 @@
 import calls
 import server/backend { User }
 import server/private_rows { Private, Reader }
-import ./records { Factory, Visit }
+import ../share/scoring { VisitNumber }
+import ../share/topics { Topic }
+import ./records { Factory, Fix, Review, Visit }
 import ./roles { Role }
-import ./state { State }
+import ./state { FixKey, State }
 
 // One person's right to see one factory. It can't be saved, so each call has to get its own.
 pub check Viewer { reader: Reader }
@@ -46,4 +48,36 @@ pub fn Viewer.factory(self, db: State) -> Factory {
 // Oldest first.
 pub fn Viewer.visits(self, db: State) -> List<Visit> {
   db.visits.all().under(@factory_id()).values().map(row => @open(row))
+}
+
+// A fix, and the decision on it if there is one yet.
+pub data Attempt { fix: Fix, review: Review? }
+
+// The fixes that have been sent for one finding, oldest first.
+pub fn Viewer.attempts(self, db: State, raised_at: VisitNumber, topic: Topic) -> List<Attempt> {
+  db.fixes.all().under((@factory_id(), raised_at, topic.name)).map(row => Attempt {
+    fix: @open(row.value()),
+    review: db.reviews.get(row.key()).map(review => @open(review)),
+  })
+}
+
+// ## Fixes
+// Each returns why someone may not, or none if they may. The page is told the same answers.
+
+pub fn Viewer.fix_refusal(self, db: State, user: User) -> Str? {
+  if db.contacts.get(user.id) == @factory_id() { return none }
+  "Only the factory's own contacts can describe its fixes."
+}
+
+pub fn Viewer.review_refusal(self, db: State, user: User, key: FixKey) -> Str? {
+  if not is_auditor(user) or db.contacts.get(user.id) == key.0 {
+    return "Only an auditor can accept or return a fix."
+  }
+
+  fix = @open(db.fixes.get(key) else return "There's no fix to review yet.")
+  if fix.author_id == user.id {
+    return "You wrote this fix, so another auditor has to review it."
+  }
+
+  none
 }

@@ -3,6 +3,7 @@ import server/scenarios { anonymous }
 import server/two_worlds
 import ./account { joined, signed_in }
 import ./factories { add_factory }
+import ./findings { decide_on, fix }
 import ./main { play }
 import ./visits { record_visit }
 import ./people { contact_at, invited }
@@ -46,8 +47,19 @@ fn set_up_users(name: Str) -> Customer {
   (signed_out, admin) = (joined("old-{name}"), signed_in("admin"))
   factory_id = add_factory(admin, "{name} mill")
   user = contact_at(factory_id, name)
-  record_visit(admin, factory_id, "2027-01-04", [(:fire, :minor)], note: "{name} blocks its exits")
+  record_visit(
+    admin,
+    factory_id,
+    "2027-01-04",
+    [(:fire, :minor), (:wages, :major)],
+    note: "{name} blocks its exits",
+  )
   expect signed_out.post("/_calls/sign_out", "").status() == 204
+  fix(user, factory_id, 1, :fire, text: "{name} cleared them")
+  decide_on(admin, factory_id, 1, :fire, :returned)
+  fix(user, factory_id, 1, :fire, text: "{name} painted lines")
+  fix(user, factory_id, 1, :wages, text: "{name} paid")
+  decide_on(admin, factory_id, 1, :wages, :returned)
   ((auditor, _), (leaver, leaver_id)) =
     (invited("auditor-{name}", :auditor), invited("left-{name}", factory_id: factory_id))
   Customer {
@@ -55,7 +67,7 @@ fn set_up_users(name: Str) -> Customer {
     staff: [copy admin, copy auditor],  // They may see every user's data.
     staff_only: [
       "/_calls/people/*", "/_calls/factories/add", "/_calls/visits/record",
-      "/_calls/visits/blank_form",
+      "/_calls/findings/decide", "/_calls/visits/blank_form",
     ],
     refused: [(signed_out, "/_calls/account/me"), (auditor, only_for_admins)],
     leavers: [(leaver, admin.new_call(Server.people.set_disabled(leaver_id, true)))],

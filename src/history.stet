@@ -2,12 +2,34 @@
 import time { Date }
 import ../share/scoring { Earlier, Line, Past, VisitNumber }
 import ../share/topics { Topic }
-import ./access { Viewer }
+import ./access { Attempt, Viewer }
 import ./records { Visit }
 import ./state { State }
 
 // A finding begins at the visit that raised it. `line` is how it counted at its latest visit.
-pub data Finding { line: Line, raised_on: Date, note: Text }
+pub data Finding { line: Line, raised_on: Date, note: Text, attempts: List<Attempt> }
+
+pub table Status | title: Str {
+  needs_fix      | "Needs a fix"
+  in_review      | "In review"
+  returned       | "Fix returned"
+  fixed          | "Fixed"
+}
+
+pub fn Finding.status(self) -> Status {
+  latest = @attempts.last() else return :needs_fix
+  review = latest.review else return :in_review
+  if review.verdict is :accepted { :fixed } else { :returned }
+}
+
+pub fn Finding.fixed_on(self) -> Date? {
+  // A fix that's waiting, or that was returned, never closes a finding or makes a later one a
+  // repeat.
+  claim (result is not none) == (@attempts.last()?.review?.verdict == :accepted)
+
+  review = try @attempts.last()?.review
+  if review.verdict is :accepted { review.day } else { none }
+}
 
 // Both lists have the oldest first.
 pub data History { visits: List<Visit>, findings: List<Finding> }
@@ -17,20 +39,33 @@ pub fn load(db: State, viewer: Viewer) -> History {
   var findings = Map<(VisitNumber, Topic), Finding>()
   for visit in visits {
     for line in visit.lines {
-      note = visit.observation(line.topic)?.note else ""
-      first_seen = Finding { line, raised_on: visit.day, note }
-      findings.get_or_insert((line.raised_at, line.topic), first_seen).line = line
+      if edit findings.get((line.raised_at, line.topic)) is some(carried_over) {
+        carried_over.line = line
+        continue
+      }
+
+      findings[(line.raised_at, line.topic)] = Finding {
+        line,
+        raised_on: visit.day,
+        note: visit.observation(line.topic)?.note else panic("a new finding was observed"),
+        attempts: viewer.attempts(db, line.raised_at, line.topic),
+      }
     }
   }
 
   History { visits, findings: findings.values() }
 }
 
-pub fn History.visit(self, number: VisitNumber) -> read Visit? { @visits.get(number - 1) }
+pub fn History.finding(self, raised_at: VisitNumber, topic: Topic) -> Finding? {
+  @findings.first_where(it => it.line.raised_at == raised_at and it.line.topic == topic)
+}
 
 pub fn History.past(self) -> Past {
   Past {
     visit_days: @visits.map(visit => visit.day),
-    findings: @findings.map(finding => Earlier { line: finding.line }),
+    findings: @findings.map(finding => Earlier {
+      line: finding.line,
+      fixed_on: finding.fixed_on(),
+    }),
   }
 }

@@ -43,3 +43,15 @@ pub data Visit {
 pub fn Visit.observation(self, topic: Topic) -> Observation? {
   @observations.first_where(observation => observation.topic == topic)
 }
+
+pub type FixText = Text
+  where not it.is_blank() and it.char_count() <= 2_000,
+    "Describe the fix, in up to 2,000 characters."
+
+// A factory's answer to a finding.
+pub data Fix { author_id: Text, text: FixText, sent_at: Moment }
+
+pub type Verdict = accepted | returned
+
+// An auditor's decision on a fix. `day` is the factory's day at `decided_at`.
+pub data Review { auditor_id: Text, verdict: Verdict, note: Note, decided_at: Moment, day: Date }

@@ -5,8 +5,12 @@ import server/private_rows { Private }
 import server/saved_state
 import server/store
 import ../share/scoring { VisitNumber }
-import ./records { Factory, Name, Visit }
+import ./records { Factory, Fix, Name, Review, Visit }
 import ./roles { Role }
+
+// A factory's id, the visit that raised the finding, its topic's name, and which of its fixes this
+// is, counting from 1.
+pub type FixKey = (Text, VisitNumber, Text, Size)
 
 // A private row's owner is its factory's id, and only access.stet can look inside one.
 pub type State {
@@ -18,6 +22,10 @@ pub type State {
 
   // By factory and number.
   pub visits: store.Table<(Text, VisitNumber), Private<Visit>> = store.Table(),
+
+  // A review has the key of its fix, so a fix can't have two.
+  pub fixes: store.Table<FixKey, Private<Fix>> = store.Table(),
+  pub reviews: store.Table<FixKey, Private<Review>> = store.Table(),
 }
 
 pub State is store.Tables
@@ -47,7 +55,7 @@ pub State is saved_state.Stored {
   // This runs after every change, whichever mutation or job made it. If a rule is broken, nothing
   // is saved. `stet prove` shows that no mutation breaks one that has a `proved require`.
   fn rules(before: State, after: State, edit tx: saved_state.Tx) {
-    State { names, factories, contacts, visits } = after
+    State { names, factories, contacts, visits, fixes, reviews } = after
     is_auditor = tx.role >= Role.auditor.rank()
 
     only_own_name = names.all_changes(before.names, (user_id, _, _) => user_id == tx.user_id)
@@ -77,6 +85,35 @@ pub State is saved_state.Stored {
 
     are_in_order = visits.all_changes(before.visits, (key, _, _) => after.is_in_order(key, tx.now))
     tx.guard_rule("visits are in the order of their days, and none is in the future", are_in_order)
+
+    contacts_send_fixes = fixes.all_changes(before.fixes, (key, _, fix) => {
+      before.contacts.get(tx.user_id) == key.0
+        and fix?.owner == key.0
+        and opened(fix)?.author_id == tx.user_id
+    })
+
+    kept_senders =
+      tx.keeps_rule("only a factory's own contacts describe its fixes", contacts_send_fixes)
+    proved require kept_senders
+
+    outsiders_review = reviews.all_changes(before.reviews, (key, _, review) => {
+      is_auditor
+        and before.contacts.get(tx.user_id) != key.0
+        and review?.owner == key.0
+        and opened(before.fixes.get(key)) is some(fix)
+        and fix.author_id != tx.user_id
+    })
+
+    kept_reviewers = tx.keeps_rule("no factory closes its own finding", outsiders_review)
+    proved require kept_reviewers
+
+    are_final = fixes.all_old_rows(before.fixes, _ => false)
+      and reviews.all_old_rows(before.reviews, _ => false)
+    kept_final = tx.keeps_rule("nobody changes a fix or a decision", are_final)
+    proved require kept_final
+
+    take_turns = fixes.all_changes(before.fixes, (key, _, _) => after.is_turn_of(key))
+    tx.guard_rule("a fix answers a finding that's waiting for one", take_turns)
   }
 }
 
@@ -98,4 +135,14 @@ fn State.is_in_order(self, key: (Text, VisitNumber), now: Moment) -> Bool {
     or (number > 1
       and opened(@visits.get((factory_id, number - 1))) is some(last)
       and last.day < visit.day)
+}
+
+fn State.is_turn_of(self, key: FixKey) -> Bool {
+  (factory_id, number, topic, attempt) = key
+  if attempt > 1 {
+    return opened(@reviews.get((factory_id, number, topic, attempt - 1)))?.verdict == :returned
+  }
+
+  visit = opened(@visits.get((factory_id, number))) else return false
+  attempt == 1 and visit.lines.any(line => line.raised_at == number and line.topic.name == topic)
 }

@@ -22,17 +22,37 @@ fn visit(text: Str, lines: List<scoring.Line> = []) -> Private<Visit> {
   })
 }
 
+fn fix(author_id: Str) -> Private<Fix> {
+  Private("mill", Fix { author_id, text: "Done.", sent_at: Moment.epoch() })
+}
+
+fn review(verdict: records.Verdict) -> Private<Review> {
+  (decided_at, decided_on) = (Moment.epoch(), day("2027-02-01"))
+  Private("mill", Review { auditor_id: "ines", verdict, note: "", decided_at, day: decided_on })
+}
+
+const fire = scoring.Line { topic: :fire, raised_at: 1, severity: :minor }
+const wages = scoring.Line { topic: :wages, raised_at: 1, severity: :major }
+const first_fire_fix: FixKey = ("mill", 1, "fire", 1)
+
+// The mill has findings on fire and wages, and Ann has sent a fix for the first.
 fn sample_state() -> State {
   var sample = State {}
   for id in ["mill", "forge"] { sample.factories.insert(id, factory(id)) }
   sample.contacts.insert("ann", "mill")
   sample.contacts.insert("bo", "forge")
-  sample.visits.insert(("mill", 1), visit("2027-01-04"))
+  sample.visits.insert(("mill", 1), visit("2027-01-04", [fire, wages]))
+  sample.fixes.insert(first_fire_fix, fix("ann"))
   sample
 }
 
 fn is_allowed(user_id: Str, make_edit: fn(edit State)) -> Bool {
-  before = sample_state()
+  is_allowed_after(_ => {}, user_id, make_edit)
+}
+
+fn is_allowed_after(set_up: fn(edit State), user_id: Str, make_edit: fn(edit State)) -> Bool {
+  var before = sample_state()
+  set_up(edit before)
   var after = copy before
   var tx = saved_state.fake_tx(user_id, day("2027-03-01").start_of_day(), rank_of(user_id))
   make_edit(edit after)
@@ -69,4 +89,44 @@ test "visits are in the order of their days, and none is in the future" {
   text = each("2027-01-03", "2027-01-04", "2027-03-02")
   expect not is_allowed("ines", db => db.visits.put(("mill", 2), visit(text)))
   expect not is_allowed("ines", db => db.visits.put(("mill", 3), visit("2027-03-01")))
+}
+
+test "only a factory's own contacts describe its fixes" {
+  key: FixKey = ("mill", 1, "wages", 1)
+  expect is_allowed("ann", db => db.fixes.put(key, fix("ann")))
+  expect not is_allowed("ann", db => db.fixes.put(key, fix("bo")))
+  outsider = each("bo", "ines")
+  expect not is_allowed(outsider, db => db.fixes.put(key, fix(outsider)))
+}
+
+fn accept_fire_fix(edit db: State) { db.reviews.put(first_fire_fix, review(:accepted)) }
+
+fn return_fire_fix(edit db: State) { db.reviews.put(first_fire_fix, review(:returned)) }
+
+test "no factory closes its own finding" {
+  expect is_allowed("ines", accept_fire_fix)
+  expect not is_allowed(each("ann", "bo"), accept_fire_fix)
+  expect not is_allowed_after(db => db.contacts.put("ines", "mill"), "ines", accept_fire_fix)
+  expect not is_allowed_after(
+    db => db.fixes.put(first_fire_fix, fix("ines")),
+    "ines",
+    accept_fire_fix,
+  )
+  expect not is_allowed("ines", db => db.reviews.put(("mill", 1, "wages", 1), review(:accepted)))
+}
+
+test "nobody changes a fix or a decision" {
+  expect not is_allowed_after(return_fire_fix, "ines", accept_fire_fix)
+  expect not is_allowed_after(db => db.fixes.put(first_fire_fix, fix("cy")), "ann", db => {
+    db.fixes.put(first_fire_fix, fix("ann"))
+  })
+}
+
+fn send_second_fire_fix(edit db: State) { db.fixes.put(("mill", 1, "fire", 2), fix("ann")) }
+
+test "a fix answers a finding that's waiting for one" {
+  expect is_allowed_after(return_fire_fix, "ann", send_second_fire_fix)
+  expect not is_allowed_after(accept_fire_fix, "ann", send_second_fire_fix)
+  expect not is_allowed("ann", send_second_fire_fix)
+  expect not is_allowed("ann", db => db.fixes.put(("mill", 1, "hours", 1), fix("ann")))
 }

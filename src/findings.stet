@@ -1,0 +1,125 @@
+// One finding: its story so far, the factory's fixes and the auditor's decisions.
+import calls { Seen }
+import time { Date }
+import unicode
+import server/backend { Staff, Tx, User }
+import server/private_rows { Private }
+import ../share/checklist { Note }
+import ../share/scoring { Line, VisitNumber }
+import ../share/topics { Topic }
+import ./access { Viewer }
+import ./history { Finding, History, Status }
+import ./records { Fix, FixText, Review, Verdict }
+import ./state { FixKey, State }
+import ./story { Event }
+
+// All that someone's answer depends on. The page sends it back, and the mutation refuses if the
+// finding is no longer as they saw it.
+pub data Standing { factory_id: Text, line: Line, note: Text, status: Status, fixes_sent: Size }
+
+fn Standing.new(viewer: Viewer, finding: Finding) -> Standing {
+  Standing {
+    factory_id: viewer.factory_id(),
+    line: finding.line,
+    note: finding.note,
+    status: finding.status(),
+    fixes_sent: finding.attempts.size,
+  }
+}
+
+fn Standing.fix_key(self, attempt: Size) -> FixKey {
+  (@factory_id, @line.raised_at, @line.topic.name, attempt)
+}
+
+// The finding that this one repeats.
+pub data Precedent { raised_at: VisitNumber, note: Text, fix: Text, fixed_on: Date }
+
+pub data FindingPage {
+  factory_name: Text,
+  standing: Standing,
+  events: List<Event>,
+  precedent: Precedent?,
+  may_fix: Bool,
+  review_refusal: Text?,
+}
+
+export query one(
+  user: User,
+  db: State,
+  factory_id: Text,
+  raised_at: VisitNumber,
+  topic: Topic,
+) -> FindingPage {
+  viewer = access.viewer(db, user, factory_id)
+  so_far = history.load(db, viewer)
+  finding = so_far.finding(raised_at, topic) else fail calls.not_found(no_such_finding)
+  standing = Standing(viewer, finding)
+  latest_fix = standing.fix_key(standing.fixes_sent)
+  FindingPage {
+    factory_name: viewer.factory(db).details.name,
+    standing,
+    events: story.events(db, viewer.factory(db), so_far, finding),
+    precedent: precedent(so_far, finding.line),
+    may_fix: viewer.fix_refusal(db, user) is none,
+    review_refusal: viewer.review_refusal(db, user, latest_fix).map(reason => Text(reason)),
+  }
+}
+
+const no_such_finding = "We can't find that finding. The auditor may have corrected the visit."
+
+fn precedent(so_far: History, line: Line) -> Precedent? {
+  raised_at = try line.repeat_of
+  earlier = try so_far.finding(raised_at, line.topic)
+  fix = try earlier.attempts.last()?.fix.text
+  Precedent { raised_at, note: earlier.note, fix, fixed_on: try earlier.fixed_on() }
+}
+
+fn current_standing(db: State, viewer: Viewer, line: Line) -> Standing {
+  finding = history.load(db, viewer).finding(line.raised_at, line.topic)
+  Standing(viewer, finding else fail calls.invalid(no_such_finding))
+}
+
+export mutation send_fix(
+  user: User,
+  edit db: State,
+  edit tx: Tx,
+  seen: Seen<Standing>,
+  text: FixText,
+) {
+  viewer = access.viewer(db, user, seen.value.factory_id)
+  if viewer.fix_refusal(db, user) is some(reason) { fail calls.forbidden(reason) }
+
+  standing = current_standing(db, viewer, seen.value.line)
+  match standing.status {
+    :in_review => fail calls.invalid("A fix for this is already waiting for the auditor.")
+    :fixed => fail calls.invalid("This finding has been closed, so it needs no more fixes.")
+    :needs_fix | :returned => seen.check_unchanged(standing)
+  }
+
+  fix = Fix { author_id: user.id, text, sent_at: tx.now }
+  db.fixes.insert(standing.fix_key(standing.fixes_sent + 1), Private(standing.factory_id, fix))
+}
+
+export mutation decide(
+  staff: Staff,
+  edit db: State,
+  edit tx: Tx,
+  seen: Seen<Standing>,
+  verdict: Verdict,
+  note: Note,
+) {
+  user = User.of_staff(staff)
+  viewer = access.viewer(db, user, seen.value.factory_id)
+  standing = current_standing(db, viewer, seen.value.line)
+  key = standing.fix_key(standing.fixes_sent)
+  if viewer.review_refusal(db, user, key) is some(reason) { fail calls.forbidden(reason) }
+  if standing.status is not :in_review { fail calls.invalid("That fix has already been reviewed.") }
+  seen.check_unchanged(standing)
+  if verdict is :returned and unicode.trim(note).is_empty() {
+    fail calls.invalid("Tell the factory what's missing.", field: "note")
+  }
+
+  day = viewer.factory(db).today(tx.now)
+  review = Review { auditor_id: user.id, verdict, note, decided_at: tx.now, day }
+  db.reviews.insert(key, Private(standing.factory_id, review))
+}

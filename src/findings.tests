@@ -1,0 +1,174 @@
+import tasks
+import server/scenarios { TestClient, move_clock }
+import ./factories { add_factory }
+import ./main { play }
+import ./people { contact_at, invited }
+import ./visits { auditor_and_mill, record_visit, scored }
+
+with scenarios
+
+pub fn standing_of(reader: TestClient, factory_id: Str, raised_at: Int, topic: Topic) -> Standing {
+  reader.send(Server.findings.one(factory_id, raised_at, topic)).standing
+}
+
+pub fn fix(
+  contact: TestClient,
+  factory_id: Str,
+  raised_at: Int,
+  topic: Topic,
+  text: Str = "Done.",
+) {
+  seen = Seen.of(standing_of(contact, factory_id, raised_at, topic))
+  contact.send(Server.findings.send_fix(seen, text))
+}
+
+pub fn decide_on(
+  auditor: TestClient,
+  factory_id: Str,
+  raised_at: Int,
+  topic: Topic,
+  verdict: Verdict,
+  note: Str = "Checked.",
+) {
+  seen = Seen.of(standing_of(auditor, factory_id, raised_at, topic))
+  auditor.send(Server.findings.decide(seen, verdict, note))
+}
+
+// The admin, the mill's contact Ann, and the mill, which has a minor fire finding from February.
+pub fn mill_with_finding() -> (TestClient, TestClient, Text) {
+  (auditor, mill) = auditor_and_mill()
+  record_visit(auditor, mill, "2027-02-01", [(:fire, :minor)], note: "An exit is blocked.")
+  (auditor, contact_at(mill, "ann"), mill)
+}
+
+test "only an accepted fix makes the next finding on its topic a repeat" {
+  play(() => {
+    (auditor, ann, mill) = mill_with_finding()
+    fix(ann, mill, 1, :fire)
+    verdict: Verdict? = each(none, some(:returned), some(:accepted))
+    if verdict is some(decided) { decide_on(auditor, mill, 1, :fire, decided) }
+
+    record_visit(auditor, mill, "2027-03-01", [(:fire, :minor)])
+    expected = if verdict == :accepted {
+      "fire major, from visit 2"
+    } else {
+      "fire minor, from visit 1"
+    }
+
+    expect scored(ann, mill, 2) == [expected]
+  })
+}
+
+test "another factory's fix makes no repeat here" {
+  play(() => {
+    (auditor, ann, mill) = mill_with_finding()
+    fix(ann, mill, 1, :fire)
+    decide_on(auditor, mill, 1, :fire, :accepted)
+    forge = add_factory(auditor, "Forge")
+    record_visit(auditor, forge, "2027-03-01", [(:fire, :minor)])
+    expect scored(auditor, forge, 1) == ["fire minor, from visit 1"]
+  })
+}
+
+test "a problem that stays away for two visits is forgiven" {
+  play(() => {
+    (auditor, ann, mill) = mill_with_finding()
+    fix(ann, mill, 1, :fire)
+    decide_on(auditor, mill, 1, :fire, :accepted)
+    move_clock(120h)
+    clean_visits = each(1, 2)
+    for i in 0..clean_visits { record_visit(auditor, mill, "2027-03-0{2 + i}", []) }
+    record_visit(auditor, mill, "2027-03-05", [(:fire, :major)])
+    expected = if clean_visits == 1 {
+      "fire critical, from visit 3"
+    } else {
+      "fire major, from visit 4"
+    }
+
+    expect scored(ann, mill, clean_visits + 2) == [expected]
+  })
+}
+
+test "a returned fix needs a reason, and can be followed by another until one is accepted" {
+  play(() => {
+    (auditor, ann, mill) = mill_with_finding()
+    expect decide_on(auditor, mill, 1, :fire, :accepted) fails e
+      and e.message == "There's no fix to review yet."
+    fix(ann, mill, 1, :fire)
+    expect fix(ann, mill, 1, :fire) fails e and e.message.contains("already waiting")
+    expect decide_on(auditor, mill, 1, :fire, :returned, note: " ") fails e
+      and e.message == "Tell the factory what's missing."
+
+    decide_on(auditor, mill, 1, :fire, :returned)
+    fix(ann, mill, 1, :fire)
+    decide_on(auditor, mill, 1, :fire, :accepted, note: "")
+    expect standing_of(ann, mill, 1, :fire).status == :fixed
+    expect fix(ann, mill, 1, :fire) fails e and e.message.contains("has been closed")
+  })
+}
+
+test "a contact can't accept their own fix, even once they've been made an auditor" {
+  play(() => {
+    (auditor, _, mill) = mill_with_finding()
+    (bo, bo_id) = invited("bo", factory_id: mill)
+    fix(bo, mill, 1, :fire)
+    expect decide_on(bo, mill, 1, :fire, :accepted) fails e and e.kind is :forbidden
+    auditor.send(Server.people.set_role(bo_id, :auditor))
+    expect decide_on(bo, mill, 1, :fire, :accepted) fails e
+      and e.message == "You wrote this fix, so another auditor has to review it."
+  })
+}
+
+test "neither an auditor nor another factory can describe a fix" {
+  play(() => {
+    (auditor, ann, mill) = mill_with_finding()
+    sending = Server.findings.send_fix(Seen.of(standing_of(ann, mill, 1, :fire)), "Done.")
+    expect auditor.send(sending) fails e and e.kind is :forbidden
+    bo = contact_at(add_factory(auditor, "Forge"), "bo")
+    expect bo.send(sending) fails e and e.kind is :not_found
+  })
+}
+
+test "an auditor whose screen is behind can't accept a fix that they haven't read" {
+  play(() => {
+    (auditor, ann, mill) = mill_with_finding()
+    fix(ann, mill, 1, :fire)
+    first_fix = Seen.of(standing_of(auditor, mill, 1, :fire))
+    decide_on(invited("ines", :auditor).0, mill, 1, :fire, :returned)
+    fix(ann, mill, 1, :fire, text: "Something else.")
+    expect auditor.send(Server.findings.decide(first_fix, :accepted, "")) fails e
+      and e.code == "changed_elsewhere"
+  })
+}
+
+test "when people answer at once, one fix and one decision are saved" {
+  play(() => {
+    simulate(only: [], () => {
+      (auditor, ann, mill) = mill_with_finding()
+      contacts = [copy ann, contact_at(mill, "bo")]
+      sending = Server.findings.send_fix(Seen.of(standing_of(ann, mill, 1, :fire)), "Done.")
+      sent = tasks.map_index(2, i => contacts[i].post_call(sending))
+      expect sent.count(reply => reply.contains("already waiting")) == 1
+
+      auditors = [auditor, invited("ines", :auditor).0]
+      seen = Seen.of(standing_of(ann, mill, 1, :fire))
+      decided = tasks.map_index(2, i => {
+        auditors[i].post_call(Server.findings.decide(seen, Verdict.all[i], "Checked."))
+      })
+
+      expect decided.count(reply => reply.contains("already been reviewed")) == 1
+      expect ann.send(Server.findings.one(mill, 1, :fire)).events.size == 3
+    })
+  })
+}
+
+test "a fix is saved once, even if the server crashes or its disk fails" {
+  play(() => {
+    (_, ann, mill) = mill_with_finding()
+    sending = Server.findings.send_fix(Seen.of(standing_of(ann, mill, 1, :fire)), "Done.")
+    same_call = ann.with_header("idempotency-key", "first-fix")
+    _ = simulate(() => same_call.post_call(sending))
+    same_call.send(sending)
+    expect standing_of(ann, mill, 1, :fire).fixes_sent == 1
+  })
+}

@@ -1,0 +1,83 @@
+// Everything that has happened to one finding, in the order of its days.
+import time { Date }
+import ../share/ratings { Rating }
+import ../share/scoring { VisitNumber }
+import ./account
+import ./history { Finding, History }
+import ./records { Factory }
+import ./state { State }
+
+pub type Happening =
+  | raised(Rating)
+  | seen_again(Rating)
+  | carried_over(Rating)
+  | fix_sent
+  | returned
+  | accepted
+  | came_back(VisitNumber)
+
+pub data Event { what: Happening, day: Date, person: Text, text: Text }
+
+pub fn events(db: State, factory: Factory, so_far: History, finding: Finding) -> List<Event> {
+  // The sort is stable, so a day's visit comes before its fixes, and a fix before its review.
+  all = visit_events(db, so_far, finding) + fix_events(db, factory, finding)
+  all.sorted_by(event => event.day) + returns(db, so_far, finding)
+}
+
+fn visit_events(db: State, so_far: History, finding: Finding) -> List<Event> {
+  (raised_at, topic) = (finding.line.raised_at, finding.line.topic)
+  var found = List<Event>()
+  for i, visit in so_far.visits {
+    line =
+      visit.lines.first_where(it => it.raised_at == raised_at and it.topic == topic) else continue
+    note = visit.observation(topic)?.note
+    what: Happening = if i + 1 == raised_at {
+      :raised(line.rating())
+    } else if note is none {
+      :carried_over(line.rating())
+    } else {
+      :seen_again(line.rating())
+    }
+
+    person = account.name_of(db, visit.auditor_id)
+    found.push(Event { what, day: visit.day, person, text: note else "" })
+  }
+
+  found
+}
+
+fn fix_events(db: State, factory: Factory, finding: Finding) -> List<Event> {
+  var found = List<Event>()
+  for attempt in finding.attempts {
+    found.push(Event {
+      what: :fix_sent,
+      day: factory.today(attempt.fix.sent_at),
+      person: account.name_of(db, attempt.fix.author_id),
+      text: attempt.fix.text,
+    })
+
+    review = attempt.review else continue
+    found.push(Event {
+      what: if review.verdict is :accepted { :accepted } else { :returned },
+      day: review.day,
+      person: account.name_of(db, review.auditor_id),
+      text: review.note,
+    })
+  }
+
+  found
+}
+
+// The later finding that repeated this one, if there was one.
+fn returns(db: State, so_far: History, finding: Finding) -> List<Event> {
+  repeats = so_far.findings.filter(later => {
+    later.line.topic == finding.line.topic and later.line.repeat_of == finding.line.raised_at
+  })
+
+  repeats.map(later => Event {
+    what: :came_back(later.line.raised_at),
+    day: later.raised_on,
+    person: account.name_of(db, so_far.visits[later.line.raised_at - 1].auditor_id),
+    text: later.note,
+  })
+}
