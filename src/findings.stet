@@ -2,7 +2,7 @@
 import calls { Seen }
 import time { Date }
 import unicode
-import server/backend { Staff, Tx, User }
+import server/backend { Tx, User }
 import server/private_rows { Private }
 import ../share/checklist { Note }
 import ../share/scoring { Line, VisitNumber }
@@ -101,14 +101,13 @@ export mutation send_fix(
 }
 
 export mutation decide(
-  staff: Staff,
+  user: User,
   edit db: State,
   edit tx: Tx,
   seen: Seen<Standing>,
   verdict: Verdict,
   note: Note,
 ) {
-  user = User.of_staff(staff)
   viewer = access.viewer(db, user, seen.value.factory_id)
   standing = current_standing(db, viewer, seen.value.line)
   key = standing.fix_key(standing.fixes_sent)

@@ -1,10 +1,12 @@
 // What the server saves, and the rules that every change has to follow. Rows are held in memory,
 // and each change is synced to a log on disk before the reply is sent.
+import time { Date }
 import server/members
 import server/private_rows { Private }
 import server/saved_state
 import server/store
-import ../share/scoring { VisitNumber }
+import ../share/scoring { Line, VisitNumber }
+import ../share/topics { Topic }
 import ./records { Factory, Fix, Name, Review, Visit }
 import ./roles { Role }
 
@@ -86,6 +88,12 @@ pub State is saved_state.Stored {
     are_in_order = visits.all_changes(before.visits, (key, _, _) => after.is_in_order(key, tx.now))
     tx.guard_rule("visits are in the order of their days, and none is in the future", are_in_order)
 
+    fair_repeats = visits.all_changes(before.visits, (key, _, _) => after.has_fair_repeats(key))
+    tx.guard_rule("a finding is only a repeat of one that had an accepted fix", fair_repeats)
+
+    counted_once = visits.all_changes(before.visits, (key, _, _) => after.counts_open_once(key))
+    tx.guard_rule("a finding that's still open counts exactly once", counted_once)
+
     contacts_send_fixes = fixes.all_changes(before.fixes, (key, _, fix) => {
       before.contacts.get(tx.user_id) == key.0
         and fix?.owner == key.0
@@ -135,6 +143,46 @@ fn State.is_in_order(self, key: (Text, VisitNumber), now: Moment) -> Bool {
     or (number > 1
       and opened(@visits.get((factory_id, number - 1))) is some(last)
       and last.day < visit.day)
+}
+
+fn State.was_fixed_by(
+  self,
+  factory_id: Str,
+  raised_at: VisitNumber,
+  topic: Topic,
+  day: Date,
+) -> Bool {
+  @reviews.all().under((factory_id, raised_at, topic.name)).values().any(row => {
+    opened(some(row)) is some(review) and review.verdict == :accepted and review.day <= day
+  })
+}
+
+fn State.has_fair_repeats(self, key: (Text, VisitNumber)) -> Bool {
+  visit = opened(@visits.get(key)) else return true
+  visit.lines.all(line => {
+    earlier = line.repeat_of else return true
+    @was_fixed_by(key.0, earlier, line.topic, visit.day)
+  })
+}
+
+// No topic is listed twice, and the lines that aren't new are just those that the last visit left
+// open.
+fn State.counts_open_once(self, key: (Text, VisitNumber)) -> Bool {
+  (factory_id, number) = key
+  visit = opened(@visits.get(key)) else return true
+  last_visit = if number > 1 { opened(@visits.get((factory_id, number - 1))) } else { none }
+  left_open = (last_visit?.lines else []).filter(line => {
+    not @was_fixed_by(factory_id, line.raised_at, line.topic, visit.day)
+  })
+
+  carried_over = visit.lines.filter(line => line.raised_at != number)
+  Set.of(visit.lines.map(line => line.topic)).size == visit.lines.size
+    and carried_over.map(identity) == left_open.map(identity)
+}
+
+// What stays the same for as long as a finding is open.
+fn identity(line: Line) -> (Topic, VisitNumber, VisitNumber?) {
+  (line.topic, line.raised_at, line.repeat_of)
 }
 
 fn State.is_turn_of(self, key: FixKey) -> Bool {

@@ -12,7 +12,7 @@ fn factory(owner: Str) -> Private<Factory> {
   Private(owner, Factory { details: records.Details { name: "A factory", place: "Porto" } })
 }
 
-fn visit(text: Str, lines: List<scoring.Line> = []) -> Private<Visit> {
+fn visit(text: Str, lines: List<Line> = [fire, wages]) -> Private<Visit> {
   Private("mill", Visit {
     day: day(text),
     auditor_id: "ines",
@@ -31,8 +31,8 @@ fn review(verdict: records.Verdict) -> Private<Review> {
   Private("mill", Review { auditor_id: "ines", verdict, note: "", decided_at, day: decided_on })
 }
 
-const fire = scoring.Line { topic: :fire, raised_at: 1, severity: :minor }
-const wages = scoring.Line { topic: :wages, raised_at: 1, severity: :major }
+const fire = Line { topic: :fire, raised_at: 1, severity: :minor }
+const wages = Line { topic: :wages, raised_at: 1, severity: :major }
 const first_fire_fix: FixKey = ("mill", 1, "fire", 1)
 
 // The mill has findings on fire and wages, and Ann has sent a fix for the first.
@@ -41,7 +41,7 @@ fn sample_state() -> State {
   for id in ["mill", "forge"] { sample.factories.insert(id, factory(id)) }
   sample.contacts.insert("ann", "mill")
   sample.contacts.insert("bo", "forge")
-  sample.visits.insert(("mill", 1), visit("2027-01-04", [fire, wages]))
+  sample.visits.insert(("mill", 1), visit("2027-01-04"))
   sample.fixes.insert(first_fire_fix, fix("ann"))
   sample
 }
@@ -88,7 +88,7 @@ test "only an auditor records a visit" {
 test "visits are in the order of their days, and none is in the future" {
   text = each("2027-01-03", "2027-01-04", "2027-03-02")
   expect not is_allowed("ines", db => db.visits.put(("mill", 2), visit(text)))
-  expect not is_allowed("ines", db => db.visits.put(("mill", 3), visit("2027-03-01")))
+  expect not is_allowed("ines", db => db.visits.put(("mill", 3), visit("2027-03-01", [])))
 }
 
 test "only a factory's own contacts describe its fixes" {
@@ -129,4 +129,26 @@ test "a fix answers a finding that's waiting for one" {
   expect not is_allowed_after(accept_fire_fix, "ann", send_second_fire_fix)
   expect not is_allowed("ann", send_second_fire_fix)
   expect not is_allowed("ann", db => db.fixes.put(("mill", 1, "hours", 1), fix("ann")))
+}
+
+fn may_record(set_up: fn(edit State), lines: List<Line>, on: Str = "2027-03-01") -> Bool {
+  is_allowed_after(set_up, "ines", db => db.visits.put(("mill", 2), visit(on, lines)))
+}
+
+test "a finding is only a repeat of one that had an accepted fix" {
+  fire_again = Line { ..fire, raised_at: 2, repeat_of: 1 }
+  expect may_record(accept_fire_fix, [fire_again, wages])
+
+  hours = Line { topic: :hours, raised_at: 2, severity: :minor, repeat_of: 1 }
+  expect not may_record(accept_fire_fix, [hours, wages])
+}
+
+test "a finding that's still open counts exactly once" {
+  fire_again = Line { ..fire, raised_at: 2 }
+  expect may_record(return_fire_fix, [fire, wages])
+  expect not may_record(return_fire_fix, [wages])
+  expect not may_record(return_fire_fix, [fire, fire_again, wages])
+  expect not may_record(return_fire_fix, [fire_again, wages])
+  expect not may_record(accept_fire_fix, [fire, wages])
+  expect may_record(accept_fire_fix, [fire, wages], on: "2027-01-31")
 }
