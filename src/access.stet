@@ -45,6 +45,12 @@ pub fn Viewer.factory(self, db: State) -> Factory {
   @open(db.factories.get(@factory_id()) else panic("a factory is never removed"))
 }
 
+pub fn Viewer.visit(self, db: State, number: VisitNumber) -> Visit {
+  @open(
+    db.visits.get((@factory_id(), number)) else fail calls.not_found("We can't find that visit.")
+  )
+}
+
 // Oldest first.
 pub fn Viewer.visits(self, db: State) -> List<Visit> {
   db.visits.all().under(@factory_id()).values().map(row => @open(row))

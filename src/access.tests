@@ -1,12 +1,15 @@
 import server/access_test { Customer }
-import server/scenarios { anonymous }
+import server/scenarios { TestClient, anonymous }
 import server/two_worlds
+import ../share/ratings { Severity }
+import ../share/topics { Topic }
 import ./account { joined, signed_in }
 import ./factories { add_factory }
 import ./findings { decide_on, fix }
 import ./main { play }
-import ./visits { record_visit }
 import ./people { contact_at, invited }
+import ./records { Details }
+import ./visits { record_visit }
 
 // This fails if a user can see or change what's another's, or use what's only for staff. It finds
 // each export by itself, so keep it when you replace the example. If the app is meant to share
@@ -41,35 +44,42 @@ const only_for_admins = """
   /_calls/people/set_disabled /_calls/people/set_factory
   """
 
+const only_for_auditors: List<Text> = [
+  "/_calls/people/*",
+  "/_calls/visits/*",
+  "/_calls/factories/add",
+  "/_calls/findings/decide",
+  "/_calls/reports/correction_form",
+  "/_calls/reports/correct",
+  "/_calls/reports/withdraw",
+]
+
 // This is called for each of two factories, on one server. If the test can't make an export work,
-// it prints a line to add here, and a release waits for that.
+// it prints a line to add here.
 fn set_up_users(name: Str) -> Customer {
   (signed_out, admin) = (joined("old-{name}"), signed_in("admin"))
-  factory_id = add_factory(admin, "{name} mill")
-  user = contact_at(factory_id, name)
-  record_visit(
-    admin,
-    factory_id,
-    "2027-01-04",
-    [(:fire, :minor), (:wages, :major)],
-    note: "{name} blocks its exits",
-  )
   expect signed_out.post("/_calls/sign_out", "").status() == 204
-  fix(user, factory_id, 1, :fire, text: "{name} cleared them")
-  decide_on(admin, factory_id, 1, :fire, :returned)
-  fix(user, factory_id, 1, :fire, text: "{name} painted lines")
-  fix(user, factory_id, 1, :wages, text: "{name} paid")
-  decide_on(admin, factory_id, 1, :wages, :returned)
-  ((auditor, _), (leaver, leaver_id)) =
-    (invited("auditor-{name}", :auditor), invited("left-{name}", factory_id: factory_id))
+  details = Details { name: "{name} mill", place: "{name} town", time_zone: "Europe/Lisbon" }
+  factory_id = admin.send(Server.factories.add(details))
+  (contact, (auditor, _)) = (contact_at(factory_id, name), invited("auditor-{name}", :auditor))
+  (leaver, leaver_id) = invited("left-{name}", factory_id: factory_id)
+
+  // The test varies this call, and may unlink whoever it names. So that's a spare.
+  admin.send(Server.people.set_factory(invited("spare-{name}").1, factory_id))
+  add_history(admin, contact, factory_id, name)
   Customer {
-    people: [user],
-    staff: [copy admin, copy auditor],  // They may see every user's data.
-    staff_only: [
-      "/_calls/people/*", "/_calls/factories/add", "/_calls/visits/record",
-      "/_calls/findings/decide", "/_calls/visits/blank_form",
-    ],
+    people: [contact],
+    staff: [copy admin, copy auditor],  // They may see every factory.
+    staff_only: only_for_auditors,
     refused: [(signed_out, "/_calls/account/me"), (auditor, only_for_admins)],
-    leavers: [(leaver, admin.new_call(Server.people.set_disabled(leaver_id, true)))],
+    leavers: [(leaver, admin.new_call(Server.people.set_factory(leaver_id, none)))],
   }
+}
+
+// This leaves a fix to review, a finding to answer and a visit to correct.
+fn add_history(auditor: TestClient, contact: TestClient, factory_id: Str, name: Str) {
+  found = Topic.all.map(topic => (topic, Severity.minor))
+  record_visit(auditor, factory_id, "2027-01-04", found, note: "{name} has a problem")
+  fix(contact, factory_id, 1, :fire, text: "{name} cleared the exits")
+  record_visit(auditor, factory_id, "2027-02-01", [(:fire, :major)], note: "{name} is worse")
 }

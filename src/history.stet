@@ -34,8 +34,16 @@ pub fn Finding.fixed_on(self) -> Date? {
 // Both lists have the oldest first.
 pub data History { visits: List<Visit>, findings: List<Finding> }
 
-pub fn load(db: State, viewer: Viewer) -> History {
-  visits = viewer.visits(db)
+pub fn load(db: State, viewer: Viewer) -> History { of_visits(db, viewer, viewer.visits(db)) }
+
+// The history as it would be if the latest visit hadn't been recorded.
+pub fn load_without_latest(db: State, viewer: Viewer) -> History {
+  var visits = viewer.visits(db)
+  _ = visits.pop()
+  of_visits(db, viewer, visits)
+}
+
+fn of_visits(db: State, viewer: Viewer, take visits: List<Visit>) -> History {
   var findings = Map<(VisitNumber, Topic), Finding>()
   for visit in visits {
     for line in visit.lines {

@@ -38,6 +38,7 @@ pub data Visit {
   summary: Note,
   observations: List<Observation>,
   lines: List<Line>,
+  corrected_by: Text? = none,
 }
 
 pub fn Visit.observation(self, topic: Topic) -> Observation? {

@@ -6,6 +6,7 @@ import ./account_mail
 import ./factories
 import ./findings
 import ./people
+import ./reports
 import ./reset
 import ./state { database }
 import ./visits
@@ -23,6 +24,7 @@ pub fn add(edit router: backend.Router) {
   factories.add_routes(edit router)
   findings.add_routes(edit router)
   people.add_routes(edit router)
+  reports.add_routes(edit router)
   reset.add_routes(edit router)
   visits.add_routes(edit router)
   backend.add_sign_out(edit router, database)

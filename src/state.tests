@@ -81,7 +81,7 @@ test "only an auditor says who belongs to a factory" {
 test "only an auditor records a visit" {
   expect is_allowed("ines", db => db.visits.put(("mill", 2), visit("2027-03-01")))
   expect not is_allowed("ann", db => db.visits.put(("mill", 2), visit("2027-03-01")))
-  expect not is_allowed("ann", db => db.visits.remove(("mill", 1)))
+  expect not is_allowed_after(db => db.fixes.clear(), "ann", db => db.visits.remove(("mill", 1)))
   expect not is_allowed("ines", db => db.visits.put(("forge", 1), visit("2027-03-01")))
 }
 
@@ -151,4 +151,18 @@ test "a finding that's still open counts exactly once" {
   expect not may_record(return_fire_fix, [fire_again, wages])
   expect not may_record(accept_fire_fix, [fire, wages])
   expect may_record(accept_fire_fix, [fire, wages], on: "2027-01-31")
+}
+
+test "only the latest visit changes, and only until it's answered" {
+  expect not is_allowed("ines", db => db.visits.remove(("mill", 1)))
+  expect not is_allowed("ines", db => db.visits.put(("mill", 1), visit("2027-01-05")))
+  expect is_allowed_after(db => db.fixes.clear(), "ines", db => db.visits.remove(("mill", 1)))
+  expect not is_allowed_after(
+    db => {
+      db.fixes.clear()
+      db.visits.put(("mill", 2), visit("2027-02-01"))
+    },
+    "ines",
+    db => db.visits.remove(("mill", 1)),
+  )
 }

@@ -1,25 +1,26 @@
-// Recording a visit, and reading its report.
+// Recording a visit.
 import calls { Seen }
 import time { Date }
 import unicode
 import server/backend { Now, Staff, Tx, User }
 import server/private_rows { Private }
 import ../share/checklist { Check, Checklist }
-import ../share/scoring { Line, Past, VisitNumber }
-import ./access { Viewer }
-import ./account
+import ../share/scoring { Past, VisitNumber }
+import ./access
 import ./history
-import ./records { Observation, Visit }
+import ./records { Factory, Observation, Visit }
 import ./state { State }
 
 // `past` lets the page show how each topic will count, before the visit is saved.
 pub data VisitForm { factory_name: Text, today: Date, past: Past }
 
+pub fn VisitForm.new(factory: Factory, now: Moment, take past: Past) -> VisitForm {
+  VisitForm { factory_name: factory.details.name, today: factory.today(now), past }
+}
+
 export query blank_form(staff: Staff, db: State, now: Now, factory_id: Text) -> VisitForm {
   viewer = access.viewer(db, User.of_staff(staff), factory_id)
-  factory = viewer.factory(db)
-  past = history.load(db, viewer).past()
-  VisitForm { factory_name: factory.details.name, today: factory.today(now), past }
+  VisitForm(viewer.factory(db), now, history.load(db, viewer).past())
 }
 
 // The auditor was shown a score that came from `seen`, so this refuses to save a different one.
@@ -34,24 +35,24 @@ export mutation record(
   viewer = access.viewer(db, User.of_staff(staff), factory_id)
   past = history.load(db, viewer).past()
   seen.check_unchanged(past, message: past_has_changed)
-  add_visit(edit db, tx, viewer, past, checklist)
+  visit = scored_visit(checklist, past, viewer.factory(db).today(tx.now), tx.user_id)
+  db.visits.insert((factory_id, past.next_number()), Private(factory_id, visit))
   past.next_number()
 }
 
-const past_has_changed =
+pub const past_has_changed =
   "This factory's visits or fixes have changed since you began. Check the points, and save again."
 
-fn add_visit(edit db: State, tx: Tx, viewer: Viewer, past: Past, filled: Checklist) {
-  check_day(filled.day, past, viewer.factory(db).today(tx.now))
-  visit = Visit {
+// Checks what an auditor has filled in, and scores it as the visit that follows `past`.
+pub fn scored_visit(filled: Checklist, past: Past, today: Date, auditor_id: Str) -> Visit {
+  check_day(filled.day, past, today)
+  Visit {
     day: filled.day,
-    auditor_id: tx.user_id,
+    auditor_id,
     summary: filled.summary,
     observations: observations(filled.checks),
     lines: past.score(filled.day, checklist.severities(filled.checks)),
   }
-
-  db.visits.insert((viewer.factory_id(), past.next_number()), Private(viewer.factory_id(), visit))
 }
 
 fn check_day(day: Date, past: Past, today: Date) {
@@ -80,29 +81,4 @@ fn observations(checks: [Check]) -> List<Observation> {
   }
 
   found
-}
-
-pub data Report {
-  factory_name: Text,
-  day: Date,
-  auditor: Text,
-  summary: Text,
-  observations: List<Observation>,
-  lines: List<Line>,
-  is_latest: Bool,
-}
-
-export query report(user: User, db: State, factory_id: Text, number: VisitNumber) -> Report {
-  viewer = access.viewer(db, user, factory_id)
-  visits = viewer.visits(db)
-  visit = visits.get(number - 1) else fail calls.not_found("We can't find that visit.")
-  Report {
-    factory_name: viewer.factory(db).details.name,
-    day: visit.day,
-    auditor: account.name_of(db, visit.auditor_id),
-    summary: visit.summary,
-    observations: visit.observations,
-    lines: visit.lines,
-    is_latest: number == visits.size,
-  }
 }

@@ -9,6 +9,7 @@ import ./factories { add_factory }
 import ./main { play }
 import ./people { contact_at, invited }
 import ./records { Details }
+import ./reports
 
 with scenarios
 
@@ -37,7 +38,7 @@ pub fn record_visit(
 
 // How each finding counted at a visit, as in "fire major, from visit 1".
 pub fn scored(reader: TestClient, factory_id: Str, number: Int) -> List<Text> {
-  lines = reader.send(Server.visits.report(factory_id, number)).lines
+  lines = reader.send(Server.reports.one(factory_id, number)).lines
   lines.map(line => "{line.topic.name} {line.rating().name}, from visit {line.raised_at}")
 }
 
@@ -129,6 +130,6 @@ test "a visit is recorded once, even if it's sent again after the server is kill
     kill()
     start([])
     expect same_call.send(save) == 1
-    expect auditor.send(Server.visits.report(mill, 1)).is_latest
+    expect auditor.send(Server.reports.one(mill, 1)).is_latest
   })
 }

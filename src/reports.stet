@@ -1,0 +1,123 @@
+// A visit's report, and putting right one that was entered wrongly.
+import calls { Edit, Seen }
+import time { Date }
+import server/backend { Now, Staff, Tx, User }
+import server/private_rows { Private }
+import ../share/checklist { Check, Checklist }
+import ../share/scoring { Line, Past, VisitNumber }
+import ../share/topics { Topic }
+import ./access { Viewer }
+import ./account
+import ./history
+import ./records { Observation, Visit }
+import ./state { State }
+import ./visits { VisitForm }
+
+pub data Report {
+  factory_id: Text,
+  factory_name: Text,
+  number: VisitNumber,
+  day: Date,
+  auditor: Text,
+  corrected_by: Text?,
+  summary: Text,
+  observations: List<Observation>,
+  lines: List<Line>,
+  is_latest: Bool,
+  may_change: Bool,
+}
+
+export query one(user: User, db: State, factory_id: Text, number: VisitNumber) -> Report {
+  viewer = access.viewer(db, user, factory_id)
+  visit = viewer.visit(db, number)
+  Report {
+    factory_id,
+    factory_name: viewer.factory(db).details.name,
+    number,
+    day: visit.day,
+    auditor: account.name_of(db, visit.auditor_id),
+    corrected_by: visit.corrected_by.map(id => account.name_of(db, id)),
+    summary: visit.summary,
+    observations: visit.observations,
+    lines: visit.lines,
+    is_latest: is_latest(db, viewer, number),
+    may_change: access.is_auditor(user) and why_settled(db, viewer, number) is none,
+  }
+}
+
+fn is_latest(db: State, viewer: Viewer, number: VisitNumber) -> Bool {
+  number == db.visits.count_under(viewer.factory_id())
+}
+
+// A visit can't change once a later visit or a fix rests on it.
+fn why_settled(db: State, viewer: Viewer, number: VisitNumber) -> Str? {
+  if not is_latest(db, viewer, number) { return "Only the latest visit can be changed." }
+  if db.fixes.count_under((viewer.factory_id(), number)) > 0 {
+    return "The factory has answered this visit's findings, so it can no longer be changed."
+  }
+
+  none
+}
+
+fn visit_to_change(db: State, viewer: Viewer, number: VisitNumber) -> Visit {
+  visit = viewer.visit(db, number)
+  if why_settled(db, viewer, number) is some(reason) { fail calls.invalid(reason) }
+  visit
+}
+
+// What the auditor entered, with a row for every topic.
+fn checklist_of(visit: Visit) -> Checklist {
+  checks = Topic.all.map(topic => {
+    seen = visit.observation(topic)
+    Check { topic, severity: seen?.severity, note: seen?.note else "" }
+  })
+
+  Checklist { day: visit.day, summary: visit.summary, checks }
+}
+
+pub data CorrectionForm { form: VisitForm, saved: Checklist }
+
+export query correction_form(
+  staff: Staff,
+  db: State,
+  now: Now,
+  factory_id: Text,
+  number: VisitNumber,
+) -> CorrectionForm {
+  viewer = access.viewer(db, User.of_staff(staff), factory_id)
+  saved = checklist_of(visit_to_change(db, viewer, number))
+  past = history.load_without_latest(db, viewer).past()
+  CorrectionForm { form: VisitForm(viewer.factory(db), now, past), saved }
+}
+
+export mutation correct(
+  staff: Staff,
+  edit db: State,
+  edit tx: Tx,
+  factory_id: Text,
+  seen: Seen<Past>,
+  change: Edit<Checklist>,
+) -> Checklist {
+  viewer = access.viewer(db, User.of_staff(staff), factory_id)
+  number = seen.value.next_number()
+  saved = visit_to_change(db, viewer, number)
+  past = history.load_without_latest(db, viewer).past()
+  seen.check_unchanged(past, message: visits.past_has_changed)
+
+  today = viewer.factory(db).today(tx.now)
+  var visit = visits.scored_visit(change.over(checklist_of(saved)), past, today, saved.auditor_id)
+  if checklist_of(visit) != checklist_of(saved) {
+    visit.corrected_by = tx.user_id
+    db.visits.put((factory_id, number), Private(factory_id, visit))
+  }
+
+  checklist_of(visit)
+}
+
+// For a visit that should never have been recorded, as when it's under the wrong factory.
+export mutation withdraw(staff: Staff, edit db: State, seen: Seen<Report>) {
+  (user, factory_id, number) = (User.of_staff(staff), seen.value.factory_id, seen.value.number)
+  _ = visit_to_change(db, access.viewer(db, user, factory_id), number)
+  seen.check_unchanged(one(user, db, factory_id, number))
+  db.visits.remove((factory_id, number))
+}

@@ -1,0 +1,82 @@
+import server/scenarios { TestClient }
+import ./findings { decide_on, fix, mill_with_finding, standing_of }
+import ./main { play }
+import ./visits { record_visit, scored }
+
+with scenarios
+
+fn report(reader: TestClient, factory_id: Str, number: Int) -> Report {
+  reader.send(Server.reports.one(factory_id, number))
+}
+
+// The call that makes a visit's fire finding major, from a screen that's up to date now.
+fn making_fire_major(
+  auditor: TestClient,
+  factory_id: Str,
+  number: Int,
+) -> calls.ExportCall<Checklist> {
+  CorrectionForm { form, saved } = auditor.send(Server.reports.correction_form(factory_id, number))
+  var corrected = copy saved
+  corrected.checks[0] = Check { topic: :fire, severity: :major, note: "Two exits are locked." }
+  Server.reports.correct(factory_id, Seen.of(form.past), Edit.of(saved, corrected))
+}
+
+test "a corrected visit is scored again, and says that it was corrected" {
+  play(() => {
+    (auditor, ann, mill) = mill_with_finding()
+    fix(ann, mill, 1, :fire)
+    decide_on(auditor, mill, 1, :fire, :accepted)
+    record_visit(auditor, mill, "2027-03-01", [(:fire, :minor)])
+    expect report(ann, mill, 2).corrected_by is none
+
+    _ = auditor.send(making_fire_major(auditor, mill, 2))
+    expect scored(ann, mill, 2) == ["fire critical, from visit 2"]
+    expect report(ann, mill, 2).corrected_by == "Admin"
+  })
+}
+
+test "withdrawing a visit takes back all that it did" {
+  play(() => {
+    (auditor, ann, mill) = mill_with_finding()
+    record_visit(auditor, mill, "2027-03-01", [(:fire, :major), (:wages, :minor)])
+    auditor.send(Server.reports.withdraw(Seen.of(report(auditor, mill, 2))))
+    expect report(ann, mill, 1).is_latest
+    expect standing_of(ann, mill, 1, :fire).line.severity == :minor
+    expect standing_of(ann, mill, 2, :wages) fails e and e.kind is :not_found
+  })
+}
+
+test "a visit is settled once it has been answered, or followed by another" {
+  play(() => {
+    (auditor, ann, mill) = mill_with_finding()
+    seen = report(auditor, mill, 1)
+    correction = making_fire_major(auditor, mill, 1)
+    expect seen.may_change and not report(ann, mill, 1).may_change
+    expect ann.send(correction) fails e and e.kind is :forbidden
+    expect ann.send(Server.reports.withdraw(Seen.of(seen))) fails e and e.kind is :forbidden
+
+    is_answered = each(true, false)
+    if is_answered {
+      fix(ann, mill, 1, :fire)
+    } else {
+      record_visit(auditor, mill, "2027-03-01", [])
+    }
+
+    reason = if is_answered { "has answered" } else { "Only the latest" }
+    expect not report(auditor, mill, 1).may_change
+    expect auditor.send(correction) fails e and e.message.contains(reason)
+    expect auditor.send(Server.reports.withdraw(Seen.of(seen))) fails e
+      and e.message.contains(reason)
+  })
+}
+
+test "a screen from before a correction can't answer the finding, or withdraw the visit" {
+  play(() => {
+    (auditor, ann, mill) = mill_with_finding()
+    sending = Server.findings.send_fix(Seen.of(standing_of(ann, mill, 1, :fire)), "Done.")
+    withdrawing = Server.reports.withdraw(Seen.of(report(auditor, mill, 1)))
+    _ = auditor.send(making_fire_major(auditor, mill, 1))
+    expect ann.send(sending) fails e and e.code == "changed_elsewhere"
+    expect auditor.send(withdrawing) fails e and e.code == "changed_elsewhere"
+  })
+}
