@@ -12,3 +12,18 @@
 .sign-in-again > .row { order: -1 }
 .sign-in-again::backdrop { background: var(--background) }
 fieldset[name=code] { display: contents }
+
+.back { font-size: .875rem }
+.written { white-space: pre-wrap; overflow-wrap: anywhere }
+
+/* Each rating has one color, wherever it's shown. */
+.minor { --fill: light-dark(#e9b949, #c9992e); --ink: light-dark(#6b4a00, #f5d78e) }
+.major { --fill: light-dark(#e2702a, #d8732f); --ink: light-dark(#8f3600, #ffb888) }
+.critical { --fill: light-dark(#b91c3c, #e0526e); --ink: light-dark(#9f1239, #ffb0bf) }
+.badge.rating { background: color-mix(in oklab, var(--fill) 20%, transparent); color: var(--ink) }
+.badge.rating svg { width: 1em; height: 1em }
+
+/* A main panel with a narrower one beside it, or below it on a phone. */
+.panels { display: grid; gap: 2rem; align-items: start; grid-template-columns: minmax(0, 1fr) }
+@media (width >= 56rem) { .panels { grid-template-columns: minmax(0, 3fr) minmax(0, 2fr) } }
+.eyebrow { color: var(--muted-foreground); font-size: .75rem; font-weight: 600; letter-spacing: .06em; text-transform: uppercase }

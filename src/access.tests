@@ -48,6 +48,8 @@ const only_for_auditors: List<Text> = [
   "/_calls/people/*",
   "/_calls/visits/*",
   "/_calls/factories/add",
+  "/_calls/factories/update",
+  "/_calls/factories/time_zones",
   "/_calls/findings/decide",
   "/_calls/reports/correction_form",
   "/_calls/reports/correct",

@@ -1,10 +1,16 @@
 // The factories that are audited.
-import calls
+import calls { Edit }
+import time { Date }
 import tzdata
-import server/backend { Staff, Tx, User }
+import server/backend { Now, Staff, Tx, User }
 import server/private_rows { Private }
+import ../share/schedule { VisitDay }
+import ../share/scoring { Line, VisitNumber }
+import ../share/topics { Topic }
 import ./access
-import ./records { Details, Factory }
+import ./account
+import ./history { Status }
+import ./records { Details, Factory, Visit }
 import ./state { State }
 
 pub data FactoryName { key id: Text, name: Text }
@@ -15,12 +21,58 @@ export query list(user: User, db: State) -> List<FactoryName> {
   })
 }
 
+pub data ListedVisit { key number: VisitNumber, day: VisitDay, auditor: Text, lines: List<Line> }
+pub data OpenFinding { line: Line, raised_on: Date, note: Text, status: Status }
+
+pub data FactoryPage {
+  id: Text,
+  details: Details,
+  today: Date,
+  contacts: List<Text>,
+  visits: List<ListedVisit>,  // oldest first
+  open_findings: List<OpenFinding>,
+  watched: List<Topic>,  // A finding on one of these at the next visit would be a repeat.
+  is_auditor: Bool,
+}
+
+export query one(user: User, db: State, now: Now, id: Text) -> FactoryPage {
+  viewer = access.viewer(db, user, id)
+  (factory, so_far) = (viewer.factory(db), history.load(db, viewer))
+  contact_ids = db.contacts.all_with_key(it => it.factory, id).keys()
+  FactoryPage {
+    id,
+    details: factory.details,
+    today: factory.today(now),
+    contacts: contact_ids.map(user_id => account.name_of(db, user_id)),
+    visits: List.filled_by(so_far.visits.size, i => listed(db, i + 1, so_far.visits[i])),
+    open_findings: so_far.open_findings().map(it => {
+      OpenFinding { line: it.line, raised_on: it.raised_on, note: it.note, status: it.status() }
+    }),
+    watched: so_far.watched_topics(factory.today(now)),
+    is_auditor: access.is_auditor(user),
+  }
+}
+
+fn listed(db: State, number: VisitNumber, visit: Visit) -> ListedVisit {
+  auditor = account.name_of(db, visit.auditor_id)
+  ListedVisit { number, day: visit.day, auditor, lines: visit.lines }
+}
+
 export mutation add(_: Staff, edit db: State, edit tx: Tx, details: Details) -> Text {
   check_time_zone(details)
   id = tx.new_id()
   db.factories.insert(id, Private(id, Factory { details }))
   id
 }
+
+export mutation update(staff: Staff, edit db: State, id: Text, change: Edit<Details>) -> Details {
+  details = change.over(access.viewer(db, User.of_staff(staff), id).factory(db).details)
+  check_time_zone(details)
+  db.factories.put(id, Private(id, Factory { details }))
+  details
+}
+
+export query time_zones(_: Staff) -> List<Text> { tzdata.names().filter(name => name.has('/')) }
 
 fn check_time_zone(details: Details) {
   if details.time_zone is some(name) and tzdata.load(name) is none {

@@ -1,7 +1,10 @@
 import test_tabs { css }
 import server/scenarios { TestClient }
+import ../share/ratings { Severity }
 import ./account { joined, signed_in }
+import ./examples { Example, example }
 import ./main { play }
+import ./visits { auditor_and_mill, record_visit }
 
 with scenarios
 
@@ -24,5 +27,74 @@ test "only an auditor adds a factory, and its time zone has to exist" {
     nowhere = Details { name: "Douro Mills", place: "Porto", time_zone: "Europe/Porto" }
     expect signed_in("admin").send(Server.factories.add(nowhere)) fails e
       and e.message == "Choose a time zone from the list."
+  })
+}
+
+test "a factory is shown when its next audit is due, and why" with test_tabs {
+  play(() => {
+    Example { rui, mill, .. } = example()
+    tab = rui.open_tab("/factories/{mill}")
+    expect tab.texts(css(".due")) == ["September 13, 2027"] and tab.is_visible("In 25 weeks")
+    expect tab.is_visible("13 points at 2 weeks each: 52 − 26 = 26 weeks after the visit.")
+    expect tab.has_text(
+      css(".repeats"),
+      "forward by 10 weeks. Without them, it would be due on Nov 22, 2027.",
+    )
+    expect tab.texts(css(".breakdown a"))
+      == ["Fire safety", "Machine guarding", "Chemicals", "Working hours"]
+    expect tab.texts(css(".breakdown .badge"))
+      == ["Critical repeat", "Major", "Major repeat", "Minor"]
+    expect tab.texts(css(".breakdown .points")) == ["6 points", "3 points", "3 points", "1 point"]
+    expect tab.texts(css(".breakdown small")) == [
+      "Raised from major: found at visit 1, fixed, and back again",
+      "New at this visit",
+      "Raised from minor: found at visit 1, fixed, and back again",
+      "Still open from visit 1, and counted once",
+    ]
+  })
+}
+
+test "the year's bar gives each finding its share" with test_tabs {
+  play(() => {
+    Example { rui, mill, .. } = example()
+    tab = rui.open_tab("/factories/{mill}")
+    expect tab.attribute(css(".bar .left"), "style") == "width: 50%;"
+    expect tab.attribute(css(".taken.critical.repeat"), "style") == "flex-grow: 6;"
+    expect tab.count(css(".taken")) == 4 and tab.count(css(".taken.repeat")) == 2
+    expect tab.texts(css(".year span"))
+      == ["Visited Mar 15, 2027", "With no findings, Mar 13, 2028"]
+  })
+}
+
+test "open findings are listed heaviest first, and fixed ones aren't" with test_tabs {
+  play(() => {
+    Example { rui, mill, .. } = example()
+    tab = rui.open_tab("/factories/{mill}")
+    expect tab.texts(css(".finding a"))
+      == ["Fire safety", "Machine guarding", "Chemicals", "Working hours"]
+    expect tab.texts(css(".finding .status"))
+      == ["In review", "Fix returned", "Needs a fix", "Needs a fix"]
+    expect tab.texts(css(".finding small")).last() == "Found Jun 15, 2026"
+  })
+}
+
+test "a clean visit earns a year, and the worst one still leaves four weeks" with test_tabs {
+  play(() => {
+    (auditor, mill) = auditor_and_mill()
+    tab = auditor.open_tab("/factories/{mill}")
+    expect tab.has_text(css("main"), "There hasn't been a visit yet.")
+
+    record_visit(auditor, mill, "2026-03-02", [])
+    tab.reload()
+    expect tab.texts(css(".due")) == ["March 1, 2027"] and tab.is_visible("Due today")
+    expect tab.is_visible("Nothing is left to fix.")
+
+    record_visit(auditor, mill, "2027-01-31", Topic.all.map(topic => (topic, Severity.major)))
+    tab.reload()
+    expect tab.texts(css(".due")) == ["February 28, 2027"] and tab.is_visible("1 day overdue")
+    expect tab.has_text(
+      css(".working"),
+      "36 points would take 72 weeks off 52, but there are always",
+    )
   })
 }

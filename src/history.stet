@@ -77,3 +77,15 @@ pub fn History.past(self) -> Past {
     }),
   }
 }
+
+// The heaviest come first, and then the oldest.
+pub fn History.open_findings(self) -> List<Finding> {
+  @findings.filter(it => it.status() is not :fixed).sorted_by(it => -it.line.points())
+}
+
+pub fn History.watched_topics(self, today: Date) -> List<Topic> {
+  past = @past()
+  Topic.all.filter(topic => {
+    past.open_finding(topic, today) is none and past.watched_finding(topic, today) is not none
+  })
+}

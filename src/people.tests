@@ -7,12 +7,14 @@ import ./people
 import ./reset
 import ./roles { Role }
 
-// Returns someone whom the admin has invited, and their account's id.
+// Returns someone whom the admin has invited, and their account's id. Their address has
+// their first name.
 pub fn invited(name: Str, role: Role = :contact, factory_id: Text? = none) -> (TestClient, Text) {
   (admin, since) = (signed_in("admin"), checkpoint())
-  admin.send(Server.people.invite(name, "{name}@example.com", role, factory_id))
-  anonymous().send(Server.reset.set_password(mailed_code(name, since), "a-password"))
-  (signed_in(name), id_of(admin, name))
+  login = name.cut(' ').0.lower_ascii()
+  admin.send(Server.people.invite(name, "{login}@example.com", role, factory_id))
+  anonymous().send(Server.reset.set_password(mailed_code(login, since), "a-password"))
+  (signed_in(login), id_of(admin, login))
 }
 
 pub fn contact_at(factory_id: Str, name: Str) -> TestClient {

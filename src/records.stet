@@ -17,7 +17,8 @@ pub type Place = Text
 pub data Details {
   name: Name,
   place: Place,
-  time_zone: Text? = none,  // An IANA name. With none, the factory's days are UTC's.
+  time_zone: Text? = none,   // An IANA name. With none, the factory's days are UTC's.
+  is_retired: Bool = false,  // It keeps its records, but no audit is due.
 }
 
 pub data Factory { details: Details }

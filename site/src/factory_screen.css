@@ -1,0 +1,7 @@
+.due { font-size: 2rem; line-height: 1.2; letter-spacing: -.02em }
+.findings { display: grid; gap: .625rem; margin: 0; padding: 0; list-style: none }
+.finding { position: relative; display: grid; gap: .375rem; padding: .75rem 1rem; border-inline-start: 4px solid var(--fill) }
+.finding:hover { background: var(--accent) }
+.finding a { color: inherit; font-weight: 600; text-decoration: none }
+.finding a::after { content: ""; position: absolute; inset: 0 }
+.finding p { display: -webkit-box; -webkit-box-orient: vertical; -webkit-line-clamp: 2; overflow: hidden; overflow-wrap: anywhere }

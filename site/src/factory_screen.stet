@@ -1,0 +1,90 @@
+// One factory: when its next audit is due and why, and what it still has to fix.
+import locale
+import ../../share/schedule
+import ../../share/scoring
+import ../../src/factories { FactoryPage, ListedVisit, OpenFinding }
+import ./explanation { Breakdown, Working, YearBar }
+import ./labels { DueBadge, RatingBadge, StatusLabel }
+import ./layout { Shell }
+
+view FactoryScreen(id: Text) at "/factories/{id}" in Shell {
+  live factory = await Server.factories.one(id)
+
+  <FactoryView factory={@factory}/>
+}
+
+pub view FactoryView(factory: FactoryPage) {
+  <title>{factory.details.name}</title>
+  <header>
+    <hgroup>
+      <h1>{factory.details.name}</h1>
+      <p>
+        {factory.details.place}
+        if not factory.contacts.is_empty() { " · {locale.list(factory.contacts)}" }
+      </p>
+    </hgroup>
+  </header>
+  if factory.details.is_retired {
+    <p class="alert">"This factory is no longer audited, so no visit is due."</p>
+  }
+  if factory.visits.last() is some(latest) {
+    <div class="panels">
+      if not factory.details.is_retired { <NextAudit factory={factory} latest={latest}/> }
+      <OpenFindings factory={factory}/>
+    </div>
+  } else {
+    <p class="empty">"There hasn't been a visit yet. The first one sets when the next is due."</p>
+  }
+}
+
+view NextAudit(factory: FactoryPage, latest: ListedVisit) {
+  live due = schedule.due_day(latest.day, scoring.points(latest.lines))
+
+  <section class="card stack next-audit" aria-label="Next audit">
+    <div>
+      <h2 class="eyebrow">"Next audit due"</h2>
+      <p class="row">
+        <strong class="due">{locale.date(@due, :long)}</strong>
+        <DueBadge due={@due} today={factory.today}/>
+      </p>
+    </div>
+    <YearBar visited={latest.day} lines={latest.lines}/>
+    <Working visited={latest.day} lines={latest.lines}/>
+    if not latest.lines.is_empty() {
+      <Breakdown factory_id={factory.id} number={latest.number} lines={latest.lines}/>
+      <small class="muted">
+        "A visit's points don't change. Once a fix is accepted, its finding won't count at the next one."
+      </small>
+    }
+  </section>
+}
+
+view OpenFindings(factory: FactoryPage) {
+  <section class="stack" aria-label="Open findings">
+    <h2>"Open findings"</h2>
+    if factory.open_findings.is_empty() { <p class="empty">"Nothing is left to fix."</p> }
+    <ul class="findings">
+      for finding in factory.open_findings key finding.line.topic {
+        <FindingCard factory_id={factory.id} finding={finding}/>
+      }
+    </ul>
+  </section>
+}
+
+view FindingCard(factory_id: Str, finding: OpenFinding) {
+  live line = finding.line
+
+  <li class="card finding {@line.rating().name}">
+    <div class="row">
+      <a href={labels.finding_link(factory_id, @line)} aria-label="Open {@line.topic.title}">
+        {@line.topic.title}
+      </a>
+      <RatingBadge line={@line}/>
+    </div>
+    <p>{finding.note}</p>
+    <div class="row">
+      <StatusLabel status={finding.status}/>
+      <small class="muted end">"Found {locale.date(finding.raised_on)}"</small>
+    </div>
+  </li>
+}

@@ -1,0 +1,50 @@
+// The words and badges that several screens share.
+import icons { Icon }
+import time { Date }
+import ../../share/scoring { Line }
+import ../../src/history { Status }
+
+pub fn points_text(points: Int) -> Text { points.with_noun("point", "points") }
+
+pub fn weeks_text(weeks: Int) -> Text { weeks.with_noun("week", "weeks") }
+
+pub fn time_left(due: Date, today: Date) -> Text {
+  days = time.days_between(today, due)
+  if days < 0 { return "{(-days).with_noun("day", "days")} overdue" }
+  if days == 0 { return "Due today" }
+  if days < 60 { "In {days.with_noun("day", "days")}" } else { "In {weeks_text(days / 7)}" }
+}
+
+pub fn finding_link(factory_id: Str, line: Line) -> Href {
+  "/factories/{factory_id}/findings/{line.raised_at}/{line.topic.name}"
+}
+
+pub view RatingBadge(line: Line) {
+  <span class="badge rating {line.rating().name}">
+    if line.repeat_of is none {
+      {line.rating().title}
+    } else {
+      <Icon name={icons.rotate_ccw}/>
+      "{line.rating().title} repeat"
+    }
+  </span>
+}
+
+pub view StatusLabel(status: Status) {
+  <span class="status {tone(status)}">{status.title}</span>
+}
+
+table tone(status: Status) -> Literal {
+  :needs_fix => "warning"
+  :in_review => "primary"
+  :returned  => "danger"
+  :fixed     => "success"
+}
+
+pub view DueBadge(due: Date, today: Date) {
+  live days = time.days_between(today, due)
+
+  <span class="badge" class.danger={@days < 0} class.warning={0 <= @days <= 30}>
+    {time_left(due, today)}
+  </span>
+}
