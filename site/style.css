@@ -13,7 +13,8 @@
 .sign-in-again::backdrop { background: var(--background) }
 fieldset[name=code] { display: contents }
 
-.back { font-size: .875rem }
+.back { display: inline-flex; align-items: center; gap: .125rem; color: var(--muted-foreground); text-decoration: none }
+.back:hover { color: var(--foreground) }
 .written { white-space: pre-wrap; overflow-wrap: anywhere }
 
 /* Each rating has one color, wherever it's shown. */

@@ -1,12 +1,14 @@
 // Two visits of one auditor's work, for the tests of what the screens show. The figures that
 // those expect were worked out by hand from the comments here.
+import calls { Seen }
 import server/scenarios { TestClient, move_clock }
-import ../share/ratings { Severity }
+import ../share/checklist { Check, Checklist }
+import ../share/schedule { day }
 import ../share/topics { Topic }
 import ./findings { decide_on, fix }
 import ./people { contact_at, invited }
 import ./records { Details }
-import ./visits { record_visit }
+import ./visits
 import ./factories
 
 with scenarios
@@ -19,31 +21,65 @@ pub fn example() -> Example {
   mill = add(ines, "Douro Mills", "Porto, Portugal")
   rui = contact_at(mill, "Rui Matos")
 
-  // Visit 1: fire 3, chemicals 1, hours 1 and records 1. All but hours are then fixed.
-  found = [(Topic.fire, Severity.major), (:chemicals, :minor), (:hours, :minor), (:records, :minor)]
-  record_visit(
-    ines,
-    mill,
-    "2026-06-15",
-    found,
-    note: "Bales of yarn are stacked in front of the east exit.",
-  )
-  for topic in [Topic.fire, :chemicals, :records] {
-    fix(rui, mill, 1, topic, text: "We moved the bales, and painted a keep-clear zone.")
-    decide_on(ines, mill, 1, topic, :accepted, note: "The photo shows it clear.")
-  }
-
-  // Visit 2: fire is back for 6 and chemicals for 3, machines is new for 3, and hours is still open
-  // for 1. That's 13 points, or 8 without the repeats.
+  first_visit(ines, rui, mill)
   move_clock(480h)
-  again = [(Topic.fire, Severity.major), (:chemicals, :minor), (:machines, :major)]
-  record_visit(ines, mill, "2027-03-15", again, note: "Pallets now fill the keep-clear zone.")
-  fix(rui, mill, 2, :fire, text: "A steel barrier now keeps pallets out.")
-  fix(rui, mill, 2, :machines, text: "A guard is on order.")
-  decide_on(ines, mill, 2, :machines, :returned, note: "Tell me when it's fitted.")
+  second_visit(ines, rui, mill)
   Example { ines, rui, mill }
 }
 
 fn add(auditor: TestClient, name: Str, place: Str) -> Text {
   auditor.send(Server.factories.add(Details { name, place }))
+}
+
+// Fire is 3 points, and chemicals, hours and records are 1 each. All but hours are then fixed.
+fn first_visit(ines: TestClient, rui: TestClient, mill: Str) {
+  checks: List<Check> = [
+    Check {
+      topic: :fire,
+      severity: :major,
+      note: "Bales of yarn block the dye house's east exit.",
+    },
+    Check { topic: :chemicals, severity: :minor, note: "Two drums of bleach have no labels." },
+    Check { topic: :hours, severity: :minor, note: "Packers worked nine days in a row in May." },
+    Check { topic: :records, severity: :minor, note: "The boiler's certificate has expired." },
+  ]
+
+  record(ines, mill, Checklist { day: day("2026-06-15"), checks })
+  fix(rui, mill, 1, :fire, text: "We moved the bales, and painted a keep-clear zone.")
+  fix(rui, mill, 1, :chemicals, text: "Every drum has been labeled.")
+  fix(rui, mill, 1, :records, text: "The boiler has been inspected again.")
+  for topic in [Topic.fire, :chemicals, :records] { decide_on(ines, mill, 1, topic, :accepted) }
+}
+
+// Fire is back for 6 points and chemicals for 3, machines is new for 3, and hours is still open for
+// 1. That's 13 points, or 8 without the repeats.
+fn second_visit(ines: TestClient, rui: TestClient, mill: Str) {
+  checks: List<Check> = [
+    Check {
+      topic: :fire,
+      severity: :major,
+      note: "Pallets now fill the east exit's keep-clear zone.",
+    },
+    Check {
+      topic: :chemicals,
+      severity: :minor,
+      note: "Solvent is kept in unmarked water bottles.",
+    },
+    Check {
+      topic: :machines,
+      severity: :major,
+      note: "Carding machine 4 runs with no belt guard.",
+    },
+  ]
+
+  summary = "A busy week, with stock left wherever it fits."
+  record(ines, mill, Checklist { day: day("2027-03-15"), summary, checks })
+  fix(rui, mill, 2, :fire, text: "A steel barrier now keeps pallets out, and each shift checks it.")
+  fix(rui, mill, 2, :machines, text: "A guard is on order.")
+  decide_on(ines, mill, 2, :machines, :returned, note: "Tell me when it's fitted.")
+}
+
+fn record(auditor: TestClient, factory_id: Str, filled: Checklist) {
+  past = auditor.send(Server.visits.blank_form(factory_id)).past
+  _ = auditor.send(Server.visits.record(factory_id, Seen.of(past), filled))
 }

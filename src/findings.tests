@@ -1,5 +1,7 @@
 import tasks
-import server/scenarios { TestClient, move_clock }
+import test_tabs { css }
+import server/scenarios { TestClient, becomes_true, move_clock, wait }
+import ./examples { Example, example }
 import ./factories { add_factory }
 import ./main { play }
 import ./people { contact_at, invited }
@@ -170,5 +172,110 @@ test "a fix is saved once, even if the server crashes or its disk fails" {
     _ = simulate(() => same_call.post_call(sending))
     same_call.send(sending)
     expect standing_of(ann, mill, 1, :fire).fixes_sent == 1
+  })
+}
+
+// ## Through the page
+
+test "a fix goes back and forth until it's accepted, and each side sees the other" with test_tabs {
+  play(() => {
+    (auditor, ann, mill) = mill_with_finding()
+    factory = ann.open_tab("/factories/{mill}")
+    factory.click("Open Fire safety")
+    office = auditor.open_tab(factory.address())
+    expect office.is_visible("Waiting for the factory to describe a fix.")
+
+    factory.type("Describe your fix", "We'll look into it.")
+    factory.click("Send to the auditor")
+    expect factory.is_visible("Waiting for the auditor to review the fix.")
+    expect not factory.is_visible("Accept fix")
+    expect becomes_true(15s, () => office.is_visible("We'll look into it."))
+    office.reload()
+    office.click("Return fix")
+    expect office.is_visible("Tell the factory what's missing.")
+    office.type("Your note to the factory", "Clear it first.")
+    office.click("Return fix")
+
+    factory.reload()
+    expect factory.is_visible("Clear it first.") and factory.value("Describe your fix") == ""
+    factory.type("Describe your fix", "It's clear.")
+    factory.click("Send to the auditor")
+    office.reload()
+    office.click("Accept fix")
+    office.click("Accept")
+    expect office.texts(css("hgroup .status")) == ["Fixed"]
+    expect office.texts(css(".story h2")) == [
+      "Found, and rated minor",
+      "Fix described",
+      "Fix returned",
+      "Fix described",
+      "Fix accepted",
+    ]
+  })
+}
+
+test "a fix is sent once, whatever the network does" with test_tabs {
+  play(() => {
+    (_, ann, mill) = mill_with_finding()
+    tab = ann.open_tab("/factories/{mill}/findings/1/fire")
+    tab.type("Describe your fix", "It's clear.")
+    tab.set_network(each(:lost_request(1), :lost_reply(1), :repeat(5s)))
+    tab.click("Send to the auditor")
+    wait(45s)
+    expect tab.texts(css(".story h2")) == ["Found, and rated minor", "Fix described"]
+    expect not tab.has_text(css("body"), "already waiting")
+  })
+}
+
+test "a repeat shows the fix that didn't last, and the two findings link up" with test_tabs {
+  play(() => {
+    Example { rui, mill, .. } = example()
+    tab = rui.open_tab("/factories/{mill}/findings/2/fire")
+    expect tab.has_text(css("aside"), "rated it major. It counts as critical")
+    expect tab.has_text(css("aside"), "accepted on Mar 1, 2027")
+    expect tab.has_text(css("aside"), "We moved the bales")
+
+    tab.click("Open the earlier finding")
+    expect tab.texts(css(".story small")) == [
+      "Ines Duarte · Jun 15, 2026",
+      "Rui Matos · Mar 1, 2027",
+      "Ines Duarte · Mar 1, 2027",
+      "Ines Duarte · Mar 15, 2027",
+    ]
+    tab.click("Came back at visit 2")
+    expect tab.address() == "/factories/{mill}/findings/2/fire"
+  })
+}
+
+test "an open finding's story has each visit that it counted at" with test_tabs {
+  play(() => {
+    (auditor, ann, mill) = mill_with_finding()
+    record_visit(auditor, mill, "2027-02-10", [])
+    fix(ann, mill, 1, :fire)
+    record_visit(auditor, mill, "2027-02-20", [(:fire, :major)])
+    expect ann.open_tab("/factories/{mill}/findings/1/fire").texts(css(".story h2")) == [
+      "Found, and rated minor",
+      "Still open at a visit, and counted once as minor",
+      "Seen again while open, and counted once as major",
+      "Fix described",
+    ]
+  })
+}
+
+test "a fix that arrives while Accept is being confirmed isn't accepted unread" with test_tabs {
+  play(() => {
+    (auditor, ann, mill) = mill_with_finding()
+    fix(ann, mill, 1, :fire)
+    tab = auditor.open_tab("/factories/{mill}/findings/1/fire")
+    tab.click("Accept fix")
+    tab.set_network(:offline)
+    decide_on(invited("ines", :auditor).0, mill, 1, :fire, :returned)
+    fix(ann, mill, 1, :fire, text: "Something else.")
+    tab.set_network(:ok)
+    wait(each(0s, 1m))
+    tab.click("Accept")
+    wait(5s)
+    expect standing_of(ann, mill, 1, :fire).status == :in_review
+    expect tab.has_text(css("body"), "changed")
   })
 }

@@ -2,6 +2,8 @@
 import avatar { Avatar }
 import icons { Icon }
 import router
+import widgets/dialog
+import widgets/toasts
 import ../../src/account
 import ./sign_in { SignInAgain }
 
@@ -50,6 +52,8 @@ pub view Shell(children: view()) in Layout {
     </header>
     <main class="flow">children()</main>
   </div>
+  <dialog.ConfirmDialog/>
+  <toasts.ToastList/>
 }
 
 // Goes around the screens that a visitor can open.
@@ -57,6 +61,10 @@ pub view Lobby(children: view()) in Layout { <main class="flow narrow"><Brand/>c
 
 pub view Brand() {
   <a class="brand" href="/"><Icon name={icons.clipboard_check}/>"Came Back"</a>
+}
+
+pub view BackLink(factory_id: Str, name: Str) {
+  <a class="back" href="/factories/{factory_id}"><Icon name={icons.chevron_left}/>{name}</a>
 }
 
 // An input and its label. If what's typed is refused, Stet puts the reason after the label, inside

@@ -1,0 +1,59 @@
+// The forms in which a factory describes a fix, and an auditor decides on it.
+import calls { Seen }
+import widgets/dialog
+import widgets/toasts
+import ../../src/findings { Standing }
+
+pub view FixForm(seen: Seen<Standing>) {
+  <form
+    class="card"
+    key={1}
+    on.submit={
+      await Server.findings.send_fix(seen, form)
+      toasts.show("Your fix has been sent to the auditor.", kind: :success)
+    }
+  >
+    <div>
+      <label>
+        "Describe your fix"
+        <textarea name="text" rows="4" required></textarea>
+      </label>
+    </div>
+    <small class="muted">
+      "Say what you changed, and what will keep the problem from coming back. You can't edit this once it's sent."
+    </small>
+    <footer><button class="primary">"Send to the auditor"</button></footer>
+  </form>
+}
+
+pub view ReviewForm(seen: Seen<Standing>) {
+  var note = ""
+
+  fn accept() {
+    detail = "This closes the finding, and can't be undone."
+    if not await dialog.confirm("Accept this fix?", detail: detail, accept: "Accept") { return }
+    await Server.findings.decide(seen, :accepted, @note)
+    toasts.show("The fix has been accepted.", kind: :success)
+  }
+
+  <form
+    class="card"
+    key={1}
+    on.submit={
+      await Server.findings.decide(seen, :returned, @note)
+      toasts.show("The fix has been returned to the factory.")
+    }
+  >
+    <div>
+      <label>
+        "Your note to the factory"
+        <textarea name="note" rows="3" maxlength="2000" value={edit @note}></textarea>
+      </label>
+    </div>
+    <small class="muted">"A note is needed if you return the fix."</small>
+    <footer>
+      <button>"Return fix"</button>
+      <button type="button" class="primary" on.click={await accept()}>"Accept fix"</button>
+    </footer>
+  </form>
+}
