@@ -27,4 +27,9 @@ fieldset[name=code] { display: contents }
 /* A main panel with a narrower one beside it, or below it on a phone. */
 .panels { display: grid; gap: 2rem; align-items: start; grid-template-columns: minmax(0, 1fr) }
 @media (width >= 56rem) { .panels { grid-template-columns: minmax(0, 3fr) minmax(0, 2fr) } }
+form.full { max-width: none }
 .eyebrow { color: var(--muted-foreground); font-size: .75rem; font-weight: 600; letter-spacing: .06em; text-transform: uppercase }
+.due { font-size: 1.875rem; line-height: 1.25; letter-spacing: -.02em }
+.points { min-width: 4rem; text-align: end; font-weight: 600 }
+
+@media print { .screen-only { display: none } }

@@ -1,3 +1,4 @@
+import test_tabs { css }
 import server/scenarios { TestClient }
 import ./findings { decide_on, fix, mill_with_finding, standing_of }
 import ./main { play }
@@ -78,5 +79,24 @@ test "a screen from before a correction can't answer the finding, or withdraw th
     _ = auditor.send(making_fire_major(auditor, mill, 1))
     expect ann.send(sending) fails e and e.code == "changed_elsewhere"
     expect auditor.send(withdrawing) fails e and e.code == "changed_elsewhere"
+  })
+}
+
+test "an auditor corrects a visit on the page, and then withdraws it" with test_tabs {
+  play(() => {
+    (auditor, ann, mill) = mill_with_finding()
+    expect not ann.open_tab("/factories/{mill}/visits/1").is_visible("Correct")
+    tab = auditor.open_tab("/factories/{mill}/visits/1")
+    tab.click("Correct")
+    expect tab.value("Fire safety: what you saw") == "An exit is blocked."
+    tab.click("Fire safety: None")
+    tab.click("Save the correction")
+    expect tab.is_visible("Nothing was found at this visit.")
+    expect tab.has_text(css("hgroup"), "Corrected by Admin")
+    expect tab.texts(css(".due")) == ["January 31, 2028"]
+
+    tab.click("Withdraw")
+    tab.click("Withdraw it")
+    expect tab.has_text(css("main"), "There hasn't been a visit yet.")
   })
 }

@@ -1,11 +1,14 @@
 import calls { ExportCall }
 import tasks
+import test_tabs { css }
 import server/scenarios { TestClient, kill, start, wait }
 import ../share/ratings { Severity }
 import ../share/schedule { day }
 import ../share/topics { Topic }
 import ./account { signed_in }
+import ./examples { Example, example }
 import ./factories { add_factory }
+import ./findings { decide_on, fix, mill_with_finding }
 import ./main { play }
 import ./people { contact_at, invited }
 import ./records { Details }
@@ -131,5 +134,78 @@ test "a visit is recorded once, even if it's sent again after the server is kill
     start([])
     expect same_call.send(save) == 1
     expect auditor.send(Server.reports.one(mill, 1)).is_latest
+  })
+}
+
+// ## Through the page
+
+test "the form shows how each topic will count, and the report agrees" with test_tabs {
+  play(() => {
+    Example { ines, mill, .. } = example()
+    decide_on(ines, mill, 2, :fire, :accepted)
+    tab = ines.open_tab("/factories/{mill}")
+    tab.click("Record a visit")
+    expect tab.value("Day of the visit") == "2027-03-21"
+    expect tab.texts(css(".history")) == [
+      "Fixed on Mar 21, 2027. A finding here would be a repeat.",
+      "Still open from visit 2, and rated major. It counts once.",
+      "Still open from visit 2, and rated minor. It counts once.",
+      "Still open from visit 1, and rated minor. It counts once.",
+      "Fixed on Mar 1, 2027. A finding here would be a repeat.",
+    ]
+
+    // Machines, chemicals and hours are open for 7 points, and a minor fire repeat adds 3.
+    expect tab.has_text(css(".preview"), "With 7 points")
+    tab.click("Fire safety: Minor")
+    tab.type("Fire safety: what you saw", "The barrier has been moved.")
+    tab.click("Wages: Major")
+    expect tab.has_text(css(".preview"), "With 13 points")
+    tab.click("Wages: None")
+    expect tab.texts(css(".due")) == ["October 31, 2027"]
+
+    tab.click("Save the visit")
+    expect tab.address() == "/factories/{mill}/visits/3"
+    expect tab.texts(css(".due")) == ["October 31, 2027"]
+    expect tab.texts(css(".report a"))
+      == ["Fire safety", "Machine guarding", "Chemicals", "Working hours"]
+    expect tab.texts(css(".report .points")) == ["3 points", "3 points", "3 points", "1 point"]
+    expect tab.texts(css(".report p")) == ["The barrier has been moved."]
+  })
+}
+
+test "a half-filled visit outlasts a reload, and a mistake in it is explained" with test_tabs {
+  play(() => {
+    (auditor, mill) = auditor_and_mill()
+    tab = auditor.open_tab("/factories/{mill}/new-visit")
+    tab.click("Fire safety: Major")
+    tab.type("Fire safety: what you saw", "No alarm.")
+    tab.click("Wages: Minor")
+    wait(5s)
+    tab.reload()
+    expect tab.value("Fire safety: what you saw") == "No alarm."
+
+    tab.click("Save the visit")
+    expect tab.has_text(css("[aria-label=Wages]"), "Say what you saw, so that it can be fixed.")
+    tab.type("Wages: what you saw", "No payslips.")
+    tab.click("Save the visit")
+    expect scored(auditor, mill, 1) == ["fire major, from visit 1", "wages minor, from visit 1"]
+
+    tab.visit("/factories/{mill}/new-visit")
+    expect tab.attribute("Fire safety: None", "aria-pressed") == "true"
+  })
+}
+
+test "a fix that's accepted while the form is open stops the first save" with test_tabs {
+  play(() => {
+    (auditor, ann, mill) = mill_with_finding()
+    fix(ann, mill, 1, :fire)
+    tab = auditor.open_tab("/factories/{mill}/new-visit")
+    tab.click("Fire safety: Major")
+    tab.type("Fire safety: what you saw", "It's locked now.")
+    decide_on(invited("ines", :auditor).0, mill, 1, :fire, :accepted)
+    tab.click("Save the visit")
+    expect tab.has_text(css("body"), "changed") and tab.has_text(css(".preview"), "With 6 points")
+    tab.click("Save the visit")
+    expect scored(ann, mill, 2) == ["fire critical, from visit 2"]
   })
 }

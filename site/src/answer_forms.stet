@@ -18,10 +18,10 @@ pub view FixForm(seen: Seen<Standing>) {
         "Describe your fix"
         <textarea name="text" rows="4" required></textarea>
       </label>
+      <small class="muted">
+        "Say what you changed, and what will keep the problem from coming back. You can't edit this once it's sent."
+      </small>
     </div>
-    <small class="muted">
-      "Say what you changed, and what will keep the problem from coming back. You can't edit this once it's sent."
-    </small>
     <footer><button class="primary">"Send to the auditor"</button></footer>
   </form>
 }
@@ -49,8 +49,8 @@ pub view ReviewForm(seen: Seen<Standing>) {
         "Your note to the factory"
         <textarea name="note" rows="3" maxlength="2000" value={edit @note}></textarea>
       </label>
+      <small class="muted">"A note is needed if you return the fix."</small>
     </div>
-    <small class="muted">"A note is needed if you return the fix."</small>
     <footer>
       <button>"Return fix"</button>
       <button type="button" class="primary" on.click={await accept()}>"Accept fix"</button>

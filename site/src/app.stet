@@ -8,8 +8,10 @@ import ./factory_screen
 import ./finding_screen
 import ./home_screen
 import ./people_screen
+import ./report_screen
 import ./reset_screens
 import ./sign_in { SignInForm }
+import ./visit_screens
 
 // The page's settings, which an ordinary app leaves as they are.
 const config = site.Config {}

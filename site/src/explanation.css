@@ -6,4 +6,3 @@
 .taken.repeat { background-image: repeating-linear-gradient(135deg, #fff5 0 4px, transparent 4px 9px) }
 figcaption { display: flex; justify-content: space-between; gap: 1rem; color: var(--muted-foreground); font-size: .8125rem }
 figcaption > :last-child { text-align: end }
-.points { min-width: 4rem; text-align: end; font-weight: 600 }

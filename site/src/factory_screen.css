@@ -1,4 +1,3 @@
-.due { font-size: 2rem; line-height: 1.2; letter-spacing: -.02em }
 .findings { display: grid; gap: .625rem; margin: 0; padding: 0; list-style: none }
 .finding { position: relative; display: grid; gap: .375rem; padding: .75rem 1rem; border-inline-start: 4px solid var(--fill) }
 .finding:hover { background: var(--accent) }

@@ -1,4 +1,5 @@
 // One factory: when its next audit is due and why, and what it still has to fix.
+import icons { Icon }
 import locale
 import ../../share/schedule
 import ../../share/scoring
@@ -23,6 +24,12 @@ pub view FactoryView(factory: FactoryPage) {
         if not factory.contacts.is_empty() { " · {locale.list(factory.contacts)}" }
       </p>
     </hgroup>
+    if factory.is_auditor {
+      <a class="button primary" href="/factories/{factory.id}/new-visit">
+        <Icon name={icons.plus}/>
+        "Record a visit"
+      </a>
+    }
   </header>
   if factory.details.is_retired {
     <p class="alert">"This factory is no longer audited, so no visit is due."</p>

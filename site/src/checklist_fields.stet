@@ -1,0 +1,127 @@
+// A row for every topic, and beside them the score that the visit would get.
+import editing { Draft }
+import locale
+import time { Date }
+import ../../share/checklist { Check, Checklist }
+import ../../share/ratings { Severity }
+import ../../share/schedule { VisitDay }
+import ../../share/scoring { Line, Past }
+import ../../share/topics { Topic }
+import ../../src/visits { VisitForm }
+import ./explanation { Working, YearBar }
+import ./labels { RatingBadge, points_text }
+import ./layout { Field }
+
+// `children` are the form's buttons.
+pub view ChecklistFields(edit draft: Draft<Checklist>, sheet: VisitForm, children: view()) {
+  live day = @draft.day.value() else sheet.today
+  live chosen = @draft.checks.filter_map(row => {
+    Check { topic: try row.topic.value(), severity: row.severity.value() }
+  })
+
+  live lines = sheet.past.score(@day, checklist.severities(@chosen))
+
+  <div class="panels">
+    <div class="stack">
+      <div class="day">
+        <Field
+          label="Day of the visit"
+          type="date"
+          max="{sheet.today}"
+          value={edit @draft.day}
+          required
+        />
+        if sheet.past.visit_days.last() is some(last) {
+          <small class="muted">"It has to be after the last visit, on {locale.date(last)}."</small>
+        }
+      </div>
+      <div>
+        for i, row in @draft.checks {
+          topic = row.topic.value() else continue
+          <TopicRow
+            check={edit @draft.checks[i]}
+            topic={topic}
+            warning={warning(sheet.past, topic, @day)}
+            line={@lines.first_where(line => line.topic == topic)}
+          />
+        }
+      </div>
+      <div>
+        <label>
+          "Summary (optional)" <textarea rows="3" value={edit @draft.summary}></textarea>
+        </label>
+      </div>
+    </div>
+    <aside class="card stack preview">
+      if VisitDay.of(@day) is some(visited) { <Preview visited={visited} lines={@lines}/> }
+      <div class="row">children()</div>
+    </aside>
+  </div>
+}
+
+// What the auditor should know about a topic before they look at it.
+fn warning(past: Past, topic: Topic, day: Date) -> Text? {
+  if past.open_finding(topic, day) is some(open) {
+    if open.fixed_on is some(fixed) {
+      return "Still open on this day, since its fix was accepted on {locale.date(fixed)}. It counts once."
+    }
+
+    return "Still open from visit {open.line.raised_at}, and rated {open.line.severity.name}. It counts once."
+  }
+
+  fixed = try past.watched_finding(topic, day)?.fixed_on
+  "Fixed on {locale.date(fixed)}. A finding here would be a repeat."
+}
+
+table Choice | title: Str | severity: Severity? {
+  nothing    | "None"     | none
+  minor      | "Minor"    | :minor
+  major      | "Major"    | :major
+}
+
+view TopicRow(edit check: Draft<Check>, topic: Topic, warning: Text?, line: Line?) {
+  <div class="topic" role="group" aria-label={topic.title}>
+    <div class="name">
+      <p class="row">
+        <strong>{topic.title}</strong>
+        if line is some(counted) { <RatingBadge line={counted}/> }
+      </p>
+      <small class="muted">{topic.covers}</small>
+      if warning is some(text) { <small class="history">{text}</small> }
+    </div>
+    <div class="segmented" form-part={edit @check.severity}>
+      for choice in Choice.all {
+        <button
+          type="button"
+          class={choice.name}
+          aria-label="{topic.title}: {choice.title}"
+          aria-pressed={@check.severity.value() == choice.severity}
+          on.click={@check.severity.set(choice.severity)}
+        >
+          {choice.title}
+        </button>
+      }
+    </div>
+    if @check.severity.value() is not none {
+      <div class="note">
+        <textarea
+          aria-label="{topic.title}: what you saw"
+          placeholder="What did you see, and where?"
+          rows="2"
+          value={edit @check.note}
+        ></textarea>
+      </div>
+    }
+  </div>
+}
+
+view Preview(visited: VisitDay, lines: List<Line>) {
+  live points = scoring.points(lines)
+
+  <div>
+    <h2 class="eyebrow">"With {points_text(@points)}, the next audit is due"</h2>
+    <strong class="due">{locale.date(schedule.due_day(visited, @points), :long)}</strong>
+  </div>
+  <YearBar visited={visited} lines={lines}/>
+  <Working visited={visited} lines={lines}/>
+}

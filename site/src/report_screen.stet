@@ -1,0 +1,104 @@
+// The report of one visit, which is also fit to print.
+import calls
+import icons { Icon }
+import locale
+import router
+import widgets/dialog
+import widgets/toasts
+import ../../share/schedule
+import ../../share/scoring { Line, VisitNumber }
+import ../../src/reports { Report }
+import ./explanation { Working, YearBar }
+import ./labels { RatingBadge, points_text }
+import ./layout { BackLink, Shell }
+
+view ReportScreen(
+  factory_id: Text,
+  number: VisitNumber,
+) at "/factories/{factory_id}/visits/{number}" in Shell {
+  live report = await Server.reports.one(factory_id, number)
+
+  <title>"Visit {number} to {@report.factory_name}"</title>
+  <header>
+    <hgroup>
+      <BackLink factory_id={factory_id} name={@report.factory_name}/>
+      <h1>"Visit {number}"</h1>
+      <p>
+        "{locale.date(@report.day, :long)} · {@report.auditor}"
+        if @report.corrected_by is some(name) { " · Corrected by {name}" }
+      </p>
+    </hgroup>
+    if @report.may_change { <ChangeButtons report={@report}/> }
+  </header>
+  <div class="panels">
+    <div class="stack">
+      if not @report.summary.is_blank() { <p class="written">{@report.summary}</p> }
+      if @report.lines.is_empty() { <p class="empty">"Nothing was found at this visit."</p> }
+      <ul class="list report">
+        for line in explanation.heaviest_first(@report.lines) {
+          <ReportLine report={@report} line={line}/>
+        }
+      </ul>
+    </div>
+    <Outcome report={@report}/>
+  </div>
+}
+
+view ReportLine(report: Report, line: Line) {
+  <li>
+    <div>
+      <a href={labels.finding_link(report.factory_id, line)}>{line.topic.title}</a>
+      if report.observations.first_where(it => it.topic == line.topic) is some(seen) {
+        <p class="written">{seen.note}</p>
+      }
+      <small>{explanation.reason(line, report.number)}</small>
+    </div>
+    <RatingBadge line={line}/>
+    <span class="points number">{points_text(line.points())}</span>
+  </li>
+}
+
+view Outcome(report: Report) {
+  <aside class="card stack">
+    <div>
+      <h2 class="eyebrow">
+        if report.is_latest {
+          "This visit sets the next for"
+        } else {
+          "This visit set the next for"
+        }
+      </h2>
+      <strong class="due">
+        {locale.date(schedule.due_day(report.day, scoring.points(report.lines)), :long)}
+      </strong>
+    </div>
+    <YearBar visited={report.day} lines={report.lines}/>
+    <Working visited={report.day} lines={report.lines}/>
+  </aside>
+}
+
+view ChangeButtons(report: Report) {
+  live decision = calls.deciding_on(report)
+
+  fn withdraw() {
+    is_sure = await dialog.confirm(
+      "Withdraw visit {report.number}?",
+      detail: "Its report and its new findings are deleted, as if it had never been recorded.",
+      accept: "Withdraw it",
+      is_destructive: true,
+    )
+    if not is_sure { return }
+
+    await Server.reports.withdraw(@decision.seen)
+    toasts.show("The visit has been withdrawn.")
+    router.replace("/factories/{report.factory_id}")
+  }
+
+  <div class="row screen-only">
+    <a class="button" href="/factories/{report.factory_id}/visits/{report.number}/correct">
+      <Icon name={icons.pencil}/>
+      "Correct"
+    </a>
+    <button class="ghost" on.click={await withdraw()}>"Withdraw"</button>
+  </div>
+}

@@ -1,0 +1,94 @@
+// The screens on which an auditor records a visit, or corrects the latest one.
+import calls
+import drafts
+import editing { Draft }
+import router
+import widgets/dialog
+import ../../share/checklist { Check, Checklist }
+import ../../share/schedule { VisitDay }
+import ../../share/scoring { VisitNumber }
+import ../../share/topics { Topic }
+import ../../src/reports
+import ../../src/visits
+import ./checklist_fields { ChecklistFields }
+import ./layout { BackLink, Shell }
+
+view NewVisit(factory_id: Text) at "/factories/{factory_id}/new-visit" in Shell {
+  live sheet = await Server.visits.blank_form(factory_id)
+  live decision = calls.deciding_on(@sheet.past)
+  var draft = Draft<Checklist>.blank().preset((edit new) => {
+    if VisitDay.of(@sheet.today) is some(today) { new.day.set(today) }
+    new.checks.set(Topic.all.map(topic => Check { topic }))
+  })
+
+  <title>"Record a visit to {@sheet.factory_name}"</title>
+  <hgroup>
+    <BackLink factory_id={factory_id} name={@sheet.factory_name}/>
+    <h1>"Record visit {@sheet.past.next_number()}"</h1>
+  </hgroup>
+  <form
+    class="full"
+    edits={edit @draft}
+    key={factory_id}
+    on.submit={
+      number = await Server.visits.record(factory_id, @decision.seen, form)
+      router.push("/factories/{factory_id}/visits/{number}")
+    }
+  >
+    <drafts.Autosave name="visit"/>
+    <ChecklistFields draft={edit @draft} sheet={@sheet}>
+      <button class="primary">"Save the visit"</button>
+      <button
+        type="button"
+        on.click={
+          if await confirm_discard() {
+            form.reset()
+            router.push("/factories/{factory_id}")
+          }
+        }
+      >
+        "Cancel"
+      </button>
+    </ChecklistFields>
+  </form>
+}
+
+view CorrectVisit(
+  factory_id: Text,
+  number: VisitNumber,
+) at "/factories/{factory_id}/visits/{number}/correct" in Shell {
+  live correction = await Server.reports.correction_form(factory_id, number)
+  live decision = calls.deciding_on(@correction.form.past)
+  var draft = Draft.of(@correction.saved)
+
+  <title>"Correct a visit to {@correction.form.factory_name}"</title>
+  <hgroup>
+    <BackLink factory_id={factory_id} name={@correction.form.factory_name}/>
+    <h1>"Correct visit {number}"</h1>
+  </hgroup>
+  <form
+    class="full"
+    edits={edit @draft}
+    key={number}
+    on.submit={
+      await Server.reports.correct(factory_id, @decision.seen, form)
+      router.push("/factories/{factory_id}/visits/{number}")
+    }
+  >
+    <ChecklistFields draft={edit @draft} sheet={@correction.form}>
+      <button class="primary">"Save the correction"</button>
+      <button type="button" on.click={router.push("/factories/{factory_id}/visits/{number}")}>
+        "Cancel"
+      </button>
+    </ChecklistFields>
+  </form>
+}
+
+fn confirm_discard() -> Bool {
+  await dialog.confirm(
+    "Discard this visit?",
+    accept: "Discard",
+    decline: "Keep it",
+    is_destructive: true,
+  )
+}
