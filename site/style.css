@@ -15,6 +15,7 @@ fieldset[name=code] { display: contents }
 
 .back { display: inline-flex; align-items: center; gap: .125rem; color: var(--muted-foreground); text-decoration: none }
 .back:hover { color: var(--foreground) }
+.excerpt { display: -webkit-box; -webkit-box-orient: vertical; -webkit-line-clamp: 2; margin: 0; overflow: hidden; overflow-wrap: anywhere }
 .written { white-space: pre-wrap; overflow-wrap: anywhere }
 
 /* Each rating has one color, wherever it's shown. */
@@ -28,8 +29,12 @@ fieldset[name=code] { display: contents }
 .panels { display: grid; gap: 2rem; align-items: start; grid-template-columns: minmax(0, 1fr) }
 @media (width >= 56rem) { .panels { grid-template-columns: minmax(0, 3fr) minmax(0, 2fr) } }
 form.full { max-width: none }
+dialog input[role=combobox] { width: 100% }
+.stats { margin-bottom: 1rem }
+a.row-link { font-weight: 600 }
 .eyebrow { color: var(--muted-foreground); font-size: .75rem; font-weight: 600; letter-spacing: .06em; text-transform: uppercase }
 .due { font-size: 1.875rem; line-height: 1.25; letter-spacing: -.02em }
+.due-day { display: inline-block; min-width: 6.5rem }
 .points { min-width: 4rem; text-align: end; font-weight: 600 }
 
 @media print { .screen-only { display: none } }

@@ -27,6 +27,27 @@ pub fn example() -> Example {
   Example { ines, rui, mill }
 }
 
+// Four more factories, for the schedule:
+// - Izmir has 6 points from May 25, so it was due 40 weeks later, on March 1.
+// - Gdansk has 1 point from April 20, so it's due 50 weeks later, on April 5. Its fix is waiting.
+// - Leon was clean on January 11, so it's due on 2028-01-10.
+// - Pune has had no visit.
+pub fn add_other_factories(ines: TestClient) {
+  izmir = add(ines, "Aegean Denim", "Izmir, Türkiye")
+  visits.record_visit(ines, izmir, "2026-05-25", [(:wages, :major), (:waste, :major)])
+  gdansk = add(ines, "Baltic Forge", "Gdańsk, Poland")
+  visits.record_visit(ines, gdansk, "2026-04-20", [(:protection, :minor)])
+  fix(
+    contact_at(gdansk, "Ola Nowak"),
+    gdansk,
+    1,
+    :protection,
+    text: "Every welder has a new visor.",
+  )
+  visits.record_visit(ines, add(ines, "Calzado Bajío", "León, Mexico"), "2027-01-11", [])
+  _ = add(ines, "Deccan Castings", "Pune, India")
+}
+
 fn add(auditor: TestClient, name: Str, place: Str) -> Text {
   auditor.send(Server.factories.add(Details { name, place }))
 }

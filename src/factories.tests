@@ -13,11 +13,27 @@ pub fn add_factory(auditor: TestClient, name: Str) -> Text {
   auditor.send(Server.factories.add(Details { name, place: "Porto, Portugal" }))
 }
 
-test "an auditor's factories are listed" with test_tabs {
+test "an auditor adds a factory, and later stops auditing it" with test_tabs {
   play(() => {
     auditor = signed_in("admin")
-    _ = add_factory(auditor, "Douro Mills")
-    expect auditor.open_tab("/").texts(css("li")) == ["Douro Mills"]
+    tab = auditor.open_tab("/")
+    tab.click("Add a factory")
+    tab.type("Name", "Saigon Shoes")
+    tab.type("Town and country", "Bien Hoa, Vietnam")
+    tab.type("Time zone", "ho chi")
+    tab.click("Asia/Ho Chi Minh")
+    tab.click("Add")
+    expect tab.texts(css("h1")) == ["Saigon Shoes"]
+
+    id = auditor.send(Server.factories.list())[0].id
+    record_visit(auditor, id, "2027-02-01", [])
+    tab.click("Edit")
+    tab.click("No longer audited")
+    tab.click("Save")
+    expect tab.has_text(css("main"), "no visit is due") and tab.count(css(".due")) == 0
+    expect auditor.send(Server.factories.one(id)).details.time_zone == "Asia/Ho_Chi_Minh"
+    tab.click("Factories")
+    expect tab.has_text(css("tbody"), "No longer audited")
   })
 }
 

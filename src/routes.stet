@@ -5,6 +5,7 @@ import ./account
 import ./account_mail
 import ./factories
 import ./findings
+import ./overview
 import ./people
 import ./reports
 import ./reset
@@ -23,6 +24,7 @@ pub fn add(edit router: backend.Router) {
   account.add_routes(edit router)
   factories.add_routes(edit router)
   findings.add_routes(edit router)
+  overview.add_routes(edit router)
   people.add_routes(edit router)
   reports.add_routes(edit router)
   reset.add_routes(edit router)

@@ -3,4 +3,3 @@
 .finding:hover { background: var(--accent) }
 .finding a { color: inherit; font-weight: 600; text-decoration: none }
 .finding a::after { content: ""; position: absolute; inset: 0 }
-.finding p { display: -webkit-box; -webkit-box-orient: vertical; -webkit-line-clamp: 2; overflow: hidden; overflow-wrap: anywhere }

@@ -5,6 +5,7 @@ import ../../share/schedule
 import ../../share/scoring
 import ../../src/factories { FactoryPage, ListedVisit, OpenFinding }
 import ./explanation { Breakdown, Working, YearBar }
+import ./factory_dialogs { EditFactoryDialog }
 import ./labels { DueBadge, RatingBadge, StatusLabel }
 import ./layout { Shell }
 
@@ -24,12 +25,7 @@ pub view FactoryView(factory: FactoryPage) {
         if not factory.contacts.is_empty() { " · {locale.list(factory.contacts)}" }
       </p>
     </hgroup>
-    if factory.is_auditor {
-      <a class="button primary" href="/factories/{factory.id}/new-visit">
-        <Icon name={icons.plus}/>
-        "Record a visit"
-      </a>
-    }
+    if factory.is_auditor { <AuditorButtons factory={factory}/> }
   </header>
   if factory.details.is_retired {
     <p class="alert">"This factory is no longer audited, so no visit is due."</p>
@@ -41,6 +37,21 @@ pub view FactoryView(factory: FactoryPage) {
     </div>
   } else {
     <p class="empty">"There hasn't been a visit yet. The first one sets when the next is due."</p>
+  }
+}
+
+view AuditorButtons(factory: FactoryPage) {
+  var is_editing = false
+
+  <div class="row screen-only">
+    <button class="ghost" on.click={@is_editing = true}>"Edit"</button>
+    <a class="button primary" href="/factories/{factory.id}/new-visit">
+      <Icon name={icons.plus}/>
+      "Record a visit"
+    </a>
+  </div>
+  if @is_editing {
+    <EditFactoryDialog id={factory.id} details={factory.details} on.close={@is_editing = false}/>
   }
 }
 
@@ -88,7 +99,7 @@ view FindingCard(factory_id: Str, finding: OpenFinding) {
       </a>
       <RatingBadge line={@line}/>
     </div>
-    <p>{finding.note}</p>
+    <p class="excerpt">{finding.note}</p>
     <div class="row">
       <StatusLabel status={finding.status}/>
       <small class="muted end">"Found {locale.date(finding.raised_on)}"</small>

@@ -1,0 +1,83 @@
+// The first screen: an auditor's schedule, or a contact's own factory.
+import fields
+import time { Date }
+import server/backend { Now, User }
+import ../share/schedule
+import ../share/scoring { Line }
+import ./access
+import ./factories { FactoryPage }
+import ./history { History }
+import ./records { Factory, Fix }
+import ./state { State }
+
+// `due` is none for a factory that has had no visit, or is no longer audited.
+pub data ScheduleRow {
+  id: Text,
+  name: Text,
+  place: Text,
+  today: Date,
+  due: Date?,
+  last_visit: Date?,
+  points: Size?,
+  repeats: Size,  // among those points
+  open_findings: Size,
+  is_retired: Bool,
+}
+
+pub ScheduleRow is fields.Fields
+
+pub data WaitingFix {
+  factory_id: Text,
+  factory_name: Text,
+  line: Line,
+  text: Text,
+  sent_at: Moment,
+}
+
+// The fixes that have waited longest come first.
+pub data Schedule { rows: List<ScheduleRow> = [], waiting: List<WaitingFix> = [] }
+
+pub type Home = schedule(Schedule) | factory(FactoryPage) | no_factory
+
+export query home(user: User, db: State, now: Now) -> Home {
+  if access.is_auditor(user) { return :schedule(whole_schedule(db, user, now)) }
+  id = access.factory_ids(db, user).first() else return :no_factory
+  :factory(factories.one(user, db, now, id))
+}
+
+fn whole_schedule(db: State, user: User, now: Moment) -> Schedule {
+  var whole = Schedule {}
+  for id in access.factory_ids(db, user) {
+    viewer = access.viewer(db, user, id)
+    (factory, so_far) = (viewer.factory(db), history.load(db, viewer))
+    whole.rows.push(schedule_row(id, factory, so_far, now))
+    whole.waiting.append(waiting_fixes(id, factory, so_far))
+  }
+
+  whole.waiting.sort_by(fix => fix.sent_at)
+  whole
+}
+
+fn schedule_row(id: Str, factory: Factory, so_far: History, now: Moment) -> ScheduleRow {
+  latest = so_far.visits.last()
+  due = latest.map(visit => schedule.due_day(visit.day, scoring.points(visit.lines)))
+  ScheduleRow {
+    id,
+    name: factory.details.name,
+    place: factory.details.place,
+    today: factory.today(now),
+    due: if factory.details.is_retired { none } else { due },
+    last_visit: latest?.day,
+    points: latest.map(visit => scoring.points(visit.lines)),
+    repeats: latest?.lines.count(line => line.repeat_of is not none) else 0,
+    open_findings: so_far.open_findings().size,
+    is_retired: factory.details.is_retired,
+  }
+}
+
+fn waiting_fixes(factory_id: Str, factory: Factory, so_far: History) -> List<WaitingFix> {
+  so_far.findings.filter(finding => finding.status() is :in_review).filter_map(finding => {
+    Fix { text, sent_at, .. } = try finding.attempts.last()?.fix
+    WaitingFix { factory_id, factory_name: factory.details.name, line: finding.line, text, sent_at }
+  })
+}

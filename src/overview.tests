@@ -1,0 +1,60 @@
+import test_tabs { BrowserTab, css }
+import server/scenarios
+import ./account { joined }
+import ./examples { Example, add_other_factories, example }
+import ./findings { decide_on }
+import ./main { play }
+
+with scenarios, test_tabs
+
+fn column(tab: BrowserTab, number: Int) -> List<Text> {
+  tab.texts(css("tbody td:nth-child({number})"))
+}
+
+test "the schedule has the soonest audit first, with each factory's figures" {
+  play(() => {
+    Example { ines, .. } = example()
+    add_other_factories(ines)
+    tab = ines.open_tab("/")
+    expect tab.texts(css("tbody a"))
+      == ["Aegean Denim", "Baltic Forge", "Douro Mills", "Calzado Bajío", "Deccan Castings"]
+    expect column(tab, 3) == [
+      "Mar 1, 2027 20 days overdue",
+      "Apr 5, 2027 In 15 days",
+      "Sep 13, 2027 In 25 weeks",
+      "Jan 10, 2028 In 42 weeks",
+      "Needs a first visit",
+    ]
+    expect column(tab, 4) == ["May 25, 2026", "Apr 20, 2026", "Mar 15, 2027", "Jan 11, 2027", ""]
+    expect column(tab, 5) == ["6", "1", "13", "0", ""]
+    expect column(tab, 6) == ["0", "0", "2", "0", "0"]
+    expect column(tab, 7) == ["2", "1", "4", "0", "0"]
+    expect tab.texts(css(".stats dd")) == ["1", "1", "2", "1"]
+  })
+}
+
+test "accepting a fix takes it off the list, and leaves the next audit where it was" {
+  play(() => {
+    Example { ines, mill, .. } = example()
+    add_other_factories(ines)
+    tab = ines.open_tab("/")
+    expect tab.texts(css(".waiting a"))
+      == ["Fire safety at Douro Mills", "Protective equipment at Baltic Forge"]
+
+    decide_on(ines, mill, 2, :fire, :accepted)
+    tab.reload()
+    expect tab.texts(css(".waiting a")) == ["Protective equipment at Baltic Forge"]
+    expect column(tab, 3)[2] == "Sep 13, 2027 In 25 weeks" and column(tab, 7)[2] == "3"
+  })
+}
+
+test "a contact's first screen is their own factory, with none of an auditor's buttons" {
+  play(() => {
+    Example { ines, rui, .. } = example()
+    add_other_factories(ines)
+    tab = rui.open_tab("/")
+    expect tab.texts(css("h1")) == ["Douro Mills"] and not tab.screen().contains("Baltic")
+    expect not tab.is_visible("Record a visit") and not tab.is_visible("People")
+    expect joined("bo").open_tab("/").has_text(css("main"), "You don't belong to a factory")
+  })
+}
