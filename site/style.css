@@ -23,6 +23,8 @@ fieldset[name=code] { display: contents }
 .major { --fill: light-dark(#e2702a, #d8732f); --ink: light-dark(#8f3600, #ffb888) }
 .critical { --fill: light-dark(#b91c3c, #e0526e); --ink: light-dark(#9f1239, #ffb0bf) }
 .badge.rating { background: color-mix(in oklab, var(--fill) 20%, transparent); color: var(--ink) }
+.badge.carried { background: none; box-shadow: inset 0 0 0 1px var(--fill) }
+.topic-grid a { text-decoration: none }
 .badge.rating svg { width: 1em; height: 1em }
 
 /* A main panel with a narrower one beside it, or below it on a phone. */

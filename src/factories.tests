@@ -1,4 +1,4 @@
-import test_tabs { css }
+import test_tabs { BrowserTab, css }
 import server/scenarios { TestClient }
 import ../share/ratings { Severity }
 import ./account { joined, signed_in }
@@ -112,5 +112,51 @@ test "a clean visit earns a year, and the worst one still leaves four weeks" wit
       css(".working"),
       "36 points would take 72 weeks off 52, but there are always",
     )
+  })
+}
+
+fn grid_row(tab: BrowserTab, number: Int) -> List<Text> {
+  tab.texts(css(".topic-grid tbody tr:nth-of-type({number}) td"))
+}
+
+test "the grid shows each topic at each visit, and what's at stake at the next" with test_tabs {
+  play(() => {
+    Example { ines, rui, mill } = example()
+    tab = rui.open_tab("/")
+    expect tab.count(css(".topic-grid tbody tr")) == 5
+    expect grid_row(tab, 1)
+      == ["Fire safety", "Major", "Critical repeat", "Counts until it's fixed"]
+    expect grid_row(tab, 2) == ["Machine guarding", "–", "Major", "Counts until it's fixed"]
+    expect grid_row(tab, 4) == ["Working hours", "Minor", "Still open", "Counts until it's fixed"]
+    expect grid_row(tab, 5) == ["Permits and records", "Minor", "–", "Fixed, but would be a repeat"]
+    expect tab.texts(css(".visits span")) == ["4 findings", "13 points", "4 findings", "6 points"]
+
+    // That's the second visit since the fix.
+    record_visit(ines, mill, "2027-03-20", [])
+    tab.reload()
+    expect grid_row(tab, 5) == ["Permits and records", "Minor", "–", "–", "Clean slate"]
+  })
+}
+
+test "the grid keeps to the last six visits, and the list has them all" with test_tabs {
+  play(() => {
+    (auditor, mill) = auditor_and_mill()
+    for month in 1..=7 {
+      record_visit(auditor, mill, "2026-0{month}-01", [(:wages, :minor)])
+    }
+
+    tab = auditor.open_tab("/factories/{mill}")
+    expect tab.texts(css(".topic-grid th"))[1] == "Feb 1, 2026"
+    expect grid_row(tab, 1).count(cell => cell == "Still open") == 6
+    expect tab.count(css(".visits li")) == 7
+  })
+}
+
+test "the guide gives the points that are really used" with test_tabs {
+  play(() => {
+    tab = joined("ann").open_tab("/")
+    tab.click("How it works")
+    expect tab.texts(css(".stats dd")) == ["1 point", "3 points", "6 points"]
+    expect tab.has_text(css("main"), "earns 52 weeks. Each point takes off 2, down to 4 weeks.")
   })
 }

@@ -6,6 +6,7 @@ import ./layout { Lobby }
 import ./account_screen
 import ./factory_screen
 import ./finding_screen
+import ./guide_screen
 import ./home_screen
 import ./people_screen
 import ./report_screen

@@ -8,6 +8,7 @@ import ./explanation { Breakdown, Working, YearBar }
 import ./factory_dialogs { EditFactoryDialog }
 import ./labels { DueBadge, RatingBadge, StatusLabel }
 import ./layout { Shell }
+import ./topic_history { TopicHistory, VisitList }
 
 view FactoryScreen(id: Text) at "/factories/{id}" in Shell {
   live factory = await Server.factories.one(id)
@@ -35,6 +36,8 @@ pub view FactoryView(factory: FactoryPage) {
       if not factory.details.is_retired { <NextAudit factory={factory} latest={latest}/> }
       <OpenFindings factory={factory}/>
     </div>
+    <TopicHistory factory={factory}/>
+    <VisitList factory={factory}/>
   } else {
     <p class="empty">"There hasn't been a visit yet. The first one sets when the next is due."</p>
   }

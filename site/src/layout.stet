@@ -42,6 +42,10 @@ pub view Shell(children: view()) in Layout {
             "People"
           </a>
         }
+        <a href="/guide" aria-current={if @section == "guide" { "page" }}>
+          <Icon name={icons.book_open}/>
+          "How it works"
+        </a>
       </nav>
       <div class="row">
         <a class="me" href="/account" aria-label="Your account">
