@@ -13,11 +13,12 @@ import ./history { Status }
 import ./records { Details, Factory, Visit }
 import ./state { State }
 
-pub data FactoryName { key id: Text, name: Text }
+pub data FactoryName { key id: Text, name: Text, place: Text }
 
 export query list(user: User, db: State) -> List<FactoryName> {
   access.factory_ids(db, user).map(id => {
-    FactoryName { id, name: access.viewer(db, user, id).factory(db).details.name }
+    details = access.viewer(db, user, id).factory(db).details
+    FactoryName { id, name: details.name, place: details.place }
   })
 }
 

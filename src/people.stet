@@ -5,9 +5,11 @@
 // Nothing here sets a password or an address, since whoever can do that can sign in as anyone, and
 // read what's private to them. People choose their own passwords, by a link that's mailed to them.
 import calls
-import server/backend { After, Staff, Tx }
+import fields
+import server/backend { After, Staff, Tx, User }
 import server/members
 import server/password_reset
+import ./access
 import ./account
 import ./account_mail
 import ./records { Name }
@@ -33,23 +35,34 @@ pub data Person {
   email: Text,
   role: Role,
   factory_id: Text?,
+  factory: Text?,
   is_invited: Bool,
   is_disabled: Bool,
   may_change: Bool,
 }
 
+pub Person is fields.Fields
+
 export query list(staff: Staff) -> List<Person> {
-  database.members().list().items.map(member => Person {
+  db = database.state()
+  database.members().list().items.map(member => person(db, staff, member))
+}
+
+fn person(db: State, staff: Staff, member: members.Member) -> Person {
+  factory_id = db.contacts.get(member.id)
+  factory = factory_id.map(id => access.viewer(db, User.of_staff(staff), id).factory(db))
+  Person {
     id: member.id,
-    name: account.name_of(database.state(), member.id),
+    name: account.name_of(db, member.id),
     email: member.name,
     role: roles.with_rank(member.role),
-    factory_id: database.state().contacts.get(member.id),
+    factory_id,
+    factory: factory?.details.name,
     is_invited: member.invited,
     is_disabled: member.disabled,
     may_change: member.role < staff.role
       or (member.role == staff.role and staff.role >= Role.admin.rank() and member.id != staff.id),
-  })
+  }
 }
 
 // Adds a member, and mails them a link. Until they've used it, inviting them again sends a new one.

@@ -1,4 +1,4 @@
-import test_tabs { open_tab }
+import test_tabs { css, open_tab }
 import server/scenarios { TestClient, anonymous, checkpoint }
 import ./account { mailed_code, signed_in }
 import ./factories { add_factory }
@@ -26,11 +26,11 @@ fn id_of(staff: TestClient, name: Str) -> Text {
   copy (everyone.first_where(it => it.email == "{name}@example.com") else panic("not listed")).id
 }
 
-test "an admin invites someone as staff, demotes them, and disables them"
-    with scenarios, test_tabs {
+test "an admin invites an auditor, demotes them, and disables them" with scenarios, test_tabs {
   play(() => {
     (office, since) = (signed_in("admin").open_tab("/account"), checkpoint())
     office.click("People")
+    office.click("Invite someone")
     office.type("Their name", "ann")
     office.type("Their email", "ann@example.com")
     office.type("Their role", "auditor")
@@ -39,14 +39,16 @@ test "an admin invites someone as staff, demotes them, and disables them"
 
     ann = signed_in("ann")
     expect ann.send(Server.people.list()).size == 2
-    office.click("Make ann@example.com contact")
+    office.click("Change ann@example.com")
+    office.click("Make factory contact")
     expect ann.send(Server.people.list()) fails e and e.kind is :forbidden
-    office.click("Disable ann@example.com")
+    office.click("Change ann@example.com")
+    office.click("Disable")
     expect ann.send(Server.people.list()) fails e and e.kind is :signed_out
   })
 }
 
-test "staff can't give a role, or change their equals or an admin" with scenarios {
+test "an auditor can't give a role, or change their equals or an admin" with scenarios {
   play(() => {
     ((ann, _), _) = (invited("ann", :auditor), invited("bo", :auditor))
     inviting = Server.people.invite("cy", "cy@example.com", :auditor)
@@ -96,5 +98,52 @@ test "a contact who becomes an auditor leaves their factory, and can't rejoin it
 
     admin.send(Server.people.set_role(ann_id, :contact))
     expect factories_seen_by(ann).is_empty()
+  })
+}
+
+test "an auditor invites a factory's contact, and later moves them" with scenarios, test_tabs {
+  play(() => {
+    (ines, _) = invited("ines", :auditor)
+    (mill, forge) = (add_factory(ines, "Mill"), add_factory(ines, "Forge"))
+    (tab, since) = (ines.open_tab("/factories/{mill}"), checkpoint())
+    expect tab.has_text(css("main"), "until you invite a contact")
+    tab.click("Invite a contact")
+    tab.type("Their name", "Ann")
+    tab.type("Their email", "ann@example.com")
+    tab.click("Invite")
+    expect tab.is_visible("Porto, Portugal · Ann")
+    anonymous().send(Server.reset.set_password(mailed_code("ann", since), "a-password"))
+    ann = signed_in("ann")
+    expect ann.send(Server.factories.one(mill)).details.name == "Mill"
+
+    tab.click("People")
+    expect tab.texts(css("tbody td:nth-child(4)")) == ["", "Mill", ""]
+    tab.click("Change ann@example.com")
+    expect not tab.is_visible("Make auditor")
+    tab.click("Choose their factory")
+    expect tab.value("Their factory") == mill
+    tab.type("Their factory", forge)
+    tab.click("Save")
+    expect tab.texts(css("tbody td:nth-child(4)")) == ["", "Forge", ""]
+    expect ann.send(Server.factories.one(mill)) fails e and e.kind is :not_found
+  })
+}
+
+test "a contact who's invited from the list of people is given a factory"
+    with scenarios, test_tabs {
+  play(() => {
+    admin = signed_in("admin")
+    mill = add_factory(admin, "Mill")
+    tab = admin.open_tab("/people")
+    tab.click("Invite someone")
+    tab.type("Their name", "Ann")
+    tab.type("Their email", "ann@example.com")
+    tab.type("Their factory", mill)
+    tab.click("Invite")
+    expect admin.send(Server.factories.one(mill)).contacts == ["Ann"]
+
+    tab.click("Change ann@example.com")
+    tab.click("Withdraw the invitation")
+    expect admin.send(Server.factories.one(mill)).contacts.is_empty()
   })
 }

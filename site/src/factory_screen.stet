@@ -8,6 +8,7 @@ import ./explanation { Breakdown, Working, YearBar }
 import ./factory_dialogs { EditFactoryDialog }
 import ./labels { DueBadge, RatingBadge, StatusLabel }
 import ./layout { Shell }
+import ./people_dialogs { InviteDialog }
 import ./topic_history { TopicHistory, VisitList }
 
 view FactoryScreen(id: Text) at "/factories/{id}" in Shell {
@@ -28,6 +29,9 @@ pub view FactoryView(factory: FactoryPage) {
     </hgroup>
     if factory.is_auditor { <AuditorButtons factory={factory}/> }
   </header>
+  if factory.contacts.is_empty() and not factory.details.is_retired {
+    <p class="alert">"Nobody at this factory can see its findings until you invite a contact."</p>
+  }
   if factory.details.is_retired {
     <p class="alert">"This factory is no longer audited, so no visit is due."</p>
   }
@@ -45,14 +49,19 @@ pub view FactoryView(factory: FactoryPage) {
 
 view AuditorButtons(factory: FactoryPage) {
   var is_editing = false
+  var is_inviting = false
 
   <div class="row screen-only">
     <button class="ghost" on.click={@is_editing = true}>"Edit"</button>
+    <button class="ghost" on.click={@is_inviting = true}>"Invite a contact"</button>
     <a class="button primary" href="/factories/{factory.id}/new-visit">
       <Icon name={icons.plus}/>
       "Record a visit"
     </a>
   </div>
+  if @is_inviting {
+    <InviteDialog factory_id={factory.id} on.close={@is_inviting = false}/>
+  }
   if @is_editing {
     <EditFactoryDialog id={factory.id} details={factory.details} on.close={@is_editing = false}/>
   }

@@ -1,76 +1,77 @@
-// The staff's list of accounts. For anyone else the query is refused, and they get the error page.
+// The auditors' list of accounts. For anyone else the query is refused, and they get the error
+// page.
+import icons { Icon }
+import extra/data_table { DataTable }
+import widgets/menus { Menu, MenuItem }
 import ../../src/account
 import ../../src/people { Person }
 import ../../src/roles { Role }
-import ./layout { Field, Shell }
+import ./layout { Shell }
+import ./people_dialogs { InviteDialog, MoveDialog }
 
 view PeopleScreen() at "/people" in Shell {
   live everyone = await Server.people.list()
   live me = await Server.account.me()
+  live columns = [
+    data_table.column("name", "Name", cell_class: "wrap"),
+    data_table.column("email", "Email"),
+    data_table.column("role", "Role"),
+    data_table.column("factory", "Factory", filter: true, cell_class: "wrap"),
+    data_table.actions_column("Actions"),
+  ]
+  live table = data_table.table(@everyone, person => person.id, @columns, default_sort: "name")
+  var is_inviting = false
+  var moving: Person? = none
 
   <title>"People"</title>
-  <h1>"People"</h1>
-  <ul class="list">
-    for person in @everyone { <PersonRow person={person} is_admin={@me.is_admin}/> }
-  </ul>
-  <h2>"Invite someone"</h2>
-  <form
-    class="card"
-    on.submit={
-      await Server.people.invite(form)
-      form.reset()
+  <header>
+    <h1>"People"</h1>
+    <button class="primary" on.click={@is_inviting = true}>
+      <Icon name={icons.user_plus}/>
+      "Invite someone"
+    </button>
+  </header>
+  <DataTable table={@table} label="People">
+    view cell(person, field) {
+      match field {
+        "name" => <NameCell person={person}/>
+        "role" => "{person.role.title}"
+        "actions" => <Actions person={person} is_admin={@me.is_admin} on.move={@moving = person}/>
+        else => "{@table.cell_text(person, field)}"
+      }
     }
-  >
-    <Field label="Their name" name="name" required autocomplete="off"/>
-    <Field label="Their email" name="email" type="email" required autocomplete="off"/>
-    <label>
-      "Their role"
-      <select name="role">
-        for role in Role.all.filter(it => @me.is_admin or it is :contact) key role {
-          <option value={role}>{role.name}</option>
-        }
-      </select>
-    </label>
-    if @me.is_admin {
-      <p class="muted">"An admin can demote or disable any other admin, including you."</p>
-    }
-    <button class="primary">"Invite"</button>
-  </form>
+  </DataTable>
+  if @is_inviting {
+    <InviteDialog may_give_roles={@me.is_admin} on.close={@is_inviting = false}/>
+  }
+  if @moving is some(person) { <MoveDialog person={person} on.close={@moving = none}/> }
 }
 
-view PersonRow(person: Person, is_admin: Bool) {
-  <li tabindex="-1">
-    <div>
-      "{person.name} ({person.email})"
-      <small>
-        {person.role.name}
-        if person.is_invited { ", invited" }
-      </small>
-    </div>
-    if person.may_change {
-      for role in Role.all.filter(it => is_admin and it != person.role) key role {
-        <button
-          aria-label="Make {person.email} {role.name}"
-          on.click={await Server.people.set_role(person.id, role)}
-        >
-          "Make {role.name}"
-        </button>
-      }
-      verb = if person.is_disabled { "Enable" } else { "Disable" }
-      <button
-        aria-label="{verb} {person.email}"
-        on.click={await Server.people.set_disabled(person.id, not person.is_disabled)}
-      >
-        {verb}
-      </button>
-      if person.is_invited {
-        <button
-          aria-label="Delete {person.email}"
-          on.click={await Server.people.withdraw(person.id)}
-        >
-          "Delete"
-        </button>
-      }
+view NameCell(person: Person) {
+  "{person.name} "
+  if person.is_invited { <span class="badge primary">"Invited"</span> }
+  if person.is_disabled { <span class="badge">"Disabled"</span> }
+}
+
+view Actions(person: Person, is_admin: Bool, on.move) {
+  if not person.may_change { return }
+  <Menu class="ghost icon small" aria-label="Change {person.email}">
+    view label() { <Icon name={icons.ellipsis}/> }
+    if person.role is :contact {
+      <MenuItem on.click={on.move()}>"Choose their factory"</MenuItem>
     }
-  </li>
+    for role in Role.all.filter(it => is_admin and it != person.role) key role {
+      <MenuItem on.click={await Server.people.set_role(person.id, role)}>
+        "Make {role.title.lower_ascii()}"
+      </MenuItem>
+    }
+    <MenuItem on.click={await Server.people.set_disabled(person.id, not person.is_disabled)}>
+      if person.is_disabled { "Enable" } else { "Disable" }
+    </MenuItem>
+    if person.is_invited {
+      <MenuItem on.click={await Server.people.withdraw(person.id)}>
+        "Withdraw the invitation"
+      </MenuItem>
+    }
+  </Menu>
 }
