@@ -8,6 +8,7 @@ import ./factories { add_factory }
 import ./findings { decide_on, fix }
 import ./main { play }
 import ./people { contact_at, invited }
+import ./photos { one_photo }
 import ./records { Details }
 import ./visits { record_visit }
 
@@ -82,6 +83,6 @@ fn set_up_users(name: Str) -> Customer {
 fn add_history(auditor: TestClient, contact: TestClient, factory_id: Str, name: Str) {
   found = Topic.all.map(topic => (topic, Severity.minor))
   record_visit(auditor, factory_id, "2027-01-04", found, note: "{name} has a problem")
-  fix(contact, factory_id, 1, :fire, text: "{name} cleared the exits")
+  fix(contact, factory_id, 1, :fire, text: "{name} cleared the exits", photos: one_photo(name))
   record_visit(auditor, factory_id, "2027-02-01", [(:fire, :major)], note: "{name} is worse")
 }

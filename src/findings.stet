@@ -2,7 +2,8 @@
 import calls { Seen }
 import time { Date }
 import unicode
-import server/backend { Tx, User }
+import server/backend { After, Tx, User }
+import server/backend_uploads { SavedFile }
 import server/private_rows { Private }
 import ../share/checklist { Note }
 import ../share/scoring { Line, VisitNumber }
@@ -79,25 +80,42 @@ fn current_standing(db: State, viewer: Viewer, line: Line) -> Standing {
   Standing(viewer, finding else fail calls.invalid(no_such_finding))
 }
 
+pub type Photos = calls.Uploads<4, 10_000_000>
+
+// The photos are written to disk first, and NewFix's `save` is the transaction.
 export mutation send_fix(
-  user: User,
-  edit db: State,
-  edit tx: Tx,
+  _: User,
   seen: Seen<Standing>,
   text: FixText,
-) {
-  viewer = access.viewer(db, user, seen.value.factory_id)
-  if viewer.fix_refusal(db, user) is some(reason) { fail calls.forbidden(reason) }
+  photos: Photos,
+) -> After<NewFix, ()> {
+  After(NewFix { seen: seen.value, text, photos })
+}
 
-  standing = current_standing(db, viewer, seen.value.line)
+data NewFix { seen: Standing, text: FixText, photos: Photos }
+
+NewFix is backend_uploads.Change {
+  fn save(self, user: User, edit db: State, edit tx: Tx, files: [SavedFile]) {
+    viewer = access.viewer(db, user, @seen.factory_id)
+    if viewer.fix_refusal(db, user) is some(reason) { fail calls.forbidden(reason) }
+    standing = current_standing(db, viewer, @seen.line)
+    check_needs_fix(standing)
+    Seen.of(@seen).check_unchanged(standing)
+    if files.first_where(file => not file.is_picture()) is some(other) {
+      fail calls.invalid("{other.name} isn't a JPEG, PNG, WebP or GIF picture.")
+    }
+
+    fix = Fix { author_id: user.id, text: @text, sent_at: tx.now, photos: files }
+    db.fixes.insert(standing.fix_key(standing.fixes_sent + 1), Private(standing.factory_id, fix))
+  }
+}
+
+fn check_needs_fix(standing: Standing) {
   match standing.status {
     :in_review => fail calls.invalid("A fix for this is already waiting for the auditor.")
     :fixed => fail calls.invalid("This finding has been closed, so it needs no more fixes.")
-    :needs_fix | :returned => seen.check_unchanged(standing)
+    :needs_fix | :returned => {}
   }
-
-  fix = Fix { author_id: user.id, text, sent_at: tx.now }
-  db.fixes.insert(standing.fix_key(standing.fixes_sent + 1), Private(standing.factory_id, fix))
 }
 
 export mutation decide(

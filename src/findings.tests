@@ -9,6 +9,8 @@ import ./visits { auditor_and_mill, record_visit, scored }
 
 with scenarios
 
+pub const no_photos = Photos { files: [] }
+
 pub fn standing_of(reader: TestClient, factory_id: Str, raised_at: Int, topic: Topic) -> Standing {
   reader.send(Server.findings.one(factory_id, raised_at, topic)).standing
 }
@@ -19,9 +21,10 @@ pub fn fix(
   raised_at: Int,
   topic: Topic,
   text: Str = "Done.",
+  photos: Photos = no_photos,
 ) {
   seen = Seen.of(standing_of(contact, factory_id, raised_at, topic))
-  contact.send(Server.findings.send_fix(seen, text))
+  contact.send(Server.findings.send_fix(seen, text, photos))
 }
 
 pub fn decide_on(
@@ -124,7 +127,8 @@ test "a contact can't accept their own fix, even once they've been made an audit
 test "neither an auditor nor another factory can describe a fix" {
   play(() => {
     (auditor, ann, mill) = mill_with_finding()
-    sending = Server.findings.send_fix(Seen.of(standing_of(ann, mill, 1, :fire)), "Done.")
+    sending =
+      Server.findings.send_fix(Seen.of(standing_of(ann, mill, 1, :fire)), "Done.", no_photos)
     expect auditor.send(sending) fails e and e.kind is :forbidden
     bo = contact_at(add_factory(auditor, "Forge"), "bo")
     expect bo.send(sending) fails e and e.kind is :not_found
@@ -148,7 +152,8 @@ test "when people answer at once, one fix and one decision are saved" {
     simulate(only: [], () => {
       (auditor, ann, mill) = mill_with_finding()
       contacts = [copy ann, contact_at(mill, "bo")]
-      sending = Server.findings.send_fix(Seen.of(standing_of(ann, mill, 1, :fire)), "Done.")
+      sending =
+        Server.findings.send_fix(Seen.of(standing_of(ann, mill, 1, :fire)), "Done.", no_photos)
       sent = tasks.map_index(2, i => contacts[i].post_call(sending))
       expect sent.count(reply => reply.contains("already waiting")) == 1
 
@@ -167,7 +172,8 @@ test "when people answer at once, one fix and one decision are saved" {
 test "a fix is saved once, even if the server crashes or its disk fails" {
   play(() => {
     (_, ann, mill) = mill_with_finding()
-    sending = Server.findings.send_fix(Seen.of(standing_of(ann, mill, 1, :fire)), "Done.")
+    sending =
+      Server.findings.send_fix(Seen.of(standing_of(ann, mill, 1, :fire)), "Done.", no_photos)
     same_call = ann.with_header("idempotency-key", "first-fix")
     _ = simulate(() => same_call.post_call(sending))
     same_call.send(sending)

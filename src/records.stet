@@ -1,6 +1,7 @@
 // The rows that the server saves. A form shows the message that follows each `where`.
 import time { Date }
 import tzdata
+import server/backend_uploads { SavedFile }
 import ../share/checklist { Note }
 import ../share/ratings { Severity }
 import ../share/schedule { VisitDay }
@@ -51,7 +52,7 @@ pub type FixText = Text
     "Describe the fix, in up to 2,000 characters."
 
 // A factory's answer to a finding.
-pub data Fix { author_id: Text, text: FixText, sent_at: Moment }
+pub data Fix { author_id: Text, text: FixText, sent_at: Moment, photos: List<SavedFile> = [] }
 
 pub type Verdict = accepted | returned
 

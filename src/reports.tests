@@ -1,6 +1,6 @@
 import test_tabs { css }
 import server/scenarios { TestClient }
-import ./findings { decide_on, fix, mill_with_finding, standing_of }
+import ./findings { decide_on, fix, mill_with_finding, no_photos, standing_of }
 import ./main { play }
 import ./visits { record_visit, scored }
 
@@ -74,7 +74,8 @@ test "a visit is settled once it has been answered, or followed by another" {
 test "a screen from before a correction can't answer the finding, or withdraw the visit" {
   play(() => {
     (auditor, ann, mill) = mill_with_finding()
-    sending = Server.findings.send_fix(Seen.of(standing_of(ann, mill, 1, :fire)), "Done.")
+    sending =
+      Server.findings.send_fix(Seen.of(standing_of(ann, mill, 1, :fire)), "Done.", no_photos)
     withdrawing = Server.reports.withdraw(Seen.of(report(auditor, mill, 1)))
     _ = auditor.send(making_fire_major(auditor, mill, 1))
     expect ann.send(sending) fails e and e.code == "changed_elsewhere"

@@ -1,12 +1,14 @@
 // The server's routes.
 import server/backend
 import server/http
+import server/verbs { Verbs }
 import ./account
 import ./account_mail
 import ./factories
 import ./findings
 import ./overview
 import ./people
+import ./photos
 import ./reports
 import ./reset
 import ./state { database }
@@ -29,6 +31,7 @@ pub fn add(edit router: backend.Router) {
   reports.add_routes(edit router)
   reset.add_routes(edit router)
   visits.add_routes(edit router)
+  router.stream("GET /photos/:factory_id/:raised_at/:topic_name/:attempt/:index", photos.send)
   backend.add_sign_out(edit router, database)
   router.background(() => account_mail.send_codes(database))
   router.background(() => account_mail.send_links(database))

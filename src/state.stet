@@ -1,6 +1,7 @@
 // What the server saves, and the rules that every change has to follow. Rows are held in memory,
 // and each change is synced to a log on disk before the reply is sent.
 import time { Date }
+import server/attachments
 import server/members
 import server/private_rows { Private }
 import server/saved_state
@@ -47,11 +48,13 @@ pub const store_options: saved_state.Options = saved_state.Options {
     names: :confirmed_emails,
     top_role: Role.admin.rank(),  // so that an admin who leaves can be removed by another
   },
+  files: attachments.Options { max_bytes_per_owner: 2_000_000_000 },
 }
 
 pub State is saved_state.Stored {
   keeps_members = true
   keeps_jobs = true
+  keeps_files = true
   staff_role = Role.auditor.rank()
 
   // This runs after every change, whichever mutation or job made it. If a rule is broken, nothing

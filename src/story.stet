@@ -11,7 +11,7 @@ pub type Happening =
   | raised(Rating)
   | seen_again(Rating)
   | carried_over(Rating)
-  | fix_sent
+  | fix_sent(attempt: Size, photos: Size)
   | returned
   | accepted
   | came_back(VisitNumber)
@@ -48,9 +48,9 @@ fn visit_events(db: State, so_far: History, finding: Finding) -> List<Event> {
 
 fn fix_events(db: State, factory: Factory, finding: Finding) -> List<Event> {
   var found = List<Event>()
-  for attempt in finding.attempts {
+  for i, attempt in finding.attempts {
     found.push(Event {
-      what: :fix_sent,
+      what: :fix_sent(i + 1, attempt.fix.photos.size),
       day: factory.today(attempt.fix.sent_at),
       person: account.name_of(db, attempt.fix.author_id),
       text: attempt.fix.text,

@@ -3,16 +3,18 @@ import calls { Seen }
 import widgets/dialog
 import widgets/toasts
 import ../../src/findings { Standing }
+import ../../src/records { FixText }
+import ./photos { Photo, PhotoPicker }
 
 pub view FixForm(seen: Seen<Standing>) {
-  <form
-    class="card"
-    key={1}
-    on.submit={
-      await Server.findings.send_fix(seen, form)
-      toasts.show("Your fix has been sent to the auditor.", kind: :success)
-    }
-  >
+  var chosen = List<Photo>()
+
+  fn send(text: FixText) {
+    await Server.findings.send_fix(seen, text, @chosen.map(photo => photo.file))
+    toasts.show("Your fix has been sent to the auditor.", kind: :success)
+  }
+
+  <form class="card" key={1} on.submit={await send(form)}>
     <div>
       <label>
         "Describe your fix"
@@ -22,6 +24,7 @@ pub view FixForm(seen: Seen<Standing>) {
         "Say what you changed, and what will keep the problem from coming back. You can't edit this once it's sent."
       </small>
     </div>
+    <PhotoPicker photos={edit @chosen}/>
     <footer><button class="primary">"Send to the auditor"</button></footer>
   </form>
 }

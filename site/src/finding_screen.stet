@@ -9,6 +9,7 @@ import ../../src/story { Event, Happening }
 import ./answer_forms { FixForm, ReviewForm }
 import ./labels { RatingBadge, StatusLabel, points_text }
 import ./layout { BackLink, Shell }
+import ./photos { Gallery }
 
 view FindingScreen(
   factory_id: Text,
@@ -77,8 +78,17 @@ view EventItem(factory_id: Str, line: Line, happened: Event) {
       </h2>
       <small class="muted">"{happened.person} · {locale.date(happened.day)}"</small>
       if not happened.text.is_blank() { <p class="written">{happened.text}</p> }
+      if happened.what is :fix_sent(attempt, count) and count > 0 {
+        <Gallery
+          addresses={List.filled_by(count, i => photo_address(factory_id, line, attempt, i))}
+        />
+      }
     </div>
   </li>
+}
+
+fn photo_address(factory_id: Str, line: Line, attempt: Size, index: Size) -> Url {
+  "/photos/{factory_id}/{line.raised_at}/{line.topic.name}/{attempt}/{index}"
 }
 
 fn headline(what: Happening) -> Text {
@@ -86,7 +96,7 @@ fn headline(what: Happening) -> Text {
     :raised(rating) => "Found, and rated {rating.name}"
     :seen_again(rating) => "Seen again while open, and counted once as {rating.name}"
     :carried_over(rating) => "Still open at a visit, and counted once as {rating.name}"
-    :fix_sent => "Fix described"
+    :fix_sent(_, _) => "Fix described"
     :returned => "Fix returned"
     :accepted => "Fix accepted"
     :came_back(number) => "Came back at visit {number}"
@@ -104,7 +114,7 @@ fn icon(what: Happening) -> icons.Drawing {
     :raised(_) => icons.flag
     :seen_again(_) => icons.eye
     :carried_over(_) => icons.clock
-    :fix_sent => icons.wrench
+    :fix_sent(_, _) => icons.wrench
     :returned => icons.reply
     :accepted => icons.check
     :came_back(_) => icons.rotate_ccw
