@@ -10,6 +10,7 @@ import ../share/scoring { Line, VisitNumber }
 import ../share/topics { Topic }
 import ./access { Viewer }
 import ./history { Finding, History, Status }
+import ./notices
 import ./records { Fix, FixText, Review, Verdict }
 import ./state { FixKey, State }
 import ./story { Event }
@@ -139,4 +140,6 @@ export mutation decide(
   day = viewer.factory(db).today(tx.now)
   review = Review { auditor_id: user.id, verdict, note, decided_at: tx.now, day }
   db.reviews.insert(key, Private(standing.factory_id, review))
+  news: notices.News = if verdict is :accepted { :fix_accepted } else { :fix_returned }
+  notices.tell_contacts(db, edit tx, standing.factory_id, news)
 }

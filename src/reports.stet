@@ -9,6 +9,7 @@ import ../share/topics { Topic }
 import ./access { Viewer }
 import ./account
 import ./history
+import ./notices
 import ./records { Observation, Visit }
 import ./state { State }
 import ./visits { VisitForm }
@@ -109,15 +110,17 @@ export mutation correct(
   if checklist_of(visit) != checklist_of(saved) {
     visit.corrected_by = tx.user_id
     db.visits.put((factory_id, number), Private(factory_id, visit))
+    notices.tell_contacts(db, edit tx, factory_id, :visit_corrected)
   }
 
   checklist_of(visit)
 }
 
 // For a visit that should never have been recorded, as when it's under the wrong factory.
-export mutation withdraw(staff: Staff, edit db: State, seen: Seen<Report>) {
+export mutation withdraw(staff: Staff, edit db: State, edit tx: Tx, seen: Seen<Report>) {
   (user, factory_id, number) = (User.of_staff(staff), seen.value.factory_id, seen.value.number)
   _ = visit_to_change(db, access.viewer(db, user, factory_id), number)
   seen.check_unchanged(one(user, db, factory_id, number))
   db.visits.remove((factory_id, number))
+  notices.tell_contacts(db, edit tx, factory_id, :visit_withdrawn)
 }

@@ -6,6 +6,7 @@ import ./account
 import ./account_mail
 import ./factories
 import ./findings
+import ./notices
 import ./overview
 import ./people
 import ./photos
@@ -35,6 +36,7 @@ pub fn add(edit router: backend.Router) {
   backend.add_sign_out(edit router, database)
   router.background(() => account_mail.send_codes(database))
   router.background(() => account_mail.send_links(database))
+  router.background(() => notices.send_all())
 }
 
 // Says who sent each request.

@@ -8,6 +8,7 @@ import ../share/checklist { Check, Checklist }
 import ../share/scoring { Past, VisitNumber }
 import ./access
 import ./history
+import ./notices
 import ./records { Factory, Observation, Visit }
 import ./state { State }
 
@@ -37,6 +38,7 @@ export mutation record(
   seen.check_unchanged(past, message: past_has_changed)
   visit = scored_visit(checklist, past, viewer.factory(db).today(tx.now), tx.user_id)
   db.visits.insert((factory_id, past.next_number()), Private(factory_id, visit))
+  notices.tell_contacts(db, edit tx, factory_id, :visit_recorded)
   past.next_number()
 }
 

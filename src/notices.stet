@@ -1,0 +1,60 @@
+// Mails a factory's contacts when the auditor has done something. A mail only says what kind of
+// thing it was, so the findings themselves stay behind the sign-in.
+import error
+import json { Json }
+import smtp
+import server/backend { Tx }
+import server/jobs
+import server/mail
+import ./mail_settings { Mailer }
+import ./state { database, State }
+
+pub table News    | subject: Str {
+  visit_recorded  | "Your audit report is ready"
+  visit_corrected | "Your audit report has been corrected"
+  visit_withdrawn | "Your audit report has been withdrawn"
+  fix_accepted    | "Your fix has been accepted"
+  fix_returned    | "Your fix has been returned"
+}
+
+data Notice { user_id: Text, factory_id: Text, news: News }
+
+Notice is Json { is_saved = true }
+
+data Notices {}
+
+Notices is jobs.Queue {
+  name = "notices"
+  Value = Notice
+}
+
+// The mails are queued in the same change as their news, so a crash can't lose them.
+pub fn tell_contacts(db: State, edit tx: Tx, factory_id: Str, news: News) {
+  for user_id in db.contacts.all_with_key(it => it.factory, factory_id).keys() {
+    Notices {}.add(edit tx, factory_id, Notice { user_id, factory_id, news })
+  }
+}
+
+// Runs until the server stops. account_mail logs what's wrong with the settings.
+pub fn send_all() {
+  (mailer, site_url) = (mail_settings.mailer(), mail_settings.site_url()) catch _ { return }
+  Notices {}.run_calls(database, :one_peer, job => send(mailer, site_url, job))
+}
+
+fn send(mailer: Mailer, site_url: Href, job: jobs.Job<Notice>) {
+  Notice { user_id, factory_id, news } = job.value
+  member = database.members().get(user_id) else return
+  if member.disabled or database.state().contacts.get(user_id) != factory_id { return }
+
+  address = smtp.Address.parse_international(member.name)
+    else fail jobs.give_up(error.other("a contact's address can't be mailed"))
+  link: Href = "{site_url}/factories/{factory_id}"
+  message = smtp.Mail {
+    sender: smtp.Mailbox { name: "", address: mailer.sender },
+    to: [smtp.Mailbox { name: "", address }],
+    subject: news.subject,
+    text: "{news.subject}. Sign in to see where your factory stands:\n\n{link}\n",
+  }
+
+  jobs.require_sent(mail.try_send_smtp(mailer.relay, job.idempotency_key, message))
+}

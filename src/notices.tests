@@ -1,0 +1,49 @@
+import server/scenarios { Checkpoint, checkpoint, last_as_reply, wait }
+import ./factories { add_factory }
+import ./findings { decide_on, fix, mill_with_finding }
+import ./main { play }
+import ./people { contact_at, invited }
+import ./records { Verdict }
+import ./visits { record_visit }
+
+with scenarios
+
+fn mail_count(name: Str, since: Checkpoint) -> Int {
+  since.outgoing_calls("MAIL {name}@example.com").size
+}
+
+fn last_mail_to_ann(since: Checkpoint) -> Text {
+  wait(1m)
+  copy last_as_reply(since.outgoing_calls("MAIL ann@example.com")).body
+}
+
+test "a factory's contacts hear of a decision and a visit, but not what was written" {
+  play(() => {
+    (auditor, ann, mill) = mill_with_finding()
+    fix(ann, mill, 1, :fire)
+    since = checkpoint()
+    verdict = each(Verdict.accepted, Verdict.returned)
+    decide_on(auditor, mill, 1, :fire, verdict, note: "A private note.")
+    expect last_mail_to_ann(since).starts_with("Your fix has been {verdict.name}.")
+
+    record_visit(auditor, mill, "2027-03-01", [(:wages, :major)])
+    expect last_mail_to_ann(since).lines() == [
+      "Your audit report is ready. Sign in to see where your factory stands:",
+      "",
+      "https://app.example/factories/{mill}",
+    ]
+    expect mail_count("ann", since) == 2
+  })
+}
+
+test "nothing is mailed to another factory, or to someone who has been disabled" {
+  play(() => {
+    (auditor, _, mill) = mill_with_finding()
+    _ = contact_at(add_factory(auditor, "Forge"), "bo")
+    auditor.send(Server.people.set_disabled(invited("cy", factory_id: mill).1, true))
+    since = checkpoint()
+    record_visit(auditor, mill, "2027-03-01", [])
+    wait(1m)
+    expect ["ann", "bo", "cy"].map(name => mail_count(name, since)) == [1, 0, 0]
+  })
+}
