@@ -1,3 +1,4 @@
+import calls { Seen }
 import server/access_test { Customer }
 import server/scenarios { TestClient, anonymous }
 import server/two_worlds
@@ -5,16 +6,15 @@ import ../share/ratings { Severity }
 import ../share/topics { Topic }
 import ./account { joined, signed_in }
 import ./factories { add_factory }
-import ./findings { decide_on, fix }
+import ./findings { Standing, decide_on, fix, mill_with_finding, no_photos, standing_of }
 import ./main { play }
 import ./people { contact_at, invited }
 import ./photos { one_photo }
 import ./records { Details }
 import ./visits { record_visit }
 
-// This fails if a user can see or change what's another's, or use what's only for staff. It finds
-// each export by itself, so keep it when you replace the example. If the app is meant to share
-// something, list that here.
+// This fails if one factory can see or change another's rows, or use what's only for auditors. It
+// finds each export by itself.
 test "each route keeps users apart" with scenarios {
   set_time_limit(5m)
   access_test.run(play, set_up_users, [
@@ -23,20 +23,48 @@ test "each route keeps users apart" with scenarios {
   ])
 }
 
-// The test above lets a `:shared` route send anything. This one plays a scene twice, changing only
-// a secret, and fails if any route then sends an outsider something different. Copy it for each
-// thing that your app hides, such as a private title or a bid.
-test "only staff can tell what a member's email address is" with scenarios {
+// Each of these plays a scene twice, changing only a secret, and fails if any route then sends an
+// outsider something different.
+test "only auditors can tell what someone's email address is" with scenarios {
   set_time_limit(5m)
   two_worlds.run(play, worlds => {
-    (admin, (bo, _)) = (signed_in("admin"), invited("bo"))
+    (admin, ann, mill) = mill_with_finding()
     _ = worlds.secretly_either(
       owner: admin,
-      outsiders: [bo, anonymous()],
-      () => admin.post_call(Server.people.invite("Ann", "ann@example.com", :contact)),
-      () => admin.post_call(Server.people.invite("Ann", "amy@example.com", :contact)),
+      outsiders: [ann, anonymous()],
+      () => admin.post_call(Server.people.invite("Cy", "cy@example.com", :contact, mill)),
+      () => admin.post_call(Server.people.invite("Cy", "cyd@example.com", :contact, mill)),
     )
+    try_to_answer([ann, anonymous()], standing_of(admin, mill, 1, :fire))
   })
+}
+
+test "a factory can't tell what has happened at another" with scenarios {
+  set_time_limit(5m)
+  two_worlds.run(play, worlds => {
+    (auditor, ann, mill) = mill_with_finding()
+    forge = add_factory(auditor, "Forge")
+    record_visit(auditor, forge, "2027-02-01", [(:fire, :minor)])
+    bo = contact_at(forge, "bo")
+    before = standing_of(ann, mill, 1, :fire)
+    _ = worlds.secretly(owner: ann, outsiders: [bo, anonymous()], () => {
+      fix(ann, mill, 1, :fire, photos: one_photo("a clear exit"))
+      decide_on(auditor, mill, 1, :fire, :accepted)
+      record_visit(auditor, mill, "2027-03-01", [(:fire, :major)])
+      auditor.post_call(Server.factories.add(Details { name: "Kiln", place: "Stoke" }))
+    })
+
+    try_to_answer([bo, anonymous()], before)
+    worlds.also_get(["/photos/{mill}/1/fire/1/0"])
+  })
+}
+
+// two_worlds can't make up these calls.
+fn try_to_answer(outsiders: [TestClient], standing: Standing) {
+  for outsider in outsiders {
+    _ = outsider.post_call(Server.findings.decide(Seen.of(standing), :accepted, ""))
+    _ = outsider.post_call(Server.findings.send_fix(Seen.of(standing), "Done.", no_photos))
+  }
 }
 
 // List what a lower role may use after `except`, so that a route that's added later is refused too.
@@ -84,5 +112,6 @@ fn add_history(auditor: TestClient, contact: TestClient, factory_id: Str, name: 
   found = Topic.all.map(topic => (topic, Severity.minor))
   record_visit(auditor, factory_id, "2027-01-04", found, note: "{name} has a problem")
   fix(contact, factory_id, 1, :fire, text: "{name} cleared the exits", photos: one_photo(name))
+  expect contact.get("/photos/{factory_id}/1/fire/1/0").status() == 200
   record_visit(auditor, factory_id, "2027-02-01", [(:fire, :major)], note: "{name} is worse")
 }
