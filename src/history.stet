@@ -83,6 +83,10 @@ pub fn History.open_findings(self) -> List<Finding> {
   @findings.filter(it => it.status() is not :fixed).sorted_by(it => -it.line.points())
 }
 
+pub fn History.in_review(self) -> List<Finding> {
+  @findings.filter(it => it.status() is :in_review)
+}
+
 pub fn History.watched_topics(self, today: Date) -> List<Topic> {
   past = @past()
   Topic.all.filter(topic => {

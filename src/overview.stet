@@ -76,7 +76,7 @@ fn schedule_row(id: Str, factory: Factory, so_far: History, now: Moment) -> Sche
 }
 
 fn waiting_fixes(factory_id: Str, factory: Factory, so_far: History) -> List<WaitingFix> {
-  so_far.findings.filter(finding => finding.status() is :in_review).filter_map(finding => {
+  so_far.in_review().filter_map(finding => {
     Fix { text, sent_at, .. } = try finding.attempts.last()?.fix
     WaitingFix { factory_id, factory_name: factory.details.name, line: finding.line, text, sent_at }
   })

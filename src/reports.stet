@@ -87,8 +87,8 @@ export query correction_form(
 ) -> CorrectionForm {
   viewer = access.viewer(db, User.of_staff(staff), factory_id)
   saved = checklist_of(visit_to_change(db, viewer, number))
-  past = history.load_without_latest(db, viewer).past()
-  CorrectionForm { form: VisitForm(viewer.factory(db), now, past), saved }
+  form = VisitForm(viewer.factory(db), now, history.load_without_latest(db, viewer))
+  CorrectionForm { form, saved }
 }
 
 export mutation correct(

@@ -5,23 +5,28 @@ import unicode
 import server/backend { Now, Staff, Tx, User }
 import server/private_rows { Private }
 import ../share/checklist { Check, Checklist }
-import ../share/scoring { Past, VisitNumber }
+import ../share/scoring { Line, Past, VisitNumber }
 import ./access
-import ./history
+import ./history { History }
 import ./notices
 import ./records { Factory, Observation, Visit }
 import ./state { State }
 
 // `past` lets the page show how each topic will count, before the visit is saved.
-pub data VisitForm { factory_name: Text, today: Date, past: Past }
+pub data VisitForm { factory_name: Text, today: Date, past: Past, in_review: List<Line> }
 
-pub fn VisitForm.new(factory: Factory, now: Moment, take past: Past) -> VisitForm {
-  VisitForm { factory_name: factory.details.name, today: factory.today(now), past }
+pub fn VisitForm.new(factory: Factory, now: Moment, so_far: History) -> VisitForm {
+  VisitForm {
+    factory_name: factory.details.name,
+    today: factory.today(now),
+    past: so_far.past(),
+    in_review: so_far.in_review().map(finding => finding.line),
+  }
 }
 
 export query blank_form(staff: Staff, db: State, now: Now, factory_id: Text) -> VisitForm {
   viewer = access.viewer(db, User.of_staff(staff), factory_id)
-  VisitForm(viewer.factory(db), now, history.load(db, viewer).past())
+  VisitForm(viewer.factory(db), now, history.load(db, viewer))
 }
 
 // The auditor was shown a score that came from `seen`, so this refuses to save a different one.

@@ -209,3 +209,20 @@ test "a fix that's accepted while the form is open stops the first save" with te
     expect scored(ann, mill, 2) == ["fire critical, from visit 2"]
   })
 }
+
+test "the form points to a fix that's waiting, and keeps what was typed meanwhile" with test_tabs {
+  play(() => {
+    (auditor, ann, mill) = mill_with_finding()
+    fix(ann, mill, 1, :fire)
+    tab = auditor.open_tab("/factories/{mill}/new-visit")
+    tab.click("Wages: Major")
+    tab.type("Wages: what you saw", "No payslips.")
+    tab.click("A fix for Fire safety")
+    tab.click("Accept fix")
+    tab.click("Accept")
+    tab.back()
+    expect tab.value("Wages: what you saw") == "No payslips."
+    expect tab.has_text(css(".preview"), "With 3 points")
+      and not tab.is_visible("A fix for Fire safety")
+  })
+}

@@ -11,6 +11,7 @@ import ../../share/topics { Topic }
 import ../../src/reports
 import ../../src/visits
 import ./checklist_fields { ChecklistFields }
+import ./labels
 import ./layout { BackLink, Shell }
 
 view NewVisit(factory_id: Text) at "/factories/{factory_id}/new-visit" in Shell {
@@ -26,6 +27,14 @@ view NewVisit(factory_id: Text) at "/factories/{factory_id}/new-visit" in Shell 
     <BackLink factory_id={factory_id} name={@sheet.factory_name}/>
     <h1>"Record visit {@sheet.past.next_number()}"</h1>
   </hgroup>
+  for line in @sheet.in_review {
+    <p class="alert warning">
+      <span>
+        <a href={labels.finding_link(factory_id, line)}>"A fix for {line.topic.title}"</a>
+        " is waiting for review. Its finding counts at this visit unless it's accepted by the day of the visit."
+      </span>
+    </p>
+  }
   <form
     class="full"
     edits={edit @draft}
