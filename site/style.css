@@ -16,6 +16,9 @@ fieldset:is([name=code], [name=chosen_factory]) { display: contents }
 .back { display: inline-flex; align-items: center; gap: .125rem; color: var(--muted-foreground); text-decoration: none }
 .back:hover { color: var(--foreground) }
 .excerpt { display: -webkit-box; -webkit-box-orient: vertical; -webkit-line-clamp: 2; margin: 0; overflow: hidden; overflow-wrap: anywhere }
+.list small { white-space: normal }
+.alert { max-width: none }
+.guide h2:not(:first-child) { margin-top: 2rem }
 .written { white-space: pre-wrap; overflow-wrap: anywhere }
 
 /* Each rating has one color, wherever it's shown. */
@@ -40,3 +43,7 @@ a.row-link { font-weight: 600 }
 .points { min-width: 4rem; text-align: end; font-weight: 600 }
 
 @media print { .screen-only { display: none } }
+
+/* The look only styles the brand in the top bar. */
+main .brand { display: flex; align-items: center; gap: .5rem; color: inherit; font-size: 1.125rem; font-weight: 700; text-decoration: none }
+main .brand svg { box-sizing: content-box; padding: .4rem; border-radius: var(--radius); background: var(--primary); color: var(--primary-foreground) }

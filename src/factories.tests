@@ -146,7 +146,7 @@ test "the grid keeps to the last six visits, and the list has them all" with tes
     }
 
     tab = auditor.open_tab("/factories/{mill}")
-    expect tab.texts(css(".topic-grid th"))[1] == "Feb 1, 2026"
+    expect tab.texts(css(".topic-grid th"))[1] == "Visit 2 · Feb 2026"
     expect grid_row(tab, 1).count(cell => cell == "Still open") == 6
     expect tab.count(css(".visits li")) == 7
   })

@@ -211,7 +211,7 @@ test "a fix goes back and forth until it's accepted, and each side sees the othe
     office.click("Accept")
     expect office.texts(css("hgroup .status")) == ["Fixed"]
     expect office.texts(css(".story h2")) == [
-      "Found, and rated minor",
+      "Found, and counted as minor",
       "Fix described",
       "Fix returned",
       "Fix described",
@@ -228,7 +228,7 @@ test "a fix is sent once, whatever the network does" with test_tabs {
     tab.set_network(each(:lost_request(1), :lost_reply(1), :repeat(5s)))
     tab.click("Send to the auditor")
     wait(45s)
-    expect tab.texts(css(".story h2")) == ["Found, and rated minor", "Fix described"]
+    expect tab.texts(css(".story h2")) == ["Found, and counted as minor", "Fix described"]
     expect not tab.has_text(css("body"), "already waiting")
   })
 }
@@ -260,7 +260,7 @@ test "an open finding's story has each visit that it counted at" with test_tabs 
     fix(ann, mill, 1, :fire)
     record_visit(auditor, mill, "2027-02-20", [(:fire, :major)])
     expect ann.open_tab("/factories/{mill}/findings/1/fire").texts(css(".story h2")) == [
-      "Found, and rated minor",
+      "Found, and counted as minor",
       "Still open at a visit, and counted once as minor",
       "Seen again while open, and counted once as major",
       "Fix described",

@@ -92,7 +92,7 @@ pub State is saved_state.Stored {
     tx.guard_rule("visits are in the order of their days, and none is in the future", are_in_order)
 
     can_be_corrected = visits.all_changes(before.visits, (key, old_visit, _) => {
-      old_visit is none or not (visits.has((key.0, key.1 + 1)) or fixes.count_under(key) > 0)
+      old_visit is none or not (visits.has((key.0, Size(key.1 + 1))) or fixes.count_under(key) > 0)
     })
 
     tx.guard_rule("only the latest visit changes, and only until it's answered", can_be_corrected)

@@ -166,10 +166,10 @@ test "the form shows how each topic will count, and the report agrees" with test
     tab.click("Save the visit")
     expect tab.address() == "/factories/{mill}/visits/3"
     expect tab.texts(css(".due")) == ["October 31, 2027"]
-    expect tab.texts(css(".report a"))
+    expect tab.texts(css(".breakdown a"))
       == ["Fire safety", "Machine guarding", "Chemicals", "Working hours"]
-    expect tab.texts(css(".report .points")) == ["3 points", "3 points", "3 points", "1 point"]
-    expect tab.texts(css(".report p")) == ["The barrier has been moved."]
+    expect tab.texts(css(".breakdown .points")) == ["3 points", "3 points", "3 points", "1 point"]
+    expect tab.texts(css(".breakdown p")) == ["The barrier has been moved."]
   })
 }
 

@@ -6,3 +6,5 @@
 .taken.repeat { background-image: repeating-linear-gradient(135deg, #fff5 0 4px, transparent 4px 9px) }
 figcaption { display: flex; justify-content: space-between; gap: 1rem; color: var(--muted-foreground); font-size: .8125rem }
 figcaption > :last-child { text-align: end }
+.breakdown li { display: grid; grid-template-columns: minmax(0, 1fr) auto auto; gap: .125rem .75rem; justify-items: start }
+.breakdown :is(p, small) { grid-column: 1 / -1; margin: 0 }

@@ -1,9 +1,9 @@
 // Shows how a visit's findings set the day of the next audit.
 import icons { Icon }
 import locale
-import ../../share/ratings
 import ../../share/schedule { VisitDay, longest_weeks, shortest_weeks, weeks_per_point }
 import ../../share/scoring { Line, VisitNumber }
+import ../../src/records { Observation }
 import ./labels { RatingBadge, points_text, weeks_text }
 
 // A year, drawn from the visit onward. Each finding takes its share off the far end.
@@ -29,7 +29,7 @@ pub view YearBar(visited: VisitDay, lines: List<Line>) {
   </figure>
 }
 
-pub fn heaviest_first(lines: [Line]) -> List<Line> { lines.sorted_by(line => -line.points()) }
+fn heaviest_first(lines: [Line]) -> List<Line> { lines.sorted_by(line => -line.points()) }
 
 // The sum, and what the repeats have added to it.
 pub view Working(visited: VisitDay, lines: List<Line>) {
@@ -64,7 +64,7 @@ fn working(points: Size) -> Text {
 }
 
 // Why a finding counts as it does at the visit with this number.
-pub fn reason(line: Line, number: VisitNumber) -> Text {
+fn reason(line: Line, number: VisitNumber) -> Text {
   if line.raised_at != number {
     return "Still open from visit {line.raised_at}, and counted once"
   }
@@ -73,16 +73,23 @@ pub fn reason(line: Line, number: VisitNumber) -> Text {
   "Raised from {line.severity.name}: found at visit {earlier}, fixed, and back again"
 }
 
-pub view Breakdown(factory_id: Str, number: VisitNumber, lines: List<Line>) {
+// With `observations`, this also quotes what the auditor saw.
+pub view Breakdown(
+  factory_id: Str,
+  number: VisitNumber,
+  lines: List<Line>,
+  observations: List<Observation> = [],
+) {
   <ul class="list breakdown" aria-label="Points">
     for line in heaviest_first(lines) {
       <li>
-        <div>
-          <a href={labels.finding_link(factory_id, line)}>{line.topic.title}</a>
-          <small>{reason(line, number)}</small>
-        </div>
+        <a href={labels.finding_link(factory_id, line)}>{line.topic.title}</a>
         <RatingBadge line={line}/>
         <span class="points number">{points_text(line.points())}</span>
+        if observations.first_where(it => it.topic == line.topic) is some(seen) {
+          <p class="written">{seen.note}</p>
+        }
+        <small class="muted">{reason(line, number)}</small>
       </li>
     }
   </ul>

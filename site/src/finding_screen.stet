@@ -93,7 +93,7 @@ fn photo_address(factory_id: Str, line: Line, attempt: Size, index: Size) -> Url
 
 fn headline(what: Happening) -> Text {
   match what {
-    :raised(rating) => "Found, and rated {rating.name}"
+    :raised(rating) => "Found, and counted as {rating.name}"
     :seen_again(rating) => "Seen again while open, and counted once as {rating.name}"
     :carried_over(rating) => "Still open at a visit, and counted once as {rating.name}"
     :fix_sent(_, _) => "Fix described"

@@ -9,7 +9,7 @@ view GuideScreen() at "/guide" in Shell {
   <title>"How it works"</title>
   <h1>"How it works"</h1>
   <div class="panels">
-    <div class="stack">
+    <div class="guide">
       <h2>"Every finding has points"</h2>
       <dl class="stats">
         for rating in Rating.all {

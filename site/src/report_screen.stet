@@ -6,10 +6,9 @@ import router
 import widgets/dialog
 import widgets/toasts
 import ../../share/schedule
-import ../../share/scoring { Line, VisitNumber }
+import ../../share/scoring { VisitNumber }
 import ../../src/reports { Report }
-import ./explanation { Working, YearBar }
-import ./labels { RatingBadge, points_text }
+import ./explanation { Breakdown, Working, YearBar }
 import ./layout { BackLink, Shell }
 
 view ReportScreen(
@@ -34,28 +33,15 @@ view ReportScreen(
     <div class="stack">
       if not @report.summary.is_blank() { <p class="written">{@report.summary}</p> }
       if @report.lines.is_empty() { <p class="empty">"Nothing was found at this visit."</p> }
-      <ul class="list report">
-        for line in explanation.heaviest_first(@report.lines) {
-          <ReportLine report={@report} line={line}/>
-        }
-      </ul>
+      <Breakdown
+        factory_id={factory_id}
+        number={number}
+        lines={@report.lines}
+        observations={@report.observations}
+      />
     </div>
     <Outcome report={@report}/>
   </div>
-}
-
-view ReportLine(report: Report, line: Line) {
-  <li>
-    <div>
-      <a href={labels.finding_link(report.factory_id, line)}>{line.topic.title}</a>
-      if report.observations.first_where(it => it.topic == line.topic) is some(seen) {
-        <p class="written">{seen.note}</p>
-      }
-      <small>{explanation.reason(line, report.number)}</small>
-    </div>
-    <RatingBadge line={line}/>
-    <span class="points number">{points_text(line.points())}</span>
-  </li>
 }
 
 view Outcome(report: Report) {

@@ -45,7 +45,9 @@ fn counts_at(visit: ListedVisit, topic: Topic) -> Bool { visit.lines.any(it => i
 fn grid_columns(visits: [ListedVisit]) -> List<Column> {
   var columns: List<Column> = [data_table.column("title", "Topic", sortable: false)]
   for visit in visits {
-    columns.push(data_table.column("{visit.number}", locale.date(visit.day), has_data: false))
+    label =
+      "Visit {visit.number} · {locale.month_name(visit.day.month, short: true)} {visit.day.year}"
+    columns.push(data_table.column("{visit.number}", label, has_data: false))
   }
 
   columns.push(data_table.column("next", "At the next visit", has_data: false))

@@ -23,10 +23,12 @@ view NewVisit(factory_id: Text) at "/factories/{factory_id}/new-visit" in Shell 
   })
 
   <title>"Record a visit to {@sheet.factory_name}"</title>
-  <hgroup>
-    <BackLink factory_id={factory_id} name={@sheet.factory_name}/>
-    <h1>"Record visit {@sheet.past.next_number()}"</h1>
-  </hgroup>
+  <header>
+    <hgroup>
+      <BackLink factory_id={factory_id} name={@sheet.factory_name}/>
+      <h1>"Record visit {@sheet.past.next_number()}"</h1>
+    </hgroup>
+  </header>
   for line in @sheet.in_review {
     <p class="alert warning">
       <span>
@@ -71,10 +73,12 @@ view CorrectVisit(
   var draft = Draft.of(@correction.saved)
 
   <title>"Correct a visit to {@correction.form.factory_name}"</title>
-  <hgroup>
-    <BackLink factory_id={factory_id} name={@correction.form.factory_name}/>
-    <h1>"Correct visit {number}"</h1>
-  </hgroup>
+  <header>
+    <hgroup>
+      <BackLink factory_id={factory_id} name={@correction.form.factory_name}/>
+      <h1>"Correct visit {number}"</h1>
+    </hgroup>
+  </header>
   <form
     class="full"
     edits={edit @draft}
