@@ -8,7 +8,7 @@ import ./account { joined, signed_in }
 import ./factories { add_factory }
 import ./findings { Standing, decide_on, fix, mill_with_finding, no_photos, standing_of }
 import ./main { play }
-import ./people { contact_at, invited }
+import ./people { contact_at, invited, moving }
 import ./photos { one_photo }
 import ./records { Details }
 import ./visits { record_visit }
@@ -96,14 +96,14 @@ fn set_up_users(name: Str) -> Customer {
   (leaver, leaver_id) = invited("left-{name}", factory_id: factory_id)
 
   // The test varies this call, and may unlink whoever it names. So that's a spare.
-  admin.send(Server.people.set_factory(invited("spare-{name}").1, factory_id))
+  _ = admin.send(moving(invited("spare-{name}").1, none, factory_id))
   add_history(admin, contact, factory_id, name)
   Customer {
     people: [contact],
     staff: [copy admin, copy auditor],  // They may see every factory.
     staff_only: only_for_auditors,
     refused: [(signed_out, "/_calls/account/me"), (auditor, only_for_admins)],
-    leavers: [(leaver, admin.new_call(Server.people.set_factory(leaver_id, none)))],
+    leavers: [(leaver, admin.new_call(moving(leaver_id, factory_id, none)))],
   }
 }
 

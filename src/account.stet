@@ -1,5 +1,5 @@
 // Joining, signing in, and a user's own account.
-import calls
+import calls { Edit }
 import server/backend { Password, Session, User }
 import ../share/joining { anyone_may_join }
 import ./access
@@ -8,9 +8,9 @@ import ./records { Name }
 import ./roles { Role }
 import ./state { database, State }
 
-pub fn name_of(db: State, user_id: Str) -> Text { db.names.get(user_id) else "" }
+pub fn name_of(db: State, user_id: Str) -> Name { db.names.get(user_id) else "Unknown" }
 
-pub data Me { name: Text, is_auditor: Bool, is_admin: Bool }
+pub data Me { name: Name, is_auditor: Bool, is_admin: Bool }
 
 export query me(user: User, db: State) -> Me {
   Me {
@@ -18,6 +18,13 @@ export query me(user: User, db: State) -> Me {
     is_auditor: access.is_auditor(user),
     is_admin: user.role >= Role.admin.rank(),
   }
+}
+
+// Reports and fixes show this name, and the first admin starts out as "Admin".
+export mutation rename(user: User, edit db: State, change: Edit<Name>) -> Name {
+  name = change.over(name_of(db, user.id))
+  db.names.put(user.id, name)
+  name
 }
 
 // The page calls this twice: the first call mails a code, and the second brings it. Without that, a

@@ -4,7 +4,7 @@
 //
 // Nothing here sets a password or an address, since whoever can do that can sign in as anyone, and
 // read what's private to them. People choose their own passwords, by a link that's mailed to them.
-import calls
+import calls { Edit }
 import fields
 import server/backend { After, Staff, Tx, User }
 import server/members
@@ -31,7 +31,7 @@ pub fn add_first_admin() {
 
 pub data Person {
   key id: Text,
-  name: Text,
+  name: Name,
   email: Text,
   role: Role,
   factory_id: Text?,
@@ -65,9 +65,9 @@ fn person(db: State, staff: Staff, member: members.Member) -> Person {
   }
 }
 
-// Adds a member, and mails them a link. Until they've used it, inviting them again sends a new one.
-// Checking the mail settings needs a port, which a transaction can't use. So this returns `After`,
-// and Invitation's `save` is the transaction.
+// Adds an account, and mails them a link. Until they've used it, inviting them again sends a new
+// one. Checking the mail settings needs a port, which a transaction can't use. So this returns
+// `After`, and Invitation's `save` is the transaction.
 export mutation invite(
   _: Staff,
   name: Name,
@@ -106,9 +106,17 @@ export mutation set_role(staff: Staff, edit db: State, edit tx: Tx, id: Text, ro
 }
 
 // Moves a contact to another factory, or to none.
-export mutation set_factory(_: Staff, edit db: State, edit tx: Tx, id: Text, factory_id: Text?) {
+export mutation set_factory(
+  _: Staff,
+  edit db: State,
+  edit tx: Tx,
+  id: Text,
+  change: Edit<Text?>,
+) -> Text? {
   member = tx.members.get(id) else fail calls.not_found("That person's account has been removed.")
+  factory_id = change.over(db.contacts.get(id))
   link(edit db, id, roles.with_rank(member.role), factory_id)
+  factory_id
 }
 
 fn link(edit db: State, user_id: Str, role: Role, factory_id: Text?) {

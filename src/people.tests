@@ -21,6 +21,10 @@ pub fn contact_at(factory_id: Str, name: Str) -> TestClient {
   invited(name, factory_id: Text(factory_id)).0
 }
 
+pub fn moving(user_id: Str, from: Text?, to: Text?) -> calls.ExportCall<Text?> {
+  Server.people.set_factory(user_id, Edit.of(from, to))
+}
+
 fn id_of(staff: TestClient, name: Str) -> Text {
   everyone = staff.send(Server.people.list())
   copy (everyone.first_where(it => it.email == "{name}@example.com") else panic("not listed")).id
@@ -41,6 +45,7 @@ test "an admin invites an auditor, demotes them, and disables them" with scenari
     expect ann.send(Server.people.list()).size == 2
     office.click("Change ann@example.com")
     office.click("Make factory contact")
+    office.click("Change their role")
     expect ann.send(Server.people.list()) fails e and e.kind is :forbidden
     office.click("Change ann@example.com")
     office.click("Disable")
@@ -78,11 +83,12 @@ test "a contact sees only the factory that an auditor has put them in" with scen
     (mill, forge) = (add_factory(admin, "Mill"), add_factory(admin, "Forge"))
     (ann, ann_id) = invited("ann", factory_id: mill)
     expect factories_seen_by(ann) == ["Mill"] and factories_seen_by(admin) == ["Mill", "Forge"]
-    expect ann.send(Server.people.set_factory(ann_id, forge)) fails e and e.kind is :forbidden
+    expect ann.send(moving(ann_id, mill, forge)) fails e and e.kind is :forbidden
 
-    admin.send(Server.people.set_factory(ann_id, forge))
+    _ = admin.send(moving(ann_id, mill, forge))
+    expect admin.send(moving(ann_id, mill, none)) fails e and e.code == "changed_elsewhere"
     expect factories_seen_by(ann) == ["Forge"]
-    admin.send(Server.people.set_factory(ann_id, none))
+    _ = admin.send(moving(ann_id, forge, none))
     expect factories_seen_by(ann).is_empty()
   })
 }
@@ -93,7 +99,7 @@ test "a contact who becomes an auditor leaves their factory, and can't rejoin it
     mill = add_factory(admin, "Mill")
     (ann, ann_id) = invited("ann", factory_id: mill)
     admin.send(Server.people.set_role(ann_id, :auditor))
-    expect ann.send(Server.people.set_factory(ann_id, mill)) fails e
+    expect ann.send(moving(ann_id, none, mill)) fails e
       and e.message == "An auditor can't belong to a factory."
 
     admin.send(Server.people.set_role(ann_id, :contact))
@@ -141,6 +147,11 @@ test "a contact who's invited from the list of people is given a factory"
     tab.type("Their factory", mill)
     tab.click("Invite")
     expect admin.send(Server.factories.one(mill)).contacts == ["Ann"]
+
+    since = checkpoint()
+    tab.click("Change ann@example.com")
+    tab.click("Send a new link")
+    expect not mailed_code("ann", since).is_empty()
 
     tab.click("Change ann@example.com")
     tab.click("Withdraw the invitation")

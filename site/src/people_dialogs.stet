@@ -1,14 +1,21 @@
 // The dialogs in which an auditor invites someone, or says which factory they belong to.
+import editing { Draft }
 import widgets/dialog { Dialog }
 import widgets/toasts
-import ../../src/factories
+import ../../src/factories { FactoryName }
 import ../../src/people { Person }
 import ../../src/records { Name }
 import ../../src/roles { Role }
 import ./layout { Field }
 
-// With a `factory_id`, this invites a contact for that factory.
-pub view InviteDialog(may_give_roles: Bool = false, factory_id: Text? = none, on.close) {
+// With a `factory_id`, this invites a contact for that factory. Otherwise one is chosen from
+// `listed`.
+pub view InviteDialog(
+  factory_id: Text? = none,
+  listed: List<FactoryName> = [],
+  may_give_roles: Bool = false,
+  on.close,
+) {
   var role = Role.contact
 
   fn invite(name: Name, email: Text, chosen_factory: Text?) {
@@ -35,7 +42,13 @@ pub view InviteDialog(may_give_roles: Bool = false, factory_id: Text? = none, on
       }
       <fieldset name="chosen_factory">
         if @role is :contact and factory_id is none {
-          <FactorySelect name="chosen_factory" blank="Choose a factory" required/>
+          <label>
+            "Their factory"
+            <select name="chosen_factory" required>
+              <option value="">"Choose a factory"</option>
+              <FactoryOptions listed={listed}/>
+            </select>
+          </label>
         }
       </fieldset>
       <p class="muted">{what_they_can_do(@role)}</p>
@@ -47,22 +60,32 @@ pub view InviteDialog(may_give_roles: Bool = false, factory_id: Text? = none, on
   </Dialog>
 }
 
-table what_they_can_do(role: Role) -> Str {
-  :contact => "They'll see this factory's findings, and can describe its fixes."
+pub table what_they_can_do(role: Role) -> Str {
+  :contact => "They'll see their own factory's findings, and can describe its fixes."
   :auditor => "They'll see every factory, and can record visits and review fixes."
   :admin   => "An admin can also give roles, and demote or disable any other admin, including you."
 }
 
-pub view MoveDialog(person: Person, on.close) {
+pub view MoveDialog(person: Person, listed: List<FactoryName>, on.close) {
+  var draft = Draft.of(person.factory_id)
+
   <Dialog aria-label="Choose their factory" on.close={on.close()}>
     <h2>"Where does {person.name} work?"</h2>
     <form
+      edits={edit @draft}
+      key={person.id}
       on.submit={
         await Server.people.set_factory(person.id, form)
         on.close()
       }
     >
-      <FactorySelect name="factory_id" blank="No factory" value={person.factory_id else ""}/>
+      <label>
+        "Their factory"
+        <select value={edit @draft}>
+          <option value="">"No factory"</option>
+          <FactoryOptions listed={listed}/>
+        </select>
+      </label>
       <p class="muted">"They'll see that factory's findings, and no other's."</p>
       <footer>
         <button type="button" on.click={on.close()}>"Cancel"</button>
@@ -72,18 +95,8 @@ pub view MoveDialog(person: Person, on.close) {
   </Dialog>
 }
 
-view FactorySelect(blank: Str, ...select) {
-  live listed = Server.factories.list()
-
-  if @listed is some(choices) {
-    <label>
-      "Their factory"
-      <select ...>
-        <option value="">{blank}</option>
-        for factory in choices.sorted_by(it => it.name) {
-          <option value={factory.id}>"{factory.name} ({factory.place})"</option>
-        }
-      </select>
-    </label>
+view FactoryOptions(listed: List<FactoryName>) {
+  for factory in listed.sorted_by(it => it.name) {
+    <option value={factory.id}>"{factory.name} ({factory.place})"</option>
   }
 }

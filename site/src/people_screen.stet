@@ -2,15 +2,19 @@
 // page.
 import icons { Icon }
 import extra/data_table { DataTable }
+import widgets/dialog
 import widgets/menus { Menu, MenuItem }
+import widgets/toasts
 import ../../src/account
+import ../../src/factories
 import ../../src/people { Person }
 import ../../src/roles { Role }
 import ./layout { Shell }
-import ./people_dialogs { InviteDialog, MoveDialog }
+import ./people_dialogs { InviteDialog, MoveDialog, what_they_can_do }
 
 view PeopleScreen() at "/people" in Shell {
   live everyone = await Server.people.list()
+  live listed = await Server.factories.list()
   live me = await Server.account.me()
   live columns = [
     data_table.column("name", "Name", cell_class: "wrap"),
@@ -21,7 +25,7 @@ view PeopleScreen() at "/people" in Shell {
   ]
   live table = data_table.table(@everyone, person => person.id, @columns, default_sort: "name")
   var is_inviting = false
-  var moving: Person? = none
+  var moving_id: Text? = none
 
   <title>"People"</title>
   <header>
@@ -36,15 +40,21 @@ view PeopleScreen() at "/people" in Shell {
       match field {
         "name" => <NameCell person={person}/>
         "role" => "{person.role.title}"
-        "actions" => <Actions person={person} is_admin={@me.is_admin} on.move={@moving = person}/>
+        "actions" => <Actions
+          person={person}
+          is_admin={@me.is_admin}
+          on.move={@moving_id = person.id}
+        />
         else => "{@table.cell_text(person, field)}"
       }
     }
   </DataTable>
   if @is_inviting {
-    <InviteDialog may_give_roles={@me.is_admin} on.close={@is_inviting = false}/>
+    <InviteDialog listed={@listed} may_give_roles={@me.is_admin} on.close={@is_inviting = false}/>
   }
-  if @moving is some(person) { <MoveDialog person={person} on.close={@moving = none}/> }
+  if @everyone.first_where(it => it.id == @moving_id) is some(person) {
+    <MoveDialog person={person} listed={@listed} on.close={@moving_id = none}/>
+  }
 }
 
 view NameCell(person: Person) {
@@ -61,7 +71,7 @@ view Actions(person: Person, is_admin: Bool, on.move) {
       <MenuItem on.click={on.move()}>"Choose their factory"</MenuItem>
     }
     for role in Role.all.filter(it => is_admin and it != person.role) key role {
-      <MenuItem on.click={await Server.people.set_role(person.id, role)}>
+      <MenuItem on.click={await give_role(person, role)}>
         "Make {role.title.lower_ascii()}"
       </MenuItem>
     }
@@ -69,9 +79,23 @@ view Actions(person: Person, is_admin: Bool, on.move) {
       if person.is_disabled { "Enable" } else { "Disable" }
     </MenuItem>
     if person.is_invited {
+      <MenuItem on.click={await invite_again(person)}>"Send a new link"</MenuItem>
       <MenuItem on.click={await Server.people.withdraw(person.id)}>
         "Withdraw the invitation"
       </MenuItem>
     }
   </Menu>
+}
+
+// One slip here could show a factory all the others, so this asks first.
+fn give_role(person: Person, role: Role) {
+  question = "Give {person.name} the role of {role.title.lower_ascii()}?"
+  if await dialog.confirm(question, detail: what_they_can_do(role), accept: "Change their role") {
+    await Server.people.set_role(person.id, role)
+  }
+}
+
+fn invite_again(person: Person) {
+  await Server.people.invite(person.name, person.email, person.role, person.factory_id)
+  toasts.show("We've emailed {person.name} a new link.", kind: :success)
 }
