@@ -2,6 +2,7 @@
 // uses the same code to show it beforehand.
 import time { Date }
 import ./ratings { Rating, Severity }
+import ./schedule { VisitDay }
 import ./topics { Topic }
 
 // A factory's visits are numbered from 1. A visit raises at most one finding on a topic, so those
@@ -149,4 +150,14 @@ pub proof fn no_repeat_without_a_fix(past: Past, day: Date, topic: Topic, seen: 
 pub proof fn ignoring_never_pays(past: Past, day: Date, seen: Map<Topic, Severity>) {
   require any earlier in past.findings { earlier.fixed_on is none }
   claim points(past.score(day, seen)) > 0
+}
+
+// A visit that has a repeat always brings the next one forward, unless that would have been only
+// four weeks away even without it.
+pub proof fn a_repeat_comes_sooner(visited: VisitDay, lines: [Line]) {
+  require any line in lines { line.repeat_of is not none }
+
+  spec due = schedule.due_day(visited, points(lines)).day_number()
+  spec due_otherwise = schedule.due_day(visited, points_without_repeats(lines)).day_number()
+  claim due < due_otherwise or due_otherwise == visited.day_number() + 28
 }
