@@ -1,0 +1,99 @@
+#!/usr/bin/env python3
+"""Fills the built server with more factories than one auditor could visit, and sends the largest fix."""
+import http.client
+import json
+import os
+import re
+import subprocess
+import time
+import uuid
+
+FACTORIES = 200
+VISIT_DAYS = [f"{year}-03-01" for year in range(2016, 2026)]
+TOPICS = "fire building machines chemicals protection welfare hours wages hiring voice waste records".split()
+LONGEST_NOTE = "é" * 2000
+PASSWORD = "a long enough password"
+
+
+class Person:
+    def __init__(self, email=None):
+        self.cookie = ""
+        if email:
+            self.call("account/sign_in", email=email, password=PASSWORD)
+
+    def request(self, method, path, body=None, content_type="application/json"):
+        connection = http.client.HTTPConnection("127.0.0.1", int(os.environ["PORT"]), timeout=60)
+        headers = {"content-type": content_type, "cookie": self.cookie, "origin": os.environ["URL"]}
+        connection.request(method, path, body, {**headers, "idempotency-key": str(uuid.uuid4())})
+        reply = connection.getresponse()
+        self.cookie = reply.getheader("set-cookie", self.cookie).split(";")[0]
+        content = reply.read()
+        assert reply.status == 200, (path, reply.status, content)
+        return content
+
+    def call(self, export, **arguments):
+        return json.loads(self.request("POST", f"/_calls/{export}", json.dumps(arguments)))
+
+
+def eventually(attempt):
+    for _ in range(600):
+        try:
+            return attempt()
+        except (ConnectionError, IndexError):
+            time.sleep(0.1)
+    return attempt()
+
+
+def add_factory(auditor, name):
+    factory_id = auditor.call("factories/add", details={"name": name, "place": "Porto", "time_zone": "Europe/Lisbon"})
+    for day in VISIT_DAYS:
+        note = LONGEST_NOTE if day == VISIT_DAYS[-1] else "As seen."
+        checks = [{"topic": topic, "severity": "minor", "note": note} for topic in TOPICS]
+        past = auditor.call("visits/blank_form", factory_id=factory_id)["past"]
+        checklist = {"day": day, "summary": note, "checks": checks}
+        auditor.call("visits/record", factory_id=factory_id, seen=past, checklist=checklist)
+    return factory_id
+
+
+def invite_contact(auditor, factory_id):
+    auditor.call("people/invite", name="Ann", email="ann@example.com", role="contact", factory_id=factory_id)
+    code = eventually(lambda: re.findall(r"/reset#([\w-]+)", open("server.log").read())[0])
+    Person().call("reset/set_password", code=code, password=PASSWORD)
+    return Person("ann@example.com")
+
+
+def check_schedule(auditor):
+    started = time.monotonic()
+    rows = auditor.call("overview/home")["schedule"]["rows"]
+    print(f"The schedule of {len(rows)} factories took {time.monotonic() - started:.3f} s.")
+    assert len(rows) == FACTORIES
+
+    # Twelve minor findings, each counted once, leave 28 weeks.
+    assert {(row["points"], row["due"]) for row in rows} == {(12, "2025-09-13")}
+
+
+def check_largest_fix(contact, factory_id):
+    seen = contact.call("findings/one", factory_id=factory_id, raised_at=1, topic="fire")["standing"]
+    arguments = json.dumps({"seen": seen, "text": LONGEST_NOTE, "photos": 4}).encode()
+    photo = b"GIF89a".ljust(10_000_000, b".")
+    parts = [(b'name="arguments"', arguments)] + [(b'name="photos"; filename="a.gif"', photo)] * 4
+    body = b"".join(b"--edge\r\ncontent-disposition: form-data; %s\r\n\r\n%s\r\n" % part for part in parts)
+    contact.request("POST", "/_calls/findings/send_fix", body + b"--edge--", "multipart/form-data; boundary=edge")
+    assert contact.request("GET", f"/photos/{factory_id}/1/fire/1/3") == photo
+
+
+def main():
+    settings = {**os.environ, "ADMIN_EMAIL": "admin@example.com", "ADMIN_PASSWORD": PASSWORD, "SMTP": "log"}
+    with open("server.log", "w") as log:
+        server = subprocess.Popen([os.environ["PROGRAM"]], env=settings, stdout=log, stderr=log)
+    try:
+        auditor = eventually(lambda: Person("admin@example.com"))
+        factory_ids = [add_factory(auditor, f"Factory {number}") for number in range(FACTORIES)]
+        check_schedule(auditor)
+        check_largest_fix(invite_contact(auditor, factory_ids[0]), factory_ids[0])
+    finally:
+        server.terminate()
+        server.wait()
+
+
+main()
