@@ -73,7 +73,7 @@ fn precedent(so_far: History, line: Line) -> Precedent? {
   raised_at = try line.repeat_of
   earlier = try so_far.finding(raised_at, line.topic)
   fix = try earlier.attempts.last()?.fix.text
-  Precedent { raised_at, note: earlier.note, fix, fixed_on: try earlier.fixed_on() }
+  Precedent { raised_at, note: earlier.first_note, fix, fixed_on: try earlier.fixed_on() }
 }
 
 fn current_standing(db: State, viewer: Viewer, line: Line) -> Standing {

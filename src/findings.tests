@@ -147,6 +147,18 @@ test "an auditor whose screen is behind can't accept a fix that they haven't rea
   })
 }
 
+test "a fix isn't accepted from a screen that doesn't show that the problem was seen again" {
+  play(() => {
+    (auditor, ann, mill) = mill_with_finding()
+    fix(ann, mill, 1, :fire)
+    before_the_visit = Seen.of(standing_of(auditor, mill, 1, :fire))
+    record_visit(auditor, mill, "2027-03-01", [(:fire, :minor)], note: "It's still blocked.")
+    expect auditor.send(Server.findings.decide(before_the_visit, :accepted, "")) fails e
+      and e.code == "changed_elsewhere"
+    expect ann.send(Server.factories.one(mill)).open_findings[0].note == "It's still blocked."
+  })
+}
+
 test "when people answer at once, one fix and one decision are saved" {
   play(() => {
     simulate(only: [], () => {

@@ -6,8 +6,13 @@ import ./access { Attempt, Viewer }
 import ./records { Visit }
 import ./state { State }
 
-// A finding begins at the visit that raised it. `line` is how it counted at its latest visit.
-pub data Finding { line: Line, raised_on: Date, note: Text, attempts: List<Attempt> }
+pub data Finding {
+  line: Line,  // how it counted at its latest visit
+  raised_on: Date,
+  first_note: Text,
+  note: Text,  // what the auditor wrote when they last saw it
+  attempts: List<Attempt>,
+}
 
 pub table Status | title: Str {
   needs_fix      | "Needs a fix"
@@ -47,15 +52,19 @@ fn of_visits(db: State, viewer: Viewer, take visits: List<Visit>) -> History {
   var findings = Map<(VisitNumber, Topic), Finding>()
   for visit in visits {
     for line in visit.lines {
+      seen = visit.observation(line.topic)
       if edit findings.get((line.raised_at, line.topic)) is some(carried_over) {
         carried_over.line = line
+        if seen is some(again) { carried_over.note = again.note }
         continue
       }
 
+      note = seen?.note else panic("a new finding was observed")
       findings[(line.raised_at, line.topic)] = Finding {
         line,
         raised_on: visit.day,
-        note: visit.observation(line.topic)?.note else panic("a new finding was observed"),
+        first_note: note,
+        note,
         attempts: viewer.attempts(db, line.raised_at, line.topic),
       }
     }

@@ -78,6 +78,6 @@ fn returns(db: State, so_far: History, finding: Finding) -> List<Event> {
     what: :came_back(later.line.raised_at),
     day: later.raised_on,
     person: account.name_of(db, so_far.visits[later.line.raised_at - 1].auditor_id),
-    text: later.note,
+    text: later.first_note,
   })
 }
