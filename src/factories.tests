@@ -124,6 +124,7 @@ test "the grid shows each topic at each visit, and what's at stake at the next" 
     Example { ines, rui, mill } = example()
     tab = rui.open_tab("/")
     expect tab.count(css(".topic-grid tbody tr")) == 5
+    expect rui.send(Server.factories.one(mill)).watched == [Topic.records]
     expect grid_row(tab, 1)
       == ["Fire safety", "Major", "Critical repeat", "Counts until it's fixed"]
     expect grid_row(tab, 2) == ["Machine guarding", "–", "Major", "Counts until it's fixed"]
@@ -158,5 +159,21 @@ test "the guide gives the points that are really used" with test_tabs {
     tab.click("How it works")
     expect tab.texts(css(".stats dd")) == ["1 point", "3 points", "6 points"]
     expect tab.has_text(css("main"), "earns 52 weeks. Each point takes off 2, down to 4 weeks.")
+  })
+}
+
+test "a repeat is only blamed for the weeks that it really took off" with test_tabs {
+  play(() => {
+    Example { ines, mill, .. } = example()
+
+    // Four more majors make 25 points. Without the repeats there would be 20, which is 12 weeks.
+    majors = [Topic.wages, :hiring, :voice, :waste].map(topic => (topic, Severity.major))
+    record_visit(ines, mill, "2027-03-21", majors)
+    tab = ines.open_tab("/factories/{mill}")
+    expect tab.texts(css(".due")) == ["April 18, 2027"]
+    expect tab.has_text(
+      css(".repeats"),
+      "by 8 weeks. Without them, it would be due on Jun 13, 2027.",
+    )
   })
 }

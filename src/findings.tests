@@ -1,10 +1,12 @@
 import tasks
 import test_tabs { css }
 import server/scenarios { TestClient, becomes_true, move_clock, wait }
+import ./account { signed_in }
 import ./examples { Example, example }
 import ./factories { add_factory }
 import ./main { play }
 import ./people { contact_at, invited }
+import ./records { Details }
 import ./visits { auditor_and_mill, record_visit, scored }
 
 with scenarios
@@ -91,6 +93,20 @@ test "a problem that stays away for two visits is forgiven" {
     }
 
     expect scored(ann, mill, clean_visits + 2) == [expected]
+  })
+}
+
+test "a fix is dated by the factory's clock, so one that's accepted in its evening counts that day" {
+  play(() => {
+    auditor = signed_in("admin")
+    details = Details { name: "Bajío", place: "León", time_zone: "America/Mexico_City" }
+    leon = auditor.send(Server.factories.add(details))
+    record_visit(auditor, leon, "2027-02-01", [(:fire, :minor)])
+    fix(contact_at(leon, "ann"), leon, 1, :fire)
+    move_clock(16h)  // It's March 2 in UTC.
+    decide_on(auditor, leon, 1, :fire, :accepted)
+    record_visit(auditor, leon, "2027-03-01", [])
+    expect scored(auditor, leon, 2).is_empty()
   })
 }
 
@@ -262,6 +278,7 @@ test "a repeat shows the fix that didn't last, and the two findings link up" wit
     ]
     tab.click("Came back at visit 2")
     expect tab.address() == "/factories/{mill}/findings/2/fire"
+    expect tab.texts(css(".story h2")) == ["Found, and counted as critical", "Fix described"]
   })
 }
 

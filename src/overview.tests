@@ -1,9 +1,13 @@
+import calls { Edit }
 import test_tabs { BrowserTab, css }
 import server/scenarios
 import ./account { joined }
 import ./examples { Example, add_other_factories, example }
-import ./findings { decide_on }
+import ./factories { add_factory }
+import ./findings { decide_on, fix }
 import ./main { play }
+import ./records { Details }
+import ./visits { record_visit }
 
 with scenarios, test_tabs
 
@@ -56,5 +60,33 @@ test "a contact's first screen is their own factory, with none of an auditor's b
     expect tab.texts(css("h1")) == ["Douro Mills"] and not tab.screen().contains("Baltic")
     expect not tab.is_visible("Record a visit") and not tab.is_visible("People")
     expect joined("bo").open_tab("/").has_text(css("main"), "You don't belong to a factory")
+  })
+}
+
+test "the totals count today and the thirtieth day as due, and leave out a retired factory" {
+  play(() => {
+    Example { ines, mill, .. } = example()
+
+    // After clean visits, these were due yesterday, and are due today, and in 30 and 31 days.
+    for visited in ["2026-03-21", "2026-03-22", "2026-04-21", "2026-04-22"] {
+      record_visit(ines, add_factory(ines, visited), visited, [])
+    }
+
+    details = ines.send(Server.factories.one(mill)).details
+    _ = ines.send(Server.factories.update(mill, Edit.of(details, Details {
+      ..details,
+      is_retired: true,
+    })))
+
+    expect ines.open_tab("/").texts(css(".stats dd")) == ["1", "2", "1", "0"]
+  })
+}
+
+test "the fix that has waited longest is listed first" {
+  play(() => {
+    Example { ines, rui, mill } = example()
+    fix(rui, mill, 1, :hours)
+    expect ines.open_tab("/").texts(css(".waiting a"))
+      == ["Fire safety at Douro Mills", "Working hours at Douro Mills"]
   })
 }

@@ -226,3 +226,17 @@ test "the form points to a fix that's waiting, and keeps what was typed meanwhil
       and not tab.is_visible("A fix for Fire safety")
   })
 }
+
+test "the form scores a visit that's written up late as things stood on its day" with test_tabs {
+  play(() => {
+    (auditor, ann, mill) = mill_with_finding()
+    fix(ann, mill, 1, :fire)
+    decide_on(auditor, mill, 1, :fire, :accepted)
+    tab = auditor.open_tab("/factories/{mill}/new-visit")
+    tab.click("Fire safety: Minor")
+    expect tab.has_text(css(".preview"), "With 3 points")
+    tab.type("Day of the visit", "2027-02-26")
+    expect tab.has_text(css(".preview"), "With 1 point,")
+    expect tab.has_text(css(".history"), "since its fix was accepted on Mar 1, 2027")
+  })
+}
