@@ -16,14 +16,14 @@ The brief leaves these open. Each says what the app does until the owner decides
 - An **auditor** sees every factory. They add factories, invite contacts, record visits, and accept or return fixes.
 - An **admin** is an auditor who also invites auditors and gives roles.
 - Nobody joins without an invitation, and a visitor sees nothing.
-- No factory sees another's findings, or can tell that another exists.
+- No factory sees another's findings. Asking for one gets the same answer as asking for a factory that doesn't exist.
 - No factory closes its own finding. Only an auditor does, and never by accepting a fix that they wrote.
 - Only a factory's own contacts describe its fixes.
 
 ### Findings
 - Every finding is on one of the fixed topics, and the auditor rates it minor or major.
 - A finding is a repeat only if an earlier one on that topic, at that factory, had an accepted fix.
-- It's always a repeat if that fix was accepted on or after the day of the visit before last, and never otherwise.
+- A new finding is always a repeat if that fix was accepted on or after the day of the visit before last, and never otherwise.
 - A repeat is rated one step higher, so it always costs more points.
 - A finding that's still open is never counted twice. Seeing it again makes no second finding, and no repeat.
 - A finding stays open, and counts at each visit, until a fix for it is accepted.
@@ -34,3 +34,17 @@ The brief leaves these open. Each says what the app does until the owner decides
 - It's due 52 weeks after the latest visit, less 2 weeks for each of that visit's points, but at least 4 weeks after it.
 - A repeat always brings it forward, unless it's already at 4 weeks.
 - A factory's visits are in the order of their days, and none is in the future.
+- Accepting a fix doesn't move it, since a visit's points are settled when the visit is saved.
+
+## Other rules
+- Days are the factory's own, by its time zone, or UTC's if it has none. A factory has at most one visit a day.
+- A visit that's written up late is scored as things stood on its day. A finding whose fix was accepted after that day was still open.
+- A fix that's accepted on the day of a visit, before the visit is saved, counts as made by then. Its topic is watched at that visit and the next two.
+- A finding whose fix is waiting for review is still open.
+- An open minor finding becomes major if the auditor sees it again and rates it so. No later visit lowers it.
+- A problem that keeps coming back is raised one step each time from what the auditor chose, and no further.
+- A finding needs a description, and a returned fix needs a note. Each text can have 2,000 characters, and a fix can have four photos of 10 MB.
+- An auditor can correct or withdraw the latest visit until a fix is sent for a finding that it raised. A corrected report says so.
+- A factory is never deleted. One that's marked as no longer audited keeps its records and can still send fixes, but has no audit due.
+- A contact who's made an auditor or an admin leaves their factory.
+- Contacts are mailed when a visit is recorded, corrected or withdrawn, and when a fix is accepted or returned. The mail has a link, and none of what was written.
