@@ -35,7 +35,7 @@ test "only auditors can tell what someone's email address is" with scenarios {
       () => admin.post_call(Server.people.invite("Cy", "cy@example.com", :contact, mill)),
       () => admin.post_call(Server.people.invite("Cy", "cyd@example.com", :contact, mill)),
     )
-    try_to_answer([ann, anonymous()], standing_of(admin, mill, 1, :fire))
+    pry_into([ann, anonymous()], standing_of(admin, mill, 1, :fire))
   })
 }
 
@@ -54,14 +54,15 @@ test "a factory can't tell what has happened at another" with scenarios {
       auditor.post_call(Server.factories.add(Details { name: "Kiln", place: "Stoke" }))
     })
 
-    try_to_answer([bo, anonymous()], before)
-    worlds.also_get(["/photos/{mill}/1/fire/1/0"])
+    pry_into([bo, anonymous()], before)
   })
 }
 
 // two_worlds can't make up these calls.
-fn try_to_answer(outsiders: [TestClient], standing: Standing) {
+fn pry_into(outsiders: [TestClient], standing: Standing) {
   for outsider in outsiders {
+    _ = outsider.post_call(Server.findings.one(standing.factory_id, 1, :fire))
+    _ = outsider.get("/photos/{standing.factory_id}/1/fire/1/0")
     _ = outsider.post_call(Server.findings.decide(Seen.of(standing), :accepted, ""))
     _ = outsider.post_call(Server.findings.send_fix(Seen.of(standing), "Done.", no_photos))
   }

@@ -175,25 +175,28 @@ test "a fix isn't accepted from a screen that doesn't show that the problem was 
   })
 }
 
-test "when people answer at once, one fix and one decision are saved" {
+test "of two contacts who send a fix at once, one is told that another is waiting" {
   play(() => {
-    simulate(only: [], () => {
-      (auditor, ann, mill) = mill_with_finding()
-      contacts = [copy ann, contact_at(mill, "bo")]
-      sending =
-        Server.findings.send_fix(Seen.of(standing_of(ann, mill, 1, :fire)), "Done.", no_photos)
-      sent = tasks.map_index(2, i => contacts[i].post_call(sending))
-      expect sent.count(reply => reply.contains("already waiting")) == 1
+    (_, ann, mill) = mill_with_finding()
+    contacts = [copy ann, contact_at(mill, "bo")]
+    sending =
+      Server.findings.send_fix(Seen.of(standing_of(ann, mill, 1, :fire)), "Done.", no_photos)
+    replies = simulate(only: [], () => tasks.map_index(2, i => contacts[i].post_call(sending)))
+    expect replies.count(reply => reply.contains("already waiting")) == 1
+    expect standing_of(ann, mill, 1, :fire).fixes_sent == 1
+  })
+}
 
-      auditors = [auditor, invited("ines", :auditor).0]
-      seen = Seen.of(standing_of(ann, mill, 1, :fire))
-      decided = tasks.map_index(2, i => {
-        auditors[i].post_call(Server.findings.decide(seen, Verdict.all[i], "Checked."))
-      })
-
-      expect decided.count(reply => reply.contains("already been reviewed")) == 1
-      expect ann.send(Server.findings.one(mill, 1, :fire)).events.size == 3
-    })
+test "if one auditor accepts a fix as another returns it, only one decision is saved" {
+  play(() => {
+    (auditor, ann, mill) = mill_with_finding()
+    fix(ann, mill, 1, :fire)
+    auditors = [auditor, invited("ines", :auditor).0]
+    seen = Seen.of(standing_of(ann, mill, 1, :fire))
+    decisions = Verdict.all.map(verdict => Server.findings.decide(seen, verdict, "Checked."))
+    replies = simulate(only: [], () => tasks.map_index(2, i => auditors[i].post_call(decisions[i])))
+    expect replies.count(reply => reply.contains("already been reviewed")) == 1
+    expect ann.send(Server.findings.one(mill, 1, :fire)).events.size == 3
   })
 }
 

@@ -113,14 +113,12 @@ test "a factory can't record a visit, or read another's" {
 
 test "of two auditors who record a visit at once, one is told that things have changed" {
   play(() => {
-    simulate(only: [], () => {
-      (first, mill) = auditor_and_mill()
-      auditors = [first, invited("ines", :auditor).0]
-      saves = ["2027-02-28", "2027-03-01"].map(on => recording(auditors[0], mill, on, []))
-      replies = tasks.map_index(2, i => auditors[i].post_call(saves[i]))
-      expect replies.count(reply => reply.status() == 200) == 1
-      expect replies.count(reply => reply.contains("have changed since you began")) == 1
-    })
+    (first, mill) = auditor_and_mill()
+    auditors = [first, invited("ines", :auditor).0]
+    saves = ["2027-02-28", "2027-03-01"].map(on => recording(auditors[0], mill, on, []))
+    replies = simulate(only: [], () => tasks.map_index(2, i => auditors[i].post_call(saves[i])))
+    expect replies.count(reply => reply.status() == 200) == 1
+    expect replies.count(reply => reply.contains("have changed since you began")) == 1
   })
 }
 
