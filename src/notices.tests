@@ -1,9 +1,11 @@
-import server/scenarios { Checkpoint, checkpoint, last_as_reply, wait }
+import calls { Seen }
+import server/scenarios { Checkpoint, checkpoint, last_as_reply, set_peer, wait }
 import ./factories { add_factory }
 import ./findings { decide_on, fix, mill_with_finding }
 import ./main { play }
-import ./people { contact_at, invited }
+import ./people { contact_at, invited, moving }
 import ./records { Verdict }
+import ./reports { making_fire_major, report }
 import ./visits { record_visit }
 
 with scenarios
@@ -33,6 +35,37 @@ test "a factory's contacts hear of a decision and a visit, but not what was writ
       "https://app.example/factories/{mill}",
     ]
     expect mail_count("ann", since) == 2
+  })
+}
+
+test "a correction and a withdrawal are each mailed as what they are" {
+  play(() => {
+    (auditor, _, mill) = mill_with_finding()
+    since = checkpoint()
+    _ = auditor.send(making_fire_major(auditor, mill, 1))
+    expect last_mail_to_ann(since).starts_with("Your audit report has been corrected.")
+
+    // The second time, this changes nothing.
+    _ = auditor.send(making_fire_major(auditor, mill, 1))
+    auditor.send(Server.reports.withdraw(Seen.of(report(auditor, mill, 1))))
+    expect last_mail_to_ann(since).starts_with("Your audit report has been withdrawn.")
+    expect mail_count("ann", since) == 2
+  })
+}
+
+test "mail that was held up isn't sent to a contact who has left the factory meanwhile" {
+  play(() => {
+    (auditor, _, mill) = mill_with_finding()
+    (forge, bo_id) = (add_factory(auditor, "Forge"), invited("bo", factory_id: mill).1)
+    set_peer("smtp", :down)
+    record_visit(auditor, mill, "2027-03-01", [])
+    wait(1m)
+    _ = auditor.send(moving(bo_id, mill, each(some(forge), none)))
+
+    since = checkpoint()
+    set_peer("smtp", :ok)
+    wait(1h)
+    expect ["ann", "bo"].map(name => mail_count(name, since)) == [1, 0]
   })
 }
 

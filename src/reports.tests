@@ -2,16 +2,17 @@ import test_tabs { css }
 import server/scenarios { TestClient }
 import ./findings { decide_on, fix, mill_with_finding, no_photos, standing_of }
 import ./main { play }
+import ./people { invited }
 import ./visits { record_visit, scored }
 
 with scenarios
 
-fn report(reader: TestClient, factory_id: Str, number: Int) -> Report {
+pub fn report(reader: TestClient, factory_id: Str, number: Int) -> Report {
   reader.send(Server.reports.one(factory_id, number))
 }
 
 // The call that makes a visit's fire finding major, from a screen that's up to date now.
-fn making_fire_major(
+pub fn making_fire_major(
   auditor: TestClient,
   factory_id: Str,
   number: Int,
@@ -33,6 +34,43 @@ test "a corrected visit is scored again, and says that it was corrected" {
     _ = auditor.send(making_fire_major(auditor, mill, 2))
     expect scored(ann, mill, 2) == ["fire critical, from visit 2"]
     expect report(ann, mill, 2).corrected_by == "Admin"
+  })
+}
+
+test "a visit that someone else corrects keeps its own auditor" {
+  play(() => {
+    (_, ann, mill) = mill_with_finding()
+    ines = invited("Ines", :auditor).0
+    _ = ines.send(making_fire_major(ines, mill, 1))
+    corrected = report(ann, mill, 1)
+    expect corrected.auditor == "Admin" and corrected.corrected_by == "Ines"
+  })
+}
+
+test "a correction is refused if a fix has been accepted since its form was opened" {
+  play(() => {
+    (auditor, ann, mill) = mill_with_finding()
+    fix(ann, mill, 1, :fire)
+    record_visit(auditor, mill, "2027-02-15", [])
+    correction = making_fire_major(auditor, mill, 2)
+    decide_on(auditor, mill, 1, :fire, :accepted)
+    expect auditor.send(correction) fails e and e.message.contains("have changed since you began")
+    expect scored(ann, mill, 2) == ["fire minor, from visit 1"]
+
+    _ = auditor.send(making_fire_major(auditor, mill, 2))
+    expect scored(ann, mill, 2) == ["fire major, from visit 1"]
+  })
+}
+
+test "a correction doesn't undo one that was saved since its form was opened" {
+  play(() => {
+    (auditor, ann, mill) = mill_with_finding()
+    CorrectionForm { form, saved } = auditor.send(Server.reports.correction_form(mill, 1))
+    rewording = Edit.of(saved, Checklist { ..saved, summary: "A quiet day." })
+    _ = auditor.send(making_fire_major(auditor, mill, 1))
+    expect auditor.send(Server.reports.correct(mill, Seen.of(form.past), rewording)) fails e
+      and e.code == "changed_elsewhere"
+    expect scored(ann, mill, 1) == ["fire major, from visit 1"]
   })
 }
 
