@@ -40,6 +40,7 @@ The brief leaves these open. Each says what the app does until the owner decides
 - Days are the factory's own, by its time zone, or UTC's if it has none. A factory has at most one visit a day.
 - A visit that's written up late is scored as things stood on its day. A finding whose fix was accepted after that day was still open.
 - A fix that's accepted on the day of a visit, before the visit is saved, counts as made by then. Its topic is watched at that visit and the next two.
+- One that's accepted after the visit is saved doesn't count at that visit, even if the visit is then corrected, unless the correction moves it to a later day. To count it there, withdraw the visit and record it again.
 - A finding whose fix is waiting for review is still open.
 - An open minor finding becomes major if the auditor sees it again and rates it so. No later visit lowers it.
 - A problem that keeps coming back is raised one step each time from what the auditor chose, and no further.

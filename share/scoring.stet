@@ -21,8 +21,15 @@ pub fn Line.rating(self) -> Rating { ratings.rating(@severity, is_repeat: @repea
 
 pub fn Line.points(self) -> Size { @rating().points }
 
-// A finding as it last counted, and the day that a fix for it was accepted.
-pub data Earlier { line: Line, fixed_on: Date? = none }
+// A finding as it last counted, and the day that a fix for it was accepted. If a visit that's being
+// corrected counted it as open, `open_through` is that visit's day. A fix that was accepted later
+// on that day came after the visit.
+pub data Earlier { line: Line, fixed_on: Date? = none, open_through: Date? = none }
+
+fn Earlier.is_open_on(self, day: Date) -> Bool {
+  fixed = @fixed_on else return true
+  day < fixed or (@open_through is some(last) and day <= last)
+}
 
 // All that a new visit's score depends on. Both lists have the oldest first.
 pub data Past { visit_days: List<Date> = [], findings: List<Earlier> = [] }
@@ -34,9 +41,7 @@ pub fn Past.watched_since(self) -> Date? { @visit_days.get(@visit_days.size - 2)
 
 // A visit may be written up days later, so what matters is how things stood on its own day.
 pub fn Past.open_finding(self, topic: Topic, day: Date) -> Earlier? {
-  @findings.last_where(earlier => {
-    earlier.line.topic == topic and not (earlier.fixed_on is some(fixed) and fixed <= day)
-  })
+  @findings.last_where(earlier => earlier.line.topic == topic and earlier.is_open_on(day))
 }
 
 // The finding that a new one on this topic would repeat.
@@ -119,7 +124,9 @@ pub fn points_without_repeats(lines: [Line]) -> Size {
 // ## The rules as NOTES.md has them, for the claims above
 
 spec fn was_open(earlier: Earlier, topic: Topic, day: Date) -> Bool {
-  earlier.line.topic == topic and if earlier.fixed_on is some(fixed) { day < fixed } else { true }
+  is_fixed = earlier.fixed_on is some(fixed) and fixed <= day
+  was_counted = earlier.open_through is some(last) and day <= last
+  earlier.line.topic == topic and (was_counted or not is_fixed)
 }
 
 spec fn was_fixed_lately(past: Past, earlier: Earlier, topic: Topic, day: Date) -> Bool {

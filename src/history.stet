@@ -36,16 +36,16 @@ pub fn Finding.fixed_on(self) -> Date? {
   if review.verdict is :accepted { review.day } else { none }
 }
 
-// Both lists have the oldest first.
-pub data History { visits: List<Visit>, findings: List<Finding> }
+// Both lists have the oldest first. A visit that's being corrected is left out of them.
+pub data History { visits: List<Visit>, findings: List<Finding>, being_corrected: Visit? = none }
 
 pub fn load(db: State, viewer: Viewer) -> History { of_visits(db, viewer, viewer.visits(db)) }
 
 // The history as it would be if the latest visit hadn't been recorded.
 pub fn load_without_latest(db: State, viewer: Viewer) -> History {
   var visits = viewer.visits(db)
-  _ = visits.pop()
-  of_visits(db, viewer, visits)
+  latest = visits.pop()
+  History { ..of_visits(db, viewer, visits), being_corrected: latest }
 }
 
 fn of_visits(db: State, viewer: Viewer, take visits: List<Visit>) -> History {
@@ -83,8 +83,15 @@ pub fn History.past(self) -> Past {
     findings: @findings.map(finding => Earlier {
       line: finding.line,
       fixed_on: finding.fixed_on(),
+      open_through: @open_through(finding.line),
     }),
   }
+}
+
+fn History.open_through(self, line: Line) -> Date? {
+  visit = try @being_corrected
+  is_counted = visit.lines.any(it => it.raised_at == line.raised_at and it.topic == line.topic)
+  if is_counted { visit.day } else { none }
 }
 
 // The heaviest come first, and then the oldest.

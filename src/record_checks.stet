@@ -40,13 +40,16 @@ fn State.has_fair_repeats(self, key: (Text, VisitNumber)) -> Bool {
 }
 
 // No topic is listed twice, and the lines that aren't new are just those that the last visit left
-// open.
-fn State.counts_open_once(self, key: (Text, VisitNumber)) -> Bool {
+// open. `replaced` is the visit as it was before a correction.
+fn State.counts_open_once(self, key: (Text, VisitNumber), replaced: Visit?) -> Bool {
   (factory_id, number) = key
   visit = opened(@visits.get(key)) else return true
   last_visit = if number > 1 { opened(@visits.get((factory_id, number - 1))) } else { none }
   left_open = (last_visit?.lines else []).filter(line => {
-    not @was_fixed_by(factory_id, line.raised_at, line.topic, visit.day)
+    was_counted = replaced is some(saved)
+      and visit.day <= saved.day
+      and saved.lines.any(it => identity(it) == identity(line))
+    was_counted or not @was_fixed_by(factory_id, line.raised_at, line.topic, visit.day)
   })
 
   carried_over = visit.lines.filter(line => line.raised_at != number)

@@ -1,5 +1,6 @@
 import test_tabs { css }
-import server/scenarios { TestClient }
+import server/scenarios { TestClient, move_clock }
+import ../share/schedule { day }
 import ./findings { decide_on, fix, mill_with_finding, no_photos, standing_of }
 import ./main { play }
 import ./people { invited }
@@ -34,6 +35,39 @@ test "a corrected visit is scored again, and says that it was corrected" {
     _ = auditor.send(making_fire_major(auditor, mill, 2))
     expect scored(ann, mill, 2) == ["fire critical, from visit 2"]
     expect report(ann, mill, 2).corrected_by == "Admin"
+  })
+}
+
+// Visit 2 is today, and saw that the fire finding was still open. Its fix was accepted afterwards.
+fn mill_with_fix_after_visit() -> (TestClient, TestClient, Text) {
+  (auditor, ann, mill) = mill_with_finding()
+  fix(ann, mill, 1, :fire)
+  record_visit(auditor, mill, "2027-03-01", [(:fire, :minor)])
+  decide_on(auditor, mill, 1, :fire, :accepted)
+  (auditor, ann, mill)
+}
+
+test "a correction doesn't turn what its visit saw into a repeat of a later fix" with test_tabs {
+  play(() => {
+    (auditor, ann, mill) = mill_with_fix_after_visit()
+    tab = auditor.open_tab("/factories/{mill}/visits/2/correct")
+    expect tab.has_text(css(".history"), "which was saved before its fix was accepted")
+    tab.type("Summary (optional)", "A quiet day.")
+    expect tab.has_text(css(".preview"), "With 1 point,")
+    tab.click("Save the correction")
+    expect report(ann, mill, 2).summary == "A quiet day."
+    expect scored(ann, mill, 2) == ["fire minor, from visit 1"]
+  })
+}
+
+test "a visit that's moved to a day after a fix was accepted counts that fix" {
+  play(() => {
+    (auditor, ann, mill) = mill_with_fix_after_visit()
+    move_clock(24h)
+    CorrectionForm { form, saved } = auditor.send(Server.reports.correction_form(mill, 2))
+    moved = Edit.of(saved, Checklist { ..saved, day: day("2027-03-02") })
+    _ = auditor.send(Server.reports.correct(mill, Seen.of(form.past), moved))
+    expect scored(ann, mill, 2) == ["fire major, from visit 2"]
   })
 }
 

@@ -102,7 +102,10 @@ pub State is saved_state.Stored {
     fair_repeats = visits.all_changes(before.visits, (key, _, _) => after.has_fair_repeats(key))
     tx.guard_rule("a finding is only a repeat of one that had an accepted fix", fair_repeats)
 
-    counted_once = visits.all_changes(before.visits, (key, _, _) => after.counts_open_once(key))
+    counted_once = visits.all_changes(before.visits, (key, old_visit, _) => {
+      after.counts_open_once(key, opened(old_visit))
+    })
+
     tx.guard_rule("a finding that's still open counts exactly once", counted_once)
 
     contacts_send_fixes = fixes.all_changes(before.fixes, (key, _, fix) => {

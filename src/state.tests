@@ -153,6 +153,20 @@ test "a finding that's still open counts exactly once" {
   expect may_record(accept_fire_fix, [fire, wages], on: "2027-01-31")
 }
 
+test "a correction keeps open what its visit counted, unless it moves the visit to a later day" {
+  (on, lines, is_fair) = each(
+    ("2027-02-01", [fire, wages][..], true),
+    ("2027-02-01", [wages][..], false),
+    ("2027-02-02", [fire, wages][..], false),
+    ("2027-02-02", [wages][..], true),
+  )
+
+  expect is_fair == may_record(db => {
+    db.visits.put(("mill", 2), visit("2027-02-01", [Line { ..fire, severity: :major }, wages]))
+    accept_fire_fix(edit db)
+  }, lines, on: on)
+}
+
 test "only the latest visit changes, and only until it's answered" {
   expect not is_allowed("ines", db => db.visits.remove(("mill", 1)))
   expect not is_allowed("ines", db => db.visits.put(("mill", 1), visit("2027-01-05")))

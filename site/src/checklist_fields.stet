@@ -63,6 +63,10 @@ pub view ChecklistFields(edit draft: Draft<Checklist>, sheet: VisitForm, childre
 fn warning(past: Past, topic: Topic, day: Date) -> Text? {
   if past.open_finding(topic, day) is some(open) {
     if open.fixed_on is some(fixed) {
+      if fixed <= day {
+        return "Still open at this visit, which was saved before its fix was accepted. It counts once."
+      }
+
       return "Still open on this day, since its fix was accepted on {locale.date(fixed)}. It counts once."
     }
 
