@@ -1,36 +1,49 @@
 // Plays made-up histories through the real server, and compares each visit with a plain model. The
 // model counts visits where the app compares days, and shares none of its code.
+import calls { Edit, Seen }
 import server/scenarios { TestClient, move_clock }
+import ../share/checklist { Check, Checklist }
 import ../share/ratings { Severity }
+import ../share/schedule
 import ./findings { decide_on, fix, standing_of }
 import ./main { play }
 import ./people { contact_at }
 import ./visits { auditor_and_mill, record_visit }
+import ./factories
 import ./overview
+import ./reports { report }
 
 type Answer = ignored | sent | returned | accepted
 
 // What's seen on one topic at a visit, and how far an open finding gets before the next.
 data Turn { seen: Severity?, answer: Answer }
 
-data OpenFinding { visit: Int, is_major: Bool, is_repeat: Bool }
-data Model { open: OpenFinding? = none, visits_since_fix: Int? = none }
+data OpenFinding { visit: Int, is_major: Bool, repeat_of: Int? }
+data AcceptedFix { visit: Int, day: Int, visits_since: Int = 0 }
+
+// One topic. Days are counted from the start of the scene.
+data Model { open: OpenFinding? = none, fix: AcceptedFix? = none }
 
 // Returns the topic's points at this visit.
-fn Model.visit(edit self, number: Int, seen: Severity?) -> Int {
-  @visits_since_fix = @visits_since_fix.map(visits => visits + 1)
+fn Model.visit(edit self, number: Int, day: Int, seen: Severity?) -> Int {
+  if edit @fix is some(fix) and fix.day != day { fix.visits_since += 1 }
   if @open is none and seen is not none {
-    is_repeat = @visits_since_fix is some(1 | 2)
-    @open = OpenFinding { visit: number, is_major: false, is_repeat }
+    repeat_of = if @fix is some(fix) and fix.visits_since <= 2 { fix.visit } else { none }
+    @open = OpenFinding { visit: number, is_major: false, repeat_of }
   }
 
   if edit @open is some(finding) and seen == :major { finding.is_major = true }
   open = @open else return 0
-  match (open.is_major, open.is_repeat) {
+  match (open.is_major, open.repeat_of is not none) {
     (false, false) => 1
     (true, true) => 6
     else => 3
   }
+}
+
+fn Model.accept(edit self, day: Int) {
+  closed = @open.take() else panic("only an open finding has a fix")
+  @fix = AcceptedFix { visit: closed.visit, day }
 }
 
 fn answer(
@@ -61,7 +74,7 @@ test "every visit's points and due day match the model" (rounds: [[Turn; 3]; 7])
       var found = List<(Topic, Severity)>(), points = 0
       for t, turn in turns {
         if turn.seen is some(severity) { found.push((topics[t], severity)) }
-        points += models[t].visit(i + 1, turn.seen)
+        points += models[t].visit(i + 1, i, turn.seen)
       }
 
       today = auditor.send(Server.visits.blank_form(mill)).today
@@ -73,10 +86,212 @@ test "every visit's points and due day match the model" (rounds: [[Turn; 3]; 7])
       for t, turn in turns {
         open = copy (models[t].open else continue)
         answer(auditor, ann, mill, open.visit, topics[t], turn.answer)
-        if turn.answer is :accepted { models[t] = Model { visits_since_fix: 0 } }
+        if turn.answer is :accepted { models[t].accept(i) }
       }
 
       move_clock(24h)
+    }
+  })
+}
+
+// ## Late write-ups, corrections and withdrawals
+// The model puts what happened at the factory in order, and scores it all again from the start.
+
+const two_topics = [Topic.fire, Topic.wages]
+
+type Sightings = [Severity?; 2]
+type Happened = visited(Sightings) | accepted(topic: Size)
+
+data Entry { day: Int, what: Happened }
+
+// `answered` is the latest visit that raised a finding which has had a fix.
+data Diary { entries: List<Entry> = [], today: Int = 0, answered: Int = 0 }
+
+// A visit's day and points, and each topic as the visit left it.
+data Scored { day: Int, points: Int, topics: [Model; 2] }
+
+// Returns the visits, and each topic as it stands today.
+fn Diary.replay(self) -> (List<Scored>, [Model; 2]) {
+  var visits = List<Scored>(), topics = [Model {}, Model {}]
+  for entry in @entries {
+    match entry.what {
+      :accepted(t) => topics[t].accept(entry.day)
+      :visited(seen) => {
+        var points = 0
+        for t in 0..2 {
+          points += topics[t].visit(visits.size + 1, entry.day, seen[t])
+        }
+
+        visits.push(Scored { day: entry.day, points, topics })
+      }
+    }
+  }
+
+  (visits, topics)
+}
+
+fn Diary.visit_count(self) -> Int { @entries.count(entry => entry.what is :visited(_)) }
+
+fn Diary.latest_visit(self) -> Size? { @entries.find_last_where(it => it.what is :visited(_)) }
+
+// This and the next two return whether it's allowed. A visit goes after all that's known of its
+// day.
+fn Diary.record(edit self, day: Int, seen: Sightings) -> Bool {
+  if day > @today or (@latest_visit() is some(at) and day <= @entries[at].day) { return false }
+  @entries.insert(@entries.count(entry => entry.day <= day), Entry { day, what: :visited(seen) })
+  true
+}
+
+fn Diary.withdraw(edit self) -> Bool {
+  if @visit_count() == @answered { return false }
+  _ = @entries.remove(@latest_visit() else return false)
+  true
+}
+
+// A visit that keeps its day keeps its place.
+fn Diary.correct(edit self, day: Int, seen: Sightings) -> Bool {
+  var corrected = copy self
+  if not (corrected.withdraw() and corrected.record(day, seen)) { return false }
+  if @latest_visit() is some(at) and @entries[at].day == day {
+    @entries[at].what = :visited(seen)
+  } else {
+    self = corrected
+  }
+
+  true
+}
+
+fn date_of(day: Int) -> Date {
+  Date.from_day_number(schedule.day("2027-03-01").day_number() + day)
+}
+
+fn checklist_for(day: Int, seen: Sightings) -> Checklist {
+  checks = List.filled_by(2, t => Check { topic: two_topics[t], severity: seen[t], note: "Seen." })
+  Checklist { day: date_of(day), summary: "Entered at {Clock.now()}.", checks }
+}
+
+// Each of these three returns whether the server took it.
+fn tries_to_record(auditor: TestClient, mill: Str, filled: Checklist) -> Bool {
+  past = auditor.send(Server.visits.blank_form(mill)).past
+  is_taken(() => {
+    _ = auditor.send(Server.visits.record(mill, Seen.of(past), filled))
+  })
+}
+
+fn tries_to_correct(auditor: TestClient, mill: Str, number: Int, filled: Checklist) -> Bool {
+  is_taken(() => {
+    opened = auditor.send(Server.reports.correction_form(mill, number))
+    change = Edit.of(opened.saved, filled)
+    _ = auditor.send(Server.reports.correct(mill, Seen.of(opened.form.past), change))
+  })
+}
+
+fn tries_to_withdraw(auditor: TestClient, mill: Str, number: Int) -> Bool {
+  is_taken(() => auditor.send(Server.reports.withdraw(Seen.of(report(auditor, mill, number)))))
+}
+
+fn is_taken(send: fn() fails calls.CallError) -> Bool {
+  send() catch refusal {
+    expect refusal.kind is :invalid
+    return false
+  }
+
+  true
+}
+
+fn lines_of(topics: [Model; 2]) -> List<Line> {
+  [0, 1].filter_map(t => {
+    OpenFinding { visit, is_major, repeat_of } = try topics[t].open
+    severity: Severity = if is_major { :major } else { :minor }
+    Line {
+      topic: two_topics[t],
+      raised_at: visit,
+      severity,
+      repeat_of: repeat_of.map(n => Size(n)),
+    }
+  })
+}
+
+fn expect_same(diary: Diary, auditor: TestClient, mill: Str) {
+  (visits, topics) = diary.replay()
+  page = auditor.send(Server.factories.one(mill))
+  expect page.visits.map(visit => ("{visit.day}", visit.lines))
+    == visits.map(visit => ("{date_of(visit.day)}", lines_of(visit.topics)))
+
+  open_lines = page.open_findings.map(finding => finding.line)
+  expect open_lines.sorted_by(line => Int(line.topic)) == lines_of(topics)
+  watched =
+    [0, 1].filter(t => topics[t].open is none and topics[t].fix?.visits_since is some(0 | 1))
+  expect page.watched == watched.map(t => two_topics[t])
+
+  :schedule(whole) = auditor.send(Server.overview.home()) else panic("they're an auditor")
+  expect whole.rows[0].due == visits.last().map(it => date_of(it.day + 364 - 14 * it.points))
+}
+
+type Days = Int where 0 <= it <= 2
+type Amendment = nothing | reworded(Sightings) | moved(days_ago: Days) | withdrawn
+
+// Some days pass, fixes are answered, and a visit is written up. More fixes are answered, and then
+// the latest visit may be amended.
+data Round {
+  days_later: Days,
+  answers_before: [Answer; 2],
+  days_ago: Days,
+  seen: Sightings,
+  answers_after: [Answer; 2],
+  amendment: Amendment,
+}
+
+fn answer_both(edit diary: Diary, auditor: TestClient, ann: TestClient, mill: Str, how: [Answer]) {
+  for t, model in diary.replay().1 {
+    open = model.open else continue
+    answer(auditor, ann, mill, open.visit, two_topics[t], how[t])
+    if how[t] is not :ignored { diary.answered = max(diary.answered, open.visit) }
+    if how[t] is :accepted {
+      diary.entries.push(Entry { day: diary.today, what: :accepted(t) })
+    }
+  }
+
+  expect_same(diary, auditor, mill)
+}
+
+fn amend(edit diary: Diary, auditor: TestClient, mill: Str, amendment: Amendment) {
+  latest = copy diary.entries[diary.latest_visit() else return]
+  :visited(seen_then) = latest.what else panic("it's a visit")
+  number = diary.visit_count()
+  (day, seen) = match amendment {
+    :nothing => return
+    :reworded(seen_now) => (latest.day, seen_now)
+    :moved(days_ago) => (diary.today - days_ago, seen_then)
+    :withdrawn => {
+      expect tries_to_withdraw(auditor, mill, number) == diary.withdraw()
+      return
+    }
+  }
+
+  filled = checklist_for(day, seen)
+  expect tries_to_correct(auditor, mill, number, filled) == diary.correct(day, seen)
+}
+
+test "histories with late, corrected and withdrawn visits match the model" (rounds: [Round; 12])
+    with scenarios {
+  set_time_limit(5m)
+  play(() => {
+    (auditor, mill) = auditor_and_mill()
+    ann = contact_at(mill, "ann")
+    var diary = Diary {}
+    for round in rounds {
+      move_clock(24h * round.days_later)
+      diary.today += round.days_later
+      answer_both(edit diary, auditor, ann, mill, round.answers_before)
+
+      day = diary.today - round.days_ago
+      filled = checklist_for(day, round.seen)
+      expect tries_to_record(auditor, mill, filled) == diary.record(day, round.seen)
+      answer_both(edit diary, auditor, ann, mill, round.answers_after)
+
+      amend(edit diary, auditor, mill, round.amendment)
+      expect_same(diary, auditor, mill)
     }
   })
 }
