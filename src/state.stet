@@ -13,6 +13,9 @@ import ../share/topics { Topic }
 import ./records { Factory, Fix, Name, Review, Visit }
 import ./roles { Role }
 
+// A factory's id, and which of its visits this is.
+pub type VisitKey = (Text, VisitNumber)
+
 // A factory's id, the visit that raised the finding, its topic's name, and which of its fixes this
 // is, counting from 1.
 pub type FixKey = (Text, VisitNumber, Text, Size)
@@ -25,8 +28,7 @@ pub type State {
   // The id of each contact's factory, by their user id.
   pub contacts: store.Table<Text, Text, store.InMemory, ContactIndexes> = store.Table(),
 
-  // By factory and number.
-  pub visits: store.Table<(Text, VisitNumber), Private<Visit>> = store.Table(),
+  pub visits: store.Table<VisitKey, Private<Visit>> = store.Table(),
 
   // A review has the key of its fix, so a fix can't have two.
   pub fixes: store.Table<FixKey, Private<Fix>> = store.Table(),
@@ -101,6 +103,12 @@ pub State is saved_state.Stored {
 
     fair_repeats = visits.all_changes(before.visits, (key, _, _) => after.has_fair_repeats(key))
     tx.guard_rule("a finding is only a repeat of one that had an accepted fix", fair_repeats)
+
+    due_repeats = visits.all_changes(before.visits, (key, _, _) => after.marks_due_repeats(key))
+    tx.guard_rule("a new finding is a repeat just when its topic was fixed lately", due_repeats)
+
+    as_entered = visits.all_changes(before.visits, (key, _, _) => after.is_rated_as_entered(key))
+    tx.guard_rule("findings are rated as the auditor entered them, and never lowered", as_entered)
 
     counted_once = visits.all_changes(before.visits, (key, old_visit, _) => {
       after.counts_open_once(key, opened(old_visit))

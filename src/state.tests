@@ -12,14 +12,13 @@ fn factory(owner: Str) -> Private<Factory> {
   Private(owner, Factory { details: records.Details { name: "A factory", place: "Porto" } })
 }
 
-fn visit(text: Str, lines: List<Line> = [fire, wages]) -> Private<Visit> {
-  Private("mill", Visit {
-    day: day(text),
-    auditor_id: "ines",
-    summary: "",
-    observations: [],
-    lines,
+// Unless it's told what was seen, the auditor saw just what the lines say.
+fn visit(text: Str, lines: List<Line> = [fire, wages], seen: List<Line>? = none) -> Private<Visit> {
+  observations = (seen else lines).map(line => {
+    records.Observation { topic: line.topic, severity: line.severity, note: "Seen." }
   })
+
+  Private("mill", Visit { day: day(text), auditor_id: "ines", summary: "", observations, lines })
 }
 
 fn fix(author_id: Str) -> Private<Fix> {
@@ -128,7 +127,18 @@ test "a fix answers a finding that's waiting for one" {
   expect is_allowed_after(return_fire_fix, "ann", send_second_fire_fix)
   expect not is_allowed_after(accept_fire_fix, "ann", send_second_fire_fix)
   expect not is_allowed("ann", send_second_fire_fix)
-  expect not is_allowed("ann", db => db.fixes.put(("mill", 1, "hours", 1), fix("ann")))
+
+  // Wages was raised at visit 1, and only carried over to visit 2.
+  key = each<FixKey>(
+    ("mill", 1, "hours", 1),
+    ("mill", 1, "wages", 0),
+    ("mill", 2, "wages", 1),
+    ("mill", 3, "wages", 1),
+  )
+
+  expect not is_allowed_after(db => db.visits.put(("mill", 2), visit("2027-02-01")), "ann", db => {
+    db.fixes.put(key, fix("ann"))
+  })
 }
 
 fn may_record(set_up: fn(edit State), lines: List<Line>, on: Str = "2027-03-01") -> Bool {
@@ -141,6 +151,58 @@ test "a finding is only a repeat of one that had an accepted fix" {
 
   hours = Line { topic: :hours, raised_at: 2, severity: :minor, repeat_of: 1 }
   expect not may_record(accept_fire_fix, [hours, wages])
+
+  // The other rules would let this be carried over.
+  carried_repeat = Line { ..wages, repeat_of: 1 }
+  expect not may_record(
+    db => db.visits.put(("mill", 1), visit("2027-01-04", [fire, carried_repeat])),
+    [fire, carried_repeat],
+  )
+}
+
+// Whether visit 4 may have this fire finding. The fix was accepted on February 1.
+fn may_find_fire(visit_before_last: Str, repeat_of: VisitNumber?) -> Bool {
+  is_allowed_after(
+    db => {
+      accept_fire_fix(edit db)
+      db.visits.put(("mill", 2), visit(visit_before_last, [wages]))
+      db.visits.put(("mill", 3), visit("2027-02-15", [wages]))
+    },
+    "ines",
+    db => {
+      fire_again = Line { ..fire, raised_at: 4, repeat_of }
+      db.visits.put(("mill", 4), visit("2027-03-01", [fire_again, wages]))
+    },
+  )
+}
+
+test "a new finding is a repeat just when its topic was fixed lately" {
+  expect may_find_fire("2027-02-01", 1) and not may_find_fire("2027-02-01", none)
+  expect may_find_fire("2027-02-02", none) and not may_find_fire("2027-02-02", 1)
+  expect not may_find_fire("2027-02-01", 2)
+  expect not may_record(accept_fire_fix, [Line { ..fire, raised_at: 2 }, wages])
+}
+
+fn may_rate(seen: List<Line>, lines: List<Line>) -> Bool {
+  is_allowed("ines", db => db.visits.put(("mill", 2), visit("2027-03-01", lines, seen)))
+}
+
+test "a new finding is rated as the auditor entered it" {
+  waste = Line { topic: :waste, raised_at: 2, severity: each(:minor, :major) }
+  misrated = Line { ..waste, severity: if waste.severity is :minor { :major } else { :minor } }
+  expect may_rate([waste], [fire, wages, waste])
+  expect not may_rate([waste], [fire, wages, misrated])
+  expect not may_rate([waste], [fire, wages])
+  expect not may_rate([], [fire, wages, waste])
+}
+
+test "an open finding is raised just when it's seen to be major, and is never lowered" {
+  (major_fire, minor_wages) =
+    (Line { ..fire, severity: :major }, Line { ..wages, severity: :minor })
+  expect may_rate([major_fire, minor_wages], [major_fire, wages])
+  expect not may_rate([major_fire], [fire, wages])
+  expect not may_rate(each<List<Line>>([fire], []), [major_fire, wages])
+  expect not may_rate(each<List<Line>>([minor_wages], []), [fire, minor_wages])
 }
 
 test "a finding that's still open counts exactly once" {
@@ -149,6 +211,9 @@ test "a finding that's still open counts exactly once" {
   expect not may_record(return_fire_fix, [wages])
   expect not may_record(return_fire_fix, [fire, fire_again, wages])
   expect not may_record(return_fire_fix, [fire_again, wages])
+  expect not may_record(return_fire_fix, [fire, fire, wages])
+  expect not may_record(return_fire_fix, [Line { ..fire, raised_at: 0 }, wages])
+  expect not may_record(return_fire_fix, [fire, wages, Line { ..fire, topic: :waste }])
   expect not may_record(accept_fire_fix, [fire, wages])
   expect may_record(accept_fire_fix, [fire, wages], on: "2027-01-31")
 }
@@ -162,9 +227,34 @@ test "a correction keeps open what its visit counted, unless it moves the visit 
   )
 
   expect is_fair == may_record(db => {
-    db.visits.put(("mill", 2), visit("2027-02-01", [Line { ..fire, severity: :major }, wages]))
+    db.visits.put(("mill", 2), visit("2027-02-01", seen: []))
     accept_fire_fix(edit db)
   }, lines, on: on)
+}
+
+test "a correction doesn't reopen a finding that its visit counted as fixed" {
+  (lines, is_fair) = each<(List<Line>, Bool)>(([wages], true), ([fire, wages], false))
+  expect is_fair == may_record(db => {
+    accept_fire_fix(edit db)
+    db.visits.put(("mill", 2), visit("2027-03-01", [wages], seen: []))
+  }, lines)
+}
+
+test "a repeat stays one for as long as it's open" {
+  fire_again = Line { ..fire, raised_at: 2, repeat_of: 1 }
+  repeat_of = each<VisitNumber?>(1, none)
+  expect (repeat_of == 1)
+    == is_allowed_after(
+      db => {
+        accept_fire_fix(edit db)
+        db.visits.put(("mill", 2), visit("2027-02-15", [fire_again, wages]))
+      },
+      "ines",
+      db => db.visits.put(("mill", 3), visit("2027-03-01", [
+        Line { ..fire_again, repeat_of },
+        wages,
+      ])),
+    )
 }
 
 test "only the latest visit changes, and only until it's answered" {
