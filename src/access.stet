@@ -53,7 +53,17 @@ pub fn Viewer.visit(self, db: State, number: VisitNumber) -> Visit {
 
 // Oldest first.
 pub fn Viewer.visits(self, db: State) -> List<Visit> {
-  db.visits.all().under(@factory_id()).values().map(row => @open(row))
+  claim every i, visit in result { db.visit(@factory_id(), i + 1) == visit }
+  claim db.visit(@factory_id(), result.size + 1) is none
+
+  var found = List<Visit>()
+  while db.visits.get((@factory_id(), found.size + 1)) is some(row) {
+    invariant every i, visit in found { db.visit(@factory_id(), i + 1) == visit }
+
+    found.push(@open(row))
+  }
+
+  found
 }
 
 // A fix, and the decision on it if there is one yet.
@@ -61,10 +71,28 @@ pub data Attempt { fix: Fix, review: Review? }
 
 // The fixes that have been sent for one finding, oldest first.
 pub fn Viewer.attempts(self, db: State, raised_at: VisitNumber, topic: Topic) -> List<Attempt> {
-  db.fixes.all().under((@factory_id(), raised_at, topic.name)).map(row => Attempt {
-    fix: @open(row.value()),
-    review: db.reviews.get(row.key()).map(review => @open(review)),
-  })
+  claim are_attempts_at(db, @factory_id(), raised_at, topic, result)
+
+  var found = List<Attempt>()
+  loop {
+    key: FixKey = (@factory_id(), raised_at, topic.name, found.size + 1)
+    fix = @open(db.fixes.get(key) else return found)
+    found.push(Attempt { fix, review: db.reviews.get(key).map(review => @open(review)) })
+  }
+}
+
+pub spec fn are_attempts_at(
+  db: State,
+  factory_id: Str,
+  raised_at: VisitNumber,
+  topic: Topic,
+  attempts: [Attempt],
+) -> Bool {
+  db.fix((factory_id, raised_at, topic.name, attempts.size + 1)) is none
+    and every i, attempt in attempts {
+      db.fix((factory_id, raised_at, topic.name, i + 1)) == attempt.fix
+        and db.review((factory_id, raised_at, topic.name, i + 1)) == attempt.review
+    }
 }
 
 // ## Fixes

@@ -7,11 +7,12 @@ import ./records { Visit }
 import ./state { State }
 
 pub data Finding {
-  line: Line,  // how it counted at its latest visit
+  line: Line,               // how it counted at its latest visit
+  counted_at: VisitNumber,  // which visit that was
   raised_on: Date,
   first_note: Text,
   note: Text,  // what the auditor wrote when they last saw it
-  attempts: List<Attempt>,
+  attempts: List<Attempt> = [],
 }
 
 pub table Status | title: Str {
@@ -37,24 +38,53 @@ pub fn Finding.fixed_on(self) -> Date? {
 }
 
 // Both lists have the oldest first. A visit that's being corrected is left out of them.
-pub data History { visits: List<Visit>, findings: List<Finding>, being_corrected: Visit? = none }
+pub data History { visits: List<Visit>, findings: List<Finding>, being_corrected: Visit? }
 
-pub fn load(db: State, viewer: Viewer) -> History { of_visits(db, viewer, viewer.visits(db)) }
+pub fn load(db: State, viewer: Viewer) -> History {
+  claim result.is_read_from(db, viewer.factory_id()) and result.being_corrected is none
+
+  visits = viewer.visits(db)
+  History {
+    findings: with_attempts(db, viewer, findings_of(visits)),
+    visits,
+    being_corrected: none,
+  }
+}
 
 // The history as it would be if the latest visit hadn't been recorded.
 pub fn load_without_latest(db: State, viewer: Viewer) -> History {
+  claim result.is_read_from(db, viewer.factory_id())
+
   var visits = viewer.visits(db)
-  latest = visits.pop()
-  History { ..of_visits(db, viewer, visits), being_corrected: latest }
+  being_corrected = visits.pop()
+  History { findings: with_attempts(db, viewer, findings_of(visits)), visits, being_corrected }
 }
 
-fn of_visits(db: State, viewer: Viewer, take visits: List<Visit>) -> History {
-  var findings = Map<(VisitNumber, Topic), Finding>()
-  for visit in visits {
-    for line in visit.lines {
+fn with_attempts(db: State, viewer: Viewer, findings: [Finding]) -> List<Finding> {
+  findings.map(finding => Finding {
+    ..finding,
+    attempts: viewer.attempts(db, finding.line.raised_at, finding.line.topic),
+  })
+}
+
+type Tally = Map<(VisitNumber, Topic), Finding>
+
+// Their attempts are left empty.
+fn findings_of(visits: [Visit]) -> List<Finding> {
+  claim are_findings_of(visits, result)
+
+  var findings = Tally()
+  for i, visit in visits {
+    invariant is_tally_of(visits, findings, i, i)
+
+    for j, line in visit.lines {
+      invariant is_tally_of(visits, findings, i, i + 1)
+      invariant has_counted(findings, visit.lines[..j], i + 1)
+
       seen = visit.observation(line.topic)
       if edit findings.get((line.raised_at, line.topic)) is some(carried_over) {
         carried_over.line = line
+        carried_over.counted_at = i + 1
         if seen is some(again) { carried_over.note = again.note }
         continue
       }
@@ -62,15 +92,15 @@ fn of_visits(db: State, viewer: Viewer, take visits: List<Visit>) -> History {
       note = seen?.note else panic("a new finding was observed")
       findings[(line.raised_at, line.topic)] = Finding {
         line,
+        counted_at: i + 1,
         raised_on: visit.day,
         first_note: note,
         note,
-        attempts: viewer.attempts(db, line.raised_at, line.topic),
       }
     }
   }
 
-  History { visits, findings: findings.values() }
+  findings.values()
 }
 
 pub fn History.finding(self, raised_at: VisitNumber, topic: Topic) -> Finding? {
@@ -108,4 +138,52 @@ pub fn History.watched_topics(self, today: Date) -> List<Topic> {
   Topic.all.filter(topic => {
     past.open_finding(topic, today) is none and past.watched_finding(topic, today) is not none
   })
+}
+
+// ## What it means to be read rightly, for the claims above
+
+pub spec fn History.is_read_from(self, db: State, factory_id: Str) -> Bool {
+  (every i, visit in @visits { db.visit(factory_id, i + 1) == visit })
+    and db.visit(factory_id, @visits.size + 1) == @being_corrected
+    and are_findings_of(@visits, @findings)
+    and every finding in @findings { finding.has_attempts_from(db, factory_id) }
+}
+
+// Each finding is a line of the latest visit that counted it. None is missing, or listed twice.
+spec fn are_findings_of(visits: [Visit], findings: [Finding]) -> Bool {
+  (every finding in findings { finding.is_counted_in(visits) })
+    and (every i, visit in visits {
+      every line in visit.lines {
+        any finding in findings { is_same(finding.line, line) and finding.counted_at > i }
+      }
+    })
+    and every j in 0..findings.size {
+      every i in 0..j { not is_same(findings[i].line, findings[j].line) }
+    }
+}
+
+spec fn is_same(a: Line, b: Line) -> Bool { a.raised_at == b.raised_at and a.topic == b.topic }
+
+spec fn Finding.is_counted_in(self, visits: [Visit]) -> Bool {
+  1 <= @counted_at <= visits.size and visits[@counted_at - 1].lines.has(@line)
+}
+
+spec fn Finding.has_attempts_from(self, db: State, factory_id: Str) -> Bool {
+  access.are_attempts_at(db, factory_id, @line.raised_at, @line.topic, @attempts)
+}
+
+// It has every line of the first `done` visits, and none from after visit `latest`.
+spec fn is_tally_of(visits: [Visit], findings: Tally, done: Size, latest: VisitNumber) -> Bool {
+  (done <= visits.size and every i in 0..done { has_counted(findings, visits[i].lines, i + 1) })
+    and every key, it in findings {
+      key == (it.line.raised_at, it.line.topic)
+        and it.counted_at <= latest
+        and it.is_counted_in(visits)
+    }
+}
+
+spec fn has_counted(findings: Tally, lines: [Line], number: VisitNumber) -> Bool {
+  every line in lines {
+    findings.get((line.raised_at, line.topic)) is some(it) and it.counted_at >= number
+  }
 }

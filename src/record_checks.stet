@@ -2,15 +2,19 @@
 // scoring code, so that a slip there isn't also made here.
 part of state
 
-// A claim in main.stet keeps anything but the rules from calling this.
+// A claim in main.stet keeps anything but the rules and other claims from calling this.
 fn opened<T: Copy + Owned>(row: Private<T>?) -> T? {
   stored = try row
   stored.read(private_rows.read_as(stored.owner))
 }
 
-fn State.visit(self, factory_id: Str, number: Int) -> Visit? {
+pub fn State.visit(self, factory_id: Str, number: Int) -> Visit? {
   opened(@visits.get((factory_id, try Size.of(number))))
 }
+
+pub fn State.fix(self, key: FixKey) -> Fix? { opened(@fixes.get(key)) }
+
+pub fn State.review(self, key: FixKey) -> Review? { opened(@reviews.get(key)) }
 
 fn State.lines(self, factory_id: Str, number: Int) -> List<Line> {
   @visit(factory_id, number)?.lines else []
