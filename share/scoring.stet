@@ -79,6 +79,12 @@ pub fn Past.line_for(self, day: Date, topic: Topic, seen: Severity?) -> Line? {
       and (line.repeat_of is not none) == was_fixed
   }
 
+  claim if not is_open and result?.repeat_of is some(number) {
+    any earlier in @findings {
+      was_fixed_lately(self, earlier, topic, day) and earlier.line.raised_at == number
+    }
+  }
+
   if @open_finding(topic, day) is some(open) {
     return Line { ..open.line, severity: ratings.worse_of(open.line.severity, seen else :minor) }
   }
@@ -94,7 +100,7 @@ pub fn Past.score(self, day: Date, seen: Map<Topic, Severity>) -> List<Line> {
 
   // Nothing is counted twice, and nothing that should count is left out.
   claim every i in 0..result.size {
-    every j in 0..i { result[i].topic != result[j].topic }
+    every j in 0..i { Int(result[j].topic) < Int(result[i].topic) }
   }
 
   claim every topic: Topic {
@@ -123,13 +129,13 @@ pub fn points_without_repeats(lines: [Line]) -> Size {
 
 // ## The rules as NOTES.md has them, for the claims above
 
-spec fn was_open(earlier: Earlier, topic: Topic, day: Date) -> Bool {
+pub spec fn was_open(earlier: Earlier, topic: Topic, day: Date) -> Bool {
   is_fixed = earlier.fixed_on is some(fixed) and fixed <= day
   was_counted = earlier.open_through is some(last) and day <= last
   earlier.line.topic == topic and (was_counted or not is_fixed)
 }
 
-spec fn was_fixed_lately(past: Past, earlier: Earlier, topic: Topic, day: Date) -> Bool {
+pub spec fn was_fixed_lately(past: Past, earlier: Earlier, topic: Topic, day: Date) -> Bool {
   visits = past.visit_days.size
   earlier.line.topic == topic
     and earlier.fixed_on is some(fixed)

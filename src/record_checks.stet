@@ -16,20 +16,12 @@ pub fn State.fix(self, key: FixKey) -> Fix? { opened(@fixes.get(key)) }
 
 pub fn State.review(self, key: FixKey) -> Review? { opened(@reviews.get(key)) }
 
-fn State.lines(self, factory_id: Str, number: Int) -> List<Line> {
+pub fn State.lines(self, factory_id: Str, number: Int) -> List<Line> {
   @visit(factory_id, number)?.lines else []
 }
 
-fn State.is_in_order(self, key: VisitKey, now: Moment) -> Bool {
-  (factory_id, number) = key
-  visit = @visit(factory_id, number) else return true
-  factory = opened(@factories.get(factory_id)) else return false
-  if visit.day > factory.today(now) { return false }
-  number == 1 or (@visit(factory_id, number - 1) is some(last) and last.day < visit.day)
-}
-
 // Whether a fix for this finding was accepted by `day`, and not before `since`.
-fn State.was_fixed(
+pub fn State.was_fixed(
   self,
   factory_id: Str,
   raised_at: VisitNumber,
@@ -37,25 +29,49 @@ fn State.was_fixed(
   day: Date,
   since: Date? = none,
 ) -> Bool {
-  @reviews.all().under((factory_id, raised_at, topic.name)).values().any(row => {
-    review = opened(some(row)) else return false
-    review.verdict == :accepted
-      and review.day <= day
-      and (since is not some(start) or start <= review.day)
+  claim result == @has_accepted_fix(factory_id, raised_at, topic, day, since)
+
+  keys = @reviews.all().under((factory_id, raised_at, topic.name)).keys()
+  keys.any(key => accepts(@review((factory_id, raised_at, topic.name, key.3)), day, since))
+}
+
+pub fn accepts(decision: Review?, day: Date, since: Date?) -> Bool {
+  decision is some(review)
+    and review.verdict == :accepted
+    and review.day <= day
+    and (since is not some(start) or start <= review.day)
+}
+
+// ## A visit that's about to be saved
+// Each of these is given the rows as they were before the change.
+
+// Whether each visit that the change adds or corrects passes.
+inline fn all_saved_visits(
+  before: State,
+  after: State,
+  passes: fn(VisitKey, Visit) -> Bool,
+) -> Bool {
+  after.visits.all_changes(before.visits, (key, _, row) => {
+    opened(row) is not some(visit) or passes(key, visit)
   })
 }
 
-fn State.has_fair_repeats(self, key: VisitKey) -> Bool {
-  visit = @visit(key.0, key.1) else return true
+pub fn State.is_in_order(self, key: VisitKey, visit: Visit, now: Moment) -> Bool {
+  (factory_id, number) = key
+  factory = opened(@factories.get(factory_id)) else return false
+  if visit.day > factory.today(now) { return false }
+  number == 1 or (@visit(factory_id, number - 1) is some(last) and last.day < visit.day)
+}
+
+pub fn State.has_fair_repeats(self, key: VisitKey, visit: Visit) -> Bool {
   visit.lines.all(line => {
     earlier = line.repeat_of else return true
     @was_fixed(key.0, earlier, line.topic, visit.day)
   })
 }
 
-fn State.marks_due_repeats(self, key: VisitKey) -> Bool {
+pub fn State.marks_due_repeats(self, key: VisitKey, visit: Visit) -> Bool {
   (factory_id, number) = key
-  visit = @visit(factory_id, number) else return true
   since = @visit(factory_id, number - 2)?.day
   visit.lines.all(line => {
     if line.raised_at != number { return true }
@@ -70,11 +86,10 @@ fn State.marks_due_repeats(self, key: VisitKey) -> Bool {
 }
 
 // The topics are in order with none twice, and the lines that aren't new are just those that the
-// last visit left open. `replaced` is the visit as it was before a correction.
-fn State.counts_open_once(self, key: VisitKey, replaced: Visit?) -> Bool {
+// last visit left open.
+pub fn State.counts_open_once(self, key: VisitKey, visit: Visit) -> Bool {
   (factory_id, number) = key
-  visit = @visit(factory_id, number) else return true
-  last_lines = @lines(factory_id, number - 1)
+  (last_lines, replaced) = (@lines(factory_id, number - 1), @visit(factory_id, number))
   carries_what_is_open = last_lines.all(line => {
     was_counted = replaced is some(saved) and visit.day <= saved.day and counts(saved.lines, line)
     is_open = was_counted or not @was_fixed(factory_id, line.raised_at, line.topic, visit.day)
@@ -86,14 +101,14 @@ fn State.counts_open_once(self, key: VisitKey, replaced: Visit?) -> Bool {
     and visit.lines.all(line => line.raised_at == number or counts(last_lines, line))
 }
 
-fn are_in_topic_order(lines: [Line]) -> Bool {
+pub fn are_in_topic_order(lines: [Line]) -> Bool {
   every j in 0..lines.size {
     every i in 0..j { Int(lines[i].topic) < Int(lines[j].topic) }
   }
 }
 
 // These three stay the same for as long as a finding is open.
-fn counts(lines: [Line], finding: Line) -> Bool {
+pub fn counts(lines: [Line], finding: Line) -> Bool {
   lines.any(line => {
     line.topic == finding.topic
       and line.raised_at == finding.raised_at
@@ -101,9 +116,8 @@ fn counts(lines: [Line], finding: Line) -> Bool {
   })
 }
 
-fn State.is_rated_as_entered(self, key: VisitKey) -> Bool {
+pub fn State.is_rated_as_entered(self, key: VisitKey, visit: Visit) -> Bool {
   (factory_id, number) = key
-  visit = @visit(factory_id, number) else return true
   last_lines = @lines(factory_id, number - 1)
   has_all_seen = visit.observations.all(seen => visit.lines.any(line => line.topic == seen.topic))
   has_all_seen and visit.lines.all(line => {
@@ -114,12 +128,14 @@ fn State.is_rated_as_entered(self, key: VisitKey) -> Bool {
   })
 }
 
-fn State.is_turn_of(self, key: FixKey) -> Bool {
+// ## A fix that's about to be saved
+
+pub fn State.is_turn_of(self, key: FixKey) -> Bool {
   (factory_id, number, topic, attempt) = key
   if attempt > 1 {
-    return opened(@reviews.get((factory_id, number, topic, attempt - 1)))?.verdict == :returned
+    return @review((factory_id, number, topic, attempt - 1))?.verdict == :returned
   }
 
-  visit = opened(@visits.get((factory_id, number))) else return false
-  attempt == 1 and visit.lines.any(line => line.raised_at == number and line.topic.name == topic)
+  lines = @lines(factory_id, number)
+  attempt == 1 and lines.any(line => line.raised_at == number and line.topic.name == topic)
 }

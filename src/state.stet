@@ -1,6 +1,7 @@
 // What the server saves, and the rules that every change has to follow. Rows are held in memory,
 // and each change is synced to a log on disk before the reply is sent.
 part record_checks
+part soundness
 
 import time { Date }
 import server/attachments
@@ -92,7 +93,8 @@ pub State is saved_state.Stored {
     kept_visits = tx.keeps_rule("only an auditor records a visit", auditors_record_visits)
     proved require kept_visits
 
-    are_in_order = visits.all_changes(before.visits, (key, _, _) => after.is_in_order(key, tx.now))
+    are_in_order =
+      all_saved_visits(before, after, (key, visit) => before.is_in_order(key, visit, tx.now))
     tx.guard_rule("visits are in the order of their days, and none is in the future", are_in_order)
 
     can_be_corrected = visits.all_changes(before.visits, (key, old_visit, _) => {
@@ -101,19 +103,20 @@ pub State is saved_state.Stored {
 
     tx.guard_rule("only the latest visit changes, and only until it's answered", can_be_corrected)
 
-    fair_repeats = visits.all_changes(before.visits, (key, _, _) => after.has_fair_repeats(key))
+    fair_repeats =
+      all_saved_visits(before, after, (key, visit) => before.has_fair_repeats(key, visit))
     tx.guard_rule("a finding is only a repeat of one that had an accepted fix", fair_repeats)
 
-    due_repeats = visits.all_changes(before.visits, (key, _, _) => after.marks_due_repeats(key))
+    due_repeats =
+      all_saved_visits(before, after, (key, visit) => before.marks_due_repeats(key, visit))
     tx.guard_rule("a new finding is a repeat just when its topic was fixed lately", due_repeats)
 
-    as_entered = visits.all_changes(before.visits, (key, _, _) => after.is_rated_as_entered(key))
+    as_entered =
+      all_saved_visits(before, after, (key, visit) => before.is_rated_as_entered(key, visit))
     tx.guard_rule("findings are rated as the auditor entered them, and never lowered", as_entered)
 
-    counted_once = visits.all_changes(before.visits, (key, old_visit, _) => {
-      after.counts_open_once(key, opened(old_visit))
-    })
-
+    counted_once =
+      all_saved_visits(before, after, (key, visit) => before.counts_open_once(key, visit))
     tx.guard_rule("a finding that's still open counts exactly once", counted_once)
 
     contacts_send_fixes = fixes.all_changes(before.fixes, (key, _, fix) => {
@@ -142,7 +145,7 @@ pub State is saved_state.Stored {
     kept_final = tx.keeps_rule("nobody changes a fix or a decision", are_final)
     proved require kept_final
 
-    take_turns = fixes.all_changes(before.fixes, (key, _, _) => after.is_turn_of(key))
+    take_turns = fixes.all_changes(before.fixes, (key, _, _) => before.is_turn_of(key))
     tx.guard_rule("a fix answers a finding that's waiting for one", take_turns)
   }
 }
