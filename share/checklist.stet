@@ -11,6 +11,14 @@ pub data Check { key topic: Topic, severity: Severity? = none, note: Note = "" }
 pub data Checklist { day: VisitDay, summary: Note = "", checks: List<Check> }
 
 pub fn severities(checks: [Check]) -> Map<Topic, Severity> {
+  claim every check in checks {
+    if check.severity is not none { result.has(check.topic) }
+  }
+
+  claim every topic, severity in result {
+    any check in checks { check.topic == topic and check.severity == severity }
+  }
+
   var seen = Map<Topic, Severity>()
   for check in checks {
     if check.severity is some(severity) { seen[check.topic] = severity }

@@ -77,8 +77,18 @@ fn precedent(so_far: History, line: Line) -> Precedent? {
 }
 
 fn current_standing(db: State, viewer: Viewer, line: Line) -> Standing {
-  finding = history.load(db, viewer).finding(line.raised_at, line.topic)
-  Standing(viewer, finding else fail calls.invalid(no_such_finding))
+  claim if succeeds { result.factory_id == viewer.factory_id() }
+  claim if succeeds and db.is_sound() and result.status is :needs_fix | :returned {
+    db.is_turn_of(result.fix_key(result.fixes_sent + 1))
+  }
+
+  so_far = history.load(db, viewer)
+  finding = so_far.finding(line.raised_at, line.topic) else fail calls.invalid(no_such_finding)
+  proof if db.is_sound() {
+    state.lines_come_from_where_they_say(db, viewer.factory_id(), finding.counted_at)
+  }
+
+  Standing(viewer, finding)
 }
 
 pub type Photos = calls.Uploads<4, 10_000_000>

@@ -108,20 +108,20 @@ pub fn History.finding(self, raised_at: VisitNumber, topic: Topic) -> Finding? {
 }
 
 pub fn History.past(self) -> Past {
+  claim @gives(result)
+
   Past {
     visit_days: @visits.map(visit => visit.day),
-    findings: @findings.map(finding => Earlier {
-      line: finding.line,
-      fixed_on: finding.fixed_on(),
-      open_through: @open_through(finding.line),
-    }),
+    findings: @findings.map(finding => @earlier(finding)),
   }
 }
 
-fn History.open_through(self, line: Line) -> Date? {
-  visit = try @being_corrected
-  is_counted = visit.lines.any(it => it.raised_at == line.raised_at and it.topic == line.topic)
-  if is_counted { visit.day } else { none }
+pub fn History.earlier(self, finding: Finding) -> Earlier {
+  line = finding.line
+  is_counted = @being_corrected is some(visit)
+    and visit.lines.any(it => it.raised_at == line.raised_at and it.topic == line.topic)
+  open_through: Date? = if is_counted { @being_corrected?.day } else { none }
+  Earlier { line, fixed_on: finding.fixed_on(), open_through }
 }
 
 // The heaviest come first, and then the oldest.
@@ -149,6 +149,13 @@ pub spec fn History.is_read_from(self, db: State, factory_id: Str) -> Bool {
     and every finding in @findings { finding.has_attempts_from(db, factory_id) }
 }
 
+pub spec fn History.gives(self, past: Past) -> Bool {
+  past.visit_days.size == @visits.size
+    and past.findings.size == @findings.size
+    and (every i, visit in @visits { past.visit_days[i] == visit.day })
+    and every i, finding in @findings { past.findings[i] == @earlier(finding) }
+}
+
 // Each finding is a line of the latest visit that counted it. None is missing, or listed twice.
 spec fn are_findings_of(visits: [Visit], findings: [Finding]) -> Bool {
   (every finding in findings { finding.is_counted_in(visits) })
@@ -168,7 +175,7 @@ spec fn Finding.is_counted_in(self, visits: [Visit]) -> Bool {
   1 <= @counted_at <= visits.size and visits[@counted_at - 1].lines.has(@line)
 }
 
-spec fn Finding.has_attempts_from(self, db: State, factory_id: Str) -> Bool {
+pub spec fn Finding.has_attempts_from(self, db: State, factory_id: Str) -> Bool {
   access.are_attempts_at(db, factory_id, @line.raised_at, @line.topic, @attempts)
 }
 

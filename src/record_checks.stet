@@ -8,6 +8,8 @@ fn opened<T: Copy + Owned>(row: Private<T>?) -> T? {
   stored.read(private_rows.read_as(stored.owner))
 }
 
+pub fn State.factory(self, id: Str) -> Factory? { opened(@factories.get(id)) }
+
 pub fn State.visit(self, factory_id: Str, number: Int) -> Visit? {
   opened(@visits.get((factory_id, try Size.of(number))))
 }
@@ -29,10 +31,28 @@ pub fn State.was_fixed(
   day: Date,
   since: Date? = none,
 ) -> Bool {
-  claim result == @has_accepted_fix(factory_id, raised_at, topic, day, since)
+  claim never panics
+  claim if @is_sound() {
+    result == @has_accepted_fix(factory_id, raised_at, topic, day, since)
+  }
 
-  keys = @reviews.all().under((factory_id, raised_at, topic.name)).keys()
-  keys.any(key => accepts(@review((factory_id, raised_at, topic.name, key.3)), day, since))
+  // A finding's fixes are reviewed in turn, so the first that has no review is the last.
+  prove every attempt: Size {
+    if @is_sound() and @review((factory_id, raised_at, topic.name, attempt)) is not none {
+      attempt >= 1 and every earlier in 1..attempt {
+        @review((factory_id, raised_at, topic.name, earlier)) is not none
+      }
+    }
+  } by {
+    earlier_fixes_were_returned(self, (factory_id, raised_at, topic.name, attempt))
+  }
+
+  for attempt in 1..=Size.largest() {
+    review = @review((factory_id, raised_at, topic.name, attempt)) else break
+    if accepts(review, day, since) { return true }
+  }
+
+  false
 }
 
 pub fn accepts(decision: Review?, day: Date, since: Date?) -> Bool {
@@ -56,11 +76,12 @@ inline fn all_saved_visits(
   })
 }
 
-pub fn State.is_in_order(self, key: VisitKey, visit: Visit, now: Moment) -> Bool {
-  (factory_id, number) = key
-  factory = opened(@factories.get(factory_id)) else return false
-  if visit.day > factory.today(now) { return false }
-  number == 1 or (@visit(factory_id, number - 1) is some(last) and last.day < visit.day)
+pub fn State.is_in_order(self, key: VisitKey, visit: Visit) -> Bool {
+  key.1 == 1 or (@visit(key.0, key.1 - 1) is some(last) and last.day < visit.day)
+}
+
+pub fn State.has_happened(self, key: VisitKey, visit: Visit, now: Moment) -> Bool {
+  @factory(key.0) is some(factory) and visit.day <= factory.today(now)
 }
 
 pub fn State.has_fair_repeats(self, key: VisitKey, visit: Visit) -> Bool {
@@ -71,18 +92,24 @@ pub fn State.has_fair_repeats(self, key: VisitKey, visit: Visit) -> Bool {
 }
 
 pub fn State.marks_due_repeats(self, key: VisitKey, visit: Visit) -> Bool {
-  (factory_id, number) = key
-  since = @visit(factory_id, number - 2)?.day
-  visit.lines.all(line => {
-    if line.raised_at != number { return true }
-    if line.repeat_of is some(earlier) {
-      return earlier < number and @was_fixed(factory_id, earlier, line.topic, visit.day, since)
-    }
+  visit.lines.all(line => line.raised_at != key.1 or @is_marked_if_due(key, visit.day, line))
+}
 
-    every earlier in 0..number {
-      not @was_fixed(factory_id, earlier, line.topic, visit.day, since)
-    }
-  })
+pub fn State.is_marked_if_due(self, key: VisitKey, day: Date, line: Line) -> Bool {
+  claim never panics
+  claim if @is_sound() { result == @is_right_repeat(key, day, line) }
+
+  (factory_id, number) = key
+  since: Date? = @visit(factory_id, number - 2)?.day
+  if line.repeat_of is some(earlier) {
+    return earlier < number and @was_fixed(factory_id, earlier, line.topic, day, since)
+  }
+
+  for earlier in 0..number {
+    if @was_fixed(factory_id, earlier, line.topic, day, since) { return false }
+  }
+
+  true
 }
 
 // The topics are in order with none twice, and the lines that aren't new are just those that the
@@ -117,15 +144,17 @@ pub fn counts(lines: [Line], finding: Line) -> Bool {
 }
 
 pub fn State.is_rated_as_entered(self, key: VisitKey, visit: Visit) -> Bool {
+  visit.observations.all(seen => visit.lines.any(line => line.topic == seen.topic))
+    and visit.lines.all(line => @is_rated_line(key, visit, line))
+}
+
+pub fn State.is_rated_line(self, key: VisitKey, visit: Visit, line: Line) -> Bool {
   (factory_id, number) = key
+  seen = visit.observation(line.topic)?.severity
+  if line.raised_at == number { return seen == line.severity }
   last_lines = @lines(factory_id, number - 1)
-  has_all_seen = visit.observations.all(seen => visit.lines.any(line => line.topic == seen.topic))
-  has_all_seen and visit.lines.all(line => {
-    seen = visit.observation(line.topic)?.severity
-    if line.raised_at == number { return seen == line.severity }
-    was_major = last_lines.any(last => last.topic == line.topic and last.severity == :major)
-    (line.severity == :major) == (was_major or seen == :major)
-  })
+  was_major = last_lines.any(last => last.topic == line.topic and last.severity == :major)
+  (line.severity == :major) == (was_major or seen == :major)
 }
 
 // ## A fix that's about to be saved

@@ -2,7 +2,6 @@
 import calls { Edit, Seen }
 import time { Date }
 import server/backend { Now, Staff, Tx, User }
-import server/private_rows { Private }
 import ../share/checklist { Check, Checklist }
 import ../share/scoring { Line, Past, VisitNumber }
 import ../share/topics { Topic }
@@ -11,7 +10,8 @@ import ./account
 import ./history
 import ./notices
 import ./records { Observation, Visit }
-import ./state { State }
+import ./scoring_proof
+import ./state { State, VisitKey }
 import ./visits { VisitForm }
 
 pub data Report {
@@ -47,11 +47,13 @@ export query one(user: User, db: State, factory_id: Text, number: VisitNumber) -
 }
 
 fn is_latest(db: State, viewer: Viewer, number: VisitNumber) -> Bool {
-  number == db.visits.count_under(viewer.factory_id())
+  not db.visits.has((viewer.factory_id(), Size(number + 1)))
 }
 
 // A visit can't change once a later visit or a fix rests on it.
 fn why_settled(db: State, viewer: Viewer, number: VisitNumber) -> Str? {
+  claim if result is none { state.is_unanswered(db.fixes, viewer.factory_id(), number) }
+
   if not is_latest(db, viewer, number) { return "Only the latest visit can be changed." }
   if db.fixes.count_under((viewer.factory_id(), number)) > 0 {
     return "The factory has answered this visit's findings, so it can no longer be changed."
@@ -99,17 +101,29 @@ export mutation correct(
   seen: Seen<Past>,
   change: Edit<Checklist>,
 ) -> Checklist {
+  // A visit that changes keeps its auditor, says who corrected it, and has what they entered.
+  claim if succeeds and db.visit(factory_id, seen.value.next_number()) is some(visit) {
+    (old db).visit(factory_id, seen.value.next_number()) is some(saved)
+      and (visit == saved
+        or (visit.auditor_id == saved.auditor_id
+          and visit.corrected_by == tx.user_id
+          and visits.is_as_entered(visit, change.over(checklist_of(saved)))))
+  }
+
   viewer = access.viewer(db, User.of_staff(staff), factory_id)
   number = seen.value.next_number()
   saved = visit_to_change(db, viewer, number)
-  past = history.load_without_latest(db, viewer).past()
+  so_far = history.load_without_latest(db, viewer)
+  past = so_far.past()
   seen.check_unchanged(past, message: visits.past_has_changed)
 
   today = viewer.factory(db).today(tx.now)
   var visit = visits.scored_visit(change.over(checklist_of(saved)), past, today, saved.auditor_id)
   if checklist_of(visit) != checklist_of(saved) {
     visit.corrected_by = tx.user_id
-    db.visits.put((factory_id, number), Private(factory_id, visit))
+    key: VisitKey = (factory_id, number)
+    proof scoring_proof.scored_visit_passes(db, key, so_far, past, visit)
+    visits.save(edit db, key, visit)
     notices.tell_contacts(db, edit tx, factory_id, :visit_corrected)
   }
 

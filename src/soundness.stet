@@ -20,7 +20,7 @@ pub spec fn State.is_sound(self) -> Bool {
 pub spec fn State.is_sound_visit(self, key: VisitKey, visit: Visit) -> Bool {
   opaque
 
-  (key.1 == 1 or (@visit(key.0, key.1 - 1) is some(last) and last.day < visit.day))
+  @is_in_order(key, visit)
     and are_in_topic_order(visit.lines)
     and (every line in visit.lines {
       line.raised_at == key.1 or counts(@lines(key.0, key.1 - 1), line)
@@ -49,17 +49,55 @@ pub spec fn State.has_accepted_fix(
   }
 }
 
+// A fix for this finding was accepted by `day`, and since the visit before last.
+pub spec fn State.is_watched(
+  self,
+  key: VisitKey,
+  day: Date,
+  topic: Topic,
+  raised_at: VisitNumber,
+) -> Bool {
+  raised_at < key.1
+    and @has_accepted_fix(key.0, raised_at, topic, day, @visit(key.0, key.1 - 2)?.day)
+}
+
+pub spec fn State.is_right_repeat(self, key: VisitKey, day: Date, line: Line) -> Bool {
+  if line.repeat_of is some(earlier) {
+    @is_watched(key, day, line.topic, earlier)
+  } else {
+    every earlier in 0..key.1 { not @is_watched(key, day, line.topic, earlier) }
+  }
+}
+
+// All that `State.rules` asks of a visit's lines.
+pub spec fn State.is_rightly_scored(self, key: VisitKey, visit: Visit) -> Bool {
+  @is_in_order(key, visit)
+    and @has_fair_repeats(key, visit)
+    and @marks_due_repeats(key, visit)
+    and @is_rated_as_entered(key, visit)
+    and @counts_open_once(key, visit)
+}
+
 pub proof fn a_new_store_is_sound() { claim State {}.is_sound() }
 
 // ## Every change keeps it
 
 // The parts of `State.rules` that it depends on.
-pub spec fn is_fair_change(before: State, after: State, now: Moment) -> Bool {
+pub spec fn is_fair_change(before: State, after: State) -> Bool {
   opaque
 
   (every key: VisitKey {
-    after.visit(key.0, key.1) == before.visit(key.0, key.1) or is_fair_edit(before, after, key, now)
+    if before.visit(key.0, key.1) is some(was) and after.visit(key.0, key.1) != was {
+      after.visit(key.0, key.1 + 1) is none and is_unanswered(after.fixes, key.0, key.1)
+    }
   })
+    and (every key: VisitKey {
+      if after.visit(key.0, key.1) is some(visit) and before.visit(key.0, key.1) != visit {
+        before.is_in_order(key, visit)
+          and before.counts_open_once(key, visit)
+          and before.has_fair_repeats(key, visit)
+      }
+    })
     and (every key: FixKey {
       after.fix(key) == before.fix(key) or (before.fix(key) is none and before.is_turn_of(key))
     })
@@ -69,21 +107,18 @@ pub spec fn is_fair_change(before: State, after: State, now: Moment) -> Bool {
     }
 }
 
-spec fn is_fair_edit(before: State, after: State, key: VisitKey, now: Moment) -> Bool {
-  (if before.visit(key.0, key.1) is not none {
-    after.visit(key.0, key.1 + 1) is none and every fix: FixKey {
-      if fix.0 == key.0 and fix.1 == key.1 { after.fix(fix) is none }
-    }
-  })
-    and if after.visit(key.0, key.1) is some(visit) {
-      before.is_in_order(key, visit, now)
-        and before.counts_open_once(key, visit)
-        and before.has_fair_repeats(key, visit)
-    }
+pub spec fn is_unanswered(
+  fixes: store.Table<FixKey, Private<Fix>>,
+  factory_id: Str,
+  number: VisitNumber,
+) -> Bool {
+  every key: FixKey {
+    if key.0 == factory_id and key.1 == number { fixes.row(key) is none }
+  }
 }
 
-proof fn visit_stays_sound(before: State, after: State, key: VisitKey, visit: Visit, now: Moment) {
-  require before.is_sound(), is_fair_change(before, after, now), after.visit(key.0, key.1) == visit
+proof fn visit_stays_sound(before: State, after: State, key: VisitKey, visit: Visit) {
+  require before.is_sound(), is_fair_change(before, after), after.visit(key.0, key.1) == visit
   claim after.is_sound_visit(key, visit)
 
   unfold before.is_sound()
@@ -96,10 +131,10 @@ proof fn visit_stays_sound(before: State, after: State, key: VisitKey, visit: Vi
   }
 }
 
-pub proof fn stays_sound(before: State, after: State, now: Moment) {
-  require before.is_sound(), is_fair_change(before, after, now)
+pub proof fn stays_sound(before: State, after: State) {
+  require before.is_sound(), is_fair_change(before, after)
 
-  about is_fair_change(before, after, now)
+  about is_fair_change(before, after)
   claim after.is_sound()
 
   unfold State.is_sound
@@ -107,12 +142,67 @@ pub proof fn stays_sound(before: State, after: State, now: Moment) {
   prove every key: VisitKey {
     if after.visit(key.0, key.1) is some(visit) { after.is_sound_visit(key, visit) }
   } by {
-    if after.visit(key.0, key.1) is some(saved) {
-      visit_stays_sound(before, after, key, saved, now)
-    }
+    if after.visit(key.0, key.1) is some(saved) { visit_stays_sound(before, after, key, saved) }
   }
 
   prove every key: FixKey {
     if after.fix(key) is not none { after.is_turn_of(key) }
+  }
+}
+
+// ## What follows from it
+
+pub proof fn saved_visit_is_sound(db: State, factory_id: Text, number: VisitNumber) {
+  require db.is_sound()
+  claim if db.visit(factory_id, number) is some(visit) {
+    db.is_sound_visit((factory_id, number), visit)
+  }
+
+  unfold db.is_sound()
+}
+
+pub proof fn earlier_visits_came_first(db: State, factory_id: Text, number: VisitNumber) {
+  require db.is_sound()
+  claim if db.visit(factory_id, number) is some(visit) {
+    number >= 1 and every earlier in 1..number {
+      db.visit(factory_id, earlier) is some(it) and it.day < visit.day
+    }
+  }
+
+  saved_visit_is_sound(db, factory_id, number)
+  unfold State.is_sound_visit
+  if number > 0 { earlier_visits_came_first(db, factory_id, number - 1) }
+}
+
+pub proof fn lines_come_from_where_they_say(db: State, factory_id: Text, number: VisitNumber) {
+  require db.is_sound()
+  claim every line in db.lines(factory_id, number) {
+    1 <= line.raised_at <= number and counts(db.lines(factory_id, line.raised_at), line)
+  }
+
+  saved_visit_is_sound(db, factory_id, number)
+  unfold State.is_sound_visit
+  if number > 0 { lines_come_from_where_they_say(db, factory_id, number - 1) }
+}
+
+pub proof fn earlier_fixes_were_returned(db: State, key: FixKey) {
+  require db.is_sound()
+  claim if db.fix(key) is not none or db.review(key) is not none {
+    key.3 >= 1
+      and db.fix(key) is not none
+      and (any line in db.lines(key.0, key.1) {
+        line.raised_at == key.1 and line.topic.name == key.2
+      })
+      and every earlier in 1..key.3 {
+        db.fix((key.0, key.1, key.2, earlier)) is not none
+          and db.review((key.0, key.1, key.2, earlier))?.verdict == :returned
+      }
+  }
+
+  decreases key.3
+
+  unfold db.is_sound()
+  if key.3 > 0 {
+    earlier_fixes_were_returned(db, (key.0, key.1, key.2, key.3 - 1))
   }
 }

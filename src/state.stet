@@ -93,9 +93,12 @@ pub State is saved_state.Stored {
     kept_visits = tx.keeps_rule("only an auditor records a visit", auditors_record_visits)
     proved require kept_visits
 
-    are_in_order =
-      all_saved_visits(before, after, (key, visit) => before.is_in_order(key, visit, tx.now))
-    tx.guard_rule("visits are in the order of their days, and none is in the future", are_in_order)
+    are_in_order = all_saved_visits(before, after, (key, visit) => before.is_in_order(key, visit))
+    tx.guard_rule("visits are in the order of their days", are_in_order)
+
+    have_happened =
+      all_saved_visits(before, after, (key, visit) => before.has_happened(key, visit, tx.now))
+    tx.guard_rule("no visit is in the future", have_happened)
 
     can_be_corrected = visits.all_changes(before.visits, (key, old_visit, _) => {
       old_visit is none or not (visits.has((key.0, Size(key.1 + 1))) or fixes.count_under(key) > 0)
@@ -147,5 +150,19 @@ pub State is saved_state.Stored {
 
     take_turns = fixes.all_changes(before.fixes, (key, _, _) => before.is_turn_of(key))
     tx.guard_rule("a fix answers a finding that's waiting for one", take_turns)
+
+    // These hold for every mutation too, in a store that has kept them since it was new
+    // (soundness.stet). Only a test skips the proof.
+    if not tx.skips_proof {
+      proved require if before.is_sound() { are_in_order }
+      proved require if before.is_sound() { have_happened }
+      proved require if before.is_sound() { can_be_corrected }
+      proved require if before.is_sound() { fair_repeats }
+      proved require if before.is_sound() { due_repeats }
+      proved require if before.is_sound() { as_entered }
+      proved require if before.is_sound() { counted_once }
+      proved require if before.is_sound() { take_turns }
+      proved require if before.is_sound() { is_fair_change(before, after) and after.is_sound() }
+    }
   }
 }

@@ -6,11 +6,13 @@ import server/backend { Now, Staff, Tx, User }
 import server/private_rows { Private }
 import ../share/checklist { Check, Checklist }
 import ../share/scoring { Line, Past, VisitNumber }
+import ../share/topics { Topic }
 import ./access
 import ./history { History }
 import ./notices
 import ./records { Factory, Observation, Visit }
-import ./state { State }
+import ./scoring_proof
+import ./state { State, VisitKey }
 
 // `past` lets the page show how each topic will count, before the visit is saved.
 pub data VisitForm { factory_name: Text, today: Date, past: Past, in_review: List<Line> }
@@ -38,13 +40,37 @@ export mutation record(
   seen: Seen<Past>,
   checklist: Checklist,
 ) -> VisitNumber {
+  claim if succeeds { (old db).visit(factory_id, result) is none }
+  claim if succeeds {
+    db.visit(factory_id, result) is some(visit)
+      and is_as_entered(visit, checklist)
+      and visit.auditor_id == tx.user_id
+      and visit.corrected_by is none
+  }
+
   viewer = access.viewer(db, User.of_staff(staff), factory_id)
-  past = history.load(db, viewer).past()
+  so_far = history.load(db, viewer)
+  past = so_far.past()
   seen.check_unchanged(past, message: past_has_changed)
   visit = scored_visit(checklist, past, viewer.factory(db).today(tx.now), tx.user_id)
-  db.visits.insert((factory_id, past.next_number()), Private(factory_id, visit))
+  key: VisitKey = (factory_id, past.next_number())
+  proof scoring_proof.scored_visit_passes(db, key, so_far, past, visit)
+  save(edit db, key, visit)
   notices.tell_contacts(db, edit tx, factory_id, :visit_recorded)
   past.next_number()
+}
+
+// The proofs of `State.rules` go by these claims, and needn't look at how the visit was made.
+pub fn save(edit db: State, key: VisitKey, visit: Visit) {
+  proved require if db.is_sound() { db.is_rightly_scored(key, visit) }
+  claim identical(db, State { ..old db, visits: db.visits })
+  claim db.visits.differs_only_at(old db.visits, key) and db.visits.row(key)?.owner == key.0
+  claim identical(db.visit(key.0, key.1), some(visit))
+  claim if (old db).is_sound() and db.visit(key.0, key.1) is some(saved) {
+    (old db).is_rightly_scored(key, saved)
+  }
+
+  db.visits.put(key, Private(key.0, visit))
 }
 
 pub const past_has_changed =
@@ -52,6 +78,16 @@ pub const past_has_changed =
 
 // Checks what an auditor has filled in, and scores it as the visit that follows `past`.
 pub fn scored_visit(filled: Checklist, past: Past, today: Date, auditor_id: Str) -> Visit {
+  claim if succeeds {
+    scoring_proof.is_scored_from(result, past) and result.day <= today
+  }
+
+  claim if succeeds {
+    is_as_entered(result, filled)
+      and result.auditor_id == auditor_id
+      and result.corrected_by is none
+  }
+
   check_day(filled.day, past, today)
   Visit {
     day: filled.day,
@@ -73,8 +109,12 @@ fn check_day(day: Date, past: Past, today: Date) {
 }
 
 fn observations(checks: [Check]) -> List<Observation> {
+  claim if succeeds { are_entered_in(checks, result) }
+
   var found = List<Observation>()
   for i, check in checks {
+    invariant are_entered_in(checks[..i], found)
+
     if checks[..i].any(earlier => earlier.topic == check.topic) {
       fail calls.invalid("{check.topic.title} is listed twice. A topic gets one finding.")
     }
@@ -88,4 +128,25 @@ fn observations(checks: [Check]) -> List<Observation> {
   }
 
   found
+}
+
+pub spec fn is_as_entered(visit: Visit, filled: Checklist) -> Bool {
+  visit.day == filled.day
+    and visit.summary == filled.summary
+    and are_entered_in(filled.checks, visit.observations)
+}
+
+// Each problem that was entered is there, once and as it was written, and there's no other.
+spec fn are_entered_in(checks: [Check], found: [Observation]) -> Bool {
+  (every j in 0..checks.size {
+    every i in 0..j { checks[i].topic != checks[j].topic }
+  })
+    and (every check in checks {
+      if check.severity is some(severity) {
+        found.has(Observation { topic: check.topic, severity, note: check.note })
+      }
+    })
+    and every it in found {
+      checks.has(Check { topic: it.topic, severity: it.severity, note: it.note })
+    }
 }
