@@ -159,10 +159,36 @@ pub proof fn no_repeat_without_a_fix(past: Past, day: Date, topic: Topic, seen: 
   }
 }
 
-// A factory can't earn a clean visit by ignoring a finding.
-pub proof fn ignoring_never_pays(past: Past, day: Date, seen: Map<Topic, Severity>) {
+// A factory can't earn a clean visit by ignoring a finding. It can still lose fewer points that way
+// than by a fix that doesn't last (NOTES.md, question 4).
+pub proof fn an_ignored_finding_spoils_a_clean_visit(
+  past: Past,
+  day: Date,
+  seen: Map<Topic, Severity>,
+) {
   require any earlier in past.findings { earlier.fixed_on is none }
   claim points(past.score(day, seen)) > 0
+}
+
+// Whatever the auditor sees, an ignored finding counts again, for at least the points that it had.
+pub proof fn an_ignored_finding_keeps_its_points(
+  past: Past,
+  day: Date,
+  seen: Map<Topic, Severity>,
+  ignored: Earlier,
+) {
+  require past.findings.has(ignored), ignored.fixed_on is none
+  require every other in past.findings {
+    other == ignored or not was_open(other, ignored.line.topic, day)
+  }
+
+  claim any line in past.score(day, seen) {
+    line.topic == ignored.line.topic
+      and line.raised_at == ignored.line.raised_at
+      and line.points() >= ignored.line.points()
+  }
+
+  claim points(past.score(day, seen)) >= ignored.line.points()
 }
 
 // A visit that has a repeat always brings the next one forward, unless that would have been only

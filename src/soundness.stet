@@ -1,6 +1,5 @@
-// What's true of the saved rows as a whole. A new store has it, and every change that passes
-// `State.rules` keeps it, so the proofs of the other rules can start from it. None of this is ever
-// run.
+// What's true of the saved rows as a whole. A new store has it and every change keeps it, so the
+// proofs of the rules can start from it. None of this is ever run.
 part of state
 
 pub spec fn State.is_sound(self) -> Bool {
@@ -31,7 +30,7 @@ pub spec fn State.is_sound_visit(self, key: VisitKey, visit: Visit) -> Bool {
     })
     and every line in visit.lines {
       if line.repeat_of is some(earlier) {
-        @has_accepted_fix(key.0, earlier, line.topic, visit.day, none)
+        earlier < line.raised_at and @has_accepted_fix(key.0, earlier, line.topic, visit.day, none)
       }
     }
 }
@@ -93,9 +92,7 @@ pub spec fn is_fair_change(before: State, after: State) -> Bool {
   })
     and (every key: VisitKey {
       if after.visit(key.0, key.1) is some(visit) and before.visit(key.0, key.1) != visit {
-        before.is_in_order(key, visit)
-          and before.counts_open_once(key, visit)
-          and before.has_fair_repeats(key, visit)
+        before.is_rightly_scored(key, visit)
       }
     })
     and (every key: FixKey {
