@@ -42,6 +42,8 @@ fn Viewer.open<T: Copy + Owned>(self, row: Private<T>) -> T {
 }
 
 pub fn Viewer.factory(self, db: State) -> Factory {
+  claim db.factory(@factory_id()) == result
+
   @open(db.factories.get(@factory_id()) else panic("a factory is never removed"))
 }
 
@@ -90,7 +92,7 @@ pub spec fn are_attempts_at(
 ) -> Bool {
   db.fix((factory_id, raised_at, topic.name, attempts.size + 1)) is none
     and every i, attempt in attempts {
-      db.fix((factory_id, raised_at, topic.name, i + 1)) == attempt.fix
+      identical(db.fix((factory_id, raised_at, topic.name, i + 1)), some(attempt.fix))
         and db.review((factory_id, raised_at, topic.name, i + 1)) == attempt.review
     }
 }

@@ -58,6 +58,20 @@ test "a factory can't tell what has happened at another" with scenarios {
   })
 }
 
+// privacy.stet doesn't cover names, or who belongs where.
+test "a factory can't tell who works at another" with scenarios {
+  set_time_limit(5m)
+  two_worlds.run(play, worlds => {
+    (auditor, _, mill) = mill_with_finding()
+    bo = contact_at(add_factory(auditor, "Forge"), "bo")
+    _ = worlds.secretly(owner: auditor, outsiders: [bo, anonymous()], () => {
+      auditor.post_call(Server.people.invite("Cy", "cy@example.com", :contact, mill))
+    })
+
+    pry_into([bo, anonymous()], standing_of(auditor, mill, 1, :fire))
+  })
+}
+
 // two_worlds can't make up these calls.
 fn pry_into(outsiders: [TestClient], standing: Standing) {
   for outsider in outsiders {

@@ -6,15 +6,15 @@ import ./access
 import ./account_mail
 import ./records { Name }
 import ./roles { Role }
-import ./state { database, State }
+import ./state { database, Names, State }
 
-pub fn name_of(db: State, user_id: Str) -> Name { db.names.get(user_id) else "Unknown" }
+pub fn name_of(names: Names, user_id: Str) -> Name { names.get(user_id) else "Unknown" }
 
 pub data Me { name: Name, is_auditor: Bool, is_admin: Bool }
 
 export query me(user: User, db: State) -> Me {
   Me {
-    name: name_of(db, user.id),
+    name: name_of(db.names, user.id),
     is_auditor: access.is_auditor(user),
     is_admin: user.role >= Role.admin.rank(),
   }
@@ -22,7 +22,7 @@ export query me(user: User, db: State) -> Me {
 
 // Reports and fixes show this name, and the first admin starts out as "Admin".
 export mutation rename(user: User, edit db: State, change: Edit<Name>) -> Name {
-  name = change.over(name_of(db, user.id))
+  name = change.over(name_of(db.names, user.id))
   db.names.put(user.id, name)
   name
 }

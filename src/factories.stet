@@ -11,7 +11,7 @@ import ./access
 import ./account
 import ./history { Status }
 import ./records { Details, Factory, Visit }
-import ./state { State }
+import ./state { Names, State }
 
 pub data FactoryName { key id: Text, name: Text, place: Text }
 
@@ -44,8 +44,8 @@ export query one(user: User, db: State, now: Now, id: Text) -> FactoryPage {
     id,
     details: factory.details,
     today: factory.today(now),
-    contacts: contact_ids.map(user_id => account.name_of(db, user_id)),
-    visits: List.filled_by(so_far.visits.size, i => listed(db, i + 1, so_far.visits[i])),
+    contacts: contact_ids.map(user_id => account.name_of(db.names, user_id)),
+    visits: List.filled_by(so_far.visits.size, i => listed(db.names, i + 1, so_far.visits[i])),
     open_findings: so_far.open_findings().map(it => {
       OpenFinding { line: it.line, raised_on: it.raised_on, note: it.note, status: it.status() }
     }),
@@ -54,8 +54,8 @@ export query one(user: User, db: State, now: Now, id: Text) -> FactoryPage {
   }
 }
 
-fn listed(db: State, number: VisitNumber, visit: Visit) -> ListedVisit {
-  auditor = account.name_of(db, visit.auditor_id)
+fn listed(names: Names, number: VisitNumber, visit: Visit) -> ListedVisit {
+  auditor = account.name_of(names, visit.auditor_id)
   ListedVisit { number, day: visit.day, auditor, lines: visit.lines }
 }
 

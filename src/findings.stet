@@ -60,7 +60,7 @@ export query one(
   FindingPage {
     factory_name: viewer.factory(db).details.name,
     standing,
-    events: story.events(db, viewer.factory(db), so_far, finding),
+    events: story.events(db.names, viewer.factory(db), so_far, finding),
     precedent: precedent(so_far, finding.line),
     may_fix: viewer.fix_refusal(db, user) is none,
     review_refusal: viewer.review_refusal(db, user, latest_fix).map(reason => Text(reason)),
@@ -103,9 +103,9 @@ export mutation send_fix(
   After(NewFix { seen: seen.value, text, photos })
 }
 
-data NewFix { seen: Standing, text: FixText, photos: Photos }
+pub data NewFix { seen: Standing, text: FixText, photos: Photos }
 
-NewFix is backend_uploads.Change {
+pub NewFix is backend_uploads.Change {
   fn save(self, user: User, edit db: State, edit tx: Tx, files: [SavedFile]) {
     viewer = access.viewer(db, user, @seen.factory_id)
     if viewer.fix_refusal(db, user) is some(reason) { fail calls.forbidden(reason) }

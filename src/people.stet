@@ -53,7 +53,7 @@ fn person(db: State, staff: Staff, member: members.Member) -> Person {
   factory = factory_id.map(id => access.viewer(db, User.of_staff(staff), id).factory(db))
   Person {
     id: member.id,
-    name: account.name_of(db, member.id),
+    name: account.name_of(db.names, member.id),
     email: member.name,
     role: roles.with_rank(member.role),
     factory_id,

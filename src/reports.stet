@@ -36,8 +36,8 @@ export query one(user: User, db: State, factory_id: Text, number: VisitNumber) -
     factory_name: viewer.factory(db).details.name,
     number,
     day: visit.day,
-    auditor: account.name_of(db, visit.auditor_id),
-    corrected_by: visit.corrected_by.map(id => account.name_of(db, id)),
+    auditor: account.name_of(db.names, visit.auditor_id),
+    corrected_by: visit.corrected_by.map(id => account.name_of(db.names, id)),
     summary: visit.summary,
     observations: visit.observations,
     lines: visit.lines,
@@ -52,8 +52,6 @@ fn is_latest(db: State, viewer: Viewer, number: VisitNumber) -> Bool {
 
 // A visit can't change once a later visit or a fix rests on it.
 fn why_settled(db: State, viewer: Viewer, number: VisitNumber) -> Str? {
-  claim if result is none { state.is_unanswered(db.fixes, viewer.factory_id(), number) }
-
   if not is_latest(db, viewer, number) { return "Only the latest visit can be changed." }
   if db.fixes.count_under((viewer.factory_id(), number)) > 0 {
     return "The factory has answered this visit's findings, so it can no longer be changed."
@@ -63,6 +61,12 @@ fn why_settled(db: State, viewer: Viewer, number: VisitNumber) -> Str? {
 }
 
 fn visit_to_change(db: State, viewer: Viewer, number: VisitNumber) -> Visit {
+  claim if succeeds {
+    db.visit(viewer.factory_id(), number) == result
+      and db.visit(viewer.factory_id(), number + 1) is none
+      and state.is_unanswered(db.fixes, viewer.factory_id(), number)
+  }
+
   visit = viewer.visit(db, number)
   if why_settled(db, viewer, number) is some(reason) { fail calls.invalid(reason) }
   visit

@@ -22,6 +22,8 @@ pub type VisitKey = (Text, VisitNumber)
 // is, counting from 1.
 pub type FixKey = (Text, VisitNumber, Text, Size)
 
+pub type Names = store.Table<Text, Name>
+
 // A private row's owner is its factory's id, and only access.stet can look inside one.
 pub type State {
   pub names: store.Table<Text, Name> = store.Table(),                  // by user id

@@ -5,7 +5,7 @@ import ../share/scoring { VisitNumber }
 import ./account
 import ./history { Finding, History }
 import ./records { Factory }
-import ./state { State }
+import ./state { Names }
 
 pub type Happening =
   | raised(Rating)
@@ -18,13 +18,13 @@ pub type Happening =
 
 pub data Event { what: Happening, day: Date, person: Text, text: Text }
 
-pub fn events(db: State, factory: Factory, so_far: History, finding: Finding) -> List<Event> {
+pub fn events(names: Names, factory: Factory, so_far: History, finding: Finding) -> List<Event> {
   // The sort is stable, so a day's visit comes before its fixes, and a fix before its review.
-  all = visit_events(db, so_far, finding) + fix_events(db, factory, finding)
-  all.sorted_by(event => event.day) + returns(db, so_far, finding)
+  all = visit_events(names, so_far, finding) + fix_events(names, factory, finding)
+  all.sorted_by(event => event.day) + returns(names, so_far, finding)
 }
 
-fn visit_events(db: State, so_far: History, finding: Finding) -> List<Event> {
+fn visit_events(names: Names, so_far: History, finding: Finding) -> List<Event> {
   (raised_at, topic) = (finding.line.raised_at, finding.line.topic)
   var found = List<Event>()
   for i, visit in so_far.visits {
@@ -39,20 +39,20 @@ fn visit_events(db: State, so_far: History, finding: Finding) -> List<Event> {
       :seen_again(line.rating())
     }
 
-    person = account.name_of(db, visit.auditor_id)
+    person = account.name_of(names, visit.auditor_id)
     found.push(Event { what, day: visit.day, person, text: note else "" })
   }
 
   found
 }
 
-fn fix_events(db: State, factory: Factory, finding: Finding) -> List<Event> {
+fn fix_events(names: Names, factory: Factory, finding: Finding) -> List<Event> {
   var found = List<Event>()
   for i, attempt in finding.attempts {
     found.push(Event {
       what: :fix_sent(i + 1, attempt.fix.photos.size),
       day: factory.today(attempt.fix.sent_at),
-      person: account.name_of(db, attempt.fix.author_id),
+      person: account.name_of(names, attempt.fix.author_id),
       text: attempt.fix.text,
     })
 
@@ -60,7 +60,7 @@ fn fix_events(db: State, factory: Factory, finding: Finding) -> List<Event> {
     found.push(Event {
       what: if review.verdict is :accepted { :accepted } else { :returned },
       day: review.day,
-      person: account.name_of(db, review.auditor_id),
+      person: account.name_of(names, review.auditor_id),
       text: review.note,
     })
   }
@@ -69,7 +69,7 @@ fn fix_events(db: State, factory: Factory, finding: Finding) -> List<Event> {
 }
 
 // The later finding that repeated this one, if there was one.
-fn returns(db: State, so_far: History, finding: Finding) -> List<Event> {
+fn returns(names: Names, so_far: History, finding: Finding) -> List<Event> {
   repeats = so_far.findings.filter(later => {
     later.line.topic == finding.line.topic and later.line.repeat_of == finding.line.raised_at
   })
@@ -77,7 +77,7 @@ fn returns(db: State, so_far: History, finding: Finding) -> List<Event> {
   repeats.map(later => Event {
     what: :came_back(later.line.raised_at),
     day: later.raised_on,
-    person: account.name_of(db, so_far.visits[later.line.raised_at - 1].auditor_id),
+    person: account.name_of(names, so_far.visits[later.line.raised_at - 1].auditor_id),
     text: later.first_note,
   })
 }

@@ -63,6 +63,11 @@ export mutation record(
 // The proofs of `State.rules` go by these claims, and needn't look at how the visit was made.
 pub fn save(edit db: State, key: VisitKey, visit: Visit) {
   proved require if db.is_sound() { db.is_rightly_scored(key, visit) }
+  proved require if db.visit(key.0, key.1) is not none {
+    db.visit(key.0, key.1 + 1) is none and state.is_unanswered(db.fixes, key.0, key.1)
+  }
+
+  claim if (old db).is_sound() { state.is_fair_change(old db, db) }
   claim identical(db, State { ..old db, visits: db.visits })
   claim db.visits.differs_only_at(old db.visits, key) and db.visits.row(key)?.owner == key.0
   claim identical(db.visit(key.0, key.1), some(visit))
