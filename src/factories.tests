@@ -1,10 +1,15 @@
 import test_tabs { BrowserTab, css }
-import server/scenarios { TestClient }
+import server/scenarios { TestClient, move_clock }
 import ../share/ratings { Severity }
+import ../share/schedule { day }
 import ./account { joined, signed_in }
 import ./examples { Example, example }
+import ./findings { decide_on, fix, mill_with_finding }
 import ./main { play }
-import ./visits { auditor_and_mill, record_visit }
+import ./overview
+import ./people { contact_at }
+import ./reports { making_fire_major }
+import ./visits { auditor_and_mill, record_visit, scored }
 
 with scenarios
 
@@ -43,6 +48,52 @@ test "only an auditor adds a factory, and its time zone has to exist" {
     nowhere = Details { name: "Douro Mills", place: "Porto", time_zone: "Europe/Porto" }
     expect signed_in("admin").send(Server.factories.add(nowhere)) fails e
       and e.message == "Choose a time zone from the list."
+  })
+}
+
+test "a factory's time zone can't be changed to one that doesn't exist" {
+  play(() => {
+    (auditor, mill) = auditor_and_mill()
+    saved = auditor.send(Server.factories.one(mill)).details
+    change = Edit.of(saved, Details { ..saved, time_zone: "Europe/Porto" })
+    expect auditor.send(Server.factories.update(mill, change)) fails e
+      and e.message == "Choose a time zone from the list."
+  })
+}
+
+test "a factory that's no longer audited keeps its findings, and can still fix them" {
+  play(() => {
+    (auditor, ann, mill) = mill_with_finding()
+    saved = auditor.send(Server.factories.one(mill)).details
+    change = Edit.of(saved, Details { ..saved, is_retired: true })
+    _ = auditor.send(Server.factories.update(mill, change))
+    fix(ann, mill, 1, :fire)
+    expect ann.send(Server.factories.one(mill)).open_findings.map(it => it.status) == [:in_review]
+  })
+}
+
+test "every screen goes by the factory's own day, when it's a day ahead of UTC" {
+  play(() => {
+    auditor = signed_in("admin")
+    details = Details { name: "Saigon Shoes", place: "Vietnam", time_zone: "Asia/Ho_Chi_Minh" }
+    saigon = auditor.send(Server.factories.add(details))
+    record_visit(auditor, saigon, "2027-02-01", [(:fire, :minor)])
+    ann = contact_at(saigon, "ann")
+    move_clock(9h)
+    fix(ann, saigon, 1, :fire)
+    decide_on(auditor, saigon, 1, :fire, :accepted)
+
+    today = day("2027-03-02")
+    page = ann.send(Server.factories.one(saigon))
+    expect page.today == today and page.watched == [:fire]
+    events = ann.send(Server.findings.one(saigon, 1, :fire)).events
+    expect events.map(event => event.day) == [day("2027-02-01"), today, today]
+    :schedule(whole) = auditor.send(Server.overview.home()) else panic("they're an auditor")
+    expect whole.rows[0].today == today
+
+    record_visit(auditor, saigon, "2027-03-02", [])
+    _ = auditor.send(making_fire_major(auditor, saigon, 2))
+    expect scored(ann, saigon, 2) == ["fire critical, from visit 2"]
   })
 }
 

@@ -66,6 +66,18 @@ test "only an accepted fix makes the next finding on its topic a repeat" {
   })
 }
 
+test "a repeat points to the fix that was accepted, and not to one that was returned" {
+  play(() => {
+    (auditor, ann, mill) = mill_with_finding()
+    fix(ann, mill, 1, :fire, text: "We'll look into it.")
+    decide_on(auditor, mill, 1, :fire, :returned)
+    fix(ann, mill, 1, :fire, text: "It's clear.")
+    decide_on(auditor, mill, 1, :fire, :accepted)
+    record_visit(auditor, mill, "2027-03-01", [(:fire, :minor)])
+    expect ann.send(Server.findings.one(mill, 2, :fire)).precedent?.fix == "It's clear."
+  })
+}
+
 test "another factory's fix makes no repeat here" {
   play(() => {
     (auditor, ann, mill) = mill_with_finding()

@@ -38,6 +38,17 @@ test "a factory's contacts hear of a decision and a visit, but not what was writ
   })
 }
 
+test "each of a factory's contacts is mailed" {
+  play(() => {
+    (auditor, _, mill) = mill_with_finding()
+    _ = contact_at(mill, "bo")
+    since = checkpoint()
+    record_visit(auditor, mill, "2027-03-01", [])
+    wait(1m)
+    expect ["ann", "bo"].map(name => mail_count(name, since)) == [1, 1]
+  })
+}
+
 test "a correction and a withdrawal are each mailed as what they are" {
   play(() => {
     (auditor, _, mill) = mill_with_finding()

@@ -85,6 +85,8 @@ test "a contact sees only the factory that an auditor has put them in" with scen
     expect factories_seen_by(ann) == ["Mill"] and factories_seen_by(admin) == ["Mill", "Forge"]
     expect ann.send(moving(ann_id, mill, forge)) fails e and e.kind is :forbidden
 
+    expect admin.send(moving(ann_id, mill, "no-such-id")) fails e and e.kind is :not_found
+
     _ = admin.send(moving(ann_id, mill, forge))
     expect admin.send(moving(ann_id, mill, none)) fails e and e.code == "changed_elsewhere"
     expect factories_seen_by(ann) == ["Forge"]

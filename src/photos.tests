@@ -43,6 +43,18 @@ test "a fix whose file isn't a picture is refused" {
   })
 }
 
+test "a photo of over 10 MB is refused" {
+  set_time_limit(2m)
+  play(() => {
+    (_, ann, mill) = mill_with_finding()
+    var bytes = picture("")
+    bytes.grow_by(10_000_001 - bytes.size, '.')
+    expect fix(ann, mill, 1, :fire, photos: upload("exit.gif", bytes)) fails e
+      and e.message == "That file is too large."
+    expect standing_of(ann, mill, 1, :fire).status == :needs_fix
+  })
+}
+
 test "a contact attaches photos on the page, and is told if there are too many" with test_tabs {
   play(() => {
     (_, ann, mill) = mill_with_finding()

@@ -1,3 +1,4 @@
+import tasks
 import test_tabs { css }
 import server/scenarios { TestClient, move_clock }
 import ../share/schedule { day }
@@ -5,6 +6,7 @@ import ./findings { decide_on, fix, mill_with_finding, no_photos, standing_of }
 import ./main { play }
 import ./people { invited }
 import ./visits { record_visit, scored }
+import ./factories
 
 with scenarios
 
@@ -140,6 +142,26 @@ test "a visit is settled once it has been answered, or followed by another" {
     expect auditor.send(correction) fails e and e.message.contains(reason)
     expect auditor.send(Server.reports.withdraw(Seen.of(seen))) fails e
       and e.message.contains(reason)
+  })
+}
+
+test "if a visit is withdrawn as its finding is answered, just one of the two is saved" {
+  play(() => {
+    (auditor, ann, mill) = mill_with_finding()
+    seen = Seen.of(standing_of(ann, mill, 1, :fire))
+    requests = [
+      ann.new_call(Server.findings.send_fix(seen, "Done.", no_photos)),
+      auditor.new_call(Server.reports.withdraw(Seen.of(report(auditor, mill, 1)))),
+    ]
+
+    replies = simulate(only: [], () => tasks.map(requests, request => request.send()))
+    statuses = ann.send(Server.factories.one(mill)).open_findings.map(finding => finding.status)
+    if replies[0].status() == 200 {
+      expect replies[1].contains("has answered") and statuses == [:in_review]
+    } else {
+      expect replies[0].contains("can't find that finding")
+      expect replies[1].status() == 200 and statuses.is_empty()
+    }
   })
 }
 
