@@ -137,6 +137,15 @@ export mutation decide(
   verdict: Verdict,
   note: Note,
 ) {
+  // Repeats go by a decision's verdict and day, so those are the auditor's and the factory's own.
+  claim every key: FixKey {
+    if succeeds and (old db).review(key) is none and db.review(key) is some(review) {
+      review.verdict == verdict
+        and db.factory(key.0) is some(factory)
+        and review.day == factory.today(tx.now)
+    }
+  }
+
   viewer = access.viewer(db, user, seen.value.factory_id)
   standing = current_standing(db, viewer, seen.value.line)
   key = standing.fix_key(standing.fixes_sent)
