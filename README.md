@@ -14,27 +14,44 @@ Sign in at http://127.0.0.1:8081, and set your name under your account. Then add
     stet accept            # records the saved types, after they change
 
 - share/ has the scoring and the schedule, which the server and the page both use. Start at share/scoring.stet.
-- src/ is the server. src/state.stet has the tables and their rules, and src/access.stet says who may see and do what.
+- src/ is the server. src/state.stet has the tables and their rules, and src/access.stet says who may see and do what. The longer proofs are in harms.stet, soundness.stet, past_proof.stet, scoring_proof.stet and privacy.stet, and none of those is run.
 - site/ is the page, which starts in site/src/app.stet.
 
 ## What's proved
-**Scoring,** for any list of earlier visits and findings. Reading that list from the saved rows is only tested.
-- A new finding is a repeat just when a fix on its topic was accepted between the day of the visit before last and the day of this one.
-- A finding that's still open is carried over, and doesn't become a repeat. No topic counts twice at a visit, and nothing that was seen or left open is dropped.
+All of this relies on Stet's store and sign-in working as documented. It says what can never be saved or shown. That a fair request is accepted is only tested.
+
+**Visits and fixes,** for every mutation, from the saved rows to the visit that's saved. These hold in a store that this app has kept since it was new, and each save checks them again. A start doesn't check rows that were converted or put there some other way.
+- A new finding is a repeat just when a fix on its topic, at that factory, was accepted between the day of the visit before last and the day of this one. It points to an earlier finding that had such a fix.
+- A finding with no accepted fix counts exactly once at every later visit. It makes no second finding, and doesn't become a repeat. A correction doesn't close a finding that its visit counted as open, unless it moves the visit to a later day.
+- A visit counts every topic that the auditor saw a problem on. A new finding has the severity that they chose, and an open one is raised just when it's seen to be major, and never lowered.
+- Visits are in the order of their days, and none is in the future when it's saved.
+- Only the latest visit is corrected or withdrawn, and only until a finding that it raised is answered.
+- A fix answers a finding that exists, and only once each earlier fix for it has been returned.
+
+**What's saved,** for today's mutations. No save checks these again.
+- A visit has the day, summary and findings that its auditor entered. A corrected one keeps its auditor, and says who corrected it.
+- A decision has the verdict that was given, and the factory's day. Working that day out from the time zone is only tested.
+
+**Points and the next audit,** for any findings. That each screen gives these sums the right visit is only tested.
 - A repeat costs more points than a first finding, and brings the next audit forward unless that's already four weeks away.
+- A finding that's ignored keeps at least the points that it had. It can still cost less than a fix that doesn't last (NOTES.md, question 4).
 - The next audit is 52 weeks after a visit, less two for each point, and at least four. That the ratings are worth 1, 3 and 6 is only tested.
 
-**Changes,** for every mutation. These rely on Stet's store and sign-in working as documented.
+**Who may change what,** for every mutation.
 - Only an auditor adds or edits a factory, says who belongs to one, or records, corrects or withdraws a visit.
 - Only a factory's own contact sends a fix for it.
 - Only an auditor who didn't write a fix, and isn't that factory's contact, accepts or returns it.
 - No fix or decision is ever changed or removed.
 
-**Reading.** Apart from the store's own rules, code can only look inside a factory's details, visits, fixes and decisions through `access.viewer`, which lets in just auditors and that factory's contacts. That doesn't cover what's done with a row once it's read, people's names, who belongs where, or how many rows there are.
+**Who may see what.**
+- Apart from the store's own rules, code can only look inside a factory's details, visits, fixes and decisions through `access.viewer`, which lets in just auditors and that factory's contacts.
+- No reply or refusal to a contact depends on another factory's details, visits, fixes or decisions, or on whether it exists. That covers each query that a contact may call, which photo they get, and sending a fix, trying to decide on one and changing their name.
+- That second proof doesn't cover people's names, who belongs where, signing in, mail, how long a reply takes, or the counter that a factory's id starts with. A new export isn't covered until it's added to src/privacy.stet.
 
 ## What's only checked or tested
-- **Checked at every save, and not proved:** that visits are in order and not in the future, that a saved repeat had an accepted fix, that a saved visit counts each open finding once, that an answered visit doesn't change, and that a finding takes one fix at a time.
-- **Tested:** that no reply tells one factory about another, made-up histories against a plain model, the figures on each screen, stale screens, people acting at once, lost replies, crashes, time zones, photos and mail. A script runs 200 factories and the largest fix through the built server.
+- **Checked at every save, and not proved:** that only an auditor sets someone else's name.
+- **Tested against a plain model:** made-up histories, with late write-ups, corrections, withdrawals, and fixes that are accepted before and after a visit on its day. The model also checks that a repeat points to the latest fix, and which topics are shown as watched.
+- **Tested:** that no route tells one factory about another or its people, roles and invitations, the figures on each screen, stale screens, people acting at once, lost replies, crashes, time zones, the limits on text and photos, and mail. A script runs 200 factories and the largest fix through the built server.
 - Nothing about the page is proved.
 
 ## Good to know
