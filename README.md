@@ -22,7 +22,7 @@ All of this relies on Stet's store and sign-in working as documented. It says wh
 
 **Visits and fixes,** for every mutation, from the saved rows to the visit that's saved. These hold in a store that this app has kept since it was new, and each save checks them again. A start doesn't check rows that were converted or put there some other way.
 - A new finding is a repeat just when a fix on its topic, at that factory, was accepted between the day of the visit before last and the day of this one. It points to an earlier finding that had such a fix.
-- A finding with no accepted fix counts exactly once at every later visit. It makes no second finding, and doesn't become a repeat. A correction doesn't close a finding that its visit counted as open, unless it moves the visit to a later day.
+- A finding with no accepted fix counts exactly once at every later visit. It makes no second finding, and doesn't become a repeat. A correction still counts each finding that its visit carried over, unless it moves the visit to a later day.
 - A visit counts every topic that the auditor saw a problem on. A new finding has the severity that they chose, and an open one is raised just when it's seen to be major, and never lowered.
 - Visits are in the order of their days, and none is in the future when it's saved.
 - Only the latest visit is corrected or withdrawn, and only until a finding that it raised is answered.
@@ -34,7 +34,7 @@ All of this relies on Stet's store and sign-in working as documented. It says wh
 
 **Points and the next audit,** for any findings. That each screen gives these sums the right visit is only tested.
 - A repeat costs more points than a first finding, and brings the next audit forward unless that's already four weeks away.
-- A finding that's ignored keeps at least the points that it had. It can still cost less than a fix that doesn't last (NOTES.md, question 4).
+- A finding that's ignored keeps at least the points that it had, so long as its topic has no other open finding, which the rules above see to. It can still cost less than a fix that doesn't last (NOTES.md, question 4).
 - The next audit is 52 weeks after a visit, less two for each point, and at least four. That the ratings are worth 1, 3 and 6 is only tested.
 
 **Who may change what,** for every mutation.
