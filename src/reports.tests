@@ -62,14 +62,29 @@ test "a correction doesn't turn what its visit saw into a repeat of a later fix"
   })
 }
 
+fn move_visit(auditor: TestClient, factory_id: Str, number: Int, to: Str) {
+  CorrectionForm { form, saved } = auditor.send(Server.reports.correction_form(factory_id, number))
+  moved = Edit.of(saved, Checklist { ..saved, day: day(to) })
+  _ = auditor.send(Server.reports.correct(factory_id, Seen.of(form.past), moved))
+}
+
 test "a visit that's moved to a day after a fix was accepted counts that fix" {
   play(() => {
     (auditor, ann, mill) = mill_with_fix_after_visit()
     move_clock(24h)
-    CorrectionForm { form, saved } = auditor.send(Server.reports.correction_form(mill, 2))
-    moved = Edit.of(saved, Checklist { ..saved, day: day("2027-03-02") })
-    _ = auditor.send(Server.reports.correct(mill, Seen.of(form.past), moved))
+    move_visit(auditor, mill, 2, "2027-03-02")
     expect scored(ann, mill, 2) == ["fire major, from visit 2"]
+  })
+}
+
+test "putting a visit's day right doesn't make it a repeat of a fix that came after it" {
+  play(() => {
+    (auditor, ann, mill) = mill_with_finding()
+    fix(ann, mill, 1, :fire)
+    record_visit(auditor, mill, "2027-02-28", [(:fire, :major)])  // It was really today.
+    decide_on(auditor, mill, 1, :fire, :accepted)
+    move_visit(auditor, mill, 2, "2027-03-01")
+    expect scored(ann, mill, 2) == ["fire major, from visit 1"]
   })
 }
 
