@@ -102,10 +102,22 @@ const two_topics = [Topic.fire, Topic.wages]
 type Sightings = [Severity?; 2]
 type Happened = visited(Sightings) | accepted(topic: Size)
 
-data Entry { day: Int, what: Happened }
+// `turn` counts the entries in the order that they were first saved.
+data Entry { day: Int, turn: Int, what: Happened }
 
 // `answered` is the latest visit that raised a finding which has had a fix.
-data Diary { entries: List<Entry> = [], today: Int = 0, answered: Int = 0 }
+data Diary { entries: List<Entry> = [], turns: Int = 0, today: Int = 0, answered: Int = 0 }
+
+fn Diary.next_turn(edit self) -> Int {
+  @turns += 1
+  @turns
+}
+
+// Within a day, things happened in the order that they were first saved.
+fn Diary.add(edit self, take entry: Entry) {
+  @entries.push(entry)
+  @entries.sort_by(it => (it.day, it.turn))
+}
 
 // A visit's day and points, and each topic as the visit left it.
 data Scored { day: Int, points: Int, topics: [Model; 2] }
@@ -134,11 +146,10 @@ fn Diary.visit_count(self) -> Int { @entries.count(entry => entry.what is :visit
 
 fn Diary.latest_visit(self) -> Size? { @entries.find_last_where(it => it.what is :visited(_)) }
 
-// This and the next two return whether it's allowed. A visit goes after all that's known of its
-// day.
-fn Diary.record(edit self, day: Int, seen: Sightings) -> Bool {
+// This and the next two return whether it's allowed.
+fn Diary.record(edit self, day: Int, turn: Int, seen: Sightings) -> Bool {
   if day > @today or (@latest_visit() is some(at) and day <= @entries[at].day) { return false }
-  @entries.insert(@entries.count(entry => entry.day <= day), Entry { day, what: :visited(seen) })
+  @add(Entry { day, turn, what: :visited(seen) })
   true
 }
 
@@ -148,16 +159,11 @@ fn Diary.withdraw(edit self) -> Bool {
   true
 }
 
-// A visit that keeps its day keeps its place.
 fn Diary.correct(edit self, day: Int, seen: Sightings) -> Bool {
+  turn = @entries[@latest_visit() else return false].turn
   var corrected = copy self
-  if not (corrected.withdraw() and corrected.record(day, seen)) { return false }
-  if @latest_visit() is some(at) and @entries[at].day == day {
-    @entries[at].what = :visited(seen)
-  } else {
-    self = corrected
-  }
-
+  if not (corrected.withdraw() and corrected.record(day, turn, seen)) { return false }
+  self = corrected
   true
 }
 
@@ -248,7 +254,8 @@ fn answer_both(edit diary: Diary, auditor: TestClient, ann: TestClient, mill: St
     answer(auditor, ann, mill, open.visit, two_topics[t], how[t])
     if how[t] is not :ignored { diary.answered = max(diary.answered, open.visit) }
     if how[t] is :accepted {
-      diary.entries.push(Entry { day: diary.today, what: :accepted(t) })
+      turn = diary.next_turn()
+      diary.add(Entry { day: diary.today, turn, what: :accepted(t) })
     }
   }
 
@@ -287,7 +294,8 @@ test "histories with late, corrected and withdrawn visits match the model" (roun
 
       day = diary.today - round.days_ago
       filled = checklist_for(day, round.seen)
-      expect tries_to_record(auditor, mill, filled) == diary.record(day, round.seen)
+      turn = diary.next_turn()
+      expect tries_to_record(auditor, mill, filled) == diary.record(day, turn, round.seen)
       answer_both(edit diary, auditor, ann, mill, round.answers_after)
 
       amend(edit diary, auditor, mill, round.amendment)
