@@ -8,7 +8,7 @@ The brief leaves these open. Each says what the app does until the owner decides
 3. **Does a finding that's still open count at the next visit?** Yes, once, at the rating that it has. We read "never counted twice" as never twice in one visit's points, and never as a repeat of itself. If it counted for nothing, a factory that ignored its findings would earn a clean visit.
 4. **Should ignoring a finding cost less than fixing it badly?** By the brief it does: a major that's left open stays at 3 points, and one that's fixed and comes back is 6.
 5. **How many points, and how long until the next audit?** We chose 1, 3 and 6 points, and 52 weeks less 2 for each point, but at least 4.
-6. **Does correcting a visit take in a fix that was accepted later on its day?** No. The auditor saw the problem before the fix was accepted, so mending a typo mustn't make it a repeat.
+6. **Does correcting a visit take in a fix that was accepted later on its day?** No. The auditor saw the problem before the fix was accepted, so mending a typo, even in the day, mustn't make it a repeat.
 
 ## Rules that always hold
 
@@ -41,7 +41,7 @@ The brief leaves these open. Each says what the app does until the owner decides
 - Days are the factory's own, by its time zone, or UTC's if it has none. A factory has at most one visit a day. Changing its time zone leaves the days that are saved as they are.
 - A visit that's written up late is scored as things stood on its day. A finding whose fix was accepted after that day was still open.
 - A fix that's accepted on the day of a visit, before the visit is saved, counts as made by then. Its topic is watched at that visit and the next two.
-- One that's accepted after the visit is saved doesn't count at that visit, even if the visit is then corrected, unless the correction moves it to a later day. To count it there, withdraw the visit and record it again.
+- One that's accepted after the visit is saved doesn't count at that visit, even if the visit is then corrected, unless the correction moves it to a day after the fix's. To count it there, withdraw the visit and record it again.
 - A finding whose fix is waiting for review is still open.
 - An open minor finding becomes major if the auditor sees it again and rates it so. No later visit lowers it.
 - A problem that keeps coming back is raised one step each time from what the auditor chose, and no further.

@@ -22,14 +22,14 @@ All of this relies on Stet's store and sign-in working as documented. It says wh
 
 **Visits and fixes,** for every mutation, from the saved rows to the visit that's saved. These hold in a store that this app has kept since it was new, and each save checks them again. A start doesn't check rows that were converted or put there some other way.
 - A new finding is a repeat just when a fix on its topic, at that factory, was accepted between the day of the visit before last and the day of this one. It points to an earlier finding that had such a fix.
-- A finding with no accepted fix counts exactly once at every later visit. It makes no second finding, and doesn't become a repeat. A correction still counts each finding that its visit carried over, unless it moves the visit to a later day.
+- A finding with no accepted fix counts exactly once at every later visit. It makes no second finding, and doesn't become a repeat. A correction still counts each finding that its visit carried over, unless it moves the visit to a later day. Nor does it take in a fix that was accepted after the visit was first saved, unless it moves the visit past that fix's day.
 - A visit counts every topic that the auditor saw a problem on. A new finding has the severity that they chose, and an open one is raised just when it's seen to be major, and never lowered.
 - Visits are in the order of their days, and none is in the future when it's saved.
 - Only the latest visit is corrected or withdrawn, and only until a finding that it raised is answered.
 - A fix answers a finding that exists, and only once each earlier fix for it has been returned.
 
 **What's saved,** for today's mutations. No save checks these again.
-- A visit has the day, summary and findings that its auditor entered. A corrected one keeps its auditor, and says who corrected it.
+- A visit has the day, summary and findings that its auditor entered. A corrected one keeps its auditor and when it was first saved, and says who corrected it.
 - A decision has the verdict that was given, and the factory's day. Working that day out from the time zone is only tested.
 
 **Points and the next audit,** for any findings. That each screen gives these sums the right visit is only tested.

@@ -3,7 +3,7 @@ import time { Date }
 import ../share/scoring { Earlier, Line, Past, VisitNumber }
 import ../share/topics { Topic }
 import ./access { Attempt, Viewer }
-import ./records { Visit }
+import ./records { Review, Visit }
 import ./state { State }
 
 pub data Finding {
@@ -33,8 +33,26 @@ pub fn Finding.fixed_on(self) -> Date? {
   // repeat.
   claim (result is not none) == (@attempts.last()?.review?.verdict == :accepted)
 
+  @acceptance()?.day
+}
+
+pub fn Finding.acceptance(self) -> Review? {
   review = try @attempts.last()?.review
-  if review.verdict is :accepted { review.day } else { none }
+  if review.verdict is :accepted { review } else { none }
+}
+
+// The latest day that `visit` can be corrected to without taking in a fix that came after it.
+fn Finding.open_through(self, visit: Visit) -> Date? {
+  is_counted =
+    visit.lines.any(line => line.raised_at == @line.raised_at and line.topic == @line.topic)
+  if @acceptance() is some(review)
+      and visit.recorded_at is some(recorded)
+      and recorded <= review.decided_at
+      and (visit.day < review.day or not is_counted) {
+    return review.day
+  }
+
+  if is_counted { visit.day } else { none }
 }
 
 // Both lists have the oldest first. A visit that's being corrected is left out of them.
@@ -117,11 +135,8 @@ pub fn History.past(self) -> Past {
 }
 
 pub fn History.earlier(self, finding: Finding) -> Earlier {
-  line = finding.line
-  is_counted = @being_corrected is some(visit)
-    and visit.lines.any(it => it.raised_at == line.raised_at and it.topic == line.topic)
-  open_through: Date? = if is_counted { @being_corrected?.day } else { none }
-  Earlier { line, fixed_on: finding.fixed_on(), open_through }
+  open_through = if @being_corrected is some(visit) { finding.open_through(visit) } else { none }
+  Earlier { line: finding.line, fixed_on: finding.fixed_on(), open_through }
 }
 
 // The heaviest come first, and then the oldest.

@@ -25,15 +25,13 @@ pub spec fn sums_up(past: Past, db: State, factory_id: Text, number: VisitNumber
 spec fn is_as_saved(earlier: Earlier, db: State, factory_id: Text, number: VisitNumber) -> Bool {
   earlier.line.raised_at < number
     and is_day_of_fix(earlier.fixed_on, db, factory_id, earlier.line)
-    and earlier.open_through
-      == (if state.counts(db.lines(factory_id, number), earlier.line) {
-        db.visit(factory_id, number)?.day
-      } else {
-        none
-      })
+    and (every day: Date {
+      (earlier.open_through is some(through) and day <= through)
+        == db.stays_open((factory_id, number), day, earlier.line)
+    })
     and (db.lines(factory_id, number - 1).has(earlier.line)
-      or (earlier.open_through is none
-        and db.visit(factory_id, number - 1) is some(last)
+      or (db.visit(factory_id, number - 1) is some(last)
+        and (earlier.open_through is not some(through) or through <= last.day)
         and is_between(earlier.fixed_on, last.day, none)))
 }
 
@@ -54,6 +52,7 @@ spec fn is_between(fixed_on: Date?, day: Date, since: Date?) -> Bool {
 proof fn fixed_on_is_right(db: State, factory_id: Text, finding: Finding) {
   require db.is_sound(), finding.has_attempts_from(db, factory_id)
   claim is_day_of_fix(finding.fixed_on(), db, factory_id, finding.line)
+  claim finding.acceptance() == db.acceptance(factory_id, finding.line.raised_at, finding.line.topic)
 
   (raised_at, topic) = (finding.line.raised_at, finding.line.topic.name)
   prove every attempt: Size {
@@ -96,7 +95,7 @@ proof fn finding_is_as_saved(
     prove not state.counts(db.lines(factory_id, finding.counted_at + 1), finding.line)
     prove db.visit(factory_id, finding.counted_at + 1) is some(next)
       and is_between(earlier.fixed_on, next.day, none)
-    prove earlier.open_through is none
+    prove not state.counts(db.lines(factory_id, last + 1), finding.line)
   }
 }
 

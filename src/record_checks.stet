@@ -22,6 +22,42 @@ pub fn State.lines(self, factory_id: Str, number: Int) -> List<Line> {
   @visit(factory_id, number)?.lines else []
 }
 
+// The decision that closed a finding, if one has.
+pub fn State.acceptance(self, factory_id: Str, raised_at: VisitNumber, topic: Topic) -> Review? {
+  claim never panics
+  claim if result is some(review) {
+    review.verdict == :accepted and any attempt: Size {
+      @review((factory_id, raised_at, topic.name, attempt)) == review
+    }
+  }
+
+  claim every attempt: Size {
+    if @is_sound()
+        and @review((factory_id, raised_at, topic.name, attempt)) is some(review)
+        and review.verdict == :accepted {
+      result == review
+    }
+  }
+
+  // A finding's fixes are reviewed in turn, and each but the last was returned.
+  prove every attempt: Size {
+    if @is_sound() and @review((factory_id, raised_at, topic.name, attempt)) is not none {
+      attempt >= 1 and every earlier in 1..attempt {
+        @review((factory_id, raised_at, topic.name, earlier))?.verdict == :returned
+      }
+    }
+  } by {
+    earlier_fixes_were_returned(self, (factory_id, raised_at, topic.name, attempt))
+  }
+
+  for attempt in 1..=Size.largest() {
+    review = @review((factory_id, raised_at, topic.name, attempt)) else break
+    if review.verdict is :accepted { return review }
+  }
+
+  none
+}
+
 // Whether a fix for this finding was accepted by `day`, and not before `since`.
 pub fn State.was_fixed(
   self,
@@ -36,23 +72,7 @@ pub fn State.was_fixed(
     result == @has_accepted_fix(factory_id, raised_at, topic, day, since)
   }
 
-  // A finding's fixes are reviewed in turn, so the first that has no review is the last.
-  prove every attempt: Size {
-    if @is_sound() and @review((factory_id, raised_at, topic.name, attempt)) is not none {
-      attempt >= 1 and every earlier in 1..attempt {
-        @review((factory_id, raised_at, topic.name, earlier)) is not none
-      }
-    }
-  } by {
-    earlier_fixes_were_returned(self, (factory_id, raised_at, topic.name, attempt))
-  }
-
-  for attempt in 1..=Size.largest() {
-    review = @review((factory_id, raised_at, topic.name, attempt)) else break
-    if accepts(review, day, since) { return true }
-  }
-
-  false
+  accepts(@acceptance(factory_id, raised_at, topic), day, since)
 }
 
 pub fn accepts(decision: Review?, day: Date, since: Date?) -> Bool {
@@ -116,16 +136,28 @@ pub fn State.is_marked_if_due(self, key: VisitKey, day: Date, line: Line) -> Boo
 // last visit left open.
 pub fn State.counts_open_once(self, key: VisitKey, visit: Visit) -> Bool {
   (factory_id, number) = key
-  (last_lines, replaced) = (@lines(factory_id, number - 1), @visit(factory_id, number))
+  last_lines = @lines(factory_id, number - 1)
   carries_what_is_open = last_lines.all(line => {
-    was_counted = replaced is some(saved) and visit.day <= saved.day and counts(saved.lines, line)
-    is_open = was_counted or not @was_fixed(factory_id, line.raised_at, line.topic, visit.day)
+    is_open = @stays_open(key, visit.day, line)
+      or not @was_fixed(factory_id, line.raised_at, line.topic, visit.day)
     counts(visit.lines, line) == is_open
   })
 
   carries_what_is_open
     and are_in_topic_order(visit.lines)
     and visit.lines.all(line => line.raised_at == number or counts(last_lines, line))
+}
+
+// Whether a visit that's corrected to `day` came before this finding's fix. It did if it counted
+// the finding and is no later now, or if it was saved first and isn't now on a later day than the
+// fix.
+pub fn State.stays_open(self, key: VisitKey, day: Date, line: Line) -> Bool {
+  saved = @visit(key.0, key.1) else return false
+  if day <= saved.day and counts(saved.lines, line) { return true }
+  @acceptance(key.0, line.raised_at, line.topic) is some(review)
+    and saved.recorded_at is some(recorded)
+    and recorded <= review.decided_at
+    and day <= review.day
 }
 
 pub fn are_in_topic_order(lines: [Line]) -> Bool {

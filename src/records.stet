@@ -41,6 +41,7 @@ pub data Visit {
   observations: List<Observation>,
   lines: List<Line>,
   corrected_by: Text? = none,
+  recorded_at: Moment? = none,  // when it was first saved, which older rows don't say
 }
 
 pub fn Visit.observation(self, topic: Topic) -> Observation? {

@@ -105,11 +105,13 @@ export mutation correct(
   seen: Seen<Past>,
   change: Edit<Checklist>,
 ) -> Checklist {
-  // A visit that changes keeps its auditor, says who corrected it, and has what they entered.
+  // A visit that changes keeps who recorded it and when, says who corrected it, and has what they
+  // entered.
   claim if succeeds and db.visit(factory_id, seen.value.next_number()) is some(visit) {
     (old db).visit(factory_id, seen.value.next_number()) is some(saved)
       and (visit == saved
         or (visit.auditor_id == saved.auditor_id
+          and visit.recorded_at == saved.recorded_at
           and visit.corrected_by == tx.user_id
           and visits.is_as_entered(visit, change.over(checklist_of(saved)))))
   }
@@ -125,6 +127,7 @@ export mutation correct(
   var visit = visits.scored_visit(change.over(checklist_of(saved)), past, today, saved.auditor_id)
   if checklist_of(visit) != checklist_of(saved) {
     visit.corrected_by = tx.user_id
+    visit.recorded_at = saved.recorded_at
     key: VisitKey = (factory_id, number)
     proof scoring_proof.scored_visit_passes(db, key, so_far, past, visit)
     visits.save(edit db, key, visit)

@@ -27,7 +27,7 @@ spec fn due_line(visit: Visit, past: Past, topic: Topic) -> Line? {
 // ## From a Past to each topic's line
 
 spec fn is_open(db: State, key: VisitKey, day: Date, line: Line) -> Bool {
-  (db.visit(key.0, key.1) is some(saved) and day <= saved.day and state.counts(saved.lines, line))
+  db.stays_open(key, day, line)
     or not db.has_accepted_fix(key.0, line.raised_at, line.topic, day, none)
 }
 

@@ -13,12 +13,24 @@ fn factory(owner: Str) -> Private<Factory> {
 }
 
 // Unless it's told what was seen, the auditor saw just what the lines say.
-fn visit(text: Str, lines: List<Line> = [fire, wages], seen: List<Line>? = none) -> Private<Visit> {
+fn visit(
+  text: Str,
+  lines: List<Line> = [fire, wages],
+  seen: List<Line>? = none,
+  recorded_at: Moment? = none,
+) -> Private<Visit> {
   observations = (seen else lines).map(line => {
     records.Observation { topic: line.topic, severity: line.severity, note: "Seen." }
   })
 
-  Private("mill", Visit { day: day(text), auditor_id: "ines", summary: "", observations, lines })
+  Private("mill", Visit {
+    day: day(text),
+    auditor_id: "ines",
+    summary: "",
+    observations,
+    lines,
+    recorded_at,
+  })
 }
 
 fn fix(author_id: Str) -> Private<Fix> {
@@ -218,7 +230,7 @@ test "a finding that's still open counts exactly once" {
   expect may_record(accept_fire_fix, [fire, wages], on: "2027-01-31")
 }
 
-test "a correction keeps open what its visit counted, unless it moves the visit to a later day" {
+test "a correction keeps open what its visit counted, unless it moves the visit past the fix" {
   (on, lines, is_fair) = each(
     ("2027-02-01", [fire, wages][..], true),
     ("2027-02-01", [wages][..], false),
@@ -230,6 +242,17 @@ test "a correction keeps open what its visit counted, unless it moves the visit 
     db.visits.put(("mill", 2), visit("2027-02-01", seen: []))
     accept_fire_fix(edit db)
   }, lines, on: on)
+}
+
+test "a correction to the day of a fix takes it in just when the visit was saved after it" {
+  is_saved_first = each(true, false)
+  is_counted = each(true, false)
+  lines: List<Line> = if is_counted { [fire, wages] } else { [wages] }
+  expect (is_counted == is_saved_first) == may_record(db => {
+    recorded_at = if is_saved_first { Moment.epoch() - 1h } else { Moment.epoch() + 1h }
+    db.visits.put(("mill", 2), visit("2027-01-31", seen: [], recorded_at: recorded_at))
+    accept_fire_fix(edit db)
+  }, lines, on: "2027-02-01")
 }
 
 test "a correction doesn't reopen a finding that its visit counted as fixed" {

@@ -46,13 +46,15 @@ export mutation record(
       and is_as_entered(visit, checklist)
       and visit.auditor_id == tx.user_id
       and visit.corrected_by is none
+      and visit.recorded_at == tx.now
   }
 
   viewer = access.viewer(db, User.of_staff(staff), factory_id)
   so_far = history.load(db, viewer)
   past = so_far.past()
   seen.check_unchanged(past, message: past_has_changed)
-  visit = scored_visit(checklist, past, viewer.factory(db).today(tx.now), tx.user_id)
+  var visit = scored_visit(checklist, past, viewer.factory(db).today(tx.now), tx.user_id)
+  visit.recorded_at = tx.now
   key: VisitKey = (factory_id, past.next_number())
   proof scoring_proof.scored_visit_passes(db, key, so_far, past, visit)
   save(edit db, key, visit)
