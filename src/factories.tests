@@ -97,6 +97,34 @@ test "every screen goes by the factory's own day, when it's a day ahead of UTC" 
   })
 }
 
+pub fn set_time_zone(auditor: TestClient, factory_id: Str, time_zone: Str) {
+  saved = auditor.send(Server.factories.one(factory_id)).details
+  change = Edit.of(saved, Details { ..saved, time_zone: Text(time_zone) })
+  _ = auditor.send(Server.factories.update(factory_id, change))
+}
+
+test "the list of fixes to review dates each by its factory's clock" with test_tabs {
+  play(() => {
+    (auditor, ann, mill) = mill_with_finding()
+    set_time_zone(auditor, mill, "Asia/Ho_Chi_Minh")
+    move_clock(9h)
+    fix(ann, mill, 1, :fire)
+    expect auditor.open_tab("/").texts(css(".waiting small")) == ["Sent Mar 2, 2027"]
+  })
+}
+
+test "a new time zone doesn't move a fix to after its acceptance" {
+  play(() => {
+    (auditor, ann, mill) = mill_with_finding()
+    move_clock(9h)
+    fix(ann, mill, 1, :fire)
+    decide_on(auditor, mill, 1, :fire, :accepted)
+    set_time_zone(auditor, mill, "Asia/Ho_Chi_Minh")
+    expect ann.send(Server.findings.one(mill, 1, :fire)).events.map(event => event.what)
+      == [:raised(:minor), :fix_sent(1, 0), :accepted]
+  })
+}
+
 test "a factory is shown when its next audit is due, and why" with test_tabs {
   play(() => {
     Example { rui, mill, .. } = example()
