@@ -12,6 +12,8 @@ limits src/main.stet
 // The sites that the page may load from or send to. It checks each address against this as it runs (stet doc NEEDS, Pages).
 limits site
   may connect to self
+  // These go by the reader's clock, and every day that's shown is a factory's own.
+  nobody may use locale.moment_date, locale.date_time, locale.local_date
 
 ui site/
 shared share/  // Both the server and the page may import these files, so anyone can read them.
