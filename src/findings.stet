@@ -116,7 +116,8 @@ pub NewFix is backend_uploads.Change {
       fail calls.invalid("{other.name} isn't a JPEG, PNG, WebP or GIF picture.")
     }
 
-    fix = Fix { author_id: user.id, text: @text, sent_at: tx.now, photos: files }
+    day = viewer.factory(db).today(tx.now)
+    fix = Fix { author_id: user.id, text: @text, sent_at: tx.now, photos: files, day }
     db.fixes.insert(standing.fix_key(standing.fixes_sent + 1), Private(standing.factory_id, fix))
   }
 }

@@ -7,7 +7,7 @@ import ../share/scoring { Line }
 import ./access
 import ./factories { FactoryPage }
 import ./history { History }
-import ./records { Factory, Fix }
+import ./records { Factory }
 import ./state { State }
 
 // `due` is none for a factory that has had no visit, or is no longer audited.
@@ -32,6 +32,7 @@ pub data WaitingFix {
   line: Line,
   text: Text,
   sent_at: Moment,
+  sent_on: Date,
 }
 
 // The fixes that have waited longest come first.
@@ -77,7 +78,14 @@ fn schedule_row(id: Str, factory: Factory, so_far: History, now: Moment) -> Sche
 
 fn waiting_fixes(factory_id: Str, factory: Factory, so_far: History) -> List<WaitingFix> {
   so_far.in_review().filter_map(finding => {
-    Fix { text, sent_at, .. } = try finding.attempts.last()?.fix
-    WaitingFix { factory_id, factory_name: factory.details.name, line: finding.line, text, sent_at }
+    fix = try finding.attempts.last()?.fix
+    WaitingFix {
+      factory_id,
+      factory_name: factory.details.name,
+      line: finding.line,
+      text: fix.text,
+      sent_at: fix.sent_at,
+      sent_on: fix.sent_on(factory),
+    }
   })
 }

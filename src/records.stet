@@ -53,7 +53,15 @@ pub type FixText = Text
     "Describe the fix, in up to 2,000 characters."
 
 // A factory's answer to a finding.
-pub data Fix { author_id: Text, text: FixText, sent_at: Moment, photos: List<SavedFile> = [] }
+pub data Fix {
+  author_id: Text,
+  text: FixText,
+  sent_at: Moment,
+  photos: List<SavedFile> = [],
+  day: Date? = none,  // the factory's day at `sent_at`, which older rows don't say
+}
+
+pub fn Fix.sent_on(self, factory: Factory) -> Date { @day else factory.today(@sent_at) }
 
 pub type Verdict = accepted | returned
 

@@ -5,3 +5,9 @@ test "a text can have 2,000 characters, however many bytes they take" {
 }
 
 test "a fix needs a description" { expect FixText.of(each("", " \n")) is none }
+
+test "a fix that was saved without its day is dated by its factory's time zone" {
+  details = Details { name: "Bajío", place: "León", time_zone: "America/Mexico_City" }
+  fix = Fix { author_id: "ann", text: "Done.", sent_at: Moment.epoch() }
+  expect "{fix.sent_on(Factory { details })}" == "1969-12-31"
+}

@@ -51,7 +51,7 @@ fn fix_events(names: Names, factory: Factory, finding: Finding) -> List<Event> {
   for i, attempt in finding.attempts {
     found.push(Event {
       what: :fix_sent(i + 1, attempt.fix.photos.size),
-      day: factory.today(attempt.fix.sent_at),
+      day: attempt.fix.sent_on(factory),
       person: account.name_of(names, attempt.fix.author_id),
       text: attempt.fix.text,
     })

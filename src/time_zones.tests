@@ -2,7 +2,7 @@
 import test_tabs { css }
 import server/scenarios { move_clock }
 import ./factories { set_time_zone }
-import ./findings { decide_on, fix, mill_with_finding }
+import ./findings { fix, mill_with_finding }
 import ./main { play }
 
 with scenarios

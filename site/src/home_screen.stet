@@ -105,7 +105,7 @@ view WaitingRow(fix: WaitingFix) {
         "{fix.line.topic.title} at {fix.factory_name}"
       </a>
       <p class="excerpt">{fix.text}</p>
-      <small>"Sent {locale.moment_date(fix.sent_at)}"</small>
+      <small>"Sent {locale.date(fix.sent_on)}"</small>
     </div>
     <RatingBadge line={fix.line}/>
   </li>
