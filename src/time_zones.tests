@@ -1,9 +1,11 @@
 // A factory's days are its own, wherever they're read and whatever its time zone later becomes.
 import test_tabs { css }
-import server/scenarios { move_clock }
+import server/scenarios { TestClient, move_clock }
 import ./factories { set_time_zone }
-import ./findings { fix, mill_with_finding }
+import ./findings { decide_on, fix, mill_with_finding }
 import ./main { play }
+import ./reports { making_fire_major }
+import ./visits { record_visit, scored }
 
 with scenarios
 
@@ -28,5 +30,46 @@ test "a fix has one day on every screen, which is its factory's when it was sent
     expect tab.texts(css(".waiting small")) == ["Sent {sent_on}"]
     tab.click("Fire safety at Douro Mills")
     expect tab.texts(css(".story small")).last() == "ann · {sent_on}"
+  })
+}
+
+// Visit 2 is on March 2 in UTC, and raised a wages finding. The mill is then given its real zone,
+// in which it's still March 1.
+fn mill_moved_west() -> (TestClient, TestClient, Text) {
+  (auditor, ann, mill) = mill_with_finding()
+  move_clock(16h)
+  record_visit(auditor, mill, "2027-03-02", [(:wages, :minor)])
+  set_time_zone(auditor, mill, "America/Mexico_City")
+  (auditor, ann, mill)
+}
+
+test "a fix that follows a change of time zone is still watched for two visits" {
+  play(() => {
+    (auditor, ann, mill) = mill_moved_west()
+    fix(ann, mill, 2, :wages)
+    decide_on(auditor, mill, 2, :wages, :accepted)
+    move_clock(120h)
+    record_visit(auditor, mill, "2027-03-03", [])
+    record_visit(auditor, mill, "2027-03-04", [(:wages, :minor)])
+    expect scored(ann, mill, 4) == ["fire minor, from visit 1", "wages major, from visit 4"]
+  })
+}
+
+test "a change of time zone doesn't stop a visit from being corrected" {
+  play(() => {
+    (auditor, ann, mill) = mill_moved_west()
+    _ = auditor.send(making_fire_major(auditor, mill, 2))
+    expect scored(ann, mill, 2) == ["fire major, from visit 1", "wages minor, from visit 2"]
+  })
+}
+
+test "a change of time zone doesn't give a topic that was just fixed a clean slate" {
+  play(() => {
+    (auditor, ann, mill) = mill_with_finding()
+    fix(ann, mill, 1, :fire)
+    move_clock(16h)
+    decide_on(auditor, mill, 1, :fire, :accepted)
+    set_time_zone(auditor, mill, "America/Mexico_City")
+    expect ann.send(Server.factories.one(mill)).watched == [:fire]
   })
 }
