@@ -9,7 +9,8 @@ import ./findings { decide_on, fix, standing_of }
 import ./main { play }
 import ./people { contact_at }
 import ./visits { auditor_and_mill, record_visit }
-import ./factories
+import ./factories { set_time_zone }
+import ./time_zones { Zone }
 import ./overview
 import ./reports { report }
 
@@ -94,7 +95,7 @@ test "every visit's points and due day match the model" (rounds: [[Turn; 3]; 7])
   })
 }
 
-// ## Late write-ups, corrections and withdrawals
+// ## Late write-ups, corrections, withdrawals and new time zones
 // The model puts what happened at the factory in order, and scores it all again from the start.
 
 const two_topics = [Topic.fire, Topic.wages]
@@ -105,8 +106,19 @@ type Happened = visited(Sightings) | accepted(topic: Size)
 // `turn` counts the entries in the order that they were first saved.
 data Entry { day: Int, turn: Int, what: Happened }
 
-// `answered` is the latest visit that raised a finding which has had a fix.
-data Diary { entries: List<Entry> = [], turns: Int = 0, today: Int = 0, answered: Int = 0 }
+data Diary {
+  entries: List<Entry> = [],
+  turns: Int = 0,
+  today: Int = 0,
+  answered: Int = 0,         // the latest visit that raised a finding which has had a fix
+  answered_on: Int? = none,  // the latest day on which a fix was sent or decided
+}
+
+// A factory's day is its clock's, but a new zone never takes it back past what has happened there.
+fn Diary.change_zone(edit self, day_by_clock: Int) {
+  @today =
+    max(day_by_clock, max(@entries.last()?.day else day_by_clock, @answered_on else day_by_clock))
+}
 
 fn Diary.next_turn(edit self) -> Int {
   @turns += 1
@@ -221,6 +233,7 @@ fn lines_of(topics: [Model; 2]) -> List<Line> {
 fn expect_same(diary: Diary, auditor: TestClient, mill: Str) {
   (visits, topics) = diary.replay()
   page = auditor.send(Server.factories.one(mill))
+  expect page.today == date_of(diary.today)
   expect page.visits.map(visit => ("{visit.day}", visit.lines))
     == visits.map(visit => ("{date_of(visit.day)}", lines_of(visit.topics)))
 
@@ -237,10 +250,11 @@ fn expect_same(diary: Diary, auditor: TestClient, mill: Str) {
 type Days = Int where 0 <= it <= 2
 type Amendment = nothing | reworded(Sightings) | moved(days_ago: Days) | withdrawn
 
-// Some days pass, fixes are answered, and a visit is written up. More fixes are answered, and then
-// the latest visit may be amended.
+// Some days pass, the time zone may change, fixes are answered, and a visit is written up. More
+// fixes are answered, and then the latest visit may be amended.
 data Round {
   days_later: Days,
+  new_zone: Zone?,
   answers_before: [Answer; 2],
   days_ago: Days,
   seen: Sightings,
@@ -251,8 +265,11 @@ data Round {
 fn answer_both(edit diary: Diary, auditor: TestClient, ann: TestClient, mill: Str, how: [Answer]) {
   for t, model in diary.replay().1 {
     open = model.open else continue
+    was_waiting = standing_of(ann, mill, open.visit, two_topics[t]).status is :in_review
+    if how[t] is :ignored or (how[t] is :sent and was_waiting) { continue }
     answer(auditor, ann, mill, open.visit, two_topics[t], how[t])
-    if how[t] is not :ignored { diary.answered = max(diary.answered, open.visit) }
+    diary.answered = max(diary.answered, open.visit)
+    diary.answered_on = diary.today
     if how[t] is :accepted {
       turn = diary.next_turn()
       diary.add(Entry { day: diary.today, turn, what: :accepted(t) })
@@ -286,10 +303,18 @@ test "histories with late, corrected and withdrawn visits match the model" (roun
   play(() => {
     (auditor, mill) = auditor_and_mill()
     ann = contact_at(mill, "ann")
-    var diary = Diary {}
+    move_clock(90m)
+    var diary = Diary {}, day_in_utc = 0, zone = Zone.london
     for round in rounds {
       move_clock(24h * round.days_later)
-      diary.today += round.days_later
+      day_in_utc += round.days_later
+      diary.today = max(diary.today, day_in_utc + zone.days_ahead)
+      if round.new_zone is some(chosen) {
+        zone = chosen
+        set_time_zone(auditor, mill, zone.iana_name)
+        diary.change_zone(day_in_utc + zone.days_ahead)
+      }
+
       answer_both(edit diary, auditor, ann, mill, round.answers_before)
 
       day = diary.today - round.days_ago

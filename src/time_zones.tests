@@ -10,7 +10,7 @@ import ./visits { record_visit, scored }
 with scenarios
 
 // At 10:30 UTC, these are on three different days.
-table Zone | iana_name: Str       | days_ahead: Int {
+pub table Zone | iana_name: Str       | days_ahead: Int {
   samoa    | "Pacific/Pago_Pago"  | -1
   london   | "Europe/London"      | 0
   kiribati | "Pacific/Kiritimati" | 1
