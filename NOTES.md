@@ -38,7 +38,7 @@ The brief leaves these open. Each says what the app does until the owner decides
 - Accepting a fix doesn't move it, since a visit's points are settled when the visit is saved.
 
 ## Other rules
-- Days are the factory's own, whoever is reading, by its time zone, or UTC's if it has none. A factory has at most one visit a day. Changing its time zone leaves the days that are saved as they are.
+- Days are the factory's own, whoever is reading, by its time zone, or UTC's if it has none. A factory has at most one visit a day. Changing its time zone leaves the days that are saved as they are. If the new zone is behind the latest of those, it stays that day at the factory until its clock catches up.
 - A visit that's written up late is scored as things stood on its day. A finding whose fix was accepted after that day was still open.
 - A fix that's accepted on the day of a visit, before the visit is saved, counts as made by then. Its topic is watched at that visit and the next two.
 - One that's accepted after the visit is saved doesn't count at that visit, even if the visit is then corrected, unless the correction moves it to a day after the fix's. To count it there, withdraw the visit and record it again.

@@ -50,7 +50,7 @@ All of this relies on Stet's store and sign-in working as documented. It says wh
 
 ## What's only checked or tested
 - **Checked at every save, and not proved:** that only an auditor sets someone else's name.
-- **Tested against a plain model:** made-up histories, with late write-ups, corrections, withdrawals, and fixes that are accepted before and after a visit on its day. The model also checks that a repeat points to the latest fix, and which topics are shown as watched.
+- **Tested against a plain model:** made-up histories, with late write-ups, corrections, withdrawals, changes of time zone, and fixes that are accepted before and after a visit on its day. The model also checks that a repeat points to the latest fix, and which topics are shown as watched.
 - **Tested:** that no route tells one factory about another or its people, roles and invitations, the figures on each screen, stale screens, people acting at once, lost replies, crashes, time zones, the limits on text and photos, and mail. A script runs 200 factories and the largest fix through the built server.
 - Nothing about the page is proved.
 

@@ -67,9 +67,12 @@ export mutation add(_: Staff, edit db: State, edit tx: Tx, details: Details) -> 
 }
 
 export mutation update(staff: Staff, edit db: State, id: Text, change: Edit<Details>) -> Details {
-  details = change.over(access.viewer(db, User.of_staff(staff), id).factory(db).details)
+  viewer = access.viewer(db, User.of_staff(staff), id)
+  saved = viewer.factory(db)
+  details = change.over(saved.details)
   check_time_zone(details)
-  db.factories.put(id, Private(id, Factory { details }))
+  latest_day = history.load(db, viewer).latest_day(saved)
+  db.factories.put(id, Private(id, Factory { details, latest_day }))
   details
 }
 

@@ -3,7 +3,7 @@ import time { Date }
 import ../share/scoring { Earlier, Line, Past, VisitNumber }
 import ../share/topics { Topic }
 import ./access { Attempt, Viewer }
-import ./records { Review, Visit }
+import ./records { Factory, Review, Visit }
 import ./state { State }
 
 pub data Finding {
@@ -137,6 +137,16 @@ pub fn History.past(self) -> Past {
 pub fn History.earlier(self, finding: Finding) -> Earlier {
   open_through = if @being_corrected is some(visit) { finding.open_through(visit) } else { none }
   Earlier { line: finding.line, fixed_on: finding.fixed_on(), open_through }
+}
+
+// The latest day that a visit, a fix or a decision has.
+pub fn History.latest_day(self, factory: Factory) -> Date? {
+  var days: List<Date> = @visits.map(visit => visit.day)
+  for attempt in @findings.flat_map(finding => finding.attempts) {
+    days.push(attempt.review?.day else attempt.fix.sent_on(factory))
+  }
+
+  days.max()
 }
 
 // The heaviest come first, and then the oldest.

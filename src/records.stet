@@ -22,12 +22,19 @@ pub data Details {
   is_retired: Bool = false,  // It keeps its records, but no audit is due.
 }
 
-pub data Factory { details: Details }
+// `latest_day` is the latest that its records had when it was last edited.
+pub data Factory { details: Details, latest_day: Date? = none }
 
-// An auditor travels, so every day in a factory's records is the factory's own.
+// An auditor travels, so every day in a factory's records is the factory's own. Repeats go by the
+// order of those days, so if a new time zone is behind them, the day waits for it to catch up.
 pub fn Factory.today(self, now: Moment) -> Date {
+  by_clock = @day_by_clock(now)
+  if @latest_day is some(latest) and by_clock < latest { latest } else { by_clock }
+}
+
+fn Factory.day_by_clock(self, at: Moment) -> Date {
   zone = tzdata.load(@details.time_zone else "UTC") else panic("its zone was checked when saved")
-  zone.to_local(now).date
+  zone.to_local(at).date
 }
 
 // A problem that the auditor saw on one topic.
@@ -61,7 +68,7 @@ pub data Fix {
   day: Date? = none,  // the factory's day at `sent_at`, which older rows don't say
 }
 
-pub fn Fix.sent_on(self, factory: Factory) -> Date { @day else factory.today(@sent_at) }
+pub fn Fix.sent_on(self, factory: Factory) -> Date { @day else factory.day_by_clock(@sent_at) }
 
 pub type Verdict = accepted | returned
 

@@ -11,9 +11,9 @@ with scenarios
 
 // At 10:30 UTC, these are on three different days.
 pub table Zone | iana_name: Str       | days_ahead: Int {
-  samoa    | "Pacific/Pago_Pago"  | -1
-  london   | "Europe/London"      | 0
-  kiribati | "Pacific/Kiritimati" | 1
+  samoa        | "Pacific/Pago_Pago"  | -1
+  london       | "Europe/London"      | 0
+  kiribati     | "Pacific/Kiritimati" | 1
 }
 
 test "a fix has one day on every screen, which is its factory's when it was sent" with test_tabs {
