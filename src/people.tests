@@ -1,5 +1,5 @@
 import test_tabs { css, open_tab }
-import server/scenarios { TestClient, anonymous, checkpoint }
+import server/scenarios { TestClient, anonymous, checkpoint, wait }
 import ./account { mailed_code, signed_in }
 import ./factories { add_factory }
 import ./main { play }
@@ -158,5 +158,31 @@ test "a contact who's invited from the list of people is given a factory"
     tab.click("Change ann@example.com")
     tab.click("Withdraw the invitation")
     expect admin.send(Server.factories.one(mill)).contacts.is_empty()
+  })
+}
+
+test "inviting an address to a second factory doesn't take it from the first" with scenarios {
+  play(() => {
+    admin = signed_in("admin")
+    (mill, forge) = (add_factory(admin, "Mill"), add_factory(admin, "Forge"))
+    admin.send(Server.people.invite("Ann", "ann@example.com", :contact, mill))
+    expect admin.send(Server.people.invite("Ann", "ANN@example.com", :contact, forge)) fails e
+      and e.message.contains("already been invited")
+    expect admin.send(Server.factories.one(mill)).contacts == ["Ann"]
+  })
+}
+
+test "a new link from a screen that's behind doesn't give back a role" with scenarios, test_tabs {
+  play(() => {
+    admin = signed_in("admin")
+    admin.send(Server.people.invite("Ann", "ann@example.com", :auditor))
+    tab = admin.open_tab("/people")
+    tab.click("Change ann@example.com")
+    tab.set_network(:offline)
+    admin.send(Server.people.set_role(id_of(admin, "ann"), :contact))
+    tab.click("Send a new link")
+    tab.set_network(:ok)
+    wait(1m)
+    expect admin.send(Server.people.list()).map(person => person.role) == [:admin, :contact]
   })
 }
