@@ -186,3 +186,58 @@ test "a new link from a screen that's behind doesn't give back a role" with scen
     expect admin.send(Server.people.list()).map(person => person.role) == [:admin, :contact]
   })
 }
+
+// ## Only giving a role, or choosing a factory, changes what someone may see
+
+fn access_of_everyone(admin: TestClient) -> List<(Text, Role, Text?)> {
+  admin.send(Server.people.list()).map(person => (person.email, person.role, person.factory_id))
+}
+
+test "an address can be invited again just when that would change nothing" with scenarios {
+  (first, second) = (each(0..5), each(0..5))
+  play(() => {
+    admin = signed_in("admin")
+    (mill, forge) = (add_factory(admin, "Mill"), add_factory(admin, "Forge"))
+    places: List<(Role, Text?)> = [
+      (:contact, mill),
+      (:contact, forge),
+      (:contact, none),
+      (:auditor, none),
+      (:admin, none),
+    ]
+    invitations =
+      places.map(((role, at)) => Server.people.invite("Ann", "ann@example.com", role, at))
+    admin.send(invitations[first])
+    before = access_of_everyone(admin)
+    expect (admin.post_call(invitations[second]).status() == 200) == (first == second)
+    expect access_of_everyone(admin) == before
+  })
+}
+
+type Meanwhile = moved | unlinked | promoted | disabled | withdrawn
+
+test "a new link undoes nothing that was done since its screen was drawn"
+    with scenarios, test_tabs {
+  meanwhile = each(Meanwhile.all)
+  play(() => {
+    admin = signed_in("admin")
+    (mill, forge) = (add_factory(admin, "Mill"), add_factory(admin, "Forge"))
+    admin.send(Server.people.invite("Ann", "ann@example.com", :contact, mill))
+    (tab, id) = (admin.open_tab("/people"), id_of(admin, "ann"))
+    tab.click("Change ann@example.com")
+    tab.set_network(:offline)
+    match meanwhile {
+      :moved => _ = admin.send(moving(id, mill, forge))
+      :unlinked => _ = admin.send(moving(id, mill, none))
+      :promoted => admin.send(Server.people.set_role(id, :auditor))
+      :disabled => admin.send(Server.people.set_disabled(id, true))
+      :withdrawn => admin.send(Server.people.withdraw(id))
+    }
+
+    before = admin.send(Server.people.list())
+    tab.click("Send a new link")
+    tab.set_network(:ok)
+    wait(1m)
+    expect admin.send(Server.people.list()) == before
+  })
+}
