@@ -48,5 +48,6 @@ The brief leaves these open. Each says what the app does until the owner decides
 - A finding needs a description, and a returned fix needs a note. Each text can have 2,000 characters, and a fix can have four photos of 10 MB.
 - An auditor can correct or withdraw the latest visit until a fix is sent for a finding that it raised. A corrected report says so.
 - A factory is never deleted. One that's marked as no longer audited keeps its records and can still send fixes, but has no audit due.
+- An address belongs to one factory at a time. Inviting it again sends a new link, and is refused if it names another role or factory.
 - A contact who's made an auditor or an admin leaves their factory.
 - Contacts are mailed when a visit is recorded, corrected or withdrawn, and when a fix is accepted or returned. The mail has a link, and none of what was written.

@@ -36,6 +36,7 @@ test "only auditors can tell what someone's email address is" with scenarios {
       () => admin.post_call(Server.people.invite("Cy", "cyd@example.com", :contact, mill)),
     )
     pry_into([ann, anonymous()], standing_of(admin, mill, 1, :fire))
+    try_new_links([ann, anonymous()], admin)
   })
 }
 
@@ -69,6 +70,7 @@ test "a factory can't tell who works at another" with scenarios {
     })
 
     pry_into([bo, anonymous()], standing_of(auditor, mill, 1, :fire))
+    try_new_links([bo, anonymous()], auditor)
   })
 }
 
@@ -82,10 +84,17 @@ fn pry_into(outsiders: [TestClient], standing: Standing) {
   }
 }
 
+fn try_new_links(outsiders: [TestClient], auditor: TestClient) {
+  newest = auditor.send(Server.people.list()).last() else panic("they're listed themselves")
+  for outsider in outsiders {
+    _ = outsider.post_call(Server.people.send_new_link(newest.id))
+  }
+}
+
 // List what a lower role may use after `except`, so that a route that's added later is refused too.
 const only_for_admins = """
   /_calls/people/* except /_calls/people/list /_calls/people/invite /_calls/people/withdraw
-  /_calls/people/set_disabled /_calls/people/set_factory
+  /_calls/people/send_new_link /_calls/people/set_disabled /_calls/people/set_factory
   """
 
 const only_for_auditors: List<Text> = [

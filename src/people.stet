@@ -65,7 +65,7 @@ fn person(db: State, staff: Staff, member: members.Member) -> Person {
   }
 }
 
-// Adds an account, and mails them a link. Until they've used it, inviting them again sends a new
+// Adds an account, and mails them a link. Until they've used it, the same invitation sends a new
 // one. Checking the mail settings needs a port, which a transaction can't use. So this returns
 // `After`, and Invitation's `save` is the transaction.
 export mutation invite(
@@ -85,11 +85,36 @@ Invitation is backend.Change {
   fn save(self, staff: Staff, edit db: State, edit tx: Tx) {
     if @role is not :contact { roles.check_at_least(staff.role, :admin) }
     member = password_reset.invite(edit tx, @email, members.as_staff(staff), database)
+    is_same = member.role == @role.rank() and db.contacts.get(member.id) == @factory_id
+    if db.names.has(member.id) and not is_same {
+      fail calls.invalid(
+        "That address has already been invited, with another role or factory. You can change those under People.",
+        field: "email",
+      )
+    }
+
     members.set_role(edit tx, member.id, @role.rank(), members.as_staff(staff), database)
     db.names.put(member.id, @name)
     link(edit db, member.id, @role, @factory_id)
   }
 }
+
+// This takes only an id, so that a screen that's behind can't undo a change to their access.
+export mutation send_new_link(_: Staff, id: Text) -> After<NewLink, ()> {
+  account_mail.check_can_send()
+  After(NewLink { id })
+}
+
+data NewLink { id: Text }
+
+NewLink is backend.Change {
+  fn save(self, staff: Staff, edit _db: State, edit tx: Tx) {
+    member = tx.members.get(@id) else fail calls.not_found(account_removed)
+    _ = password_reset.invite(edit tx, member.name, members.as_staff(staff), database)
+  }
+}
+
+const account_removed = "That person's account has been removed."
 
 // Removes someone who hasn't accepted, which ends their link and frees their address.
 export mutation withdraw(staff: Staff, edit db: State, edit tx: Tx, id: Text) {
@@ -113,7 +138,7 @@ export mutation set_factory(
   id: Text,
   change: Edit<Text?>,
 ) -> Text? {
-  member = tx.members.get(id) else fail calls.not_found("That person's account has been removed.")
+  member = tx.members.get(id) else fail calls.not_found(account_removed)
   factory_id = change.over(db.contacts.get(id))
   link(edit db, id, roles.with_rank(member.role), factory_id)
   factory_id

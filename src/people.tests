@@ -187,6 +187,17 @@ test "a new link from a screen that's behind doesn't give back a role" with scen
   })
 }
 
+test "a new link goes only to someone who's still invited, and whom its sender may change"
+    with scenarios {
+  play(() => {
+    (admin, (ines, _), (_, bo_id)) = (signed_in("admin"), invited("ines", :auditor), invited("bo"))
+    admin.send(Server.people.invite("Ann", "ann@example.com", :admin))
+    expect ines.send(Server.people.send_new_link(id_of(admin, "ann"))) fails e
+      and e.kind is :forbidden
+    expect ines.send(Server.people.send_new_link(bo_id)) fails e and e.code == "taken"
+  })
+}
+
 // ## Only giving a role, or choosing a factory, changes what someone may see
 
 fn access_of_everyone(admin: TestClient) -> List<(Text, Role, Text?)> {

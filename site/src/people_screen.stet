@@ -96,6 +96,6 @@ fn give_role(person: Person, role: Role) {
 }
 
 fn invite_again(person: Person) {
-  await Server.people.invite(person.name, person.email, person.role, person.factory_id)
+  await Server.people.send_new_link(person.id)
   toasts.show("We've emailed {person.name} a new link.", kind: :success)
 }
