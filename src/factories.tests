@@ -61,14 +61,27 @@ test "a factory's time zone can't be changed to one that doesn't exist" {
   })
 }
 
+fn retire(auditor: TestClient, factory_id: Str) {
+  saved = auditor.send(Server.factories.one(factory_id)).details
+  change = Edit.of(saved, Details { ..saved, is_retired: true })
+  _ = auditor.send(Server.factories.update(factory_id, change))
+}
+
 test "a factory that's no longer audited keeps its findings, and can still fix them" {
   play(() => {
     (auditor, ann, mill) = mill_with_finding()
-    saved = auditor.send(Server.factories.one(mill)).details
-    change = Edit.of(saved, Details { ..saved, is_retired: true })
-    _ = auditor.send(Server.factories.update(mill, change))
+    retire(auditor, mill)
     fix(ann, mill, 1, :fire)
     expect ann.send(Server.factories.one(mill)).open_findings.map(it => it.status) == [:in_review]
+  })
+}
+
+test "the last report of a factory that's no longer audited sets no next visit" with test_tabs {
+  play(() => {
+    (auditor, ann, mill) = mill_with_finding()
+    retire(auditor, mill)
+    tab = ann.open_tab("/factories/{mill}/visits/1")
+    expect tab.count(css(".due")) == 0 and tab.has_text(css("main"), "no visit is due")
   })
 }
 
