@@ -85,6 +85,21 @@ test "the last report of a factory that's no longer audited sets no next visit" 
   })
 }
 
+test "each screen gives the next audit's date just while the factory is audited" with test_tabs {
+  is_retired = each(false, true)
+  play(() => {
+    (auditor, ann, mill) = mill_with_finding()
+    if is_retired { retire(auditor, mill) }
+
+    // Every visit here is in 2027, and every audit would be due in 2028.
+    paths = ["", "/visits/1", "/visits/1/correct", "/new-visit"]
+    addresses = paths.map(path => "/factories/{mill}{path}") + ["/"]
+    with_date = addresses.filter(address => auditor.open_tab(address).screen().contains(", 2028"))
+    expect with_date == if is_retired { [] } else { addresses }
+    expect ann.open_tab("/").screen().contains(", 2028") == not is_retired
+  })
+}
+
 test "every screen goes by the factory's own day, when it's a day ahead of UTC" {
   play(() => {
     auditor = signed_in("admin")
