@@ -17,6 +17,7 @@ import ./visits { VisitForm }
 pub data Report {
   factory_id: Text,
   factory_name: Text,
+  is_retired: Bool,
   number: VisitNumber,
   day: Date,
   auditor: Text,
@@ -31,9 +32,11 @@ pub data Report {
 export query one(user: User, db: State, factory_id: Text, number: VisitNumber) -> Report {
   viewer = access.viewer(db, user, factory_id)
   visit = viewer.visit(db, number)
+  details = viewer.factory(db).details
   Report {
     factory_id,
-    factory_name: viewer.factory(db).details.name,
+    factory_name: details.name,
+    is_retired: details.is_retired,
     number,
     day: visit.day,
     auditor: account.name_of(db.names, visit.auditor_id),

@@ -15,11 +15,12 @@ import ./scoring_proof
 import ./state { State, VisitKey }
 
 // `past` lets the page show how each topic will count, before the visit is saved.
-pub data VisitForm { factory_name: Text, today: Date, past: Past, in_review: List<Line> }
+pub data VisitForm { factory_name: Text, is_retired: Bool, today: Date, past: Past, in_review: List<Line> }
 
 pub fn VisitForm.new(factory: Factory, now: Moment, so_far: History) -> VisitForm {
   VisitForm {
     factory_name: factory.details.name,
+    is_retired: factory.details.is_retired,
     today: factory.today(now),
     past: so_far.past(),
     in_review: so_far.in_review().map(finding => finding.line),

@@ -9,7 +9,7 @@ import ../../share/scoring { Line, Past }
 import ../../share/topics { Topic }
 import ../../src/visits { VisitForm }
 import ./explanation { Working, YearBar }
-import ./labels { RatingBadge, points_text }
+import ./labels { NoAuditDue, RatingBadge, points_text }
 import ./layout { Field }
 
 // `children` are the form's buttons.
@@ -53,7 +53,11 @@ pub view ChecklistFields(edit draft: Draft<Checklist>, sheet: VisitForm, childre
       </div>
     </div>
     <aside class="card stack preview">
-      if VisitDay.of(@day) is some(visited) { <Preview visited={visited} lines={@lines}/> }
+      if sheet.is_retired {
+        <NoAuditDue/>
+      } else if VisitDay.of(@day) is some(visited) {
+        <Preview visited={visited} lines={@lines}/>
+      }
       <div class="row">children()</div>
     </aside>
   </div>

@@ -6,7 +6,7 @@ import ../../share/scoring
 import ../../src/factories { FactoryPage, ListedVisit, OpenFinding }
 import ./explanation { Breakdown, Working, YearBar }
 import ./factory_dialogs { EditFactoryDialog }
-import ./labels { DueBadge, RatingBadge, StatusLabel }
+import ./labels { DueBadge, NoAuditDue, RatingBadge, StatusLabel }
 import ./layout { Shell }
 import ./people_dialogs { InviteDialog }
 import ./topic_history { TopicHistory, VisitList }
@@ -32,9 +32,7 @@ pub view FactoryView(factory: FactoryPage) {
   if factory.contacts.is_empty() and not factory.details.is_retired {
     <p class="alert">"Nobody at this factory can see its findings until you invite a contact."</p>
   }
-  if factory.details.is_retired {
-    <p class="alert">"This factory is no longer audited, so no visit is due."</p>
-  }
+  if factory.details.is_retired { <NoAuditDue/> }
   if factory.visits.last() is some(latest) {
     <div class="panels">
       if not factory.details.is_retired { <NextAudit factory={factory} latest={latest}/> }

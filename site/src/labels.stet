@@ -48,3 +48,7 @@ pub view DueBadge(due: Date, today: Date) {
     {time_left(due, today)}
   </span>
 }
+
+pub view NoAuditDue() {
+  <p class="alert">"This factory is no longer audited, so no visit is due."</p>
+}

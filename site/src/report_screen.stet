@@ -9,6 +9,7 @@ import ../../share/schedule
 import ../../share/scoring { VisitNumber }
 import ../../src/reports { Report }
 import ./explanation { Breakdown, Working, YearBar }
+import ./labels { NoAuditDue }
 import ./layout { BackLink, Shell }
 
 view ReportScreen(
@@ -40,7 +41,11 @@ view ReportScreen(
         observations={@report.observations}
       />
     </div>
-    <Outcome report={@report}/>
+    if @report.is_latest and @report.is_retired {
+      <NoAuditDue/>
+    } else {
+      <Outcome report={@report}/>
+    }
   </div>
 }
 
