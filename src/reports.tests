@@ -1,6 +1,6 @@
 import tasks
 import test_tabs { css }
-import server/scenarios { TestClient, move_clock }
+import server/scenarios { TestClient, move_clock, wait }
 import ../share/schedule { day }
 import ./findings { decide_on, fix, mill_with_finding, no_photos, standing_of }
 import ./main { play }
@@ -208,5 +208,16 @@ test "an auditor corrects a visit on the page, and then withdraws it" with test_
     tab.click("Withdraw")
     tab.click("Withdraw it")
     expect tab.has_text(css("main"), "There hasn't been a visit yet.")
+  })
+}
+
+test "a half-made correction outlasts a reload" with test_tabs {
+  play(() => {
+    (auditor, _, mill) = mill_with_finding()
+    tab = auditor.open_tab("/factories/{mill}/visits/1/correct")
+    tab.click("Fire safety: Major")
+    wait(5s)
+    tab.reload()
+    expect tab.attribute("Fire safety: Major", "aria-pressed") == "true"
   })
 }
