@@ -221,3 +221,44 @@ test "a half-made correction outlasts a reload" with test_tabs {
     expect tab.attribute("Fire safety: Major", "aria-pressed") == "true"
   })
 }
+
+type Interruption = reloaded | left_and_came_back | closed | canceled
+
+test "either form of a visit keeps all that was entered, until it's canceled" with test_tabs {
+  (path, interruption) = (each("visits/1/correct", "new-visit"), each(Interruption.all))
+  play(() => {
+    (auditor, _, mill) = mill_with_finding()
+    address: Text = "/factories/{mill}/{path}"
+    var tab = auditor.open_tab(address)
+    untouched = tab.screen()
+    tab.type("Day of the visit", "2027-02-20")
+    tab.click("Wages: Major")
+    tab.type("Wages: what you saw", "No payslips.")
+    tab.type("Summary (optional)", "A busy day.")
+    wait(5s)
+    filled = tab.texts(css("[aria-pressed=true]"))
+    match interruption {
+      :reloaded => tab.reload()
+      :left_and_came_back => {
+        tab.click("How it works")
+        tab.back()
+      }
+      :closed => {
+        tab.close()
+        tab = auditor.open_tab(address)
+      }
+      :canceled => {
+        tab.click("Cancel")
+        if tab.is_visible("Discard") { tab.click("Discard") }
+        tab.visit(address)
+        expect tab.screen() == untouched
+        return
+      }
+    }
+
+    expect tab.texts(css("[aria-pressed=true]")) == filled
+    typed =
+      ["Day of the visit", "Wages: what you saw", "Summary (optional)"].map(it => tab.value(it))
+    expect typed == ["2027-02-20", "No payslips.", "A busy day."]
+  })
+}
