@@ -88,9 +88,16 @@ view CorrectVisit(
       router.push("/factories/{factory_id}/visits/{number}")
     }
   >
+    <drafts.Autosave name="correction"/>
     <ChecklistFields draft={edit @draft} sheet={@correction.form}>
       <button class="primary">"Save the correction"</button>
-      <button type="button" on.click={router.push("/factories/{factory_id}/visits/{number}")}>
+      <button
+        type="button"
+        on.click={
+          form.reset()
+          router.push("/factories/{factory_id}/visits/{number}")
+        }
+      >
         "Cancel"
       </button>
     </ChecklistFields>
