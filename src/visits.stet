@@ -15,7 +15,13 @@ import ./scoring_proof
 import ./state { State, VisitKey }
 
 // `past` lets the page show how each topic will count, before the visit is saved.
-pub data VisitForm { factory_name: Text, is_retired: Bool, today: Date, past: Past, in_review: List<Line> }
+pub data VisitForm {
+  factory_name: Text,
+  is_retired: Bool,
+  today: Date,
+  past: Past,
+  in_review: List<Line>,
+}
 
 pub fn VisitForm.new(factory: Factory, now: Moment, so_far: History) -> VisitForm {
   VisitForm {

@@ -238,3 +238,15 @@ test "the form scores a visit that's written up late as things stood on its day"
     expect tab.has_text(css(".history"), "since its fix was accepted on Mar 1, 2027")
   })
 }
+
+test "a note that stops the save is shown, even if its topic is back at None" with test_tabs {
+  play(() => {
+    (auditor, mill) = auditor_and_mill()
+    tab = auditor.open_tab("/factories/{mill}/new-visit")
+    tab.click("Fire safety: Major")
+    tab.type("Fire safety: what you saw", "x".repeat(2_001))
+    tab.click("Fire safety: None")
+    tab.click("Save the visit")
+    expect tab.has_text(css("[aria-label='Fire safety']"), "Keep this to 2,000 characters.")
+  })
+}
