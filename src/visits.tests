@@ -250,3 +250,23 @@ test "a note that stops the save is shown, even if its topic is back at None" wi
     expect tab.has_text(css("[aria-label='Fire safety']"), "Keep this to 2,000 characters.")
   })
 }
+
+test "whatever a topic has, its visit is saved or can be mended at that topic" with test_tabs {
+  (note, choice) = (each("", "No payslips.", "x".repeat(2_001)), each("None", "Minor", "Major"))
+  play(() => {
+    (auditor, mill) = auditor_and_mill()
+    tab = auditor.open_tab("/factories/{mill}/new-visit")
+    tab.click("Wages: Minor")
+    tab.type("Wages: what you saw", note)
+    tab.click("Wages: {choice}")
+    tab.click("Save the visit")
+    if note.size > 2_000 or (note == "" and choice != "None") {
+      expect tab.attribute("Wages: what you saw", "aria-invalid") == "true"
+      tab.type("Wages: what you saw", "No payslips.")
+      tab.click("Save the visit")
+    }
+
+    expect scored(auditor, mill, 1)
+      == if choice == "None" { [] } else { ["wages {choice.lower_ascii()}, from visit 1"] }
+  })
+}
