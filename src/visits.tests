@@ -244,7 +244,7 @@ test "a note that stops the save is shown, even if its topic is back at None" wi
     (auditor, mill) = auditor_and_mill()
     tab = auditor.open_tab("/factories/{mill}/new-visit")
     tab.click("Fire safety: Major")
-    tab.type("Fire safety: what you saw", "x".repeat(2_001))
+    tab.paste("Fire safety: what you saw", "x".repeat(2_001))
     tab.click("Fire safety: None")
     tab.click("Save the visit")
     expect tab.has_text(css("[aria-label='Fire safety']"), "Keep this to 2,000 characters.")
@@ -257,7 +257,7 @@ test "whatever a topic has, its visit is saved or can be mended at that topic" w
     (auditor, mill) = auditor_and_mill()
     tab = auditor.open_tab("/factories/{mill}/new-visit")
     tab.click("Wages: Minor")
-    tab.type("Wages: what you saw", note)
+    tab.paste("Wages: what you saw", note)
     tab.click("Wages: {choice}")
     tab.click("Save the visit")
     if note.size > 2_000 or (note == "" and choice != "None") {

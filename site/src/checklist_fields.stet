@@ -88,6 +88,8 @@ table Choice | title: Str | severity: Severity? {
 }
 
 view TopicRow(edit check: Draft<Check>, topic: Topic, warning: Text?, line: Line?) {
+  var is_typing = false  // since a rating was last chosen
+
   <div class="topic" role="group" aria-label={topic.title}>
     <div class="name">
       <p class="row">
@@ -104,19 +106,24 @@ view TopicRow(edit check: Draft<Check>, topic: Topic, warning: Text?, line: Line
           class={choice.name}
           aria-label="{topic.title}: {choice.title}"
           aria-pressed={@check.severity.value() == choice.severity}
-          on.click={@check.severity.set(choice.severity)}
+          on.click={
+            @check.severity.set(choice.severity)
+            @is_typing = false
+          }
         >
           {choice.title}
         </button>
       }
     </div>
-    if @check.severity.value() is not none {
+    // Even at None, a note that's too long stops the save. So it stays until it has been mended.
+    if @check.severity.value() is not none or @check.note.value() is none or @is_typing {
       <div class="note">
         <textarea
           aria-label="{topic.title}: what you saw"
           placeholder="What did you see, and where?"
           rows="2"
           value={edit @check.note}
+          on.input={@is_typing = true}
         ></textarea>
       </div>
     }
