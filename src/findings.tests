@@ -140,6 +140,20 @@ test "a returned fix needs a reason, and can be followed by another until one is
   })
 }
 
+test "a zero-width space is no description of a finding, and no reason to return a fix" {
+  play(() => {
+    (auditor, ann, mill) = mill_with_finding()
+    fix(ann, mill, 1, :fire)
+    if each(true, false) {
+      expect record_visit(auditor, mill, "2027-03-01", [(:wages, :minor)], note: "\u{200B}") fails e
+        and e.message == "Say what you saw, so that it can be fixed."
+    } else {
+      expect decide_on(auditor, mill, 1, :fire, :returned, note: "\u{200B}") fails e
+        and e.message == "Tell the factory what's missing."
+    }
+  })
+}
+
 test "a contact can't accept their own fix, even once they've been made an auditor" {
   play(() => {
     (auditor, _, mill) = mill_with_finding()
