@@ -1,7 +1,6 @@
 // One finding: its story so far, the factory's fixes and the auditor's decisions.
 import calls { Seen }
 import time { Date }
-import unicode
 import server/backend { After, Tx, User }
 import server/backend_uploads { SavedFile }
 import server/private_rows { Private }
@@ -153,7 +152,7 @@ export mutation decide(
   if viewer.review_refusal(db, user, key) is some(reason) { fail calls.forbidden(reason) }
   if standing.status is not :in_review { fail calls.invalid("That fix has already been reviewed.") }
   seen.check_unchanged(standing)
-  if verdict is :returned and unicode.trim(note).is_empty() {
+  if verdict is :returned and note.is_blank() {
     fail calls.invalid("Tell the factory what's missing.", field: "note")
   }
 

@@ -1,7 +1,6 @@
 // Recording a visit.
 import calls { Seen }
 import time { Date }
-import unicode
 import server/backend { Now, Staff, Tx, User }
 import server/private_rows { Private }
 import ../share/checklist { Check, Checklist }
@@ -134,7 +133,7 @@ fn observations(checks: [Check]) -> List<Observation> {
     }
 
     severity = check.severity else continue
-    if unicode.trim(check.note).is_empty() {
+    if check.note.is_blank() {
       fail calls.invalid("Say what you saw, so that it can be fixed.", field: "checks.{i}.note")
     }
 
