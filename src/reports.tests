@@ -88,6 +88,16 @@ test "putting a visit's day right doesn't make it a repeat of a fix that came af
   })
 }
 
+test "a visit that's moved past a fix by mistake, and then back, is scored as it was" {
+  play(() => {
+    (auditor, ann, mill) = mill_with_fix_after_visit()
+    move_clock(24h)
+    move_visit(auditor, mill, 2, "2027-03-02")
+    move_visit(auditor, mill, 2, "2027-03-01")
+    expect scored(ann, mill, 2) == ["fire minor, from visit 1"]
+  })
+}
+
 test "a visit that someone else corrects keeps its own auditor" {
   play(() => {
     (_, ann, mill) = mill_with_finding()
