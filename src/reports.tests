@@ -272,3 +272,33 @@ test "either form of a visit keeps all that was entered, until it's canceled" wi
     expect typed == ["2027-02-20", "No payslips.", "A busy day."]
   })
 }
+
+test "a draft of a correction stays out of a visit that takes its visit's place" with test_tabs {
+  play(() => {
+    (auditor, ann, mill) = mill_with_finding()
+    tab = auditor.open_tab("/factories/{mill}/visits/1/correct")
+    tab.click("Wages: Major")
+    tab.type("Wages: what you saw", "No payslips.")
+    wait(5s)
+    tab.click("How it works")
+    auditor.send(Server.reports.withdraw(Seen.of(report(auditor, mill, 1))))
+    record_visit(auditor, mill, "2027-02-20", [(:hours, :minor)])
+
+    tab.visit("/factories/{mill}/visits/1/correct")
+    tab.click("Save the correction")
+    expect scored(ann, mill, 1) == ["hours minor, from visit 1"]
+  })
+}
+
+test "a correction that's saved leaves no draft, even if it changed the day" with test_tabs {
+  play(() => {
+    (auditor, _, mill) = mill_with_finding()
+    tab = auditor.open_tab("/factories/{mill}/visits/1/correct")
+    tab.type("Day of the visit", "2027-02-02")
+    tab.type("Summary (optional)", "A busy day.")
+    wait(5s)
+    tab.click("Save the correction")
+    tab.click("Correct")
+    expect tab.screen() == auditor.open_tab(tab.address(), browser: "another").screen()
+  })
+}

@@ -88,7 +88,8 @@ view CorrectVisit(
       router.push("/factories/{factory_id}/visits/{number}")
     }
   >
-    <drafts.Autosave name="correction"/>
+    // A withdrawn visit's number is used again, so its day keeps its draft out of the next one.
+    <drafts.Autosave name="correction {@correction.saved.day}"/>
     <ChecklistFields draft={edit @draft} sheet={@correction.form}>
       <button class="primary">"Save the correction"</button>
       <button
