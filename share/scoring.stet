@@ -22,8 +22,8 @@ pub fn Line.rating(self) -> Rating { ratings.rating(@severity, is_repeat: @repea
 pub fn Line.points(self) -> Size { @rating().points }
 
 // A finding as it last counted, and the day that a fix for it was accepted. That may have been
-// after a visit that's being corrected was saved. If so, the finding stays open at that visit on any
-// day up to `open_through`.
+// after a visit that's being corrected was saved. If so, the finding stays open at that visit on
+// any day up to `open_through`.
 pub data Earlier { line: Line, fixed_on: Date? = none, open_through: Date? = none }
 
 fn Earlier.is_open_on(self, day: Date) -> Bool {

@@ -137,10 +137,11 @@ export mutation decide(
   verdict: Verdict,
   note: Note,
 ) {
-  // Repeats go by a decision's verdict and day, so those are the auditor's and the factory's own.
+  // Repeats go by a decision's verdict, moment and day, so those have to be the real ones.
   claim every key: FixKey {
     if succeeds and (old db).review(key) is none and db.review(key) is some(review) {
       review.verdict == verdict
+        and review.decided_at == tx.now
         and db.factory(key.0) is some(factory)
         and review.day == factory.today(tx.now)
     }

@@ -52,7 +52,8 @@ spec fn is_between(fixed_on: Date?, day: Date, since: Date?) -> Bool {
 proof fn fixed_on_is_right(db: State, factory_id: Text, finding: Finding) {
   require db.is_sound(), finding.has_attempts_from(db, factory_id)
   claim is_day_of_fix(finding.fixed_on(), db, factory_id, finding.line)
-  claim finding.acceptance() == db.acceptance(factory_id, finding.line.raised_at, finding.line.topic)
+  claim finding.acceptance()
+    == db.acceptance(factory_id, finding.line.raised_at, finding.line.topic)
 
   (raised_at, topic) = (finding.line.raised_at, finding.line.topic.name)
   prove every attempt: Size {
