@@ -9,6 +9,9 @@ The brief leaves these open. Each says what the app does until the owner decides
 4. **Should ignoring a finding cost less than fixing it badly?** By the brief it does: a major that's left open stays at 3 points, and one that's fixed and comes back is 6.
 5. **How many points, and how long until the next audit?** We chose 1, 3 and 6 points, and 52 weeks less 2 for each point, but at least 4.
 6. **Does correcting a visit take in a fix that was accepted later on its day?** No. The auditor saw the problem before the fix was accepted, so mending a typo, even in the day, mustn't make it a repeat.
+7. **Which came first, if a fix is accepted on a visit's day before the visit is written up?** We take it that the fix did. So if one auditor sees the problem in the morning, another accepts its fix at noon, and the visit is saved that evening, it's a repeat. The form says so, but the auditor can't overrule it. They could be asked instead.
+8. **Should a visit be withdrawable once it's been answered?** It isn't. So if a visit is saved under the wrong factory, and that factory sends one fix, it keeps the other's findings and their points for good. An admin could be allowed to withdraw it, with its fixes.
+9. **Is a disabled contact still one of the factory's?** They get no mail and can't sign in, but the factory's page still names them. If they were its only contact, it doesn't warn that nobody there can see its findings. They could be taken out of the factory when they're disabled.
 
 ## Rules that always hold
 
@@ -38,7 +41,8 @@ The brief leaves these open. Each says what the app does until the owner decides
 - Accepting a fix doesn't move it, since a visit's points are settled when the visit is saved.
 
 ## Other rules
-- Days are the factory's own, whoever is reading, by its time zone, or UTC's if it has none. A factory has at most one visit a day. Changing its time zone leaves the days that are saved as they are. If the new zone is behind the latest of those, it stays that day at the factory until its clock catches up.
+- Whoever is reading, days are the factory's own, by its time zone, or UTC's if it has none. A factory has at most one visit a day.
+- Changing its time zone leaves the days that are saved as they are. If the new zone is behind the latest of those, it stays that day at the factory until its clock catches up.
 - A visit that's written up late is scored as things stood on its day. A finding whose fix was accepted after that day was still open.
 - A fix that's accepted on the day of a visit, before the visit is saved, counts as made by then. Its topic is watched at that visit and the next two.
 - One that's accepted after the visit is saved doesn't count at that visit, even if the visit is then corrected, unless the correction moves it to a day after the fix's. To count it there, withdraw the visit and record it again.
@@ -48,6 +52,6 @@ The brief leaves these open. Each says what the app does until the owner decides
 - A finding needs a description, and a returned fix needs a note. Each text can have 2,000 characters, and a fix can have four photos of 10 MB.
 - An auditor can correct or withdraw the latest visit until a fix is sent for a finding that it raised. A corrected report says so.
 - A factory is never deleted. One that's marked as no longer audited keeps its records and can still send fixes, but has no audit due.
-- An address belongs to one factory at a time. Inviting it again sends a new link, and is refused if it names another role or factory.
+- Until someone has accepted, inviting them again sends a new link. It's refused if it names another role or factory.
 - A contact who's made an auditor or an admin leaves their factory.
 - Contacts are mailed when a visit is recorded, corrected or withdrawn, and when a fix is accepted or returned. The mail has a link, and none of what was written.

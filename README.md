@@ -22,18 +22,19 @@ All of this relies on Stet's store and sign-in working as documented. It says wh
 
 **Visits and fixes,** for every mutation, from the saved rows to the visit that's saved. These hold in a store that this app has kept since it was new, and each save checks them again. A start doesn't check rows that were converted or put there some other way.
 - A new finding is a repeat just when a fix on its topic, at that factory, was accepted between the day of the visit before last and the day of this one. It points to an earlier finding that had such a fix.
-- A finding with no accepted fix counts exactly once at every later visit. It makes no second finding, and doesn't become a repeat. A correction still counts each finding that its visit carried over, unless it moves the visit to a later day. Nor does it take in a fix that was accepted after the visit was first saved, unless it moves the visit past that fix's day.
+- A finding with no accepted fix counts exactly once at every later visit. It makes no second finding, and doesn't become a repeat. A correction still counts each finding that its visit carried over, unless it moves the visit to a later day.
+- A correction doesn't take in a fix that was accepted after its visit was first saved, unless it moves the visit past that fix's day. This leaves out older visits, which don't say when they were saved.
 - A visit counts every topic that the auditor saw a problem on. A new finding has the severity that they chose, and an open one is raised just when it's seen to be major, and never lowered.
-- Visits are in the order of their days, and none is in the future when it's saved.
+- Visits are in the order of their days, and none is after the factory's day when it's saved. Working that day out is only tested.
 - Only the latest visit is corrected or withdrawn, and only until a finding that it raised is answered.
 - A fix answers a finding that exists, and only once each earlier fix for it has been returned.
 
 **What's saved,** for today's mutations. No save checks these again.
 - A visit has the day, summary and findings that its auditor entered. A corrected one keeps its auditor and when it was first saved, and says who corrected it.
-- A decision has the verdict that was given, and the factory's day. Working that day out from the time zone is only tested.
+- A decision has the verdict that was given, its moment, and the factory's day.
 
 **Points and the next audit,** for any findings. That each screen gives these sums the right visit is only tested.
-- A repeat costs more points than a first finding, and brings the next audit forward unless that's already four weeks away.
+- A repeat costs more points than a first finding of the same severity, and brings the next audit forward unless that's already four weeks away.
 - A finding that's ignored keeps at least the points that it had, so long as its topic has no other open finding, which the rules above see to. It can still cost less than a fix that doesn't last (NOTES.md, question 4).
 - The next audit is 52 weeks after a visit, less two for each point, and at least four. That the ratings are worth 1, 3 and 6 is only tested.
 
@@ -44,9 +45,9 @@ All of this relies on Stet's store and sign-in working as documented. It says wh
 - No fix or decision is ever changed or removed.
 
 **Who may see what.**
-- Apart from the store's own rules, code can only look inside a factory's details, visits, fixes and decisions through `access.viewer`, which lets in just auditors and that factory's contacts.
+- Apart from the store's own rules, code can only look inside a factory's details, visits, fixes and decisions through `access.viewer`, which lets in just auditors and that factory's contacts. That doesn't hide the rows' keys, which say how many visits a factory has had and which topics it has answered.
 - No reply or refusal to a contact depends on another factory's details, visits, fixes or decisions, or on whether it exists. That covers each query that a contact may call, which photo they get, and sending a fix, trying to decide on one and changing their name.
-- That second proof doesn't cover people's names, who belongs where, signing in, mail, how long a reply takes, or the counter that a factory's id starts with. A new export isn't covered until it's added to src/privacy.stet.
+- That second proof doesn't cover people's names, who belongs where, signing in, mail, how long a reply takes, or the counter that a factory's id starts with. A new export isn't covered until it's added to src/privacy.stet. The tests try a new export by themselves, but can miss a leak that their sample factories don't show.
 
 ## What's only checked or tested
 - **Checked at every save, and not proved:** that only an auditor sets someone else's name.
@@ -56,8 +57,8 @@ All of this relies on Stet's store and sign-in working as documented. It says wh
 
 ## Good to know
 - Admins can demote or disable each other. Auditors can invite, move and disable contacts.
-- Photos are kept as they were sent, including any place or time that the camera saved in them. Each person can upload 2 GB in all.
-- A visit's form is kept on the device while it's being filled in, but opening and saving it need a connection.
+- Photos are kept as they were sent, including any place or time that the camera saved in them. Each person can upload 2 GB in all, and none of it is ever freed.
+- A visit's form is kept on the device while it's being filled in or corrected, but opening and saving it need a connection.
 - The page uses Stet's look, data table, dialogs, menus, toasts, combobox, uploads and zoomable. It leaves out the upload queue, since a fix and its photos are saved in one call, and relative times, since days are counted by the factory's clock and not the reader's.
 
 ## Putting it online
