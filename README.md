@@ -1,6 +1,6 @@
 # The Finding That Came Back
 
-A portal for a traveling auditor and the factories that they visit. The auditor records findings against twelve fixed topics. Each factory answers its own with a description and photos, which the auditor accepts or returns. A problem that comes back after an accepted fix is rated a step higher, and each factory is shown when its next audit is due and why. NOTES.md has the rules, and the questions that the brief left open.
+A portal for a traveling auditor and the factories that they visit. The auditor records findings against twelve fixed topics. Each factory answers its own with a description and photos, which the auditor accepts or returns. A problem that comes back after an accepted fix is rated a step higher, and each factory is shown when its next audit is due and why. NOTES.md has the rules.
 
 ## Starting it
 It's written in Stet, and needs Node 22.15 or later to develop. The tests also use Chromium and Python 3.
@@ -35,7 +35,7 @@ All of this relies on Stet's store and sign-in working as documented. It says wh
 
 **Points and the next audit,** for any findings. That each screen gives these sums the right visit is only tested.
 - A repeat costs more points than a first finding of the same severity, and brings the next audit forward unless that's already four weeks away.
-- A finding that's ignored keeps at least the points that it had, so long as its topic has no other open finding, which the rules above see to. It can still cost less than a fix that doesn't last (NOTES.md, question 4).
+- A finding that's ignored keeps at least the points that it had, so long as its topic has no other open finding, which the rules above see to. It can still cost less than a fix that doesn't last.
 - The next audit is 52 weeks after a visit, less two for each point, and at least four. That the ratings are worth 1, 3 and 6 is only tested.
 
 **Who may change what,** for every mutation.
@@ -56,6 +56,7 @@ All of this relies on Stet's store and sign-in working as documented. It says wh
 - Nothing about the page is proved.
 
 ## Good to know
+- A fix that's accepted on a visit's day, before the visit is saved, counts as having come first. So if the auditor saw the problem that morning, it's a repeat, and they can't overrule it.
 - Admins can demote or disable each other. Auditors can invite, move and disable contacts.
 - Photos are kept as they were sent, including any place or time that the camera saved in them. Each person can upload 2 GB in all, and none of it is ever freed.
 - A visit's form is kept on the device while it's being filled in or corrected, but opening and saving it need a connection.

@@ -160,7 +160,7 @@ pub proof fn no_repeat_without_a_fix(past: Past, day: Date, topic: Topic, seen: 
 }
 
 // A factory can't earn a clean visit by ignoring a finding. It can still lose fewer points that way
-// than by a fix that doesn't last (NOTES.md, question 4).
+// than by a fix that doesn't last (NOTES.md).
 pub proof fn an_ignored_finding_spoils_a_clean_visit(
   past: Past,
   day: Date,
