@@ -59,6 +59,25 @@ test "a factory can't tell what has happened at another" with scenarios {
   })
 }
 
+test "a factory can't tell that another's fix was returned and sent again" with scenarios {
+  set_time_limit(5m)
+  two_worlds.run(play, worlds => {
+    auditor = signed_in("admin")
+    (kiln, forge) = (add_factory(auditor, "Kiln"), add_factory(auditor, "Forge"))
+    record_visit(auditor, kiln, "2026-10-01", [(:wages, :minor)])
+    (ann, bo) = (contact_at(kiln, "ann"), contact_at(forge, "bo"))
+    fix(ann, kiln, 1, :wages)
+    before = standing_of(ann, kiln, 1, :wages)
+    _ = worlds.secretly(owner: ann, outsiders: [bo, anonymous()], () => {
+      decide_on(auditor, kiln, 1, :wages, :returned)
+      seen = Seen.of(standing_of(ann, kiln, 1, :wages))
+      ann.post_call(Server.findings.send_fix(seen, "Paid in full.", no_photos))
+    })
+
+    pry_into([bo, anonymous()], before)
+  })
+}
+
 // privacy.stet doesn't cover names, or who belongs where.
 test "a factory can't tell who works at another" with scenarios {
   set_time_limit(5m)
@@ -76,9 +95,10 @@ test "a factory can't tell who works at another" with scenarios {
 
 // two_worlds can't make up these calls.
 fn pry_into(outsiders: [TestClient], standing: Standing) {
+  topic = standing.line.topic
   for outsider in outsiders {
-    _ = outsider.post_call(Server.findings.one(standing.factory_id, 1, :fire))
-    _ = outsider.get("/photos/{standing.factory_id}/1/fire/1/0")
+    _ = outsider.post_call(Server.findings.one(standing.factory_id, 1, topic))
+    _ = outsider.get("/photos/{standing.factory_id}/1/{topic.name}/1/0")
     _ = outsider.post_call(Server.findings.decide(Seen.of(standing), :accepted, ""))
     _ = outsider.post_call(Server.findings.send_fix(Seen.of(standing), "Done.", no_photos))
   }
