@@ -1,6 +1,7 @@
 // Proves that what a contact is sent doesn't depend on any other factory's records. Each proof
 // makes one call in two stores, which can differ in all of those, and compares the replies or
-// refusals. Nothing calls this code. Add a proof for each new export that doesn't take `Staff`.
+// refusals. Nothing calls this code. privacy.tests fails if an export that doesn't take `Staff` has
+// no proof here in the form of the others, unless it's listed there as left out.
 import calls { Edit, Seen }
 import server/backend { Now, Tx, User }
 import server/backend_uploads { Change, SavedFile }
