@@ -1,5 +1,5 @@
 import test_tabs { BrowserTab, css }
-import server/scenarios { TestClient, move_clock }
+import server/scenarios { TestClient, move_clock, wait }
 import ../share/ratings { Severity }
 import ../share/schedule { day }
 import ./account { joined, signed_in }
@@ -7,7 +7,7 @@ import ./examples { Example, example }
 import ./findings { decide_on, fix, mill_with_finding }
 import ./main { play }
 import ./overview
-import ./people { contact_at }
+import ./people { contact_at, invited }
 import ./reports { making_fire_major }
 import ./visits { auditor_and_mill, record_visit, scored }
 
@@ -73,6 +73,33 @@ test "a factory that's no longer audited keeps its findings, and can still fix t
     retire(auditor, mill)
     fix(ann, mill, 1, :fire)
     expect ann.send(Server.factories.one(mill)).open_findings.map(it => it.status) == [:in_review]
+  })
+}
+
+fn is_warned(tab: BrowserTab) -> Bool {
+  tab.screen().contains("Nobody at this factory can see its findings")
+}
+
+test "a factory's page drops a contact who's disabled, until they're enabled" with test_tabs {
+  play(() => {
+    (auditor, mill) = auditor_and_mill()
+    record_visit(auditor, mill, "2027-02-01", [(:fire, :minor)])
+    (ann_id, bo_id) = (invited("Ann", factory_id: mill).1, invited("Bo", factory_id: mill).1)
+    tab = auditor.open_tab("/factories/{mill}")
+
+    auditor.send(Server.people.set_disabled(ann_id, true))
+    wait(5s)
+    expect tab.texts(css("hgroup p")) == ["Porto, Portugal · Bo"] and not is_warned(tab)
+
+    auditor.send(Server.people.set_disabled(bo_id, true))
+    wait(5s)
+    expect tab.texts(css("hgroup p")) == ["Porto, Portugal"] and is_warned(tab)
+    expect auditor.send(Server.people.list()).count(person => person.factory_id == mill) == 2
+
+    auditor.send(Server.people.set_disabled(ann_id, false))
+    wait(5s)
+    expect tab.texts(css("hgroup p")) == ["Porto, Portugal · Ann"] and not is_warned(tab)
+    expect signed_in("ann").open_tab("/").texts(css(".finding a")) == ["Fire safety"]
   })
 }
 
