@@ -1,5 +1,5 @@
 import test_tabs { BrowserTab, css }
-import server/scenarios { TestClient, move_clock, wait }
+import server/scenarios { TestClient, anonymous, as_user, move_clock, wait }
 import ../share/ratings { Severity }
 import ../share/schedule { day }
 import ./account { joined, signed_in }
@@ -7,7 +7,7 @@ import ./examples { Example, example }
 import ./findings { decide_on, fix, mill_with_finding }
 import ./main { play }
 import ./overview
-import ./people { contact_at, invited }
+import ./people { contact_at, invited, moving }
 import ./reports { making_fire_major }
 import ./visits { auditor_and_mill, record_visit, scored }
 
@@ -100,6 +100,45 @@ test "a factory's page drops a contact who's disabled, until they're enabled" wi
     wait(5s)
     expect tab.texts(css("hgroup p")) == ["Porto, Portugal · Ann"] and not is_warned(tab)
     expect signed_in("ann").open_tab("/").texts(css(".finding a")) == ["Fire safety"]
+  })
+}
+
+type Fate = stays | disabled | enabled_again | moved | promoted
+
+fn befall(admin: TestClient, id: Str, mill: Str, fate: Fate) {
+  if fate is :disabled | :enabled_again { admin.send(Server.people.set_disabled(id, true)) }
+  match fate {
+    :stays | :disabled => {}
+    :enabled_again => admin.send(Server.people.set_disabled(id, false))
+    :moved => _ = admin.send(moving(id, Text(mill), add_factory(admin, "Forge")))
+    :promoted => admin.send(Server.people.set_role(id, :auditor))
+  }
+}
+
+// Whether signing in takes them to this factory's page.
+fn gets_in_at(factory_id: Str, name: Str) -> Bool {
+  reply = anonymous().post_call(Server.account.sign_in("{name}@example.com", "a-password"))
+  reply.status() == 200
+    and as_user(name).with_login(reply).send(Server.overview.home()) is :factory(page)
+    and page.id == factory_id
+}
+
+test "a factory's page names just those who can get in there, and warns if nobody can"
+    with test_tabs {
+  (fates, is_retired) = ([each(Fate.all), each(Fate.all)], each(false, true))
+  play(() => {
+    (admin, mill) = auditor_and_mill()
+    names = ["ann", "bo"]
+    for i, name in names {
+      befall(admin, invited(name, factory_id: mill).1, mill, fates[i])
+    }
+
+    if is_retired { retire(admin, mill) }
+
+    readers = names.filter(name => gets_in_at(mill, name))
+    tab = admin.open_tab("/factories/{mill}")
+    expect names.filter(name => tab.has_text(css("hgroup"), name)) == readers
+    expect is_warned(tab) == (readers.is_empty() and not is_retired)
   })
 }
 
