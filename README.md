@@ -47,7 +47,7 @@ All of this relies on Stet's store and sign-in working as documented. It says wh
 **Who may see what.**
 - Apart from the store's own rules, code can only look inside a factory's details, visits, fixes and decisions through `access.viewer`, which lets in just auditors and that factory's contacts. That doesn't hide the rows' keys, which say how many visits a factory has had and which topics it has answered.
 - No reply or refusal to a contact depends on another factory's details, visits, fixes or decisions, or on whether it exists. That covers each query that a contact may call, which photo they get, and sending a fix, trying to decide on one and changing their name.
-- That second proof doesn't cover people's names, who belongs where, signing in, mail, how long a reply takes, or the counter that a factory's id starts with. A test fails for any route that a contact can call, until src/privacy.stet has a proof for it or src/privacy.tests lists it as left out, with the reason.
+- That second proof doesn't cover people's names, who belongs where or is disabled, signing in, mail, how long a reply takes, or the counter that a factory's id starts with. A test fails for any route that a contact can call, until src/privacy.stet has a proof for it or src/privacy.tests lists it as left out, with the reason.
 
 ## What's only checked or tested
 - **Checked at every save, and not proved:** that only an auditor sets someone else's name.

@@ -3,6 +3,7 @@ import calls { Edit }
 import time { Date }
 import tzdata
 import server/backend { Now, Staff, Tx, User }
+import server/members { Members }
 import server/private_rows { Private }
 import ../share/schedule { VisitDay }
 import ../share/scoring { Line, VisitNumber }
@@ -11,7 +12,7 @@ import ./access
 import ./account
 import ./history { Status }
 import ./records { Details, Factory, Visit }
-import ./state { Names, State }
+import ./state { database, Names, State }
 
 pub data FactoryName { key id: Text, name: Text, place: Text }
 
@@ -29,7 +30,6 @@ pub data FactoryPage {
   id: Text,
   details: Details,
   today: Date,
-  contacts: List<Text>,
   visits: List<ListedVisit>,  // oldest first
   open_findings: List<OpenFinding>,
   watched: List<Topic>,  // A finding on one of these at the next visit would be a repeat.
@@ -39,12 +39,10 @@ pub data FactoryPage {
 export query one(user: User, db: State, now: Now, id: Text) -> FactoryPage {
   viewer = access.viewer(db, user, id)
   (factory, so_far) = (viewer.factory(db), history.load(db, viewer))
-  contact_ids = db.contacts.all_with_key(it => it.factory, id).keys()
   FactoryPage {
     id,
     details: factory.details,
     today: factory.today(now),
-    contacts: contact_ids.map(user_id => account.name_of(db.names, user_id)),
     visits: List.filled_by(so_far.visits.size, i => listed(db.names, i + 1, so_far.visits[i])),
     open_findings: so_far.open_findings().map(it => {
       OpenFinding { line: it.line, raised_on: it.raised_on, note: it.note, status: it.status() }
@@ -57,6 +55,18 @@ export query one(user: User, db: State, now: Now, id: Text) -> FactoryPage {
 fn listed(names: Names, number: VisitNumber, visit: Visit) -> ListedVisit {
   auditor = account.name_of(names, visit.auditor_id)
   ListedVisit { number, day: visit.day, auditor, lines: visit.lines }
+}
+
+// This is apart from `one`, since a query that takes `db` can't tell who is disabled.
+export query contacts(user: User, id: Text) -> List<Text> {
+  enabled_contacts(user, database.state(), database.members(), id)
+}
+
+pub fn enabled_contacts(user: User, db: State, accounts: Members, id: Str) -> List<Text> {
+  viewer = access.viewer(db, user, id)
+  user_ids = db.contacts.all_with_key(it => it.factory, viewer.factory_id()).keys()
+  enabled = user_ids.filter(user_id => accounts.get(user_id)?.disabled == false)
+  enabled.map(user_id => account.name_of(db.names, user_id))
 }
 
 export mutation add(_: Staff, edit db: State, edit tx: Tx, details: Details) -> Text {

@@ -148,7 +148,7 @@ test "a contact who's invited from the list of people is given a factory"
     tab.type("Their email", "ann@example.com")
     tab.type("Their factory", mill)
     tab.click("Invite")
-    expect admin.send(Server.factories.one(mill)).contacts == ["Ann"]
+    expect admin.send(Server.factories.contacts(mill)) == ["Ann"]
 
     since = checkpoint()
     tab.click("Change ann@example.com")
@@ -157,7 +157,7 @@ test "a contact who's invited from the list of people is given a factory"
 
     tab.click("Change ann@example.com")
     tab.click("Withdraw the invitation")
-    expect admin.send(Server.factories.one(mill)).contacts.is_empty()
+    expect admin.send(Server.factories.contacts(mill)).is_empty()
   })
 }
 
@@ -168,7 +168,7 @@ test "inviting an address to a second factory doesn't take it from the first" wi
     admin.send(Server.people.invite("Ann", "ann@example.com", :contact, mill))
     expect admin.send(Server.people.invite("Ann", "ANN@example.com", :contact, forge)) fails e
       and e.message.contains("already been invited")
-    expect admin.send(Server.factories.one(mill)).contacts == ["Ann"]
+    expect admin.send(Server.factories.contacts(mill)) == ["Ann"]
   })
 }
 

@@ -5,6 +5,7 @@
 import calls { Edit, Seen }
 import server/backend { Now, Tx, User }
 import server/backend_uploads { Change, SavedFile }
+import server/members { Members }
 import ../share/checklist { Note }
 import ../share/scoring { VisitNumber }
 import ../share/topics { Topic }
@@ -78,6 +79,15 @@ pub fn same_factory(a: State, b: State, user: User, now: Now, id: Text) -> Proof
   proof same_histories(a, b)
   from_a = outcome(() => factories.one(user, a, now, id))
   from_b = outcome(() => factories.one(user, b, now, id))
+  proof_only(identical(from_a, from_b))
+}
+
+pub fn same_contacts(a: State, b: State, user: User, accounts: Members, id: Text) -> ProofOnly<Bool>
+    fails nothing {
+  claim if look_alike(a, b, user) { result }
+
+  from_a = outcome(() => factories.enabled_contacts(user, a, accounts, id))
+  from_b = outcome(() => factories.enabled_contacts(user, b, accounts, id))
   proof_only(identical(from_a, from_b))
 }
 

@@ -21,6 +21,7 @@ const left_out: [(Str, Str)] = [
 
 // Each of these routes leaves the rows to one function, which is what its proof calls.
 const handed_to: [(Str, Str)] = [
+  ("POST /_calls/factories/contacts", "factories.enabled_contacts"),
   ("POST /_calls/findings/send_fix", "fix.save"),
   ("GET /photos/:factory_id/:raised_at/:topic_name/:attempt/:index", "photos.find"),
 ]

@@ -18,19 +18,23 @@ view FactoryScreen(id: Text) at "/factories/{id}" in Shell {
 }
 
 pub view FactoryView(factory: FactoryPage) {
+  live contacts = Server.factories.contacts(factory.id)
+
   <title>{factory.details.name}</title>
   <header>
     <hgroup>
       <h1>{factory.details.name}</h1>
       <p>
         {factory.details.place}
-        if not factory.contacts.is_empty() { " · {locale.list(factory.contacts)}" }
+        if @contacts is some(names) and not names.is_empty() { " · {locale.list(names)}" }
       </p>
     </hgroup>
     if factory.is_auditor { <AuditorButtons factory={factory}/> }
   </header>
-  if factory.contacts.is_empty() and not factory.details.is_retired {
-    <p class="alert">"Nobody at this factory can see its findings until you invite a contact."</p>
+  if @contacts is some([]) and not factory.details.is_retired {
+    <p class="alert">
+      "Nobody at this factory can see its findings until you invite a contact, or enable one under People."
+    </p>
   }
   if factory.details.is_retired { <NoAuditDue/> }
   if factory.visits.last() is some(latest) {
