@@ -1,5 +1,5 @@
-// What `State.rules` checks of a visit or a fix. This works from the saved rows, and not from the
-// scoring code, so that a slip there isn't also made here.
+// What `State.rules` checks of a visit, a fix or a withdrawal. This works from the saved rows, and
+// not from the scoring code, so that a slip there isn't also made here.
 part of state
 
 // A claim in main.stet keeps anything but the rules and other claims from calling this.
@@ -199,4 +199,29 @@ pub fn State.is_turn_of(self, key: FixKey) -> Bool {
 
   lines = @lines(factory_id, number)
   attempt == 1 and lines.any(line => line.raised_at == number and line.topic.name == topic)
+}
+
+// ## A withdrawal that's about to be saved
+
+// Whether the change adds an entry for this visit, as the factory's next.
+fn has_new_entry(before: State, after: State, factory_id: Str, number: VisitNumber) -> Bool {
+  key: WithdrawalKey = (factory_id, before.withdrawals.count_under(factory_id) + 1)
+  not before.withdrawals.has(key) and opened(after.withdrawals.get(key))?.number == number
+}
+
+// Whether the change removes the factory's latest visit, which had been answered, and the entry has
+// the right days and count.
+fn is_true_entry(
+  before: State,
+  after: State,
+  factory_id: Str,
+  entry: Withdrawal,
+  now: Moment,
+) -> Bool {
+  before.visit(factory_id, entry.number)?.day == entry.visit_day
+    and before.visit(factory_id, entry.number + 1) is none
+    and after.visit(factory_id, entry.number) is none
+    and before.factory(factory_id)?.today(now) == entry.day
+    and entry.fixes_removed == before.fixes.count_under((factory_id, entry.number))
+    and entry.fixes_removed > 0
 }

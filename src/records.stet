@@ -5,7 +5,7 @@ import server/backend_uploads { SavedFile }
 import ../share/checklist { Note }
 import ../share/ratings { Severity }
 import ../share/schedule { VisitDay }
-import ../share/scoring { Line }
+import ../share/scoring { Line, VisitNumber }
 import ../share/topics { Topic }
 
 pub type Name = Text
@@ -74,3 +74,17 @@ pub type Verdict = accepted | returned
 
 // An auditor's decision on a fix. `day` is the factory's day at `decided_at`.
 pub data Review { auditor_id: Text, verdict: Verdict, note: Note, decided_at: Moment, day: Date }
+
+pub type Reason = Text
+  where not it.is_blank() and it.char_count() <= 2_000, "Give a reason, in up to 2,000 characters."
+
+// What's left of an answered visit that an admin has withdrawn. `day` is the factory's day when they
+// did. The reason may name another factory, so contacts never see this.
+pub data Withdrawal {
+  number: VisitNumber,
+  visit_day: Date,
+  admin_id: Text,
+  day: Date,
+  reason: Reason,
+  fixes_removed: Size,
+}

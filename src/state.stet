@@ -12,7 +12,7 @@ import server/saved_state
 import server/store
 import ../share/scoring { Line, VisitNumber }
 import ../share/topics { Topic }
-import ./records { Factory, Fix, Name, Review, Visit }
+import ./records { Factory, Fix, Name, Review, Visit, Withdrawal }
 import ./roles { Role }
 
 // A factory's id, and which of its visits this is.
@@ -21,6 +21,9 @@ pub type VisitKey = (Text, VisitNumber)
 // A factory's id, the visit that raised the finding, its topic's name, and which of its fixes this
 // is, counting from 1.
 pub type FixKey = (Text, VisitNumber, Text, Size)
+
+// A factory's id, and which of its withdrawals this is, counting from 1.
+pub type WithdrawalKey = (Text, Size)
 
 pub type Names = store.Table<Text, Name>
 
@@ -37,6 +40,8 @@ pub type State {
   // A review has the key of its fix, so a fix can't have two.
   pub fixes: store.Table<FixKey, Private<Fix>> = store.Table(),
   pub reviews: store.Table<FixKey, Private<Review>> = store.Table(),
+
+  pub withdrawals: store.Table<WithdrawalKey, Private<Withdrawal>> = store.Table(),
 }
 
 pub State is store.Tables
@@ -68,7 +73,7 @@ pub State is saved_state.Stored {
   // This runs after every change, whichever mutation or job made it. If a rule is broken, nothing
   // is saved. `stet prove` shows that no mutation breaks one that has a `proved require`.
   fn rules(before: State, after: State, edit tx: saved_state.Tx) {
-    State { names, factories, contacts, visits, fixes, reviews } = after
+    State { names, factories, contacts, visits, fixes, reviews, withdrawals } = after
     is_auditor = tx.role >= Role.auditor.rank()
 
     only_own_name = names.all_changes(before.names, (user_id, _, _) => user_id == tx.user_id)
@@ -107,7 +112,7 @@ pub State is saved_state.Stored {
       old_visit is none or not (visits.has((key.0, Size(key.1 + 1))) or fixes.count_under(key) > 0)
     })
 
-    tx.guard_rule("only the latest visit changes, and only until it's answered", can_be_corrected)
+    tx.guard_rule("only the latest visit changes, and never under its fixes", can_be_corrected)
 
     fair_repeats =
       all_saved_visits(before, after, (key, visit) => before.has_fair_repeats(key, visit))
@@ -126,6 +131,7 @@ pub State is saved_state.Stored {
     tx.guard_rule("a finding that's still open counts exactly once", counted_once)
 
     contacts_send_fixes = fixes.all_changes(before.fixes, (key, _, fix) => {
+      if fix is none { return true }
       before.contacts.get(tx.user_id) == key.0
         and fix?.owner == key.0
         and opened(fix)?.author_id == tx.user_id
@@ -136,6 +142,7 @@ pub State is saved_state.Stored {
     proved require kept_senders
 
     outsiders_review = reviews.all_changes(before.reviews, (key, _, review) => {
+      if review is none { return true }
       is_auditor
         and before.contacts.get(tx.user_id) != key.0
         and review?.owner == key.0
@@ -146,12 +153,42 @@ pub State is saved_state.Stored {
     kept_reviewers = tx.keeps_rule("no factory closes its own finding", outsiders_review)
     proved require kept_reviewers
 
-    are_final = fixes.all_old_rows(before.fixes, _ => false)
-      and reviews.all_old_rows(before.reviews, _ => false)
-    kept_final = tx.keeps_rule("nobody changes a fix or a decision", are_final)
-    proved require kept_final
+    fixes_are_final = fixes.all_changes(before.fixes, (key, old_fix, fix) => {
+      old_fix is none
+        or (fix is none and not reviews.has(key) and has_new_entry(before, after, key.0, key.1))
+    })
 
-    take_turns = fixes.all_changes(before.fixes, (key, _, _) => before.is_turn_of(key))
+    kept_fixes = tx.keeps_rule(
+      "a fix never changes, and only goes with its decision, in a withdrawal that leaves an entry",
+      fixes_are_final,
+    )
+    proved require kept_fixes
+
+    reviews_are_final = reviews.all_changes(before.reviews, (key, old_review, review) => {
+      old_review is none or (review is none and before.fixes.has(key) and not fixes.has(key))
+    })
+
+    kept_reviews =
+      tx.keeps_rule("a decision never changes, and only goes with its fix", reviews_are_final)
+    proved require kept_reviews
+
+    admins_add_entries = withdrawals.all_changes(before.withdrawals, (key, old_row, row) => {
+      old_row is none
+        and tx.role >= Role.admin.rank()
+        and row?.owner == key.0
+        and opened(row) is some(entry)
+        and entry.admin_id == tx.user_id
+        and is_true_entry(before, after, key.0, entry, tx.now)
+    })
+
+    kept_entries = tx.keeps_rule(
+      "an entry tells truly of an admin's withdrawal, and is never changed or removed",
+      admins_add_entries,
+    )
+    proved require kept_entries
+
+    take_turns =
+      fixes.all_changes(before.fixes, (key, _, fix) => fix is none or before.is_turn_of(key))
     tx.guard_rule("a fix answers a finding that's waiting for one", take_turns)
 
     // These hold for every mutation too, in a store that has kept them since it was new

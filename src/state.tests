@@ -3,9 +3,13 @@
 
 import ../share/schedule { day }
 
-// Ines is the only auditor. Ann is the mill's contact, and Bo is the forge's.
+// Ada is the admin and Ines an auditor. Ann is the mill's contact, and Bo is the forge's.
 fn rank_of(user_id: Str) -> Int {
-  if user_id == "ines" { Role.auditor.rank() } else { Role.contact.rank() }
+  match user_id {
+    "ada" => Role.admin.rank()
+    "ines" => Role.auditor.rank()
+    else => Role.contact.rank()
+  }
 }
 
 fn factory(owner: Str) -> Private<Factory> {
@@ -292,4 +296,92 @@ test "only the latest visit changes, and only until it's answered" {
     "ines",
     db => db.visits.remove(("mill", 1)),
   )
+}
+
+// ## Withdrawing an answered visit
+
+const true_entry = Withdrawal {
+  number: 1,
+  visit_day: day("2027-01-04"),
+  admin_id: "ada",
+  day: day("2027-03-01"),
+  reason: "Meant for the forge.",
+  fixes_removed: 1,
+}
+
+fn withdraw(edit db: State, entry: Withdrawal = true_entry) {
+  db.visits.remove(("mill", entry.number))
+  db.fixes.remove(first_fire_fix)
+  db.reviews.remove(first_fire_fix)
+  db.withdrawals.put(("mill", 1), Private("mill", entry))
+}
+
+test "only an admin withdraws an answered visit" {
+  user_id = each("ada", "ines", "ann")
+  expect (user_id == "ada") == is_allowed_after(accept_fire_fix, user_id, db => {
+    withdraw(edit db, entry: Withdrawal { ..true_entry, admin_id: user_id })
+  })
+}
+
+type Kept = the_visit | a_corrected_visit | the_fix | the_decision | both_answers | no_entry
+
+test "a visit goes with all of its fixes and decisions, and leaves an entry" {
+  kept = each(Kept.all)
+  expect not is_allowed_after(accept_fire_fix, "ada", db => {
+    withdraw(edit db)
+    if kept is :the_visit { db.visits.put(("mill", 1), visit("2027-01-04")) }
+    if kept is :a_corrected_visit { db.visits.put(("mill", 1), visit("2027-01-05")) }
+    if kept is :the_fix | :both_answers { db.fixes.put(first_fire_fix, fix("ann")) }
+    if kept is :the_decision | :both_answers { accept_fire_fix(edit db) }
+    if kept is :no_entry { db.withdrawals.clear() }
+  })
+}
+
+test "even an admin can't remove a fix or a decision by itself" {
+  expect not is_allowed("ada", db => db.fixes.remove(first_fire_fix))
+  expect not is_allowed_after(accept_fire_fix, "ada", db => db.reviews.remove(first_fire_fix))
+}
+
+// Visit 2 raised a finding on hours, which Ann has answered.
+fn add_answered_visit(edit db: State) {
+  hours = Line { topic: :hours, raised_at: 2, severity: :minor }
+  db.visits.put(("mill", 2), visit("2027-02-01", [fire, hours, wages]))
+  db.fixes.put(("mill", 2, "hours", 1), fix("ann"))
+}
+
+test "a withdrawal takes only the latest visit, and none of an earlier one's fixes" {
+  expect not is_allowed_after(add_answered_visit, "ada", db => withdraw(edit db))
+
+  takes_earlier_fix = each(false, true)
+  expect takes_earlier_fix != is_allowed_after(add_answered_visit, "ada", db => {
+    withdraw(edit db, entry: Withdrawal { ..true_entry, number: 2, visit_day: day("2027-02-01") })
+    db.fixes.remove(("mill", 2, "hours", 1))
+    if not takes_earlier_fix { db.fixes.put(first_fire_fix, fix("ann")) }
+  })
+}
+
+test "an entry has to be true" {
+  entry = each(
+    Withdrawal { ..true_entry, visit_day: day("2027-01-05") },
+    Withdrawal { ..true_entry, admin_id: "ines" },
+    Withdrawal { ..true_entry, day: day("2027-02-28") },
+    Withdrawal { ..true_entry, fixes_removed: 2 },
+  )
+
+  expect not is_allowed("ada", db => withdraw(edit db, entry: entry))
+  expect not is_allowed("ada", db => db.withdrawals.put(("mill", 1), Private("mill", true_entry)))
+  expect not is_allowed_after(db => db.fixes.clear(), "ada", db => {
+    withdraw(edit db, entry: Withdrawal { ..true_entry, fixes_removed: 0 })
+  })
+}
+
+test "nobody changes or removes an entry" {
+  expect not is_allowed_after(db => withdraw(edit db), "ada", db => db.withdrawals.clear())
+
+  // The new one would be true of this change.
+  old_entry = Private("mill", Withdrawal { ..true_entry, reason: "An earlier mistake." })
+  expect not is_allowed_after(db => db.withdrawals.put(("mill", 1), old_entry), "ada", db => {
+    withdraw(edit db)
+    db.withdrawals.put(("mill", 2), Private("mill", true_entry))
+  })
 }
