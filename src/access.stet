@@ -5,7 +5,7 @@ import server/backend { User }
 import server/private_rows { Private, Reader }
 import ../share/scoring { VisitNumber }
 import ../share/topics { Topic }
-import ./records { Factory, Fix, Review, Visit }
+import ./records { Factory, Fix, Review, Visit, Withdrawal }
 import ./roles { Role }
 import ./state { FixKey, State }
 
@@ -13,6 +13,8 @@ import ./state { FixKey, State }
 pub check Viewer { reader: Reader }
 
 pub fn is_auditor(user: User) -> Bool { user.role >= Role.auditor.rank() }
+
+pub fn is_admin(user: User) -> Bool { user.role >= Role.admin.rank() }
 
 // This is the only way to look inside a factory's rows. Someone who has no business there gets the
 // same answer whether or not the factory exists.
@@ -95,6 +97,12 @@ pub spec fn are_attempts_at(
       identical(db.fix((factory_id, raised_at, topic.name, i + 1)), some(attempt.fix))
         and db.review((factory_id, raised_at, topic.name, i + 1)) == attempt.review
     }
+}
+
+// Oldest first. A reason may name another factory, so a contact gets none of these.
+pub fn Viewer.withdrawals(self, db: State, user: User) -> List<Withdrawal> {
+  if not is_auditor(user) { return [] }
+  db.withdrawals.all().under(@factory_id()).values().map(row => @open(row))
 }
 
 // ## Fixes

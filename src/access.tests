@@ -127,6 +127,7 @@ const only_for_auditors: List<Text> = [
   "/_calls/reports/correction_form",
   "/_calls/reports/correct",
   "/_calls/reports/withdraw",
+  "/_calls/reports/withdraw_answered",
 ]
 
 // This is called for each of two factories, on one server. If the test can't make an export work,
@@ -146,7 +147,11 @@ fn set_up_users(name: Str) -> Customer {
     people: [contact],
     staff: [copy admin, copy auditor],  // They may see every factory.
     staff_only: only_for_auditors,
-    refused: [(signed_out, "/_calls/account/me"), (auditor, only_for_admins)],
+    refused: [
+      (signed_out, "/_calls/account/me"),
+      (auditor, only_for_admins),
+      (auditor, "/_calls/reports/withdraw_answered"),
+    ],
     leavers: [(leaver, admin.new_call(moving(leaver_id, factory_id, none)))],
   }
 }

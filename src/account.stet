@@ -5,7 +5,6 @@ import ../share/joining { anyone_may_join }
 import ./access
 import ./account_mail
 import ./records { Name }
-import ./roles { Role }
 import ./state { database, Names, State }
 
 pub fn name_of(names: Names, user_id: Str) -> Name { names.get(user_id) else "Unknown" }
@@ -16,7 +15,7 @@ export query me(user: User, db: State) -> Me {
   Me {
     name: name_of(db.names, user.id),
     is_auditor: access.is_auditor(user),
-    is_admin: user.role >= Role.admin.rank(),
+    is_admin: access.is_admin(user),
   }
 }
 

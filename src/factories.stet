@@ -11,7 +11,7 @@ import ../share/topics { Topic }
 import ./access
 import ./account
 import ./history { Status }
-import ./records { Details, Factory, Visit }
+import ./records { Details, Factory, Visit, Withdrawal }
 import ./state { database, Names, State }
 
 pub data FactoryName { key id: Text, name: Text, place: Text }
@@ -26,6 +26,14 @@ export query list(user: User, db: State) -> List<FactoryName> {
 pub data ListedVisit { key number: VisitNumber, day: VisitDay, auditor: Text, lines: List<Line> }
 pub data OpenFinding { line: Line, raised_on: Date, note: Text, status: Status }
 
+pub data ListedWithdrawal {
+  visit_day: Date,
+  admin: Text,
+  day: Date,
+  reason: Text,
+  fixes_removed: Size,
+}
+
 pub data FactoryPage {
   id: Text,
   details: Details,
@@ -33,6 +41,7 @@ pub data FactoryPage {
   visits: List<ListedVisit>,  // oldest first
   open_findings: List<OpenFinding>,
   watched: List<Topic>,  // A finding on one of these at the next visit would be a repeat.
+  withdrawals: List<ListedWithdrawal>,  // oldest first
   is_auditor: Bool,
 }
 
@@ -48,6 +57,7 @@ export query one(user: User, db: State, now: Now, id: Text) -> FactoryPage {
       OpenFinding { line: it.line, raised_on: it.raised_on, note: it.note, status: it.status() }
     }),
     watched: so_far.watched_topics(factory.today(now)),
+    withdrawals: viewer.withdrawals(db, user).map(entry => listed_withdrawal(db.names, entry)),
     is_auditor: access.is_auditor(user),
   }
 }
@@ -55,6 +65,17 @@ export query one(user: User, db: State, now: Now, id: Text) -> FactoryPage {
 fn listed(names: Names, number: VisitNumber, visit: Visit) -> ListedVisit {
   auditor = account.name_of(names, visit.auditor_id)
   ListedVisit { number, day: visit.day, auditor, lines: visit.lines }
+}
+
+fn listed_withdrawal(names: Names, entry: Withdrawal) -> ListedWithdrawal {
+  Withdrawal { visit_day, admin_id, day, reason, fixes_removed, .. } = entry
+  ListedWithdrawal {
+    visit_day,
+    admin: account.name_of(names, admin_id),
+    day,
+    reason,
+    fixes_removed,
+  }
 }
 
 // This is apart from `one`, since a query that takes `db` can't tell who is disabled.

@@ -78,8 +78,8 @@ pub data Review { auditor_id: Text, verdict: Verdict, note: Note, decided_at: Mo
 pub type Reason = Text
   where not it.is_blank() and it.char_count() <= 2_000, "Give a reason, in up to 2,000 characters."
 
-// What's left of an answered visit that an admin has withdrawn. `day` is the factory's day when they
-// did. The reason may name another factory, so contacts never see this.
+// What's left of an answered visit that an admin has withdrawn. `day` is the factory's day when
+// they did. The reason may name another factory, so contacts never see this.
 pub data Withdrawal {
   number: VisitNumber,
   visit_day: Date,

@@ -2,6 +2,7 @@
 import calls { Edit, Seen }
 import time { Date }
 import server/backend { Now, Staff, Tx, User }
+import server/private_rows { Private }
 import ../share/checklist { Check, Checklist }
 import ../share/scoring { Line, Past, VisitNumber }
 import ../share/topics { Topic }
@@ -9,10 +10,13 @@ import ./access { Viewer }
 import ./account
 import ./history
 import ./notices
-import ./records { Observation, Visit }
+import ./records { Observation, Reason, Visit, Withdrawal }
 import ./scoring_proof
 import ./state { State, VisitKey }
 import ./visits { VisitForm }
+
+// What the reader can do if the visit was entered wrongly.
+pub type Remedy = nothing | correct_or_withdraw | withdraw_answered(fixes: Size) | ask_an_admin
 
 pub data Report {
   factory_id: Text,
@@ -26,7 +30,7 @@ pub data Report {
   observations: List<Observation>,
   lines: List<Line>,
   is_latest: Bool,
-  may_change: Bool,
+  remedy: Remedy,
 }
 
 export query one(user: User, db: State, factory_id: Text, number: VisitNumber) -> Report {
@@ -45,7 +49,7 @@ export query one(user: User, db: State, factory_id: Text, number: VisitNumber) -
     observations: visit.observations,
     lines: visit.lines,
     is_latest: is_latest(db, viewer, number),
-    may_change: access.is_auditor(user) and why_settled(db, viewer, number) is none,
+    remedy: remedy(db, viewer, user, number),
   }
 }
 
@@ -53,14 +57,26 @@ fn is_latest(db: State, viewer: Viewer, number: VisitNumber) -> Bool {
   not db.visits.has((viewer.factory_id(), Size(number + 1)))
 }
 
-// A visit can't change once a later visit or a fix rests on it.
-fn why_settled(db: State, viewer: Viewer, number: VisitNumber) -> Str? {
-  if not is_latest(db, viewer, number) { return "Only the latest visit can be changed." }
-  if db.fixes.count_under((viewer.factory_id(), number)) > 0 {
-    return "The factory has answered this visit's findings, so it can no longer be changed."
+// How many fixes have been sent for the findings that this visit raised.
+fn fix_count(db: State, viewer: Viewer, number: VisitNumber) -> Size {
+  db.fixes.count_under((viewer.factory_id(), number))
+}
+
+fn remedy(db: State, viewer: Viewer, user: User, number: VisitNumber) -> Remedy {
+  if not access.is_auditor(user) or not is_latest(db, viewer, number) { return :nothing }
+  fixes = fix_count(db, viewer, number)
+  if fixes == 0 { return :correct_or_withdraw }
+  if access.is_admin(user) { :withdraw_answered(fixes) } else { :ask_an_admin }
+}
+
+// A visit can't change once a later one rests on it.
+fn latest_visit(db: State, viewer: Viewer, number: VisitNumber) -> Visit {
+  visit = viewer.visit(db, number)
+  if not is_latest(db, viewer, number) {
+    fail calls.invalid("Only the latest visit can be changed.")
   }
 
-  none
+  visit
 }
 
 fn visit_to_change(db: State, viewer: Viewer, number: VisitNumber) -> Visit {
@@ -70,8 +86,13 @@ fn visit_to_change(db: State, viewer: Viewer, number: VisitNumber) -> Visit {
       and state.is_unanswered(db.fixes, viewer.factory_id(), number)
   }
 
-  visit = viewer.visit(db, number)
-  if why_settled(db, viewer, number) is some(reason) { fail calls.invalid(reason) }
+  visit = latest_visit(db, viewer, number)
+  if fix_count(db, viewer, number) > 0 {
+    fail calls.invalid(
+      "The factory has answered this visit's findings, so it can't be corrected. An admin can withdraw it, with a reason."
+    )
+  }
+
   visit
 }
 
@@ -146,5 +167,44 @@ export mutation withdraw(staff: Staff, edit db: State, edit tx: Tx, seen: Seen<R
   _ = visit_to_change(db, access.viewer(db, user, factory_id), number)
   seen.check_unchanged(one(user, db, factory_id, number))
   db.visits.remove((factory_id, number))
+  notices.tell_contacts(db, edit tx, factory_id, :visit_withdrawn)
+}
+
+// The same for one that has been answered. Its findings' fixes go too, and an entry says so. The
+// store frees their photos.
+export mutation withdraw_answered(
+  staff: Staff,
+  edit db: State,
+  edit tx: Tx,
+  seen: Seen<Report>,
+  reason: Reason,
+) {
+  (user, factory_id, number) = (User.of_staff(staff), seen.value.factory_id, seen.value.number)
+  if not access.is_admin(user) {
+    fail calls.forbidden("Only an admin can withdraw a visit that has been answered.")
+  }
+
+  viewer = access.viewer(db, user, factory_id)
+  visit = latest_visit(db, viewer, number)
+  seen.check_unchanged(one(user, db, factory_id, number))
+  fixes_removed = fix_count(db, viewer, number)
+  if fixes_removed == 0 {
+    fail calls.invalid("This visit hasn't been answered, so withdraw it without a reason.")
+  }
+
+  entry = Withdrawal {
+    number,
+    visit_day: visit.day,
+    admin_id: tx.user_id,
+    day: viewer.factory(db).today(tx.now),
+    reason,
+    fixes_removed,
+  }
+
+  position = db.withdrawals.count_under(factory_id) + 1
+  db.withdrawals.insert((factory_id, position), Private(factory_id, entry))
+  db.visits.remove((factory_id, number))
+  _ = db.fixes.remove_range(:under((factory_id, number)))
+  _ = db.reviews.remove_range(:under((factory_id, number)))
   notices.tell_contacts(db, edit tx, factory_id, :visit_withdrawn)
 }

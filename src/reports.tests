@@ -151,7 +151,7 @@ test "a visit is settled once it has been answered, or followed by another" {
     (auditor, ann, mill) = mill_with_finding()
     seen = report(auditor, mill, 1)
     correction = making_fire_major(auditor, mill, 1)
-    expect seen.may_change and not report(ann, mill, 1).may_change
+    expect seen.remedy is :correct_or_withdraw and report(ann, mill, 1).remedy is :nothing
     expect ann.send(correction) fails e and e.kind is :forbidden
     expect ann.send(Server.reports.withdraw(Seen.of(seen))) fails e and e.kind is :forbidden
 
@@ -163,7 +163,8 @@ test "a visit is settled once it has been answered, or followed by another" {
     }
 
     reason = if is_answered { "has answered" } else { "Only the latest" }
-    expect not report(auditor, mill, 1).may_change
+    expect report(auditor, mill, 1).remedy
+      == if is_answered { :withdraw_answered(1) } else { :nothing }
     expect auditor.send(correction) fails e and e.message.contains(reason)
     expect auditor.send(Server.reports.withdraw(Seen.of(seen))) fails e
       and e.message.contains(reason)

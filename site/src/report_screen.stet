@@ -28,7 +28,7 @@ view ReportScreen(
         if @report.corrected_by is some(name) { " · Corrected by {name}" }
       </p>
     </hgroup>
-    if @report.may_change { <ChangeButtons report={@report}/> }
+    if @report.remedy is :correct_or_withdraw { <ChangeButtons report={@report}/> }
   </header>
   <div class="panels">
     <div class="stack">

@@ -1,0 +1,196 @@
+// Withdrawing a visit that has been answered. The figures were worked out by hand.
+import calls { Seen }
+import json
+import server/scenarios {
+  TestClient, checkpoint, count_files_containing, kill, last_as_reply, move_clock, start, wait,
+}
+import ../share/ratings { Severity }
+import ../share/schedule { day }
+import ../share/topics { Topic }
+import ./account { signed_in }
+import ./factories { ListedWithdrawal, add_factory }
+import ./findings { decide_on, fix, standing_of }
+import ./main { play }
+import ./overview { Schedule }
+import ./people { contact_at, invited }
+import ./photos { one_photo }
+import ./reports { making_fire_major, report }
+import ./visits { record_visit, scored }
+
+with scenarios
+
+data Mistake { admin: TestClient, ines: TestClient, ann: TestClient, kiln: Text }
+
+// Kiln's visit 2 was meant for Forge, and Kiln's contact Ann has answered its fire finding. Ines is
+// an auditor. Today is January 7 when this returns.
+fn mistake(also_found: List<(Topic, Severity)> = []) -> Mistake {
+  move_clock(-53 * 24h)
+  (admin, ines) = (signed_in("admin"), invited("Ines", :auditor).0)
+  kiln = add_factory(admin, "Kiln")
+  ann = contact_at(kiln, "ann")
+  record_visit(ines, kiln, "2026-10-01", [(:wages, :minor)], note: "Payslips are late.")
+  found: List<(Topic, Severity)> = [(:fire, :major), (:hiring, :major)]
+  record_visit(ines, kiln, "2027-01-06", found + also_found, note: "Seen at Forge.")
+  fix(ann, kiln, 2, :fire, text: "This isn't ours.", photos: one_photo("our own exit"))
+  Mistake { admin, ines, ann, kiln }
+}
+
+pub fn withdrawing(
+  reader: TestClient,
+  factory_id: Str,
+  number: Int,
+  reason: Str = "Meant for Forge.",
+) -> calls.ExportCall<()> {
+  Server.reports.withdraw_answered(Seen.of(report(reader, factory_id, number)), reason)
+}
+
+fn schedule_of(auditor: TestClient) -> Schedule {
+  :schedule(whole) = auditor.send(Server.overview.home()) else panic("they're an auditor")
+  whole
+}
+
+// The first factory's points and next audit.
+fn outlook(auditor: TestClient) -> Text {
+  row = copy schedule_of(auditor).rows[0]
+  "{row.points else panic("it has had a visit")}, due {row.due else panic("it's audited")}"
+}
+
+fn entries(reader: TestClient, factory_id: Str) -> List<ListedWithdrawal> {
+  reader.send(Server.factories.one(factory_id)).withdrawals
+}
+
+const the_entry = ListedWithdrawal {
+  visit_day: day("2027-01-06"),
+  admin: "Admin",
+  day: day("2027-01-08"),
+  reason: "Meant for Forge.",
+  fixes_removed: 1,
+}
+
+test "an admin withdraws an answered visit, and only its entry is left" {
+  play(() => {
+    Mistake { admin, ines, ann, kiln } = mistake()
+    photo = "/photos/{kiln}/2/fire/1/0"
+    expect outlook(ines) == "7, due 2027-09-29" and ann.get(photo).status() == 200
+    wait(24h)
+    since = checkpoint()
+    admin.send(withdrawing(admin, kiln, 2))
+    wait(1m)
+    [mail] = since.outgoing_calls("MAIL ann@example.com") else panic("she's mailed once")
+    expect mail.contains("Your audit report has been withdrawn.")
+    expect since.places_reached("Forge").is_empty()
+    if each(false, true) {
+      kill()
+      start([])
+    }
+
+    expect outlook(ines) == "1, due 2027-09-16" and schedule_of(ines).waiting.is_empty()
+    expect ann.send(Server.factories.one(kiln)).open_findings.map(it => it.line.topic) == [:wages]
+    for reader in [ann, ines] {
+      expect report(reader, kiln, 2) fails e and e.kind is :not_found
+      expect standing_of(reader, kiln, 2, :fire) fails e and e.kind is :not_found
+      expect standing_of(reader, kiln, 2, :hiring) fails e and e.kind is :not_found
+      expect reader.get(photo).status() == 404
+    }
+
+    expect entries(ines, kiln) == [the_entry] and entries(ann, kiln).is_empty()
+    expect not ann.post_call(Server.overview.home()).contains("Forge")
+    expect not ann.post_call(Server.factories.one(kiln)).contains("Forge")
+  })
+}
+
+test "a withdrawn visit's photo is erased from the disk" {
+  play(() => {
+    Mistake { admin, kiln, .. } = mistake()
+    expect count_files_containing("our own exit") == 1
+    admin.send(withdrawing(admin, kiln, 2))
+    wait(10m)
+    expect count_files_containing("our own exit") == 0
+  })
+}
+
+fn withdraw_with(admin: TestClient, kiln: Str, reason: Str) -> scenarios.Reply {
+  seen = admin.post_call(Server.reports.one(kiln, 2)).body
+  admin.post(
+    "/_calls/reports/withdraw_answered",
+    "\{\"seen\":{seen},\"reason\":{json.encode(reason)}}",
+  )
+}
+
+test "nobody but an admin with a reason withdraws an answered visit, and nobody corrects one" {
+  play(() => {
+    Mistake { admin, ines, ann, kiln } = mistake()
+    plainly = Server.reports.withdraw(Seen.of(report(ines, kiln, 2)))
+    expect ann.send(plainly) fails e and e.kind is :forbidden
+    for person in [ines, admin] {
+      expect person.send(plainly) fails e and e.message.contains("An admin can withdraw it")
+    }
+
+    expect ann.send(withdrawing(admin, kiln, 2)) fails e and e.kind is :forbidden
+    expect ines.send(withdrawing(admin, kiln, 2)) fails e and e.message.starts_with("Only an admin")
+    for reason in ["", " \n", "\u{200B}", "e".repeat(2_001)] {
+      expect withdraw_with(admin, kiln, reason).contains("Give a reason")
+    }
+
+    expect making_fire_major(admin, kiln, 2) fails e and e.message.contains("can't be corrected")
+    expect outlook(ines) == "7, due 2027-09-29" and schedule_of(ines).waiting.size == 1
+    expect entries(ines, kiln).is_empty()
+
+    expect withdraw_with(admin, kiln, "é".repeat(2_000)).status() == 200
+  })
+}
+
+test "a visit that takes a withdrawn one's number inherits nothing from it" {
+  play(() => {
+    Mistake { admin, ines, ann, kiln } = mistake()
+    decide_on(ines, kiln, 2, :fire, :accepted)
+    expect ann.send(Server.factories.one(kiln)).watched == [:fire]
+    move_clock(24h)
+    admin.send(withdrawing(admin, kiln, 2))
+    expect ann.send(Server.factories.one(kiln)).watched.is_empty()
+
+    move_clock(24h)
+    record_visit(ines, kiln, "2027-01-09", [(:fire, :major)])
+    expect scored(ann, kiln, 2) == ["fire major, from visit 2", "wages minor, from visit 1"]
+    expect ann.send(Server.findings.one(kiln, 2, :fire)).events.map(it => it.what)
+      == [:raised(:major)]
+    expect outlook(ines) == "4, due 2027-11-13" and entries(ines, kiln) == [the_entry]
+
+    fix(ann, kiln, 2, :fire)
+    expect standing_of(ann, kiln, 2, :fire).status is :in_review
+    expect ann.get("/photos/{kiln}/2/fire/1/0").status() == 404
+  })
+}
+
+test "an earlier finding goes back to its rating, and keeps a fix that was sent since" {
+  play(() => {
+    Mistake { admin, ines, ann, kiln } = mistake(also_found: [(:wages, :major)])
+    fix(ann, kiln, 1, :wages)
+    expect outlook(ines).starts_with("9,")
+    move_clock(24h)
+    admin.send(withdrawing(admin, kiln, 2))
+    expect entries(ines, kiln) == [the_entry]
+
+    wages = standing_of(ann, kiln, 1, :wages)
+    expect wages.line.severity is :minor and wages.status is :in_review
+    expect wages.note == "Payslips are late."
+    decide_on(ines, kiln, 1, :wages, :accepted)
+    expect outlook(ines) == "1, due 2027-09-16"
+  })
+}
+
+test "an earlier visit can be withdrawn once the later ones have been" {
+  play(() => {
+    Mistake { admin, ines, kiln, .. } = mistake()
+    move_clock(24h)
+    record_visit(ines, kiln, "2027-01-08", [])
+    expect admin.send(withdrawing(admin, kiln, 2)) fails e and e.message.contains("Only the latest")
+    expect admin.send(withdrawing(admin, kiln, 3)) fails e
+      and e.message.contains("hasn't been answered")
+
+    ines.send(Server.reports.withdraw(Seen.of(report(ines, kiln, 3))))
+    expect entries(ines, kiln).is_empty()
+    admin.send(withdrawing(admin, kiln, 2))
+    expect outlook(ines) == "1, due 2027-09-16" and entries(ines, kiln) == [the_entry]
+  })
+}
