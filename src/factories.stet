@@ -98,11 +98,12 @@ export mutation add(_: Staff, edit db: State, edit tx: Tx, details: Details) -> 
 }
 
 export mutation update(staff: Staff, edit db: State, id: Text, change: Edit<Details>) -> Details {
-  viewer = access.viewer(db, User.of_staff(staff), id)
+  user = User.of_staff(staff)
+  viewer = access.viewer(db, user, id)
   saved = viewer.factory(db)
   details = change.over(saved.details)
   check_time_zone(details)
-  latest_day = history.load(db, viewer).latest_day(saved)
+  latest_day = history.load(db, viewer).latest_day(saved, viewer.withdrawals(db, user))
   db.factories.put(id, Private(id, Factory { details, latest_day }))
   details
 }

@@ -3,7 +3,7 @@ import time { Date }
 import ../share/scoring { Earlier, Line, Past, VisitNumber }
 import ../share/topics { Topic }
 import ./access { Attempt, Viewer }
-import ./records { Factory, Review, Visit }
+import ./records { Factory, Review, Visit, Withdrawal }
 import ./state { State }
 
 pub data Finding {
@@ -139,9 +139,10 @@ pub fn History.earlier(self, finding: Finding) -> Earlier {
   Earlier { line: finding.line, fixed_on: finding.fixed_on(), open_through }
 }
 
-// The latest day that a visit, a fix or a decision has.
-pub fn History.latest_day(self, factory: Factory) -> Date? {
+// The latest day that a visit, a fix, a decision or a withdrawal has.
+pub fn History.latest_day(self, factory: Factory, withdrawals: [Withdrawal]) -> Date? {
   var days: List<Date> = @visits.map(visit => visit.day)
+  for entry in withdrawals { days.push(entry.day) }
   for attempt in @findings.flat_map(finding => finding.attempts) {
     days.push(attempt.review?.day else attempt.fix.sent_on(factory))
   }

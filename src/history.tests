@@ -9,10 +9,11 @@ import ./findings { decide_on, fix, standing_of }
 import ./main { play }
 import ./people { contact_at }
 import ./visits { auditor_and_mill, record_visit }
-import ./factories { set_time_zone }
+import ./factories { ListedWithdrawal, set_time_zone }
 import ./time_zones { Zone }
 import ./overview
 import ./reports { report }
+import ./withdrawals { withdrawing }
 
 type Answer = ignored | sent | returned | accepted
 
@@ -101,7 +102,7 @@ test "every visit's points and due day match the model" (rounds: [[Turn; 3]; 7])
 const two_topics = [Topic.fire, Topic.wages]
 
 type Sightings = [Severity?; 2]
-type Happened = visited(Sightings) | accepted(topic: Size)
+type Happened = visited(Sightings) | accepted(topic: Size, raised_at: Int)
 
 // `turn` counts the entries in the order that they were first saved.
 data Entry { day: Int, turn: Int, what: Happened }
@@ -110,8 +111,9 @@ data Diary {
   entries: List<Entry> = [],
   turns: Int = 0,
   today: Int = 0,
-  answered: Int = 0,         // the latest visit that raised a finding which has had a fix
-  answered_on: Int? = none,  // the latest day on which a fix was sent or decided
+  fixes: List<Int> = [],     // for each fix, the visit that raised its finding
+  answered_on: Int? = none,  // the latest day of a fix, a decision or an admin's withdrawal
+  withdrawals: List<ListedWithdrawal> = [],
 }
 
 // A factory's day is its clock's, but a new zone never takes it back past what has happened there.
@@ -139,7 +141,7 @@ fn Diary.replay(self) -> (List<Scored>, [Model; 2]) {
   var visits = List<Scored>(), topics = [Model {}, Model {}]
   for entry in @entries {
     match entry.what {
-      :accepted(t) => topics[t].accept(entry.day)
+      :accepted(t, _) => topics[t].accept(entry.day)
       :visited(seen) => {
         var points = 0
         for t in 0..2 {
@@ -166,7 +168,7 @@ fn Diary.record(edit self, day: Int, turn: Int, seen: Sightings) -> Bool {
 }
 
 fn Diary.withdraw(edit self) -> Bool {
-  if @visit_count() == @answered { return false }
+  if @fixes.has(@visit_count()) { return false }
   _ = @entries.remove(@latest_visit() else return false)
   true
 }
@@ -177,6 +179,23 @@ fn Diary.correct(edit self, day: Int, seen: Sightings) -> Bool {
   if not (corrected.withdraw() and corrected.record(day, turn, seen)) { return false }
   self = corrected
   true
+}
+
+// The visit goes, and so does all that was done about the findings that it raised.
+fn Diary.withdraw_answered(edit self) {
+  number = @visit_count()
+  visit = @entries.remove(@latest_visit() else panic("it has been answered"))
+  @withdrawals.push(ListedWithdrawal {
+    visit_day: date_of(visit.day),
+    admin: "Admin",
+    day: date_of(@today),
+    reason: "A mistake.",
+    fixes_removed: @fixes.count(raised_at => raised_at == number),
+  })
+
+  @fixes.retain(raised_at => raised_at != number)
+  @entries.retain(entry => not (entry.what is :accepted(_, raised_at) and raised_at == number))
+  @answered_on = @today
 }
 
 fn date_of(day: Int) -> Date {
@@ -233,7 +252,7 @@ fn lines_of(topics: [Model; 2]) -> List<Line> {
 fn expect_same(diary: Diary, auditor: TestClient, mill: Str) {
   (visits, topics) = diary.replay()
   page = auditor.send(Server.factories.one(mill))
-  expect page.today == date_of(diary.today)
+  expect page.today == date_of(diary.today) and page.withdrawals == diary.withdrawals
   expect page.visits.map(visit => ("{visit.day}", visit.lines))
     == visits.map(visit => ("{date_of(visit.day)}", lines_of(visit.topics)))
 
@@ -268,11 +287,11 @@ fn answer_both(edit diary: Diary, auditor: TestClient, ann: TestClient, mill: St
     was_waiting = standing_of(ann, mill, open.visit, two_topics[t]).status is :in_review
     if how[t] is :ignored or (how[t] is :sent and was_waiting) { continue }
     answer(auditor, ann, mill, open.visit, two_topics[t], how[t])
-    diary.answered = max(diary.answered, open.visit)
+    if not was_waiting { diary.fixes.push(open.visit) }
     diary.answered_on = diary.today
     if how[t] is :accepted {
       turn = diary.next_turn()
-      diary.add(Entry { day: diary.today, turn, what: :accepted(t) })
+      diary.add(Entry { day: diary.today, turn, what: :accepted(t, open.visit) })
     }
   }
 
@@ -288,7 +307,13 @@ fn amend(edit diary: Diary, auditor: TestClient, mill: Str, amendment: Amendment
     :reworded(seen_now) => (latest.day, seen_now)
     :moved(days_ago) => (diary.today - days_ago, seen_then)
     :withdrawn => {
-      expect tries_to_withdraw(auditor, mill, number) == diary.withdraw()
+      is_withdrawn = diary.withdraw()
+      expect tries_to_withdraw(auditor, mill, number) == is_withdrawn
+      if not is_withdrawn {
+        auditor.send(withdrawing(auditor, mill, number, reason: "A mistake."))
+        diary.withdraw_answered()
+      }
+
       return
     }
   }

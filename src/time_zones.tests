@@ -6,6 +6,7 @@ import ./findings { decide_on, fix, mill_with_finding }
 import ./main { play }
 import ./reports { making_fire_major }
 import ./visits { record_visit, scored }
+import ./withdrawals { withdrawing }
 
 with scenarios
 
@@ -71,5 +72,18 @@ test "a change of time zone doesn't give a topic that was just fixed a clean sla
     decide_on(auditor, mill, 1, :fire, :accepted)
     set_time_zone(auditor, mill, "America/Mexico_City")
     expect ann.send(Server.factories.one(mill)).watched == [:fire]
+  })
+}
+
+test "a withdrawal has its factory's day, which a change of time zone doesn't go back past" {
+  play(() => {
+    (admin, ann, mill) = mill_with_finding()
+    fix(ann, mill, 1, :fire)
+    move_clock(90m)
+    set_time_zone(admin, mill, Zone.kiribati.iana_name)
+    admin.send(withdrawing(admin, mill, 1))
+    set_time_zone(admin, mill, Zone.samoa.iana_name)
+    page = admin.send(Server.factories.one(mill))
+    expect "{page.withdrawals[0].day}" == "2027-03-02" and "{page.today}" == "2027-03-02"
   })
 }
