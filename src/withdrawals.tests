@@ -1,6 +1,7 @@
 // Withdrawing a visit that has been answered. The figures were worked out by hand.
 import calls { Seen }
 import json
+import test_tabs { css }
 import server/scenarios {
   TestClient, checkpoint, count_files_containing, kill, last_as_reply, move_clock, start, wait,
 }
@@ -192,5 +193,82 @@ test "an earlier visit can be withdrawn once the later ones have been" {
     expect entries(ines, kiln).is_empty()
     admin.send(withdrawing(admin, kiln, 2))
     expect outlook(ines) == "1, due 2027-09-16" and entries(ines, kiln) == [the_entry]
+  })
+}
+
+// ## On the page
+
+test "an admin is told how many fixes will go, and auditors then see the entry" with test_tabs {
+  play(() => {
+    Mistake { admin, ines, ann, kiln } = mistake()
+    decide_on(ines, kiln, 2, :fire, :returned)
+    fix(ann, kiln, 2, :fire)
+    fix(ann, kiln, 1, :wages)
+    move_clock(24h)
+    tab = admin.open_tab("/factories/{kiln}/visits/2")
+    expect not tab.is_visible("Correct")
+    tab.click("Withdraw")
+    expect tab.is_visible("2 fixes will go too")
+    tab.type("Your reason", " ")
+    tab.click("Withdraw it")
+    expect tab.has_text(css("form"), "Give a reason")
+    tab.type("Your reason", "Meant for Forge.")
+    tab.click("Withdraw it")
+    expect tab.texts(css(".due")) == ["September 16, 2027"]
+
+    for reader in [tab, ines.open_tab("/factories/{kiln}")] {
+      expect reader.has_text(css(".withdrawals"), "The visit of January 6, 2027")
+      expect reader.texts(css(".withdrawals small, .withdrawals p"))
+        == ["Withdrawn by Admin on January 8, 2027 · 2 fixes removed", "Meant for Forge."]
+    }
+
+    shown = ann.open_tab(each("/", "/factories/{kiln}")).screen()
+    expect shown.contains("September 16, 2027")
+    expect not shown.contains("Forge") and not shown.contains("Withdrawn")
+  })
+}
+
+test "another auditor is told that an admin can withdraw an answered visit" with test_tabs {
+  play(() => {
+    Mistake { admin, ines, ann, kiln } = mistake()
+    tab = ines.open_tab("/factories/{kiln}/visits/2")
+    expect tab.has_text(css("main"), "an admin can withdraw it")
+    expect not tab.is_visible("Withdraw") and not tab.is_visible("Correct")
+    for (reader, number) in [(ann, 2), (ines, 1), (admin, 1)] {
+      shown = reader.open_tab("/factories/{kiln}/visits/{number}").screen()
+      expect not shown.lower_ascii().contains("withdraw")
+    }
+  })
+}
+
+test "the entries are listed newest first, even when no visit is left" with test_tabs {
+  play(() => {
+    Mistake { admin, ann, kiln, .. } = mistake()
+    fix(ann, kiln, 1, :wages)
+    admin.send(withdrawing(admin, kiln, 2))
+    admin.send(withdrawing(admin, kiln, 1, reason: "Only a trial."))
+    tab = admin.open_tab("/factories/{kiln}")
+    expect tab.has_text(css("main"), "There hasn't been a visit yet.")
+    expect tab.texts(css(".withdrawals p")) == ["Only a trial.", "Meant for Forge."]
+    expect entries(admin, add_factory(admin, "Forge")).is_empty()
+  })
+}
+
+test "a fix that comes while the admin is typing stops the first press" with test_tabs {
+  play(() => {
+    Mistake { admin, ann, kiln, .. } = mistake()
+    tab = admin.open_tab("/factories/{kiln}/visits/2")
+    tab.click("Withdraw")
+    expect tab.is_visible("1 fix will go too")
+    tab.type("Your reason", "Meant for Forge.")
+    fix(ann, kiln, 2, :hiring)
+    wait(5s)
+    tab.click("Withdraw it")
+    expect entries(admin, kiln).is_empty() and tab.is_visible("2 fixes will go too")
+
+    wait(5s)
+    tab.click("Withdraw it")
+    expect entries(admin, kiln).map(it => (it.reason, it.fixes_removed))
+      == [("Meant for Forge.", 2)]
   })
 }

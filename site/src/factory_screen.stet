@@ -3,10 +3,10 @@ import icons { Icon }
 import locale
 import ../../share/schedule
 import ../../share/scoring
-import ../../src/factories { FactoryPage, ListedVisit, OpenFinding }
+import ../../src/factories { FactoryPage, ListedVisit, ListedWithdrawal, OpenFinding }
 import ./explanation { Breakdown, Working, YearBar }
 import ./factory_dialogs { EditFactoryDialog }
-import ./labels { DueBadge, NoAuditDue, RatingBadge, StatusLabel }
+import ./labels { DueBadge, NoAuditDue, RatingBadge, StatusLabel, fixes_text }
 import ./layout { Shell }
 import ./people_dialogs { InviteDialog }
 import ./topic_history { TopicHistory, VisitList }
@@ -47,6 +47,7 @@ pub view FactoryView(factory: FactoryPage) {
   } else {
     <p class="empty">"There hasn't been a visit yet. The first one sets when the next is due."</p>
   }
+  if not factory.withdrawals.is_empty() { <Withdrawals entries={factory.withdrawals}/> }
 }
 
 view AuditorButtons(factory: FactoryPage) {
@@ -119,4 +120,24 @@ view FindingCard(factory_id: Str, finding: OpenFinding) {
       <small class="muted end">"Found {locale.date(finding.raised_on)}"</small>
     </div>
   </li>
+}
+
+view Withdrawals(entries: List<ListedWithdrawal>) {
+  <section aria-label="Withdrawn visits">
+    <h2>"Withdrawn visits"</h2>
+    <p class="muted">"Only auditors and admins see these."</p>
+    <ul class="list withdrawals">
+      for i, entry in entries.reversed() key i {
+        <li>
+          <div>
+            "The visit of {locale.date(entry.visit_day, :long)}"
+            <small>
+              "Withdrawn by {entry.admin} on {locale.date(entry.day, :long)} · {fixes_text(entry.fixes_removed)} removed"
+            </small>
+            <p class="written">{entry.reason}</p>
+          </div>
+        </li>
+      }
+    </ul>
+  </section>
 }

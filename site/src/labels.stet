@@ -6,6 +6,8 @@ import ../../src/history { Status }
 
 pub fn points_text(points: Int) -> Text { points.with_noun("point", "points") }
 
+pub fn fixes_text(fixes: Int) -> Text { fixes.with_noun("fix", "fixes") }
+
 pub fn weeks_text(weeks: Int) -> Text { weeks.with_noun("week", "weeks") }
 
 pub fn time_left(due: Date, today: Date) -> Text {

@@ -63,7 +63,7 @@ pub view InviteDialog(
 pub table what_they_can_do(role: Role) -> Str {
   :contact => "They'll see their own factory's findings, and can describe its fixes."
   :auditor => "They'll see every factory, and can record visits and review fixes."
-  :admin   => "An admin can also give roles, and demote or disable any other admin, including you."
+  :admin   => "An admin can also give roles, withdraw an answered visit, and demote or disable any other admin, including you."
 }
 
 pub view MoveDialog(person: Person, listed: List<FactoryName>, on.close) {

@@ -3,13 +3,14 @@ import calls
 import icons { Icon }
 import locale
 import router
-import widgets/dialog
+import widgets/dialog { Dialog }
 import widgets/toasts
 import ../../share/schedule
 import ../../share/scoring { VisitNumber }
+import ../../src/records { Reason }
 import ../../src/reports { Report }
 import ./explanation { Breakdown, Working, YearBar }
-import ./labels { NoAuditDue }
+import ./labels { NoAuditDue, fixes_text }
 import ./layout { BackLink, Shell }
 
 view ReportScreen(
@@ -28,7 +29,14 @@ view ReportScreen(
         if @report.corrected_by is some(name) { " · Corrected by {name}" }
       </p>
     </hgroup>
-    if @report.remedy is :correct_or_withdraw { <ChangeButtons report={@report}/> }
+    match @report.remedy {
+      :correct_or_withdraw => <ChangeButtons report={@report}/>
+      :withdraw_answered(fixes) => <WithdrawAnswered report={@report} fixes={fixes}/>
+      :ask_an_admin => <small class="muted screen-only">
+        "This visit has been answered. If it's a mistake, an admin can withdraw it."
+      </small>
+      :nothing => {}
+    }
   </header>
   <div class="panels">
     <div class="stack">
@@ -81,8 +89,7 @@ view ChangeButtons(report: Report) {
     if not is_sure { return }
 
     await Server.reports.withdraw(@decision.seen)
-    toasts.show("The visit has been withdrawn.")
-    router.replace("/factories/{report.factory_id}")
+    leave_withdrawn(report.factory_id)
   }
 
   <div class="row screen-only">
@@ -92,4 +99,46 @@ view ChangeButtons(report: Report) {
     </a>
     <button class="ghost" on.click={await withdraw()}>"Withdraw"</button>
   </div>
+}
+
+view WithdrawAnswered(report: Report, fixes: Size) {
+  live decision = calls.deciding_on(report)
+  var is_asking = false
+
+  fn withdraw(reason: Reason) {
+    await Server.reports.withdraw_answered(@decision.seen, reason)
+    leave_withdrawn(report.factory_id)
+  }
+
+  <button class="ghost screen-only" on.click={@is_asking = true}>"Withdraw"</button>
+  if @is_asking {
+    <Dialog aria-label="Withdraw this visit" on.close={@is_asking = false}>
+      <h2>"Withdraw visit {report.number}?"</h2>
+      <form on.submit={await withdraw(form)}>
+        <p>
+          "Its report and its new findings are deleted, as if it had never been recorded. "
+          <strong>"{fixes_text(fixes)} will go too"</strong>
+          ", with any decisions and photos. This can't be undone."
+        </p>
+        <div>
+          <label>
+            "Your reason"
+            <textarea name="reason" rows="3" required autofocus></textarea>
+          </label>
+          <small class="muted">
+            "This stays on the factory's page for good. Only auditors and admins see it."
+          </small>
+        </div>
+        <footer>
+          <button type="button" on.click={@is_asking = false}>"Cancel"</button>
+          <button class="danger">"Withdraw it"</button>
+        </footer>
+      </form>
+    </Dialog>
+  }
+}
+
+fn leave_withdrawn(factory_id: Str) {
+  toasts.show("The visit has been withdrawn.")
+  router.replace("/factories/{factory_id}")
 }
