@@ -16,12 +16,20 @@ import ./story { Event }
 
 // All that someone's answer depends on. The page sends it back, and the mutation refuses if the
 // finding is no longer as they saw it.
-pub data Standing { factory_id: Text, line: Line, note: Text, status: Status, fixes_sent: Size }
+pub data Standing {
+  factory_id: Text,
+  line: Line,
+  recorded_at: Moment?,  // A withdrawn visit's number is used again, and this tells the two apart.
+  note: Text,
+  status: Status,
+  fixes_sent: Size,
+}
 
 fn Standing.new(viewer: Viewer, finding: Finding) -> Standing {
   Standing {
     factory_id: viewer.factory_id(),
     line: finding.line,
+    recorded_at: finding.recorded_at,
     note: finding.note,
     status: finding.status(),
     fixes_sent: finding.attempts.size,
@@ -66,7 +74,8 @@ export query one(
   }
 }
 
-const no_such_finding = "We can't find that finding. The auditor may have corrected the visit."
+const no_such_finding =
+  "We can't find that finding. The auditor may have corrected or withdrawn the visit."
 
 fn precedent(so_far: History, line: Line) -> Precedent? {
   raised_at = try line.repeat_of

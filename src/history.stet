@@ -10,6 +10,7 @@ pub data Finding {
   line: Line,               // how it counted at its latest visit
   counted_at: VisitNumber,  // which visit that was
   raised_on: Date,
+  recorded_at: Moment?,  // when the visit that raised it was first saved
   first_note: Text,
   note: Text,  // what the auditor wrote when they last saw it
   attempts: List<Attempt> = [],
@@ -112,6 +113,7 @@ fn findings_of(visits: [Visit]) -> List<Finding> {
         line,
         counted_at: i + 1,
         raised_on: visit.day,
+        recorded_at: visit.recorded_at,
         first_note: note,
         note,
       }

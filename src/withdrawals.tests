@@ -10,7 +10,7 @@ import ../share/schedule { day }
 import ../share/topics { Topic }
 import ./account { signed_in }
 import ./factories { ListedWithdrawal, add_factory }
-import ./findings { decide_on, fix, standing_of }
+import ./findings { decide_on, fix, no_photos, standing_of }
 import ./main { play }
 import ./overview { Schedule }
 import ./people { contact_at, invited }
@@ -196,6 +196,26 @@ test "an earlier visit can be withdrawn once the later ones have been" {
   })
 }
 
+// Withdraws visit 2, and records one that reads just the same.
+fn replace_visit(admin: TestClient, kiln: Str) {
+  admin.send(withdrawing(admin, kiln, 2))
+  found: List<(Topic, Severity)> = [(:fire, :major), (:hiring, :major)]
+  record_visit(admin, kiln, "2027-01-06", found, note: "Seen at Forge.")
+}
+
+test "a screen from before a withdrawal can't answer or close a finding of the next visit" {
+  play(() => {
+    Mistake { admin, ines, ann, kiln } = mistake()
+    (fire, hiring) = (standing_of(ines, kiln, 2, :fire), standing_of(ann, kiln, 2, :hiring))
+    replace_visit(admin, kiln)
+    fix(ann, kiln, 2, :fire, text: "A fix that Ines hasn't read.")
+    expect ines.send(Server.findings.decide(Seen.of(fire), :accepted, "")) fails e
+      and e.code == "changed_elsewhere"
+    expect ann.send(Server.findings.send_fix(Seen.of(hiring), "Not ours.", no_photos)) fails e
+      and e.code == "changed_elsewhere"
+  })
+}
+
 // ## On the page
 
 test "an admin is told how many fixes will go, and auditors then see the entry" with test_tabs {
@@ -270,5 +290,39 @@ test "a fix that comes while the admin is typing stops the first press" with tes
     tab.click("Withdraw it")
     expect entries(admin, kiln).map(it => (it.reason, it.fixes_removed))
       == [("Meant for Forge.", 2)]
+  })
+}
+
+test "what was typed about a withdrawn finding stays out of the next visit's" with test_tabs {
+  play(() => {
+    Mistake { admin, ines, ann, kiln } = mistake()
+    (reader, topic, field) =
+      each((ann, "hiring", "Describe your fix"), (ines, "fire", "Your note to the factory"))
+    tab = reader.open_tab("/factories/{kiln}/findings/2/{topic}")
+    tab.type(field, "This is Forge's.")
+    wait(5s)
+    has_left = each(true, false)
+    if has_left { tab.click("How it works") } else { tab.hide() }
+    replace_visit(admin, kiln)
+    fix(ann, kiln, 2, :fire)
+    if has_left { tab.back() } else { tab.show() }
+    wait(5s)
+    expect tab.value(field) == ""
+  })
+}
+
+// A browser goes on showing the picture that it has, for as long as the address is the same.
+test "a tab that showed a withdrawn fix's photo fetches the later one's" with test_tabs {
+  play(() => {
+    Mistake { admin, ines, ann, kiln } = mistake()
+    tab = ines.open_tab("/factories/{kiln}/findings/2/fire")
+    before = tab.attribute(css(".photos img"), "src")
+    tab.hide()
+    replace_visit(admin, kiln)
+    fix(ann, kiln, 2, :fire, photos: one_photo("a new door"))
+    tab.show()
+    wait(5s)
+    after = tab.attribute(css(".photos img"), "src") else panic("the fix has a photo")
+    expect before != after and ines.get(after).contains("a new door")
   })
 }

@@ -4,7 +4,7 @@ import icons { Icon }
 import locale
 import ../../share/scoring { Line, VisitNumber }
 import ../../share/topics { Topic }
-import ../../src/findings { FindingPage, Precedent }
+import ../../src/findings { FindingPage, Precedent, Standing }
 import ../../src/story { Event, Happening }
 import ./answer_forms { FixForm, ReviewForm }
 import ./labels { RatingBadge, StatusLabel, points_text }
@@ -35,7 +35,7 @@ view FindingScreen(
     <div class="stack">
       <ol class="story">
         for i, happened in @finding.events key i {
-          <EventItem factory_id={factory_id} line={@line} happened={happened}/>
+          <EventItem standing={@finding.standing} happened={happened}/>
         }
       </ol>
       <NextStep finding={@finding}/>
@@ -48,11 +48,12 @@ view FindingScreen(
 
 view NextStep(finding: FindingPage) {
   live decision = calls.deciding_on(finding.standing)
+  live visit = finding.standing.recorded_at
 
   match finding.standing.status {
-    :needs_fix | :returned if finding.may_fix => <FixForm seen={@decision.seen}/>
+    :needs_fix | :returned if finding.may_fix => <FixForm key={@visit} seen={@decision.seen}/>
     :needs_fix | :returned => <p class="alert">"Waiting for the factory to describe a fix."</p>
-    :in_review if finding.review_refusal is none => <ReviewForm seen={@decision.seen}/>
+    :in_review if finding.review_refusal is none => <ReviewForm key={@visit} seen={@decision.seen}/>
     :in_review if finding.may_fix => <p class="alert">
       "Waiting for the auditor to review the fix."
     </p>
@@ -63,13 +64,13 @@ view NextStep(finding: FindingPage) {
   }
 }
 
-view EventItem(factory_id: Str, line: Line, happened: Event) {
+view EventItem(standing: Standing, happened: Event) {
   <li class={tone(happened.what)}>
     <span class="marker"><Icon name={icon(happened.what)}/></span>
     <div>
       <h2>
         if happened.what is :came_back(number) {
-          <a href={labels.finding_link(factory_id, Line { ..line, raised_at: number })}>
+          <a href={labels.finding_link(standing.factory_id, Line { ..standing.line, raised_at: number })}>
             {headline(happened.what)}
           </a>
         } else {
@@ -80,15 +81,18 @@ view EventItem(factory_id: Str, line: Line, happened: Event) {
       if not happened.text.is_blank() { <p class="written">{happened.text}</p> }
       if happened.what is :fix_sent(attempt, count) and count > 0 {
         <Gallery
-          addresses={List.filled_by(count, i => photo_address(factory_id, line, attempt, i))}
+          addresses={List.filled_by(count, i => photo_address(standing, attempt, i))}
         />
       }
     </div>
   </li>
 }
 
-fn photo_address(factory_id: Str, line: Line, attempt: Size, index: Size) -> Url {
-  "/photos/{factory_id}/{line.raised_at}/{line.topic.name}/{attempt}/{index}"
+// The server ignores `v`. It keeps a browser from showing a withdrawn visit's photo in its place.
+fn photo_address(standing: Standing, attempt: Size, index: Size) -> Url {
+  Standing { factory_id, line, recorded_at, .. } = standing
+  version = recorded_at?.ms() else 0
+  "/photos/{factory_id}/{line.raised_at}/{line.topic.name}/{attempt}/{index}?v={version}"
 }
 
 fn headline(what: Happening) -> Text {
