@@ -12,6 +12,7 @@ import ./people { contact_at, invited, moving }
 import ./photos { one_photo }
 import ./records { Details }
 import ./visits { record_visit }
+import ./withdrawals { withdrawing }
 
 // This fails if one factory can see or change another's rows, or use what's only for auditors. It
 // finds each export by itself.
@@ -75,6 +76,26 @@ test "a factory can't tell that another's fix was returned and sent again" with 
     })
 
     pry_into([bo, anonymous()], before)
+  })
+}
+
+// privacy.stet doesn't cover what an admin's mutation might copy elsewhere.
+test "no contact can tell what a withdrawal's reason was, even at its own factory" with scenarios {
+  set_time_limit(5m)
+  two_worlds.run(play, worlds => {
+    (admin, ann, mill) = mill_with_finding()
+    bo = contact_at(add_factory(admin, "Forge"), "bo")
+    fix(ann, mill, 1, :fire)
+    _ = worlds.secretly_either(
+      owner: admin,
+      outsiders: [ann, bo, anonymous()],
+      () => admin.post_call(withdrawing(admin, mill, 1, reason: "Meant for Forge.")),
+      () => admin.post_call(withdrawing(admin, mill, 1, reason: "A trial.")),
+    )
+    record_visit(admin, mill, "2027-03-01", [(:fire, :minor)])
+    fix(ann, mill, 1, :fire)
+    pry_into([ann, bo, anonymous()], standing_of(ann, mill, 1, :fire))
+    try_new_links([ann, bo, anonymous()], admin)
   })
 }
 

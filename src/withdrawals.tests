@@ -1,9 +1,11 @@
 // Withdrawing a visit that has been answered. The figures were worked out by hand.
 import calls { Seen }
 import json
+import tasks
 import test_tabs { css }
 import server/scenarios {
-  TestClient, checkpoint, count_files_containing, kill, last_as_reply, move_clock, start, wait,
+  TestClient, checkpoint, count_files_containing, kill, last_as_reply, move_clock, start,
+  stored_rows, wait,
 }
 import ../share/ratings { Severity }
 import ../share/schedule { day }
@@ -213,6 +215,54 @@ test "a screen from before a withdrawal can't answer or close a finding of the n
       and e.code == "changed_elsewhere"
     expect ann.send(Server.findings.send_fix(Seen.of(hiring), "Not ours.", no_photos)) fails e
       and e.code == "changed_elsewhere"
+  })
+}
+
+// ## At the same time
+
+fn send_together(requests: [scenarios.Call]) -> List<Bool> {
+  simulate(only: [], () => tasks.map(requests, request => request.send().status() == 200))
+}
+
+test "if a fix is sent as its visit is withdrawn, just one of the two is saved" {
+  play(() => {
+    Mistake { admin, ann, kiln, .. } = mistake()
+    seen = Seen.of(standing_of(ann, kiln, 2, :hiring))
+    saved = send_together([
+      ann.new_call(Server.findings.send_fix(seen, "Nor is this.", no_photos)),
+      admin.new_call(withdrawing(admin, kiln, 2)),
+    ])
+
+    expect saved[0] != saved[1]
+    expect (stored_rows("fixes").size, entries(admin, kiln).size)
+      == if saved[0] { (2, 0) } else { (0, 1) }
+  })
+}
+
+test "two withdrawals and a decision at once leave one entry, and no decision" {
+  play(() => {
+    Mistake { admin, ines, kiln, .. } = mistake()
+    seen = Seen.of(standing_of(ines, kiln, 2, :fire))
+    saved = send_together([
+      admin.new_call(withdrawing(admin, kiln, 2)),
+      admin.new_call(withdrawing(admin, kiln, 2)),
+      ines.new_call(Server.findings.decide(seen, :accepted, "")),
+    ])
+
+    expect saved[0] != saved[1] and entries(admin, kiln).size == 1
+    expect stored_rows("reviews").is_empty() and outlook(admin) == "1, due 2027-09-16"
+  })
+}
+
+test "a withdrawal that meets a crash or a bad disk is saved whole or not at all" {
+  set_time_limit(2m)
+  play(() => {
+    Mistake { admin, ines, kiln, .. } = mistake()
+    decide_on(ines, kiln, 2, :fire, :accepted)
+    request = admin.new_call(withdrawing(admin, kiln, 2))
+    reply = simulate(() => request.send())
+    rows = ["visits", "fixes", "reviews", "withdrawals"].map(name => stored_rows(name).size)
+    expect rows == [1, 0, 0, 1] or (rows == [2, 1, 1, 0] and reply.end is not :status(200))
   })
 }
 
