@@ -81,3 +81,12 @@ pub proof fn only_the_last_fix_is_live(db: State, earlier: FixKey, attempt: Size
   earlier_fixes_were_returned(db, earlier)
   earlier_fixes_were_returned(db, (earlier.0, earlier.1, earlier.2, attempt))
 }
+
+// No fix or decision outlasts the visit that raised its finding, so a later visit that takes its
+// number has none to inherit.
+pub proof fn no_answer_outlasts_its_visit(db: State, key: FixKey) {
+  require db.is_sound(), db.visit(key.0, key.1) is none
+  claim db.fix(key) is none and db.review(key) is none
+
+  earlier_fixes_were_returned(db, key)
+}

@@ -1,4 +1,5 @@
-// Proves that what a contact is sent doesn't depend on any other factory's records. Each proof
+// Proves that what a contact is sent doesn't depend on any other factory's records, or on
+// any withdrawal's entry, even at their own. Each proof
 // makes one call in two stores, which can differ in all of those, and compares the replies or
 // refusals. Nothing calls this code. privacy.tests fails if an export that doesn't take `Staff` has
 // no proof here in the form of the others, unless it's listed there as left out.

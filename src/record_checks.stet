@@ -221,7 +221,8 @@ fn is_true_entry(
   before.visit(factory_id, entry.number)?.day == entry.visit_day
     and before.visit(factory_id, entry.number + 1) is none
     and after.visit(factory_id, entry.number) is none
-    and before.factory(factory_id)?.today(now) == entry.day
+    and before.factory(factory_id) is some(factory)
+    and factory.today(now) == entry.day
     and entry.fixes_removed == before.fixes.count_under((factory_id, entry.number))
     and entry.fixes_removed > 0
 }

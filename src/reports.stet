@@ -12,7 +12,7 @@ import ./history
 import ./notices
 import ./records { Observation, Reason, Visit, Withdrawal }
 import ./scoring_proof
-import ./state { State, VisitKey }
+import ./state { FixKey, State, VisitKey }
 import ./visits { VisitForm }
 
 // What the reader can do if the visit was entered wrongly.
@@ -71,6 +71,11 @@ fn remedy(db: State, viewer: Viewer, user: User, number: VisitNumber) -> Remedy 
 
 // A visit can't change once a later one rests on it.
 fn latest_visit(db: State, viewer: Viewer, number: VisitNumber) -> Visit {
+  claim if succeeds {
+    db.visit(viewer.factory_id(), number) == result
+      and db.visit(viewer.factory_id(), number + 1) is none
+  }
+
   visit = viewer.visit(db, number)
   if not is_latest(db, viewer, number) {
     fail calls.invalid("Only the latest visit can be changed.")
@@ -179,6 +184,27 @@ export mutation withdraw_answered(
   seen: Seen<Report>,
   reason: Reason,
 ) {
+  spec withdrawn = (seen.value.factory_id, seen.value.number)
+
+  // The visit goes, with each fix and decision for the findings that it raised, and no other.
+  claim if succeeds {
+    db.visits.row(withdrawn) is none and db.visits.differs_only_at(old db.visits, withdrawn)
+  }
+
+  claim every key: FixKey {
+    if succeeds and (key.0, key.1) == withdrawn {
+      db.fixes.row(key) is none and db.reviews.row(key) is none
+    } else {
+      identical(db.fixes.row(key), (old db).fixes.row(key))
+        and identical(db.reviews.row(key), (old db).reviews.row(key))
+    }
+  }
+
+  // Nothing else changes but the entries, so no other table gets a copy of the reason.
+  claim identical(db.names, old db.names)
+    and identical(db.factories, old db.factories)
+    and identical(db.contacts, old db.contacts)
+
   (user, factory_id, number) = (User.of_staff(staff), seen.value.factory_id, seen.value.number)
   if not access.is_admin(user) {
     fail calls.forbidden("Only an admin can withdraw a visit that has been answered.")

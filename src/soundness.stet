@@ -96,12 +96,25 @@ pub spec fn is_fair_change(before: State, after: State) -> Bool {
       }
     })
     and (every key: FixKey {
-      after.fix(key) == before.fix(key) or (before.fix(key) is none and before.is_turn_of(key))
+      after.fix(key) == before.fix(key)
+        or (before.fix(key) is none and before.is_turn_of(key))
+        or is_withdrawn_with_its_visit(before, after, key)
     })
     and every key: FixKey {
       after.review(key) == before.review(key)
-        or (before.review(key) is none and before.fix(key) is not none)
+        or (before.review(key) is none and after.fix(key) is not none)
+        or is_withdrawn_with_its_visit(before, after, key)
     }
+}
+
+// The fix and its decision are gone, and so is the visit that raised their finding, which was the
+// latest.
+spec fn is_withdrawn_with_its_visit(before: State, after: State, key: FixKey) -> Bool {
+  after.fix(key) is none
+    and after.review(key) is none
+    and before.visit(key.0, key.1) is not none
+    and before.visit(key.0, key.1 + 1) is none
+    and after.visit(key.0, key.1) is none
 }
 
 pub spec fn is_unanswered(
@@ -114,6 +127,20 @@ pub spec fn is_unanswered(
   }
 }
 
+// A withdrawal takes no decision from a finding that a remaining visit could count.
+proof fn earlier_decisions_stay(before: State, after: State, key: VisitKey) {
+  require before.is_sound(), is_fair_change(before, after), after.visit(key.0, key.1) is not none
+  claim every fix: FixKey {
+    if fix.0 == key.0 and fix.1 <= key.1 and before.review(fix) is not none {
+      after.review(fix) == before.review(fix)
+    }
+  }
+
+  unfold is_fair_change
+  earlier_visits_came_first(before, key.0, key.1)
+  if key.1 > 0 { earlier_visits_came_first(before, key.0, key.1 - 1) }
+}
+
 proof fn visit_stays_sound(before: State, after: State, key: VisitKey, visit: Visit) {
   require before.is_sound(), is_fair_change(before, after), after.visit(key.0, key.1) == visit
   claim after.is_sound_visit(key, visit)
@@ -122,7 +149,9 @@ proof fn visit_stays_sound(before: State, after: State, key: VisitKey, visit: Vi
   unfold is_fair_change
   unfold State.is_sound_visit
   prove before.is_sound_visit(key, visit)
+  earlier_decisions_stay(before, after, key)
   if key.1 > 0 {
+    lines_come_from_where_they_say(before, key.0, key.1 - 1)
     last: VisitKey = (key.0, Size(key.1 - 1))
     prove after.visit(last.0, last.1) == before.visit(last.0, last.1) or key.1 == 1
   }

@@ -165,7 +165,8 @@ pub State is saved_state.Stored {
     proved require kept_fixes
 
     reviews_are_final = reviews.all_changes(before.reviews, (key, old_review, review) => {
-      old_review is none or (review is none and before.fixes.has(key) and not fixes.has(key))
+      old_review is none
+        or (review is none and not fixes.has(key) and has_new_entry(before, after, key.0, key.1))
     })
 
     kept_reviews =

@@ -70,7 +70,12 @@ view EventItem(standing: Standing, happened: Event) {
     <div>
       <h2>
         if happened.what is :came_back(number) {
-          <a href={labels.finding_link(standing.factory_id, Line { ..standing.line, raised_at: number })}>
+          <a
+            href={labels.finding_link(standing.factory_id, Line {
+              ..standing.line,
+              raised_at: number,
+            })}
+          >
             {headline(happened.what)}
           </a>
         } else {
@@ -80,9 +85,7 @@ view EventItem(standing: Standing, happened: Event) {
       <small class="muted">"{happened.person} · {locale.date(happened.day)}"</small>
       if not happened.text.is_blank() { <p class="written">{happened.text}</p> }
       if happened.what is :fix_sent(attempt, count) and count > 0 {
-        <Gallery
-          addresses={List.filled_by(count, i => photo_address(standing, attempt, i))}
-        />
+        <Gallery addresses={List.filled_by(count, i => photo_address(standing, attempt, i))}/>
       }
     </div>
   </li>
