@@ -1,5 +1,5 @@
 #!/usr/bin/env python3
-"""Fills the built server with more factories than one auditor could visit, and sends the largest fix."""
+"""Fills the built server with more factories than one auditor could visit, sends the largest fix, and withdraws its visit."""
 import http.client
 import json
 import os
@@ -12,6 +12,7 @@ FACTORIES = 200
 VISIT_DAYS = [f"{year}-03-01" for year in range(2016, 2026)]
 TOPICS = "fire building machines chemicals protection welfare hours wages hiring voice waste records".split()
 LONGEST_NOTE = "é" * 2000
+RETURNS_PER_FINDING = 20
 PASSWORD = "a long enough password"
 
 
@@ -72,14 +73,40 @@ def check_schedule(auditor):
     assert {(row["points"], row["due"]) for row in rows} == {(12, "2025-09-13")}
 
 
-def check_largest_fix(contact, factory_id):
-    seen = contact.call("findings/one", factory_id=factory_id, raised_at=1, topic="fire")["standing"]
-    arguments = json.dumps({"seen": seen, "text": LONGEST_NOTE, "photos": 4}).encode()
-    photo = b"GIF89a".ljust(10_000_000, b".")
-    parts = [(b'name="arguments"', arguments)] + [(b'name="photos"; filename="a.gif"', photo)] * 4
+def send_fix(contact, seen, photos):
+    arguments = json.dumps({"seen": seen, "text": LONGEST_NOTE, "photos": len(photos)}).encode()
+    parts = [(b'name="arguments"', arguments)] + [(b'name="photos"; filename="a.gif"', photo) for photo in photos]
     body = b"".join(b"--edge\r\ncontent-disposition: form-data; %s\r\n\r\n%s\r\n" % part for part in parts)
     contact.request("POST", "/_calls/findings/send_fix", body + b"--edge--", "multipart/form-data; boundary=edge")
+
+
+def check_largest_fix(contact, factory_id):
+    seen = contact.call("findings/one", factory_id=factory_id, raised_at=1, topic="fire")["standing"]
+    photo = b"GIF89a".ljust(10_000_000, b".")
+    send_fix(contact, seen, [photo] * 4)
     assert contact.request("GET", f"/photos/{factory_id}/1/fire/1/3") == photo
+
+
+def check_largest_withdrawal(admin, contact, factory_id):
+    def standing(topic):
+        return contact.call("findings/one", factory_id=factory_id, raised_at=1, topic=topic)["standing"]
+
+    def report(number):
+        return admin.call("reports/one", factory_id=factory_id, number=number)
+
+    for topic in TOPICS[1:] * RETURNS_PER_FINDING:
+        send_fix(contact, standing(topic), [])
+        admin.call("findings/decide", seen=standing(topic), verdict="returned", note=LONGEST_NOTE)
+    for number in range(len(VISIT_DAYS), 1, -1):
+        admin.call("reports/withdraw", seen=report(number))
+
+    started = time.monotonic()
+    admin.call("reports/withdraw_answered", seen=report(1), reason=LONGEST_NOTE)
+    fixes = 1 + 11 * RETURNS_PER_FINDING
+    print(f"Withdrawing a visit with {fixes} fixes took {time.monotonic() - started:.3f} s.")
+    page = admin.call("factories/one", id=factory_id)
+    assert page["visits"] == [] and admin.call("overview/home")["schedule"]["waiting"] == []
+    assert [(entry["fixes_removed"], entry["reason"]) for entry in page["withdrawals"]] == [(fixes, LONGEST_NOTE)]
 
 
 def main():
@@ -90,7 +117,9 @@ def main():
         auditor = eventually(lambda: Person("admin@example.com"))
         factory_ids = [add_factory(auditor, f"Factory {number}") for number in range(FACTORIES)]
         check_schedule(auditor)
-        check_largest_fix(invite_contact(auditor, factory_ids[0]), factory_ids[0])
+        contact = invite_contact(auditor, factory_ids[0])
+        check_largest_fix(contact, factory_ids[0])
+        check_largest_withdrawal(auditor, contact, factory_ids[0])
     finally:
         server.terminate()
         server.wait()
