@@ -26,12 +26,14 @@ All of this relies on Stet's store and sign-in working as documented. It says wh
 - A correction doesn't take in a fix that was accepted after its visit was first saved, unless it moves the visit past that fix's day. This leaves out older visits, which don't say when they were saved.
 - A visit counts every topic that the auditor saw a problem on. A new finding has the severity that they chose, and an open one is raised just when it's seen to be major, and never lowered.
 - Visits are in the order of their days, and none is after the factory's day when it's saved. Working that day out is only tested.
-- Only the latest visit is corrected or withdrawn, and only until a finding that it raised is answered.
+- Only the latest visit is corrected or withdrawn, and it's only corrected until a finding that it raised is answered.
+- No fix or decision outlasts the visit that raised its finding, so a later visit with that number has none to inherit.
 - A fix answers a finding that exists, and only once each earlier fix for it has been returned.
 
 **What's saved,** for today's mutations. No save checks these again.
 - A visit has the day, summary and findings that its auditor entered. A corrected one keeps its auditor and when it was first saved, and says who corrected it.
 - A decision has the verdict that was given, its moment, and the factory's day.
+- An admin's withdrawal of an answered visit removes that visit, and the fixes and decisions of the findings that it raised. It leaves every other visit, fix and decision as it was. That the screens then show the factory as if the visit had never been recorded is only tested.
 
 **Points and the next audit,** for any findings. That each screen gives these sums the right visit is only tested.
 - A repeat costs more points than a first finding of the same severity, and brings the next audit forward unless that's already four weeks away.
@@ -42,23 +44,25 @@ All of this relies on Stet's store and sign-in working as documented. It says wh
 - Only an auditor adds or edits a factory, says who belongs to one, or records, corrects or withdraws a visit.
 - Only a factory's own contact sends a fix for it.
 - Only an auditor who didn't write a fix, and isn't that factory's contact, accepts or returns it.
-- No fix or decision is ever changed or removed.
+- No fix or decision is ever changed. One is only removed when an admin withdraws the visit that raised its finding, and that always adds an entry.
+- An entry has that visit's day, that admin, the factory's day and how many fixes went, and is never changed or removed. That it has the reason as it was typed is only tested.
 
 **Who may see what.**
-- Apart from the store's own rules, code can only look inside a factory's details, visits, fixes and decisions through `access.viewer`, which lets in just auditors and that factory's contacts. That doesn't hide the rows' keys, which say how many visits a factory has had and which topics it has answered.
-- No reply or refusal to a contact depends on another factory's details, visits, fixes or decisions, or on whether it exists. That covers each query that a contact may call, which photo they get, and sending a fix, trying to decide on one and changing their name.
-- That second proof doesn't cover people's names, who belongs where or is disabled, signing in, mail, how long a reply takes, or the counter that a factory's id starts with. A test fails for any route that a contact can call, until src/privacy.stet has a proof for it or src/privacy.tests lists it as left out, with the reason.
+- Apart from the store's own rules, code can only look inside a factory's details, visits, fixes, decisions and entries through `access.viewer`, which lets in just auditors and that factory's contacts. That doesn't hide the rows' keys, which say how many visits and entries a factory has, and which topics it has answered.
+- No reply or refusal to a contact depends on another factory's details, visits, fixes or decisions, or on whether it exists. Nor does one depend on any withdrawal's entry, even at their own factory. That covers each query that a contact may call, which photo they get, and sending a fix, trying to decide on one and changing their name.
+- That second proof doesn't cover people's names, who belongs where or is disabled, signing in, mail, how long a reply takes, or the counter that a factory's id starts with. For photos, sending a fix and the names of a factory's contacts, it starts at the function that the route hands the rows to. A test fails for any route that a contact can call, until src/privacy.stet has a proof for it or src/privacy.tests lists it as left out, with the reason.
 
 ## What's only checked or tested
 - **Checked at every save, and not proved:** that only an auditor sets someone else's name.
-- **Tested against a plain model:** made-up histories, with late write-ups, corrections, withdrawals, changes of time zone, and fixes that are accepted before and after a visit on its day. The model also checks that a repeat points to the latest fix, and which topics are shown as watched.
-- **Tested:** that no route tells one factory about another or its people, roles and invitations, the figures on each screen, stale screens, people acting at once, lost replies, crashes, time zones, the limits on text and photos, and mail. A script runs 200 factories and the largest fix through the built server.
+- **Tested against a plain model:** made-up histories, with late write-ups, corrections, withdrawals of answered and unanswered visits, changes of time zone, and fixes that are accepted before and after a visit on its day. The model also checks that a repeat points to the latest fix, and which topics are shown as watched.
+- **Tested:** that no route tells one factory about another or its people, that a withdrawal's reason reaches no contact or mail, which contacts a factory's page names, roles and invitations, the figures on each screen, stale screens, people acting at once, lost replies, crashes, time zones, the limits on text and photos, and mail. A script runs 200 factories, the largest fix and a withdrawal of 221 fixes through the built server.
 - Nothing about the page is proved.
 
 ## Good to know
+- Only a factory's latest visit can be withdrawn. To reach an earlier one, withdraw the later ones first, and then record them again. Any fixes for their findings go with them.
 - A fix that's accepted on a visit's day, before the visit is saved, counts as having come first. So if the auditor saw the problem that morning, it's a repeat, and they can't overrule it.
 - Admins can demote or disable each other. Auditors can invite, move and disable contacts.
-- Photos are kept as they were sent, including any place or time that the camera saved in them. Each person can upload 2 GB in all, and none of it is ever freed.
+- Photos are kept as they were sent, including any place or time that the camera saved in them. Each person can upload 2 GB in all, and that's only freed when an admin withdraws the visit that a photo answered.
 - A visit's form is kept on the device while it's being filled in or corrected, but opening and saving it need a connection.
 - The page uses Stet's look, data table, dialogs, menus, toasts, combobox, uploads and zoomable. It leaves out the upload queue, since a fix and its photos are saved in one call, and relative times, since days are counted by the factory's clock and not the reader's.
 
