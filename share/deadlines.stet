@@ -1,0 +1,65 @@
+// When a finding's fix is due, and when the finding is overdue. Every day is the factory's own.
+import time { Date }
+import ./ratings { Rating }
+
+pub table days_to_fix(rating: Rating) -> Int {
+  :minor    => 90
+  :major    => 30
+  :critical => 14
+}
+
+pub const days_after_return = 14
+
+// A fix for an open finding. It's waiting for the auditor until it's returned.
+pub data SentFix { sent_on: Date, returned_on: Date? = none }
+
+// An extension, and whether the finding's first fix had been returned when it was given.
+pub data MoreTime { until: Date, is_after_return: Bool = false }
+
+// `overdue_from` is none while a fix that's in time is waiting.
+pub data Deadline { day: Date, overdue_from: Date? }
+
+pub fn days_after(day: Date, days: Int) -> Date {
+  claim result.day_number() == day.day_number() + days
+
+  Date.from_day_number(day.day_number() + days)
+}
+
+// `rating` is the one that the finding was raised with, and `fixes` has the oldest first.
+pub fn deadline(
+  raised_on: Date,
+  rating: Rating,
+  fixes: [SentFix],
+  extensions: [MoreTime],
+) -> Deadline {
+  usual = days_after(raised_on, days_to_fix(rating))
+  var day = extended(usual, extensions)
+  if fixes.first() is some(first)
+      and first.returned_on is some(returned)
+      and first.sent_on <= extended(usual, extensions.filter(it => not it.is_after_return)) {
+    day = max(day, days_after(returned, days_after_return))
+  }
+
+  // A fix that's in time holds the finding back from being overdue until it's returned.
+  next_day = days_after(day, 1)
+  in_time = fixes.last_where(fix => fix.sent_on <= day)
+    else return Deadline { day, overdue_from: next_day }
+  Deadline { day, overdue_from: in_time.returned_on.map(it => max(it, next_day)) }
+}
+
+fn extended(usual: Date, extensions: [MoreTime]) -> Date {
+  var day = usual
+  for extension in extensions { day = max(day, extension.until) }
+  day
+}
+
+// The day that the finding became overdue, if it has.
+pub fn Deadline.overdue_since(self, today: Date) -> Date? {
+  since = try @overdue_from
+  if since <= today { since } else { none }
+}
+
+// This is 1 on the day that it becomes overdue, and 0 before.
+pub fn Deadline.days_overdue(self, today: Date) -> Int {
+  time.days_between(@overdue_since(today) else return 0, today) + 1
+}
