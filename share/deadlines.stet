@@ -9,6 +9,7 @@ pub table days_to_fix(rating: Rating) -> Int {
 }
 
 pub const days_after_return = 14
+pub const days_of_warning = 7
 
 // A fix for an open finding. It's waiting for the auditor until it's returned.
 pub data SentFix { sent_on: Date, returned_on: Date? = none }
@@ -62,4 +63,9 @@ pub fn Deadline.overdue_since(self, today: Date) -> Date? {
 // This is 1 on the day that it becomes overdue, and 0 before.
 pub fn Deadline.days_overdue(self, today: Date) -> Int {
   time.days_between(@overdue_since(today) else return 0, today) + 1
+}
+
+// Whether time is running out, with no fix waiting.
+pub fn Deadline.is_near(self, today: Date) -> Bool {
+  @overdue_from is not none and 0 <= time.days_between(today, @day) <= days_of_warning
 }

@@ -59,3 +59,9 @@ test "an extension puts a late fix in time while it waits, but not once it has b
   expect major([returned("04-10", "04-12")], [MoreTime { ..more, is_after_return: true }])
     == due("04-15", "04-16")
 }
+
+test "a deadline is near for its last 7 days and on the day, unless a fix is waiting" {
+  expect ["03-23", "03-24", "03-31", "04-01"].map(today => major([]).is_near(on(today)))
+    == [false, true, true, false]
+  expect not major([waiting("03-02")]).is_near(on("03-24"))
+}

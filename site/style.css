@@ -40,6 +40,7 @@ a.row-link { font-weight: 600 }
 .eyebrow { color: var(--muted-foreground); font-size: .75rem; font-weight: 600; letter-spacing: .06em; text-transform: uppercase }
 .due { font-size: 1.875rem; line-height: 1.25; letter-spacing: -.02em }
 .due-day { display: inline-block; min-width: 6.5rem }
+.deadline { margin: 0 }
 .points { min-width: 4rem; text-align: end; font-weight: 600 }
 
 @media print { .screen-only { display: none } }

@@ -5,12 +5,13 @@ import tzdata
 import server/backend { Now, Staff, Tx, User }
 import server/members { Members }
 import server/private_rows { Private }
+import ../share/deadlines { Deadline }
 import ../share/schedule { VisitDay }
 import ../share/scoring { Line, VisitNumber }
 import ../share/topics { Topic }
 import ./access
 import ./account
-import ./history { Status }
+import ./history { Finding, Status }
 import ./records { Details, Factory, Visit, Withdrawal }
 import ./state { database, Names, State }
 
@@ -24,7 +25,7 @@ export query list(user: User, db: State) -> List<FactoryName> {
 }
 
 pub data ListedVisit { key number: VisitNumber, day: VisitDay, auditor: Text, lines: List<Line> }
-pub data OpenFinding { line: Line, raised_on: Date, note: Text, status: Status }
+pub data OpenFinding { line: Line, raised_on: Date, note: Text, status: Status, deadline: Deadline }
 
 pub data ListedWithdrawal {
   visit_day: Date,
@@ -53,9 +54,7 @@ export query one(user: User, db: State, now: Now, id: Text) -> FactoryPage {
     details: factory.details,
     today: factory.today(now),
     visits: List.filled_by(so_far.visits.size, i => listed(db.names, i + 1, so_far.visits[i])),
-    open_findings: so_far.open_findings().map(it => {
-      OpenFinding { line: it.line, raised_on: it.raised_on, note: it.note, status: it.status() }
-    }),
+    open_findings: so_far.open_findings().map(it => listed_finding(factory, it)),
     watched: so_far.watched_topics(factory.today(now)),
     withdrawals: viewer.withdrawals(db, user).map(entry => listed_withdrawal(db.names, entry)),
     is_auditor: access.is_auditor(user),
@@ -65,6 +64,17 @@ export query one(user: User, db: State, now: Now, id: Text) -> FactoryPage {
 fn listed(names: Names, number: VisitNumber, visit: Visit) -> ListedVisit {
   auditor = account.name_of(names, visit.auditor_id)
   ListedVisit { number, day: visit.day, auditor, lines: visit.lines }
+}
+
+fn listed_finding(factory: Factory, finding: Finding) -> OpenFinding {
+  Finding { line, raised_on, note, .. } = finding
+  OpenFinding {
+    line,
+    raised_on,
+    note,
+    status: finding.status(),
+    deadline: finding.deadline(factory),
+  }
 }
 
 fn listed_withdrawal(names: Names, entry: Withdrawal) -> ListedWithdrawal {

@@ -1,10 +1,11 @@
 // One finding: its story so far, the factory's fixes and the auditor's decisions.
 import calls { Seen }
 import time { Date }
-import server/backend { After, Tx, User }
+import server/backend { After, Now, Tx, User }
 import server/backend_uploads { SavedFile }
 import server/private_rows { Private }
 import ../share/checklist { Note }
+import ../share/deadlines { Deadline }
 import ../share/scoring { Line, VisitNumber }
 import ../share/topics { Topic }
 import ./access { Viewer }
@@ -45,7 +46,9 @@ pub data Precedent { raised_at: VisitNumber, note: Text, fix: Text, fixed_on: Da
 
 pub data FindingPage {
   factory_name: Text,
+  today: Date,
   standing: Standing,
+  deadline: Deadline?,  // none once it's fixed
   events: List<Event>,
   precedent: Precedent?,
   may_fix: Bool,
@@ -55,19 +58,22 @@ pub data FindingPage {
 export query one(
   user: User,
   db: State,
+  now: Now,
   factory_id: Text,
   raised_at: VisitNumber,
   topic: Topic,
 ) -> FindingPage {
   viewer = access.viewer(db, user, factory_id)
-  so_far = history.load(db, viewer)
+  (factory, so_far) = (viewer.factory(db), history.load(db, viewer))
   finding = so_far.finding(raised_at, topic) else fail calls.not_found(no_such_finding)
   standing = Standing(viewer, finding)
   latest_fix = standing.fix_key(standing.fixes_sent)
   FindingPage {
-    factory_name: viewer.factory(db).details.name,
+    factory_name: factory.details.name,
+    today: factory.today(now),
     standing,
-    events: story.events(db.names, viewer.factory(db), so_far, finding),
+    deadline: if standing.status is :fixed { none } else { finding.deadline(factory) },
+    events: story.events(db.names, factory, so_far, finding),
     precedent: precedent(so_far, finding.line),
     may_fix: viewer.fix_refusal(db, user) is none,
     review_refusal: viewer.review_refusal(db, user, latest_fix).map(reason => Text(reason)),

@@ -1,5 +1,7 @@
 // One factory's visits, and the findings that they add up to.
 import time { Date }
+import ../share/deadlines { Deadline, SentFix }
+import ../share/ratings { Rating }
 import ../share/scoring { Earlier, Line, Past, VisitNumber }
 import ../share/topics { Topic }
 import ./access { Attempt, Viewer }
@@ -10,6 +12,7 @@ pub data Finding {
   line: Line,               // how it counted at its latest visit
   counted_at: VisitNumber,  // which visit that was
   raised_on: Date,
+  raised_as: Rating,     // Its deadline goes by this, whatever a later visit rates it.
   recorded_at: Moment?,  // when the visit that raised it was first saved
   first_note: Text,
   note: Text,  // what the auditor wrote when they last saw it
@@ -40,6 +43,17 @@ pub fn Finding.fixed_on(self) -> Date? {
 pub fn Finding.acceptance(self) -> Review? {
   review = try @attempts.last()?.review
   if review.verdict is :accepted { review } else { none }
+}
+
+// Deadlines aren't saved, but worked out from what has happened. Only an open finding has one.
+pub fn Finding.deadline(self, factory: Factory) -> Deadline {
+  require @status() is not :fixed
+
+  fixes = @attempts.map(it => {
+    SentFix { sent_on: it.fix.sent_on(factory), returned_on: it.review?.day }
+  })
+
+  deadlines.deadline(@raised_on, @raised_as, fixes, [])
 }
 
 // The latest day that `visit` can be corrected to without taking in a fix that came after it.
@@ -113,6 +127,7 @@ fn findings_of(visits: [Visit]) -> List<Finding> {
         line,
         counted_at: i + 1,
         raised_on: visit.day,
+        raised_as: line.rating(),
         recorded_at: visit.recorded_at,
         first_note: note,
         note,

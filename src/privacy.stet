@@ -105,6 +105,7 @@ pub fn same_finding(
   a: State,
   b: State,
   user: User,
+  now: Now,
   id: Text,
   raised_at: VisitNumber,
   topic: Topic,
@@ -112,8 +113,8 @@ pub fn same_finding(
   claim if look_alike(a, b, user) { result }
 
   proof same_histories(a, b)
-  from_a = outcome(() => findings.one(user, a, id, raised_at, topic))
-  from_b = outcome(() => findings.one(user, b, id, raised_at, topic))
+  from_a = outcome(() => findings.one(user, a, now, id, raised_at, topic))
+  from_b = outcome(() => findings.one(user, b, now, id, raised_at, topic))
   proof_only(identical(from_a, from_b))
 }
 

@@ -1,12 +1,13 @@
 // One factory: when its next audit is due and why, and what it still has to fix.
 import icons { Icon }
 import locale
+import time { Date }
 import ../../share/schedule
 import ../../share/scoring
 import ../../src/factories { FactoryPage, ListedVisit, ListedWithdrawal, OpenFinding }
 import ./explanation { Breakdown, Working, YearBar }
 import ./factory_dialogs { EditFactoryDialog }
-import ./labels { DueBadge, NoAuditDue, RatingBadge, StatusLabel, fixes_text }
+import ./labels { DeadlineLabel, DueBadge, NoAuditDue, RatingBadge, StatusLabel, fixes_text }
 import ./layout { Shell }
 import ./people_dialogs { InviteDialog }
 import ./topic_history { TopicHistory, VisitList }
@@ -98,13 +99,13 @@ view OpenFindings(factory: FactoryPage) {
     if factory.open_findings.is_empty() { <p class="empty">"Nothing is left to fix."</p> }
     <ul class="findings">
       for finding in factory.open_findings key finding.line.topic {
-        <FindingCard factory_id={factory.id} finding={finding}/>
+        <FindingCard factory_id={factory.id} finding={finding} today={factory.today}/>
       }
     </ul>
   </section>
 }
 
-view FindingCard(factory_id: Str, finding: OpenFinding) {
+view FindingCard(factory_id: Str, finding: OpenFinding, today: Date) {
   live line = finding.line
 
   <li class="card finding {@line.rating().name}">
@@ -115,6 +116,7 @@ view FindingCard(factory_id: Str, finding: OpenFinding) {
       <RatingBadge line={@line}/>
     </div>
     <p class="excerpt">{finding.note}</p>
+    <DeadlineLabel deadline={finding.deadline} today={today}/>
     <div class="row">
       <StatusLabel status={finding.status}/>
       <small class="muted end">"Found {locale.date(finding.raised_on)}"</small>

@@ -7,7 +7,7 @@ import ../../share/topics { Topic }
 import ../../src/findings { FindingPage, Precedent, Standing }
 import ../../src/story { Event, Happening }
 import ./answer_forms { FixForm, ReviewForm }
-import ./labels { RatingBadge, StatusLabel, points_text }
+import ./labels { DeadlineLabel, RatingBadge, StatusLabel, points_text }
 import ./layout { BackLink, Shell }
 import ./photos { Gallery }
 
@@ -29,6 +29,9 @@ view FindingScreen(
         <span>{points_text(@line.points())}</span>
         <StatusLabel status={@finding.standing.status}/>
       </p>
+      if @finding.deadline is some(deadline) {
+        <DeadlineLabel deadline={deadline} today={@finding.today}/>
+      }
     </hgroup>
   </header>
   <div class="panels">
