@@ -28,8 +28,10 @@ pub fn example() -> Example {
 }
 
 // Four more factories, for the schedule:
-// - Izmir has 6 points from May 25, so it was due 40 weeks later, on March 1.
-// - Gdansk has 1 point from April 20, so it's due 50 weeks later, on April 5. Its fix is waiting.
+// - Izmir has 6 points from May 25, which give March 1. But its major findings have been overdue
+//   since June 25, so it was due 8 weeks after that, on August 20.
+// - Gdansk has 1 point from April 20, which gives April 5. But its minor finding has been overdue
+//   since July 20, so it was due 26 weeks after that, on January 18. Its late fix is waiting.
 // - Leon was clean on January 11, so it's due on 2028-01-10.
 // - Pune has had no visit.
 pub fn add_other_factories(ines: TestClient) {
@@ -73,7 +75,7 @@ fn first_visit(ines: TestClient, rui: TestClient, mill: Str) {
 }
 
 // Fire is back for 6 points and chemicals for 3, machines is new for 3, and hours is still open for
-// 1. That's 13 points, or 8 without the repeats.
+// 1. That's 13 points, or 8 without the repeats. Hours is overdue, and calls for the points' day.
 fn second_visit(ines: TestClient, rui: TestClient, mill: Str) {
   checks: List<Check> = [
     Check {

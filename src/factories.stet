@@ -6,6 +6,7 @@ import server/backend { Now, Staff, Tx, User }
 import server/members { Members }
 import server/private_rows { Private }
 import ../share/deadlines { Deadline }
+import ../share/next_audit { NextAudit }
 import ../share/schedule { VisitDay }
 import ../share/scoring { Line, VisitNumber }
 import ../share/topics { Topic }
@@ -40,6 +41,7 @@ pub data FactoryPage {
   details: Details,
   today: Date,
   visits: List<ListedVisit>,  // oldest first
+  next_audit: NextAudit?,
   open_findings: List<OpenFinding>,
   watched: List<Topic>,  // A finding on one of these at the next visit would be a repeat.
   withdrawals: List<ListedWithdrawal>,  // oldest first
@@ -49,13 +51,15 @@ pub data FactoryPage {
 export query one(user: User, db: State, now: Now, id: Text) -> FactoryPage {
   viewer = access.viewer(db, user, id)
   (factory, so_far) = (viewer.factory(db), history.load(db, viewer))
+  today = factory.today(now)
   FactoryPage {
     id,
     details: factory.details,
-    today: factory.today(now),
+    today,
     visits: List.filled_by(so_far.visits.size, i => listed(db.names, i + 1, so_far.visits[i])),
+    next_audit: so_far.next_audit(factory, today),
     open_findings: so_far.open_findings().map(it => listed_finding(factory, it)),
-    watched: so_far.watched_topics(factory.today(now)),
+    watched: so_far.watched_topics(today),
     withdrawals: viewer.withdrawals(db, user).map(entry => listed_withdrawal(db.names, entry)),
     is_auditor: access.is_auditor(user),
   }

@@ -61,7 +61,7 @@ test "a factory's time zone can't be changed to one that doesn't exist" {
   })
 }
 
-fn retire(auditor: TestClient, factory_id: Str) {
+pub fn retire(auditor: TestClient, factory_id: Str) {
   saved = auditor.send(Server.factories.one(factory_id)).details
   change = Edit.of(saved, Details { ..saved, is_retired: true })
   _ = auditor.send(Server.factories.update(factory_id, change))
@@ -227,7 +227,7 @@ test "a factory is shown when its next audit is due, and why" with test_tabs {
     expect tab.is_visible("13 points at 2 weeks each: 52 − 26 = 26 weeks after the visit.")
     expect tab.has_text(
       css(".repeats"),
-      "forward by 10 weeks. Without them, it would be due on Nov 22, 2027.",
+      "the points' day forward by 10 weeks. Without them, the points would give Nov 22, 2027.",
     )
     expect tab.texts(css(".breakdown a"))
       == ["Fire safety", "Machine guarding", "Chemicals", "Working hours"]
@@ -346,7 +346,7 @@ test "a repeat is only blamed for the weeks that it really took off" with test_t
     expect tab.texts(css(".due")) == ["April 18, 2027"]
     expect tab.has_text(
       css(".repeats"),
-      "by 8 weeks. Without them, it would be due on Jun 13, 2027.",
+      "by 8 weeks. Without them, the points would give Jun 13, 2027.",
     )
   })
 }

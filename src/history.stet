@@ -1,6 +1,7 @@
 // One factory's visits, and the findings that they add up to.
 import time { Date }
 import ../share/deadlines { Deadline, SentFix }
+import ../share/next_audit { NextAudit, Overdue }
 import ../share/ratings { Rating }
 import ../share/scoring { Earlier, Line, Past, VisitNumber }
 import ../share/topics { Topic }
@@ -170,6 +171,18 @@ pub fn History.latest_day(self, factory: Factory, withdrawals: [Withdrawal]) -> 
 // The heaviest come first, and then the oldest.
 pub fn History.open_findings(self) -> List<Finding> {
   @findings.filter(it => it.status() is not :fixed).sorted_by(it => -it.line.points())
+}
+
+// None is due before the first visit, or once the factory is no longer audited.
+pub fn History.next_audit(self, factory: Factory, today: Date) -> NextAudit? {
+  if factory.details.is_retired { return none }
+  latest = try @visits.last()
+  overdue = @findings.filter_map(it => {
+    if it.status() is :fixed { return none }
+    Overdue { line: it.line, since: try it.deadline(factory).overdue_since(today) }
+  })
+
+  NextAudit(latest.day, scoring.points(latest.lines), overdue)
 }
 
 pub fn History.in_review(self) -> List<Finding> {

@@ -2,7 +2,7 @@
 import fields
 import time { Date }
 import server/backend { Now, User }
-import ../share/schedule
+import ../share/deadlines { Deadline }
 import ../share/scoring { Line }
 import ./access
 import ./factories { FactoryPage }
@@ -35,8 +35,20 @@ pub data WaitingFix {
   sent_on: Date,
 }
 
-// The fixes that have waited longest come first.
-pub data Schedule { rows: List<ScheduleRow> = [], waiting: List<WaitingFix> = [] }
+pub data OverdueFinding {
+  factory_id: Text,
+  factory_name: Text,
+  today: Date,
+  line: Line,
+  deadline: Deadline,
+}
+
+// The fixes that have waited longest come first, and so do the findings that are longest overdue.
+pub data Schedule {
+  rows: List<ScheduleRow> = [],
+  waiting: List<WaitingFix> = [],
+  overdue: List<OverdueFinding> = [],
+}
 
 pub type Home = schedule(Schedule) | factory(FactoryPage) | no_factory
 
@@ -51,23 +63,25 @@ fn whole_schedule(db: State, user: User, now: Moment) -> Schedule {
   for id in access.factory_ids(db, user) {
     viewer = access.viewer(db, user, id)
     (factory, so_far) = (viewer.factory(db), history.load(db, viewer))
-    whole.rows.push(schedule_row(id, factory, so_far, now))
+    today = factory.today(now)
+    whole.rows.push(schedule_row(id, factory, so_far, today))
     whole.waiting.append(waiting_fixes(id, factory, so_far))
+    whole.overdue.append(overdue_findings(id, factory, so_far, today))
   }
 
   whole.waiting.sort_by(fix => fix.sent_at)
+  whole.overdue.sort_by(it => -it.deadline.days_overdue(it.today))
   whole
 }
 
-fn schedule_row(id: Str, factory: Factory, so_far: History, now: Moment) -> ScheduleRow {
+fn schedule_row(id: Str, factory: Factory, so_far: History, today: Date) -> ScheduleRow {
   latest = so_far.visits.last()
-  due = latest.map(visit => schedule.due_day(visit.day, scoring.points(visit.lines)))
   ScheduleRow {
     id,
     name: factory.details.name,
     place: factory.details.place,
-    today: factory.today(now),
-    due: if factory.details.is_retired { none } else { due },
+    today,
+    due: so_far.next_audit(factory, today)?.due,
     last_visit: latest?.day,
     points: latest.map(visit => scoring.points(visit.lines)),
     repeats: latest?.lines.count(line => line.repeat_of is not none) else 0,
@@ -86,6 +100,26 @@ fn waiting_fixes(factory_id: Str, factory: Factory, so_far: History) -> List<Wai
       text: fix.text,
       sent_at: fix.sent_at,
       sent_on: fix.sent_on(factory),
+    }
+  })
+}
+
+fn overdue_findings(
+  factory_id: Str,
+  factory: Factory,
+  so_far: History,
+  today: Date,
+) -> List<OverdueFinding> {
+  if factory.details.is_retired { return [] }
+  so_far.open_findings().filter_map(finding => {
+    deadline = finding.deadline(factory)
+    if deadline.overdue_since(today) is none { return none }
+    OverdueFinding {
+      factory_id,
+      factory_name: factory.details.name,
+      today,
+      line: finding.line,
+      deadline,
     }
   })
 }

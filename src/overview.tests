@@ -23,8 +23,8 @@ test "the schedule has the soonest audit first, with each factory's figures" {
     expect tab.texts(css("tbody a"))
       == ["Aegean Denim", "Baltic Forge", "Douro Mills", "Calzado Bajío", "Deccan Castings"]
     expect column(tab, 3) == [
-      "Mar 1, 2027 20 days overdue",
-      "Apr 5, 2027 In 15 days",
+      "Aug 20, 2026 213 days overdue",
+      "Jan 18, 2027 62 days overdue",
       "Sep 13, 2027 In 25 weeks",
       "Jan 10, 2028 In 42 weeks",
       "Needs a first visit",
@@ -33,11 +33,11 @@ test "the schedule has the soonest audit first, with each factory's figures" {
     expect column(tab, 5) == ["6", "1", "13", "0", ""]
     expect column(tab, 6) == ["0", "0", "2", "0", "0"]
     expect column(tab, 7) == ["2", "1", "4", "0", "0"]
-    expect tab.texts(css(".stats dd")) == ["1", "1", "2", "1"]
+    expect tab.texts(css(".stats dd")) == ["2", "0", "2", "1"]
   })
 }
 
-test "accepting a fix takes it off the list, and leaves the next audit where it was" {
+test "accepting a fix takes it off the list, and leaves the points' day where it was" {
   play(() => {
     Example { ines, mill, .. } = example()
     add_other_factories(ines)

@@ -25,7 +25,7 @@ with scenarios
 data Mistake { admin: TestClient, ines: TestClient, ann: TestClient, kiln: Text }
 
 // Kiln's visit 2 was meant for Forge, and Kiln's contact Ann has answered its fire finding. Ines is
-// an auditor. Today is January 7 when this returns.
+// an auditor. Today is January 7 when this returns, and wages has been overdue since December 31.
 fn mistake(also_found: List<(Topic, Severity)> = []) -> Mistake {
   move_clock(-53 * 24h)
   (admin, ines) = (signed_in("admin"), invited("Ines", :auditor).0)
@@ -52,10 +52,13 @@ fn schedule_of(auditor: TestClient) -> Schedule {
   whole
 }
 
-// The first factory's points and next audit.
+// The first factory's points, the day that they give, and its next audit.
 fn outlook(auditor: TestClient) -> Text {
   row = copy schedule_of(auditor).rows[0]
-  "{row.points else panic("it has had a visit")}, due {row.due else panic("it's audited")}"
+  points = row.points else panic("it has had a visit")
+  next = auditor.send(Server.factories.one(row.id)).next_audit else panic("it's audited")
+  expect row.due == next.due
+  "{points}, by points {next.by_points}, due {next.due}"
 }
 
 fn entries(reader: TestClient, factory_id: Str) -> List<ListedWithdrawal> {
@@ -74,7 +77,8 @@ test "an admin withdraws an answered visit, and only its entry is left" {
   play(() => {
     Mistake { admin, ines, ann, kiln } = mistake()
     photo = "/photos/{kiln}/2/fire/1/0"
-    expect outlook(ines) == "7, due 2027-09-29" and ann.get(photo).status() == 200
+    expect outlook(ines) == "7, by points 2027-09-29, due 2027-07-07"
+      and ann.get(photo).status() == 200
     wait(24h)
     since = checkpoint()
     admin.send(withdrawing(admin, kiln, 2))
@@ -87,7 +91,8 @@ test "an admin withdraws an answered visit, and only its entry is left" {
       start([])
     }
 
-    expect outlook(ines) == "1, due 2027-09-16" and schedule_of(ines).waiting.is_empty()
+    expect outlook(ines) == "1, by points 2027-09-16, due 2027-07-01"
+      and schedule_of(ines).waiting.is_empty()
     expect ann.send(Server.factories.one(kiln)).open_findings.map(it => it.line.topic) == [:wages]
     for reader in [ann, ines] {
       expect report(reader, kiln, 2) fails e and e.kind is :not_found
@@ -136,7 +141,8 @@ test "nobody but an admin with a reason withdraws an answered visit, and nobody 
     }
 
     expect making_fire_major(admin, kiln, 2) fails e and e.message.contains("can't be corrected")
-    expect outlook(ines) == "7, due 2027-09-29" and schedule_of(ines).waiting.size == 1
+    expect outlook(ines) == "7, by points 2027-09-29, due 2027-07-07"
+      and schedule_of(ines).waiting.size == 1
     expect entries(ines, kiln).is_empty()
 
     expect withdraw_with(admin, kiln, "é".repeat(2_000)).status() == 200
@@ -157,7 +163,8 @@ test "a visit that takes a withdrawn one's number inherits nothing from it" {
     expect scored(ann, kiln, 2) == ["fire major, from visit 2", "wages minor, from visit 1"]
     expect ann.send(Server.findings.one(kiln, 2, :fire)).events.map(it => it.what)
       == [:raised(:major)]
-    expect outlook(ines) == "4, due 2027-11-13" and entries(ines, kiln) == [the_entry]
+    expect outlook(ines) == "4, by points 2027-11-13, due 2027-07-10"
+      and entries(ines, kiln) == [the_entry]
 
     fix(ann, kiln, 2, :fire)
     expect standing_of(ann, kiln, 2, :fire).status is :in_review
@@ -178,7 +185,7 @@ test "an earlier finding goes back to its rating, and keeps a fix that was sent 
     expect wages.line.severity is :minor and wages.status is :in_review
     expect wages.note == "Payslips are late."
     decide_on(ines, kiln, 1, :wages, :accepted)
-    expect outlook(ines) == "1, due 2027-09-16"
+    expect outlook(ines) == "1, by points 2027-09-16, due 2027-09-16"
   })
 }
 
@@ -194,7 +201,8 @@ test "an earlier visit can be withdrawn once the later ones have been" {
     ines.send(Server.reports.withdraw(Seen.of(report(ines, kiln, 3))))
     expect entries(ines, kiln).is_empty()
     admin.send(withdrawing(admin, kiln, 2))
-    expect outlook(ines) == "1, due 2027-09-16" and entries(ines, kiln) == [the_entry]
+    expect outlook(ines) == "1, by points 2027-09-16, due 2027-07-01"
+      and entries(ines, kiln) == [the_entry]
   })
 }
 
@@ -250,7 +258,8 @@ test "two withdrawals and a decision at once leave one entry, and no decision" {
     ])
 
     expect saved[0] != saved[1] and entries(admin, kiln).size == 1
-    expect stored_rows("reviews").is_empty() and outlook(admin) == "1, due 2027-09-16"
+    expect stored_rows("reviews").is_empty()
+      and outlook(admin) == "1, by points 2027-09-16, due 2027-07-01"
   })
 }
 
@@ -284,7 +293,8 @@ test "an admin is told how many fixes will go, and auditors then see the entry" 
     expect tab.has_text(css("form"), "Give a reason")
     tab.type("Your reason", "Meant for Forge.")
     tab.click("Withdraw it")
-    expect tab.texts(css(".due")) == ["September 16, 2027"]
+    expect tab.texts(css(".due")) == ["July 1, 2027"]
+    expect tab.is_visible("The points give September 16, 2027")
 
     for reader in [tab, ines.open_tab("/factories/{kiln}")] {
       expect reader.has_text(css(".withdrawals"), "The visit of January 6, 2027")

@@ -65,12 +65,14 @@ def invite_contact(auditor, factory_id):
 
 def check_schedule(auditor):
     started = time.monotonic()
-    rows = auditor.call("overview/home")["schedule"]["rows"]
+    schedule = auditor.call("overview/home")["schedule"]
+    rows = schedule["rows"]
     print(f"The schedule of {len(rows)} factories took {time.monotonic() - started:.3f} s.")
     assert len(rows) == FACTORIES
 
-    # Twelve minor findings, each counted once, leave 28 weeks.
-    assert {(row["points"], row["due"]) for row in rows} == {(12, "2025-09-13")}
+    # Twelve minor findings, each counted once, leave 28 weeks. They're overdue, which makes it 26.
+    assert {(row["points"], row["due"]) for row in rows} == {(12, "2025-08-30")}
+    assert len(schedule["overdue"]) == FACTORIES * len(TOPICS)
 
 
 def send_fix(contact, seen, photos):

@@ -8,7 +8,7 @@ import ../../share/schedule { VisitDay }
 import ../../share/scoring { Line, Past }
 import ../../share/topics { Topic }
 import ../../src/visits { VisitForm }
-import ./explanation { Working, YearBar }
+import ./explanation { OnlyByPoints, Working, YearBar }
 import ./labels { NoAuditDue, RatingBadge, points_text }
 import ./layout { Field }
 
@@ -137,6 +137,7 @@ view Preview(visited: VisitDay, lines: List<Line>) {
     <h2 class="eyebrow">"With {points_text(@points)}, the next audit is due"</h2>
     <strong class="due">{locale.date(schedule.due_day(visited, @points), :long)}</strong>
   </div>
+  <OnlyByPoints/>
   <YearBar visited={visited} lines={lines}/>
   <Working visited={visited} lines={lines}/>
 }

@@ -31,8 +31,9 @@ pub view YearBar(visited: VisitDay, lines: List<Line>) {
 
 fn heaviest_first(lines: [Line]) -> List<Line> { lines.sorted_by(line => -line.points()) }
 
-// The sum, and what the repeats have added to it.
-pub view Working(visited: VisitDay, lines: List<Line>) {
+// The sum, and what the repeats have added to it. An overdue finding could set the audit's day with
+// or without them, so then they're only said to move the points' day.
+pub view Working(visited: VisitDay, lines: List<Line>, has_overdue: Bool = false) {
   live points = scoring.points(lines)
   live plain_points = scoring.points_without_repeats(lines)
   live weeks_lost = schedule.weeks_until_due(@plain_points) - schedule.weeks_until_due(@points)
@@ -43,7 +44,11 @@ pub view Working(visited: VisitDay, lines: List<Line>) {
     <p class="alert warning repeats">
       <Icon name={icons.rotate_ccw}/>
       <span>
-        "Problems that came back brought this audit forward by {weeks_text(@weeks_lost)}. Without them, it would be due on {without}."
+        if has_overdue {
+          "Problems that came back brought the points' day forward by {weeks_text(@weeks_lost)}. Without them, the points would give {without}."
+        } else {
+          "Problems that came back brought this audit forward by {weeks_text(@weeks_lost)}. Without them, it would be due on {without}."
+        }
       </span>
     </p>
   }
@@ -93,4 +98,11 @@ pub view Breakdown(
       </li>
     }
   </ul>
+}
+
+// For a screen that shows what one visit's points give.
+pub view OnlyByPoints() {
+  <small class="muted by-points">
+    "This is the day that the points give. An overdue finding can bring the audit sooner, and the factory's page shows when it's due."
+  </small>
 }

@@ -2,12 +2,13 @@
 import icons { Icon }
 import locale
 import time { Date }
-import ../../share/schedule
-import ../../share/scoring
+import ../../share/next_audit { NextAudit, Overdue }
 import ../../src/factories { FactoryPage, ListedVisit, ListedWithdrawal, OpenFinding }
 import ./explanation { Breakdown, Working, YearBar }
 import ./factory_dialogs { EditFactoryDialog }
-import ./labels { DeadlineLabel, DueBadge, NoAuditDue, RatingBadge, StatusLabel, fixes_text }
+import ./labels {
+  DeadlineLabel, DueBadge, NoAuditDue, RatingBadge, StatusLabel, fixes_text, weeks_text,
+}
 import ./layout { Shell }
 import ./people_dialogs { InviteDialog }
 import ./topic_history { TopicHistory, VisitList }
@@ -39,9 +40,14 @@ pub view FactoryView(factory: FactoryPage) {
   }
   if factory.details.is_retired { <NoAuditDue/> }
   if factory.visits.last() is some(latest) {
-    <div class="panels">
-      if not factory.details.is_retired { <NextAudit factory={factory} latest={latest}/> }
+    <div class="panels standing">
+      if factory.next_audit is some(next) {
+        <DueDay factory={factory} latest={latest} next={next}/>
+      }
       <OpenFindings factory={factory}/>
+      if factory.next_audit is some(next) {
+        <PointsSum factory={factory} latest={latest} next={next}/>
+      }
     </div>
     <TopicHistory factory={factory}/>
     <VisitList factory={factory}/>
@@ -71,19 +77,42 @@ view AuditorButtons(factory: FactoryPage) {
   }
 }
 
-view NextAudit(factory: FactoryPage, latest: ListedVisit) {
-  live due = schedule.due_day(latest.day, scoring.points(latest.lines))
-
+view DueDay(factory: FactoryPage, latest: ListedVisit, next: NextAudit) {
   <section class="card stack next-audit" aria-label="Next audit">
     <div>
       <h2 class="eyebrow">"Next audit due"</h2>
       <p class="row">
-        <strong class="due">{locale.date(@due, :long)}</strong>
-        <DueBadge due={@due} today={factory.today}/>
+        <strong class="due">{locale.date(next.due, :long)}</strong>
+        <DueBadge due={next.due} today={factory.today}/>
       </p>
     </div>
+    if not next.causes.is_empty() {
+      <div class="causes">
+        for cause in next.causes key cause.line.topic {
+          <p>
+            <a href={labels.finding_link(factory.id, cause.line)}>{cause.line.topic.title}</a>
+            " {why_sooner(cause, latest.day)}"
+          </p>
+        }
+        <p class="muted">"The points alone give {locale.date(next.by_points, :long)}."</p>
+      </div>
+    }
+  </section>
+}
+
+fn why_sooner(cause: Overdue, visited: Date) -> Text {
+  weeks = weeks_text(next_audit.weeks_when_overdue(cause.line.rating()))
+  start = if cause.since < visited { "the latest visit" } else { "that" }
+  "has been overdue since {locale.date(cause.since)}, so the audit is due {weeks} after {start}."
+}
+
+view PointsSum(factory: FactoryPage, latest: ListedVisit, next: NextAudit) {
+  live has_overdue = factory.open_findings.any(it => it.deadline.days_overdue(factory.today) > 0)
+
+  <section class="card stack points-sum" aria-label="The sum of points">
+    <h2 class="eyebrow">"The points give {locale.date(next.by_points, :long)}"</h2>
     <YearBar visited={latest.day} lines={latest.lines}/>
-    <Working visited={latest.day} lines={latest.lines}/>
+    <Working visited={latest.day} lines={latest.lines} has_overdue={@has_overdue}/>
     if not latest.lines.is_empty() {
       <Breakdown factory_id={factory.id} number={latest.number} lines={latest.lines}/>
       <small class="muted">
@@ -94,7 +123,7 @@ view NextAudit(factory: FactoryPage, latest: ListedVisit) {
 }
 
 view OpenFindings(factory: FactoryPage) {
-  <section class="stack" aria-label="Open findings">
+  <section class="stack open-findings" aria-label="Open findings">
     <h2>"Open findings"</h2>
     if factory.open_findings.is_empty() { <p class="empty">"Nothing is left to fix."</p> }
     <ul class="findings">

@@ -4,10 +4,10 @@ import icons { Icon }
 import locale
 import time
 import extra/data_table { DataTable }
-import ../../src/overview { Schedule, ScheduleRow, WaitingFix }
+import ../../src/overview { OverdueFinding, Schedule, ScheduleRow, WaitingFix }
 import ./factory_dialogs { NewFactoryDialog }
 import ./factory_screen { FactoryView }
-import ./labels { DueBadge, RatingBadge }
+import ./labels { DeadlineLabel, DueBadge, RatingBadge }
 import ./layout { Shell }
 
 view HomeScreen() at "/" in Shell {
@@ -46,6 +46,15 @@ view ScheduleView(schedule: Schedule) {
         for fix in schedule.waiting key (fix.factory_id, fix.line.topic) { <WaitingRow fix={fix}/> }
       </ul>
     </section>
+    <section>
+      <h2>"Overdue findings"</h2>
+      if schedule.overdue.is_empty() { <p class="empty">"No finding is overdue."</p> }
+      <ul class="list overdue">
+        for finding in schedule.overdue key (finding.factory_id, finding.line.topic) {
+          <OverdueRow finding={finding}/>
+        }
+      </ul>
+    </section>
   }
 }
 
@@ -55,7 +64,7 @@ view Totals(schedule: Schedule) {
   live with_repeats = schedule.rows.count(row => row.repeats > 0 and not row.is_retired)
 
   <dl class="stats">
-    <div><dt>"Overdue"</dt><dd class.danger={@overdue > 0}>{@overdue}</dd></div>
+    <div><dt>"Audits overdue"</dt><dd class.danger={@overdue > 0}>{@overdue}</dd></div>
     <div><dt>"Due within 30 days"</dt><dd>{@days_left.count(days => 0 <= days <= 30)}</dd></div>
     <div><dt><a href="#to-review">"Fixes to review"</a></dt><dd>{schedule.waiting.size}</dd></div>
     <div><dt>"Factories with repeats"</dt><dd>{@with_repeats}</dd></div>
@@ -108,5 +117,17 @@ view WaitingRow(fix: WaitingFix) {
       <small>"Sent {locale.date(fix.sent_on)}"</small>
     </div>
     <RatingBadge line={fix.line}/>
+  </li>
+}
+
+view OverdueRow(finding: OverdueFinding) {
+  <li>
+    <div>
+      <a href={labels.finding_link(finding.factory_id, finding.line)}>
+        "{finding.line.topic.title} at {finding.factory_name}"
+      </a>
+      <DeadlineLabel deadline={finding.deadline} today={finding.today}/>
+    </div>
+    <RatingBadge line={finding.line}/>
   </li>
 }

@@ -9,7 +9,7 @@ import ../../share/schedule
 import ../../share/scoring { VisitNumber }
 import ../../src/records { Reason }
 import ../../src/reports { Report }
-import ./explanation { Breakdown, Working, YearBar }
+import ./explanation { Breakdown, OnlyByPoints, Working, YearBar }
 import ./labels { NoAuditDue, fixes_text }
 import ./layout { BackLink, Shell }
 
@@ -71,6 +71,7 @@ view Outcome(report: Report) {
         {locale.date(schedule.due_day(report.day, scoring.points(report.lines)), :long)}
       </strong>
     </div>
+    <OnlyByPoints/>
     <YearBar visited={report.day} lines={report.lines}/>
     <Working visited={report.day} lines={report.lines}/>
   </aside>
