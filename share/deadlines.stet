@@ -10,6 +10,7 @@ pub table days_to_fix(rating: Rating) -> Int {
 
 pub const days_after_return = 14
 pub const days_of_warning = 7
+pub const longest_extension_days = 365  // from the day that it's given
 
 // A fix for an open finding. It's waiting for the auditor until it's returned.
 pub data SentFix { sent_on: Date, returned_on: Date? = none }

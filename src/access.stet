@@ -5,7 +5,7 @@ import server/backend { User }
 import server/private_rows { Private, Reader }
 import ../share/scoring { VisitNumber }
 import ../share/topics { Topic }
-import ./records { Factory, Fix, Review, Visit, Withdrawal }
+import ./records { Extension, Factory, Fix, Review, Visit, Withdrawal }
 import ./roles { Role }
 import ./state { FixKey, State }
 
@@ -97,6 +97,16 @@ pub spec fn are_attempts_at(
       identical(db.fix((factory_id, raised_at, topic.name, i + 1)), some(attempt.fix))
         and db.review((factory_id, raised_at, topic.name, i + 1)) == attempt.review
     }
+}
+
+// The extensions of one finding's deadline, oldest first.
+pub fn Viewer.extensions(self, db: State, raised_at: VisitNumber, topic: Topic) -> List<Extension> {
+  var found = List<Extension>()
+  while db.extensions.get((@factory_id(), raised_at, topic.name, found.size + 1)) is some(row) {
+    found.push(@open(row))
+  }
+
+  found
 }
 
 // Oldest first. A reason may name another factory, so a contact gets none of these.

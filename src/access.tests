@@ -3,8 +3,10 @@ import server/access_test { Customer }
 import server/scenarios { TestClient, anonymous }
 import server/two_worlds
 import ../share/ratings { Severity }
+import ../share/schedule { day }
 import ../share/topics { Topic }
 import ./account { joined, signed_in }
+import ./extensions { Extendable, extending }
 import ./factories { add_factory }
 import ./findings { Standing, decide_on, fix, mill_with_finding, no_photos, standing_of }
 import ./main { play }
@@ -79,6 +81,24 @@ test "a factory can't tell that another's fix was returned and sent again" with 
   })
 }
 
+test "a factory can't tell that another's deadline was extended" with scenarios {
+  set_time_limit(5m)
+  two_worlds.run(play, worlds => {
+    (auditor, ann, mill) = mill_with_finding()
+    forge = add_factory(auditor, "Forge")
+    record_visit(auditor, forge, "2027-02-01", [(:fire, :minor)])
+    bo = contact_at(forge, "bo")
+    extension = extending(mill, "2027-06-30")
+    _ = worlds.secretly(
+      owner: auditor,
+      outsiders: [bo, anonymous()],
+      () => auditor.post_call(extension),
+    )
+    pry_into([bo, anonymous()], standing_of(ann, mill, 1, :fire))
+    try_new_links([bo, anonymous()], auditor)
+  })
+}
+
 // privacy.stet doesn't cover what an admin's mutation might copy elsewhere.
 test "no contact can tell what a withdrawal's reason was, even at its own factory" with scenarios {
   set_time_limit(5m)
@@ -122,6 +142,8 @@ fn pry_into(outsiders: [TestClient], standing: Standing) {
     _ = outsider.get("/photos/{standing.factory_id}/1/{topic.name}/1/0")
     _ = outsider.post_call(Server.findings.decide(Seen.of(standing), :accepted, ""))
     _ = outsider.post_call(Server.findings.send_fix(Seen.of(standing), "Done.", no_photos))
+    seen = Seen.of(Extendable { standing, deadline: day("2027-05-02") })
+    _ = outsider.post_call(Server.extensions.extend(seen, day("2027-06-30"), "It takes time."))
   }
 }
 
@@ -141,6 +163,7 @@ const only_for_admins = """
 const only_for_auditors: List<Text> = [
   "/_calls/people/*",
   "/_calls/visits/*",
+  "/_calls/extensions/*",
   "/_calls/factories/add",
   "/_calls/factories/update",
   "/_calls/factories/time_zones",

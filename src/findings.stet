@@ -26,7 +26,7 @@ pub data Standing {
   fixes_sent: Size,
 }
 
-fn Standing.new(viewer: Viewer, finding: Finding) -> Standing {
+pub fn Standing.new(viewer: Viewer, finding: Finding) -> Standing {
   Standing {
     factory_id: viewer.factory_id(),
     line: finding.line,
@@ -90,14 +90,18 @@ fn precedent(so_far: History, line: Line) -> Precedent? {
   Precedent { raised_at, note: earlier.first_note, fix, fixed_on: try earlier.fixed_on() }
 }
 
+pub fn current_finding(db: State, viewer: Viewer, line: Line) -> Finding {
+  so_far = history.load(db, viewer)
+  so_far.finding(line.raised_at, line.topic) else fail calls.invalid(no_such_finding)
+}
+
 fn current_standing(db: State, viewer: Viewer, line: Line) -> Standing {
   claim if succeeds { result.factory_id == viewer.factory_id() }
   claim if succeeds and db.is_sound() and result.status is :needs_fix | :returned {
     db.is_turn_of(result.fix_key(result.fixes_sent + 1))
   }
 
-  so_far = history.load(db, viewer)
-  finding = so_far.finding(line.raised_at, line.topic) else fail calls.invalid(no_such_finding)
+  finding = current_finding(db, viewer, line)
   proof if db.is_sound() {
     state.lines_come_from_where_they_say(db, viewer.factory_id(), finding.counted_at)
   }

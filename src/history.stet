@@ -1,12 +1,12 @@
 // One factory's visits, and the findings that they add up to.
 import time { Date }
-import ../share/deadlines { Deadline, SentFix }
+import ../share/deadlines { Deadline, MoreTime, SentFix }
 import ../share/next_audit { NextAudit, Overdue }
 import ../share/ratings { Rating }
 import ../share/scoring { Earlier, Line, Past, VisitNumber }
 import ../share/topics { Topic }
 import ./access { Attempt, Viewer }
-import ./records { Factory, Review, Visit, Withdrawal }
+import ./records { Extension, Factory, Review, Visit, Withdrawal }
 import ./state { State }
 
 pub data Finding {
@@ -18,6 +18,7 @@ pub data Finding {
   first_note: Text,
   note: Text,  // what the auditor wrote when they last saw it
   attempts: List<Attempt> = [],
+  extensions: List<Extension> = [],
 }
 
 pub table Status | title: Str {
@@ -54,7 +55,10 @@ pub fn Finding.deadline(self, factory: Factory) -> Deadline {
     SentFix { sent_on: it.fix.sent_on(factory), returned_on: it.review?.day }
   })
 
-  deadlines.deadline(@raised_on, @raised_as, fixes, [])
+  // The first fix and its return are a finding's first two answers.
+  more_time =
+    @extensions.map(it => MoreTime { until: it.until, is_after_return: it.answers_before >= 2 })
+  deadlines.deadline(@raised_on, @raised_as, fixes, more_time)
 }
 
 // The latest day that `visit` can be corrected to without taking in a fix that came after it.
@@ -79,7 +83,7 @@ pub fn load(db: State, viewer: Viewer) -> History {
 
   visits = viewer.visits(db)
   History {
-    findings: with_attempts(db, viewer, findings_of(visits)),
+    findings: with_their_rows(db, viewer, findings_of(visits)),
     visits,
     being_corrected: none,
   }
@@ -91,19 +95,20 @@ pub fn load_without_latest(db: State, viewer: Viewer) -> History {
 
   var visits = viewer.visits(db)
   being_corrected = visits.pop()
-  History { findings: with_attempts(db, viewer, findings_of(visits)), visits, being_corrected }
+  History { findings: with_their_rows(db, viewer, findings_of(visits)), visits, being_corrected }
 }
 
-fn with_attempts(db: State, viewer: Viewer, findings: [Finding]) -> List<Finding> {
+fn with_their_rows(db: State, viewer: Viewer, findings: [Finding]) -> List<Finding> {
   findings.map(finding => Finding {
     ..finding,
     attempts: viewer.attempts(db, finding.line.raised_at, finding.line.topic),
+    extensions: viewer.extensions(db, finding.line.raised_at, finding.line.topic),
   })
 }
 
 type Tally = Map<(VisitNumber, Topic), Finding>
 
-// Their attempts are left empty.
+// Their attempts and extensions are left empty.
 fn findings_of(visits: [Visit]) -> List<Finding> {
   claim are_findings_of(visits, result)
 
@@ -157,10 +162,11 @@ pub fn History.earlier(self, finding: Finding) -> Earlier {
   Earlier { line: finding.line, fixed_on: finding.fixed_on(), open_through }
 }
 
-// The latest day that a visit, a fix, a decision or a withdrawal has.
+// The latest day that a visit, a fix, a decision, an extension or a withdrawal has.
 pub fn History.latest_day(self, factory: Factory, withdrawals: [Withdrawal]) -> Date? {
   var days: List<Date> = @visits.map(visit => visit.day)
   for entry in withdrawals { days.push(entry.day) }
+  for extension in @findings.flat_map(finding => finding.extensions) { days.push(extension.day) }
   for attempt in @findings.flat_map(finding => finding.attempts) {
     days.push(attempt.review?.day else attempt.fix.sent_on(factory))
   }

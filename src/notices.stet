@@ -9,12 +9,13 @@ import server/mail
 import ./mail_settings { Mailer }
 import ./state { database, State }
 
-pub table News    | subject: Str {
-  visit_recorded  | "Your audit report is ready"
-  visit_corrected | "Your audit report has been corrected"
-  visit_withdrawn | "Your audit report has been withdrawn"
-  fix_accepted    | "Your fix has been accepted"
-  fix_returned    | "Your fix has been returned"
+pub table News      | subject: Str {
+  visit_recorded    | "Your audit report is ready"
+  visit_corrected   | "Your audit report has been corrected"
+  visit_withdrawn   | "Your audit report has been withdrawn"
+  fix_accepted      | "Your fix has been accepted"
+  fix_returned      | "Your fix has been returned"
+  deadline_extended | "A deadline has been extended"
 }
 
 data Notice { user_id: Text, factory_id: Text, news: News }

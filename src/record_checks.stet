@@ -18,6 +18,8 @@ pub fn State.fix(self, key: FixKey) -> Fix? { opened(@fixes.get(key)) }
 
 pub fn State.review(self, key: FixKey) -> Review? { opened(@reviews.get(key)) }
 
+pub fn State.extension(self, key: ExtensionKey) -> Extension? { opened(@extensions.get(key)) }
+
 pub fn State.lines(self, factory_id: Str, number: Int) -> List<Line> {
   @visit(factory_id, number)?.lines else []
 }
@@ -199,6 +201,20 @@ pub fn State.is_turn_of(self, key: FixKey) -> Bool {
 
   lines = @lines(factory_id, number)
   attempt == 1 and lines.any(line => line.raised_at == number and line.topic.name == topic)
+}
+
+// ## A finding that may have been removed
+
+pub fn State.has_finding(self, factory_id: Str, raised_at: VisitNumber, topic_name: Str) -> Bool {
+  lines = @lines(factory_id, raised_at)
+  lines.any(line => line.raised_at == raised_at and line.topic.name == topic_name)
+}
+
+fn State.has_no_leftovers(self, key: VisitKey) -> Bool {
+  Topic.all.all(topic => {
+    @has_finding(key.0, key.1, topic.name)
+      or @extensions.count_under((key.0, key.1, topic.name)) == 0
+  })
 }
 
 // ## A withdrawal that's about to be saved

@@ -78,6 +78,16 @@ pub data Review { auditor_id: Text, verdict: Verdict, note: Note, decided_at: Mo
 pub type Reason = Text
   where not it.is_blank() and it.char_count() <= 2_000, "Give a reason, in up to 2,000 characters."
 
+// More time for one finding, which its factory may read. `day` is the factory's day when it was
+// given, and `answers_before` counts the fixes and decisions that the finding had by then.
+pub data Extension {
+  auditor_id: Text,
+  day: Date,
+  until: Date,
+  reason: Reason,
+  answers_before: Size,
+}
+
 // What's left of an answered visit that an admin has withdrawn. `day` is the factory's day when
 // they did. The reason may name another factory, so contacts never see this.
 pub data Withdrawal {

@@ -160,10 +160,20 @@ export mutation correct(
     key: VisitKey = (factory_id, number)
     proof scoring_proof.scored_visit_passes(db, key, so_far, past, visit)
     visits.save(edit db, key, visit)
+    clear_removed_findings(edit db, key, visit.lines)
     notices.tell_contacts(db, edit tx, factory_id, :visit_corrected)
   }
 
   checklist_of(visit)
+}
+
+// A later finding can have the same visit number and topic, and mustn't inherit any extensions.
+// `lines` are what the visit has now.
+fn clear_removed_findings(edit db: State, key: VisitKey, lines: [Line]) {
+  for topic in Topic.all {
+    if lines.any(line => line.raised_at == key.1 and line.topic == topic) { continue }
+    _ = db.extensions.remove_range(:under((key.0, key.1, topic.name)))
+  }
 }
 
 // For a visit that should never have been recorded, as when it's under the wrong factory.
@@ -172,6 +182,7 @@ export mutation withdraw(staff: Staff, edit db: State, edit tx: Tx, seen: Seen<R
   _ = visit_to_change(db, access.viewer(db, user, factory_id), number)
   seen.check_unchanged(one(user, db, factory_id, number))
   db.visits.remove((factory_id, number))
+  clear_removed_findings(edit db, (factory_id, number), [])
   notices.tell_contacts(db, edit tx, factory_id, :visit_withdrawn)
 }
 
@@ -232,5 +243,6 @@ export mutation withdraw_answered(
   db.visits.remove((factory_id, number))
   _ = db.fixes.remove_range(:under((factory_id, number)))
   _ = db.reviews.remove_range(:under((factory_id, number)))
+  clear_removed_findings(edit db, (factory_id, number), [])
   notices.tell_contacts(db, edit tx, factory_id, :visit_withdrawn)
 }

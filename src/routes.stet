@@ -4,6 +4,7 @@ import server/http
 import server/verbs { Verbs }
 import ./account
 import ./account_mail
+import ./extensions
 import ./factories
 import ./findings
 import ./notices
@@ -25,6 +26,7 @@ pub fn config() -> http.Config {
 // A file's add_routes serves its queries and mutations.
 pub fn add(edit router: backend.Router) {
   account.add_routes(edit router)
+  extensions.add_routes(edit router)
   factories.add_routes(edit router)
   findings.add_routes(edit router)
   overview.add_routes(edit router)

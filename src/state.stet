@@ -12,7 +12,7 @@ import server/saved_state
 import server/store
 import ../share/scoring { Line, VisitNumber }
 import ../share/topics { Topic }
-import ./records { Factory, Fix, Name, Review, Visit, Withdrawal }
+import ./records { Extension, Factory, Fix, Name, Review, Visit, Withdrawal }
 import ./roles { Role }
 
 // A factory's id, and which of its visits this is.
@@ -21,6 +21,9 @@ pub type VisitKey = (Text, VisitNumber)
 // A factory's id, the visit that raised the finding, its topic's name, and which of its fixes this
 // is, counting from 1.
 pub type FixKey = (Text, VisitNumber, Text, Size)
+
+// The same for a finding's extensions.
+pub type ExtensionKey = (Text, VisitNumber, Text, Size)
 
 // A factory's id, and which of its withdrawals this is, counting from 1.
 pub type WithdrawalKey = (Text, Size)
@@ -42,6 +45,7 @@ pub type State {
   pub reviews: store.Table<FixKey, Private<Review>> = store.Table(),
 
   pub withdrawals: store.Table<WithdrawalKey, Private<Withdrawal>> = store.Table(),
+  pub extensions: store.Table<ExtensionKey, Private<Extension>> = store.Table(),
 }
 
 pub State is store.Tables
@@ -73,7 +77,7 @@ pub State is saved_state.Stored {
   // This runs after every change, whichever mutation or job made it. If a rule is broken, nothing
   // is saved. `stet prove` shows that no mutation breaks one that has a `proved require`.
   fn rules(before: State, after: State, edit tx: saved_state.Tx) {
-    State { names, factories, contacts, visits, fixes, reviews, withdrawals } = after
+    State { names, factories, contacts, visits, fixes, reviews, withdrawals, extensions } = after
     is_auditor = tx.role >= Role.auditor.rank()
 
     only_own_name = names.all_changes(before.names, (user_id, _, _) => user_id == tx.user_id)
@@ -187,6 +191,29 @@ pub State is saved_state.Stored {
       admins_add_entries,
     )
     proved require kept_entries
+
+    auditors_extend = extensions.all_changes(before.extensions, (key, old_row, row) => {
+      if row is none {
+        return is_auditor and not after.has_finding(key.0, key.1, key.2)
+      }
+
+      old_row is none
+        and is_auditor
+        and row?.owner == key.0
+        and opened(row)?.auditor_id == tx.user_id
+    })
+
+    kept_extensions = tx.keeps_rule(
+      "only an auditor extends a deadline, and that stands for as long as its finding does",
+      auditors_extend,
+    )
+    proved require kept_extensions
+
+    nothing_is_left = visits.all_changes(before.visits, (key, _, _) => after.has_no_leftovers(key))
+    tx.guard_rule(
+      "a finding that's removed leaves nothing for the next to inherit",
+      nothing_is_left,
+    )
 
     take_turns =
       fixes.all_changes(before.fixes, (key, _, fix) => fix is none or before.is_turn_of(key))

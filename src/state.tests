@@ -385,3 +385,52 @@ test "nobody changes or removes an entry" {
     db.withdrawals.put(("mill", 2), Private("mill", true_entry))
   })
 }
+
+// ## Extensions
+
+const wages_extension: ExtensionKey = ("mill", 1, "wages", 1)
+
+fn extension(
+  auditor_id: Str,
+  owner: Str = "mill",
+  until: Str = "2027-06-30",
+) -> Private<Extension> {
+  (given_on, reason) = (day("2027-03-01"), "It takes time.")
+  Private(owner, Extension {
+    auditor_id,
+    day: given_on,
+    until: day(until),
+    reason,
+    answers_before: 0,
+  })
+}
+
+// The visit is left unanswered, so that it can change.
+fn extend_wages(edit db: State) {
+  db.fixes.clear()
+  db.extensions.put(wages_extension, extension("ines"))
+}
+
+test "only an auditor extends a deadline, in their own name" {
+  user_id = each("ines", "ann", "bo")
+  expect (user_id == "ines")
+    == is_allowed(user_id, db => db.extensions.put(wages_extension, extension(user_id)))
+  forged = each(extension("ada"), extension("ines", owner: "forge"))
+  expect not is_allowed("ines", db => db.extensions.put(wages_extension, forged))
+}
+
+test "nobody changes an extension, or removes one by itself" {
+  expect not is_allowed_after(extend_wages, "ines", db => db.extensions.clear())
+  expect not is_allowed_after(extend_wages, "ines", db => {
+    db.extensions.put(wages_extension, extension("ines", until: "2027-07-01"))
+  })
+}
+
+test "an extension goes when a correction or a withdrawal removes its finding" {
+  (is_withdrawn, is_cleared) = (each(true, false), each(true, false))
+  expect is_cleared == is_allowed_after(extend_wages, "ines", db => {
+    db.visits.put(("mill", 1), visit("2027-01-04", [fire]))
+    if is_withdrawn { db.visits.remove(("mill", 1)) }
+    if is_cleared { db.extensions.clear() }
+  })
+}
