@@ -1,6 +1,7 @@
 // Each scene starts from Kiln's first visit (overdue.tests).
 import json
 import tasks
+import test_tabs { css }
 import server/scenarios { checkpoint, kill, start, stored_rows, wait }
 import ../share/schedule { day }
 import ../share/topics { Topic }
@@ -191,5 +192,57 @@ test "of two extensions and a withdrawal at once, at most one extension is saved
 
     saved = simulate(only: [], () => tasks.map(requests, it => it.send().status() == 200))
     expect not (saved[0] and saved[1]) and saved[2] and stored_rows("extensions").is_empty()
+  })
+}
+
+// ## On the page
+
+test "an auditor extends a deadline, and the factory reads who, when, until when and why"
+    with test_tabs {
+  play(() => {
+    kiln = visited_kiln()
+    go_to("04-05")
+    office = auditor().open_tab("/factories/{kiln}/findings/1/fire")
+    office.click("Extend the deadline")
+    expect office.attribute("New deadline", "min") == "2027-04-05"
+    expect office.attribute("New deadline", "max") == "2028-04-04"
+    office.type("New deadline", "2027-06-30")
+    office.type("Your reason", " ")
+    office.click("Extend it")
+    expect office.has_text(css("form"), "Give a reason")
+    office.type("Your reason", new_doors)
+    office.click("Extend it")
+    expect office.texts(css(".deadline span")) == ["Deadline Jun 30, 2027", "86 days left"]
+    address = office.address()
+    office.click("Extend the deadline")
+    expect office.value("Your reason") == ""
+
+    kill()
+    start([])
+    tab = ann().open_tab(address)
+    expect tab.texts(css(".story li:last-child :is(h2, small, p)"))
+      == ["Deadline extended to June 30, 2027", "Admin · Apr 5, 2027", new_doors]
+    expect not tab.is_visible("Extend the deadline")
+  })
+}
+
+test "a finding's story keeps each extension in its place, also once it's closed" with test_tabs {
+  play(() => {
+    kiln = visited_kiln()
+    auditor().send(extending(kiln, "2027-04-01"))
+    fix(ann(), kiln, 1, :fire)
+    auditor().send(extending(kiln, "2027-04-02"))
+    auditor().send(extending(kiln, "2027-04-03"))
+    decide_on(auditor(), kiln, 1, :fire, :accepted)
+    tab = auditor().open_tab("/factories/{kiln}/findings/1/fire")
+    expect not tab.is_visible("Extend the deadline")
+    expect tab.texts(css(".story h2")) == [
+      "Found, and counted as major",
+      "Deadline extended to April 1, 2027",
+      "Fix described",
+      "Deadline extended to April 2, 2027",
+      "Deadline extended to April 3, 2027",
+      "Fix accepted",
+    ]
   })
 }

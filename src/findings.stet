@@ -52,6 +52,7 @@ pub data FindingPage {
   events: List<Event>,
   precedent: Precedent?,
   may_fix: Bool,
+  may_extend: Bool,
   review_refusal: Text?,
 }
 
@@ -76,6 +77,7 @@ export query one(
     events: story.events(db.names, factory, so_far, finding),
     precedent: precedent(so_far, finding.line),
     may_fix: viewer.fix_refusal(db, user) is none,
+    may_extend: access.is_auditor(user),
     review_refusal: viewer.review_refusal(db, user, latest_fix).map(reason => Text(reason)),
   }
 }

@@ -14,13 +14,15 @@ pub type Happening =
   | fix_sent(attempt: Size, photos: Size)
   | returned
   | accepted
+  | extended(until: Date)
   | came_back(VisitNumber)
 
 pub data Event { what: Happening, day: Date, person: Text, text: Text }
 
 pub fn events(names: Names, factory: Factory, so_far: History, finding: Finding) -> List<Event> {
   // The sort is stable, so a day's visit comes before its fixes, and a fix before its review.
-  all = visit_events(names, so_far, finding) + fix_events(names, factory, finding)
+  answers = fix_events(names, factory, finding)
+  all = visit_events(names, so_far, finding) + with_extensions(names, finding, answers)
   all.sorted_by(event => event.day) + returns(names, so_far, finding)
 }
 
@@ -66,6 +68,17 @@ fn fix_events(names: Names, factory: Factory, finding: Finding) -> List<Event> {
   }
 
   found
+}
+
+// Puts each extension after the fixes and decisions that came before it.
+fn with_extensions(names: Names, finding: Finding, take answers: List<Event>) -> List<Event> {
+  for earlier, it in finding.extensions {
+    person = account.name_of(names, it.auditor_id)
+    event = Event { what: :extended(it.until), day: it.day, person, text: it.reason }
+    answers.insert(it.answers_before + earlier, event)
+  }
+
+  answers
 }
 
 // The later finding that repeated this one, if there was one.

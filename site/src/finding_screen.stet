@@ -7,6 +7,7 @@ import ../../share/topics { Topic }
 import ../../src/findings { FindingPage, Precedent, Standing }
 import ../../src/story { Event, Happening }
 import ./answer_forms { FixForm, ReviewForm }
+import ./extend_dialog { ExtendButton }
 import ./labels { DeadlineLabel, RatingBadge, StatusLabel, points_text }
 import ./layout { BackLink, Shell }
 import ./photos { Gallery }
@@ -33,6 +34,9 @@ view FindingScreen(
         <DeadlineLabel deadline={deadline} today={@finding.today}/>
       }
     </hgroup>
+    if @finding.may_extend and @finding.deadline is some(deadline) {
+      <ExtendButton standing={@finding.standing} deadline={deadline.day} today={@finding.today}/>
+    }
   </header>
   <div class="panels">
     <div class="stack">
@@ -109,6 +113,7 @@ fn headline(what: Happening) -> Text {
     :fix_sent(_, _) => "Fix described"
     :returned => "Fix returned"
     :accepted => "Fix accepted"
+    :extended(until) => "Deadline extended to {locale.date(until, :long)}"
     :came_back(number) => "Came back at visit {number}"
   }
 }
@@ -127,6 +132,7 @@ fn icon(what: Happening) -> icons.Drawing {
     :fix_sent(_, _) => icons.wrench
     :returned => icons.reply
     :accepted => icons.check
+    :extended(_) => icons.calendar_plus
     :came_back(_) => icons.rotate_ccw
   }
 }
