@@ -5,9 +5,9 @@ import server/backend { User }
 import server/private_rows { Private, Reader }
 import ../share/scoring { VisitNumber }
 import ../share/topics { Topic }
-import ./records { Extension, Factory, Fix, Review, Visit, Withdrawal }
+import ./records { Extension, Factory, Fix, Reminder, Review, Visit, Withdrawal }
 import ./roles { Role }
-import ./state { FixKey, State }
+import ./state { FindingKey, FixKey, State }
 
 // One person's right to see one factory. It can't be saved, so each call has to get its own.
 pub check Viewer { reader: Reader }
@@ -16,8 +16,8 @@ pub fn is_auditor(user: User) -> Bool { user.role >= Role.auditor.rank() }
 
 pub fn is_admin(user: User) -> Bool { user.role >= Role.admin.rank() }
 
-// This is the only way to look inside a factory's rows. Someone who has no business there gets the
-// same answer whether or not the factory exists.
+// This is a caller's only way to look inside a factory's rows. Someone who has no business there
+// gets the same answer whether or not the factory exists.
 pub fn viewer(db: State, user: User, factory_id: Str) -> Viewer {
   spec belongs = user.role >= Role.auditor.rank() or db.contacts.row(user.id) == factory_id
   claim succeeds == (belongs and db.factories.has(factory_id))
@@ -28,6 +28,11 @@ pub fn viewer(db: State, user: User, factory_id: Str) -> Viewer {
     fail calls.not_found("We can't find that factory.")
   }
 
+  Viewer { reader: private_rows.read_as(factory_id) }
+}
+
+// Nobody is signed in when reminders are sent. A claim in main.stet keeps all other code from this.
+pub fn viewer_for_reminders(factory_id: Str) -> Viewer {
   Viewer { reader: private_rows.read_as(factory_id) }
 }
 
@@ -107,6 +112,10 @@ pub fn Viewer.extensions(self, db: State, raised_at: VisitNumber, topic: Topic) 
   }
 
   found
+}
+
+pub fn Viewer.reminders(self, db: State, key: FindingKey) -> List<Reminder> {
+  @open(db.reminders.get(key) else return [])
 }
 
 // Oldest first. A reason may name another factory, so a contact gets none of these.

@@ -15,11 +15,19 @@ import server/saved_state
 import ./access
 import ./people
 import ./privacy
+import ./reminders
 import ./routes
 import ./state { database }
 
-// Only the rules, and a Viewer from access.viewer, can look inside a factory's rows.
-claim never uses private_rows.read_as except [access.viewer, state.State.rules]
+// Only the rules, and a Viewer from access.stet, can look inside a factory's rows.
+claim never uses private_rows.read_as except [
+  access.viewer,
+  access.viewer_for_reminders,
+  state.State.rules,
+]
+
+// Only these two jobs get a Viewer with no caller. Neither is public, or returns anything.
+claim never uses access.viewer_for_reminders except [reminders.queue_new, reminders.send]
 
 fn main() {
   system.private_file_modes()  // so that this machine's other users can't read what it saves

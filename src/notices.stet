@@ -44,6 +44,18 @@ pub fn send_all() {
 
 fn send(mailer: Mailer, site_url: Href, job: jobs.Job<Notice>) {
   Notice { user_id, factory_id, news } = job.value
+  mail_contact(mailer, site_url, job.idempotency_key, user_id, factory_id, news.subject)
+}
+
+// Sends nothing if they're no longer that factory's contact.
+pub fn mail_contact(
+  mailer: Mailer,
+  site_url: Href,
+  idempotency_key: Str,
+  user_id: Str,
+  factory_id: Str,
+  subject: Str,
+) {
   member = database.members().get(user_id) else return
   if member.disabled or database.state().contacts.get(user_id) != factory_id { return }
 
@@ -53,9 +65,9 @@ fn send(mailer: Mailer, site_url: Href, job: jobs.Job<Notice>) {
   message = smtp.Mail {
     sender: smtp.Mailbox { name: "", address: mailer.sender },
     to: [smtp.Mailbox { name: "", address }],
-    subject: news.subject,
-    text: "{news.subject}. Sign in to see where your factory stands:\n\n{link}\n",
+    subject,
+    text: "{subject}. Sign in to see where your factory stands:\n\n{link}\n",
   }
 
-  jobs.require_sent(mail.try_send_smtp(mailer.relay, job.idempotency_key, message))
+  jobs.require_sent(mail.try_send_smtp(mailer.relay, idempotency_key, message))
 }

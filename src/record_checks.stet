@@ -212,8 +212,9 @@ pub fn State.has_finding(self, factory_id: Str, raised_at: VisitNumber, topic_na
 
 fn State.has_no_leftovers(self, key: VisitKey) -> Bool {
   Topic.all.all(topic => {
+    finding: FindingKey = (key.0, key.1, topic.name)
     @has_finding(key.0, key.1, topic.name)
-      or @extensions.count_under((key.0, key.1, topic.name)) == 0
+      or (@extensions.count_under(finding) == 0 and not @reminders.has(finding))
   })
 }
 

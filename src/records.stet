@@ -1,4 +1,5 @@
 // The rows that the server saves. A form shows the message that follows each `where`.
+import json { Json }
 import time { Date }
 import tzdata
 import server/backend_uploads { SavedFile }
@@ -87,6 +88,13 @@ pub data Extension {
   reason: Reason,
   answers_before: Size,
 }
+
+pub type Urgency = near | overdue
+
+// What a factory's contacts are told once about one of a finding's deadlines.
+pub data Reminder { raised_at: VisitNumber, topic: Topic, deadline: Date, urgency: Urgency }
+
+pub Reminder is Json { is_saved = true }
 
 // What's left of an answered visit that an admin has withdrawn. `day` is the factory's day when
 // they did. The reason may name another factory, so contacts never see this.

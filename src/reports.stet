@@ -167,12 +167,13 @@ export mutation correct(
   checklist_of(visit)
 }
 
-// A later finding can have the same visit number and topic, and mustn't inherit any extensions.
-// `lines` are what the visit has now.
+// A later finding can have the same visit number and topic, and mustn't inherit any extensions or
+// reminders. `lines` are what the visit has now.
 fn clear_removed_findings(edit db: State, key: VisitKey, lines: [Line]) {
   for topic in Topic.all {
     if lines.any(line => line.raised_at == key.1 and line.topic == topic) { continue }
     _ = db.extensions.remove_range(:under((key.0, key.1, topic.name)))
+    db.reminders.remove((key.0, key.1, topic.name))
   }
 }
 

@@ -11,6 +11,7 @@ import ./notices
 import ./overview
 import ./people
 import ./photos
+import ./reminders
 import ./reports
 import ./reset
 import ./state { database }
@@ -39,6 +40,8 @@ pub fn add(edit router: backend.Router) {
   router.background(() => account_mail.send_codes(database))
   router.background(() => account_mail.send_links(database))
   router.background(() => notices.send_all())
+  router.background(() => reminders.queue_all())
+  router.background(() => reminders.send_all())
 }
 
 // Says who sent each request.

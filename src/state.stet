@@ -12,11 +12,14 @@ import server/saved_state
 import server/store
 import ../share/scoring { Line, VisitNumber }
 import ../share/topics { Topic }
-import ./records { Extension, Factory, Fix, Name, Review, Visit, Withdrawal }
+import ./records { Extension, Factory, Fix, Name, Reminder, Review, Visit, Withdrawal }
 import ./roles { Role }
 
 // A factory's id, and which of its visits this is.
 pub type VisitKey = (Text, VisitNumber)
+
+// A factory's id, the visit that raised the finding, and its topic's name.
+pub type FindingKey = (Text, VisitNumber, Text)
 
 // A factory's id, the visit that raised the finding, its topic's name, and which of its fixes this
 // is, counting from 1.
@@ -46,6 +49,9 @@ pub type State {
 
   pub withdrawals: store.Table<WithdrawalKey, Private<Withdrawal>> = store.Table(),
   pub extensions: store.Table<ExtensionKey, Private<Extension>> = store.Table(),
+
+  // The reminders that have been queued about each finding.
+  pub reminders: store.Table<FindingKey, Private<List<Reminder>>> = store.Table(),
 }
 
 pub State is store.Tables
@@ -77,7 +83,18 @@ pub State is saved_state.Stored {
   // This runs after every change, whichever mutation or job made it. If a rule is broken, nothing
   // is saved. `stet prove` shows that no mutation breaks one that has a `proved require`.
   fn rules(before: State, after: State, edit tx: saved_state.Tx) {
-    State { names, factories, contacts, visits, fixes, reviews, withdrawals, extensions } = after
+    State {
+      names,
+      factories,
+      contacts,
+      visits,
+      fixes,
+      reviews,
+      withdrawals,
+      extensions,
+      reminders,
+    } = after
+
     is_auditor = tx.role >= Role.auditor.rank()
 
     only_own_name = names.all_changes(before.names, (user_id, _, _) => user_id == tx.user_id)
@@ -208,6 +225,13 @@ pub State is saved_state.Stored {
       auditors_extend,
     )
     proved require kept_extensions
+
+    reminders_stay = reminders.all_changes(before.reminders, (key, old_row, row) => {
+      if row is none { return not after.has_finding(key.0, key.1, key.2) }
+      row?.owner == key.0 and (opened(old_row) else []).all(it => (opened(row) else []).has(it))
+    })
+
+    tx.guard_rule("a reminder is only forgotten with its finding", reminders_stay)
 
     nothing_is_left = visits.all_changes(before.visits, (key, _, _) => after.has_no_leftovers(key))
     tx.guard_rule(

@@ -434,3 +434,28 @@ test "an extension goes when a correction or a withdrawal removes its finding" {
     if is_cleared { db.extensions.clear() }
   })
 }
+
+// ## Reminders
+
+fn remind_of_wages(edit db: State, urgencies: [records.Urgency], owner: Str = "mill") {
+  deadline = day("2027-02-03")
+  sent = urgencies.map(urgency => Reminder { raised_at: 1, topic: :wages, deadline, urgency })
+  db.reminders.put(("mill", 1, "wages"), Private(owner, sent))
+}
+
+fn warn_of_wages(edit db: State) {
+  db.fixes.clear()
+  remind_of_wages(edit db, [:near])
+}
+
+test "a reminder is forgotten with its finding, and only then" {
+  expect is_allowed_after(warn_of_wages, "", db => remind_of_wages(edit db, [:near, :overdue]))
+  expect not is_allowed_after(warn_of_wages, "", db => remind_of_wages(edit db, [:overdue]))
+  expect not is_allowed("", db => remind_of_wages(edit db, [:near], owner: "forge"))
+
+  (is_withdrawn, is_cleared) = (each(true, false), each(true, false))
+  expect (is_withdrawn == is_cleared) == is_allowed_after(warn_of_wages, "ines", db => {
+    if is_withdrawn { db.visits.remove(("mill", 1)) }
+    if is_cleared { db.reminders.clear() }
+  })
+}

@@ -1,0 +1,87 @@
+// Reminds a factory's contacts of a deadline that's near, and of a finding that's overdue.
+import json { Json }
+import server/backend { Tx }
+import server/jobs
+import server/private_rows { Private }
+import ./access
+import ./history
+import ./mail_settings { Mailer }
+import ./notices
+import ./records { Reminder, Urgency }
+import ./state { database, FindingKey, State }
+
+data Letter { user_id: Text, factory_id: Text, reminders: List<Reminder> }
+
+Letter is Json { is_saved = true }
+
+data Letters {}
+
+Letters is jobs.Queue {
+  name = "reminders"
+  Value = Letter
+}
+
+// Runs until the server stops. Every time zone's midnight falls on a quarter of an hour.
+pub fn queue_all() { jobs.every(database, "reminders", 15m, queue_new) }
+
+// A reminder is noted in the change that queues its mail, so a crash can't lose or repeat it.
+fn queue_new(edit db: State, edit tx: Tx) {
+  for factory_id in db.factories.all().keys() {
+    viewer = access.viewer_for_reminders(factory_id)
+    var reminders = List<Reminder>()
+    for reminder in that_apply(db, viewer, tx.now) {
+      key: FindingKey = (factory_id, reminder.raised_at, reminder.topic.name)
+      earlier = viewer.reminders(db, key)
+      if earlier.has(reminder) { continue }
+      db.reminders.put(key, Private(factory_id, earlier + [reminder]))
+      reminders.push(reminder)
+    }
+
+    if reminders.is_empty() { continue }
+    for user_id in db.contacts.all_with_key(it => it.factory, factory_id).keys() {
+      Letters {}.add(edit tx, factory_id, Letter { user_id, factory_id, reminders: copy reminders })
+    }
+  }
+}
+
+fn that_apply(db: State, viewer: access.Viewer, now: Moment) -> List<Reminder> {
+  factory = viewer.factory(db)
+  if factory.details.is_retired { return [] }
+  today = factory.today(now)
+  history.load(db, viewer).open_findings().filter_map(finding => {
+    deadline = finding.deadline(factory)
+    is_overdue = deadline.overdue_since(today) is not none
+    if not (is_overdue or deadline.is_near(today)) { return none }
+    urgency: Urgency = if is_overdue { :overdue } else { :near }
+    Reminder {
+      raised_at: finding.line.raised_at,
+      topic: finding.line.topic,
+      deadline: deadline.day,
+      urgency,
+    }
+  })
+}
+
+// Runs until the server stops. account_mail logs what's wrong with the settings.
+pub fn send_all() {
+  (mailer, site_url) = (mail_settings.mailer(), mail_settings.site_url()) catch _ { return }
+
+  // allow(mass-assignment): only queue_new writes a letter, and its reminders are only compared.
+  Letters {}.run_calls(database, :one_peer, job => send(mailer, site_url, job))
+}
+
+// A letter may have been held up for days, so this leaves out whatever no longer applies.
+fn send(mailer: Mailer, site_url: Href, job: jobs.Job<Letter>) {
+  Letter { user_id, factory_id, reminders } = job.value
+  current = that_apply(database.state(), access.viewer_for_reminders(factory_id), Clock.now())
+  urgencies = reminders.filter(it => current.has(it)).map(it => it.urgency)
+  subject = subject_for(urgencies.has(:overdue), urgencies.has(:near)) else return
+  notices.mail_contact(mailer, site_url, job.idempotency_key, user_id, factory_id, subject)
+}
+
+table subject_for(has_overdue: Bool, has_near: Bool) -> Str? {
+  true  | true  => "A finding is overdue, and another's deadline is near"
+  true  | false => "A finding is overdue"
+  false | true  => "A finding's deadline is near"
+  false | false => none
+}

@@ -1,0 +1,194 @@
+// Each scene starts from Kiln's first visit (overdue.tests), so fire's deadline is March 31.
+import server/scenarios { Checkpoint, checkpoint, kill, last_as_reply, set_peer, start, wait }
+import ../share/topics { Topic }
+import ./extensions { extending }
+import ./factories { add_factory, retire }
+import ./findings { decide_on, fix }
+import ./main { play }
+import ./overdue { ann, auditor, correct_visit, dhaka_factory, go_to, visited_kiln, withdraw_visit }
+import ./people { contact_at, invited }
+import ./visits { record_visit }
+
+with scenarios
+
+pub const near = "A finding's deadline is near"
+pub const late = "A finding is overdue"
+pub const both = "A finding is overdue, and another's deadline is near"
+
+// What each reminder said, leaving out other mail.
+pub fn reminders_to(name: Str, since: Checkpoint) -> List<Text> {
+  mails = since.outgoing_calls("MAIL {name}@example.com")
+  mails.map(mail => Text(mail.body.cut('.').0)).filter(said => said.starts_with("A finding"))
+}
+
+// The reminders that Ann gets in the first hour of a day.
+fn early_on(month_and_day: Str) -> List<Text> {
+  since = checkpoint()
+  go_to(month_and_day, at: "00:00")
+  wait(1h)
+  reminders_to("ann", since)
+}
+
+fn in_an_hour() -> List<Text> {
+  since = checkpoint()
+  wait(1h)
+  reminders_to("ann", since)
+}
+
+fn after_restart() -> List<Text> {
+  since = checkpoint()
+  kill()
+  start([])
+  wait(1h)
+  reminders_to("ann", since)
+}
+
+test "a silent factory is reminded once before its deadline and once after, and no other is" {
+  play(() => {
+    kiln = visited_kiln()
+    forge = add_factory(auditor(), "Forge")
+    record_visit(auditor(), forge, "2027-03-01", [(:fire, :minor)])
+    _ = contact_at(forge, "bo")
+    wait(1m)
+    since = checkpoint()
+    expect early_on("03-23") == []
+    expect early_on("03-24") == [near] and after_restart() == []
+    expect early_on("03-25") == [] and early_on("03-31") == []
+    expect early_on("04-01") == [late] and after_restart() == [] and early_on("04-02") == []
+    expect last_as_reply(since.outgoing_calls("MAIL ann@example.com")).body.lines() == [
+      "A finding is overdue. Sign in to see where your factory stands:",
+      "",
+      "https://app.example/factories/{kiln}",
+    ]
+    expect since.outgoing_calls("MAIL").size == 2
+  })
+}
+
+test "each contact who isn't disabled is reminded" {
+  play(() => {
+    kiln = visited_kiln()
+    _ = contact_at(kiln, "bo")
+    auditor().send(Server.people.set_disabled(invited("cy", factory_id: kiln).1, true))
+    since = checkpoint()
+    _ = early_on("03-24")
+    expect ["ann", "bo", "cy"].map(name => reminders_to(name, since).size) == [1, 1, 0]
+  })
+}
+
+test "no reminder comes while a fix that's in time waits, and a new deadline has its own" {
+  play(() => {
+    kiln = visited_kiln()
+    fix(ann(), kiln, 1, :wages)
+    expect early_on("03-24") == [near] and early_on("03-31") == []
+    fix(ann(), kiln, 1, :fire)
+    expect early_on("04-01") == [] and early_on("05-10") == []
+    decide_on(auditor(), kiln, 1, :fire, :returned)
+    expect early_on("05-16") == [] and early_on("05-17") == [near] and early_on("05-24") == []
+    fix(ann(), kiln, 1, :fire)
+    expect early_on("05-28") == []
+    decide_on(auditor(), kiln, 1, :fire, :returned)
+    expect in_an_hour() == [late] and early_on("05-31") == []
+  })
+}
+
+test "no reminder comes for a finding that has been fixed" {
+  play(() => {
+    kiln = visited_kiln()
+    go_to("03-10")
+    for topic in [Topic.fire, :wages] {
+      fix(ann(), kiln, 1, topic)
+      decide_on(auditor(), kiln, 1, topic, :accepted)
+    }
+
+    expect ["03-24", "04-01", "05-23", "05-31"].flat_map(today => early_on(today)) == []
+  })
+}
+
+test "reminders that fall together share one mail, at the factory's own midnight" {
+  play(() => {
+    _ = dhaka_factory()
+    _ = early_on("03-31")
+    since = checkpoint()
+    go_to("03-31", at: "17:00")
+    wait(59m)
+    expect reminders_to("bo", since) == []
+    wait(1h)
+    expect reminders_to("bo", since) == [late]
+  })
+}
+
+test "one mail tells of both a deadline that's near and one that's past" {
+  play(() => {
+    kiln = visited_kiln()
+    auditor().send(extending(kiln, "2027-05-22"))
+    expect early_on("05-15") == [near] and early_on("05-23") == [both]
+  })
+}
+
+test "a reminder that's missed while the server is off follows its start, if it still applies" {
+  is_retired = each(false, true)
+  play(() => {
+    kiln = visited_kiln()
+    _ = early_on("03-19")
+    if is_retired { retire(auditor(), kiln) }
+    expect early_on("03-20") == []
+    kill()
+    go_to("04-02")
+    since = checkpoint()
+    start([])
+    wait(2h)
+    expect reminders_to("ann", since) == if is_retired { [] } else { [late] }
+  })
+}
+
+type Meanwhile = nothing | fix_sent | retired | deadline_passed
+
+test "a reminder that the mail relay held up is only sent if it still applies" {
+  meanwhile = each(Meanwhile.all)
+  play(() => {
+    kiln = visited_kiln()
+    set_peer("smtp", :down)
+    _ = early_on("03-31")
+    if meanwhile is :fix_sent { fix(ann(), kiln, 1, :fire) }
+    if meanwhile is :retired { retire(auditor(), kiln) }
+    if meanwhile is :deadline_passed { go_to("04-01") }
+    set_peer("smtp", :ok)
+    expect in_an_hour() == match meanwhile {
+      :nothing => [near]
+      :fix_sent | :retired => []
+      :deadline_passed => [late]
+    }
+  })
+}
+
+test "a deadline that a correction brings back isn't reminded of again, but a new finding's is" {
+  play(() => {
+    kiln = visited_kiln()
+    expect early_on("04-01") == [late]
+    correct_visit(kiln, 1, "2027-03-05", [(:fire, :major)])
+    expect in_an_hour() == [near]
+    correct_visit(kiln, 1, "2027-03-01", [(:fire, :major)])
+    expect in_an_hour() == []
+
+    withdraw_visit(kiln, 1)
+    record_visit(auditor(), kiln, "2027-03-01", [(:fire, :major)])
+    expect in_an_hour() == [late]
+  })
+}
+
+// The relay may be handed a mail twice, and its id then lets the mailbox drop the second.
+test "a reminder that meets a crash or a bad disk is neither lost nor made twice" {
+  set_time_limit(2m)
+  play(() => {
+    _ = visited_kiln()
+    expect early_on("03-31") == [near]
+    go_to("03-31", at: "23:50")
+    wait(9m + 58s)
+    since = checkpoint()
+    simulate(() => wait(10s))
+    wait(1h)
+    ids = since.outgoing_calls("MAIL ann@example.com").map(mail => mail.header("message-id"))
+    expect Set.of(ids).size == 1 and ids[0] != ""
+    expect reminders_to("ann", since).all(said => said == late)
+  })
+}
