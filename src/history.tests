@@ -1,10 +1,12 @@
 // Plays made-up histories through the real server, and compares each visit with a plain model. The
 // model counts visits where the app compares days, and shares none of its code.
 import calls { Edit, Seen }
-import server/scenarios { TestClient, move_clock }
+import server/scenarios { TestClient, checkpoint, move_clock, wait }
 import ../share/checklist { Check, Checklist }
 import ../share/ratings { Severity }
 import ../share/schedule
+import ./account { signed_in }
+import ./extensions { extending }
 import ./findings { decide_on, fix, standing_of }
 import ./main { play }
 import ./people { contact_at }
@@ -12,6 +14,7 @@ import ./visits { auditor_and_mill, record_visit }
 import ./factories { ListedWithdrawal, set_time_zone }
 import ./time_zones { Zone }
 import ./overview
+import ./reminders { both, late, near, reminders_to }
 import ./reports { report }
 import ./withdrawals { withdrawing }
 
@@ -114,12 +117,16 @@ data Diary {
   fixes: List<Int> = [],     // for each fix, the visit that raised its finding
   answered_on: Int? = none,  // the latest day of a fix, a decision or an admin's withdrawal
   withdrawals: List<ListedWithdrawal> = [],
+  steps: List<Step> = [],
 }
 
 // A factory's day is its clock's, but a new zone never takes it back past what has happened there.
 fn Diary.change_zone(edit self, day_by_clock: Int) {
   @today =
     max(day_by_clock, max(@entries.last()?.day else day_by_clock, @answered_on else day_by_clock))
+  for step in @steps {
+    if step.what is :extended(_) { @today = max(@today, step.day) }
+  }
 }
 
 fn Diary.next_turn(edit self) -> Int {
@@ -198,6 +205,104 @@ fn Diary.withdraw_answered(edit self) {
   @answered_on = @today
 }
 
+// ## Deadlines
+// The model lives through each day of a finding, where the app works out the answer in one go.
+
+type Done = sent | returned | extended(until: Int) | reminded(deadline: Int, is_overdue: Bool)
+
+// Something that was done about the finding that `visit` raised on `topic`.
+data Step { visit: Int, topic: Size, day: Int, what: Done }
+
+data Timing {
+  deadline: Int,
+  overdue_since: Int? = none,
+  waiting_since: Int? = none,
+  fixes: Int = 0,
+}
+
+fn Timing.has_fix_in_time(self) -> Bool { @waiting_since is some(sent) and sent <= @deadline }
+
+fn Timing.apply(edit self, day: Int, what: Done) {
+  match what {
+    :sent => {
+      @waiting_since = day
+      @fixes += 1
+    }
+    :returned => {
+      if @has_fix_in_time() and @fixes == 1 { @deadline = max(@deadline, day + 14) }
+      if @has_fix_in_time() and day > @deadline { @overdue_since = day }
+      @waiting_since = none
+    }
+    :extended(until) if until > @deadline => {
+      @deadline = until
+      @overdue_since = none
+    }
+    else => {}
+  }
+}
+
+// None unless the topic has an open finding.
+fn Diary.timing(self, topic: Size) -> Timing? {
+  (visits, topics) = @replay()
+  number = try topics[topic].open?.visit
+  raised = visits[number - 1]
+  as_raised = raised.topics[topic].open else panic("that visit raised it")
+  steps_up = [as_raised.is_major, as_raised.repeat_of is not none].count(it => it)
+  var timing = Timing { deadline: raised.day + [90, 30, 14][steps_up] }
+  for day in -3..=@today {
+    if timing.overdue_since is none and day > timing.deadline and not timing.has_fix_in_time() {
+      timing.overdue_since = day
+    }
+
+    for step in @steps {
+      if (step.visit, step.topic, step.day) == (number, topic, day) { timing.apply(day, step.what) }
+    }
+  }
+
+  timing
+}
+
+fn Diary.next_audit(self) -> Int? {
+  (visits, topics) = @replay()
+  latest = try visits.last()
+  var due = latest.day + 364 - 14 * latest.points
+  for t, model in topics {
+    open = model.open else continue
+    since = @timing(t)?.overdue_since else continue
+    days = if open.is_major or open.repeat_of is not none { 56 } else { 182 }
+    due = min(due, max(since, latest.day) + days)
+  }
+
+  due
+}
+
+// Returns what today's mail says, if there is one.
+fn Diary.remind(edit self) -> List<Text> {
+  var said = List<Bool>()
+  for topic, model in @replay().1 {
+    visit = model.open?.visit else continue
+    timing = @timing(topic) else panic("it's open")
+    is_overdue = timing.overdue_since is not none
+    is_near = timing.waiting_since is none and timing.deadline - @today <= 7
+    what = Done.reminded(timing.deadline, is_overdue)
+    is_new = not @steps.any(it => (it.visit, it.topic, it.what) == (visit, topic, what))
+    if is_new and (is_overdue or is_near) {
+      @steps.push(Step { visit, topic, day: @today, what })
+      said.push(is_overdue)
+    }
+  }
+
+  if said.is_empty() { return [] }
+  [Text(if not said.has(true) { near } else if said.has(false) { both } else { late })]
+}
+
+fn Diary.forget_removed_findings(edit self) {
+  visits = @replay().0
+  @steps.retain(step => visits.get(step.visit - 1)?.topics[step.topic].open?.visit == step.visit)
+}
+
+// ## The server beside the model
+
 fn date_of(day: Int) -> Date {
   Date.from_day_number(schedule.day("2027-03-01").day_number() + day)
 }
@@ -263,20 +368,35 @@ fn expect_same(diary: Diary, auditor: TestClient, mill: Str) {
   expect page.watched == watched.map(t => two_topics[t])
 
   :schedule(whole) = auditor.send(Server.overview.home()) else panic("they're an auditor")
-  expect whole.rows[0].due == visits.last().map(it => date_of(it.day + 364 - 14 * it.points))
+  expect page.next_audit?.by_points
+    == visits.last().map(it => date_of(it.day + 364 - 14 * it.points))
+  due = diary.next_audit().map(date_of)
+  expect whole.rows[0].due == due and page.next_audit?.due == due
+
+  for t, topic in two_topics {
+    timing = diary.timing(t)
+    shown = page.open_findings.first_where(it => it.line.topic == topic)?.deadline
+    expect shown?.day == timing.map(it => date_of(it.deadline))
+    expect shown?.overdue_since(page.today) == (timing?.overdue_since).map(date_of)
+    expect whole.overdue.any(it => it.line.topic == topic) == (timing?.overdue_since is not none)
+  }
 }
 
 type Days = Int where 0 <= it <= 2
 type Amendment = nothing | reworded(Sightings) | moved(days_ago: Days) | withdrawn
 
-// Some days pass, the time zone may change, fixes are answered, and a visit is written up. More
-// fixes are answered, and then the latest visit may be amended.
+// Counted from the deadline, or from today if that's later.
+type MoreDays = Int where -1 <= it <= 20
+
+// Some days pass, the time zone may change, fixes are answered, and a visit is written up.
+// Deadlines may be extended, more fixes are answered, and then the latest visit may be amended.
 data Round {
   days_later: Days,
   new_zone: Zone?,
   answers_before: [Answer; 2],
   days_ago: Days,
   seen: Sightings,
+  more_days: [MoreDays?; 2],
   answers_after: [Answer; 2],
   amendment: Amendment,
 }
@@ -288,6 +408,9 @@ fn answer_both(edit diary: Diary, auditor: TestClient, ann: TestClient, mill: St
     if how[t] is :ignored or (how[t] is :sent and was_waiting) { continue }
     answer(auditor, ann, mill, open.visit, two_topics[t], how[t])
     if not was_waiting { diary.fixes.push(open.visit) }
+    step = Step { visit: open.visit, topic: t, day: diary.today, what: :sent }
+    if not was_waiting { diary.steps.push(step) }
+    if how[t] is :returned { diary.steps.push(Step { ..step, what: :returned }) }
     diary.answered_on = diary.today
     if how[t] is :accepted {
       turn = diary.next_turn()
@@ -296,6 +419,20 @@ fn answer_both(edit diary: Diary, auditor: TestClient, ann: TestClient, mill: St
   }
 
   expect_same(diary, auditor, mill)
+}
+
+fn extend_both(edit diary: Diary, auditor: TestClient, mill: Str, more_days: [MoreDays?]) {
+  for t, model in diary.replay().1 {
+    visit = model.open?.visit else continue
+    deadline = diary.timing(t)?.deadline else panic("it's open")
+    until = max(deadline, diary.today) + (more_days[t] else continue)
+    extension = extending(mill, "{date_of(until)}", raised_at: visit, topic: two_topics[t])
+    is_allowed = until > deadline and until >= diary.today
+    expect is_taken(() => auditor.send(extension)) == is_allowed
+    if is_allowed {
+      diary.steps.push(Step { visit, topic: t, day: diary.today, what: :extended(until) })
+    }
+  }
 }
 
 fn amend(edit diary: Diary, auditor: TestClient, mill: Str, amendment: Amendment) {
@@ -322,18 +459,25 @@ fn amend(edit diary: Diary, auditor: TestClient, mill: Str, amendment: Amendment
   expect tries_to_correct(auditor, mill, number, filled) == diary.correct(day, seen)
 }
 
-test "histories with late, corrected and withdrawn visits match the model" (rounds: [Round; 12])
-    with scenarios {
-  set_time_limit(5m)
+// `pauses` are more days that pass before each round.
+fn play_rounds(rounds: [Round], pauses: [Int]) {
   play(() => {
-    (auditor, mill) = auditor_and_mill()
-    ann = contact_at(mill, "ann")
+    mill = auditor_and_mill().1
+    _ = contact_at(mill, "ann")
     move_clock(90m)
     var diary = Diary {}, day_in_utc = 0, zone = Zone.london
-    for round in rounds {
-      move_clock(24h * round.days_later)
-      day_in_utc += round.days_later
+    for i, round in rounds {
+      (days, since) = (round.days_later + pauses[i], checkpoint())
+      move_clock(24h * days)
+      wait(10s)
+      day_in_utc += days
       diary.today = max(diary.today, day_in_utc + zone.days_ahead)
+      if days > 0 {
+        expected = diary.remind()
+        expect reminders_to("ann", since) == expected
+      }
+
+      (auditor, ann) = (signed_in("admin"), signed_in("ann"))
       if round.new_zone is some(chosen) {
         zone = chosen
         set_time_zone(auditor, mill, zone.iana_name)
@@ -346,10 +490,36 @@ test "histories with late, corrected and withdrawn visits match the model" (roun
       filled = checklist_for(day, round.seen)
       turn = diary.next_turn()
       expect tries_to_record(auditor, mill, filled) == diary.record(day, turn, round.seen)
+      extend_both(edit diary, auditor, mill, round.more_days)
       answer_both(edit diary, auditor, ann, mill, round.answers_after)
 
       amend(edit diary, auditor, mill, round.amendment)
+      diary.forget_removed_findings()
       expect_same(diary, auditor, mill)
     }
   })
+}
+
+test "histories with late, corrected and withdrawn visits match the model" (rounds: [Round; 12])
+    with scenarios {
+  set_time_limit(5m)
+  play_rounds(rounds, [0; 12])
+}
+
+// With up to two more days, these end on both sides of each deadline and reminder.
+table Pause   | days: Int {
+  nothing     | 0
+  week        | 6
+  fortnight   | 13
+  three_weeks | 22
+  month       | 29
+  season      | 89
+}
+
+test "histories that run past their deadlines match the model" (
+  rounds: [Round; 12],
+  pauses: [Pause; 12],
+) with scenarios {
+  set_time_limit(5m)
+  play_rounds(rounds, pauses.map(pause => pause.days))
 }
