@@ -297,3 +297,14 @@ test "the schedule lists the longest overdue first, and none of a retired factor
     expect audit_due(kiln) == "none"
   })
 }
+
+test "the guide explains deadlines" with test_tabs {
+  play(() => {
+    guide = auditor().open_tab("/guide").screen()
+    expect guide.contains(
+      "90 days after the visit that raised a minor finding, 30 for a major and 14"
+    )
+    expect guide.contains("at least 14 days") and guide.contains("mailed 7 days before")
+    expect guide.contains("8 weeks after it became overdue, or 26 weeks if it's now rated minor")
+  })
+}

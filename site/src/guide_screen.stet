@@ -1,4 +1,6 @@
 // The rules, in the words that a factory would want them in.
+import ../../share/deadlines { days_after_return, days_of_warning, days_to_fix, longest_extension_days }
+import ../../share/next_audit { weeks_when_overdue }
 import ../../share/ratings { Rating }
 import ../../share/schedule { longest_weeks, shortest_weeks, weeks_per_point }
 import ../../share/topics { Topic }
@@ -34,6 +36,7 @@ view GuideScreen() at "/guide" in Shell {
       <p>
         "A visit with no findings earns {longest_weeks} weeks. Each point takes off {weeks_per_point}, down to {shortest_weeks} weeks."
       </p>
+      <DeadlineRules/>
     </div>
     <aside class="card">
       <h2>"What's checked"</h2>
@@ -44,4 +47,21 @@ view GuideScreen() at "/guide" in Shell {
       </ul>
     </aside>
   </div>
+}
+
+view DeadlineRules() {
+  <h2>"Every finding has a deadline"</h2>
+  <p>
+    "A fix is due {days_to_fix(:minor)} days after the visit that raised a minor finding, {days_to_fix(:major)} for a major and {days_to_fix(:critical)} for a critical. A repeat goes by its raised rating, and later visits never move a deadline. An open finding is overdue from the next day, by the factory's own clock."
+  </p>
+  <p>
+    "Send a fix by the deadline, and the finding isn't overdue while that waits for the auditor. If it's the first fix and is returned, you have at least {days_after_return} days from then. If a later one is returned after the deadline, the finding is overdue from that day. A late fix ends nothing until it's accepted."
+  </p>
+  <p>
+    "The auditor can extend a deadline to as much as {longest_extension_days} days ahead, and the finding's page says why. Contacts are mailed {days_of_warning} days before a deadline if no fix is waiting, and when a finding becomes overdue."
+  </p>
+  <h2>"An overdue finding brings the auditor back sooner"</h2>
+  <p>
+    "It calls for an audit {weeks_when_overdue(:major)} weeks after it became overdue, or {weeks_when_overdue(:minor)} weeks if it's now rated minor, counting from the latest visit if that's later. The audit is due on the earliest of those days and the day that the points give, so an accepted fix or an extension can move it back. Being overdue adds no points, and makes no repeat."
+  </p>
 }
