@@ -1,5 +1,7 @@
 #!/usr/bin/env python3
-"""Fills the built server with more factories than one auditor could visit, sends the largest fix, and withdraws its visit."""
+"""Fills the built server with more factories than one auditor could visit, sends the largest fix,
+extends a deadline a day at a time for a year, and withdraws their visit."""
+import datetime
 import http.client
 import json
 import os
@@ -89,6 +91,24 @@ def check_largest_fix(contact, factory_id):
     assert contact.request("GET", f"/photos/{factory_id}/1/fire/1/3") == photo
 
 
+def check_most_extensions(auditor, factory_id):
+    def finding():
+        return auditor.call("findings/one", factory_id=factory_id, raised_at=1, topic="wages")
+
+    page = finding()
+    deadline = page["deadline"]["day"]
+    for days in range(1, 366):
+        until = str(datetime.date.fromisoformat(page["today"]) + datetime.timedelta(days))
+        seen = {"standing": page["standing"], "deadline": deadline}
+        auditor.call("extensions/extend", seen=seen, until=until, reason=LONGEST_NOTE)
+        deadline = until
+
+    started = time.monotonic()
+    page = finding()
+    print(f"A finding with 365 extensions took {time.monotonic() - started:.3f} s.")
+    assert page["deadline"]["day"] == deadline and len(page["events"]) == len(VISIT_DAYS) + 365
+
+
 def check_largest_withdrawal(admin, contact, factory_id):
     def standing(topic):
         return contact.call("findings/one", factory_id=factory_id, raised_at=1, topic=topic)["standing"]
@@ -121,6 +141,7 @@ def main():
         check_schedule(auditor)
         contact = invite_contact(auditor, factory_ids[0])
         check_largest_fix(contact, factory_ids[0])
+        check_most_extensions(auditor, factory_ids[0])
         check_largest_withdrawal(auditor, contact, factory_ids[0])
     finally:
         server.terminate()
