@@ -34,6 +34,47 @@ pub fn deadline(
   fixes: [SentFix],
   extensions: [MoreTime],
 ) -> Deadline {
+  spec usual_day = raised_on.day_number() + match rating {
+    :minor => 90
+    :major => 30
+    :critical => 14
+  }
+
+  spec day_number = result.day.day_number()
+
+  // The deadline is the latest of the usual day, each extension, and 14 days after the return of a
+  // first fix that was in time.
+  spec after_return = if fixes.first() is some(first)
+      and first.returned_on is some(returned)
+      and (first.sent_on.day_number() <= usual_day
+        or any it in extensions { not it.is_after_return and first.sent_on <= it.until }) {
+    returned.day_number() + 14
+  } else {
+    usual_day
+  }
+
+  claim usual_day <= day_number and after_return <= day_number
+  claim every it in extensions { it.until <= result.day }
+  claim day_number == usual_day
+    or after_return == day_number
+    or any it in extensions { it.until == result.day }
+
+  // It's overdue from the next day, or from the later return of a fix that was in time. Only such a
+  // fix that's still waiting holds it for longer.
+  claim if result.overdue_from is some(from) {
+    result.day < from
+      and (from.day_number() == day_number + 1
+        or any fix in fixes { fix.sent_on <= result.day and fix.returned_on == from })
+  } else {
+    any fix in fixes { fix.sent_on <= result.day and fix.returned_on is none }
+  }
+
+  // A factory is never blamed for the time that the auditor takes over a fix that was in time.
+  claim if fixes.last() is some(last) and last.sent_on <= result.day {
+    result.overdue_from is not some(from)
+      or (last.returned_on is some(returned) and returned <= from)
+  }
+
   usual = days_after(raised_on, days_to_fix(rating))
   var day = extended(usual, extensions)
   if fixes.first() is some(first)
@@ -50,6 +91,9 @@ pub fn deadline(
 }
 
 fn extended(usual: Date, extensions: [MoreTime]) -> Date {
+  claim usual <= result and every it in extensions { it.until <= result }
+  claim result == usual or any it in extensions { it.until == result }
+
   var day = usual
   for extension in extensions { day = max(day, extension.until) }
   day
@@ -69,4 +113,14 @@ pub fn Deadline.days_overdue(self, today: Date) -> Int {
 // Whether time is running out, with no fix waiting.
 pub fn Deadline.is_near(self, today: Date) -> Bool {
   @overdue_from is not none and 0 <= time.days_between(today, @day) <= days_of_warning
+}
+
+// Silence doesn't pay: with no fix and no extension, any finding is overdue within 91 days, and
+// stays so. Nor is it ever overdue in its first two weeks.
+pub proof fn an_ignored_finding_becomes_overdue(raised_on: Date, rating: Rating, today: Date) {
+  spec days = today.day_number() - raised_on.day_number()
+  claim if deadline(raised_on, rating, [], []) returns it {
+    (days <= 90 or it.overdue_since(today) is not none)
+      and (days > 14 or it.overdue_since(today) is none)
+  }
 }

@@ -21,9 +21,31 @@ fn Overdue.calls_for(self, visited: Date) -> Date {
 pub data NextAudit { due: Date, by_points: Date, causes: List<Overdue> }
 
 pub fn NextAudit.new(visited: VisitDay, points: Size, overdue: [Overdue]) -> NextAudit {
+  claim result.by_points == schedule.due_day(visited, points)
+
+  // It's the earliest of the points' day and those that the findings call for.
+  claim every it in overdue { result.due.day_number() <= called_for(it, visited) }
+  claim result.due == result.by_points or not result.causes.is_empty()
+  claim every it: Overdue {
+    result.causes.has(it)
+      == (overdue.has(it)
+        and result.due < result.by_points
+        and called_for(it, visited) == result.due.day_number())
+  }
+
+  // Being overdue never puts an audit off, or brings it to less than 8 weeks after the visit.
+  claim result.due <= result.by_points
+  claim result.due == result.by_points or result.due.day_number() >= visited.day_number() + 56
+
   by_points = schedule.due_day(visited, points)
   var due = by_points
   for finding in overdue { due = min(due, finding.calls_for(visited)) }
   causes = overdue.filter(finding => due < by_points and finding.calls_for(visited) == due)
   NextAudit { due, by_points, causes }
+}
+
+// The rule as NOTES.md has it, for the claims above.
+spec fn called_for(finding: Overdue, visited: Date) -> Int {
+  is_minor = finding.line.severity == :minor and finding.line.repeat_of is none
+  max(finding.since.day_number(), visited.day_number()) + if is_minor { 182 } else { 56 }
 }

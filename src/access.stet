@@ -106,6 +106,12 @@ pub spec fn are_attempts_at(
 
 // The extensions of one finding's deadline, oldest first.
 pub fn Viewer.extensions(self, db: State, raised_at: VisitNumber, topic: Topic) -> List<Extension> {
+  claim every number in 1..=result.size {
+    db.extension((@factory_id(), raised_at, topic.name, number)) == result[number - 1]
+  }
+
+  claim db.extension((@factory_id(), raised_at, topic.name, result.size + 1)) is none
+
   var found = List<Extension>()
   while db.extensions.get((@factory_id(), raised_at, topic.name, found.size + 1)) is some(row) {
     found.push(@open(row))

@@ -21,6 +21,26 @@ export mutation extend(
   until: Date,
   reason: Reason,
 ) {
+  // What's saved is as the auditor entered it, for the finding that they saw, and its new day is
+  // from the factory's today to 365 days ahead.
+  claim every key: ExtensionKey {
+    identical(db.extensions.row(key), (old db).extensions.row(key))
+      or ((old db).extensions.row(key) is none
+        and db.extensions.row(key)?.owner == key.0
+        and key.0 == seen.value.standing.factory_id
+        and key.1 == seen.value.standing.line.raised_at
+        and key.2 == seen.value.standing.line.topic.name
+        and db.extension(key) is some(it)
+        and (it.auditor_id, it.until, it.reason) == (tx.user_id, until, reason))
+  }
+
+  claim if succeeds and (old db).factory(seen.value.standing.factory_id) is some(factory) {
+    0 <= until.day_number() - factory.today(tx.now).day_number() <= 365
+  }
+
+  // So it changes no points, and isn't an answer.
+  claim identical(db, State { ..old db, extensions: db.extensions })
+
   Standing { factory_id, line, .. } = seen.value.standing
   viewer = access.viewer(db, User.of_staff(staff), factory_id)
   finding = findings.current_finding(db, viewer, line)

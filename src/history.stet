@@ -3,6 +3,7 @@ import time { Date }
 import ../share/deadlines { Deadline, MoreTime, SentFix }
 import ../share/next_audit { NextAudit, Overdue }
 import ../share/ratings { Rating }
+import ../share/schedule
 import ../share/scoring { Earlier, Line, Past, VisitNumber }
 import ../share/topics { Topic }
 import ./access { Attempt, Viewer }
@@ -50,6 +51,15 @@ pub fn Finding.acceptance(self) -> Review? {
 // Deadlines aren't saved, but worked out from what has happened. Only an open finding has one.
 pub fn Finding.deadline(self, factory: Factory) -> Deadline {
   require @status() is not :fixed
+
+  // It's never overdue while a fix that was sent by its deadline waits for the auditor.
+  claim every today: Date {
+    if @attempts.last() is some(latest)
+        and latest.review is none
+        and latest.fix.sent_on(factory) <= result.day {
+      result.overdue_since(today) is none
+    }
+  }
 
   fixes = @attempts.map(it => {
     SentFix { sent_on: it.fix.sent_on(factory), returned_on: it.review?.day }
@@ -181,6 +191,16 @@ pub fn History.open_findings(self) -> List<Finding> {
 
 // None is due before the first visit, or once the factory is no longer audited.
 pub fn History.next_audit(self, factory: Factory, today: Date) -> NextAudit? {
+  claim (result is none) == (factory.details.is_retired or @visits.is_empty())
+
+  // Whatever is overdue, the points' day is the latest visit's own. The audit is never after that,
+  // and if it's before, it's at least 8 weeks after the visit.
+  claim if result is some(next) and @visits.last() is some(latest) {
+    next.by_points == schedule.due_day(latest.day, scoring.points(latest.lines))
+      and next.due <= next.by_points
+      and (next.due == next.by_points or next.due.day_number() >= latest.day.day_number() + 56)
+  }
+
   if factory.details.is_retired { return none }
   latest = try @visits.last()
   overdue = @findings.filter_map(it => {

@@ -20,7 +20,7 @@ import ./photos
 import ./records { Name, Verdict }
 import ./reports
 import ./roles { Role }
-import ./state { FixKey, State, VisitKey }
+import ./state { ExtensionKey, FixKey, State, VisitKey }
 
 // The user is no auditor, and the stores agree on their factory, on names and on who belongs where.
 // This doesn't call access.stet, or a slip there would change the promise along with the code.
@@ -35,6 +35,9 @@ spec fn agree_on(a: State, b: State, factory_id: Str) -> Bool {
   identical(a.factories.row(factory_id), b.factories.row(factory_id))
     and (every key: VisitKey {
       if key.0 == factory_id { identical(a.visits.row(key), b.visits.row(key)) }
+    })
+    and (every key: ExtensionKey {
+      if key.0 == factory_id { identical(a.extensions.row(key), b.extensions.row(key)) }
     })
     and every key: FixKey {
       if key.0 == factory_id {
@@ -268,6 +271,22 @@ proof fn same_visits(a: State, b: State, viewer: Viewer) {
   }
 }
 
+proof fn same_extensions(a: State, b: State, viewer: Viewer, raised_at: VisitNumber, topic: Topic) {
+  require agree_on(a, b, viewer.factory_id())
+  claim if viewer.extensions(a, raised_at, topic) returns x
+      and viewer.extensions(b, raised_at, topic) returns y {
+    identical(x, y)
+  }
+
+  if viewer.extensions(a, raised_at, topic) returns in_a
+      and viewer.extensions(b, raised_at, topic) returns in_b {
+    next: ExtensionKey = (viewer.factory_id(), raised_at, topic.name, min(in_a.size, in_b.size) + 1)
+    prove a.extension(next) == b.extension(next)
+    prove in_a.size == in_b.size
+    prove every i in 0..in_a.size { in_a[i] == in_b[i] }
+  }
+}
+
 proof fn same_history(a: State, b: State, viewer: Viewer) {
   require agree_on(a, b, viewer.factory_id())
   claim if history.load(a, viewer) returns x and history.load(b, viewer) returns y {
@@ -285,6 +304,17 @@ proof fn same_history(a: State, b: State, viewer: Viewer) {
     }
   } by {
     same_attempts(a, b, viewer, raised_at, topic)
+  }
+
+  prove every raised_at: VisitNumber {
+    every topic: Topic {
+      if viewer.extensions(a, raised_at, topic) returns x
+          and viewer.extensions(b, raised_at, topic) returns y {
+        identical(x, y)
+      }
+    }
+  } by {
+    same_extensions(a, b, viewer, raised_at, topic)
   }
 }
 

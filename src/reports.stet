@@ -12,7 +12,7 @@ import ./history
 import ./notices
 import ./records { Observation, Reason, Visit, Withdrawal }
 import ./scoring_proof
-import ./state { FixKey, State, VisitKey }
+import ./state { ExtensionKey, FixKey, State, VisitKey }
 import ./visits { VisitForm }
 
 // What the reader can do if the visit was entered wrongly.
@@ -170,6 +170,14 @@ export mutation correct(
 // A later finding can have the same visit number and topic, and mustn't inherit any extensions or
 // reminders. `lines` are what the visit has now.
 fn clear_removed_findings(edit db: State, key: VisitKey, lines: [Line]) {
+  claim identical(db, State { ..old db, extensions: db.extensions, reminders: db.reminders })
+  claim every it: ExtensionKey {
+    identical(db.extensions.row(it), (old db).extensions.row(it))
+      or (db.extensions.row(it) is none
+        and (it.0, it.1) == key
+        and not lines.any(line => line.raised_at == key.1 and line.topic.name == it.2))
+  }
+
   for topic in Topic.all {
     if lines.any(line => line.raised_at == key.1 and line.topic == topic) { continue }
     _ = db.extensions.remove_range(:under((key.0, key.1, topic.name)))

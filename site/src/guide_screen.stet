@@ -1,5 +1,7 @@
 // The rules, in the words that a factory would want them in.
-import ../../share/deadlines { days_after_return, days_of_warning, days_to_fix, longest_extension_days }
+import ../../share/deadlines {
+  days_after_return, days_of_warning, days_to_fix, longest_extension_days,
+}
 import ../../share/next_audit { weeks_when_overdue }
 import ../../share/ratings { Rating }
 import ../../share/schedule { longest_weeks, shortest_weeks, weeks_per_point }
