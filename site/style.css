@@ -41,6 +41,7 @@ a.row-link { font-weight: 600 }
 .due { font-size: 1.875rem; line-height: 1.25; letter-spacing: -.02em }
 .due-day { display: inline-block; min-width: 6.5rem }
 .deadline { margin: 0 }
+hgroup .deadline { margin-top: .375rem }
 .points { min-width: 4rem; text-align: end; font-weight: 600 }
 
 @media print { .screen-only { display: none } }

@@ -25,7 +25,7 @@ pub view ExtendButton(standing: Standing, deadline: Date, today: Date) {
           @is_open = false
         }
       >
-        <p>"It's now {locale.date(deadline, :long)}. An extension can't be taken back."</p>
+        <p>"The deadline is {locale.date(deadline, :long)}. An extension can't be taken back."</p>
         <Field
           label="New deadline"
           name="until"

@@ -62,9 +62,9 @@ view Outcome(report: Report) {
     <div>
       <h2 class="eyebrow">
         if report.is_latest {
-          "This visit sets the next for"
+          "Its points set the next visit for"
         } else {
-          "This visit set the next for"
+          "Its points had set the next visit for"
         }
       </h2>
       <strong class="due">
