@@ -1,6 +1,6 @@
 # The Finding That Came Back
 
-A portal for a traveling auditor and the factories that they visit. The auditor records findings against twelve fixed topics. Each factory answers its own with a description and photos, which the auditor accepts or returns. A problem that comes back after an accepted fix is rated a step higher, and each factory is shown when its next audit is due and why. NOTES.md has the rules.
+A portal for a traveling auditor and the factories that they visit. The auditor records findings against twelve fixed topics. Each factory answers its own with a description and photos, which the auditor accepts or returns. A problem that comes back after an accepted fix is rated a step higher. Every finding has a deadline, with reminders by mail, and one that's overdue brings the auditor back sooner. Each factory is shown when its next audit is due and why. NOTES.md has the rules.
 
 ## Starting it
 It's written in Stet, and needs Node 22.15 or later to develop. The tests also use Chromium and Python 3.
@@ -13,7 +13,7 @@ Sign in at http://127.0.0.1:8081, and set your name under your account. Then add
     stet prove             # the claims
     stet accept            # records the saved types, after they change
 
-- share/ has the scoring and the schedule, which the server and the page both use. Start at share/scoring.stet.
+- share/ has the scoring, the deadlines and the schedule, which the server and the page both use. Start at share/scoring.stet.
 - src/ is the server. src/state.stet has the tables and their rules, and src/access.stet says who may see and do what. The longer proofs are in harms.stet, soundness.stet, past_proof.stet, scoring_proof.stet and privacy.stet, and none of those is run.
 - site/ is the page, which starts in site/src/app.stet.
 
@@ -32,35 +32,46 @@ All of this relies on Stet's store and sign-in working as documented. It says wh
 
 **What's saved,** for today's mutations. No save checks these again.
 - A visit has the day, summary and findings that its auditor entered. A corrected one keeps its auditor and when it was first saved, and says who corrected it.
+- An extension changes nothing else that's stored about a factory, so it's no answer and changes no points. It has the day and reason that were entered, for the finding that was named, and that day is from the factory's today to 365 days ahead. That it's after the deadline, and that the finding is open, is only tested.
 - A decision has the verdict that was given, its moment, and the factory's day.
 - An admin's withdrawal of an answered visit removes that visit, and the fixes and decisions of the findings that it raised. It leaves every other visit, fix and decision as it was. That the screens then show the factory as if the visit had never been recorded is only tested.
 
 **Points and the next audit,** for any findings. That each screen gives these sums the right visit is only tested.
-- A repeat costs more points than a first finding of the same severity, and brings the next audit forward unless that's already four weeks away.
+- A repeat costs more points than a first finding of the same severity, and brings the points' day forward unless that's already four weeks away.
 - A finding that's ignored keeps at least the points that it had, so long as its topic has no other open finding, which the rules above see to. It can still cost less than a fix that doesn't last.
-- The next audit is 52 weeks after a visit, less two for each point, and at least four. That the ratings are worth 1, 3 and 6 is only tested.
+- The points give a day 52 weeks after a visit, less two for each point, and at least four. That the ratings are worth 1, 3 and 6 is only tested.
+- The audit is due on the earliest of that day and those that the overdue findings call for, and its causes are just the findings that set an earlier one. Picking out the overdue findings is only tested.
+- Whatever is overdue, the points' day comes from the latest visit's own points. The audit is never after it, and if it's before, it's at least 8 weeks after that visit. None is due at a factory that's no longer audited.
+
+**Deadlines,** for any fixes and extensions. That each finding's sum is given the right visit, rating, fixes and extensions is only tested.
+- A deadline is the latest of the usual 90, 30 or 14 days, each extension, and 14 days after the return of a first fix that was in time.
+- A finding is never overdue while its latest fix waits for the auditor, if that was sent by the deadline.
+- Otherwise it's overdue from the day after the deadline, or from the later return of a fix that was in time. With no fix or extension, that's between 15 and 91 days after the visit.
 
 **Who may change what,** for every mutation.
 - Only an auditor adds or edits a factory, says who belongs to one, or records, corrects or withdraws a visit.
 - Only a factory's own contact sends a fix for it.
 - Only an auditor who didn't write a fix, and isn't that factory's contact, accepts or returns it.
+- Only an auditor extends a deadline, and in their own name. An extension is never changed, and is only removed once its finding has been.
 - No fix or decision is ever changed. One is only removed when an admin withdraws the visit that raised its finding, and that always adds an entry.
 - An entry has that visit's day, that admin, the factory's day and how many fixes went, and is never changed or removed. That it has the reason as it was typed is only tested.
 
 **Who may see what.**
-- Apart from the store's own rules, code can only look inside a factory's details, visits, fixes, decisions and entries through `access.viewer`, which lets in just auditors and that factory's contacts. That doesn't hide the rows' keys, which say how many visits and entries a factory has, and which topics it has answered.
-- No reply or refusal to a contact depends on another factory's details, visits, fixes or decisions, or on whether it exists. Nor does one depend on any withdrawal's entry, even at their own factory. That covers each query that a contact may call, which photo they get, and sending a fix, trying to decide on one and changing their name.
+- Apart from the store's own rules, code can only look inside a factory's details, visits, fixes, decisions, extensions, reminders and entries through `access.viewer`, which lets in just auditors and that factory's contacts. The one exception is the two jobs that queue and send reminders, and what they mail is only tested. That doesn't hide the rows' keys, which say how many visits and entries a factory has, and which topics it has answered, had extended or been reminded of.
+- No reply or refusal to a contact depends on another factory's details, visits, fixes, decisions, extensions or reminders, or on whether it exists. Nor does one depend on any withdrawal's entry, even at their own factory. That covers each query that a contact may call, which photo they get, and sending a fix, trying to decide on one and changing their name.
 - That second proof doesn't cover people's names, who belongs where or is disabled, signing in, mail, how long a reply takes, or the counter that a factory's id starts with. For photos, sending a fix and the names of a factory's contacts, it starts at the function that the route hands the rows to. A test fails for any route that a contact can call, until src/privacy.stet has a proof for it or src/privacy.tests lists it as left out, with the reason.
 
 ## What's only checked or tested
-- **Checked at every save, and not proved:** that only an auditor sets someone else's name.
-- **Tested against a plain model:** made-up histories, with late write-ups, corrections, withdrawals of answered and unanswered visits, changes of time zone, and fixes that are accepted before and after a visit on its day. The model also checks that a repeat points to the latest fix, and which topics are shown as watched.
-- **Tested:** that no route tells one factory about another or its people, that a withdrawal's reason reaches no contact or mail, which contacts a factory's page names, roles and invitations, the figures on each screen, stale screens, people acting at once, lost replies, crashes, time zones, the limits on text and photos, and mail. A script runs 200 factories, the largest fix and a withdrawal of 221 fixes through the built server.
+- **Checked at every save, and not proved:** that only an auditor sets someone else's name, that a removed finding leaves no extension or reminder behind, and that a reminder isn't forgotten before then.
+- **Tested against a plain model:** made-up histories, with late write-ups, corrections, withdrawals of answered and unanswered visits, changes of time zone, and fixes that are accepted before and after a visit on its day. The model also checks that a repeat points to the latest fix, and which topics are shown as watched. It lives through each day of histories that run for months, and checks each deadline, extension and reminder, what's overdue, and the next audit.
+- **Tested:** that no route tells one factory about another or its people, that a withdrawal's reason reaches no contact or mail, which contacts a factory's page names, roles and invitations, the figures on each screen, stale screens, people acting at once, lost replies, crashes, time zones, the limits on text and photos, mail, and reminders through restarts and outages. A script runs 200 factories with 2,400 overdue findings, the largest fix, 365 extensions and a withdrawal of 221 fixes through the built server.
 - Nothing about the page is proved.
 
 ## Good to know
 - Only a factory's latest visit can be withdrawn. To reach an earlier one, withdraw the later ones first, and then record them again. Any fixes for their findings go with them.
 - A fix that's accepted on a visit's day, before the visit is saved, counts as having come first. So if the auditor saw the problem that morning, it's a repeat, and they can't overrule it.
+- Deadlines are worked out from what's saved, so findings from before there were any have them too. After that upgrade, old findings may be overdue at once, and their factories get one reminder each.
+- The server looks for reminders every quarter of an hour. If it crashes just as the relay takes a mail, it hands that mail over again with the same id, and some mailboxes then show both.
 - Admins can demote or disable each other. Auditors can invite, move and disable contacts.
 - Photos are kept as they were sent, including any place or time that the camera saved in them. Each person can upload 2 GB in all, and that's only freed when an admin withdraws the visit that a photo answered.
 - A visit's form is kept on the device while it's being filled in or corrected, but opening and saving it need a connection.

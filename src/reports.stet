@@ -220,10 +220,15 @@ export mutation withdraw_answered(
     }
   }
 
-  // Nothing else changes but the entries, so no other table gets a copy of the reason.
+  // Only the entries gain any text, so no other table gets a copy of the reason.
   claim identical(db.names, old db.names)
     and identical(db.factories, old db.factories)
     and identical(db.contacts, old db.contacts)
+
+  claim every key: ExtensionKey {
+    identical(db.extensions.row(key), (old db).extensions.row(key))
+      or (db.extensions.row(key) is none and (key.0, key.1) == withdrawn)
+  }
 
   (user, factory_id, number) = (User.of_staff(staff), seen.value.factory_id, seen.value.number)
   if not access.is_admin(user) {
