@@ -1,5 +1,6 @@
 // Reminds a factory's contacts of a deadline that's near, and of a finding that's overdue.
 import json { Json }
+import time { Date }
 import server/backend { Tx }
 import server/jobs
 import server/private_rows { Private }
@@ -10,7 +11,8 @@ import ./notices
 import ./records { Reminder, Urgency }
 import ./state { database, FindingKey, State }
 
-data Letter { user_id: Text, factory_id: Text, reminders: List<Reminder> }
+// `day` is the factory's day when it was queued.
+data Letter { user_id: Text, factory_id: Text, day: Date, reminders: List<Reminder> }
 
 Letter is Json { is_saved = true }
 
@@ -28,8 +30,9 @@ pub fn queue_all() { jobs.every(database, "reminders", 15m, queue_new) }
 fn queue_new(edit db: State, edit tx: Tx) {
   for factory_id in db.factories.all().keys() {
     viewer = access.viewer_for_reminders(factory_id)
+    day = viewer.factory(db).today(tx.now)
     var reminders = List<Reminder>()
-    for reminder in that_apply(db, viewer, tx.now) {
+    for reminder in that_apply(db, viewer, day) {
       key: FindingKey = (factory_id, reminder.raised_at, reminder.topic.name)
       earlier = viewer.reminders(db, key)
       if earlier.has(reminder) { continue }
@@ -39,15 +42,19 @@ fn queue_new(edit db: State, edit tx: Tx) {
 
     if reminders.is_empty() { continue }
     for user_id in db.contacts.all_with_key(it => it.factory, factory_id).keys() {
-      Letters {}.add(edit tx, factory_id, Letter { user_id, factory_id, reminders: copy reminders })
+      Letters {}.add(edit tx, factory_id, Letter {
+        user_id,
+        factory_id,
+        day,
+        reminders: copy reminders,
+      })
     }
   }
 }
 
-fn that_apply(db: State, viewer: access.Viewer, now: Moment) -> List<Reminder> {
+fn that_apply(db: State, viewer: access.Viewer, today: Date) -> List<Reminder> {
   factory = viewer.factory(db)
   if factory.details.is_retired { return [] }
-  today = factory.today(now)
   history.load(db, viewer).open_findings().filter_map(finding => {
     deadline = finding.deadline(factory)
     is_overdue = deadline.overdue_since(today) is not none
@@ -70,10 +77,12 @@ pub fn send_all() {
   Letters {}.run_calls(database, :one_peer, job => send(mailer, site_url, job))
 }
 
-// A letter may have been held up for days, so this leaves out whatever no longer applies.
+// A letter may have been held up for days, so this leaves out whatever no longer applies. It
+// never goes by an earlier day than its own, or a clock that's set back would lose it for good.
 fn send(mailer: Mailer, site_url: Href, job: jobs.Job<Letter>) {
-  Letter { user_id, factory_id, reminders } = job.value
-  current = that_apply(database.state(), access.viewer_for_reminders(factory_id), Clock.now())
+  Letter { user_id, factory_id, day, reminders } = job.value
+  (db, viewer) = (database.state(), access.viewer_for_reminders(factory_id))
+  current = that_apply(db, viewer, max(day, viewer.factory(db).today(Clock.now())))
   urgencies = reminders.filter(it => current.has(it)).map(it => it.urgency)
   subject = subject_for(urgencies.has(:overdue), urgencies.has(:near)) else return
   notices.mail_contact(mailer, site_url, job.idempotency_key, user_id, factory_id, subject)

@@ -2,7 +2,7 @@
 import server/scenarios { Checkpoint, checkpoint, kill, last_as_reply, set_peer, start, wait }
 import ../share/topics { Topic }
 import ./extensions { extending }
-import ./factories { add_factory, retire }
+import ./factories { add_factory, retire, set_time_zone }
 import ./findings { decide_on, fix }
 import ./main { play }
 import ./overdue { ann, auditor, correct_visit, dhaka_factory, go_to, visited_kiln, withdraw_visit }
@@ -158,6 +158,24 @@ test "a reminder that the mail relay held up is only sent if it still applies" {
       :fix_sent | :retired => []
       :deadline_passed => [late]
     }
+  })
+}
+
+test "a reminder isn't lost if the factory's day goes back before it's sent" {
+  play(() => {
+    kiln = visited_kiln()
+    set_peer("smtp", :down)
+    _ = early_on("04-01")
+    if each(true, false) {
+      go_to("03-31", at: "23:55")
+    } else {
+      set_time_zone(auditor(), kiln, "America/Mexico_City")
+    }
+
+    set_peer("smtp", :ok)
+    since = checkpoint()
+    wait(24h)
+    expect reminders_to("ann", since).count(said => said == late) == 1
   })
 }
 
