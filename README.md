@@ -3,7 +3,7 @@
 A portal for a traveling auditor and the factories that they visit. The auditor records findings against twelve fixed topics. Each factory answers its own with a description and photos, which the auditor accepts or returns. A problem that comes back after an accepted fix is rated a step higher. Every finding has a deadline, with reminders by mail, and one that's overdue brings the auditor back sooner. Each factory is shown when its next audit is due and why. NOTES.md has the rules.
 
 ## Starting it
-It's written in Stet, and needs Node 22.15 or later to develop. The tests also use Chromium, Python 3 and flock.
+It's written in Stet, and needs Node 22.15 or later to develop. The tests also use Chromium and Python 3.
 
     ADMIN_EMAIL=you@example.com ADMIN_PASSWORD='a long password' stet run --watch
 

@@ -2,7 +2,6 @@
 """Fills the built server with more factories than one auditor could visit, sends the largest fix,
 extends a deadline a day at a time for a year, and withdraws their visit."""
 import datetime
-import fcntl
 import http.client
 import json
 import os
@@ -149,7 +148,4 @@ def main():
         server.wait()
 
 
-# This takes turns with play.sh, which says why.
-with open(os.environ["PROGRAM"]) as program:
-    fcntl.flock(program, fcntl.LOCK_EX)
-    main()
+main()
