@@ -1,9 +1,7 @@
 # Notes
 
 ## Open questions
-1. Should a visit that's written up late give the factory its full time? Deadlines count from the visit's day, as the ticket says, so a critical finding that's saved 15 days late is overdue before the factory can read it. An auditor can extend it.
-2. If a fix that was in time is returned four days after the deadline, is its finding 1 day overdue that day, or 4? It's shown and listed as 1, since it wasn't overdue while the fix waited.
-3. Should an extension make a late fix that's still waiting count as in time? It does, since that fix was then sent by the deadline. So if it's the first, returning it gives 14 days. An extension that comes after the return doesn't.
+None.
 
 ## Rules that always hold
 
@@ -33,6 +31,11 @@
 - Being overdue adds no points and makes no repeat.
 - An extension is never changed. It goes when a correction or a withdrawal removes its finding, and only then.
 
+### Mail about a fix
+- A fix that's saved gets its mail even if the server restarts first, and one that's refused gets none.
+- Trouble with mail never stops a fix from being saved, and never changes a deadline, the points or the next audit.
+- The mail only goes to an auditor or an admin who isn't disabled, and never has the fix's words or photos.
+
 ### Withdrawals
 - After a withdrawal, the factory's findings, points, watched topics and next audit are as if that visit had never been recorded.
 - Earlier visits' findings keep every fix and decision, even one made since the withdrawn visit.
@@ -58,9 +61,13 @@
 - An open minor finding becomes major if the auditor sees it again and rates it so. No later visit lowers it.
 - Ignoring a finding can cost less than a fix that doesn't last. A major that's left open stays at 3 points, and one that's fixed and comes back is 6.
 - A problem that keeps coming back is raised one step each time from what the auditor chose, and no further.
+- Under each open finding, the visit's form shows what an auditor wrote at the last visit that saw it. A correction's form goes by the visits before its own. The form calls the finding by the rating on its badge, which follows what the auditor chooses.
 - A finding needs a description, and a returned fix needs a note. Each text can have 2,000 characters, and a fix can have four photos of 10 MB.
+- Deadlines count from the visit's day, however late it's written up. So a finding can be overdue before its factory can read it.
+- A finding is 1 day overdue on the day that it becomes so, even if its deadline was several days before.
 - Returning a finding's first fix, if that was sent by the deadline, moves the deadline to 14 days after the return, if that's later. If a later fix that was sent by the deadline is returned after it, the finding is overdue from that day.
 - An auditor may extend an open finding's deadline, even an overdue one's. The new day is after the deadline, and from today to 365 days ahead. It takes a reason, which can't be blank and has 2,000 characters at most. The finding's page shows the factory who gave each one, when, the new day and why.
+- An extension makes a waiting fix count as in time, if that was sent by the new day. So if it's the first, returning it gives 14 days. An extension that comes after the return doesn't.
 - Each open finding shows its deadline, and the days left or overdue. If a fix that was in time is still waiting after the deadline, it says that instead. On a phone, open findings come before the sum of points.
 - When overdue findings set a day before the points' day, the factory's page names them, and gives the points' day too. While anything is overdue, it only credits repeats with moving the points' day. Reports and the visit's form show the points' day, and say so.
 - The auditor's schedule lists every overdue finding, longest overdue first.
@@ -75,3 +82,7 @@
 - Contacts are mailed when a visit is recorded, corrected or withdrawn, when a fix is accepted or returned, and when a deadline is extended. The mail has a link, and none of what was written.
 - Contacts are reminded, within the hour, when a finding with no fix waiting comes within 7 days of its deadline, and when a finding becomes overdue. A factory's reminders that fall together share one mail, which names no finding.
 - Each reminder comes once for a finding's deadline, to those who are contacts then. A finding that's removed and recorded again is a new one. A reminder that's held up, as when the server or the mail relay is off, is only sent if it still applies.
+- When a fix is saved, the auditor who recorded the visit that raised its finding is mailed within a few minutes, even if the factory is no longer audited. Corrections and later visits don't change who that is, and any auditor can still review the fix. Fixes from before there was such mail get none.
+- If that auditor is disabled, or has been made a contact, each admin who isn't disabled is mailed instead, even one who has yet to accept their invitation.
+- Each fix has its own mail, with a subject such as "A fix is waiting: Fire safety at Kiln". It gives the finding's rating, its deadline, whether the fix is in time or late, and a link to the finding's page.
+- A fix's mail that's held up is tried for as long as that fix is waiting, and is dropped once it's accepted, returned or withdrawn. Who gets it, and what it says, go by how things stand when it's sent.
