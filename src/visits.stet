@@ -13,6 +13,9 @@ import ./records { Factory, Observation, Visit }
 import ./scoring_proof
 import ./state { State, VisitKey }
 
+// What an auditor wrote when they last saw a finding.
+pub data LastNote { line: Line, text: Text }
+
 // `past` lets the page show how each topic will count, before the visit is saved.
 pub data VisitForm {
   factory_name: Text,
@@ -20,15 +23,19 @@ pub data VisitForm {
   today: Date,
   past: Past,
   in_review: List<Line>,
+  last_notes: List<LastNote>,
 }
 
 pub fn VisitForm.new(factory: Factory, now: Moment, so_far: History) -> VisitForm {
+  // Only a finding that counted at the last visit can be open at this one, whatever its day.
+  counted = so_far.findings.filter(finding => finding.counted_at == so_far.visits.size)
   VisitForm {
     factory_name: factory.details.name,
     is_retired: factory.details.is_retired,
     today: factory.today(now),
     past: so_far.past(),
     in_review: so_far.in_review().map(finding => finding.line),
+    last_notes: counted.map(finding => LastNote { line: finding.line, text: finding.note }),
   }
 }
 

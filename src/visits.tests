@@ -1,6 +1,6 @@
 import calls { ExportCall }
 import tasks
-import test_tabs { css }
+import test_tabs { BrowserTab, css }
 import server/scenarios { TestClient, kill, start, wait }
 import ../share/ratings { Severity }
 import ../share/schedule { day }
@@ -10,6 +10,7 @@ import ./examples { Example, example }
 import ./factories { add_factory }
 import ./findings { decide_on, fix, mill_with_finding }
 import ./main { play }
+import ./overdue
 import ./people { contact_at, invited }
 import ./records { Details }
 import ./reports
@@ -147,9 +148,14 @@ test "the form shows how each topic will count, and the report agrees" with test
     expect tab.texts(css(".history")) == [
       "Fixed on Mar 21, 2027. A finding here would be a repeat.",
       "Still open from visit 2, and rated major. It counts once.",
-      "Still open from visit 2, and rated minor. It counts once.",
+      "Still open from visit 2, and rated major. It counts once.",
       "Still open from visit 1, and rated minor. It counts once.",
       "Fixed on Mar 1, 2027. A finding here would be a repeat.",
+    ]
+    expect tab.texts(css(".last-note")) == [
+      "Last seen: Carding machine 4 runs with no belt guard.",
+      "Last seen: Solvent is kept in unmarked water bottles.",
+      "Last seen: Packers worked nine days in a row in May.",
     ]
 
     // Machines, chemicals and hours are open for 7 points, and a minor fire repeat adds 3.
@@ -168,6 +174,51 @@ test "the form shows how each topic will count, and the report agrees" with test
       == ["Fire safety", "Machine guarding", "Chemicals", "Working hours"]
     expect tab.texts(css(".breakdown .points")) == ["3 points", "3 points", "3 points", "1 point"]
     expect tab.texts(css(".breakdown p")) == ["The barrier has been moved."]
+  })
+}
+
+// A topic's badge, how it stands, and what was last written about it.
+fn shown_under(tab: BrowserTab, topic: Topic) -> List<Text> {
+  tab.texts(css("[aria-label='{topic.title}'] :is(.badge, .history, .last-note)"))
+}
+
+test "the form has each open finding's last words, and the rating on its badge" with test_tabs {
+  play(() => {
+    kiln = overdue.visited_kiln()
+    overdue.go_to("03-10")
+    fix(overdue.ann(), kiln, 1, :fire)
+    decide_on(overdue.auditor(), kiln, 1, :fire, :accepted)
+    overdue.go_to("06-01")
+    checks: List<Check> = [
+      Check { topic: :fire, severity: :major, note: "Pallets block the east exit." },
+      Check { topic: :wages, severity: :minor, note: "May's payslips are late too." },
+    ]
+
+    seen = Seen.of(overdue.auditor().send(Server.visits.blank_form(kiln)).past)
+    filled = Checklist { day: day("2027-06-01"), checks }
+    _ = overdue.auditor().send(Server.visits.record(kiln, seen, filled))
+
+    overdue.go_to("06-02")
+    tab = overdue.auditor().open_tab("/factories/{kiln}/new-visit")
+    expect shown_under(tab, :fire) == [
+      "Critical repeat",
+      "Still open from visit 2, and rated critical. It counts once.",
+      "Last seen: Pallets block the east exit.",
+    ]
+    expect shown_under(tab, :wages) == [
+      "Minor",
+      "Still open from visit 1, and rated minor. It counts once.",
+      "Last seen: May's payslips are late too.",
+    ]
+
+    tab.click("Wages: Major")
+    expect shown_under(tab, :wages)[..2]
+      == ["Major", "Still open from visit 1, and rated major. It counts once."]
+
+    // A correction goes by the visits before its own, when fire had been fixed.
+    tab.visit("/factories/{kiln}/visits/2/correct")
+    expect tab.texts(css(".last-note")) == ["Last seen: As seen on the floor."]
+    expect shown_under(tab, :wages).last() == "Last seen: As seen on the floor."
   })
 }
 
@@ -233,7 +284,9 @@ test "the form scores a visit that's written up late as things stood on its day"
     tab = auditor.open_tab("/factories/{mill}/new-visit")
     tab.click("Fire safety: Minor")
     expect tab.has_text(css(".preview"), "With 3 points")
+    expect tab.count(css(".last-note")) == 0
     tab.type("Day of the visit", "2027-02-26")
+    expect tab.texts(css(".last-note")) == ["Last seen: An exit is blocked."]
     expect tab.has_text(css(".preview"), "With 1 point,")
     expect tab.has_text(css(".history"), "since its fix was accepted on Mar 1, 2027")
   })

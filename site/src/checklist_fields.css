@@ -4,6 +4,7 @@
 .name { display: grid; flex: 1 1 15rem }
 .name .row { min-height: 1.5rem; margin: 0 }
 .history { color: var(--primary-text); font-weight: 500 }
+.last-note { flex-basis: 100%; max-width: none; margin: 0; padding-inline-start: .75rem; border-inline-start: 2px solid var(--border); font-size: .875rem }
 .note { flex-basis: 100% }
 .note textarea { width: 100%; max-width: none }
 .segmented button { min-height: 2.25rem }

@@ -38,11 +38,13 @@ pub view ChecklistFields(edit draft: Draft<Checklist>, sheet: VisitForm, childre
       <div>
         for i, row in @draft.checks {
           topic = row.topic.value() else continue
+          line = @lines.first_where(it => it.topic == topic)
           <TopicRow
             check={edit @draft.checks[i]}
             topic={topic}
-            warning={warning(sheet.past, topic, @day)}
-            line={@lines.first_where(line => line.topic == topic)}
+            warning={warning(sheet.past, topic, @day, line)}
+            last_note={last_note(sheet, topic, @day)}
+            line={line}
           />
         }
       </div>
@@ -63,9 +65,9 @@ pub view ChecklistFields(edit draft: Draft<Checklist>, sheet: VisitForm, childre
   </div>
 }
 
-// What the auditor should know about a topic before they look at it.
-fn warning(past: Past, topic: Topic, day: Date) -> Text? {
-  if past.open_finding(topic, day) is some(open) {
+// What the auditor should know about a topic before they look at it. `line` is what its badge shows.
+fn warning(past: Past, topic: Topic, day: Date, line: Line?) -> Text? {
+  if past.open_finding(topic, day) is some(open) and line is some(counted) {
     if open.fixed_on is some(fixed) {
       if fixed <= day {
         return "Still open at this visit, which was saved before its fix was accepted. It counts once."
@@ -74,11 +76,16 @@ fn warning(past: Past, topic: Topic, day: Date) -> Text? {
       return "Still open on this day, since its fix was accepted on {locale.date(fixed)}. It counts once."
     }
 
-    return "Still open from visit {open.line.raised_at}, and rated {open.line.severity.name}. It counts once."
+    return "Still open from visit {open.line.raised_at}, and rated {counted.rating().name}. It counts once."
   }
 
   fixed = try past.watched_finding(topic, day)?.fixed_on
   "Fixed on {locale.date(fixed)}. A finding here would be a repeat."
+}
+
+fn last_note(sheet: VisitForm, topic: Topic, day: Date) -> Text? {
+  open = try sheet.past.open_finding(topic, day)
+  sheet.last_notes.first_where(note => note.line == open.line)?.text
 }
 
 table Choice | title: Str | severity: Severity? {
@@ -87,7 +94,7 @@ table Choice | title: Str | severity: Severity? {
   major      | "Major"    | :major
 }
 
-view TopicRow(edit check: Draft<Check>, topic: Topic, warning: Text?, line: Line?) {
+view TopicRow(edit check: Draft<Check>, topic: Topic, warning: Text?, last_note: Text?, line: Line?) {
   var is_typing = false  // since a rating was last chosen
 
   <div class="topic" role="group" aria-label={topic.title}>
@@ -115,6 +122,9 @@ view TopicRow(edit check: Draft<Check>, topic: Topic, warning: Text?, line: Line
         </button>
       }
     </div>
+    if last_note is some(text) {
+      <p class="last-note written"><span class="muted">"Last seen: "</span>{text}</p>
+    }
     // Even at None, a note that's too long stops the save. So it stays until it has been mended.
     if @check.severity.value() is not none or @check.note.value() is none or @is_typing {
       <div class="note">
