@@ -2,6 +2,7 @@
 // user themselves.
 import calls
 import server/backend { User }
+import server/members { Member }
 import server/private_rows { Private, Reader }
 import ../share/scoring { VisitNumber }
 import ../share/topics { Topic }
@@ -15,6 +16,11 @@ pub check Viewer { reader: Reader }
 pub fn is_auditor(user: User) -> Bool { user.role >= Role.auditor.rank() }
 
 pub fn is_admin(user: User) -> Bool { user.role >= Role.admin.rank() }
+
+// For mail, since its reader may have been disabled or given another role while it was held up.
+pub fn is_active_as(member: Member, least: Role) -> Bool {
+  not member.disabled and member.role >= least.rank()
+}
 
 // This is a caller's only way to look inside a factory's rows. Someone who has no business there
 // gets the same answer whether or not the factory exists.
@@ -31,8 +37,8 @@ pub fn viewer(db: State, user: User, factory_id: Str) -> Viewer {
   Viewer { reader: private_rows.read_as(factory_id) }
 }
 
-// Nobody is signed in when reminders are sent. A claim in main.stet keeps all other code from this.
-pub fn viewer_for_reminders(factory_id: Str) -> Viewer {
+// Nobody is signed in when mail is sent. A claim in main.stet keeps all other code from this.
+pub fn viewer_for_jobs(factory_id: Str) -> Viewer {
   Viewer { reader: private_rows.read_as(factory_id) }
 }
 

@@ -9,6 +9,7 @@ import ../share/deadlines { Deadline }
 import ../share/scoring { Line, VisitNumber }
 import ../share/topics { Topic }
 import ./access { Viewer }
+import ./fix_alerts { FixId }
 import ./history { Finding, History, Status }
 import ./notices
 import ./records { Fix, FixText, Review, Verdict }
@@ -138,7 +139,12 @@ pub NewFix is backend_uploads.Change {
 
     day = viewer.factory(db).today(tx.now)
     fix = Fix { author_id: user.id, text: @text, sent_at: tx.now, photos: files, day }
-    db.fixes.insert(standing.fix_key(standing.fixes_sent + 1), Private(standing.factory_id, fix))
+    attempt: Size = standing.fixes_sent + 1
+    db.fixes.insert(standing.fix_key(attempt), Private(standing.factory_id, fix))
+
+    Line { raised_at, topic, .. } = standing.line
+    id = FixId { factory_id: standing.factory_id, raised_at, topic, attempt, sent_at: fix.sent_at }
+    fix_alerts.tell_auditor(edit tx, viewer.visit(db, raised_at).auditor_id, id)
   }
 }
 

@@ -13,6 +13,7 @@ import server/http
 import server/private_rows
 import server/saved_state
 import ./access
+import ./fix_alerts
 import ./people
 import ./privacy
 import ./reminders
@@ -22,12 +23,16 @@ import ./state { database }
 // Only the rules, and a Viewer from access.stet, can look inside a factory's rows.
 claim never uses private_rows.read_as except [
   access.viewer,
-  access.viewer_for_reminders,
+  access.viewer_for_jobs,
   state.State.rules,
 ]
 
-// Only these two jobs get a Viewer with no caller. Neither is public, or returns anything.
-claim never uses access.viewer_for_reminders except [reminders.queue_new, reminders.send]
+// Only these jobs get a Viewer with no caller. None is public, or returns anything.
+claim never uses access.viewer_for_jobs except [
+  reminders.queue_new,
+  reminders.send,
+  fix_alerts.send,
+]
 
 fn main() {
   system.private_file_modes()  // so that this machine's other users can't read what it saves

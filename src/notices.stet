@@ -6,6 +6,7 @@ import smtp
 import server/backend { Tx }
 import server/jobs
 import server/mail
+import server/members { Member }
 import ./mail_settings { Mailer }
 import ./state { database, State }
 
@@ -59,14 +60,20 @@ pub fn mail_contact(
   member = database.members().get(user_id) else return
   if member.disabled or database.state().contacts.get(user_id) != factory_id { return }
 
-  address = smtp.Address.parse_international(member.name)
-    else fail jobs.give_up(error.other("a contact's address can't be mailed"))
   link: Href = "{site_url}/factories/{factory_id}"
+  text: Text = "{subject}. Sign in to see where your factory stands:\n\n{link}\n"
+  mail_member(mailer, idempotency_key, member, subject, text)
+}
+
+// One try, for a job's handler. The caller sees to it that they may read this.
+pub fn mail_member(mailer: Mailer, idempotency_key: Str, member: Member, subject: Str, text: Str) {
+  address = smtp.Address.parse_international(member.name)
+    else fail jobs.give_up(error.other("someone's address can't be mailed"))
   message = smtp.Mail {
     sender: smtp.Mailbox { name: "", address: mailer.sender },
     to: [smtp.Mailbox { name: "", address }],
     subject,
-    text: "{subject}. Sign in to see where your factory stands:\n\n{link}\n",
+    text,
   }
 
   jobs.require_sent(mail.try_send_smtp(mailer.relay, idempotency_key, message))

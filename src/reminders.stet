@@ -29,7 +29,7 @@ pub fn queue_all() { jobs.every(database, "reminders", 15m, queue_new) }
 // A reminder is noted in the change that queues its mail, so a crash can't lose or repeat it.
 fn queue_new(edit db: State, edit tx: Tx) {
   for factory_id in db.factories.all().keys() {
-    viewer = access.viewer_for_reminders(factory_id)
+    viewer = access.viewer_for_jobs(factory_id)
     day = viewer.factory(db).today(tx.now)
     var reminders = List<Reminder>()
     for reminder in that_apply(db, viewer, day) {
@@ -81,7 +81,7 @@ pub fn send_all() {
 // never goes by an earlier day than its own, or a clock that's set back would lose it for good.
 fn send(mailer: Mailer, site_url: Href, job: jobs.Job<Letter>) {
   Letter { user_id, factory_id, day, reminders } = job.value
-  (db, viewer) = (database.state(), access.viewer_for_reminders(factory_id))
+  (db, viewer) = (database.state(), access.viewer_for_jobs(factory_id))
   current = that_apply(db, viewer, max(day, viewer.factory(db).today(Clock.now())))
   urgencies = reminders.filter(it => current.has(it)).map(it => it.urgency)
   subject = subject_for(urgencies.has(:overdue), urgencies.has(:near)) else return

@@ -7,6 +7,7 @@ import ./account_mail
 import ./extensions
 import ./factories
 import ./findings
+import ./fix_alerts
 import ./notices
 import ./overview
 import ./people
@@ -40,6 +41,7 @@ pub fn add(edit router: backend.Router) {
   router.background(() => account_mail.send_codes(database))
   router.background(() => account_mail.send_links(database))
   router.background(() => notices.send_all())
+  router.background(() => fix_alerts.send_all())
   router.background(() => reminders.queue_all())
   router.background(() => reminders.send_all())
 }

@@ -65,7 +65,8 @@ pub view ChecklistFields(edit draft: Draft<Checklist>, sheet: VisitForm, childre
   </div>
 }
 
-// What the auditor should know about a topic before they look at it. `line` is what its badge shows.
+// What the auditor should know about a topic before they look at it. `line` is what its badge
+// shows.
 fn warning(past: Past, topic: Topic, day: Date, line: Line?) -> Text? {
   if past.open_finding(topic, day) is some(open) and line is some(counted) {
     if open.fixed_on is some(fixed) {
@@ -94,7 +95,13 @@ table Choice | title: Str | severity: Severity? {
   major      | "Major"    | :major
 }
 
-view TopicRow(edit check: Draft<Check>, topic: Topic, warning: Text?, last_note: Text?, line: Line?) {
+view TopicRow(
+  edit check: Draft<Check>,
+  topic: Topic,
+  warning: Text?,
+  last_note: Text?,
+  line: Line?,
+) {
   var is_typing = false  // since a rating was last chosen
 
   <div class="topic" role="group" aria-label={topic.title}>

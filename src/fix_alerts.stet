@@ -1,0 +1,85 @@
+// Mails an auditor when a fix arrives. The fix's words and photos stay behind the sign-in.
+import json { Json }
+import time { Date }
+import zone
+import server/backend { Tx }
+import server/jobs
+import ../share/scoring { Line, VisitNumber }
+import ../share/topics { Topic }
+import ./access { Viewer }
+import ./history { Finding }
+import ./mail_settings { Mailer }
+import ./notices
+import ./state { database, State }
+
+// Names one fix. A withdrawn fix's numbers are used again, and `sent_at` tells the two apart.
+pub data FixId {
+  factory_id: Text,
+  raised_at: VisitNumber,
+  topic: Topic,
+  attempt: Size,
+  sent_at: Moment,
+}
+
+pub FixId is Json { is_saved = true }
+
+data Alert { fix: FixId, user_id: Text }
+
+Alert is Json { is_saved = true }
+
+data Alerts {}
+
+Alerts is jobs.Queue {
+  name = "fix_alerts"
+  Value = Alert
+}
+
+// Call this in the change that saves the fix, so that both are saved or neither is.
+pub fn tell_auditor(edit tx: Tx, auditor_id: Str, fix: FixId) {
+  Alerts {}.add(edit tx, fix.factory_id, Alert { fix, user_id: auditor_id })
+}
+
+// Runs until the server stops. account_mail logs what's wrong with the settings. A fix can wait for
+// months, and its mail is tried for as long.
+pub fn send_all() {
+  (mailer, site_url) = (mail_settings.mailer(), mail_settings.site_url()) catch _ { return }
+  options = jobs.Options { give_up: :not_ever }
+  Alerts {}.run_calls(database, :one_peer, job => send(mailer, site_url, job), options: options)
+}
+
+// An alert may have been held up for days, so this goes by how things stand now.
+fn send(mailer: Mailer, site_url: Href, job: jobs.Job<Alert>) {
+  Alert { fix, user_id } = job.value
+  (db, viewer) = (database.state(), access.viewer_for_jobs(fix.factory_id))
+  finding = still_waiting(db, viewer, fix) else return
+  member = database.members().get(user_id) else return
+  if not access.is_active_as(member, :auditor) { return }
+
+  factory = viewer.factory(db)
+  sent_on = finding.attempts[fix.attempt - 1].fix.sent_on(factory)
+  subject: Text = "A fix is waiting: {fix.topic.title} at {factory.details.name}"
+  link: Href = "{site_url}/factories/{fix.factory_id}/findings/{fix.raised_at}/{fix.topic.name}"
+  text = text_for(finding.line, finding.deadline(factory).day, sent_on, link)
+  notices.mail_member(mailer, job.idempotency_key, member, subject, text)
+}
+
+// Returns the fix's finding, or none if the fix has been accepted, returned or withdrawn.
+fn still_waiting(db: State, viewer: Viewer, fix: FixId) -> Finding? {
+  finding = try history.load(db, viewer).finding(fix.raised_at, fix.topic)
+  latest = try finding.attempts.last()
+  is_this_fix = finding.attempts.size == fix.attempt and latest.fix.sent_at == fix.sent_at
+  if is_this_fix and latest.review is none { finding } else { none }
+}
+
+fn text_for(line: Line, deadline: Date, sent_on: Date, link: Href) -> Text {
+  day = zone.format("%-d %B %Y", deadline.start_of_day())
+  timing = if sent_on <= deadline { "in time" } else { "late" }
+  """
+    The finding is {line.rating().name}, and its deadline is {day}. The fix is {timing}.
+
+    Sign in to accept or return it:
+
+    {link}
+
+    """
+}

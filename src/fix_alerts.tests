@@ -1,0 +1,274 @@
+// The days were worked out by hand, and are in 2027.
+import calls { Edit, Seen }
+import tasks
+import test_tabs { css, open_tab }
+import server/scenarios { Checkpoint, checkpoint, kill, set_peer, start, wait }
+import ../share/checklist { Checklist }
+import ./account { sign_in_by_form, signed_in }
+import ./extensions { extending }
+import ./factories { add_factory, retire, set_time_zone }
+import ./findings { decide_on, fix, no_photos, standing_of }
+import ./main { play }
+import ./overdue { ann, audit_due, deadlines_at, go_to }
+import ./people { contact_at, invited }
+import ./photos { one_photo }
+import ./records { Verdict }
+import ./visits { record_visit }
+import ./withdrawals { withdrawing }
+import ./reports
+
+with scenarios
+
+data Kiln { kiln: Text, al_id: Text, dee_id: Text }
+
+// Al and Bea are auditors, Admin and Dee are admins, and Ann is Kiln's contact. Al's visit 1 finds
+// fire major, which is due by March 31, and wages minor, by May 30.
+fn visited_by_al(name: Str = "Kiln") -> Kiln {
+  ((al, al_id), _) = (invited("al", :auditor), invited("bea", :auditor))
+  kiln = add_factory(al, name)
+  record_visit(al, kiln, "2027-03-01", [(:fire, :major), (:wages, :minor)])
+  _ = contact_at(kiln, "ann")
+  Kiln { kiln, al_id, dee_id: invited("dee", :admin).1 }
+}
+
+// Who has been mailed about a fix, and what they were told, in alphabetical order.
+fn alerts(since: Checkpoint) -> List<Text> {
+  ["admin", "al", "ann", "bea", "dee"]
+    .flat_map(name => {
+      since.outgoing_calls("MAIL {name}@example.com").filter_map(mail => {
+        subject = mail.header("subject")
+        some(
+          Text("{name}: {try subject.strip_prefix("A fix is waiting: ")}. {mail.body.lines()[0]}")
+        )
+      })
+    })
+    .sorted()
+}
+
+fn alerts_for_fix(kiln: Str, raised_at: Int, topic: Topic) -> List<Text> {
+  since = checkpoint()
+  fix(ann(), kiln, raised_at, topic)
+  wait(1m)
+  alerts(since)
+}
+
+fn alerts_once_relay_is_back() -> List<Text> {
+  since = checkpoint()
+  set_peer("smtp", :ok)
+  wait(1h)
+  alerts(since)
+}
+
+const fire = "Fire safety at Kiln. The finding is major, and its deadline is 31 March 2027."
+const wages = "Wages at Kiln. The finding is minor, and its deadline is 30 May 2027."
+const in_time = "The fix is in time."
+const late = "The fix is late."
+
+test "a fix brings its auditor one mail, with a link and none of what was sent" with test_tabs {
+  play(() => {
+    kiln = visited_by_al().kiln
+    go_to("03-10")
+    since = checkpoint()
+    fix(ann(), kiln, 1, :fire, text: "The exit is clear.", photos: one_photo("a clear exit"))
+    wait(1m)
+    expect alerts(since) == ["al: {fire} {in_time}"]
+
+    expect fix(ann(), kiln, 1, :fire) fails e and e.kind is :invalid
+    kill()
+    start([])
+    wait(1h)
+    [mail] = since.outgoing_calls("MAIL") else panic("nobody else is mailed, and Al only once")
+    expect mail.header("subject") == "A fix is waiting: Fire safety at Kiln"
+    expect mail.header("content-type").starts_with("text/plain")
+    expect mail.body.lines() == [
+      "The finding is major, and its deadline is 31 March 2027. The fix is in time.",
+      "",
+      "Sign in to accept or return it:",
+      "",
+      "https://app.example/factories/{kiln}/findings/1/fire",
+    ]
+    expect since.places_reached("The exit is clear.") == []
+
+    tab = open_tab(mail.body.lines()[4].replace("https://app.example", ""))
+    sign_in_by_form(tab, "al", "a-password")
+    expect tab.has_text(css("h1"), "Fire safety") and tab.is_visible("The exit is clear.")
+    expect tab.is_visible("Accept fix")
+  })
+}
+
+test "each late fix has its own mail, whoever returned the one before" {
+  play(() => {
+    kiln = visited_by_al().kiln
+    go_to("04-10")
+    since = checkpoint()
+    expect alerts_for_fix(kiln, 1, :fire) == ["al: {fire} {late}"]
+    expect audit_due(kiln) == "2027-05-27"
+    go_to("04-12")
+    decide_on(signed_in("bea"), kiln, 1, :fire, :returned)
+    expect audit_due(kiln) == "2027-05-27"
+    go_to("04-13")
+    expect alerts_for_fix(kiln, 1, :fire) == ["al: {fire} {late}"]
+    expect audit_due(kiln) == "2027-05-27"
+
+    // A mailbox would hide the second if it had the same id.
+    ids = since.outgoing_calls("MAIL al@example.com").map(mail => mail.header("message-id"))
+    expect Set.of(ids).size == 2
+  })
+}
+
+test "a correction or a later visit doesn't change who is mailed" {
+  play(() => {
+    kiln = visited_by_al().kiln
+    go_to("03-02")
+    opened = signed_in("bea").send(Server.reports.correction_form(kiln, 1))
+    change = Edit.of(opened.saved, Checklist { ..opened.saved, summary: "A short visit." })
+    _ = signed_in("bea").send(Server.reports.correct(kiln, Seen.of(opened.form.past), change))
+    go_to("03-20")
+    record_visit(signed_in("bea"), kiln, "2027-03-20", [(:wages, :major), (:chemicals, :minor)])
+
+    go_to("03-21")
+    expect alerts_for_fix(kiln, 1, :wages)
+      == ["al: Wages at Kiln. The finding is major, and its deadline is 30 May 2027. {in_time}"]
+    expect alerts_for_fix(kiln, 2, :chemicals) == [
+      "bea: Chemicals at Kiln. The finding is minor, and its deadline is 18 June 2027. {in_time}",
+    ]
+  })
+}
+
+test "a fix is in time through its deadline, even at a factory that's no longer audited" {
+  (today, timing) = each(("05-30", in_time), ("05-31", late))
+  play(() => {
+    kiln = visited_by_al().kiln
+    go_to("03-05")
+    retire(signed_in("al"), kiln)
+    go_to(today)
+    expect alerts_for_fix(kiln, 1, :wages) == ["al: {wages} {timing}"]
+  })
+}
+
+test "a fix is late or in time by its factory's own day" {
+  (time_zone, today, at, timing) =
+    each(("Asia/Dhaka", "03-31", "18:30", late), ("America/Mexico_City", "04-01", "05:30", in_time))
+  play(() => {
+    kiln = visited_by_al().kiln
+    set_time_zone(signed_in("al"), kiln, time_zone)
+    go_to(today, at: at)
+    expect alerts_for_fix(kiln, 1, :fire) == ["al: {fire} {timing}"]
+  })
+}
+
+test "a factory's name can't stop its mail, or add a header" {
+  (name, shown) = each(
+    ("Kiln\r\nBcc: ann@example.com", "Kiln  Bcc: ann@example.com"),
+    ("窯".repeat(100), "窯".repeat(100)),
+  )
+
+  play(() => {
+    kiln = visited_by_al(name).kiln
+    expect alerts_for_fix(kiln, 1, :fire) == ["al: {fire.replace("Kiln", shown)} {in_time}"]
+  })
+}
+
+test "of two contacts who send a fix at once, only the one that's saved is mailed" {
+  play(() => {
+    kiln = visited_by_al().kiln
+    contacts = [ann(), contact_at(kiln, "bo")]
+    sending =
+      Server.findings.send_fix(Seen.of(standing_of(ann(), kiln, 1, :fire)), "Done.", no_photos)
+    since = checkpoint()
+    replies = simulate(only: [], () => tasks.map_index(2, i => contacts[i].post_call(sending)))
+    wait(1m)
+    expect replies.count(reply => reply.status() == 200) == 1
+    expect alerts(since) == ["al: {fire} {in_time}"]
+  })
+}
+
+// ## Mail that's held up
+
+test "mail that's held up outlasts a restart, and only goes if its fix is still waiting" {
+  (verdict, is_withdrawn) = (each(Verdict.all), each(false, true))
+  play(() => {
+    kiln = visited_by_al().kiln
+    go_to("03-10")
+    set_peer("smtp", :down)
+    fix(ann(), kiln, 1, :fire)
+    fix(ann(), kiln, 1, :wages)
+    decide_on(signed_in("bea"), kiln, 1, :fire, verdict)
+    kill()
+    start([])
+    if is_withdrawn {
+      signed_in("dee").send(withdrawing(signed_in("dee"), kiln, 1))
+      record_visit(signed_in("al"), kiln, "2027-03-01", [(:fire, :major), (:wages, :minor)])
+    }
+
+    expect alerts_once_relay_is_back() == if is_withdrawn { [] } else { ["al: {wages} {in_time}"] }
+  })
+}
+
+test "mail that's held up doesn't take a later fix for its own" {
+  is_withdrawn = each(false, true)
+  play(() => {
+    kiln = visited_by_al().kiln
+    set_peer("smtp", :down)
+    fix(ann(), kiln, 1, :fire)
+    if is_withdrawn {
+      signed_in("dee").send(withdrawing(signed_in("dee"), kiln, 1))
+      record_visit(signed_in("bea"), kiln, "2027-03-01", [(:fire, :major)])
+    } else {
+      decide_on(signed_in("bea"), kiln, 1, :fire, :returned)
+    }
+
+    fix(ann(), kiln, 1, :fire)
+    reader = if is_withdrawn { "bea" } else { "al" }
+    expect alerts_once_relay_is_back() == ["{reader}: {fire} {in_time}"]
+  })
+}
+
+test "a week's trouble at the relay loses no mail, and changes no deadline or audit" {
+  trouble: scenarios.PeerResponse = each(:down, :stall, :status(550))
+  play(() => {
+    kiln = visited_by_al().kiln
+    go_to("03-31")
+    wait(1m)
+    set_peer("smtp", trouble)
+    fix(ann(), kiln, 1, :fire)
+    wait(7 * 24h)
+    expect deadlines_at(kiln) == ["fire by 2027-03-31", "wages by 2027-05-30"]
+    expect audit_due(kiln) == "2028-01-03"
+    expect alerts_once_relay_is_back() == ["al: {fire} {in_time}"]
+  })
+}
+
+test "mail that's held up gives the rating and the deadline as they are when it goes" {
+  play(() => {
+    kiln = visited_by_al().kiln
+    go_to("06-01")
+    set_peer("smtp", :down)
+    fix(ann(), kiln, 1, :wages)
+    record_visit(signed_in("bea"), kiln, "2027-06-01", [(:wages, :major)])
+    signed_in("bea").send(extending(kiln, "2027-06-05", topic: :wages))
+    expect alerts_once_relay_is_back()
+      == ["al: Wages at Kiln. The finding is major, and its deadline is 5 June 2027. {in_time}"]
+  })
+}
+
+// The relay may be handed a mail twice, and its id then lets the mailbox drop the second.
+test "through a crash or a bad disk, a fix has its mail just if it was saved" {
+  set_time_limit(2m)
+  play(() => {
+    kiln = visited_by_al().kiln
+    contact = ann()
+    sending =
+      Server.findings.send_fix(Seen.of(standing_of(contact, kiln, 1, :fire)), "Done.", no_photos)
+    since = checkpoint()
+    simulate(() => {
+      _ = contact.post_call(sending)
+      wait(2s)
+    })
+
+    wait(1h)
+    ids = since.outgoing_calls("MAIL").map(mail => mail.header("message-id"))
+    expect Set.of(ids).size == standing_of(ann(), kiln, 1, :fire).fixes_sent
+    expect alerts(since).all(said => said == "al: {fire} {in_time}")
+  })
+}
