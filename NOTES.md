@@ -85,4 +85,5 @@ None.
 - When a fix is saved, the auditor who recorded the visit that raised its finding is mailed within a few minutes, even if the factory is no longer audited. Corrections and later visits don't change who that is, and any auditor can still review the fix. Fixes from before there was such mail get none.
 - If that auditor is disabled, or has been made a contact, each admin who isn't disabled is mailed instead, even one who has yet to accept their invitation.
 - Each fix has its own mail, with a subject such as "A fix is waiting: Fire safety at Kiln". It gives the finding's rating, its deadline, whether the fix is in time or late, and a link to the finding's page.
-- A fix's mail that's held up is tried for as long as that fix is waiting, and is dropped once it's accepted, returned or withdrawn. Who gets it, and what it says, go by how things stand when it's sent.
+- A fix's mail that's held up is tried for as long as that fix is waiting, and is dropped once it's accepted, returned or withdrawn. What it says goes by how things stand when it's sent.
+- If the auditor or admin that a held-up mail is for is disabled or loses that role meanwhile, it passes to each admin who hasn't been given it. It doesn't pass back if they return.

@@ -1,4 +1,5 @@
-// Mails an auditor when a fix arrives. The fix's words and photos stay behind the sign-in.
+// Mails an auditor when a fix arrives, or the admins if that auditor has left. The fix's words and
+// photos stay behind the sign-in.
 import json { Json }
 import time { Date }
 import zone
@@ -10,6 +11,7 @@ import ./access { Viewer }
 import ./history { Finding }
 import ./mail_settings { Mailer }
 import ./notices
+import ./roles { Role }
 import ./state { database, State }
 
 // Names one fix. A withdrawn fix's numbers are used again, and `sent_at` tells the two apart.
@@ -23,7 +25,8 @@ pub data FixId {
 
 pub FixId is Json { is_saved = true }
 
-data Alert { fix: FixId, user_id: Text }
+// `stand_ins` are the admins who have been given this alert in its auditor's place, if any have.
+data Alert { fix: FixId, user_id: Text, stand_ins: List<Text> = [] }
 
 Alert is Json { is_saved = true }
 
@@ -44,23 +47,48 @@ pub fn tell_auditor(edit tx: Tx, auditor_id: Str, fix: FixId) {
 pub fn send_all() {
   (mailer, site_url) = (mail_settings.mailer(), mail_settings.site_url()) catch _ { return }
   options = jobs.Options { give_up: :not_ever }
-  Alerts {}.run_calls(database, :one_peer, job => send(mailer, site_url, job), options: options)
+  Alerts {}.run(
+    database,
+    :one_peer,
+    job => send(mailer, site_url, job.value),
+    pass_on,
+    options: options,
+  )
 }
 
+type Outcome = mailed | no_longer_waiting | reader_has_left
+
 // An alert may have been held up for days, so this goes by how things stand now.
-fn send(mailer: Mailer, site_url: Href, job: jobs.Job<Alert>) {
-  Alert { fix, user_id } = job.value
+fn send(mailer: Mailer, site_url: Href, alert: Alert) -> Outcome {
+  Alert { fix, user_id, stand_ins } = alert
   (db, viewer) = (database.state(), access.viewer_for_jobs(fix.factory_id))
-  finding = still_waiting(db, viewer, fix) else return
-  member = database.members().get(user_id) else return
-  if not access.is_active_as(member, :auditor) { return }
+  finding = still_waiting(db, viewer, fix) else return :no_longer_waiting
+  member = database.members().get(user_id) else return :reader_has_left
+  role: Role = if stand_ins.is_empty() { :auditor } else { :admin }
+  if not access.is_active_as(member, role) { return :reader_has_left }
 
   factory = viewer.factory(db)
   sent_on = finding.attempts[fix.attempt - 1].fix.sent_on(factory)
   subject: Text = "A fix is waiting: {fix.topic.title} at {factory.details.name}"
   link: Href = "{site_url}/factories/{fix.factory_id}/findings/{fix.raised_at}/{fix.topic.name}"
   text = text_for(finding.line, finding.deadline(factory).day, sent_on, link)
-  notices.mail_member(mailer, job.idempotency_key, member, subject, text)
+
+  // Two admins who leave can each pass this on to the same new one, whose mailbox then shows one.
+  idempotency_key: Text = "{link} {fix.attempt} {fix.sent_at} {user_id}"
+  notices.mail_member(mailer, idempotency_key, member, subject, text)
+  :mailed
+}
+
+// Each admin has a job of their own, so that one bad address doesn't hold up the others.
+fn pass_on(edit _db: State, edit tx: Tx, alert: Alert, outcome: Outcome) {
+  if outcome is not :reader_has_left { return }
+  admins = tx.members.list().items.filter(member => access.is_active_as(member, :admin))
+  new_ids = admins.map(admin => admin.id).filter(id => not alert.stand_ins.has(id))
+  var passed = Alert { ..alert, stand_ins: alert.stand_ins + new_ids }
+  for user_id in new_ids {
+    passed.user_id = user_id
+    Alerts {}.add(edit tx, alert.fix.factory_id, passed)
+  }
 }
 
 // Returns the fix's finding, or none if the fix has been accepted, returned or withdrawn.

@@ -10,25 +10,26 @@ import ./factories { add_factory, retire, set_time_zone }
 import ./findings { decide_on, fix, no_photos, standing_of }
 import ./main { play }
 import ./overdue { ann, audit_due, deadlines_at, go_to }
-import ./people { contact_at, invited }
+import ./people { contact_at, id_of, invited, moving }
 import ./photos { one_photo }
 import ./records { Verdict }
+import ./roles { Role }
 import ./visits { record_visit }
 import ./withdrawals { withdrawing }
 import ./reports
 
 with scenarios
 
-data Kiln { kiln: Text, al_id: Text, dee_id: Text }
-
 // Al and Bea are auditors, Admin and Dee are admins, and Ann is Kiln's contact. Al's visit 1 finds
 // fire major, which is due by March 31, and wages minor, by May 30.
-fn visited_by_al(name: Str = "Kiln") -> Kiln {
-  ((al, al_id), _) = (invited("al", :auditor), invited("bea", :auditor))
+fn visited_by_al(name: Str = "Kiln") -> Text {
+  al = invited("al", :auditor).0
+  _ = invited("bea", :auditor)
+  _ = invited("dee", :admin)
   kiln = add_factory(al, name)
   record_visit(al, kiln, "2027-03-01", [(:fire, :major), (:wages, :minor)])
   _ = contact_at(kiln, "ann")
-  Kiln { kiln, al_id, dee_id: invited("dee", :admin).1 }
+  kiln
 }
 
 // Who has been mailed about a fix, and what they were told, in alphabetical order.
@@ -66,7 +67,7 @@ const late = "The fix is late."
 
 test "a fix brings its auditor one mail, with a link and none of what was sent" with test_tabs {
   play(() => {
-    kiln = visited_by_al().kiln
+    kiln = visited_by_al()
     go_to("03-10")
     since = checkpoint()
     fix(ann(), kiln, 1, :fire, text: "The exit is clear.", photos: one_photo("a clear exit"))
@@ -98,7 +99,7 @@ test "a fix brings its auditor one mail, with a link and none of what was sent" 
 
 test "each late fix has its own mail, whoever returned the one before" {
   play(() => {
-    kiln = visited_by_al().kiln
+    kiln = visited_by_al()
     go_to("04-10")
     since = checkpoint()
     expect alerts_for_fix(kiln, 1, :fire) == ["al: {fire} {late}"]
@@ -118,7 +119,7 @@ test "each late fix has its own mail, whoever returned the one before" {
 
 test "a correction or a later visit doesn't change who is mailed" {
   play(() => {
-    kiln = visited_by_al().kiln
+    kiln = visited_by_al()
     go_to("03-02")
     opened = signed_in("bea").send(Server.reports.correction_form(kiln, 1))
     change = Edit.of(opened.saved, Checklist { ..opened.saved, summary: "A short visit." })
@@ -138,7 +139,7 @@ test "a correction or a later visit doesn't change who is mailed" {
 test "a fix is in time through its deadline, even at a factory that's no longer audited" {
   (today, timing) = each(("05-30", in_time), ("05-31", late))
   play(() => {
-    kiln = visited_by_al().kiln
+    kiln = visited_by_al()
     go_to("03-05")
     retire(signed_in("al"), kiln)
     go_to(today)
@@ -150,7 +151,7 @@ test "a fix is late or in time by its factory's own day" {
   (time_zone, today, at, timing) =
     each(("Asia/Dhaka", "03-31", "18:30", late), ("America/Mexico_City", "04-01", "05:30", in_time))
   play(() => {
-    kiln = visited_by_al().kiln
+    kiln = visited_by_al()
     set_time_zone(signed_in("al"), kiln, time_zone)
     go_to(today, at: at)
     expect alerts_for_fix(kiln, 1, :fire) == ["al: {fire} {timing}"]
@@ -164,14 +165,14 @@ test "a factory's name can't stop its mail, or add a header" {
   )
 
   play(() => {
-    kiln = visited_by_al(name).kiln
+    kiln = visited_by_al(name)
     expect alerts_for_fix(kiln, 1, :fire) == ["al: {fire.replace("Kiln", shown)} {in_time}"]
   })
 }
 
 test "of two contacts who send a fix at once, only the one that's saved is mailed" {
   play(() => {
-    kiln = visited_by_al().kiln
+    kiln = visited_by_al()
     contacts = [ann(), contact_at(kiln, "bo")]
     sending =
       Server.findings.send_fix(Seen.of(standing_of(ann(), kiln, 1, :fire)), "Done.", no_photos)
@@ -188,7 +189,7 @@ test "of two contacts who send a fix at once, only the one that's saved is maile
 test "mail that's held up outlasts a restart, and only goes if its fix is still waiting" {
   (verdict, is_withdrawn) = (each(Verdict.all), each(false, true))
   play(() => {
-    kiln = visited_by_al().kiln
+    kiln = visited_by_al()
     go_to("03-10")
     set_peer("smtp", :down)
     fix(ann(), kiln, 1, :fire)
@@ -208,7 +209,7 @@ test "mail that's held up outlasts a restart, and only goes if its fix is still 
 test "mail that's held up doesn't take a later fix for its own" {
   is_withdrawn = each(false, true)
   play(() => {
-    kiln = visited_by_al().kiln
+    kiln = visited_by_al()
     set_peer("smtp", :down)
     fix(ann(), kiln, 1, :fire)
     if is_withdrawn {
@@ -227,7 +228,7 @@ test "mail that's held up doesn't take a later fix for its own" {
 test "a week's trouble at the relay loses no mail, and changes no deadline or audit" {
   trouble: scenarios.PeerResponse = each(:down, :stall, :status(550))
   play(() => {
-    kiln = visited_by_al().kiln
+    kiln = visited_by_al()
     go_to("03-31")
     wait(1m)
     set_peer("smtp", trouble)
@@ -241,7 +242,7 @@ test "a week's trouble at the relay loses no mail, and changes no deadline or au
 
 test "mail that's held up gives the rating and the deadline as they are when it goes" {
   play(() => {
-    kiln = visited_by_al().kiln
+    kiln = visited_by_al()
     go_to("06-01")
     set_peer("smtp", :down)
     fix(ann(), kiln, 1, :wages)
@@ -252,11 +253,105 @@ test "mail that's held up gives the rating and the deadline as they are when it 
   })
 }
 
+// ## When the auditor has left
+
+fn disable(name: Str, admin: Str = "admin") {
+  client = signed_in(admin)
+  client.send(Server.people.set_disabled(id_of(client, name), true))
+}
+
+fn give_role(name: Str, role: Role) {
+  admin = signed_in("admin")
+  admin.send(Server.people.set_role(id_of(admin, name), role))
+}
+
+fn about_fire(names: [Text]) -> List<Text> { names.map(name => "{name}: {fire} {in_time}") }
+
+test "if the auditor is disabled, each admin who isn't is mailed instead" {
+  play(() => {
+    kiln = visited_by_al()
+    disable("al")
+    expect alerts_for_fix(kiln, 1, :fire) == about_fire(["admin", "dee"])
+    disable("admin", admin: "dee")
+    expect alerts_for_fix(kiln, 1, :wages) == ["dee: {wages} {in_time}"]
+  })
+}
+
+test "an admin who recorded the visit is the only one mailed" {
+  play(() => {
+    kiln = visited_by_al()
+    give_role("al", :admin)
+    expect alerts_for_fix(kiln, 1, :fire) == about_fire(["al"])
+  })
+}
+
+test "an auditor who's now another factory's contact learns nothing of this one's fix" {
+  is_held_up = each(false, true)
+  play(() => {
+    (kiln, admin) = (visited_by_al(), signed_in("admin"))
+    set_peer("smtp", :down)
+    if is_held_up { fix(ann(), kiln, 1, :fire) }
+    give_role("al", :contact)
+    _ = admin.send(moving(id_of(admin, "al"), none, add_factory(admin, "Forge")))
+    if not is_held_up { fix(ann(), kiln, 1, :fire) }
+    expect alerts_once_relay_is_back() == about_fire(["admin", "dee"])
+  })
+}
+
+type Meanwhile = nothing | dee_disabled | dee_demoted | bea_takes_over | accepted
+
+test "mail that's held up passes to the admins if its reader leaves meanwhile" {
+  meanwhile = each(Meanwhile.all)
+  play(() => {
+    kiln = visited_by_al()
+    set_peer("smtp", :down)
+    fix(ann(), kiln, 1, :fire)
+    disable("al")
+    wait(1h)
+    match meanwhile {
+      :nothing => {}
+      :dee_disabled => disable("dee")
+      :dee_demoted => give_role("dee", :auditor)
+      :accepted => decide_on(signed_in("bea"), kiln, 1, :fire, :accepted)
+      :bea_takes_over => {
+        disable("dee")
+        wait(1h)
+        give_role("bea", :admin)
+        disable("admin", admin: "bea")
+      }
+    }
+
+    expect alerts_once_relay_is_back() == match meanwhile {
+      :nothing => about_fire(["admin", "dee"])
+      :dee_disabled | :dee_demoted => about_fire(["admin"])
+      :bea_takes_over => about_fire(["bea"])
+      :accepted => []
+    }
+  })
+}
+
+test "an admin who takes over from two gets their held-up mail under one id" {
+  play(() => {
+    kiln = visited_by_al()
+    disable("al")
+    set_peer("smtp", :down)
+    fix(ann(), kiln, 1, :fire)
+    wait(1h)
+    give_role("bea", :admin)
+    for name in ["admin", "dee"] { disable(name, admin: "bea") }
+    since = checkpoint()
+    expect Set.of(alerts_once_relay_is_back()) == Set.of(about_fire(["bea"]))
+    expect Set.of(since.outgoing_calls("MAIL").map(mail => mail.header("message-id"))).size == 1
+  })
+}
+
 // The relay may be handed a mail twice, and its id then lets the mailbox drop the second.
 test "through a crash or a bad disk, a fix has its mail just if it was saved" {
-  set_time_limit(2m)
+  set_time_limit(3m)
+  readers: List<Text> = each(["al"], ["admin", "dee"])
   play(() => {
-    kiln = visited_by_al().kiln
+    kiln = visited_by_al()
+    if not readers.has("al") { disable("al") }
     contact = ann()
     sending =
       Server.findings.send_fix(Seen.of(standing_of(contact, kiln, 1, :fire)), "Done.", no_photos)
@@ -268,7 +363,13 @@ test "through a crash or a bad disk, a fix has its mail just if it was saved" {
 
     wait(1h)
     ids = since.outgoing_calls("MAIL").map(mail => mail.header("message-id"))
-    expect Set.of(ids).size == standing_of(ann(), kiln, 1, :fire).fixes_sent
-    expect alerts(since).all(said => said == "al: {fire} {in_time}")
+    mailed: List<Text> = if standing_of(ann(), kiln, 1, :fire).fixes_sent == 1 {
+      readers
+    } else {
+      []
+    }
+
+    expect Set.of(ids).size == mailed.size
+    expect Set.of(alerts(since)) == Set.of(about_fire(mailed))
   })
 }

@@ -25,7 +25,7 @@ pub fn moving(user_id: Str, from: Text?, to: Text?) -> calls.ExportCall<Text?> {
   Server.people.set_factory(user_id, Edit.of(from, to))
 }
 
-fn id_of(staff: TestClient, name: Str) -> Text {
+pub fn id_of(staff: TestClient, name: Str) -> Text {
   everyone = staff.send(Server.people.list())
   copy (everyone.first_where(it => it.email == "{name}@example.com") else panic("not listed")).id
 }

@@ -24,7 +24,7 @@ view GuideScreen() at "/guide" in Shell {
         }
       </dl>
       <p>
-        "The auditor rates each problem minor or major. The factory describes its fix, and the auditor accepts it or returns it with a note."
+        "The auditor rates each problem minor or major. The factory describes its fix, and the auditor accepts it or returns it with a note. Whoever recorded the finding is mailed when a fix arrives."
       </p>
       <h2>"A problem that comes back counts more"</h2>
       <p>
