@@ -1,6 +1,7 @@
 // Plays made-up histories through the real server, and compares each visit with a plain model. The
 // model counts visits where the app compares days, and shares none of its code.
 import calls { Edit, Seen }
+import zone { format }
 import server/scenarios { TestClient, checkpoint, move_clock, wait }
 import ../share/checklist { Check, Checklist }
 import ../share/ratings { Severity }
@@ -23,7 +24,7 @@ type Answer = ignored | sent | returned | accepted
 // What's seen on one topic at a visit, and how far an open finding gets before the next.
 data Turn { seen: Severity?, answer: Answer }
 
-data OpenFinding { visit: Int, is_major: Bool, repeat_of: Int? }
+data OpenFinding { visit: Int, is_major: Bool, repeat_of: Int?, last_seen_on: Int }
 data AcceptedFix { visit: Int, day: Int, visits_since: Int = 0 }
 
 // One topic. Days are counted from the start of the scene.
@@ -34,10 +35,11 @@ fn Model.visit(edit self, number: Int, day: Int, seen: Severity?) -> Int {
   if edit @fix is some(fix) and fix.day != day { fix.visits_since += 1 }
   if @open is none and seen is not none {
     repeat_of = if @fix is some(fix) and fix.visits_since <= 2 { fix.visit } else { none }
-    @open = OpenFinding { visit: number, is_major: false, repeat_of }
+    @open = OpenFinding { visit: number, is_major: false, repeat_of, last_seen_on: day }
   }
 
   if edit @open is some(finding) and seen == :major { finding.is_major = true }
+  if edit @open is some(finding) and seen is not none { finding.last_seen_on = day }
   open = @open else return 0
   match (open.is_major, open.repeat_of is not none) {
     (false, false) => 1
@@ -296,6 +298,17 @@ fn Diary.remind(edit self) -> List<Text> {
   [Text(if not said.has(true) { near } else if said.has(false) { both } else { late })]
 }
 
+// What the auditor is told of the fix that's waiting on this topic.
+fn Diary.alert(self, topic: Size) -> Text {
+  open = @replay().1[topic].open else panic("only an open finding has a fix")
+  timing = @timing(topic) else panic("it's open")
+  rating =
+    ["minor", "major", "critical"][[open.is_major, open.repeat_of is not none].count(it => it)]
+  deadline = format("%-d %B %Y", date_of(timing.deadline).start_of_day())
+  when = if timing.has_fix_in_time() { "in time" } else { "late" }
+  "The finding is {rating}, and its deadline is {deadline}. The fix is {when}."
+}
+
 fn Diary.forget_removed_findings(edit self) {
   visits = @replay().0
   @steps.retain(step => visits.get(step.visit - 1)?.topics[step.topic].open?.visit == step.visit)
@@ -307,8 +320,11 @@ fn date_of(day: Int) -> Date {
   Date.from_day_number(schedule.day("2027-03-01").day_number() + day)
 }
 
+fn note_on(day: Int, topic: Size) -> Text { "Saw {two_topics[topic].name} on day {day}." }
+
 fn checklist_for(day: Int, seen: Sightings) -> Checklist {
-  checks = List.filled_by(2, t => Check { topic: two_topics[t], severity: seen[t], note: "Seen." })
+  checks =
+    List.filled_by(2, t => Check { topic: two_topics[t], severity: seen[t], note: note_on(day, t) })
   Checklist { day: date_of(day), summary: "Entered at {Clock.now()}.", checks }
 }
 
@@ -343,7 +359,7 @@ fn is_taken(send: fn() fails calls.CallError) -> Bool {
 
 fn lines_of(topics: [Model; 2]) -> List<Line> {
   [0, 1].filter_map(t => {
-    OpenFinding { visit, is_major, repeat_of } = try topics[t].open
+    OpenFinding { visit, is_major, repeat_of, .. } = try topics[t].open
     severity: Severity = if is_major { :major } else { :minor }
     Line {
       topic: two_topics[t],
@@ -373,7 +389,13 @@ fn expect_same(diary: Diary, auditor: TestClient, mill: Str) {
   due = diary.next_audit().map(date_of)
   expect whole.rows[0].due == due and page.next_audit?.due == due
 
+  last_notes = auditor.send(Server.visits.blank_form(mill)).last_notes
   for t, topic in two_topics {
+    if topics[t].open is some(open) {
+      notes = last_notes.filter(it => open_lines.has(it.line) and it.line.topic == topic)
+      expect notes.map(it => it.text) == [note_on(open.last_seen_on, t)]
+    }
+
     timing = diary.timing(t)
     shown = page.open_findings.first_where(it => it.line.topic == topic)?.deadline
     expect shown?.day == timing.map(it => date_of(it.deadline))
@@ -406,10 +428,19 @@ fn answer_both(edit diary: Diary, auditor: TestClient, ann: TestClient, mill: St
     open = model.open else continue
     was_waiting = standing_of(ann, mill, open.visit, two_topics[t]).status is :in_review
     if how[t] is :ignored or (how[t] is :sent and was_waiting) { continue }
-    answer(auditor, ann, mill, open.visit, two_topics[t], how[t])
-    if not was_waiting { diary.fixes.push(open.visit) }
     step = Step { visit: open.visit, topic: t, day: diary.today, what: :sent }
-    if not was_waiting { diary.steps.push(step) }
+    if not was_waiting {
+      since = checkpoint()
+      fix(ann, mill, open.visit, two_topics[t])
+      diary.fixes.push(open.visit)
+      diary.steps.push(step)
+      wait(1s)
+      [mail] = since.outgoing_calls("MAIL admin@example.com") else panic("a fix has one mail")
+      expect mail.body.lines()[0] == diary.alert(t)
+      expect mail.body.ends_with("/findings/{open.visit}/{two_topics[t].name}\n")
+    }
+
+    answer(auditor, ann, mill, open.visit, two_topics[t], how[t])
     if how[t] is :returned { diary.steps.push(Step { ..step, what: :returned }) }
     diary.answered_on = diary.today
     if how[t] is :accepted {
