@@ -128,6 +128,15 @@ pub data NewFix { seen: Standing, text: FixText, photos: Photos }
 
 pub NewFix is backend_uploads.Change {
   fn save(self, user: User, edit db: State, edit tx: Tx, files: [SavedFile]) {
+    // A fix that's saved queues one mail, to whoever recorded the visit that raised its finding.
+    claim fix_alerts.tell_auditor.calls.size == if succeeds { 1 } else { 0 }
+    claim before fix_alerts.tell_auditor(_, auditor_id, named) {
+      (old db).visit(named.factory_id, named.raised_at)?.auditor_id == auditor_id
+        and named.factory_id == @seen.factory_id
+        and (named.raised_at, named.topic) == (@seen.line.raised_at, @seen.line.topic)
+        and (named.attempt, named.sent_at) == (@seen.fixes_sent + 1, old tx.now)
+    }
+
     viewer = access.viewer(db, user, @seen.factory_id)
     if viewer.fix_refusal(db, user) is some(reason) { fail calls.forbidden(reason) }
     standing = current_standing(db, viewer, @seen.line)

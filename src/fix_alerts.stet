@@ -5,6 +5,7 @@ import time { Date }
 import zone
 import server/backend { Tx }
 import server/jobs
+import server/saved_state
 import ../share/scoring { Line, VisitNumber }
 import ../share/topics { Topic }
 import ./access { Viewer }
@@ -60,6 +61,20 @@ type Outcome = mailed | no_longer_waiting | reader_has_left
 
 // An alert may have been held up for days, so this goes by how things stand now.
 fn send(mailer: Mailer, site_url: Href, alert: Alert) -> Outcome {
+  // No factory learns of another's findings by this mail, and nor does anyone who's disabled.
+  claim before notices.mail_member(_, _, reader, _, _) {
+    not reader.disabled and reader.role >= Role.auditor.rank()
+  }
+
+  claim before notices.mail_member(_, _, _, _, _) { still_waiting returned some(_) }
+  claim if succeeds and result is :mailed { notices.mail_member returned _ }
+
+  // So trouble with mail can't change a deadline, the points or the next audit.
+  claim never uses saved_state.Store except [
+    saved_state.Database.state,
+    saved_state.Database.members,
+  ]
+
   Alert { fix, user_id, stand_ins } = alert
   (db, viewer) = (database.state(), access.viewer_for_jobs(fix.factory_id))
   finding = still_waiting(db, viewer, fix) else return :no_longer_waiting
@@ -80,7 +95,9 @@ fn send(mailer: Mailer, site_url: Href, alert: Alert) -> Outcome {
 }
 
 // Each admin has a job of their own, so that one bad address doesn't hold up the others.
-fn pass_on(edit _db: State, edit tx: Tx, alert: Alert, outcome: Outcome) {
+fn pass_on(edit db: State, edit tx: Tx, alert: Alert, outcome: Outcome) {
+  claim identical(db, old db)
+
   if outcome is not :reader_has_left { return }
   admins = tx.members.list().items.filter(member => access.is_active_as(member, :admin))
   new_ids = admins.map(admin => admin.id).filter(id => not alert.stand_ins.has(id))
@@ -93,6 +110,11 @@ fn pass_on(edit _db: State, edit tx: Tx, alert: Alert, outcome: Outcome) {
 
 // Returns the fix's finding, or none if the fix has been accepted, returned or withdrawn.
 fn still_waiting(db: State, viewer: Viewer, fix: FixId) -> Finding? {
+  spec key = (viewer.factory_id(), fix.raised_at, fix.topic.name, fix.attempt)
+  claim if result is not none {
+    db.fix(key)?.sent_at == fix.sent_at and db.review(key) is none
+  }
+
   finding = try history.load(db, viewer).finding(fix.raised_at, fix.topic)
   latest = try finding.attempts.last()
   is_this_fix = finding.attempts.size == fix.attempt and latest.fix.sent_at == fix.sent_at

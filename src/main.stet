@@ -27,7 +27,7 @@ claim never uses private_rows.read_as except [
   state.State.rules,
 ]
 
-// Only these jobs get a Viewer with no caller. None is public, or returns anything.
+// Only these jobs get a Viewer with no caller. None is public, or returns any of its rows.
 claim never uses access.viewer_for_jobs except [
   reminders.queue_new,
   reminders.send,
