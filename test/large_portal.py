@@ -1,6 +1,6 @@
 #!/usr/bin/env python3
-"""Fills the built server with more factories than one auditor could visit, sends the largest fix,
-extends a deadline a day at a time for a year, and withdraws their visit."""
+"""Fills the built server with more factories than one auditor could visit, sends the largest fix and
+reads its mail, extends a deadline a day at a time for a year, and withdraws their visit."""
 import datetime
 import http.client
 import json
@@ -77,6 +77,13 @@ def check_schedule(auditor):
     assert len(schedule["overdue"]) == FACTORIES * len(TOPICS)
 
 
+def check_largest_form(auditor, factory_id):
+    started = time.monotonic()
+    form = auditor.call("visits/blank_form", factory_id=factory_id)
+    print(f"The form with {len(TOPICS)} of the longest notes took {time.monotonic() - started:.3f} s.")
+    assert [note["text"] for note in form["last_notes"]] == [LONGEST_NOTE] * len(TOPICS)
+
+
 def send_fix(contact, seen, photos):
     arguments = json.dumps({"seen": seen, "text": LONGEST_NOTE, "photos": len(photos)}).encode()
     parts = [(b'name="arguments"', arguments)] + [(b'name="photos"; filename="a.gif"', photo) for photo in photos]
@@ -89,6 +96,11 @@ def check_largest_fix(contact, factory_id):
     photo = b"GIF89a".ljust(10_000_000, b".")
     send_fix(contact, seen, [photo] * 4)
     assert contact.request("GET", f"/photos/{factory_id}/1/fire/1/3") == photo
+
+    link = f"/factories/{factory_id}/findings/1/fire"
+    mail = eventually(lambda: re.findall(f"(?s)A fix is waiting: .*{link}", open("server.log").read())[0])
+    assert "Fire safety at Factory 0" in mail and "é" not in mail
+    assert "The finding is minor, and its deadline is 30 May 2016. The fix is late." in mail
 
 
 def check_most_extensions(auditor, factory_id):
@@ -139,6 +151,7 @@ def main():
         auditor = eventually(lambda: Person("admin@example.com"))
         factory_ids = [add_factory(auditor, f"Factory {number}") for number in range(FACTORIES)]
         check_schedule(auditor)
+        check_largest_form(auditor, factory_ids[0])
         contact = invite_contact(auditor, factory_ids[0])
         check_largest_fix(contact, factory_ids[0])
         check_most_extensions(auditor, factory_ids[0])
