@@ -1,6 +1,6 @@
 # The Finding That Came Back
 
-A portal for a traveling auditor and the factories that they visit. The auditor records findings against twelve fixed topics. Each factory answers its own with a description and photos, which the auditor accepts or returns. A problem that comes back after an accepted fix is rated a step higher. Every finding has a deadline, with reminders by mail, and one that's overdue brings the auditor back sooner. Each factory is shown when its next audit is due and why. NOTES.md has the rules.
+A portal for a traveling auditor and the factories that they visit. The auditor records findings against twelve fixed topics. Each factory answers its own with a description and photos, which the auditor is told of by mail, and accepts or returns. A problem that comes back after an accepted fix is rated a step higher. Every finding has a deadline, with reminders by mail, and one that's overdue brings the auditor back sooner. Each factory is shown when its next audit is due and why. NOTES.md has the rules.
 
 ## Starting it
 It's written in Stet, and needs Node 22.15 or later to develop. The tests also use Chromium and Python 3.
@@ -48,6 +48,11 @@ All of this relies on Stet's store and sign-in working as documented. It says wh
 - A finding is never overdue while its latest fix waits for the auditor, if that was sent by the deadline.
 - Otherwise it's overdue from the day after the deadline, or from the later return of a fix that was in time. With no fix or extension, that's between 15 and 91 days after the visit.
 
+**Mail about a fix.** That it arrives, what it says, and its passing to the admins are only tested.
+- Saving a fix asks for one mail about it, to the auditor who recorded the visit that raised its finding. A fix that's refused asks for none.
+- Each try goes only to an auditor or an admin who isn't disabled, and only after finding that very fix saved, with no decision on it. Someone may still decide on it while that try is with the relay.
+- Sending the mail, failing to, or passing it on changes none of a factory's records.
+
 **Who may change what,** for every mutation.
 - Only an auditor adds or edits a factory, says who belongs to one, or records, corrects or withdraws a visit.
 - Only a factory's own contact sends a fix for it.
@@ -57,21 +62,22 @@ All of this relies on Stet's store and sign-in working as documented. It says wh
 - An entry has that visit's day, that admin, the factory's day and how many fixes went, and is never changed or removed. That it has the reason as it was typed is only tested.
 
 **Who may see what.**
-- Apart from the store's own rules, code can only look inside a factory's details, visits, fixes, decisions, extensions, reminders and entries through `access.viewer`, which lets in just auditors and that factory's contacts. The one exception is the two jobs that queue and send reminders, and what they mail is only tested. That doesn't hide the rows' keys, which say how many visits and entries a factory has, and which topics it has answered, had extended or been reminded of.
+- Apart from the store's own rules, code can only look inside a factory's details, visits, fixes, decisions, extensions, reminders and entries through `access.viewer`, which lets in just auditors and that factory's contacts. The exceptions are the two jobs that queue and send reminders and the one that mails about a fix, and what they mail is only tested. That doesn't hide the rows' keys, which say how many visits and entries a factory has, and which topics it has answered, had extended or been reminded of.
 - No reply or refusal to a contact depends on another factory's details, visits, fixes, decisions, extensions or reminders, or on whether it exists. Nor does one depend on any withdrawal's entry, even at their own factory. That covers each query that a contact may call, which photo they get, and sending a fix, trying to decide on one and changing their name.
 - That second proof doesn't cover people's names, who belongs where or is disabled, signing in, mail, how long a reply takes, or the counter that a factory's id starts with. For photos, sending a fix and the names of a factory's contacts, it starts at the function that the route hands the rows to. A test fails for any route that a contact can call, until src/privacy.stet has a proof for it or src/privacy.tests lists it as left out, with the reason.
 
 ## What's only checked or tested
 - **Checked at every save, and not proved:** that only an auditor sets someone else's name, that a removed finding leaves no extension or reminder behind, and that a reminder isn't forgotten before then.
-- **Tested against a plain model:** made-up histories, with late write-ups, corrections, withdrawals of answered and unanswered visits, changes of time zone, and fixes that are accepted before and after a visit on its day. The model also checks that a repeat points to the latest fix, and which topics are shown as watched. It lives through each day of histories that run for months, and checks each deadline, extension and reminder, what's overdue, and the next audit.
-- **Tested:** that no route tells one factory about another or its people, that a withdrawal's reason reaches no contact or mail, which contacts a factory's page names, roles and invitations, the figures on each screen, stale screens, people acting at once, lost replies, crashes, time zones, the limits on text and photos, mail, and reminders through restarts and outages. A script runs 200 factories with 2,400 overdue findings, the largest fix, 365 extensions and a withdrawal of 221 fixes through the built server.
+- **Tested against a plain model:** made-up histories, with late write-ups, corrections, withdrawals of answered and unanswered visits, changes of time zone, and fixes that are accepted before and after a visit on its day. The model also checks that a repeat points to the latest fix, and which topics are shown as watched. It lives through each day of histories that run for months, and checks each deadline, extension and reminder, what's overdue, the next audit, what each fix's mail says, and the last words that the visit's form is given.
+- **Tested:** that no route tells one factory about another or its people, that a withdrawal's reason reaches no contact or mail, which contacts a factory's page names, roles and invitations, the figures on each screen, stale screens, people acting at once, lost replies, crashes, time zones, the limits on text and photos, mail, and that reminders and mail about a fix outlast restarts and outages. A script runs 200 factories with 2,400 overdue findings, the largest fix and its mail, 365 extensions and a withdrawal of 221 fixes through the built server.
 - Nothing about the page is proved.
 
 ## Good to know
 - Only a factory's latest visit can be withdrawn. To reach an earlier one, withdraw the later ones first, and then record them again. Any fixes for their findings go with them.
 - A fix that's accepted on a visit's day, before the visit is saved, counts as having come first. So if the auditor saw the problem that morning, it's a repeat, and they can't overrule it.
 - Deadlines are worked out from what's saved, so findings from before there were any have them too. After that upgrade, old findings may be overdue at once, and their factories get one reminder each.
-- The server looks for reminders every quarter of an hour. If it crashes just as the relay takes a mail, it hands that mail over again with the same id, and some mailboxes then show both.
+- The server looks for reminders every quarter of an hour. If it crashes just as the relay takes a mail, it hands that mail over again with the same id, and some mailboxes then show both. An admin who takes over from several others while a fix's mail is held up can get copies in the same way.
+- Mail about a fix is tried every ten minutes or so for as long as the fix waits, even if the relay refuses the address. The log says so, and disabling that auditor passes it to the admins.
 - Admins can demote or disable each other. Auditors can invite, move and disable contacts.
 - Photos are kept as they were sent, including any place or time that the camera saved in them. Each person can upload 2 GB in all, and that's only freed when an admin withdraws the visit that a photo answered.
 - A visit's form is kept on the device while it's being filled in or corrected, but opening and saving it need a connection.
