@@ -18,58 +18,68 @@ Sign in at http://127.0.0.1:8081, and set your name under your account. Then add
 - site/ is the page, which starts in site/src/app.stet.
 
 ## What's proved
-All of this relies on Stet's store and sign-in working as documented. It says what can never be saved or shown. That a fair request is accepted is only tested.
+The proofs say what can never be saved or shown. They rely on Stet's store and sign-in working as documented. That a fair request is accepted, and then really saved, is only tested. So is working out which day it is at a factory.
 
-**Visits and fixes,** for every mutation, from the saved rows to the visit that's saved. These hold in a store that this app has kept since it was new, and each save checks them again. A start doesn't check rows that were converted or put there some other way.
+**Visits and fixes.** Each save also checks these. They hold in a store that this app has kept since it was new, and nothing checks rows that were converted or put there some other way.
 - A new finding is a repeat just when a fix on its topic, at that factory, was accepted between the day of the visit before last and the day of this one. It points to an earlier finding that had such a fix.
-- A finding with no accepted fix counts exactly once at every later visit. It makes no second finding, and doesn't become a repeat. A correction still counts each finding that its visit carried over, unless it moves the visit to a later day.
-- A correction doesn't take in a fix that was accepted after its visit was first saved, unless it moves the visit past that fix's day. This leaves out older visits, which don't say when they were saved.
-- A visit counts every topic that the auditor saw a problem on. A new finding has the severity that they chose, and an open one is raised just when it's seen to be major, and never lowered.
-- Visits are in the order of their days, and none is after the factory's day when it's saved. Working that day out is only tested.
-- Only the latest visit is corrected or withdrawn, and it's only corrected until a finding that it raised is answered.
-- No fix or decision outlasts the visit that raised its finding, so a later visit with that number has none to inherit.
+- A finding with no accepted fix counts exactly once at every later visit. It makes no second finding, and doesn't become a repeat.
+- A visit counts every topic that the auditor saw a problem on. A new finding has the severity that they chose. An open one is raised just when they rate it major, and is never lowered.
+- Visits are in the order of their days, and none is saved for a day that hasn't come at its factory.
+- Only the latest visit is corrected or withdrawn. It can't be corrected once a finding that it raised has been answered.
+- A correction keeps the open findings that its visit carried over, unless it moves the visit to a later day.
+- A correction ignores a fix that was accepted after its visit was first saved, unless it moves the visit past the day of that acceptance. This isn't proved for visits from before the app noted when each was saved.
 - A fix answers a finding that exists, and only once each earlier fix for it has been returned.
+- No fix or decision outlasts the visit that raised its finding, so a later visit with that number inherits none.
 
-**What's saved,** for today's mutations. No save checks these again.
+**What's saved.** These cover the ways to save that the app has today. That a fix keeps its words and photos and has the right day is only tested, and so is a decision's note.
 - A visit has the day, summary and findings that its auditor entered. A corrected one keeps its auditor and when it was first saved, and says who corrected it.
-- An extension changes nothing else that's stored about a factory, so it's no answer and changes no points. It has the day and reason that were entered, for the finding that was named, and that day is from the factory's today to 365 days ahead. That it's after the deadline, and that the finding is open, is only tested.
 - A decision has the verdict that was given, its moment, and the factory's day.
+- An extension has the day and reason that were entered, for the finding that was named. That day is from the factory's today to 365 days ahead. That it's after the deadline, and that the finding is open, is only tested.
+- An extension changes none of a factory's other records, so it changes no points, and doesn't count as answering the finding.
 - An admin's withdrawal of an answered visit removes that visit, and the fixes and decisions of the findings that it raised. It leaves every other visit, fix and decision as it was. That the screens then show the factory as if the visit had never been recorded is only tested.
 
-**Points and the next audit,** for any findings. That each screen gives these sums the right visit is only tested.
-- A repeat costs more points than a first finding of the same severity, and brings the points' day forward unless that's already four weeks away.
-- A finding that's ignored keeps at least the points that it had, so long as its topic has no other open finding, which the rules above see to. It can still cost less than a fix that doesn't last.
-- The points give a day 52 weeks after a visit, less two for each point, and at least four. That the ratings are worth 1, 3 and 6 is only tested.
-- The audit is due on the earliest of that day and those that the overdue findings call for, and its causes are just the findings that set an earlier one. Picking out the overdue findings is only tested.
-- Whatever is overdue, the points' day comes from the latest visit's own points. The audit is never after it, and if it's before, it's at least 8 weeks after that visit. None is due at a factory that's no longer audited.
+**Points and the next audit.** The sums are proved for any findings. That each screen gives them the right visit and the right overdue findings is only tested, as is that the ratings are worth 1, 3 and 6 points.
+- The points' day is 52 weeks after the latest visit, less two weeks for each of its points, but at least four weeks after it.
+- A repeat costs more points than a first finding of the same severity. It brings the points' day forward, unless that's already at four weeks.
+- A finding that's ignored keeps at least the points that it had. It can still cost less than a fix that doesn't last.
+- The audit is due on the earliest of the points' day and the days that overdue findings call for. A finding is given as a cause just when it set that earlier day.
+- Being overdue never puts an audit off, or brings it to less than 8 weeks after the latest visit.
+- No audit is due at a factory that's no longer audited.
 
-**Deadlines,** for any fixes and extensions. That each finding's sum is given the right visit, rating, fixes and extensions is only tested.
-- A deadline is the latest of the usual 90, 30 or 14 days, each extension, and 14 days after the return of a first fix that was in time.
-- A finding is never overdue while its latest fix waits for the auditor, if that was sent by the deadline.
-- Otherwise it's overdue from the day after the deadline, or from the later return of a fix that was in time. With no fix or extension, that's between 15 and 91 days after the visit.
+**Deadlines.** The sums are proved for any fixes and extensions. That each finding's sum is given the right visit, rating, fixes and extensions is only tested.
+- A deadline is the latest of these: the usual 90, 30 or 14 days, each extension, and 14 days after the return of a first fix that was in time.
+- A finding is never overdue while a fix that was sent by the deadline waits for the auditor.
+- Otherwise it's overdue from the day after the deadline, or from the return of a fix that was in time, if that's later. That the return's day still stands once a late fix follows is only tested.
+- With no fix or extension, a finding becomes overdue between 15 and 91 days after its visit.
 
-**Mail about a fix.** That it arrives, what it says, and its passing to the admins are only tested.
-- Saving a fix asks for one mail about it, to the auditor who recorded the visit that raised its finding. A fix that's refused asks for none.
-- Each try goes only to an auditor or an admin who isn't disabled, and only after finding that very fix saved, with no decision on it. Someone may still decide on it while that try is with the relay.
+**Mail about a fix.** That the mail outlasts a restart, reaches the right person and says the right things is only tested, and so is its passing to the admins.
+- Saving a fix asks for one mail, and names the auditor who recorded the visit that raised its finding. A fix that's refused asks for none.
+- The mail only goes to an auditor or an admin who isn't disabled.
+- Each try first checks that the fix is still waiting. Someone may still accept or return it while the mail is on its way.
 - Sending the mail, failing to, or passing it on changes none of a factory's records.
 
-**Who may change what,** for every mutation.
+**Who may change what.** These go by each person's role. Who may invite people or give them a role is only tested.
 - Only an auditor adds or edits a factory, says who belongs to one, or records, corrects or withdraws a visit.
 - Only a factory's own contact sends a fix for it.
 - Only an auditor who didn't write a fix, and isn't that factory's contact, accepts or returns it.
 - Only an auditor extends a deadline, and in their own name. An extension is never changed, and is only removed once its finding has been.
-- No fix or decision is ever changed. One is only removed when an admin withdraws the visit that raised its finding, and that always adds an entry.
-- An entry has that visit's day, that admin, the factory's day and how many fixes went, and is never changed or removed. That it has the reason as it was typed is only tested.
+- No fix or decision is ever changed. One is only removed when an admin withdraws the visit that raised its finding, and that always leaves an entry.
+- A withdrawal's entry has the visit's day, the admin, the factory's day and how many fixes went. It's never changed or removed. That it has the reason as it was typed is only tested.
 
-**Who may see what.**
-- Apart from the store's own rules, code can only look inside a factory's details, visits, fixes, decisions, extensions, reminders and entries through `access.viewer`, which lets in just auditors and that factory's contacts. The exceptions are the two jobs that queue and send reminders and the one that mails about a fix, and what they mail is only tested. That doesn't hide the rows' keys, which say how many visits and entries a factory has, and which topics it has answered, had extended or been reminded of.
-- No reply or refusal to a contact depends on another factory's details, visits, fixes, decisions, extensions or reminders, or on whether it exists. Nor does one depend on any withdrawal's entry, even at their own factory. That covers each query that a contact may call, which photo they get, and sending a fix, trying to decide on one and changing their name.
-- That second proof doesn't cover people's names, who belongs where or is disabled, signing in, mail, how long a reply takes, or the counter that a factory's id starts with. For photos, sending a fix and the names of a factory's contacts, it starts at the function that the route hands the rows to. A test fails for any route that a contact can call, until src/privacy.stet has a proof for it or src/privacy.tests lists it as left out, with the reason.
+**Who may see what.** A factory's records are its details, visits, fixes, decisions, extensions, reminders and withdrawals' entries.
+- A factory's records are only opened for auditors and its own contacts. The exceptions are the checks at each save, and the jobs for reminders and for mail about a fix. What those jobs mail is only tested.
+- No reply or refusal to a contact depends on another factory's records, or on whether that factory exists. Nor does one depend on a withdrawal's entry, even at their own factory. That covers what their screens ask for, which photo they get, sending a fix, trying to decide on one, and changing their name.
+
+These two have limits:
+- They don't show that an auditor's change never copies such things into a contact's own records. That a withdrawal's reason stays out of those is only tested.
+- They don't cover people's names, who belongs where or is disabled, signing in, mail, how long a reply takes, or the counter that a factory's id starts with.
+- For photos, sending a fix and the names of a factory's contacts, a few lines that pass the request on are outside the proof.
+- New code could tell how many visits and entries a factory has, or which topics it has answered, had extended or been reminded of, without opening its records. So a test fails for any route that a contact can call, until src/privacy.stet has a proof for it or src/privacy.tests lists it as left out, with the reason.
 
 ## What's only checked or tested
 - **Checked at every save, and not proved:** that only an auditor sets someone else's name, that a removed finding leaves no extension or reminder behind, and that a reminder isn't forgotten before then.
 - **Tested against a plain model:** made-up histories, with late write-ups, corrections, withdrawals of answered and unanswered visits, changes of time zone, and fixes that are accepted before and after a visit on its day. The model also checks that a repeat points to the latest fix, and which topics are shown as watched. It lives through each day of histories that run for months, and checks each deadline, extension and reminder, what's overdue, the next audit, what each fix's mail says, and the last words that the visit's form is given.
-- **Tested:** that no route tells one factory about another or its people, that a withdrawal's reason reaches no contact or mail, which contacts a factory's page names, roles and invitations, the figures on each screen, stale screens, people acting at once, lost replies, crashes, time zones, the limits on text and photos, mail, and that reminders and mail about a fix outlast restarts and outages. A script runs 200 factories with 2,400 overdue findings, the largest fix and its mail, 365 extensions and a withdrawal of 221 fixes through the built server.
+- **Tested:** that no route tells one factory about another or its people, that a withdrawal's reason reaches no contact or mail, which contacts a factory's page names, roles and invitations, the figures on each screen, stale screens, people acting at once, lost replies, crashes, time zones, the limits on text and photos, mail, that reminders outlast restarts and short outages, and that mail about a fix outlasts restarts and a week's outage. REVIEWS.md has two ways in which an outage loses a mail. A script runs 200 factories with 2,400 overdue findings, the largest fix and its mail, 365 extensions and a withdrawal of 221 fixes through the built server.
 - Nothing about the page is proved.
 
 ## Good to know
