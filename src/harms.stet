@@ -72,6 +72,23 @@ pub proof fn an_unfixed_finding_counts_once(
   }
 }
 
+// No new visit saves a problem as already fixed, if it was seen after the day that its fix was
+// sent. Each of the visit's findings either has no accepted fix, or one that was sent on its day or
+// later.
+pub proof fn no_problem_is_saved_as_fixed(before: State, after: State, key: VisitKey, fix: FixKey) {
+  require before.is_sound(), is_fair_change(before, after), before.visit(key.0, key.1) is none
+  require fix.0 == key.0, before.review(fix)?.verdict == :accepted
+  claim if after.visit(key.0, key.1) is some(visit)
+      and before.factory(key.0) is some(factory)
+      and before.fix(fix) is some(accepted)
+      and accepted.sent_on(factory) < visit.day {
+    every line in visit.lines { line.raised_at != fix.1 or line.topic.name != fix.2 }
+  }
+
+  unfold is_fair_change
+  earlier_fixes_were_returned(before, fix)
+}
+
 // No finding is closed twice, or has two fixes waiting.
 pub proof fn only_the_last_fix_is_live(db: State, earlier: FixKey, attempt: Size) {
   require db.is_sound(), db.fix(earlier) is not none, earlier.3 < attempt

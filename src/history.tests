@@ -32,7 +32,7 @@ data Model { open: OpenFinding? = none, fix: AcceptedFix? = none }
 
 // Returns the topic's points at this visit.
 fn Model.visit(edit self, number: Int, day: Int, seen: Severity?) -> Int {
-  if edit @fix is some(fix) and fix.day != day { fix.visits_since += 1 }
+  if edit @fix is some(fix) and fix.day < day { fix.visits_since += 1 }
   if @open is none and seen is not none {
     repeat_of = if @fix is some(fix) and fix.visits_since <= 2 { fix.visit } else { none }
     @open = OpenFinding { visit: number, is_major: false, repeat_of, last_seen_on: day }
@@ -107,7 +107,7 @@ test "every visit's points and due day match the model" (rounds: [[Turn; 3]; 7])
 const two_topics = [Topic.fire, Topic.wages]
 
 type Sightings = [Severity?; 2]
-type Happened = visited(Sightings) | accepted(topic: Size, raised_at: Int)
+type Happened = visited(Sightings) | accepted(topic: Size, raised_at: Int, sent_on: Int)
 
 // `turn` counts the entries in the order that they were first saved.
 data Entry { day: Int, turn: Int, what: Happened }
@@ -142,15 +142,33 @@ fn Diary.add(edit self, take entry: Entry) {
   @entries.sort_by(it => (it.day, it.turn))
 }
 
+// A fix that was sent before a visit's day, and accepted before the visit was first saved, counts
+// as made by then. So it moves ahead of that visit.
+fn Diary.in_order_of_effect(self) -> List<Entry> {
+  var ordered = List<Entry>()
+  for entry in @entries {
+    first_to_count_it = ordered.find_where(it => {
+      entry.what is :accepted(_, _, sent_on)
+        and it.what is :visited(_)
+        and sent_on < it.day
+        and entry.turn < it.turn
+    })
+
+    ordered.insert(first_to_count_it else ordered.size, entry)
+  }
+
+  ordered
+}
+
 // A visit's day and points, and each topic as the visit left it.
 data Scored { day: Int, points: Int, topics: [Model; 2] }
 
 // Returns the visits, and each topic as it stands today.
 fn Diary.replay(self) -> (List<Scored>, [Model; 2]) {
   var visits = List<Scored>(), topics = [Model {}, Model {}]
-  for entry in @entries {
+  for entry in @in_order_of_effect() {
     match entry.what {
-      :accepted(t, _) => topics[t].accept(entry.day)
+      :accepted(t, _, _) => topics[t].accept(entry.day)
       :visited(seen) => {
         var points = 0
         for t in 0..2 {
@@ -203,7 +221,7 @@ fn Diary.withdraw_answered(edit self) {
   })
 
   @fixes.retain(raised_at => raised_at != number)
-  @entries.retain(entry => not (entry.what is :accepted(_, raised_at) and raised_at == number))
+  @entries.retain(entry => not (entry.what is :accepted(_, raised_at, _) and raised_at == number))
   @answered_on = @today
 }
 
@@ -444,8 +462,9 @@ fn answer_both(edit diary: Diary, auditor: TestClient, ann: TestClient, mill: St
     if how[t] is :returned { diary.steps.push(Step { ..step, what: :returned }) }
     diary.answered_on = diary.today
     if how[t] is :accepted {
+      sent_on = diary.timing(t)?.waiting_since else panic("its fix was waiting")
       turn = diary.next_turn()
-      diary.add(Entry { day: diary.today, turn, what: :accepted(t, open.visit) })
+      diary.add(Entry { day: diary.today, turn, what: :accepted(t, open.visit, sent_on) })
     }
   }
 
@@ -553,4 +572,18 @@ test "histories that run past their deadlines match the model" (
 ) with scenarios {
   set_time_limit(5m)
   play_rounds(rounds, pauses.map(pause => pause.days))
+}
+
+// Each round leaves a fix waiting, which the next accepts before its visit is written up.
+test "histories of fixes that are accepted before a late write-up match the model" (
+  rounds: [Round; 8],
+) with scenarios {
+  set_time_limit(5m)
+  late_rounds = rounds.map(round => Round {
+    ..round,
+    answers_before: [:accepted, round.answers_before[1]],
+    answers_after: [:sent, :sent],
+  })
+
+  play_rounds(late_rounds, [1; 8])
 }
