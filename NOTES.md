@@ -19,6 +19,7 @@ None.
 - Every finding is on one of the fixed topics, and the auditor rates it minor or major.
 - A finding is a repeat only if an earlier one on that topic, at that factory, had an accepted fix.
 - A new finding is always a repeat if that fix was accepted on or after the day of the visit before last, and never otherwise.
+- No new visit saves a problem as already fixed, if it was seen after the day that its fix was sent.
 - A repeat is rated one step higher, so it always costs more points. A repeated major is *critical*, which an auditor can't choose by hand.
 - A finding that's still open is never counted twice. Seeing it again makes no second finding, and no repeat.
 - A finding stays open, and counts once at each visit at the rating that it has, until a fix for it is accepted.
@@ -53,10 +54,12 @@ None.
 ## Other rules
 - Whoever is reading, days are the factory's own, by its time zone, or UTC's if it has none. A factory has at most one visit a day.
 - Changing its time zone leaves the days that are saved as they are. If the new zone is behind the latest of those, which may be a withdrawal's or the day that an extension was given, it stays that day at the factory until its clock catches up.
-- A visit that's written up late is scored as things stood on its day. A finding whose fix was accepted after that day was still open.
-- A topic is watched from the day that its fix was accepted, however old the finding was.
+- A fix that was sent before a visit's day, and accepted before that visit is first saved, counts as made by then. Its finding doesn't count at that visit, and a problem on its topic is a repeat. The form and the repeat's page say why.
+- Otherwise a visit that's written up late is scored as things stood on its day. A finding whose fix was accepted after that day was still open.
+- A visit that's already saved keeps its score, even if it counted a finding whose fix would now count as made. A correction only changes that if it moves the visit to a later day.
+- The two visits at which a topic is watched are counted from the day that its fix was accepted, however old the finding was. An earlier visit that counts the fix as made isn't one of the two.
 - A fix that's accepted on the day of a visit, before the visit is saved, counts as made by then, and the auditor can't overrule that. Its topic is watched at that visit and the next two.
-- One that's accepted after the visit is saved doesn't count at that visit, even if the visit is then corrected, unless the correction moves it to a day after the fix's. To count it there, withdraw the visit and record it again.
+- One that's accepted after the visit is saved doesn't count at that visit, even if the visit is then corrected, unless the correction moves it to a day after the acceptance. To count it there, withdraw the visit and record it again.
 - A finding whose fix is waiting for review is still open.
 - An open minor finding becomes major if the auditor sees it again and rates it so. No later visit lowers it.
 - Ignoring a finding can cost less than a fix that doesn't last. A major that's left open stays at 3 points, and one that's fixed and comes back is 6.

@@ -21,13 +21,14 @@ Sign in at http://127.0.0.1:8081, and set your name under your account. Then add
 The proofs say what can never be saved or shown. They rely on Stet's store and sign-in working as documented. That a fair request is accepted, and then really saved, is only tested. So is working out which day it is at a factory.
 
 **Visits and fixes.** Each save also checks these. They hold in a store that this app has kept since it was new, and nothing checks rows that were converted or put there some other way.
-- A new finding is a repeat just when a fix on its topic, at that factory, was accepted between the day of the visit before last and the day of this one. It points to an earlier finding that had such a fix.
+- A new finding is a repeat just when a fix on its topic, at that factory, was accepted on or after the day of the visit before last, and was either accepted by the day of this visit or sent before it. It points to an earlier finding that had such a fix.
+- A new visit never counts a finding whose accepted fix was sent before the visit's day. So a problem that's seen after that day isn't saved as already fixed.
 - A finding with no accepted fix counts exactly once at every later visit. It makes no second finding, and doesn't become a repeat.
 - A visit counts every topic that the auditor saw a problem on. A new finding has the severity that they chose. An open one is raised just when they rate it major, and is never lowered.
 - Visits are in the order of their days, and none is saved for a day that hasn't come at its factory.
 - Only the latest visit is corrected or withdrawn. It can't be corrected once a finding that it raised has been answered.
 - A correction keeps the open findings that its visit carried over, unless it moves the visit to a later day.
-- A correction ignores a fix that was accepted after its visit was first saved, unless it moves the visit past the day of that acceptance. This isn't proved for visits from before the app noted when each was saved.
+- A correction ignores a fix that was accepted after its visit was first saved, unless it moves the visit past the day of that acceptance. That goes by the server's clock, except that a fix which the visit has counted as made, on or before the day of its acceptance, is known to have come first. This isn't proved for visits from before the app noted when each was saved.
 - A fix answers a finding that exists, and only once each earlier fix for it has been returned.
 - No fix or decision outlasts the visit that raised its finding, so a later visit with that number inherits none.
 
@@ -78,13 +79,14 @@ These two have limits:
 
 ## What's only checked or tested
 - **Checked at every save, and not proved:** that only an auditor sets someone else's name, that a removed finding leaves no extension or reminder behind, and that a reminder isn't forgotten before then.
-- **Tested against a plain model:** made-up histories, with late write-ups, corrections, withdrawals of answered and unanswered visits, changes of time zone, and fixes that are accepted before and after a visit on its day. The model also checks that a repeat points to the latest fix, and which topics are shown as watched. It lives through each day of histories that run for months, and checks each deadline, extension and reminder, what's overdue, the next audit, what each fix's mail says, and the last words that the visit's form is given.
+- **Tested against a plain model:** made-up histories, with late write-ups, corrections, withdrawals of answered and unanswered visits, changes of time zone, fixes that are accepted before and after a visit on its day, and fixes that are accepted between a visit and its write-up. The model also checks that a repeat points to the latest fix, and which topics are shown as watched. It lives through each day of histories that run for months, and checks each deadline, extension and reminder, what's overdue, the next audit, what each fix's mail says, and the last words that the visit's form is given.
 - **Tested:** that no route tells one factory about another or its people, that a withdrawal's reason reaches no contact or mail, which contacts a factory's page names, roles and invitations, the figures on each screen, stale screens, people acting at once, lost replies, crashes, time zones, the limits on text and photos, mail, that reminders outlast restarts and short outages, and that mail about a fix outlasts restarts and a week's outage. REVIEWS.md has two ways in which an outage loses a mail. A script runs 200 factories with 2,400 overdue findings, the largest fix and its mail, 365 extensions and a withdrawal of 221 fixes through the built server.
 - Nothing about the page is proved.
 
 ## Good to know
 - Only a factory's latest visit can be withdrawn. To reach an earlier one, withdraw the later ones first, and then record them again. Any fixes for their findings go with them.
 - A fix that's accepted on a visit's day, before the visit is saved, counts as having come first. So if the auditor saw the problem that morning, it's a repeat, and they can't overrule it.
+- A problem that the auditor saw can still end up "Fixed", if its fix was sent on or after the visit's day, or accepted after the visit was saved. It then counts once at that visit, and has no deadline. If the fix was sent before the visit's day, withdrawing the visit and recording it again makes the problem an open repeat.
 - Deadlines are worked out from what's saved, so findings from before there were any have them too. After that upgrade, old findings may be overdue at once, and their factories get one reminder each.
 - The server looks for reminders every quarter of an hour. If it crashes just as the relay takes a mail, it hands that mail over again with the same id, and some mailboxes then show both. An admin who takes over from several others while a fix's mail is held up can get copies in the same way.
 - Mail about a fix is tried every ten minutes or so for as long as the fix waits, even if the relay refuses the address. The log says so, and disabling that auditor passes it to the admins.

@@ -21,14 +21,28 @@ pub fn Line.rating(self) -> Rating { ratings.rating(@severity, is_repeat: @repea
 
 pub fn Line.points(self) -> Size { @rating().points }
 
-// A finding as it last counted, and the day that a fix for it was accepted. That may have been
-// after a visit that's being corrected was saved. If so, the finding stays open at that visit on
-// any day up to `open_through`.
-pub data Earlier { line: Line, fixed_on: Date? = none, open_through: Date? = none }
+// A finding as it last counted, and the days that a fix for it was accepted and had been sent. It
+// may have been accepted after a visit that's being corrected was saved. If so, the finding stays
+// open at that visit on any day up to `open_through`.
+pub data Earlier {
+  line: Line,
+  fixed_on: Date? = none,
+  sent_on: Date? = none,
+  open_through: Date? = none,
+  is_settled: Bool = false,  // A visit has counted it as fixed, so no later one reopens it.
+}
+
+// A problem that's seen after the factory said that it had gone has come back, however long the
+// auditor took to accept that.
+fn Earlier.is_fixed_by(self, day: Date) -> Bool {
+  fixed = @fixed_on else return false
+  fixed <= day or (@sent_on is some(sent) and sent < day)
+}
 
 fn Earlier.is_open_on(self, day: Date) -> Bool {
-  fixed = @fixed_on else return true
-  day < fixed or (@open_through is some(last) and day <= last)
+  if @fixed_on is none { return true }
+  if @is_settled { return false }
+  not @is_fixed_by(day) or (@open_through is some(last) and day <= last)
 }
 
 // All that a new visit's score depends on. Both lists have the oldest first.
@@ -44,12 +58,15 @@ pub fn Past.open_finding(self, topic: Topic, day: Date) -> Earlier? {
   @findings.last_where(earlier => earlier.line.topic == topic and earlier.is_open_on(day))
 }
 
-// The finding that a new one on this topic would repeat.
+// The finding that a new one on this topic would repeat. How long a topic is watched goes by the
+// day that its fix was accepted.
 pub fn Past.watched_finding(self, topic: Topic, day: Date) -> Earlier? {
   since = @watched_since()
   @findings.last_where(earlier => {
     fixed = earlier.fixed_on else return false
-    earlier.line.topic == topic and fixed <= day and (since is not some(start) or start <= fixed)
+    earlier.line.topic == topic
+      and earlier.is_fixed_by(day)
+      and (since is not some(start) or start <= fixed)
   })
 }
 
@@ -129,22 +146,30 @@ pub fn points_without_repeats(lines: [Line]) -> Size {
 
 // ## The rules as NOTES.md has them, for the claims above
 
+pub spec fn was_made_by(earlier: Earlier, day: Date) -> Bool {
+  earlier.fixed_on is some(fixed)
+    and (fixed <= day or (earlier.sent_on is some(sent) and sent < day))
+}
+
 pub spec fn was_open(earlier: Earlier, topic: Topic, day: Date) -> Bool {
-  is_fixed = earlier.fixed_on is some(fixed) and fixed <= day
+  was_left_out = earlier.fixed_on is not none and earlier.is_settled
   was_counted = earlier.open_through is some(last) and day <= last
-  earlier.line.topic == topic and (was_counted or not is_fixed)
+  earlier.line.topic == topic
+    and not was_left_out
+    and (was_counted or not was_made_by(earlier, day))
 }
 
 pub spec fn was_fixed_lately(past: Past, earlier: Earlier, topic: Topic, day: Date) -> Bool {
   visits = past.visit_days.size
   earlier.line.topic == topic
     and earlier.fixed_on is some(fixed)
-    and fixed <= day
+    and was_made_by(earlier, day)
     and (visits < 2 or past.visit_days[visits - 2] <= fixed)
 }
 
-// A factory isn't blamed for a repeat unless one of its fixes on that topic had been accepted by
-// the day of the visit, and the repeat points to that finding.
+// A factory isn't blamed for a repeat unless one of its fixes on that topic has been accepted, and
+// the repeat points to that finding. The fix was accepted by the day of the visit, or sent before
+// it.
 pub proof fn no_repeat_without_a_fix(past: Past, day: Date, topic: Topic, seen: Severity?) {
   require every earlier in past.findings { earlier.line.raised_at <= past.visit_days.size }
   claim if past.line_for(day, topic, seen) is some(line)
@@ -154,7 +179,7 @@ pub proof fn no_repeat_without_a_fix(past: Past, day: Date, topic: Topic, seen: 
       earlier.line.topic == topic
         and earlier.line.raised_at == number
         and earlier.fixed_on is some(fixed)
-        and fixed <= day
+        and (fixed <= day or (earlier.sent_on is some(sent) and sent < day))
     }
   }
 }

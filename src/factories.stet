@@ -59,7 +59,7 @@ export query one(user: User, db: State, now: Now, id: Text) -> FactoryPage {
     visits: List.filled_by(so_far.visits.size, i => listed(db.names, i + 1, so_far.visits[i])),
     next_audit: so_far.next_audit(factory, today),
     open_findings: so_far.open_findings().map(it => listed_finding(factory, it)),
-    watched: so_far.watched_topics(today),
+    watched: so_far.watched_topics(factory, today),
     withdrawals: viewer.withdrawals(db, user).map(entry => listed_withdrawal(db.names, entry)),
     is_auditor: access.is_auditor(user),
   }

@@ -43,7 +43,13 @@ fn Standing.fix_key(self, attempt: Size) -> FixKey {
 }
 
 // The finding that this one repeats.
-pub data Precedent { raised_at: VisitNumber, note: Text, fix: Text, fixed_on: Date }
+pub data Precedent {
+  raised_at: VisitNumber,
+  note: Text,
+  fix: Text,
+  fixed_on: Date,
+  is_after_visit: Bool,  // Its fix was accepted after the day that the problem came back.
+}
 
 pub data FindingPage {
   factory_name: Text,
@@ -76,7 +82,7 @@ export query one(
     standing,
     deadline: if standing.status is :fixed { none } else { finding.deadline(factory) },
     events: story.events(db.names, factory, so_far, finding),
-    precedent: precedent(so_far, finding.line),
+    precedent: precedent(so_far, finding),
     may_fix: viewer.fix_refusal(db, user) is none,
     may_extend: access.is_auditor(user),
     review_refusal: viewer.review_refusal(db, user, latest_fix).map(reason => Text(reason)),
@@ -86,11 +92,13 @@ export query one(
 const no_such_finding =
   "We can't find that finding. The auditor may have corrected or withdrawn the visit."
 
-fn precedent(so_far: History, line: Line) -> Precedent? {
-  raised_at = try line.repeat_of
-  earlier = try so_far.finding(raised_at, line.topic)
+fn precedent(so_far: History, repeat: Finding) -> Precedent? {
+  raised_at = try repeat.line.repeat_of
+  earlier = try so_far.finding(raised_at, repeat.line.topic)
   fix = try earlier.attempts.last()?.fix.text
-  Precedent { raised_at, note: earlier.first_note, fix, fixed_on: try earlier.fixed_on() }
+  fixed_on = try earlier.fixed_on()
+  is_after_visit = repeat.raised_on < fixed_on
+  Precedent { raised_at, note: earlier.first_note, fix, fixed_on, is_after_visit }
 }
 
 pub fn current_finding(db: State, viewer: Viewer, line: Line) -> Finding {

@@ -3,7 +3,8 @@
 part of state
 
 // No factory is blamed for a repeat unless an earlier visit there raised a finding on that topic,
-// and a fix for it had been accepted by the day of this visit.
+// and a fix for it has been accepted. That was by the day of this visit, or else the fix was sent
+// before it. An older fix has no day saved.
 pub proof fn no_saved_repeat_without_a_fix(
   db: State,
   factory_id: Text,
@@ -17,11 +18,11 @@ pub proof fn no_saved_repeat_without_a_fix(
         first.topic == line.topic and first.raised_at == earlier
       })
       and any attempt: Size {
-        db.fix((factory_id, earlier, line.topic.name, attempt)) is not none
+        db.fix((factory_id, earlier, line.topic.name, attempt)) is some(fix)
           and db.review((factory_id, earlier, line.topic.name, attempt)) is some(review)
           and review.verdict == :accepted
           and db.visit(factory_id, number) is some(visit)
-          and review.day <= visit.day
+          and (review.day <= visit.day or fix.day is not some(sent) or sent < visit.day)
       }
   }
 
@@ -73,20 +74,20 @@ pub proof fn an_unfixed_finding_counts_once(
 }
 
 // No new visit saves a problem as already fixed, if it was seen after the day that its fix was
-// sent. Each of the visit's findings either has no accepted fix, or one that was sent on its day or
-// later.
-pub proof fn no_problem_is_saved_as_fixed(before: State, after: State, key: VisitKey, fix: FixKey) {
-  require before.is_sound(), is_fair_change(before, after), before.visit(key.0, key.1) is none
-  require fix.0 == key.0, before.review(fix)?.verdict == :accepted
-  claim if after.visit(key.0, key.1) is some(visit)
-      and before.factory(key.0) is some(factory)
-      and before.fix(fix) is some(accepted)
-      and accepted.sent_on(factory) < visit.day {
+// sent. Whatever passes the rules has no line for a finding whose accepted fix came before its day.
+pub proof fn no_problem_is_saved_as_fixed(db: State, key: VisitKey, visit: Visit, fix: FixKey) {
+  require db.is_sound(), db.visit(key.0, key.1) is none, db.counts_open_once(key, visit)
+  require fix.0 == key.0, db.review(fix)?.verdict == :accepted
+  claim if db.sent_on(fix) is some(sent) and sent < visit.day {
     every line in visit.lines { line.raised_at != fix.1 or line.topic.name != fix.2 }
   }
 
-  unfold is_fair_change
-  earlier_fixes_were_returned(before, fix)
+  earlier_fixes_were_returned(db, fix)
+  prove every line in visit.lines {
+    if line.raised_at == fix.1 and line.topic.name == fix.2 {
+      not db.was_fixed(key.0, line.raised_at, line.topic, visit.day)
+    }
+  }
 }
 
 // No finding is closed twice, or has two fixes waiting.

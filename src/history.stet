@@ -48,6 +48,11 @@ pub fn Finding.acceptance(self) -> Review? {
   if review.verdict is :accepted { review } else { none }
 }
 
+// The day that its accepted fix was sent.
+pub fn Finding.fix_sent_on(self, factory: Factory) -> Date? {
+  if @acceptance() is none { none } else { @attempts.last()?.fix.known_day(factory) }
+}
+
 // Deadlines aren't saved, but worked out from what has happened. Only an open finding has one.
 pub fn Finding.deadline(self, factory: Factory) -> Deadline {
   require @status() is not :fixed
@@ -72,14 +77,22 @@ pub fn Finding.deadline(self, factory: Factory) -> Deadline {
 }
 
 // The latest day that `visit` can be corrected to without taking in a fix that came after it.
-fn Finding.open_through(self, visit: Visit) -> Date? {
+pub fn Finding.open_through(self, visit: Visit) -> Date? {
   is_counted =
     visit.lines.any(line => line.raised_at == @line.raised_at and line.topic == @line.topic)
-  if @acceptance() is some(review)
-      and visit.recorded_at is some(recorded)
-      and recorded <= review.decided_at
-      and (visit.day < review.day or not is_counted) {
-    return review.day
+  if @acceptance() is some(review) {
+    // A visit that left out the finding by the day of this acceptance was saved after it, even if
+    // the clock has been set back.
+    if visit.recorded_at is some(recorded)
+        and recorded <= review.decided_at
+        and if is_counted { visit.day < review.day } else { review.day < visit.day } {
+      return review.day
+    }
+
+    // An older row doesn't say when it was saved, so it only goes by the day of the acceptance.
+    if visit.recorded_at is none and is_counted and visit.day < review.day {
+      return review.day.plus_days(-1)
+    }
   }
 
   if is_counted { visit.day } else { none }
@@ -158,18 +171,24 @@ pub fn History.finding(self, raised_at: VisitNumber, topic: Topic) -> Finding? {
   @findings.first_where(it => it.line.raised_at == raised_at and it.line.topic == topic)
 }
 
-pub fn History.past(self) -> Past {
-  claim @gives(result)
+pub fn History.past(self, factory: Factory) -> Past {
+  claim @gives(factory, result)
 
   Past {
     visit_days: @visits.map(visit => visit.day),
-    findings: @findings.map(finding => @earlier(finding)),
+    findings: @findings.map(it => @earlier(it, it.fix_sent_on(factory))),
   }
 }
 
-pub fn History.earlier(self, finding: Finding) -> Earlier {
+pub fn History.earlier(self, finding: Finding, sent_on: Date?) -> Earlier {
   open_through = if @being_corrected is some(visit) { finding.open_through(visit) } else { none }
-  Earlier { line: finding.line, fixed_on: finding.fixed_on(), open_through }
+  Earlier {
+    line: finding.line,
+    fixed_on: finding.fixed_on(),
+    sent_on,
+    open_through,
+    is_settled: finding.counted_at < @visits.size,
+  }
 }
 
 // The latest day that a visit, a fix, a decision, an extension or a withdrawal has.
@@ -215,8 +234,8 @@ pub fn History.in_review(self) -> List<Finding> {
   @findings.filter(it => it.status() is :in_review)
 }
 
-pub fn History.watched_topics(self, today: Date) -> List<Topic> {
-  past = @past()
+pub fn History.watched_topics(self, factory: Factory, today: Date) -> List<Topic> {
+  past = @past(factory)
   Topic.all.filter(topic => {
     past.open_finding(topic, today) is none and past.watched_finding(topic, today) is not none
   })
@@ -231,11 +250,23 @@ pub spec fn History.is_read_from(self, db: State, factory_id: Str) -> Bool {
     and every finding in @findings { finding.has_attempts_from(db, factory_id) }
 }
 
-pub spec fn History.gives(self, past: Past) -> Bool {
+pub spec fn History.gives(self, factory: Factory, past: Past) -> Bool {
   past.visit_days.size == @visits.size
     and past.findings.size == @findings.size
     and (every i, visit in @visits { past.visit_days[i] == visit.day })
-    and every i, finding in @findings { past.findings[i] == @earlier(finding) }
+    and every i, finding in @findings { @gives_earlier(factory, finding, past.findings[i]) }
+}
+
+pub spec fn History.gives_earlier(
+  self,
+  factory: Factory,
+  finding: Finding,
+  earlier: Earlier,
+) -> Bool {
+  opaque
+
+  finding.fix_sent_on(factory) returns _
+    and earlier == @earlier(finding, finding.fix_sent_on(factory))
 }
 
 // Each finding is a line of the latest visit that counted it. None is missing, or listed twice.

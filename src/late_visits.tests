@@ -66,6 +66,12 @@ test "a problem that's seen after its fix was sent is an open repeat" with test_
     expect scored(ann(), kiln, 2) == repeated and points_day(kiln) == "2027-11-03"
     expect deadlines_at(kiln) == ["wages by 2027-03-24", "fire by 2027-03-31"]
     expect standing_of(ann(), kiln, 1, :wages).status is :fixed
+    expect ann()
+      .open_tab("/factories/{kiln}/findings/2/wages")
+      .has_text(
+        css("aside"),
+        "accepted on Mar 11, 2027. That fix was sent before the day of the visit",
+      )
     fix(ann(), kiln, 2, :wages)
     expect standing_of(ann(), kiln, 2, :wages).status is :in_review
   })
@@ -139,6 +145,39 @@ test "a correction to the day of a late write-up goes by the day that the fix wa
     expect scored(ann(), kiln, 2) == repeated
     correct_visit(kiln, 2, "2027-03-05", [(:wages, :major)])
     expect scored(ann(), kiln, 2) == carried_over
+  })
+}
+
+test "a correction doesn't undo such a repeat if the clock had been set back" {
+  play(() => {
+    kiln = kiln_with_wages_fix("03-05")
+    accept_wages_fix(kiln)
+    go_to("03-11", at: "08:00")
+    record_wages(kiln, each("03-10", "03-11"))
+    correct_summary(kiln, 2)
+    expect scored(ann(), kiln, 2) == repeated
+  })
+}
+
+test "the form says when a waiting fix would count, and why an accepted one does" with test_tabs {
+  play(() => {
+    kiln = kiln_with_wages_fix("03-05")
+    expect auditor().open_tab("/factories/{kiln}/new-visit").texts(css(".alert.warning")) == [
+      "A fix for Wages is waiting for review. Its finding counts at this visit unless the fix is accepted before you save. A fix that wasn't sent before the day of the visit also has to be accepted by that day.",
+    ]
+
+    accept_wages_fix(kiln)
+    tab = auditor().open_tab("/factories/{kiln}/new-visit")
+    warnings = ["03-05", "03-06", "03-11"].flat_map(on => {
+      tab.type("Day of the visit", "2027-{on}")
+      tab.texts(css("[aria-label=Wages] .history"))
+    })
+
+    expect warnings == [
+      "Still open on this day, since its fix was accepted on Mar 11, 2027. It counts once.",
+      "Counts as fixed, since its fix was sent on Mar 5, 2027 and has been accepted. A finding here would be a repeat.",
+      "Fixed on Mar 11, 2027. A finding here would be a repeat.",
+    ]
   })
 }
 

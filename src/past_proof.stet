@@ -2,7 +2,8 @@
 import time { Date }
 import ../share/scoring { Earlier, Line, Past, VisitNumber }
 import ./history { Finding, History }
-import ./state { State }
+import ./records { Factory, Visit }
+import ./state { FixKey, State, VisitKey }
 
 // `past` has all that the rows say about the visits before visit `number`, and nothing else.
 pub spec fn sums_up(past: Past, db: State, factory_id: Text, number: VisitNumber) -> Bool {
@@ -21,37 +22,44 @@ pub spec fn sums_up(past: Past, db: State, factory_id: Text, number: VisitNumber
     }
 }
 
-// It has the day of its accepted fix. Unless it's a line of the last visit, it was closed by then.
+// It has the days of its accepted fix. Unless it's a line of the last visit, it's settled.
 spec fn is_as_saved(earlier: Earlier, db: State, factory_id: Text, number: VisitNumber) -> Bool {
   earlier.line.raised_at < number
-    and is_day_of_fix(earlier.fixed_on, db, factory_id, earlier.line)
-    and (every day: Date {
-      (earlier.open_through is some(through) and day <= through)
-        == db.stays_open((factory_id, number), day, earlier.line)
-    })
-    and (db.lines(factory_id, number - 1).has(earlier.line)
-      or (db.visit(factory_id, number - 1) is some(last)
-        and (earlier.open_through is not some(through) or through <= last.day)
-        and is_between(earlier.fixed_on, last.day, none)))
+    and has_days_of_fix(earlier, db, factory_id)
+    and if earlier.is_settled {
+      earlier.fixed_on is not none and not db.lines(factory_id, number - 1).has(earlier.line)
+    } else {
+      db.lines(factory_id, number - 1).has(earlier.line) and every day: Date {
+        (earlier.open_through is some(through) and day <= through)
+          == db.stays_open((factory_id, number), day, earlier.line)
+      }
+    }
 }
 
-spec fn is_day_of_fix(fixed_on: Date?, db: State, factory_id: Text, line: Line) -> Bool {
+spec fn has_days_of_fix(earlier: Earlier, db: State, factory_id: Text) -> Bool {
   every day: Date {
     every since: Date? {
-      db.has_accepted_fix(factory_id, line.raised_at, line.topic, day, since)
-        == is_between(fixed_on, day, since)
+      db.has_accepted_fix(factory_id, earlier.line.raised_at, earlier.line.topic, day, since)
+        == (scoring.was_made_by(earlier, day)
+          and (since is not some(start) or (earlier.fixed_on is some(fixed) and start <= fixed)))
     }
   }
 }
 
-spec fn is_between(fixed_on: Date?, day: Date, since: Date?) -> Bool {
-  fixed_on is some(fixed) and fixed <= day and (since is not some(start) or start <= fixed)
-}
-
 // A finding's last attempt is the only one that can have been accepted.
-proof fn fixed_on_is_right(db: State, factory_id: Text, finding: Finding) {
-  require db.is_sound(), finding.has_attempts_from(db, factory_id)
-  claim is_day_of_fix(finding.fixed_on(), db, factory_id, finding.line)
+proof fn days_of_fix_are_right(
+  db: State,
+  factory_id: Text,
+  factory: Factory,
+  finding: Finding,
+  earlier: Earlier,
+) {
+  require db.is_sound(),
+    db.factory(factory_id) == factory,
+    finding.has_attempts_from(db, factory_id)
+  require earlier.line == finding.line, earlier.fixed_on == finding.fixed_on()
+  require earlier.sent_on == finding.fix_sent_on(factory)
+  claim has_days_of_fix(earlier, db, factory_id)
   claim finding.acceptance()
     == db.acceptance(factory_id, finding.line.raised_at, finding.line.topic)
 
@@ -64,21 +72,50 @@ proof fn fixed_on_is_right(db: State, factory_id: Text, finding: Finding) {
     state.earlier_fixes_were_returned(db, (factory_id, raised_at, topic, attempt))
     state.earlier_fixes_were_returned(db, (factory_id, raised_at, topic, finding.attempts.size))
   }
+
+  latest: FixKey = (factory_id, raised_at, topic, finding.attempts.size)
+  prove if earlier.fixed_on is not none { db.sent_on(latest) == earlier.sent_on }
+  prove if earlier.fixed_on is not none {
+    db.accepted_fix(factory_id, raised_at, finding.line.topic) == latest
+  }
+
+  prove every day: Date {
+    every since: Date? {
+      db.was_fixed(factory_id, raised_at, finding.line.topic, day, since)
+        == state.accepts(finding.acceptance(), earlier.sent_on, day, since)
+    }
+  } by {
+    unfold State.was_fixed
+  }
+}
+
+proof fn open_through_is_right(db: State, key: VisitKey, saved: Visit, finding: Finding) {
+  require db.visit(key.0, key.1) == saved
+  require finding.acceptance() == db.acceptance(key.0, finding.line.raised_at, finding.line.topic)
+  require state.counts(saved.lines, finding.line) == saved.lines.any(
+    it => it.raised_at == finding.line.raised_at and it.topic == finding.line.topic
+  )
+  claim every day: Date {
+    (finding.open_through(saved) is some(through) and day <= through)
+      == db.stays_open(key, day, finding.line)
+  }
 }
 
 proof fn finding_is_as_saved(
   db: State,
   factory_id: Text,
+  factory: Factory,
   so_far: History,
   finding: Finding,
   earlier: Earlier,
 ) {
   require db.is_sound(), so_far.is_read_from(db, factory_id), so_far.findings.has(finding)
-  require earlier == so_far.earlier(finding)
+  require db.factory(factory_id) == factory, so_far.gives_earlier(factory, finding, earlier)
   claim is_as_saved(earlier, db, factory_id, so_far.visits.size + 1)
 
   last = so_far.visits.size
-  fixed_on_is_right(db, factory_id, finding)
+  unfold History.gives_earlier
+  days_of_fix_are_right(db, factory_id, factory, finding, earlier)
   state.lines_come_from_where_they_say(db, factory_id, finding.counted_at)
   state.saved_visit_is_sound(db, factory_id, finding.counted_at + 1)
   state.saved_visit_is_sound(db, factory_id, last + 1)
@@ -94,21 +131,25 @@ proof fn finding_is_as_saved(
 
   if finding.counted_at < last {
     prove not state.counts(db.lines(factory_id, finding.counted_at + 1), finding.line)
-    prove db.visit(factory_id, finding.counted_at + 1) is some(next)
-      and is_between(earlier.fixed_on, next.day, none)
-    prove not state.counts(db.lines(factory_id, last + 1), finding.line)
+    prove earlier.fixed_on is not none
+  } else if so_far.being_corrected is some(saved) {
+    prove state.counts(saved.lines, finding.line) == saved.lines.any(
+      it => it.raised_at == finding.line.raised_at and it.topic == finding.line.topic
+    )
+    open_through_is_right(db, (factory_id, last + 1), saved, finding)
   }
 }
 
 proof fn line_has_a_finding(
   db: State,
   factory_id: Text,
+  factory: Factory,
   so_far: History,
   past: Past,
   number: VisitNumber,
   line: Line,
 ) {
-  require db.is_sound(), so_far.is_read_from(db, factory_id), so_far.gives(past)
+  require db.is_sound(), so_far.is_read_from(db, factory_id), so_far.gives(factory, past)
   require number <= so_far.visits.size, db.lines(factory_id, number).has(line)
   claim any earlier in past.findings {
     earlier.line.raised_at == line.raised_at and earlier.line.topic == line.topic
@@ -120,6 +161,7 @@ proof fn line_has_a_finding(
 
   state.saved_visit_is_sound(db, factory_id, number)
   unfold State.is_sound_visit
+  unfold History.gives_earlier
   prove number >= 1 and so_far.visits[number - 1].lines.has(line)
   found = so_far.findings.find_where(
     it => it.line.raised_at == line.raised_at
@@ -129,21 +171,28 @@ proof fn line_has_a_finding(
   prove found is some(at) and past.findings[at].line == so_far.findings[at].line
 }
 
-pub proof fn past_sums_up(db: State, factory_id: Text, so_far: History, past: Past) {
-  require db.is_sound(), so_far.is_read_from(db, factory_id), so_far.gives(past)
+pub proof fn past_sums_up(
+  db: State,
+  factory_id: Text,
+  factory: Factory,
+  so_far: History,
+  past: Past,
+) {
+  require db.factory(factory_id) == factory
+  require db.is_sound(), so_far.is_read_from(db, factory_id), so_far.gives(factory, past)
   claim sums_up(past, db, factory_id, so_far.visits.size + 1)
 
   last = so_far.visits.size
   prove every i in 0..past.findings.size {
     is_as_saved(past.findings[i], db, factory_id, last + 1)
   } by {
-    finding_is_as_saved(db, factory_id, so_far, so_far.findings[i], past.findings[i])
+    finding_is_as_saved(db, factory_id, factory, so_far, so_far.findings[i], past.findings[i])
   }
 
   prove every line in db.lines(factory_id, last) {
     any earlier in past.findings { earlier.line == line }
   } by {
-    line_has_a_finding(db, factory_id, so_far, past, last, line)
+    line_has_a_finding(db, factory_id, factory, so_far, past, last, line)
   }
 
   prove every number in 0..=last {
@@ -153,6 +202,6 @@ pub proof fn past_sums_up(db: State, factory_id: Text, so_far: History, past: Pa
       }
     }
   } by {
-    line_has_a_finding(db, factory_id, so_far, past, number, line)
+    line_has_a_finding(db, factory_id, factory, so_far, past, number, line)
   }
 }

@@ -24,20 +24,16 @@ pub fn State.lines(self, factory_id: Str, number: Int) -> List<Line> {
   @visit(factory_id, number)?.lines else []
 }
 
-// The decision that closed a finding, if one has.
-pub fn State.acceptance(self, factory_id: Str, raised_at: VisitNumber, topic: Topic) -> Review? {
+// The fix that closed a finding, if one has.
+pub fn State.accepted_fix(self, factory_id: Str, raised_at: VisitNumber, topic: Topic) -> FixKey? {
   claim never panics
-  claim if result is some(review) {
-    review.verdict == :accepted and any attempt: Size {
-      @review((factory_id, raised_at, topic.name, attempt)) == review
-    }
+  claim if result is some(key) {
+    key == (factory_id, raised_at, topic.name, key.3) and @review(key)?.verdict == :accepted
   }
 
   claim every attempt: Size {
-    if @is_sound()
-        and @review((factory_id, raised_at, topic.name, attempt)) is some(review)
-        and review.verdict == :accepted {
-      result == review
+    if @is_sound() and @review((factory_id, raised_at, topic.name, attempt))?.verdict == :accepted {
+      result?.3 == attempt
     }
   }
 
@@ -53,14 +49,19 @@ pub fn State.acceptance(self, factory_id: Str, raised_at: VisitNumber, topic: To
   }
 
   for attempt in 1..=Size.largest() {
-    review = @review((factory_id, raised_at, topic.name, attempt)) else break
-    if review.verdict is :accepted { return review }
+    key: FixKey = (factory_id, raised_at, topic.name, attempt)
+    review = @review(key) else break
+    if review.verdict is :accepted { return key }
   }
 
   none
 }
 
-// Whether a fix for this finding was accepted by `day`, and not before `since`.
+pub fn State.acceptance(self, factory_id: Str, raised_at: VisitNumber, topic: Topic) -> Review? {
+  @review(try @accepted_fix(factory_id, raised_at, topic))
+}
+
+// Whether a fix for this finding counts as made by `day`, and wasn't accepted before `since`.
 pub fn State.was_fixed(
   self,
   factory_id: Str,
@@ -74,14 +75,28 @@ pub fn State.was_fixed(
     result == @has_accepted_fix(factory_id, raised_at, topic, day, since)
   }
 
-  accepts(@acceptance(factory_id, raised_at, topic), day, since)
+  @accepted_fix(factory_id, raised_at, topic) is some(key)
+    and accepts(@review(key), @sent_on(key), day, since)
 }
 
-pub fn accepts(decision: Review?, day: Date, since: Date?) -> Bool {
+pub fn accepts(decision: Review?, sent_on: Date?, day: Date, since: Date?) -> Bool {
   decision is some(review)
     and review.verdict == :accepted
-    and review.day <= day
+    and (review.day <= day or (sent_on is some(sent) and sent < day))
     and (since is not some(start) or start <= review.day)
+}
+
+pub fn State.sent_on(self, key: FixKey) -> Date? {
+  fix = try @fix(key)
+  if @factory(key.0) is some(factory) { fix.known_day(factory) } else { fix.day }
+}
+
+// What stays true of a fix once a visit on `day` has counted it as made. An older fix has no day
+// saved, and a new time zone can move that.
+pub fn State.may_have_been_made_by(self, key: FixKey, day: Date) -> Bool {
+  @review(key) is some(review)
+    and review.verdict == :accepted
+    and (review.day <= day or @fix(key)?.day is not some(sent) or sent < day)
 }
 
 // ## A visit that's about to be saved
@@ -109,11 +124,14 @@ pub fn State.has_happened(self, key: VisitKey, visit: Visit, now: Moment) -> Boo
 pub fn State.has_fair_repeats(self, key: VisitKey, visit: Visit) -> Bool {
   visit.lines.all(line => {
     earlier = line.repeat_of else return true
-    @was_fixed(key.0, earlier, line.topic, visit.day)
+    @accepted_fix(key.0, earlier, line.topic) is some(fix)
+      and @may_have_been_made_by(fix, visit.day)
   })
 }
 
 pub fn State.marks_due_repeats(self, key: VisitKey, visit: Visit) -> Bool {
+  claim if @is_sound() { result == @has_right_repeats(key, visit) }
+
   visit.lines.all(line => line.raised_at != key.1 or @is_marked_if_due(key, visit.day, line))
 }
 
@@ -137,6 +155,8 @@ pub fn State.is_marked_if_due(self, key: VisitKey, day: Date, line: Line) -> Boo
 // The topics are in order with none twice, and the lines that aren't new are just those that the
 // last visit left open.
 pub fn State.counts_open_once(self, key: VisitKey, visit: Visit) -> Bool {
+  claim if @is_sound() { result == @has_just_what_is_open(key, visit) }
+
   (factory_id, number) = key
   last_lines = @lines(factory_id, number - 1)
   carries_what_is_open = last_lines.all(line => {
@@ -152,14 +172,16 @@ pub fn State.counts_open_once(self, key: VisitKey, visit: Visit) -> Bool {
 
 // Whether a visit that's corrected to `day` came before this finding's fix. It did if it counted
 // the finding and is no later now, or if it was saved first and isn't now on a later day than the
-// fix.
+// acceptance. An older row doesn't say when it was saved, and only goes by the days.
 pub fn State.stays_open(self, key: VisitKey, day: Date, line: Line) -> Bool {
   saved = @visit(key.0, key.1) else return false
-  if day <= saved.day and counts(saved.lines, line) { return true }
-  @acceptance(key.0, line.raised_at, line.topic) is some(review)
-    and saved.recorded_at is some(recorded)
-    and recorded <= review.decided_at
-    and day <= review.day
+  is_counted = counts(saved.lines, line)
+  if day <= saved.day and is_counted { return true }
+  review = @acceptance(key.0, line.raised_at, line.topic) else return false
+  recorded = saved.recorded_at else return is_counted and day < review.day
+
+  // Whatever the clock said, it wasn't saved first if it took the fix in without being past it.
+  recorded <= review.decided_at and (is_counted or review.day < saved.day) and day <= review.day
 }
 
 pub fn are_in_topic_order(lines: [Line]) -> Bool {

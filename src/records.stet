@@ -29,14 +29,18 @@ pub data Factory { details: Details, latest_day: Date? = none }
 // An auditor travels, so every day in a factory's records is the factory's own. Repeats go by the
 // order of those days, so if a new time zone is behind them, the day waits for it to catch up.
 pub fn Factory.today(self, now: Moment) -> Date {
-  by_clock = @day_by_clock(now)
+  by_clock = @day_by_clock(now) else panic(zone_was_checked)
   if @latest_day is some(latest) and by_clock < latest { latest } else { by_clock }
 }
 
-fn Factory.day_by_clock(self, at: Moment) -> Date {
-  zone = tzdata.load(@details.time_zone else "UTC") else panic("its zone was checked when saved")
-  zone.to_local(at).date
+// None if its time zone is unknown.
+fn Factory.day_by_clock(self, at: Moment) -> Date? {
+  claim never panics
+
+  tzdata.load(@details.time_zone else "UTC")?.to_local(at).date
 }
+
+const zone_was_checked = "its zone was checked when saved"
 
 // A problem that the auditor saw on one topic.
 pub data Observation { key topic: Topic, severity: Severity, note: Note }
@@ -69,7 +73,14 @@ pub data Fix {
   day: Date? = none,  // the factory's day at `sent_at`, which older rows don't say
 }
 
-pub fn Fix.sent_on(self, factory: Factory) -> Date { @day else factory.day_by_clock(@sent_at) }
+pub fn Fix.sent_on(self, factory: Factory) -> Date {
+  @known_day(factory) else panic(zone_was_checked)
+}
+
+// The same for proofs, which need it not to panic. It's none if it goes by an unknown time zone.
+pub fn Fix.known_day(self, factory: Factory) -> Date? {
+  if @day is none { factory.day_by_clock(@sent_at) } else { @day }
+}
 
 pub type Verdict = accepted | returned
 

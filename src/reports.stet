@@ -148,17 +148,17 @@ export mutation correct(
   viewer = access.viewer(db, User.of_staff(staff), factory_id)
   number = seen.value.next_number()
   saved = visit_to_change(db, viewer, number)
-  so_far = history.load_without_latest(db, viewer)
-  past = so_far.past()
+  (factory, so_far) = (viewer.factory(db), history.load_without_latest(db, viewer))
+  past = so_far.past(factory)
   seen.check_unchanged(past, message: visits.past_has_changed)
 
-  today = viewer.factory(db).today(tx.now)
+  today = factory.today(tx.now)
   var visit = visits.scored_visit(change.over(checklist_of(saved)), past, today, saved.auditor_id)
   if checklist_of(visit) != checklist_of(saved) {
     visit.corrected_by = tx.user_id
     visit.recorded_at = saved.recorded_at
     key: VisitKey = (factory_id, number)
-    proof scoring_proof.scored_visit_passes(db, key, so_far, past, visit)
+    proof scoring_proof.scored_visit_passes(db, key, factory, so_far, past, visit)
     visits.save(edit db, key, visit)
     clear_removed_findings(edit db, key, visit.lines)
     notices.tell_contacts(db, edit tx, factory_id, :visit_corrected)

@@ -7,7 +7,7 @@ import ../share/scoring { Line, Past, VisitNumber }
 import ../share/topics { Topic }
 import ./history { History }
 import ./past_proof { sums_up }
-import ./records { Visit }
+import ./records { Factory, Visit }
 import ./state { State, VisitKey }
 
 // What `visits.scored_visit` makes.
@@ -26,11 +26,6 @@ spec fn due_line(visit: Visit, past: Past, topic: Topic) -> Line? {
 
 // ## From a Past to each topic's line
 
-spec fn is_open(db: State, key: VisitKey, day: Date, line: Line) -> Bool {
-  db.stays_open(key, day, line)
-    or not db.has_accepted_fix(key.0, line.raised_at, line.topic, day, none)
-}
-
 spec fn is_ready(db: State, key: VisitKey, past: Past, day: Date) -> Bool {
   db.is_sound()
     and sums_up(past, db, key.0, key.1)
@@ -43,7 +38,7 @@ proof fn open_means_left_open(db: State, key: VisitKey, past: Past, day: Date, t
     scoring.was_open(earlier, topic, day)
       == (earlier.line.topic == topic
         and db.lines(key.0, key.1 - 1).has(earlier.line)
-        and is_open(db, key, day, earlier.line))
+        and db.is_open_at(key, day, earlier.line))
   }
 }
 
@@ -89,7 +84,7 @@ spec fn is_due(
   seen: Severity?,
   due: Line?,
 ) -> Bool {
-  if db.lines(key.0, key.1 - 1).first_where(it => it.topic == topic and is_open(db, key, day, it))
+  if db.lines(key.0, key.1 - 1).first_where(it => it.topic == topic and db.is_open_at(key, day, it))
       is some(open) {
     due == Line { ..open, severity: if seen == :major { :major } else { open.severity } }
   } else if due is some(line) {
@@ -159,7 +154,7 @@ proof fn line_passes(db: State, key: VisitKey, visit: Visit, line: Line) {
   }
 
   claim if line.repeat_of is some(number) {
-    db.has_accepted_fix(key.0, number, line.topic, visit.day, none)
+    db.may_have_had_fix(key.0, number, line.topic, visit.day)
   }
 
   state.saved_visit_is_sound(db, key.0, key.1 - 1)
@@ -170,13 +165,21 @@ proof fn line_passes(db: State, key: VisitKey, visit: Visit, line: Line) {
 
 proof fn due_lines_count_open_once(db: State, key: VisitKey, visit: Visit) {
   require has_due_lines(db, key, visit)
-  claim db.counts_open_once(key, visit)
+  claim db.has_just_what_is_open(key, visit)
 
   state.saved_visit_is_sound(db, key.0, key.1 - 1)
   state.lines_come_from_where_they_say(db, key.0, key.1 - 1)
   unfold State.is_sound_visit
   prove every line in visit.lines {
     is_due(db, key, visit.day, line.topic, visit.observation(line.topic)?.severity, line)
+  }
+
+  prove every line in db.lines(key.0, key.1 - 1) {
+    state.counts(visit.lines, line) == db.is_open_at(key, visit.day, line)
+  }
+
+  prove every line in visit.lines {
+    line.raised_at == key.1 or state.counts(db.lines(key.0, key.1 - 1), line)
   }
 }
 
@@ -195,13 +198,13 @@ proof fn due_lines_are_as_entered(db: State, key: VisitKey, visit: Visit) {
 
 proof fn due_lines_mark_repeats(db: State, key: VisitKey, visit: Visit) {
   require has_due_lines(db, key, visit)
-  claim db.marks_due_repeats(key, visit)
+  claim db.has_right_repeats(key, visit)
   claim db.has_fair_repeats(key, visit)
 
   prove every line in visit.lines {
     (if line.raised_at == key.1 { db.is_right_repeat(key, visit.day, line) })
       and if line.repeat_of is some(number) {
-        db.has_accepted_fix(key.0, number, line.topic, visit.day, none)
+        db.may_have_had_fix(key.0, number, line.topic, visit.day)
       }
   } by {
     line_passes(db, key, visit, line)
@@ -211,16 +214,17 @@ proof fn due_lines_mark_repeats(db: State, key: VisitKey, visit: Visit) {
 pub proof fn scored_visit_passes(
   db: State,
   key: VisitKey,
+  factory: Factory,
   so_far: History,
   past: Past,
   visit: Visit,
 ) {
-  require so_far.is_read_from(db, key.0), so_far.gives(past), is_scored_from(visit, past)
-  require key.1 == past.next_number()
+  require so_far.is_read_from(db, key.0), so_far.gives(factory, past), is_scored_from(visit, past)
+  require db.factory(key.0) == factory, key.1 == past.next_number()
   claim if db.is_sound() { db.is_rightly_scored(key, visit) }
 
   if db.is_sound() {
-    past_proof.past_sums_up(db, key.0, so_far, past)
+    past_proof.past_sums_up(db, key.0, factory, so_far, past)
     prove every topic: Topic {
       is_due(
         db,

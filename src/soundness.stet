@@ -25,12 +25,11 @@ pub spec fn State.is_sound_visit(self, key: VisitKey, visit: Visit) -> Bool {
       line.raised_at == key.1 or counts(@lines(key.0, key.1 - 1), line)
     })
     and (every line in @lines(key.0, key.1 - 1) {
-      counts(visit.lines, line)
-        or @has_accepted_fix(key.0, line.raised_at, line.topic, visit.day, none)
+      counts(visit.lines, line) or @may_have_had_fix(key.0, line.raised_at, line.topic, visit.day)
     })
     and every line in visit.lines {
       if line.repeat_of is some(earlier) {
-        earlier < line.raised_at and @has_accepted_fix(key.0, earlier, line.topic, visit.day, none)
+        earlier < line.raised_at and @may_have_had_fix(key.0, earlier, line.topic, visit.day)
       }
     }
 }
@@ -43,12 +42,31 @@ pub spec fn State.has_accepted_fix(
   day: Date,
   since: Date?,
 ) -> Bool {
+  opaque
+
   any attempt: Size {
-    accepts(@review((factory_id, raised_at, topic.name, attempt)), day, since)
+    accepts(
+      @review((factory_id, raised_at, topic.name, attempt)),
+      @sent_on((factory_id, raised_at, topic.name, attempt)),
+      day,
+      since,
+    )
   }
 }
 
-// A fix for this finding was accepted by `day`, and since the visit before last.
+pub spec fn State.may_have_had_fix(
+  self,
+  factory_id: Str,
+  raised_at: VisitNumber,
+  topic: Topic,
+  day: Date,
+) -> Bool {
+  any attempt: Size {
+    @may_have_been_made_by((factory_id, raised_at, topic.name, attempt), day)
+  }
+}
+
+// A fix for this finding counts as made by `day`, and was accepted since the visit before last.
 pub spec fn State.is_watched(
   self,
   key: VisitKey,
@@ -68,13 +86,35 @@ pub spec fn State.is_right_repeat(self, key: VisitKey, day: Date, line: Line) ->
   }
 }
 
+pub spec fn State.is_open_at(self, key: VisitKey, day: Date, line: Line) -> Bool {
+  @stays_open(key, day, line) or not @has_accepted_fix(key.0, line.raised_at, line.topic, day, none)
+}
+
+// These two say what `marks_due_repeats` and `counts_open_once` answer. Those may load a time zone,
+// which the prover can't show to return.
+pub spec fn State.has_right_repeats(self, key: VisitKey, visit: Visit) -> Bool {
+  every line in visit.lines {
+    line.raised_at != key.1 or @is_right_repeat(key, visit.day, line)
+  }
+}
+
+pub spec fn State.has_just_what_is_open(self, key: VisitKey, visit: Visit) -> Bool {
+  are_in_topic_order(visit.lines)
+    and (every line in @lines(key.0, key.1 - 1) {
+      counts(visit.lines, line) == @is_open_at(key, visit.day, line)
+    })
+    and every line in visit.lines {
+      line.raised_at == key.1 or counts(@lines(key.0, key.1 - 1), line)
+    }
+}
+
 // All that `State.rules` asks of a visit's lines.
 pub spec fn State.is_rightly_scored(self, key: VisitKey, visit: Visit) -> Bool {
   @is_in_order(key, visit)
     and @has_fair_repeats(key, visit)
-    and @marks_due_repeats(key, visit)
+    and @has_right_repeats(key, visit)
     and @is_rated_as_entered(key, visit)
-    and @counts_open_once(key, visit)
+    and @has_just_what_is_open(key, visit)
 }
 
 pub proof fn a_new_store_is_sound() { claim State {}.is_sound() }
@@ -92,7 +132,7 @@ pub spec fn is_fair_change(before: State, after: State) -> Bool {
   })
     and (every key: VisitKey {
       if after.visit(key.0, key.1) is some(visit) and before.visit(key.0, key.1) != visit {
-        before.is_rightly_scored(key, visit)
+        before.is_sound_visit(key, visit)
       }
     })
     and (every key: FixKey {
@@ -127,15 +167,28 @@ pub spec fn is_unanswered(
   }
 }
 
+pub proof fn rightly_scored_is_sound(db: State, key: VisitKey, visit: Visit) {
+  require db.is_sound(), db.is_rightly_scored(key, visit)
+  claim db.is_sound_visit(key, visit)
+
+  unfold State.is_sound_visit
+  unfold State.has_accepted_fix
+  if key.1 > 0 {
+    saved_visit_is_sound(db, key.0, key.1 - 1)
+    lines_come_from_where_they_say(db, key.0, key.1 - 1)
+  }
+}
+
 // A withdrawal takes no decision from a finding that a remaining visit could count.
 proof fn earlier_decisions_stay(before: State, after: State, key: VisitKey) {
   require before.is_sound(), is_fair_change(before, after), after.visit(key.0, key.1) is not none
   claim every fix: FixKey {
     if fix.0 == key.0 and fix.1 <= key.1 and before.review(fix) is not none {
-      after.review(fix) == before.review(fix)
+      after.review(fix) == before.review(fix) and after.fix(fix) == before.fix(fix)
     }
   }
 
+  unfold before.is_sound()
   unfold is_fair_change
   earlier_visits_came_first(before, key.0, key.1)
   if key.1 > 0 { earlier_visits_came_first(before, key.0, key.1 - 1) }

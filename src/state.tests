@@ -37,8 +37,10 @@ fn visit(
   })
 }
 
-fn fix(author_id: Str) -> Private<Fix> {
-  Private("mill", Fix { author_id, text: "Done.", sent_at: Moment.epoch() })
+// An older row has no day saved.
+fn fix(author_id: Str, on: Str = "2027-02-01", is_older: Bool = false) -> Private<Fix> {
+  saved_day: Date? = if is_older { none } else { day(on) }
+  Private("mill", Fix { author_id, text: "Done.", sent_at: day(on).start_of_day(), day: saved_day })
 }
 
 fn review(verdict: records.Verdict) -> Private<Review> {
@@ -265,6 +267,40 @@ test "a correction doesn't reopen a finding that its visit counted as fixed" {
     accept_fire_fix(edit db)
     db.visits.put(("mill", 2), visit("2027-03-01", [wages], seen: []))
   }, lines)
+}
+
+// The fix was sent on January 20, and accepted on February 1.
+fn accept_early_fire_fix(edit db: State, is_older: Bool = false) {
+  db.fixes.put(first_fire_fix, fix("ann", on: "2027-01-20", is_older: is_older))
+  accept_fire_fix(edit db)
+}
+
+test "a new visit takes in an accepted fix just when it was sent before the visit's day" {
+  (on, is_older) = (each("2027-01-20", "2027-01-21"), each(false, true))
+  is_repeat = each(false, true)
+  line = if is_repeat { Line { ..fire, raised_at: 2, repeat_of: 1 } } else { fire }
+  expect (is_repeat == (on == "2027-01-21"))
+    == may_record(db => accept_early_fire_fix(edit db, is_older: is_older), [line, wages], on: on)
+}
+
+test "a saved visit that counted such a finding keeps it, unless it came last and is moved later" {
+  (recorded_at, on, keeps_it) = each<(Moment?, Str, Bool)>(
+    (Moment.epoch() + 1h, "2027-01-25", true),
+    (Moment.epoch() + 1h, "2027-01-26", false),
+    (Moment.epoch() - 1h, "2027-01-26", true),
+    (none, "2027-01-31", true),
+    (none, "2027-02-01", false),
+  )
+
+  is_counted = each(false, true)
+  expect (is_counted == keeps_it) == may_record(
+    db => {
+      db.visits.put(("mill", 2), visit("2027-01-25", seen: [], recorded_at: recorded_at))
+      accept_early_fire_fix(edit db)
+    },
+    if is_counted { [fire, wages] } else { [wages] },
+    on: on,
+  )
 }
 
 test "a repeat stays one for as long as it's open" {

@@ -33,7 +33,7 @@ pub fn VisitForm.new(factory: Factory, now: Moment, so_far: History) -> VisitFor
     factory_name: factory.details.name,
     is_retired: factory.details.is_retired,
     today: factory.today(now),
-    past: so_far.past(),
+    past: so_far.past(factory),
     in_review: so_far.in_review().map(finding => finding.line),
     last_notes: counted.map(finding => LastNote { line: finding.line, text: finding.note }),
   }
@@ -63,13 +63,13 @@ export mutation record(
   }
 
   viewer = access.viewer(db, User.of_staff(staff), factory_id)
-  so_far = history.load(db, viewer)
-  past = so_far.past()
+  (factory, so_far) = (viewer.factory(db), history.load(db, viewer))
+  past = so_far.past(factory)
   seen.check_unchanged(past, message: past_has_changed)
-  var visit = scored_visit(checklist, past, viewer.factory(db).today(tx.now), tx.user_id)
+  var visit = scored_visit(checklist, past, factory.today(tx.now), tx.user_id)
   visit.recorded_at = tx.now
   key: VisitKey = (factory_id, past.next_number())
-  proof scoring_proof.scored_visit_passes(db, key, so_far, past, visit)
+  proof scoring_proof.scored_visit_passes(db, key, factory, so_far, past, visit)
   save(edit db, key, visit)
   notices.tell_contacts(db, edit tx, factory_id, :visit_recorded)
   past.next_number()
@@ -90,6 +90,7 @@ pub fn save(edit db: State, key: VisitKey, visit: Visit) {
     (old db).is_rightly_scored(key, saved)
   }
 
+  proof if db.is_sound() { state.rightly_scored_is_sound(db, key, visit) }
   db.visits.put(key, Private(key.0, visit))
 }
 

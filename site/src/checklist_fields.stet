@@ -80,7 +80,12 @@ fn warning(past: Past, topic: Topic, day: Date, line: Line?) -> Text? {
     return "Still open from visit {open.line.raised_at}, and rated {counted.rating().name}. It counts once."
   }
 
-  fixed = try past.watched_finding(topic, day)?.fixed_on
+  watched = try past.watched_finding(topic, day)
+  fixed = try watched.fixed_on
+  if day < fixed and watched.sent_on is some(sent) {
+    return "Counts as fixed, since its fix was sent on {locale.date(sent)} and has been accepted. A finding here would be a repeat."
+  }
+
   "Fixed on {locale.date(fixed)}. A finding here would be a repeat."
 }
 

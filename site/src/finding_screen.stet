@@ -143,6 +143,9 @@ view LastTime(factory_id: Str, line: Line, precedent: Precedent) {
     <h2>"Why this is a repeat"</h2>
     <p>
       "The auditor rated it {line.severity.name}. It counts as {line.rating().name} because a fix on this topic was accepted on {locale.date(precedent.fixed_on)}."
+      if precedent.is_after_visit {
+        " That fix was sent before the day of the visit, so it counts as made by then."
+      }
     </p>
     <div>
       <h3 class="eyebrow">"Found at visit {precedent.raised_at}"</h3>

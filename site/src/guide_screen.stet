@@ -30,6 +30,9 @@ view GuideScreen() at "/guide" in Shell {
       <p>
         "Once a fix is accepted, its topic is watched for two visits. A finding on it at either one is a repeat, and is raised a step: from minor to major, or from major to critical. If the fix is accepted on the day of a visit, it's also watched at the two that follow."
       </p>
+      <p>
+        "A fix that was sent before the day of a visit counts as made by then, if it's accepted before that visit is first saved. So a problem that the visit saw on its topic is a repeat."
+      </p>
       <h2>"An open finding counts once"</h2>
       <p>
         "Until a fix is accepted, the finding counts once at each visit, even if the auditor sees it again. That's never a repeat, though a minor problem that has got worse can be rated major."

@@ -33,7 +33,7 @@ view NewVisit(factory_id: Text) at "/factories/{factory_id}/new-visit" in Shell 
     <p class="alert warning">
       <span>
         <a href={labels.finding_link(factory_id, line)}>"A fix for {line.topic.title}"</a>
-        " is waiting for review. Its finding counts at this visit unless it's accepted by the day of the visit."
+        " is waiting for review. Its finding counts at this visit unless the fix is accepted before you save. A fix that wasn't sent before the day of the visit also has to be accepted by that day."
       </span>
     </p>
   }
