@@ -222,6 +222,39 @@ test "the form has each open finding's last words, and the rating on its badge" 
   })
 }
 
+const raised_from_minor =
+  "It was raised from minor as a repeat. Minor keeps it as it is, and Major makes it critical."
+
+test "the form says how to keep a major repeat as it is" with test_tabs {
+  (choice, points, due) = each(
+    ("Minor", "With 6 points", "December 25, 2027"),
+    ("Major", "With 9 points", "November 13, 2027"),
+  )
+  play(() => {
+    kiln = overdue.visited_kiln()
+    overdue.go_to("03-02")
+    fix(overdue.ann(), kiln, 1, :wages)
+    decide_on(overdue.auditor(), kiln, 1, :wages, :accepted)
+    overdue.go_to("03-10")
+    record_visit(overdue.auditor(), kiln, "2027-03-10", [(:wages, :minor)])
+
+    overdue.go_to("03-20")
+    tab = overdue.auditor().open_tab("/factories/{kiln}/new-visit")
+    expect shown_under(tab, :wages)[1]
+      == "Still open from visit 2, and rated major. It counts once."
+    expect tab.has_text(css("[aria-label=Wages]"), raised_from_minor)
+    expect not tab.has_text(css("[aria-label='Fire safety']"), "raised from")
+    tab.click("Wages: {choice}")
+    tab.type("Wages: what you saw", "Payslips are still late.")
+    expect tab.has_text(css(".preview"), points) and tab.texts(css(".due")) == [due]
+    tab.click("Save the visit")
+    expect tab.texts(css(".due")) == [due]
+
+    tab.click("Correct")
+    expect tab.has_text(css("[aria-label=Wages]"), raised_from_minor)
+  })
+}
+
 test "a half-filled visit outlasts a reload, and a mistake in it is explained" with test_tabs {
   play(() => {
     (auditor, mill) = auditor_and_mill()
