@@ -255,6 +255,44 @@ test "the form says how to keep a major repeat as it is" with test_tabs {
   })
 }
 
+// Why a finding is still open at the visit whose form is shown.
+type StillOpen = unanswered | accepted_after_the_day | accepted_after_saving
+
+test "agreeing with the form about an open finding costs no points, unless it warns"
+    with test_tabs {
+  (severity, is_repeat) = (each(Severity.all), each(false, true))
+  (path, reason) = each(
+    ("new-visit", StillOpen.unanswered),
+    ("new-visit", StillOpen.accepted_after_the_day),
+    ("visits/3/correct", StillOpen.unanswered),
+    ("visits/3/correct", StillOpen.accepted_after_saving),
+  )
+
+  play(() => {
+    (auditor, ann, mill) = mill_with_finding()
+    fix(ann, mill, 1, :fire)
+    decide_on(auditor, mill, 1, :fire, :accepted)
+    topic: Topic = if is_repeat { :fire } else { :wages }
+    record_visit(auditor, mill, "2027-03-01", [(topic, severity)])
+    overdue.go_to("03-03")
+    if path != "new-visit" { record_visit(auditor, mill, "2027-03-03", []) }
+    if reason is not :unanswered {
+      fix(ann, mill, 2, topic)
+      decide_on(auditor, mill, 2, topic, :accepted)
+    }
+
+    tab = auditor.open_tab("/factories/{mill}/{path}")
+    if reason is :accepted_after_the_day { tab.type("Day of the visit", "2027-03-02") }
+    is_warned = tab.has_text(css("[aria-label='{topic.title}']"), raised_from_minor)
+    badge = shown_under(tab, topic)[0]
+    tab.click("{topic.title}: Minor")
+    expect shown_under(tab, topic)[0] == badge
+    if not badge.starts_with("Minor") { tab.click("{topic.title}: Major") }
+    expect shown_under(tab, topic)[0] == if is_warned { "Critical repeat" } else { badge }
+    expect not (is_warned and badge == "Critical repeat")
+  })
+}
+
 test "a half-filled visit outlasts a reload, and a mistake in it is explained" with test_tabs {
   play(() => {
     (auditor, mill) = auditor_and_mill()
