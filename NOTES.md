@@ -65,6 +65,7 @@ None.
 - Ignoring a finding can cost less than a fix that doesn't last. A major that's left open stays at 3 points, and one that's fixed and comes back is 6.
 - A problem that keeps coming back is raised one step each time from what the auditor chose, and no further.
 - Under each open finding, the visit's form shows what an auditor wrote at the last visit that saw it. A correction's form goes by the visits before its own. The form calls the finding by the rating on its badge, which follows what the auditor chooses.
+- Under an open major repeat, both forms also say that it was raised from minor, that Minor keeps it as it is, and that Major makes it critical.
 - A finding needs a description, and a returned fix needs a note. Each text can have 2,000 characters, and a fix can have four photos of 10 MB.
 - Deadlines count from the visit's day, however late it's written up. So a finding can be overdue before its factory can read it.
 - A finding is 1 day overdue on the day that it becomes so, even if its deadline was several days before.

@@ -3,7 +3,7 @@
 .topic { display: flex; flex-wrap: wrap; align-items: center; gap: .5rem 1rem; padding-block: .75rem; border-top: 1px solid var(--border) }
 .name { display: grid; flex: 1 1 15rem }
 .name .row { min-height: 1.5rem; margin: 0 }
-.history { color: var(--primary-text); font-weight: 500 }
+.history, .advice { color: var(--primary-text); font-weight: 500 }
 .last-note { flex-basis: 100%; max-width: none; margin: 0; padding-inline-start: .75rem; border-inline-start: 2px solid var(--border); font-size: .875rem }
 .note { flex-basis: 100% }
 .note textarea { width: 100%; max-width: none }

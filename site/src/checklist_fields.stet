@@ -43,6 +43,7 @@ pub view ChecklistFields(edit draft: Draft<Checklist>, sheet: VisitForm, childre
             check={edit @draft.checks[i]}
             topic={topic}
             warning={warning(sheet.past, topic, @day, line)}
+            is_raised_from_minor={is_raised_from_minor(sheet.past, topic, @day)}
             last_note={last_note(sheet, topic, @day)}
             line={line}
           />
@@ -89,6 +90,12 @@ fn warning(past: Past, topic: Topic, day: Date, line: Line?) -> Text? {
   "Fixed on {locale.date(fixed)}. A finding here would be a repeat."
 }
 
+// Such a finding is called major, but the button that agrees with that is Minor.
+fn is_raised_from_minor(past: Past, topic: Topic, day: Date) -> Bool {
+  open = past.open_finding(topic, day) else return false
+  open.line.severity is :minor and open.line.repeat_of is not none
+}
+
 fn last_note(sheet: VisitForm, topic: Topic, day: Date) -> Text? {
   open = try sheet.past.open_finding(topic, day)
   sheet.last_notes.first_where(note => note.line == open.line)?.text
@@ -104,6 +111,7 @@ view TopicRow(
   edit check: Draft<Check>,
   topic: Topic,
   warning: Text?,
+  is_raised_from_minor: Bool,
   last_note: Text?,
   line: Line?,
 ) {
@@ -117,6 +125,11 @@ view TopicRow(
       </p>
       <small class="muted">{topic.covers}</small>
       if warning is some(text) { <small class="history">{text}</small> }
+      if is_raised_from_minor {
+        <small class="advice">
+          "It was raised from minor as a repeat. Minor keeps it as it is, and Major makes it critical."
+        </small>
+      }
     </div>
     <div class="segmented" form-part={edit @check.severity}>
       for choice in Choice.all {
