@@ -161,6 +161,49 @@ test "a reminder that the mail relay held up is only sent if it still applies" {
   })
 }
 
+// The first sentence of each mail that Ann gets within two hours of the relay's return.
+pub fn once_relay_is_back() -> List<Text> {
+  since = checkpoint()
+  set_peer("smtp", :ok)
+  wait(2h)
+  since.outgoing_calls("MAIL ann@example.com").map(mail => Text(mail.body.cut('.').0)).sorted()
+}
+
+test "a reminder outlasts ten days without a relay, and a restart, if it still applies" {
+  is_fixed = each(false, true)
+  play(() => {
+    kiln = visited_kiln()
+    expect early_on("03-24") == [near]
+    go_to("03-31", at: "23:00")
+    set_peer("smtp", :down)
+    wait(4 * 24h)
+    if is_fixed {
+      fix(ann(), kiln, 1, :fire)
+      decide_on(auditor(), kiln, 1, :fire, :accepted)
+    }
+
+    kill()
+    start([])
+    wait(6 * 24h)
+    expect once_relay_is_back()
+      == [Text(if is_fixed { "Your fix has been accepted" } else { late })]
+    expect early_on("04-12") == []
+  })
+}
+
+test "after twenty days without a relay, a contact hears of a return and that they're overdue" {
+  play(() => {
+    kiln = visited_kiln()
+    fix(ann(), kiln, 1, :fire)
+    go_to("04-10")
+    wait(1m)
+    set_peer("smtp", :down)
+    decide_on(auditor(), kiln, 1, :fire, :returned)
+    wait(20 * 24h)
+    expect once_relay_is_back() == [late, "Your fix has been returned"]
+  })
+}
+
 test "a reminder isn't lost if the factory's day goes back before it's sent" {
   play(() => {
     kiln = visited_kiln()
