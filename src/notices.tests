@@ -1,10 +1,12 @@
 import calls { Seen }
 import server/scenarios { Checkpoint, checkpoint, last_as_reply, set_peer, wait }
-import ./factories { add_factory }
+import ./extensions { extending }
+import ./factories { add_factory, retire }
 import ./findings { decide_on, fix, mill_with_finding }
 import ./main { play }
 import ./people { contact_at, invited, moving }
 import ./records { Verdict }
+import ./reminders { keep_failing_for, once_relay_is_back }
 import ./reports { making_fire_major, report }
 import ./visits { record_visit }
 
@@ -77,6 +79,30 @@ test "mail that was held up isn't sent to a contact who has left the factory mea
     set_peer("smtp", :ok)
     wait(1h)
     expect ["ann", "bo"].map(name => mail_count(name, since)) == [1, 0]
+  })
+}
+
+test "whatever holds up any kind of news, it's tried for 30 days, unless the relay refuses it" {
+  news = each(News.all)
+  trouble: scenarios.PeerResponse = each(:down, :stall, :status(451), :status(550))
+  play(() => {
+    (auditor, ann, mill) = mill_with_finding()
+    retire(auditor, mill)  // so that it gets no reminders
+    if news is :fix_accepted | :fix_returned { fix(ann, mill, 1, :fire) }
+    wait(1m)
+    set_peer("smtp", trouble)
+    match news {
+      :visit_recorded => record_visit(auditor, mill, "2027-03-01", [])
+      :visit_corrected => _ = auditor.send(making_fire_major(auditor, mill, 1))
+      :visit_withdrawn => auditor.send(Server.reports.withdraw(Seen.of(report(auditor, mill, 1))))
+      :fix_accepted => decide_on(auditor, mill, 1, :fire, :accepted)
+      :fix_returned => decide_on(auditor, mill, 1, :fire, :returned)
+      :deadline_extended => auditor.send(extending(mill, "2027-06-01"))
+    }
+
+    keep_failing_for(30)
+    wait(1h)
+    expect once_relay_is_back() == if trouble is :status(550) { [] } else { [Text(news.subject)] }
   })
 }
 

@@ -1,5 +1,7 @@
 // Each scene starts from Kiln's first visit (overdue.tests), so fire's deadline is March 31.
-import server/scenarios { Checkpoint, checkpoint, kill, last_as_reply, set_peer, start, wait }
+import server/scenarios {
+  Checkpoint, checkpoint, kill, last_as_reply, move_clock, set_peer, start, wait,
+}
 import ../share/topics { Topic }
 import ./extensions { extending }
 import ./factories { add_factory, retire, set_time_zone }
@@ -201,6 +203,37 @@ test "after twenty days without a relay, a contact hears of a return and that th
     decide_on(auditor(), kiln, 1, :fire, :returned)
     wait(20 * 24h)
     expect once_relay_is_back() == [late, "Your fix has been returned"]
+  })
+}
+
+// Each try fails, on days that are spread over the whole time.
+pub fn keep_failing_for(days: Int) {
+  for _ in 0..10 {
+    wait(1h)
+    move_clock(24h * days / 10 - 1h)
+  }
+}
+
+test "whatever holds up a reminder, it's tried for as long as it applies" {
+  trouble: scenarios.PeerResponse = each(:down, :stall, :status(451))
+  (from, days, expected) = each(("03-24", 7, near), ("05-31", 1_000, late))
+  play(() => {
+    kiln = visited_kiln()
+    fix(ann(), kiln, 1, :wages)
+    wait(1m)
+    set_peer("smtp", trouble)
+    go_to(from)
+    keep_failing_for(days)
+    expect once_relay_is_back() == [Text(expected)]
+  })
+}
+
+test "a reminder that the relay refuses isn't tried again" {
+  play(() => {
+    _ = visited_kiln()
+    set_peer("smtp", :status(550))
+    _ = early_on("04-01")
+    expect once_relay_is_back() == []
   })
 }
 
