@@ -83,9 +83,10 @@ None.
 - A factory's page names only its contacts who aren't disabled, including those who have yet to accept their invitation. If there are none it warns, unless the factory is no longer audited. A disabled contact still belongs to their factory, so enabling them puts everything back.
 - Until someone has accepted, inviting them again sends a new link. It's refused if it names another role or factory.
 - A contact who's made an auditor or an admin leaves their factory.
-- Contacts are mailed when a visit is recorded, corrected or withdrawn, when a fix is accepted or returned, and when a deadline is extended. The mail has a link, and none of what was written.
+- Contacts are mailed when a visit is recorded, corrected or withdrawn, when a fix is accepted or returned, and when a deadline is extended. The mail has a link, and none of what was written. If it's held up, it's tried for 31 days.
 - Contacts are reminded, within the hour, when a finding with no fix waiting comes within 7 days of its deadline, and when a finding becomes overdue. A factory's reminders that fall together share one mail, which names no finding.
-- Each reminder comes once for a finding's deadline, to those who are contacts then. A finding that's removed and recorded again is a new one. A reminder that's held up, as when the server or the mail relay is off, is only sent if it still applies.
+- Each reminder comes once for a finding's deadline, to those who are contacts then. A finding that's removed and recorded again is a new one. A reminder that's held up, as when the server or the mail relay is off, is tried for as long as it applies, and is only sent if it still does.
+- A contact's news or reminder that the relay refuses outright isn't tried again.
 - When a fix is saved, the auditor who recorded the visit that raised its finding is mailed within a few minutes, even if the factory is no longer audited. Corrections and later visits don't change who that is, and any auditor can still review the fix. Fixes from before there was such mail get none.
 - If that auditor is disabled, or has been made a contact, each admin who isn't disabled is mailed instead, even one who has yet to accept their invitation.
 - Each fix has its own mail, with a subject such as "A fix is waiting: Fire safety at Kiln". It gives the finding's rating, its deadline, whether the fix is in time or late, and a link to the finding's page.

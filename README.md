@@ -80,7 +80,7 @@ These two have limits:
 ## What's only checked or tested
 - **Checked at every save, and not proved:** that only an auditor sets someone else's name, that a removed finding leaves no extension or reminder behind, and that a reminder isn't forgotten before then.
 - **Tested against a plain model:** made-up histories, with late write-ups, corrections, withdrawals of answered and unanswered visits, changes of time zone, fixes that are accepted before and after a visit on its day, and fixes that are accepted between a visit and its write-up. The model also checks that a repeat points to the latest fix, and which topics are shown as watched. It lives through each day of histories that run for months, and checks each deadline, extension and reminder, what's overdue, the next audit, what each fix's mail says, and the last words that the visit's form is given.
-- **Tested:** that no route tells one factory about another or its people, that a withdrawal's reason reaches no contact or mail, which contacts a factory's page names, roles and invitations, the figures on each screen, stale screens, people acting at once, lost replies, crashes, time zones, the limits on text and photos, mail, that reminders outlast restarts and short outages, and that mail about a fix outlasts restarts and a week's outage. REVIEWS.md has two ways in which an outage loses a mail. A script runs 200 factories with 2,400 overdue findings, the largest fix and its mail, 365 extensions and a withdrawal of 221 fixes through the built server.
+- **Tested:** that no route tells one factory about another or its people, that a withdrawal's reason reaches no contact or mail, which contacts a factory's page names, roles and invitations, the figures on each screen, stale screens, people acting at once, lost replies, crashes, time zones, the limits on text and photos, mail, that reminders outlast restarts and an outage of 1,000 days, that a contact's other news outlasts one of 30 days, and that mail about a fix outlasts restarts and a week's outage. REVIEWS.md has one way in which an outage loses a fix's mail (bug 2), and one in which it repeats a reminder (bug 6). A script runs 200 factories with 2,400 overdue findings, the largest fix and its mail, 365 extensions and a withdrawal of 221 fixes through the built server.
 - Nothing about the page is proved.
 
 ## Good to know
@@ -89,6 +89,7 @@ These two have limits:
 - A problem that the auditor saw can still end up "Fixed", if its fix was sent on or after the visit's day, or accepted after the visit was saved. It then counts once at that visit, and has no deadline. If the fix was sent before the visit's day, withdrawing the visit and recording it again makes the problem an open repeat.
 - Deadlines are worked out from what's saved, so findings from before there were any have them too. After that upgrade, old findings may be overdue at once, and their factories get one reminder each.
 - The server looks for reminders every quarter of an hour. If it crashes just as the relay takes a mail, it hands that mail over again with the same id, and some mailboxes then show both. An admin who takes over from several others while a fix's mail is held up can get copies in the same way.
+- An invitation, or a link to reset a password, is only tried for three days. If the relay was down for longer, invite them again, or have them ask for another link.
 - Mail about a fix is tried every ten minutes or so for as long as the fix waits, even if the relay refuses the address. The log says so, and disabling that auditor passes it to the admins.
 - Admins can demote or disable each other. Auditors can invite, move and disable contacts.
 - Photos are kept as they were sent, including any place or time that the camera saved in them. Each person can upload 2 GB in all, and that's only freed when an admin withdraws the visit that a photo answered.

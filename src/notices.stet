@@ -40,7 +40,8 @@ pub fn tell_contacts(db: State, edit tx: Tx, factory_id: Str, news: News) {
 // Runs until the server stops. account_mail logs what's wrong with the settings.
 pub fn send_all() {
   (mailer, site_url) = (mail_settings.mailer(), mail_settings.site_url()) catch _ { return }
-  Notices {}.run_calls(database, :one_peer, job => send(mailer, site_url, job))
+  options = jobs.Options { give_up: :after(31 * 24h) }  // so that it outlasts 30 days of trouble
+  Notices {}.run_calls(database, :one_peer, job => send(mailer, site_url, job), options: options)
 }
 
 fn send(mailer: Mailer, site_url: Href, job: jobs.Job<Notice>) {

@@ -73,8 +73,12 @@ fn that_apply(db: State, viewer: access.Viewer, today: Date) -> List<Reminder> {
 pub fn send_all() {
   (mailer, site_url) = (mail_settings.mailer(), mail_settings.site_url()) catch _ { return }
 
+  // A letter is tried for as long as it applies. `:not_ever` would also keep trying one that the
+  // relay has refused, so this gives a century instead.
+  options = jobs.Options { give_up: :after(36_525 * 24h) }
+
   // allow(mass-assignment): only queue_new writes a letter, and its reminders are only compared.
-  Letters {}.run_calls(database, :one_peer, job => send(mailer, site_url, job))
+  Letters {}.run_calls(database, :one_peer, job => send(mailer, site_url, job), options: options)
 }
 
 // A letter may have been held up for days, so this leaves out whatever no longer applies. It
