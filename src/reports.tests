@@ -1,5 +1,5 @@
 import tasks
-import test_tabs { css }
+import test_tabs { BrowserTab, css }
 import server/scenarios { TestClient, move_clock, wait }
 import ../share/schedule { day }
 import ./findings { decide_on, fix, mill_with_finding, no_photos, standing_of }
@@ -7,6 +7,7 @@ import ./main { play }
 import ./people { invited }
 import ./visits { record_visit, scored }
 import ./factories
+import ./overdue
 
 with scenarios
 
@@ -288,6 +289,38 @@ test "a draft of a correction stays out of a visit that takes its visit's place"
     tab.visit("/factories/{mill}/visits/1/correct")
     tab.click("Save the correction")
     expect scored(ann, mill, 1) == ["hours minor, from visit 1"]
+  })
+}
+
+const acid_leak = "Forge's acid drums leak."
+
+fn start_correcting(auditor: TestClient, factory_id: Str) -> BrowserTab {
+  tab = auditor.open_tab("/factories/{factory_id}/visits/1")
+  tab.click("Correct")
+  tab.click("Chemicals: Major")
+  tab.type("Chemicals: what you saw", acid_leak)
+  wait(5s)
+  tab
+}
+
+test "a withdrawn visit's draft stays out of one that's recorded for the same day" with test_tabs {
+  is_by_another = each(false, true)
+  play(() => {
+    kiln = overdue.visited_kiln()
+    tab = start_correcting(overdue.auditor(), kiln)
+    tab.click("Kiln")
+    recorder = if is_by_another { invited("ines", :auditor).0 } else { overdue.auditor() }
+    recorder.send(Server.reports.withdraw(Seen.of(report(recorder, kiln, 1))))
+    record_visit(recorder, kiln, "2027-03-01", [(:hours, :minor)])
+
+    tab.visit("/factories/{kiln}/visits/1")
+    tab.click("Correct")
+    expect tab.attribute("Chemicals: None", "aria-pressed") == "true"
+    expect tab.screen() == overdue.auditor().open_tab(tab.address(), browser: "another").screen()
+    tab.type("Summary (optional)", "A short visit.")
+    tab.click("Save the correction")
+    expect report(recorder, kiln, 1).summary == "A short visit."
+    expect scored(recorder, kiln, 1) == ["hours minor, from visit 1"]
   })
 }
 
