@@ -324,6 +324,55 @@ test "a withdrawn visit's draft stays out of one that's recorded for the same da
   })
 }
 
+type Meanwhile = nothing | corrected_day | replaced_alike | replaced_same_day | replaced_other_day
+type Absence = left | closed | open | offline
+
+test "an unsaved correction is there for just as long as its own visit stands" with test_tabs {
+  (meanwhile, absence) = (each(Meanwhile.all), each(Absence.all))
+  play(() => {
+    (auditor, _, mill) = mill_with_finding()
+    var tab = start_correcting(auditor, mill)
+    address = tab.address()
+    if absence is :left { tab.click("How it works") }
+    if absence is :closed { tab.close() }
+    if absence is :offline { tab.set_network(:offline) }
+
+    is_replaced = meanwhile is not (:nothing | :corrected_day)
+    if meanwhile is :corrected_day { move_visit(auditor, mill, 1, "2027-02-02") }
+    if is_replaced {
+      auditor.send(Server.reports.withdraw(Seen.of(report(auditor, mill, 1))))
+      on = if meanwhile is :replaced_other_day { "2027-02-20" } else { "2027-02-01" }
+      topic: Topic = if meanwhile is :replaced_alike { :fire } else { :hours }
+      record_visit(auditor, mill, on, [(topic, :minor)], note: "An exit is blocked.")
+    }
+
+    if absence is :left { tab.back() }
+    if absence is :closed { tab = auditor.open_tab(address) }
+    if absence is :offline { tab.set_network(:ok) }
+    for _ in 0..2 {
+      wait(1m)
+      if is_replaced {
+        expect tab.screen() == auditor.open_tab(address, browser: "another").screen()
+      } else {
+        expect tab.value("Chemicals: what you saw") == acid_leak
+      }
+
+      tab.reload()
+    }
+  })
+}
+
+test "a correction can't be saved to a visit that has replaced its own, however alike they are" {
+  play(() => {
+    (auditor, ann, mill) = mill_with_finding()
+    correction = making_fire_major(auditor, mill, 1)
+    auditor.send(Server.reports.withdraw(Seen.of(report(auditor, mill, 1))))
+    record_visit(auditor, mill, "2027-02-01", [(:fire, :minor)], note: "An exit is blocked.")
+    expect auditor.send(correction) fails e and e.message.contains("have changed since you began")
+    expect scored(ann, mill, 1) == ["fire minor, from visit 1"]
+  })
+}
+
 test "a correction that's saved leaves no draft, even if it changed the day" with test_tabs {
   play(() => {
     (auditor, _, mill) = mill_with_finding()
