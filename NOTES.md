@@ -78,6 +78,7 @@ None.
 - An auditor can correct or withdraw the latest visit until a fix is sent for a finding that it raised, even if a deadline has been extended. A corrected report says so. A correction works out the visit's deadlines again, and an extension stands if it's later.
 - After that, nobody can correct it, and only an admin can withdraw it. Another auditor is told so. The admin gives a reason, which can't be blank and has 2,000 characters at most, and is told how many fixes will go. Each fix that was sent counts, whether it's waiting, returned or accepted.
 - A withdrawal removes the report and the findings that the visit raised, with their fixes, decisions, photos and extensions. The next visit takes its number, and nothing else of it. A screen that still shows one of the old findings can't answer, close or extend a new one.
+- An unsaved correction is kept on the device for as long as its own visit stands. It never goes into a visit that replaces that one, even for the same day. Someone whose form is open at the time is told what they had typed.
 - Withdrawing an answered visit leaves an entry on the factory's page: the visit's day, who withdrew it, on which of the factory's days, the reason, and how many fixes went. Withdrawing an unanswered one takes no reason, and leaves no entry.
 - A factory is never deleted. One that's marked as no longer audited keeps its records and can still send fixes, but has no audit due. Its findings keep their deadlines, but it gets no reminders, and isn't on the list of overdue findings.
 - A factory's page names only its contacts who aren't disabled, including those who have yet to accept their invitation. If there are none it warns, unless the factory is no longer audited. A disabled contact still belongs to their factory, so enabling them puts everything back.

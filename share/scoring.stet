@@ -45,8 +45,15 @@ fn Earlier.is_open_on(self, day: Date) -> Bool {
   not @is_fixed_by(day) or (@open_through is some(last) and day <= last)
 }
 
-// All that a new visit's score depends on. Both lists have the oldest first.
-pub data Past { visit_days: List<Date> = [], findings: List<Earlier> = [] }
+// All that a visit's score depends on. Both lists have the oldest first.
+pub data Past {
+  visit_days: List<Date> = [],
+  findings: List<Earlier> = [],
+
+  // For a correction, when its visit was first saved. A withdrawn visit's number is used again, and
+  // this tells the two apart.
+  recorded_at: Moment? = none,
+}
 
 pub fn Past.next_number(self) -> VisitNumber { @visit_days.size + 1 }
 

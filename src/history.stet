@@ -177,6 +177,7 @@ pub fn History.past(self, factory: Factory) -> Past {
   Past {
     visit_days: @visits.map(visit => visit.day),
     findings: @findings.map(it => @earlier(it, it.fix_sent_on(factory))),
+    recorded_at: @being_corrected?.recorded_at,
   }
 }
 

@@ -349,15 +349,16 @@ test "an unsaved correction is there for just as long as its own visit stands" w
     if absence is :left { tab.back() }
     if absence is :closed { tab = auditor.open_tab(address) }
     if absence is :offline { tab.set_network(:ok) }
-    for _ in 0..2 {
+    for is_reloaded in [false, true] {
+      if is_reloaded { tab.reload() }
       wait(1m)
       if is_replaced {
+        // Someone whose form changes while it's open is shown what they had typed, once.
+        if absence is :open | :offline and not is_reloaded { tab.click("Dismiss") }
         expect tab.screen() == auditor.open_tab(address, browser: "another").screen()
       } else {
         expect tab.value("Chemicals: what you saw") == acid_leak
       }
-
-      tab.reload()
     }
   })
 }

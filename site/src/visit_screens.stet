@@ -64,6 +64,8 @@ view NewVisit(factory_id: Text) at "/factories/{factory_id}/new-visit" in Shell 
   </form>
 }
 
+const correction_of = "correction of "
+
 view CorrectVisit(
   factory_id: Text,
   number: VisitNumber,
@@ -71,6 +73,21 @@ view CorrectVisit(
   live correction = await Server.reports.correction_form(factory_id, number)
   live decision = calls.deciding_on(@correction.form.past)
   var draft = Draft.of(@correction.saved)
+
+  // A withdrawn visit's number and day may be used again, so a draft goes by when its visit was
+  // first saved. Only an older row doesn't say, and whatever replaces that one does.
+  live saved_ms = @correction.form.past.recorded_at?.ms() else 0
+
+  // The layout would otherwise list a withdrawn visit's draft as unsaved typing.
+  task forget_withdrawn_drafts {
+    restart on @saved_ms
+
+    for other in drafts.all {
+      other_ms = other.place.cut_text(correction_of).1?.to_int() else continue
+      is_here = other.path == "/factories/{factory_id}/visits/{number}/correct"
+      if is_here and other_ms < @saved_ms { drafts.discard(other) }
+    }
+  }
 
   <title>"Correct a visit to {@correction.form.factory_name}"</title>
   <header>
@@ -82,14 +99,13 @@ view CorrectVisit(
   <form
     class="full"
     edits={edit @draft}
-    key={number}
+    key={@saved_ms}
     on.submit={
       await Server.reports.correct(factory_id, @decision.seen, form)
       router.push("/factories/{factory_id}/visits/{number}")
     }
   >
-    // A withdrawn visit's number is used again, so its day keeps its draft out of the next one.
-    <drafts.Autosave name="correction {@correction.saved.day}"/>
+    <drafts.Autosave name="{correction_of}{@saved_ms}"/>
     <ChecklistFields draft={edit @draft} sheet={@correction.form}>
       <button class="primary">"Save the correction"</button>
       <button
