@@ -1,6 +1,6 @@
 import tasks
-import test_tabs { css }
-import server/scenarios { TestClient, becomes_true, move_clock, wait }
+import test_tabs { BrowserTab, css }
+import server/scenarios { TestClient, becomes_true, checkpoint, move_clock, wait }
 import ./account { signed_in }
 import ./examples { Example, example }
 import ./factories { add_factory }
@@ -274,6 +274,35 @@ test "a fix goes back and forth until it's accepted, and each side sees the othe
       "Fix described",
       "Fix accepted",
     ]
+  })
+}
+
+fn press_decision(tab: BrowserTab, verdict: Verdict) {
+  tab.click(if verdict is :accepted { "Accept fix" } else { "Return fix" })
+  if tab.is_visible("Accept this fix?") { tab.click("Accept") }
+}
+
+test "a decision's note that's too long is refused, and stays whole in its box" with test_tabs {
+  verdict = each(Verdict.all)
+  note = "Unlock the east exit.\n".repeat(104).first_bytes(2_279)
+  play(() => {
+    (auditor, ann, mill) = mill_with_finding()
+    fix(ann, mill, 1, :fire)
+    wait(1m)
+    (tab, since) = (auditor.open_tab("/factories/{mill}/findings/1/fire"), checkpoint())
+    tab.paste("Your note to the factory", note)
+    press_decision(tab, verdict)
+    wait(1m)
+    expect standing_of(ann, mill, 1, :fire).status is :in_review
+    expect since.outgoing_calls("MAIL").is_empty()
+    expect tab.is_visible("Keep this to 2,000 characters.")
+    expect tab.value("Your note to the factory") == note
+
+    tab.type("Your note to the factory", note.first_bytes(2_000))
+    press_decision(tab, verdict)
+    decision = ann.send(Server.findings.one(mill, 1, :fire)).events[2]
+    expect decision.what == if verdict is :accepted { :accepted } else { :returned }
+    expect decision.text == note.first_bytes(2_000)
   })
 }
 
