@@ -24,6 +24,7 @@ None.
 - A finding that's still open is never counted twice. Seeing it again makes no second finding, and no repeat.
 - A finding stays open, and counts once at each visit at the rating that it has, until a fix for it is accepted.
 - A finding has at most one fix waiting, and takes no more once one is accepted.
+- Text that's too long is refused, and never cut short.
 - A fix or a decision is never changed. It's removed only when an admin withdraws the visit that raised its finding, and that always leaves an entry.
 
 ### Deadlines

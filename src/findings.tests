@@ -306,6 +306,25 @@ test "a decision's note that's too long is refused, and stays whole in its box" 
   })
 }
 
+test "a note outlasts a reload, and a change of mind about accepting" with test_tabs {
+  play(() => {
+    (auditor, ann, mill) = mill_with_finding()
+    fix(ann, mill, 1, :fire)
+    tab = auditor.open_tab("/factories/{mill}/findings/1/fire")
+    tab.type("Your note to the factory", "Clear it first.")
+    if each(false, true) {
+      tab.click("Accept fix")
+      tab.click("Cancel")
+    } else {
+      tab.reload()
+    }
+
+    expect tab.value("Your note to the factory") == "Clear it first."
+    tab.click("Return fix")
+    expect standing_of(ann, mill, 1, :fire).status is :returned
+  })
+}
+
 test "a fix is sent once, whatever the network does" with test_tabs {
   play(() => {
     (_, ann, mill) = mill_with_finding()

@@ -2,8 +2,9 @@
 import calls { Seen }
 import widgets/dialog
 import widgets/toasts
+import ../../share/checklist { Note }
 import ../../src/findings { Standing }
-import ../../src/records { FixText }
+import ../../src/records { FixText, Verdict }
 import ./photos { Photo, PhotoPicker }
 
 pub view FixForm(seen: Seen<Standing>) {
@@ -30,33 +31,30 @@ pub view FixForm(seen: Seen<Standing>) {
 }
 
 pub view ReviewForm(seen: Seen<Standing>) {
-  var note = ""
+  fn decide(verdict: Verdict, note: Note) {
+    if verdict is :accepted {
+      detail = "This closes the finding, and can't be undone."
+      if not await dialog.confirm("Accept this fix?", detail: detail, accept: "Accept") { return }
+    }
 
-  fn accept() {
-    detail = "This closes the finding, and can't be undone."
-    if not await dialog.confirm("Accept this fix?", detail: detail, accept: "Accept") { return }
-    await Server.findings.decide(seen, :accepted, @note)
-    toasts.show("The fix has been accepted.", kind: :success)
+    await Server.findings.decide(seen, verdict, note)
+    match verdict {
+      :accepted => toasts.show("The fix has been accepted.", kind: :success)
+      :returned => toasts.show("The fix has been returned to the factory.")
+    }
   }
 
-  <form
-    class="card"
-    key={1}
-    on.submit={
-      await Server.findings.decide(seen, :returned, @note)
-      toasts.show("The fix has been returned to the factory.")
-    }
-  >
+  <form class="card" key={1} on.submit={await decide(form)}>
     <div>
       <label>
         "Your note to the factory"
-        <textarea name="note" rows="3" maxlength="2000" value={edit @note}></textarea>
+        <textarea name="note" rows="3"></textarea>
       </label>
       <small class="muted">"A note is needed if you return the fix."</small>
     </div>
     <footer>
-      <button>"Return fix"</button>
-      <button type="button" class="primary" on.click={await accept()}>"Accept fix"</button>
+      <button name="verdict" value="returned">"Return fix"</button>
+      <button name="verdict" value="accepted" class="primary">"Accept fix"</button>
     </footer>
   </form>
 }
