@@ -22,13 +22,13 @@ The proofs say what can never be saved or shown. They rely on Stet's store and s
 
 **Visits and fixes.** Each save also checks these. They hold in a store that this app has kept since it was new, and nothing checks rows that were converted or put there some other way.
 - A new finding is a repeat just when a fix on its topic, at that factory, was accepted on or after the day of the visit before last, and was either accepted by the day of this visit or sent before it. It points to an earlier finding that had such a fix.
-- A new visit never counts a finding whose accepted fix was sent before the visit's day. So a problem that's seen after that day isn't saved as already fixed.
+- A new visit never counts a finding whose accepted fix was sent before the visit's day. So it never saves a problem as already fixed, if that was seen after the day that its fix was sent.
 - A finding with no accepted fix counts exactly once at every later visit. It makes no second finding, and doesn't become a repeat.
 - A visit counts every topic that the auditor saw a problem on. A new finding has the severity that they chose. An open one is raised just when they rate it major, and is never lowered.
 - Visits are in the order of their days, and none is saved for a day that hasn't come at its factory.
 - Only the latest visit is corrected or withdrawn. It can't be corrected once a finding that it raised has been answered.
 - A correction keeps the open findings that its visit carried over, unless it moves the visit to a later day.
-- A correction ignores a fix that was accepted after its visit was first saved, unless it moves the visit past the day of that acceptance. That goes by the server's clock, except that a fix which the visit has counted as made, on or before the day of its acceptance, is known to have come first. This isn't proved for visits from before the app noted when each was saved.
+- A correction ignores a fix that was accepted after its visit was first saved, unless it moves the visit past the day of that acceptance. Which came first goes by the server's clock, unless the visit's score already shows that the fix did. This isn't proved for visits from before the app noted when each was saved.
 - A fix answers a finding that exists, and only once each earlier fix for it has been returned.
 - No fix or decision outlasts the visit that raised its finding, so a later visit with that number inherits none.
 
@@ -80,7 +80,7 @@ These two have limits:
 ## What's only checked or tested
 - **Checked at every save, and not proved:** that only an auditor sets someone else's name, that a removed finding leaves no extension or reminder behind, and that a reminder isn't forgotten before then.
 - **Tested against a plain model:** made-up histories, with late write-ups, corrections, withdrawals of answered and unanswered visits, changes of time zone, fixes that are accepted before and after a visit on its day, and fixes that are accepted between a visit and its write-up. The model also checks that a repeat points to the latest fix, and which topics are shown as watched. It lives through each day of histories that run for months, and checks each deadline, extension and reminder, what's overdue, the next audit, what each fix's mail says, and the last words that the visit's form is given.
-- **Tested:** that no route tells one factory about another or its people, that a withdrawal's reason reaches no contact or mail, which contacts a factory's page names, roles and invitations, the figures on each screen, stale screens, people acting at once, lost replies, crashes, time zones, the limits on text and photos, mail, that reminders outlast restarts and an outage of 1,000 days, that a contact's other news outlasts one of 30 days, and that mail about a fix outlasts restarts and a week's outage. REVIEWS.md has one way in which an outage loses a fix's mail (bug 2), and one in which it repeats a reminder (bug 6). A script runs 200 factories with 2,400 overdue findings, the largest fix and its mail, 365 extensions and a withdrawal of 221 fixes through the built server.
+- **Tested:** that no route tells one factory about another or its people, that a withdrawal's reason reaches no contact or mail, which contacts a factory's page names, roles and invitations, the figures on each screen, stale screens, people acting at once, lost replies, crashes, time zones, that an unsaved correction stays with its own visit, the form's warnings, the limits on text and photos, that a long text is never cut short, mail, that reminders outlast restarts and an outage of 1,000 days, that a contact's other news outlasts one of 30 days, and that mail about a fix outlasts restarts and a week's outage. REVIEWS.md has one way in which an outage loses a fix's mail (bug 2), and one in which it repeats a reminder (bug 6). A script runs 200 factories with 2,400 overdue findings, the largest correction, the largest fix and its mail, 365 extensions and a withdrawal of 221 fixes through the built server.
 - Nothing about the page is proved.
 
 ## Good to know

@@ -1,5 +1,7 @@
 # Reviews
 
+Bugs 1, 3, 4 and 5 below have since been fixed, apart from the invitation in bug 5. So has the first point for the owner in each review. The owner chose to leave the rest.
+
 ## 9 January 2027, of commit 1513474
 
 Three bugs. Two lose a mail during trouble at the relay, and one brings back an old draft. I found no wrong rating, deadline or audit day, and no way for one factory to learn of another.

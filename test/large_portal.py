@@ -84,6 +84,17 @@ def check_largest_form(auditor, factory_id):
     assert [note["text"] for note in form["last_notes"]] == [LONGEST_NOTE] * len(TOPICS)
 
 
+def check_largest_correction(auditor, factory_id):
+    opened = auditor.call("reports/correction_form", factory_id=factory_id, number=len(VISIT_DAYS))
+    note = "è" * 2000
+    saved = opened["saved"]
+    corrected = {**saved, "summary": note, "checks": [{**check, "note": note} for check in saved["checks"]]}
+    change = {"was": saved, "now": corrected}
+    auditor.call("reports/correct", factory_id=factory_id, seen=opened["form"]["past"], change=change)
+    report = auditor.call("reports/one", factory_id=factory_id, number=len(VISIT_DAYS))
+    assert [seen["note"] for seen in report["observations"]] == [note] * len(TOPICS)
+
+
 def send_fix(contact, seen, photos):
     arguments = json.dumps({"seen": seen, "text": LONGEST_NOTE, "photos": len(photos)}).encode()
     parts = [(b'name="arguments"', arguments)] + [(b'name="photos"; filename="a.gif"', photo) for photo in photos]
@@ -152,6 +163,7 @@ def main():
         factory_ids = [add_factory(auditor, f"Factory {number}") for number in range(FACTORIES)]
         check_schedule(auditor)
         check_largest_form(auditor, factory_ids[0])
+        check_largest_correction(auditor, factory_ids[0])
         contact = invite_contact(auditor, factory_ids[0])
         check_largest_fix(contact, factory_ids[0])
         check_most_extensions(auditor, factory_ids[0])
