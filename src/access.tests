@@ -1,9 +1,11 @@
-import calls { Seen }
+import calls { Edit, Seen }
 import server/access_test { Customer }
 import server/scenarios { TestClient, anonymous }
 import server/two_worlds
+import ../share/checklist { Checklist }
 import ../share/ratings { Severity }
 import ../share/schedule { day }
+import ../share/scoring { Past }
 import ../share/topics { Topic }
 import ./account { joined, signed_in }
 import ./extensions { Extendable, extending }
@@ -15,6 +17,7 @@ import ./photos { one_photo }
 import ./records { Details }
 import ./visits { record_visit }
 import ./withdrawals { withdrawing }
+import ./reports
 
 // This fails if one factory can see or change another's rows, or use what's only for auditors. It
 // finds each export by itself.
@@ -144,6 +147,9 @@ fn pry_into(outsiders: [TestClient], standing: Standing) {
     _ = outsider.post_call(Server.findings.send_fix(Seen.of(standing), "Done.", no_photos))
     seen = Seen.of(Extendable { standing, deadline: day("2027-05-02") })
     _ = outsider.post_call(Server.extensions.extend(seen, day("2027-06-30"), "It takes time."))
+    past = Seen.of(Past { recorded_at: standing.recorded_at })
+    clean = Checklist { day: day("2027-02-01"), checks: [] }
+    _ = outsider.post_call(Server.reports.correct(standing.factory_id, past, Edit.of(clean, clean)))
   }
 }
 
