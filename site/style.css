@@ -11,7 +11,7 @@
 .sign-in-again[open] { display: grid; gap: 1rem }
 .sign-in-again > .row { order: -1 }
 .sign-in-again::backdrop { background: var(--background) }
-fieldset:is([name=code], [name=chosen_factory]) { display: contents }
+fieldset[name=chosen_factory] { display: contents }
 
 .back { display: inline-flex; align-items: center; gap: .125rem; color: var(--muted-foreground); text-decoration: none }
 .back:hover { color: var(--foreground) }

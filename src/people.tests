@@ -1,6 +1,6 @@
 import test_tabs { css, open_tab }
 import server/scenarios { TestClient, anonymous, checkpoint, wait }
-import ./account { mailed_code, signed_in }
+import ./account { code_in_link, signed_in }
 import ./factories { add_factory }
 import ./main { play }
 import ./people
@@ -13,7 +13,7 @@ pub fn invited(name: Str, role: Role = :contact, factory_id: Text? = none) -> (T
   (admin, since) = (signed_in("admin"), checkpoint())
   login = name.cut(' ').0.lower_ascii()
   admin.send(Server.people.invite(name, "{login}@example.com", role, factory_id))
-  anonymous().send(Server.reset.set_password(mailed_code(login, since), "a-password"))
+  anonymous().send(Server.reset.set_password(code_in_link(login, since), "a-password"))
   (signed_in(login), id_of(admin, login))
 }
 
@@ -39,7 +39,7 @@ test "an admin invites an auditor, demotes them, and disables them" with scenari
     office.type("Their email", "ann@example.com")
     office.type("Their role", "auditor")
     office.click("Invite")
-    anonymous().send(Server.reset.set_password(mailed_code("ann", since), "a-password"))
+    anonymous().send(Server.reset.set_password(code_in_link("ann", since), "a-password"))
 
     ann = signed_in("ann")
     expect ann.send(Server.people.list()).size == 2
@@ -120,7 +120,7 @@ test "an auditor invites a factory's contact, and later moves them" with scenari
     tab.type("Their email", "ann@example.com")
     tab.click("Invite")
     expect tab.is_visible("Porto, Portugal · Ann")
-    anonymous().send(Server.reset.set_password(mailed_code("ann", since), "a-password"))
+    anonymous().send(Server.reset.set_password(code_in_link("ann", since), "a-password"))
     ann = signed_in("ann")
     expect ann.send(Server.factories.one(mill)).details.name == "Mill"
 
@@ -153,7 +153,7 @@ test "a contact who's invited from the list of people is given a factory"
     since = checkpoint()
     tab.click("Change ann@example.com")
     tab.click("Send a new link")
-    expect not mailed_code("ann", since).is_empty()
+    expect not code_in_link("ann", since).is_empty()
 
     tab.click("Change ann@example.com")
     tab.click("Withdraw the invitation")

@@ -1,6 +1,6 @@
 import test_tabs { open_tab }
 import server/scenarios { anonymous, checkpoint }
-import ./account { joined, mailed_code, sign_in_by_form }
+import ./account { joined, code_in_link, sign_in_by_form }
 import ./main { play }
 
 test "a mailed link replaces a forgotten password, and works once" with scenarios, test_tabs {
@@ -9,7 +9,7 @@ test "a mailed link replaces a forgotten password, and works once" with scenario
     tab.click("Forgot your password?")
     tab.type("Email", "ann@example.com")
     tab.click("Send a link")
-    code = mailed_code("ann", since)
+    code = code_in_link("ann", since)
 
     tab.visit("/reset#{code}")
     tab.type("Password", "another-password")

@@ -38,7 +38,6 @@ pub fn add(edit router: backend.Router) {
   visits.add_routes(edit router)
   router.stream("GET /photos/:factory_id/:raised_at/:topic_name/:attempt/:index", photos.send)
   backend.add_sign_out(edit router, database)
-  router.background(() => account_mail.send_codes(database))
   router.background(() => account_mail.send_links(database))
   router.background(() => notices.send_all())
   router.background(() => fix_alerts.send_all())
