@@ -7,16 +7,16 @@ import ../share/ratings { Severity }
 import ../share/schedule { day }
 import ../share/scoring { Past }
 import ../share/topics { Topic }
-import ./account { joined, signed_in }
-import ./extensions { Extendable, extending }
-import ./factories { add_factory }
-import ./findings { Standing, decide_on, fix, mill_with_finding, no_photos, standing_of }
+import ./extensions { Extendable }
+import ./factories
+import ./findings { Standing }
+import ./helpers {
+  add_factory, contact_at, decide_on, extending, fix, invited, joined, mill_with_finding, moving,
+  no_photos, one_photo, record_visit, signed_in, standing_of, withdrawing,
+}
 import ./main { play }
-import ./people { contact_at, invited, moving }
-import ./photos { one_photo }
+import ./people
 import ./records { Details }
-import ./visits { record_visit }
-import ./withdrawals { withdrawing }
 import ./reports
 
 // This fails if one factory can see or change another's rows, or use what's only for auditors. It

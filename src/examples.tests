@@ -5,11 +5,10 @@ import server/scenarios { TestClient, move_clock }
 import ../share/checklist { Check, Checklist }
 import ../share/schedule { day }
 import ../share/topics { Topic }
-import ./findings { decide_on, fix }
-import ./people { contact_at, invited }
+import ./factories
+import ./helpers { contact_at, decide_on, fix, invited, record_visit }
 import ./records { Details }
 import ./visits
-import ./factories
 
 with scenarios
 
@@ -36,9 +35,9 @@ pub fn example() -> Example {
 // - Pune has had no visit.
 pub fn add_other_factories(ines: TestClient) {
   izmir = add(ines, "Aegean Denim", "Izmir, Türkiye")
-  visits.record_visit(ines, izmir, "2026-05-25", [(:wages, :major), (:waste, :major)])
+  record_visit(ines, izmir, "2026-05-25", [(:wages, :major), (:waste, :major)])
   gdansk = add(ines, "Baltic Forge", "Gdańsk, Poland")
-  visits.record_visit(ines, gdansk, "2026-04-20", [(:protection, :minor)])
+  record_visit(ines, gdansk, "2026-04-20", [(:protection, :minor)])
   fix(
     contact_at(gdansk, "Ola Nowak"),
     gdansk,
@@ -46,7 +45,7 @@ pub fn add_other_factories(ines: TestClient) {
     :protection,
     text: "Every welder has a new visor.",
   )
-  visits.record_visit(ines, add(ines, "Calzado Bajío", "León, Mexico"), "2027-01-11", [])
+  record_visit(ines, add(ines, "Calzado Bajío", "León, Mexico"), "2027-01-11", [])
   _ = add(ines, "Deccan Castings", "Pune, India")
 }
 

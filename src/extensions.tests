@@ -1,40 +1,20 @@
-// Each scene starts from Kiln's first visit (overdue.tests).
+// Each scene starts from Kiln's first visit (helpers.tests).
 import json
 import tasks
 import test_tabs { css }
 import server/scenarios { checkpoint, kill, start, stored_rows, wait }
 import ../share/schedule { day }
-import ../share/topics { Topic }
-import ./overdue {
-  ann, audit_due, auditor, correct_visit, deadlines_at, go_to, visited_kiln, withdraw_visit,
+import ./factories
+import ./findings
+import ./helpers {
+  Zone, ann, audit_due, auditor, correct_visit, deadlines_at, decide_on, extending, fix, go_to,
+  invited, new_doors, record_visit, report, set_time_zone, visited_kiln, withdraw_visit,
+  withdrawing,
 }
-import ./factories { set_time_zone }
-import ./findings { decide_on, fix }
 import ./main { play }
-import ./people { invited }
-import ./reports { report }
-import ./time_zones { Zone }
-import ./visits { record_visit }
-import ./withdrawals { withdrawing }
+import ./reports
 
 with scenarios
-
-const new_doors = "The new doors arrive in June."
-
-fn extendable(factory_id: Str, raised_at: Int, topic: Topic) -> Extendable {
-  page = auditor().send(Server.findings.one(factory_id, raised_at, topic))
-  Extendable { standing: page.standing, deadline: page.deadline?.day else page.today }
-}
-
-// The call that extends a deadline, from a screen that's up to date now.
-pub fn extending(
-  factory_id: Str,
-  until: Str,
-  raised_at: Int = 1,
-  topic: Topic = :fire,
-) -> calls.ExportCall<()> {
-  Server.extensions.extend(Seen.of(extendable(factory_id, raised_at, topic)), day(until), new_doors)
-}
 
 fn fire_deadline(factory_id: Str) -> Text {
   deadlines_at(factory_id).first_where(it => it.starts_with("fire")) else "none"

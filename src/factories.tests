@@ -2,21 +2,18 @@ import test_tabs { BrowserTab, css }
 import server/scenarios { TestClient, anonymous, as_user, move_clock, wait }
 import ../share/ratings { Severity }
 import ../share/schedule { day }
-import ./account { joined, signed_in }
+import ./account
 import ./examples { Example, example }
-import ./findings { decide_on, fix, mill_with_finding }
+import ./findings
+import ./helpers {
+  add_factory, auditor_and_mill, contact_at, decide_on, fix, invited, joined, making_fire_major,
+  mill_with_finding, moving, record_visit, retire, scored, set_time_zone, signed_in,
+}
 import ./main { play }
 import ./overview
-import ./people { contact_at, invited, moving }
-import ./reports { making_fire_major }
-import ./visits { auditor_and_mill, record_visit, scored }
+import ./people
 
 with scenarios
-
-// Adds a factory in UTC, and returns its id.
-pub fn add_factory(auditor: TestClient, name: Str) -> Text {
-  auditor.send(Server.factories.add(Details { name, place: "Porto, Portugal" }))
-}
 
 test "an auditor adds a factory, and later stops auditing it" with test_tabs {
   play(() => {
@@ -59,12 +56,6 @@ test "a factory's time zone can't be changed to one that doesn't exist" {
     expect auditor.send(Server.factories.update(mill, change)) fails e
       and e.message == "Choose a time zone from the list."
   })
-}
-
-pub fn retire(auditor: TestClient, factory_id: Str) {
-  saved = auditor.send(Server.factories.one(factory_id)).details
-  change = Edit.of(saved, Details { ..saved, is_retired: true })
-  _ = auditor.send(Server.factories.update(factory_id, change))
 }
 
 test "a factory that's no longer audited keeps its findings, and can still fix them" {
@@ -189,12 +180,6 @@ test "every screen goes by the factory's own day, when it's a day ahead of UTC" 
     _ = auditor.send(making_fire_major(auditor, saigon, 2))
     expect scored(ann, saigon, 2) == ["fire critical, from visit 2"]
   })
-}
-
-pub fn set_time_zone(auditor: TestClient, factory_id: Str, time_zone: Str) {
-  saved = auditor.send(Server.factories.one(factory_id)).details
-  change = Edit.of(saved, Details { ..saved, time_zone: Text(time_zone) })
-  _ = auditor.send(Server.factories.update(factory_id, change))
 }
 
 test "the list of fixes to review dates each by its factory's clock" with test_tabs {

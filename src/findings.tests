@@ -1,52 +1,17 @@
 import tasks
 import test_tabs { BrowserTab, css }
 import server/scenarios { TestClient, becomes_true, checkpoint, move_clock, wait }
-import ./account { signed_in }
 import ./examples { Example, example }
-import ./factories { add_factory }
+import ./factories
+import ./helpers {
+  add_factory, contact_at, decide_on, fix, invited, mill_with_finding, no_photos, record_visit,
+  scored, signed_in, standing_of,
+}
 import ./main { play }
-import ./people { contact_at, invited }
+import ./people
 import ./records { Details }
-import ./visits { auditor_and_mill, record_visit, scored }
 
 with scenarios
-
-pub const no_photos = Photos { files: [] }
-
-pub fn standing_of(reader: TestClient, factory_id: Str, raised_at: Int, topic: Topic) -> Standing {
-  reader.send(Server.findings.one(factory_id, raised_at, topic)).standing
-}
-
-pub fn fix(
-  contact: TestClient,
-  factory_id: Str,
-  raised_at: Int,
-  topic: Topic,
-  text: Str = "Done.",
-  photos: Photos = no_photos,
-) {
-  seen = Seen.of(standing_of(contact, factory_id, raised_at, topic))
-  contact.send(Server.findings.send_fix(seen, text, photos))
-}
-
-pub fn decide_on(
-  auditor: TestClient,
-  factory_id: Str,
-  raised_at: Int,
-  topic: Topic,
-  verdict: Verdict,
-  note: Str = "Checked.",
-) {
-  seen = Seen.of(standing_of(auditor, factory_id, raised_at, topic))
-  auditor.send(Server.findings.decide(seen, verdict, note))
-}
-
-// The admin, the mill's contact Ann, and the mill, which has a minor fire finding from February.
-pub fn mill_with_finding() -> (TestClient, TestClient, Text) {
-  (auditor, mill) = auditor_and_mill()
-  record_visit(auditor, mill, "2027-02-01", [(:fire, :minor)], note: "An exit is blocked.")
-  (auditor, contact_at(mill, "ann"), mill)
-}
 
 test "only an accepted fix makes the next finding on its topic a repeat" {
   play(() => {

@@ -4,19 +4,17 @@ import tasks
 import test_tabs { css, open_tab }
 import server/scenarios { Checkpoint, checkpoint, kill, set_peer, start, wait }
 import ../share/checklist { Checklist }
-import ./account { sign_in_by_form, signed_in }
-import ./extensions { extending }
-import ./factories { add_factory, retire, set_time_zone }
-import ./findings { decide_on, fix, no_photos, standing_of }
+import ./findings
+import ./helpers {
+  add_factory, ann, audit_due, contact_at, deadlines_at, decide_on, extending, fix, go_to, id_of,
+  invited, moving, no_photos, one_photo, record_visit, retire, set_time_zone, sign_in_by_form,
+  signed_in, standing_of, withdrawing,
+}
 import ./main { play }
-import ./overdue { ann, audit_due, deadlines_at, go_to }
-import ./people { contact_at, id_of, invited, moving }
-import ./photos { one_photo }
+import ./people
 import ./records { Verdict }
-import ./roles { Role }
-import ./visits { record_visit }
-import ./withdrawals { withdrawing }
 import ./reports
+import ./roles { Role }
 
 with scenarios
 

@@ -6,18 +6,15 @@ import server/scenarios { TestClient, checkpoint, move_clock, wait }
 import ../share/checklist { Check, Checklist }
 import ../share/ratings { Severity }
 import ../share/schedule
-import ./account { signed_in }
-import ./extensions { extending }
-import ./findings { decide_on, fix, standing_of }
+import ./factories { ListedWithdrawal }
+import ./helpers {
+  Zone, auditor_and_mill, both, contact_at, decide_on, extending, fix, late, near, record_visit,
+  reminders_to, report, set_time_zone, signed_in, standing_of, withdrawing,
+}
 import ./main { play }
-import ./people { contact_at }
-import ./visits { auditor_and_mill, record_visit }
-import ./factories { ListedWithdrawal, set_time_zone }
-import ./time_zones { Zone }
 import ./overview
-import ./reminders { both, late, near, reminders_to }
-import ./reports { report }
-import ./withdrawals { withdrawing }
+import ./reports
+import ./visits
 
 type Answer = ignored | sent | returned | accepted
 

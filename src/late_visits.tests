@@ -1,17 +1,16 @@
 // Visits that are written up after a fix has been accepted. Each scene starts from Kiln's first
-// visit (overdue.tests), and the days were worked out by hand.
+// visit (helpers.tests), and the days were worked out by hand.
 import calls { Edit, Seen }
 import test_tabs { css }
 import server/scenarios
 import ../share/checklist { Checklist }
 import ../share/ratings { Severity }
-import ./account { signed_in }
-import ./findings { decide_on, fix, standing_of }
-import ./main { play }
-import ./overdue { ann, auditor, correct_visit, deadlines_at, go_to, visited_kiln, withdraw_visit }
-import ./people { invited }
-import ./visits { record_visit, scored }
 import ./factories
+import ./helpers {
+  ann, auditor, correct_visit, deadlines_at, decide_on, fix, go_to, invited, record_visit, scored,
+  signed_in, standing_of, visited_kiln, withdraw_visit,
+}
+import ./main { play }
 import ./reports
 
 with scenarios

@@ -1,9 +1,10 @@
 // Every box that takes a long text, at its limit and just past it.
 import test_tabs { BrowserTab, css }
 import server/scenarios { TestClient }
-import ./findings { fix, mill_with_finding }
-import ./main { play }
 import ./factories
+import ./findings
+import ./helpers { fix, mill_with_finding }
+import ./main { play }
 import ./reports
 
 with scenarios

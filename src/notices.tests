@@ -1,14 +1,13 @@
 import calls { Seen }
 import server/scenarios { Checkpoint, checkpoint, last_as_reply, set_peer, wait }
-import ./extensions { extending }
-import ./factories { add_factory, retire }
-import ./findings { decide_on, fix, mill_with_finding }
+import ./helpers {
+  add_factory, contact_at, decide_on, extending, fix, invited, keep_failing_for, making_fire_major,
+  mill_with_finding, moving, once_relay_is_back, record_visit, report, retire,
+}
 import ./main { play }
-import ./people { contact_at, invited, moving }
+import ./people
 import ./records { Verdict }
-import ./reminders { keep_failing_for, once_relay_is_back }
-import ./reports { making_fire_major, report }
-import ./visits { record_visit }
+import ./reports
 
 with scenarios
 

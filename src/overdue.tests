@@ -2,74 +2,17 @@
 // unless they say otherwise.
 import calls { Edit, Seen }
 import test_tabs { css }
-import time
 import server/scenarios { TestClient, move_clock, wait }
-import ../share/ratings { Severity }
-import ../share/schedule { day }
 import ../share/topics { Topic }
-import ../share/checklist { Check, Checklist }
-import ./account { signed_in }
-import ./factories { add_factory, retire, set_time_zone }
-import ./findings { decide_on, fix }
+import ./factories
+import ./helpers {
+  add_factory, ann, audit_due, auditor, contact_at, correct_visit, deadlines_at, decide_on,
+  dhaka_factory, fix, go_to, record_visit, retire, signed_in, visited_kiln, whole_schedule,
+  withdraw_visit,
+}
 import ./main { play }
-import ./overview { Schedule }
-import ./people { contact_at }
-import ./reports { report }
-import ./visits { record_visit }
 
 with scenarios
-
-// These sign in afresh, since a scene lasts longer than a session. Ann is Kiln's contact.
-pub fn auditor() -> TestClient { signed_in("admin") }
-
-pub fn ann() -> TestClient { signed_in("ann") }
-
-// Visit 1, on March 1, finds fire major and wages minor. That's 4 points, which give 2028-01-03.
-// Fire's deadline is March 31, and wages' is May 30.
-pub fn visited_kiln() -> Text {
-  kiln = add_factory(auditor(), "Kiln")
-  record_visit(auditor(), kiln, "2027-03-01", [(:fire, :major), (:wages, :minor)])
-  _ = contact_at(kiln, "ann")
-  kiln
-}
-
-// Moves the clock to a day such as "03-31", and a time in UTC.
-pub fn go_to(month_and_day: Str, at: Str = "09:00") {
-  moment = time.parse("2027-{month_and_day}T{at}:00Z") else panic("that isn't a time")
-  move_clock(moment - Clock.now())
-}
-
-// Each open finding, as in "fire by 2027-03-31, overdue since 2027-04-01".
-pub fn deadlines_at(factory_id: Str) -> List<Text> {
-  page = auditor().send(Server.factories.one(factory_id))
-  page.open_findings.map(it => {
-    overdue = it.deadline.overdue_since(page.today).map(since => ", overdue since {since}")
-    "{it.line.topic.name} by {it.deadline.day}{overdue else ""}"
-  })
-}
-
-fn whole_schedule() -> Schedule {
-  :schedule(whole) = auditor().send(Server.overview.home()) else panic("they're an auditor")
-  whole
-}
-
-// The factory's page and the schedule have to agree on this.
-pub fn audit_due(factory_id: Str) -> Text {
-  due = auditor().send(Server.factories.one(factory_id)).next_audit?.due
-  expect whole_schedule().rows.first_where(row => row.id == factory_id)?.due == due
-  if due is some(due_day) { "{due_day}" } else { "none" }
-}
-
-pub fn withdraw_visit(factory_id: Str, number: Int) {
-  auditor().send(Server.reports.withdraw(Seen.of(report(auditor(), factory_id, number))))
-}
-
-pub fn correct_visit(factory_id: Str, number: Int, on: Str, found: [(Topic, Severity)]) {
-  opened = auditor().send(Server.reports.correction_form(factory_id, number))
-  checks = found.map(((topic, severity)) => Check { topic, severity, note: "Corrected." })
-  change = Edit.of(opened.saved, Checklist { day: day(on), checks })
-  _ = auditor().send(Server.reports.correct(factory_id, Seen.of(opened.form.past), change))
-}
 
 test "each open finding shows its deadline, and the days left or overdue" with test_tabs {
   (today, fire, wages) = each(
@@ -250,15 +193,6 @@ test "the page names every finding that sets the day" with test_tabs {
       "The points alone give February 3, 2028.",
     ]
   })
-}
-
-// It has eight major findings from March 1, so its 24 points give March 29. Bo is its contact.
-pub fn dhaka_factory() -> Text {
-  id = add_factory(auditor(), "Dhaka Knit")
-  set_time_zone(auditor(), id, "Asia/Dhaka")
-  record_visit(auditor(), id, "2027-03-01", Topic.all[..8].map(topic => (topic, Severity.major)))
-  _ = contact_at(id, "bo")
-  id
 }
 
 test "findings become overdue at the factory's midnight, and never put its audit off" {

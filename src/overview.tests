@@ -1,13 +1,11 @@
 import calls { Edit }
 import test_tabs { BrowserTab, css }
 import server/scenarios
-import ./account { joined }
 import ./examples { Example, add_other_factories, example }
-import ./factories { add_factory }
-import ./findings { decide_on, fix }
+import ./factories
+import ./helpers { add_factory, decide_on, fix, joined, record_visit }
 import ./main { play }
 import ./records { Details }
-import ./visits { record_visit }
 
 with scenarios, test_tabs
 

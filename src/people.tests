@@ -1,34 +1,11 @@
 import test_tabs { css, open_tab }
 import server/scenarios { TestClient, anonymous, checkpoint, wait }
-import ./account { code_in_link, signed_in }
-import ./factories { add_factory }
+import ./factories
+import ./helpers { add_factory, code_in_link, id_of, invited, moving, signed_in }
 import ./main { play }
 import ./people
 import ./reset
 import ./roles { Role }
-
-// Returns someone whom the admin has invited, and their account's id. Their address has
-// their first name.
-pub fn invited(name: Str, role: Role = :contact, factory_id: Text? = none) -> (TestClient, Text) {
-  (admin, since) = (signed_in("admin"), checkpoint())
-  login = name.cut(' ').0.lower_ascii()
-  admin.send(Server.people.invite(name, "{login}@example.com", role, factory_id))
-  anonymous().send(Server.reset.set_password(code_in_link(login, since), "a-password"))
-  (signed_in(login), id_of(admin, login))
-}
-
-pub fn contact_at(factory_id: Str, name: Str) -> TestClient {
-  invited(name, factory_id: Text(factory_id)).0
-}
-
-pub fn moving(user_id: Str, from: Text?, to: Text?) -> calls.ExportCall<Text?> {
-  Server.people.set_factory(user_id, Edit.of(from, to))
-}
-
-pub fn id_of(staff: TestClient, name: Str) -> Text {
-  everyone = staff.send(Server.people.list())
-  copy (everyone.first_where(it => it.email == "{name}@example.com") else panic("not listed")).id
-}
 
 test "an admin invites an auditor, demotes them, and disables them" with scenarios, test_tabs {
   play(() => {

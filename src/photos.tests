@@ -1,22 +1,11 @@
 import test_tabs { css }
 import server/scenarios { anonymous, kill, start, wait }
-import ./factories { add_factory }
-import ./findings { Photos, fix, mill_with_finding, standing_of }
+import ./helpers {
+  add_factory, contact_at, fix, mill_with_finding, one_photo, picture, standing_of, upload,
+}
 import ./main { play }
-import ./people { contact_at }
 
 with scenarios
-
-// The server knows a picture by how it starts.
-fn picture(mark: Str) -> List<u8> { concat(["GIF89a", mark]) }
-
-fn upload(name: Str, take bytes: List<u8>) -> Photos {
-  Photos {
-    files: [calls.Upload { client_file_name: name, client_content_type: "image/gif", bytes }],
-  }
-}
-
-pub fn one_photo(mark: Str) -> Photos { upload("photo.gif", picture(mark)) }
 
 test "a fix's photo is kept, and only its factory and the auditors get it" {
   play(() => {

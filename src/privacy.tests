@@ -1,7 +1,7 @@
 // Fails if a contact can call a route that has no proof in privacy.stet, and isn't left out below.
 // The routes come from the running server, so this finds a new export by itself.
 import server/scenarios { TestClient, served_routes }
-import ./account { joined }
+import ./helpers { joined }
 import ./main { play }
 
 // Each route that needs no proof, and why.

@@ -1,27 +1,17 @@
-// Each scene starts from Kiln's first visit (overdue.tests), so fire's deadline is March 31.
+// Each scene starts from Kiln's first visit (helpers.tests), so fire's deadline is March 31.
 import server/scenarios {
   Checkpoint, checkpoint, kill, last_as_reply, move_clock, set_peer, start, wait,
 }
 import ../share/topics { Topic }
-import ./extensions { extending }
-import ./factories { add_factory, retire, set_time_zone }
-import ./findings { decide_on, fix }
+import ./helpers {
+  add_factory, ann, auditor, both, contact_at, correct_visit, decide_on, dhaka_factory, extending,
+  fix, go_to, invited, keep_failing_for, late, near, once_relay_is_back, record_visit, reminders_to,
+  retire, set_time_zone, visited_kiln, withdraw_visit,
+}
 import ./main { play }
-import ./overdue { ann, auditor, correct_visit, dhaka_factory, go_to, visited_kiln, withdraw_visit }
-import ./people { contact_at, invited }
-import ./visits { record_visit }
+import ./people
 
 with scenarios
-
-pub const near = "A finding's deadline is near"
-pub const late = "A finding is overdue"
-pub const both = "A finding is overdue, and another's deadline is near"
-
-// What each reminder said, leaving out other mail.
-pub fn reminders_to(name: Str, since: Checkpoint) -> List<Text> {
-  mails = since.outgoing_calls("MAIL {name}@example.com")
-  mails.map(mail => Text(mail.body.cut('.').0)).filter(said => said.starts_with("A finding"))
-}
 
 // The reminders that Ann gets in the first hour of a day.
 fn early_on(month_and_day: Str) -> List<Text> {
@@ -163,14 +153,6 @@ test "a reminder that the mail relay held up is only sent if it still applies" {
   })
 }
 
-// The first sentence of each mail that Ann gets within two hours of the relay's return.
-pub fn once_relay_is_back() -> List<Text> {
-  since = checkpoint()
-  set_peer("smtp", :ok)
-  wait(2h)
-  since.outgoing_calls("MAIL ann@example.com").map(mail => Text(mail.body.cut('.').0)).sorted()
-}
-
 test "a reminder outlasts ten days without a relay, and a restart, if it still applies" {
   is_fixed = each(false, true)
   play(() => {
@@ -204,14 +186,6 @@ test "after twenty days without a relay, a contact hears of a return and that th
     wait(20 * 24h)
     expect once_relay_is_back() == [late, "Your fix has been returned"]
   })
-}
-
-// Each try fails, on days that are spread over the whole time.
-pub fn keep_failing_for(days: Int) {
-  for _ in 0..10 {
-    wait(1h)
-    move_clock(24h * days / 10 - 1h)
-  }
 }
 
 test "whatever holds up a reminder, it's tried for as long as it applies" {

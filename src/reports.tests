@@ -2,30 +2,15 @@ import tasks
 import test_tabs { BrowserTab, css }
 import server/scenarios { TestClient, move_clock, wait }
 import ../share/schedule { day }
-import ./findings { decide_on, fix, mill_with_finding, no_photos, standing_of }
-import ./main { play }
-import ./people { invited }
-import ./visits { record_visit, scored }
 import ./factories
-import ./overdue
+import ./findings
+import ./helpers {
+  auditor, decide_on, fix, invited, making_fire_major, mill_with_finding, no_photos, record_visit,
+  report, scored, standing_of, visited_kiln,
+}
+import ./main { play }
 
 with scenarios
-
-pub fn report(reader: TestClient, factory_id: Str, number: Int) -> Report {
-  reader.send(Server.reports.one(factory_id, number))
-}
-
-// The call that makes a visit's fire finding major, from a screen that's up to date now.
-pub fn making_fire_major(
-  auditor: TestClient,
-  factory_id: Str,
-  number: Int,
-) -> calls.ExportCall<Checklist> {
-  CorrectionForm { form, saved } = auditor.send(Server.reports.correction_form(factory_id, number))
-  var corrected = copy saved
-  corrected.checks[0] = Check { topic: :fire, severity: :major, note: "Two exits are locked." }
-  Server.reports.correct(factory_id, Seen.of(form.past), Edit.of(saved, corrected))
-}
 
 test "a corrected visit is scored again, and says that it was corrected" {
   play(() => {
@@ -306,17 +291,17 @@ fn start_correcting(auditor: TestClient, factory_id: Str) -> BrowserTab {
 test "a withdrawn visit's draft stays out of one that's recorded for the same day" with test_tabs {
   is_by_another = each(false, true)
   play(() => {
-    kiln = overdue.visited_kiln()
-    tab = start_correcting(overdue.auditor(), kiln)
+    kiln = visited_kiln()
+    tab = start_correcting(auditor(), kiln)
     tab.click("Kiln")
-    recorder = if is_by_another { invited("ines", :auditor).0 } else { overdue.auditor() }
+    recorder = if is_by_another { invited("ines", :auditor).0 } else { auditor() }
     recorder.send(Server.reports.withdraw(Seen.of(report(recorder, kiln, 1))))
     record_visit(recorder, kiln, "2027-03-01", [(:hours, :minor)])
 
     tab.visit("/factories/{kiln}/visits/1")
     tab.click("Correct")
     expect tab.attribute("Chemicals: None", "aria-pressed") == "true"
-    expect tab.screen() == overdue.auditor().open_tab(tab.address(), browser: "another").screen()
+    expect tab.screen() == auditor().open_tab(tab.address(), browser: "another").screen()
     tab.type("Summary (optional)", "A short visit.")
     tab.click("Save the correction")
     expect report(recorder, kiln, 1).summary == "A short visit."

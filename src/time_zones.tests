@@ -1,21 +1,14 @@
 // A factory's days are its own, wherever they're read and whatever its time zone later becomes.
 import test_tabs { css }
 import server/scenarios { TestClient, move_clock }
-import ./factories { set_time_zone }
-import ./findings { decide_on, fix, mill_with_finding }
+import ./factories
+import ./helpers {
+  Zone, decide_on, fix, making_fire_major, mill_with_finding, record_visit, scored, set_time_zone,
+  withdrawing,
+}
 import ./main { play }
-import ./reports { making_fire_major }
-import ./visits { record_visit, scored }
-import ./withdrawals { withdrawing }
 
 with scenarios
-
-// At 10:30 UTC, these are on three different days.
-pub table Zone | iana_name: Str       | days_ahead: Int {
-  samoa        | "Pacific/Pago_Pago"  | -1
-  london       | "Europe/London"      | 0
-  kiribati     | "Pacific/Kiritimati" | 1
-}
 
 test "a fix has one day on every screen, which is its factory's when it was sent" with test_tabs {
   (sent_in, later_in) = (each(Zone.all), each(Zone.all))

@@ -5,52 +5,17 @@ import server/scenarios { TestClient, kill, start, wait }
 import ../share/ratings { Severity }
 import ../share/schedule { day }
 import ../share/topics { Topic }
-import ./account { signed_in }
 import ./examples { Example, example }
-import ./factories { add_factory }
-import ./findings { decide_on, fix, mill_with_finding }
+import ./factories
+import ./helpers {
+  add_factory, ann, auditor, auditor_and_mill, contact_at, decide_on, fix, go_to, invited,
+  mill_with_finding, record_visit, recording, scored, visited_kiln,
+}
 import ./main { play }
-import ./overdue
-import ./people { contact_at, invited }
 import ./records { Details }
 import ./reports
 
 with scenarios
-
-// The call that records a visit, from a screen that's up to date now.
-fn recording(
-  auditor: TestClient,
-  factory_id: Str,
-  on: Str,
-  found: [(Topic, Severity)],
-  note: Str = "As seen on the floor.",
-) -> ExportCall<VisitNumber> {
-  past = auditor.send(Server.visits.blank_form(factory_id)).past
-  checks = found.map(((topic, severity)) => Check { topic, severity, note })
-  Server.visits.record(factory_id, Seen.of(past), Checklist { day: day(on), checks })
-}
-
-pub fn record_visit(
-  auditor: TestClient,
-  factory_id: Str,
-  on: Str,
-  found: [(Topic, Severity)],
-  note: Str = "As seen on the floor.",
-) {
-  _ = auditor.send(recording(auditor, factory_id, on, found, note: note))
-}
-
-// How each finding counted at a visit, as in "fire major, from visit 1".
-pub fn scored(reader: TestClient, factory_id: Str, number: Int) -> List<Text> {
-  lines = reader.send(Server.reports.one(factory_id, number)).lines
-  lines.map(line => "{line.topic.name} {line.rating().name}, from visit {line.raised_at}")
-}
-
-// The admin, and a factory that has had no visits.
-pub fn auditor_and_mill() -> (TestClient, Text) {
-  auditor = signed_in("admin")
-  (copy auditor, add_factory(auditor, "Douro Mills"))
-}
 
 test "open findings are carried from visit to visit, each once and at its worst" {
   play(() => {
@@ -184,22 +149,22 @@ fn shown_under(tab: BrowserTab, topic: Topic) -> List<Text> {
 
 test "the form has each open finding's last words, and the rating on its badge" with test_tabs {
   play(() => {
-    kiln = overdue.visited_kiln()
-    overdue.go_to("03-10")
-    fix(overdue.ann(), kiln, 1, :fire)
-    decide_on(overdue.auditor(), kiln, 1, :fire, :accepted)
-    overdue.go_to("06-01")
+    kiln = visited_kiln()
+    go_to("03-10")
+    fix(ann(), kiln, 1, :fire)
+    decide_on(auditor(), kiln, 1, :fire, :accepted)
+    go_to("06-01")
     checks: List<Check> = [
       Check { topic: :fire, severity: :major, note: "Pallets block the east exit." },
       Check { topic: :wages, severity: :minor, note: "May's payslips are late too." },
     ]
 
-    seen = Seen.of(overdue.auditor().send(Server.visits.blank_form(kiln)).past)
+    seen = Seen.of(auditor().send(Server.visits.blank_form(kiln)).past)
     filled = Checklist { day: day("2027-06-01"), checks }
-    _ = overdue.auditor().send(Server.visits.record(kiln, seen, filled))
+    _ = auditor().send(Server.visits.record(kiln, seen, filled))
 
-    overdue.go_to("06-02")
-    tab = overdue.auditor().open_tab("/factories/{kiln}/new-visit")
+    go_to("06-02")
+    tab = auditor().open_tab("/factories/{kiln}/new-visit")
     expect shown_under(tab, :fire) == [
       "Critical repeat",
       "Still open from visit 2, and rated critical. It counts once.",
@@ -231,15 +196,15 @@ test "the form says how to keep a major repeat as it is" with test_tabs {
     ("Major", "With 9 points", "November 13, 2027"),
   )
   play(() => {
-    kiln = overdue.visited_kiln()
-    overdue.go_to("03-02")
-    fix(overdue.ann(), kiln, 1, :wages)
-    decide_on(overdue.auditor(), kiln, 1, :wages, :accepted)
-    overdue.go_to("03-10")
-    record_visit(overdue.auditor(), kiln, "2027-03-10", [(:wages, :minor)])
+    kiln = visited_kiln()
+    go_to("03-02")
+    fix(ann(), kiln, 1, :wages)
+    decide_on(auditor(), kiln, 1, :wages, :accepted)
+    go_to("03-10")
+    record_visit(auditor(), kiln, "2027-03-10", [(:wages, :minor)])
 
-    overdue.go_to("03-20")
-    tab = overdue.auditor().open_tab("/factories/{kiln}/new-visit")
+    go_to("03-20")
+    tab = auditor().open_tab("/factories/{kiln}/new-visit")
     expect shown_under(tab, :wages)[1]
       == "Still open from visit 2, and rated major. It counts once."
     expect tab.has_text(css("[aria-label=Wages]"), raised_from_minor)
@@ -274,7 +239,7 @@ test "agreeing with the form about an open finding costs no points, unless it wa
     decide_on(auditor, mill, 1, :fire, :accepted)
     topic: Topic = if is_repeat { :fire } else { :wages }
     record_visit(auditor, mill, "2027-03-01", [(topic, severity)])
-    overdue.go_to("03-03")
+    go_to("03-03")
     if path != "new-visit" { record_visit(auditor, mill, "2027-03-03", []) }
     if reason is not :unanswered {
       fix(ann, mill, 2, topic)

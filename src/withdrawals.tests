@@ -10,15 +10,15 @@ import server/scenarios {
 import ../share/ratings { Severity }
 import ../share/schedule { day }
 import ../share/topics { Topic }
-import ./account { signed_in }
-import ./factories { ListedWithdrawal, add_factory }
-import ./findings { decide_on, fix, no_photos, standing_of }
+import ./factories { ListedWithdrawal }
+import ./findings
+import ./helpers {
+  add_factory, contact_at, decide_on, fix, invited, making_fire_major, no_photos, one_photo,
+  record_visit, report, scored, signed_in, standing_of, withdrawing,
+}
 import ./main { play }
 import ./overview { Schedule }
-import ./people { contact_at, invited }
-import ./photos { one_photo }
-import ./reports { making_fire_major, report }
-import ./visits { record_visit, scored }
+import ./reports
 
 with scenarios
 
@@ -36,15 +36,6 @@ fn mistake(also_found: List<(Topic, Severity)> = []) -> Mistake {
   record_visit(ines, kiln, "2027-01-06", found + also_found, note: "Seen at Forge.")
   fix(ann, kiln, 2, :fire, text: "This isn't ours.", photos: one_photo("our own exit"))
   Mistake { admin, ines, ann, kiln }
-}
-
-pub fn withdrawing(
-  reader: TestClient,
-  factory_id: Str,
-  number: Int,
-  reason: Str = "Meant for Forge.",
-) -> calls.ExportCall<()> {
-  Server.reports.withdraw_answered(Seen.of(report(reader, factory_id, number)), reason)
 }
 
 fn schedule_of(auditor: TestClient) -> Schedule {
