@@ -12,7 +12,7 @@ import ./factories
 import ./findings { Standing }
 import ./helpers {
   add_factory, contact_at, decide_on, extending, fix, invited, joined, mill_with_finding, moving,
-  no_photos, one_photo, record_visit, signed_in, standing_of, withdrawing,
+  no_photos, one_photo, record_visit, signed_in, standing_of, withdrawing_answered,
 }
 import ./main { play }
 import ./people
@@ -112,8 +112,8 @@ test "no contact can tell what a withdrawal's reason was, even at its own factor
     _ = worlds.secretly_either(
       owner: admin,
       outsiders: [ann, bo, anonymous()],
-      () => admin.post_call(withdrawing(admin, mill, 1, reason: "Meant for Forge.")),
-      () => admin.post_call(withdrawing(admin, mill, 1, reason: "A trial.")),
+      () => admin.post_call(withdrawing_answered(admin, mill, 1, reason: "Meant for Forge.")),
+      () => admin.post_call(withdrawing_answered(admin, mill, 1, reason: "A trial.")),
     )
     record_visit(admin, mill, "2027-03-01", [(:fire, :minor)])
     fix(ann, mill, 1, :fire)

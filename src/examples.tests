@@ -6,9 +6,8 @@ import ../share/checklist { Check, Checklist }
 import ../share/schedule { day }
 import ../share/topics { Topic }
 import ./factories
-import ./helpers { contact_at, decide_on, fix, invited, record_visit }
+import ./helpers { contact_at, decide_on, fix, invited, record_visit, recording }
 import ./records { Details }
-import ./visits
 
 with scenarios
 
@@ -66,7 +65,7 @@ fn first_visit(ines: TestClient, rui: TestClient, mill: Str) {
     Check { topic: :records, severity: :minor, note: "The boiler's certificate has expired." },
   ]
 
-  record(ines, mill, Checklist { day: day("2026-06-15"), checks })
+  _ = ines.send(recording(ines, mill, Checklist { day: day("2026-06-15"), checks }))
   fix(rui, mill, 1, :fire, text: "We moved the bales, and painted a keep-clear zone.")
   fix(rui, mill, 1, :chemicals, text: "Every drum has been labeled.")
   fix(rui, mill, 1, :records, text: "The boiler has been inspected again.")
@@ -95,13 +94,8 @@ fn second_visit(ines: TestClient, rui: TestClient, mill: Str) {
   ]
 
   summary = "A busy week, with stock left wherever it fits."
-  record(ines, mill, Checklist { day: day("2027-03-15"), summary, checks })
+  _ = ines.send(recording(ines, mill, Checklist { day: day("2027-03-15"), summary, checks }))
   fix(rui, mill, 2, :fire, text: "A steel barrier now keeps pallets out, and each shift checks it.")
   fix(rui, mill, 2, :machines, text: "A guard is on order.")
   decide_on(ines, mill, 2, :machines, :returned, note: "Tell me when it's fitted.")
-}
-
-fn record(auditor: TestClient, factory_id: Str, filled: Checklist) {
-  past = auditor.send(Server.visits.blank_form(factory_id)).past
-  _ = auditor.send(Server.visits.record(factory_id, Seen.of(past), filled))
 }

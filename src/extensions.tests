@@ -8,11 +8,10 @@ import ./factories
 import ./findings
 import ./helpers {
   Zone, ann, audit_due, auditor, correct_visit, deadlines_at, decide_on, extending, fix, go_to,
-  invited, new_doors, record_visit, report, set_time_zone, visited_kiln, withdraw_visit,
-  withdrawing,
+  invited, new_doors, record_visit, report, set_time_zone, visited_kiln, withdraw_answered_visit,
+  withdraw_visit, withdrawing,
 }
 import ./main { play }
-import ./reports
 
 with scenarios
 
@@ -72,7 +71,7 @@ test "an extension moves the audit back and is mailed, and goes with a withdrawn
     expect auditor().send(extending(kiln, "2027-06-30")) fails e
       and e.message == "Choose a day after the deadline, which is 2027-06-30."
 
-    withdraw_visit(kiln, 1)
+    withdraw_visit(auditor(), kiln, 1)
     record_visit(auditor(), kiln, "2027-03-01", [(:fire, :major), (:wages, :minor)])
     expect audit_due(kiln) == "2027-05-27" and stored_rows("extensions").is_empty()
   })
@@ -95,11 +94,11 @@ test "an extension stands through a correction if it's later, and goes with its 
     auditor().send(extending(kiln, "2027-06-30", topic: :wages))
     expect report(auditor(), kiln, 1).remedy is :correct_or_withdraw
 
-    correct_visit(kiln, 1, "2027-02-20", [(:fire, :minor), (:wages, :major)])
+    correct_visit(auditor(), kiln, 1, on: "2027-02-20", found: [(:fire, :minor), (:wages, :major)])
     expect deadlines_at(kiln) == ["wages by 2027-06-30", "fire by 2027-05-21"]
-    correct_visit(kiln, 1, "2027-03-01", [(:fire, :major)])
+    correct_visit(auditor(), kiln, 1, on: "2027-03-01", found: [(:fire, :major)])
     expect deadlines_at(kiln) == ["fire by 2027-04-20"]
-    correct_visit(kiln, 1, "2027-03-01", [(:fire, :major), (:wages, :minor)])
+    correct_visit(auditor(), kiln, 1, on: "2027-03-01", found: [(:fire, :major), (:wages, :minor)])
     expect deadlines_at(kiln) == ["fire by 2027-04-20", "wages by 2027-05-30"]
   })
 }
@@ -112,7 +111,7 @@ test "an admin's withdrawal takes its own findings' extensions, and not an earli
     auditor().send(extending(kiln, "2027-06-30"))
     auditor().send(extending(kiln, "2027-06-30", raised_at: 2, topic: :hours))
     fix(ann(), kiln, 2, :hours)
-    auditor().send(withdrawing(auditor(), kiln, 2))
+    withdraw_answered_visit(auditor(), kiln, 2)
     record_visit(auditor(), kiln, "2027-03-02", [(:hours, :major)])
     expect deadlines_at(kiln)
       == ["fire by 2027-06-30", "hours by 2027-04-01", "wages by 2027-05-30"]
@@ -152,7 +151,7 @@ test "a screen that's behind can't extend a deadline that has moved, or the next
     if each(true, false) {
       auditor().send(extending(kiln, "2027-04-30"))
     } else {
-      withdraw_visit(kiln, 1)
+      withdraw_visit(auditor(), kiln, 1)
       record_visit(auditor(), kiln, "2027-03-01", [(:fire, :major)])
     }
 
@@ -167,7 +166,7 @@ test "of two extensions and a withdrawal at once, at most one extension is saved
     requests = [
       admin.new_call(extending(kiln, "2027-04-30")),
       ines.new_call(extending(kiln, "2027-06-30")),
-      admin.new_call(Server.reports.withdraw(Seen.of(report(admin, kiln, 1)))),
+      admin.new_call(withdrawing(admin, kiln, 1)),
     ]
 
     saved = simulate(only: [], () => tasks.map(requests, it => it.send().status() == 200))

@@ -6,8 +6,8 @@ import ./account
 import ./examples { Example, example }
 import ./findings
 import ./helpers {
-  add_factory, auditor_and_mill, contact_at, decide_on, fix, invited, joined, making_fire_major,
-  mill_with_finding, moving, record_visit, retire, scored, set_time_zone, signed_in,
+  add_factory, auditor_and_mill, contact_at, correct_visit, decide_on, fix, invited, joined,
+  mill_with_finding, moving, record_visit, retire, scored, set_time_zone, signed_in, whole_schedule,
 }
 import ./main { play }
 import ./overview
@@ -173,11 +173,11 @@ test "every screen goes by the factory's own day, when it's a day ahead of UTC" 
     expect page.today == today and page.watched == [:fire]
     events = ann.send(Server.findings.one(saigon, 1, :fire)).events
     expect events.map(event => event.day) == [day("2027-02-01"), today, today]
-    :schedule(whole) = auditor.send(Server.overview.home()) else panic("they're an auditor")
+    whole = whole_schedule(auditor)
     expect whole.rows[0].today == today
 
     record_visit(auditor, saigon, "2027-03-02", [])
-    _ = auditor.send(making_fire_major(auditor, saigon, 2))
+    correct_visit(auditor, saigon, 2, found: [(:fire, :major)])
     expect scored(ann, saigon, 2) == ["fire critical, from visit 2"]
   })
 }

@@ -4,8 +4,8 @@ import server/scenarios { TestClient, becomes_true, checkpoint, move_clock, wait
 import ./examples { Example, example }
 import ./factories
 import ./helpers {
-  add_factory, contact_at, decide_on, fix, invited, mill_with_finding, no_photos, record_visit,
-  scored, signed_in, standing_of,
+  add_factory, contact_at, decide_on, fix, fixing, invited, mill_with_finding, record_visit, scored,
+  signed_in, standing_of,
 }
 import ./main { play }
 import ./people
@@ -134,8 +134,7 @@ test "a contact can't accept their own fix, even once they've been made an audit
 test "neither an auditor nor another factory can describe a fix" {
   play(() => {
     (auditor, ann, mill) = mill_with_finding()
-    sending =
-      Server.findings.send_fix(Seen.of(standing_of(ann, mill, 1, :fire)), "Done.", no_photos)
+    sending = fixing(ann, mill, 1, :fire)
     expect auditor.send(sending) fails e and e.kind is :forbidden
     bo = contact_at(add_factory(auditor, "Forge"), "bo")
     expect bo.send(sending) fails e and e.kind is :not_found
@@ -170,8 +169,7 @@ test "of two contacts who send a fix at once, one is told that another is waitin
   play(() => {
     (_, ann, mill) = mill_with_finding()
     contacts = [copy ann, contact_at(mill, "bo")]
-    sending =
-      Server.findings.send_fix(Seen.of(standing_of(ann, mill, 1, :fire)), "Done.", no_photos)
+    sending = fixing(ann, mill, 1, :fire)
     replies = simulate(only: [], () => tasks.map_index(2, i => contacts[i].post_call(sending)))
     expect replies.count(reply => reply.contains("already waiting")) == 1
     expect standing_of(ann, mill, 1, :fire).fixes_sent == 1
@@ -194,8 +192,7 @@ test "if one auditor accepts a fix as another returns it, only one decision is s
 test "a fix is saved once, even if the server crashes or its disk fails" {
   play(() => {
     (_, ann, mill) = mill_with_finding()
-    sending =
-      Server.findings.send_fix(Seen.of(standing_of(ann, mill, 1, :fire)), "Done.", no_photos)
+    sending = fixing(ann, mill, 1, :fire)
     same_call = ann.with_header("idempotency-key", "first-fix")
     _ = simulate(() => same_call.post_call(sending))
     same_call.send(sending)

@@ -3,31 +3,22 @@ import calls { Edit, Seen }
 import tasks
 import test_tabs { css, open_tab }
 import server/scenarios { Checkpoint, checkpoint, kill, set_peer, start, wait }
-import ../share/checklist { Checklist }
-import ./findings
 import ./helpers {
-  add_factory, ann, audit_due, contact_at, deadlines_at, decide_on, extending, fix, go_to, id_of,
-  invited, moving, no_photos, one_photo, record_visit, retire, set_time_zone, sign_in_by_form,
-  signed_in, standing_of, withdrawing,
+  add_factory, ann, audit_due, contact_at, correct_visit, deadlines_at, decide_on, extending, fix,
+  fixing, go_to, id_of, invited, moving, one_photo, record_visit, retire, set_time_zone,
+  sign_in_by_form, signed_in, standing_of, visited_kiln, withdraw_answered_visit,
 }
 import ./main { play }
 import ./people
 import ./records { Verdict }
-import ./reports
 import ./roles { Role }
 
 with scenarios
 
-// Al and Bea are auditors, Admin and Dee are admins, and Ann is Kiln's contact. Al's visit 1 finds
-// fire major, which is due by March 31, and wages minor, by May 30.
-fn visited_by_al(name: Str = "Kiln") -> Text {
-  al = invited("al", :auditor).0
-  _ = invited("bea", :auditor)
-  _ = invited("dee", :admin)
-  kiln = add_factory(al, name)
-  record_visit(al, kiln, "2027-03-01", [(:fire, :major), (:wages, :minor)])
-  _ = contact_at(kiln, "ann")
-  kiln
+// Al and Bea are auditors, Admin and Dee are admins, and it's Al who recorded Kiln's visit.
+fn staff_and_kiln(name: Str = "Kiln") -> Text {
+  _ = (invited("al", :auditor), invited("bea", :auditor), invited("dee", :admin))
+  visited_kiln(recorded_by: "al", name: name)
 }
 
 // Who has been mailed about a fix, and what they were told, in alphabetical order.
@@ -65,7 +56,7 @@ const late = "The fix is late."
 
 test "a fix brings its auditor one mail, with a link and none of what was sent" with test_tabs {
   play(() => {
-    kiln = visited_by_al()
+    kiln = staff_and_kiln()
     go_to("03-10")
     since = checkpoint()
     fix(ann(), kiln, 1, :fire, text: "The exit is clear.", photos: one_photo("a clear exit"))
@@ -97,7 +88,7 @@ test "a fix brings its auditor one mail, with a link and none of what was sent" 
 
 test "each late fix has its own mail, whoever returned the one before" {
   play(() => {
-    kiln = visited_by_al()
+    kiln = staff_and_kiln()
     go_to("04-10")
     since = checkpoint()
     expect alerts_for_fix(kiln, 1, :fire) == ["al: {fire} {late}"]
@@ -117,11 +108,9 @@ test "each late fix has its own mail, whoever returned the one before" {
 
 test "a correction or a later visit doesn't change who is mailed" {
   play(() => {
-    kiln = visited_by_al()
+    kiln = staff_and_kiln()
     go_to("03-02")
-    opened = signed_in("bea").send(Server.reports.correction_form(kiln, 1))
-    change = Edit.of(opened.saved, Checklist { ..opened.saved, summary: "A short visit." })
-    _ = signed_in("bea").send(Server.reports.correct(kiln, Seen.of(opened.form.past), change))
+    correct_visit(signed_in("bea"), kiln, 1, summary: "A short visit.")
     go_to("03-20")
     record_visit(signed_in("bea"), kiln, "2027-03-20", [(:wages, :major), (:chemicals, :minor)])
 
@@ -137,7 +126,7 @@ test "a correction or a later visit doesn't change who is mailed" {
 test "a fix is in time through its deadline, even at a factory that's no longer audited" {
   (today, timing) = each(("05-30", in_time), ("05-31", late))
   play(() => {
-    kiln = visited_by_al()
+    kiln = staff_and_kiln()
     go_to("03-05")
     retire(signed_in("al"), kiln)
     go_to(today)
@@ -149,7 +138,7 @@ test "a fix is late or in time by its factory's own day" {
   (time_zone, today, at, timing) =
     each(("Asia/Dhaka", "03-31", "18:30", late), ("America/Mexico_City", "04-01", "05:30", in_time))
   play(() => {
-    kiln = visited_by_al()
+    kiln = staff_and_kiln()
     set_time_zone(signed_in("al"), kiln, time_zone)
     go_to(today, at: at)
     expect alerts_for_fix(kiln, 1, :fire) == ["al: {fire} {timing}"]
@@ -163,17 +152,16 @@ test "a factory's name can't stop its mail, or add a header" {
   )
 
   play(() => {
-    kiln = visited_by_al(name)
+    kiln = staff_and_kiln(name)
     expect alerts_for_fix(kiln, 1, :fire) == ["al: {fire.replace("Kiln", shown)} {in_time}"]
   })
 }
 
 test "of two contacts who send a fix at once, only the one that's saved is mailed" {
   play(() => {
-    kiln = visited_by_al()
+    kiln = staff_and_kiln()
     contacts = [ann(), contact_at(kiln, "bo")]
-    sending =
-      Server.findings.send_fix(Seen.of(standing_of(ann(), kiln, 1, :fire)), "Done.", no_photos)
+    sending = fixing(ann(), kiln, 1, :fire)
     since = checkpoint()
     replies = simulate(only: [], () => tasks.map_index(2, i => contacts[i].post_call(sending)))
     wait(1m)
@@ -187,7 +175,7 @@ test "of two contacts who send a fix at once, only the one that's saved is maile
 test "mail that's held up outlasts a restart, and only goes if its fix is still waiting" {
   (verdict, is_withdrawn) = (each(Verdict.all), each(false, true))
   play(() => {
-    kiln = visited_by_al()
+    kiln = staff_and_kiln()
     go_to("03-10")
     set_peer("smtp", :down)
     fix(ann(), kiln, 1, :fire)
@@ -196,7 +184,7 @@ test "mail that's held up outlasts a restart, and only goes if its fix is still 
     kill()
     start([])
     if is_withdrawn {
-      signed_in("dee").send(withdrawing(signed_in("dee"), kiln, 1))
+      withdraw_answered_visit(signed_in("dee"), kiln, 1)
       record_visit(signed_in("al"), kiln, "2027-03-01", [(:fire, :major), (:wages, :minor)])
     }
 
@@ -207,11 +195,11 @@ test "mail that's held up outlasts a restart, and only goes if its fix is still 
 test "mail that's held up doesn't take a later fix for its own" {
   is_withdrawn = each(false, true)
   play(() => {
-    kiln = visited_by_al()
+    kiln = staff_and_kiln()
     set_peer("smtp", :down)
     fix(ann(), kiln, 1, :fire)
     if is_withdrawn {
-      signed_in("dee").send(withdrawing(signed_in("dee"), kiln, 1))
+      withdraw_answered_visit(signed_in("dee"), kiln, 1)
       record_visit(signed_in("bea"), kiln, "2027-03-01", [(:fire, :major)])
     } else {
       decide_on(signed_in("bea"), kiln, 1, :fire, :returned)
@@ -226,7 +214,7 @@ test "mail that's held up doesn't take a later fix for its own" {
 test "a week's trouble at the relay loses no mail, and changes no deadline or audit" {
   trouble: scenarios.PeerResponse = each(:down, :stall, :status(550))
   play(() => {
-    kiln = visited_by_al()
+    kiln = staff_and_kiln()
     go_to("03-31")
     wait(1m)
     set_peer("smtp", trouble)
@@ -240,7 +228,7 @@ test "a week's trouble at the relay loses no mail, and changes no deadline or au
 
 test "mail that's held up gives the rating and the deadline as they are when it goes" {
   play(() => {
-    kiln = visited_by_al()
+    kiln = staff_and_kiln()
     go_to("06-01")
     set_peer("smtp", :down)
     fix(ann(), kiln, 1, :wages)
@@ -267,7 +255,7 @@ fn about_fire(names: [Text]) -> List<Text> { names.map(name => "{name}: {fire} {
 
 test "if the auditor is disabled, each admin who isn't is mailed instead" {
   play(() => {
-    kiln = visited_by_al()
+    kiln = staff_and_kiln()
     disable("al")
     expect alerts_for_fix(kiln, 1, :fire) == about_fire(["admin", "dee"])
     disable("admin", admin: "dee")
@@ -277,7 +265,7 @@ test "if the auditor is disabled, each admin who isn't is mailed instead" {
 
 test "an admin who recorded the visit is the only one mailed" {
   play(() => {
-    kiln = visited_by_al()
+    kiln = staff_and_kiln()
     give_role("al", :admin)
     expect alerts_for_fix(kiln, 1, :fire) == about_fire(["al"])
   })
@@ -286,7 +274,7 @@ test "an admin who recorded the visit is the only one mailed" {
 test "an auditor who's now another factory's contact learns nothing of this one's fix" {
   is_held_up = each(false, true)
   play(() => {
-    (kiln, admin) = (visited_by_al(), signed_in("admin"))
+    (kiln, admin) = (staff_and_kiln(), signed_in("admin"))
     set_peer("smtp", :down)
     if is_held_up { fix(ann(), kiln, 1, :fire) }
     give_role("al", :contact)
@@ -301,7 +289,7 @@ type Meanwhile = nothing | dee_disabled | dee_demoted | bea_takes_over | accepte
 test "mail that's held up passes to the admins if its reader leaves meanwhile" {
   meanwhile = each(Meanwhile.all)
   play(() => {
-    kiln = visited_by_al()
+    kiln = staff_and_kiln()
     set_peer("smtp", :down)
     fix(ann(), kiln, 1, :fire)
     disable("al")
@@ -330,7 +318,7 @@ test "mail that's held up passes to the admins if its reader leaves meanwhile" {
 
 test "an admin who takes over from two gets their held-up mail under one id" {
   play(() => {
-    kiln = visited_by_al()
+    kiln = staff_and_kiln()
     disable("al")
     set_peer("smtp", :down)
     fix(ann(), kiln, 1, :fire)
@@ -348,11 +336,10 @@ test "through a crash or a bad disk, a fix has its mail just if it was saved" {
   set_time_limit(3m)
   readers: List<Text> = each(["al"], ["admin", "dee"])
   play(() => {
-    kiln = visited_by_al()
+    kiln = staff_and_kiln()
     if not readers.has("al") { disable("al") }
     contact = ann()
-    sending =
-      Server.findings.send_fix(Seen.of(standing_of(contact, kiln, 1, :fire)), "Done.", no_photos)
+    sending = fixing(contact, kiln, 1, :fire)
     since = checkpoint()
     simulate(() => {
       _ = contact.post_call(sending)

@@ -82,16 +82,19 @@ pub fn add_factory(auditor: TestClient, name: Str) -> Text {
   auditor.send(Server.factories.add(Details { name, place: "Porto, Portugal" }))
 }
 
-pub fn retire(auditor: TestClient, factory_id: Str) {
+pub fn edit_factory(auditor: TestClient, factory_id: Str, change: fn(edit Details)) {
   saved = auditor.send(Server.factories.one(factory_id)).details
-  change = Edit.of(saved, Details { ..saved, is_retired: true })
-  _ = auditor.send(Server.factories.update(factory_id, change))
+  var edited = copy saved
+  change(edit edited)
+  _ = auditor.send(Server.factories.update(factory_id, Edit.of(saved, edited)))
+}
+
+pub fn retire(auditor: TestClient, factory_id: Str) {
+  edit_factory(auditor, factory_id, details => { details.is_retired = true })
 }
 
 pub fn set_time_zone(auditor: TestClient, factory_id: Str, time_zone: Str) {
-  saved = auditor.send(Server.factories.one(factory_id)).details
-  change = Edit.of(saved, Details { ..saved, time_zone: Text(time_zone) })
-  _ = auditor.send(Server.factories.update(factory_id, change))
+  edit_factory(auditor, factory_id, details => { details.time_zone = Text(time_zone) })
 }
 
 // At 10:30 UTC, these are on three different days.
@@ -101,15 +104,15 @@ pub table Zone | iana_name: Str       | days_ahead: Int {
   kiribati     | "Pacific/Kiritimati" | 1
 }
 
-pub fn whole_schedule() -> Schedule {
-  :schedule(whole) = auditor().send(Server.overview.home()) else panic("they're an auditor")
+pub fn whole_schedule(auditor: TestClient) -> Schedule {
+  :schedule(whole) = auditor.send(Server.overview.home()) else panic("they're an auditor")
   whole
 }
 
 // The factory's page and the schedule have to agree on this.
 pub fn audit_due(factory_id: Str) -> Text {
   due = auditor().send(Server.factories.one(factory_id)).next_audit?.due
-  expect whole_schedule().rows.first_where(row => row.id == factory_id)?.due == due
+  expect whole_schedule(auditor()).rows.first_where(row => row.id == factory_id)?.due == due
   if due is some(due_day) { "{due_day}" } else { "none" }
 }
 
@@ -139,9 +142,10 @@ pub fn mill_with_finding() -> (TestClient, TestClient, Text) {
 
 // Visit 1, on March 1, finds fire major and wages minor. That's 4 points, which give 2028-01-03.
 // Fire's deadline is March 31, and wages' is May 30.
-pub fn visited_kiln() -> Text {
-  kiln = add_factory(auditor(), "Kiln")
-  record_visit(auditor(), kiln, "2027-03-01", [(:fire, :major), (:wages, :minor)])
+pub fn visited_kiln(recorded_by: Str = "admin", name: Str = "Kiln") -> Text {
+  recorder = signed_in(recorded_by)
+  kiln = add_factory(recorder, name)
+  record_visit(recorder, kiln, "2027-03-01", [(:fire, :major), (:wages, :minor)])
   _ = contact_at(kiln, "ann")
   kiln
 }
@@ -157,17 +161,20 @@ pub fn dhaka_factory() -> Text {
 
 // ## Visits
 
-// The call that records a visit, from a screen that's up to date now.
+const as_seen = "As seen on the floor."
+
+pub fn filled_in(on: Str, found: [(Topic, Severity)], note: Str = as_seen) -> Checklist {
+  checks = found.map(((topic, severity)) => Check { topic, severity, note })
+  Checklist { day: day(on), checks }
+}
+
 pub fn recording(
   auditor: TestClient,
   factory_id: Str,
-  on: Str,
-  found: [(Topic, Severity)],
-  note: Str = "As seen on the floor.",
+  filled: Checklist,
 ) -> ExportCall<VisitNumber> {
   past = auditor.send(Server.visits.blank_form(factory_id)).past
-  checks = found.map(((topic, severity)) => Check { topic, severity, note })
-  Server.visits.record(factory_id, Seen.of(past), Checklist { day: day(on), checks })
+  Server.visits.record(factory_id, Seen.of(past), filled)
 }
 
 pub fn record_visit(
@@ -175,9 +182,9 @@ pub fn record_visit(
   factory_id: Str,
   on: Str,
   found: [(Topic, Severity)],
-  note: Str = "As seen on the floor.",
+  note: Str = as_seen,
 ) {
-  _ = auditor.send(recording(auditor, factory_id, on, found, note: note))
+  _ = auditor.send(recording(auditor, factory_id, filled_in(on, found, note: note)))
 }
 
 pub fn report(reader: TestClient, factory_id: Str, number: Int) -> Report {
@@ -190,42 +197,81 @@ pub fn scored(reader: TestClient, factory_id: Str, number: Int) -> List<Text> {
   lines.map(line => "{line.topic.name} {line.rating().name}, from visit {line.raised_at}")
 }
 
-// The call that makes a visit's fire finding major, from a screen that's up to date now.
-pub fn making_fire_major(
+pub fn correcting(
   auditor: TestClient,
   factory_id: Str,
   number: Int,
+  change: fn(edit Checklist),
 ) -> ExportCall<Checklist> {
   CorrectionForm { form, saved } = auditor.send(Server.reports.correction_form(factory_id, number))
   var corrected = copy saved
-  corrected.checks[0] = Check { topic: :fire, severity: :major, note: "Two exits are locked." }
+  change(edit corrected)
   Server.reports.correct(factory_id, Seen.of(form.past), Edit.of(saved, corrected))
 }
 
-pub fn correct_visit(factory_id: Str, number: Int, on: Str, found: [(Topic, Severity)]) {
-  opened = auditor().send(Server.reports.correction_form(factory_id, number))
-  checks = found.map(((topic, severity)) => Check { topic, severity, note: "Corrected." })
-  change = Edit.of(opened.saved, Checklist { day: day(on), checks })
-  _ = auditor().send(Server.reports.correct(factory_id, Seen.of(opened.form.past), change))
+// Changes just the parts that are given. `found` takes the place of all that the visit had found.
+pub fn correct_visit(
+  auditor: TestClient,
+  factory_id: Str,
+  number: Int,
+  on: Str? = none,
+  summary: Str? = none,
+  found: List<(Topic, Severity)>? = none,
+) {
+  _ = auditor.send(correcting(auditor, factory_id, number, filled => {
+    if on is some(text) { filled.day = day(text) }
+    if summary is some(text) { filled.summary = text }
+    if found is some(problems) {
+      filled.checks =
+        problems.map(((topic, severity)) => Check { topic, severity, note: "Corrected." })
+    }
+  }))
 }
 
-pub fn withdraw_visit(factory_id: Str, number: Int) {
-  auditor().send(Server.reports.withdraw(Seen.of(report(auditor(), factory_id, number))))
+pub fn withdrawing(reader: TestClient, factory_id: Str, number: Int) -> ExportCall<()> {
+  Server.reports.withdraw(Seen.of(report(reader, factory_id, number)))
 }
 
-pub fn withdrawing(
+pub fn withdraw_visit(auditor: TestClient, factory_id: Str, number: Int) {
+  auditor.send(withdrawing(auditor, factory_id, number))
+}
+
+const wrong_factory = "Meant for Forge."
+
+pub fn withdrawing_answered(
   reader: TestClient,
   factory_id: Str,
   number: Int,
-  reason: Str = "Meant for Forge.",
+  reason: Str = wrong_factory,
 ) -> ExportCall<()> {
   Server.reports.withdraw_answered(Seen.of(report(reader, factory_id, number)), reason)
+}
+
+pub fn withdraw_answered_visit(
+  admin: TestClient,
+  factory_id: Str,
+  number: Int,
+  reason: Str = wrong_factory,
+) {
+  admin.send(withdrawing_answered(admin, factory_id, number, reason: reason))
 }
 
 // ## Findings
 
 pub fn standing_of(reader: TestClient, factory_id: Str, raised_at: Int, topic: Topic) -> Standing {
   reader.send(Server.findings.one(factory_id, raised_at, topic)).standing
+}
+
+pub fn fixing(
+  contact: TestClient,
+  factory_id: Str,
+  raised_at: Int,
+  topic: Topic,
+  text: Str = "Done.",
+  photos: Photos = no_photos,
+) -> ExportCall<()> {
+  seen = Seen.of(standing_of(contact, factory_id, raised_at, topic))
+  Server.findings.send_fix(seen, text, photos)
 }
 
 pub fn fix(
@@ -236,8 +282,7 @@ pub fn fix(
   text: Str = "Done.",
   photos: Photos = no_photos,
 ) {
-  seen = Seen.of(standing_of(contact, factory_id, raised_at, topic))
-  contact.send(Server.findings.send_fix(seen, text, photos))
+  contact.send(fixing(contact, factory_id, raised_at, topic, text: text, photos: photos))
 }
 
 pub fn decide_on(
@@ -259,7 +304,6 @@ fn extendable(factory_id: Str, raised_at: Int, topic: Topic) -> Extendable {
   Extendable { standing: page.standing, deadline: page.deadline?.day else page.today }
 }
 
-// The call that extends a deadline, from a screen that's up to date now.
 pub fn extending(
   factory_id: Str,
   until: Str,

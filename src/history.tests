@@ -8,12 +8,11 @@ import ../share/ratings { Severity }
 import ../share/schedule
 import ./factories { ListedWithdrawal }
 import ./helpers {
-  Zone, auditor_and_mill, both, contact_at, decide_on, extending, fix, late, near, record_visit,
-  reminders_to, report, set_time_zone, signed_in, standing_of, withdrawing,
+  Zone, auditor_and_mill, both, contact_at, correcting, decide_on, extending, fix, late, near,
+  record_visit, recording, reminders_to, set_time_zone, signed_in, standing_of, whole_schedule,
+  withdraw_answered_visit, withdraw_visit,
 }
 import ./main { play }
-import ./overview
-import ./reports
 import ./visits
 
 type Answer = ignored | sent | returned | accepted
@@ -83,7 +82,7 @@ test "every visit's points and due day match the model" (rounds: [[Turn; 3]; 7])
 
       today = auditor.send(Server.visits.blank_form(mill)).today
       record_visit(auditor, mill, "{today}", found)
-      :schedule(whole) = auditor.send(Server.overview.home()) else panic("they're an auditor")
+      whole = whole_schedule(auditor)
       expect whole.rows[0].points == points
       expect whole.rows[0].due == today.plus_days(364 - 14 * points)
 
@@ -345,22 +344,18 @@ fn checklist_for(day: Int, seen: Sightings) -> Checklist {
 
 // Each of these three returns whether the server took it.
 fn tries_to_record(auditor: TestClient, mill: Str, filled: Checklist) -> Bool {
-  past = auditor.send(Server.visits.blank_form(mill)).past
-  is_taken(() => {
-    _ = auditor.send(Server.visits.record(mill, Seen.of(past), filled))
-  })
+  recorded = recording(auditor, mill, filled)
+  is_taken(() => { _ = auditor.send(recorded) })
 }
 
 fn tries_to_correct(auditor: TestClient, mill: Str, number: Int, filled: Checklist) -> Bool {
   is_taken(() => {
-    opened = auditor.send(Server.reports.correction_form(mill, number))
-    change = Edit.of(opened.saved, filled)
-    _ = auditor.send(Server.reports.correct(mill, Seen.of(opened.form.past), change))
+    _ = auditor.send(correcting(auditor, mill, number, saved => { saved = filled }))
   })
 }
 
 fn tries_to_withdraw(auditor: TestClient, mill: Str, number: Int) -> Bool {
-  is_taken(() => auditor.send(Server.reports.withdraw(Seen.of(report(auditor, mill, number)))))
+  is_taken(() => withdraw_visit(auditor, mill, number))
 }
 
 fn is_taken(send: fn() fails calls.CallError) -> Bool {
@@ -398,7 +393,7 @@ fn expect_same(diary: Diary, auditor: TestClient, mill: Str) {
     [0, 1].filter(t => topics[t].open is none and topics[t].fix?.visits_since is some(0 | 1))
   expect page.watched == watched.map(t => two_topics[t])
 
-  :schedule(whole) = auditor.send(Server.overview.home()) else panic("they're an auditor")
+  whole = whole_schedule(auditor)
   expect page.next_audit?.by_points
     == visits.last().map(it => date_of(it.day + 364 - 14 * it.points))
   due = diary.next_audit().map(date_of)
@@ -494,7 +489,7 @@ fn amend(edit diary: Diary, auditor: TestClient, mill: Str, amendment: Amendment
       is_withdrawn = diary.withdraw()
       expect tries_to_withdraw(auditor, mill, number) == is_withdrawn
       if not is_withdrawn {
-        auditor.send(withdrawing(auditor, mill, number, reason: "A mistake."))
+        withdraw_answered_visit(auditor, mill, number, reason: "A mistake.")
         diary.withdraw_answered()
       }
 

@@ -3,7 +3,6 @@
 import calls { Edit, Seen }
 import test_tabs { css }
 import server/scenarios
-import ../share/checklist { Checklist }
 import ../share/ratings { Severity }
 import ./factories
 import ./helpers {
@@ -11,7 +10,6 @@ import ./helpers {
   signed_in, standing_of, visited_kiln, withdraw_visit,
 }
 import ./main { play }
-import ./reports
 
 with scenarios
 
@@ -38,12 +36,6 @@ fn record_wages(kiln: Str, on: Str, severity: Severity? = :major) {
   record_visit(auditor(), kiln, "2027-{on}", if severity is some(it) { [(:wages, it)] } else { [] })
 }
 
-fn correct_summary(kiln: Str, number: Int) {
-  opened = auditor().send(Server.reports.correction_form(kiln, number))
-  change = Edit.of(opened.saved, Checklist { ..opened.saved, summary: "A short visit." })
-  _ = auditor().send(Server.reports.correct(kiln, Seen.of(opened.form.past), change))
-}
-
 fn points_day(kiln: Str) -> Text {
   "{ann().send(Server.factories.one(kiln)).next_audit?.by_points else panic("it's audited")}"
 }
@@ -61,7 +53,7 @@ test "a problem that's seen after its fix was sent is an open repeat" with test_
     expect tab.texts(css(".due")) == ["November 3, 2027"]
     tab.click("Save the visit")
 
-    if each(false, true) { correct_summary(kiln, 2) }
+    if each(false, true) { correct_visit(auditor(), kiln, 2, summary: "A short visit.") }
     expect scored(ann(), kiln, 2) == repeated and points_day(kiln) == "2027-11-03"
     expect deadlines_at(kiln) == ["wages by 2027-03-24", "fire by 2027-03-31"]
     expect standing_of(ann(), kiln, 1, :wages).status is :fixed
@@ -113,11 +105,11 @@ test "a fix that's accepted after a visit was saved only counts if that's record
     go_to("03-10")
     record_wages(kiln, "03-10")
     accept_wages_fix(kiln)
-    correct_summary(kiln, 2)
+    correct_visit(auditor(), kiln, 2, summary: "A short visit.")
     expect scored(ann(), kiln, 2) == carried_over and points_day(kiln) == "2027-12-15"
     expect standing_of(ann(), kiln, 1, :wages).status is :fixed
 
-    withdraw_visit(kiln, 2)
+    withdraw_visit(auditor(), kiln, 2)
     record_wages(kiln, "03-10")
     expect scored(ann(), kiln, 2) == repeated and points_day(kiln) == "2027-11-03"
   })
@@ -140,9 +132,9 @@ test "a correction to the day of a late write-up goes by the day that the fix wa
     kiln = kiln_with_wages_fix("03-05")
     accept_wages_fix(kiln)
     record_wages(kiln, "03-05")
-    correct_visit(kiln, 2, "2027-03-06", [(:wages, :major)])
+    correct_visit(auditor(), kiln, 2, on: "2027-03-06", found: [(:wages, :major)])
     expect scored(ann(), kiln, 2) == repeated
-    correct_visit(kiln, 2, "2027-03-05", [(:wages, :major)])
+    correct_visit(auditor(), kiln, 2, on: "2027-03-05", found: [(:wages, :major)])
     expect scored(ann(), kiln, 2) == carried_over
   })
 }
@@ -153,7 +145,7 @@ test "a correction doesn't undo such a repeat if the clock had been set back" {
     accept_wages_fix(kiln)
     go_to("03-11", at: "08:00")
     record_wages(kiln, each("03-10", "03-11"))
-    correct_summary(kiln, 2)
+    correct_visit(auditor(), kiln, 2, summary: "A short visit.")
     expect scored(ann(), kiln, 2) == repeated
   })
 }

@@ -1,13 +1,12 @@
 import calls { Seen }
 import server/scenarios { Checkpoint, checkpoint, last_as_reply, set_peer, wait }
 import ./helpers {
-  add_factory, contact_at, decide_on, extending, fix, invited, keep_failing_for, making_fire_major,
-  mill_with_finding, moving, once_relay_is_back, record_visit, report, retire,
+  add_factory, contact_at, correct_visit, decide_on, extending, fix, invited, keep_failing_for,
+  mill_with_finding, moving, once_relay_is_back, record_visit, retire, withdraw_visit,
 }
 import ./main { play }
 import ./people
 import ./records { Verdict }
-import ./reports
 
 with scenarios
 
@@ -54,12 +53,12 @@ test "a correction and a withdrawal are each mailed as what they are" {
   play(() => {
     (auditor, _, mill) = mill_with_finding()
     since = checkpoint()
-    _ = auditor.send(making_fire_major(auditor, mill, 1))
+    correct_visit(auditor, mill, 1, found: [(:fire, :major)])
     expect last_mail_to_ann(since).starts_with("Your audit report has been corrected.")
 
     // The second time, this changes nothing.
-    _ = auditor.send(making_fire_major(auditor, mill, 1))
-    auditor.send(Server.reports.withdraw(Seen.of(report(auditor, mill, 1))))
+    correct_visit(auditor, mill, 1, found: [(:fire, :major)])
+    withdraw_visit(auditor, mill, 1)
     expect last_mail_to_ann(since).starts_with("Your audit report has been withdrawn.")
     expect mail_count("ann", since) == 2
   })
@@ -92,8 +91,8 @@ test "whatever holds up any kind of news, it's tried for 30 days, unless the rel
     set_peer("smtp", trouble)
     match news {
       :visit_recorded => record_visit(auditor, mill, "2027-03-01", [])
-      :visit_corrected => _ = auditor.send(making_fire_major(auditor, mill, 1))
-      :visit_withdrawn => auditor.send(Server.reports.withdraw(Seen.of(report(auditor, mill, 1))))
+      :visit_corrected => correct_visit(auditor, mill, 1, found: [(:fire, :major)])
+      :visit_withdrawn => withdraw_visit(auditor, mill, 1)
       :fix_accepted => decide_on(auditor, mill, 1, :fire, :accepted)
       :fix_returned => decide_on(auditor, mill, 1, :fire, :returned)
       :deadline_extended => auditor.send(extending(mill, "2027-06-01"))

@@ -98,7 +98,7 @@ test "a late fix ends nothing until it's accepted" {
     go_to("04-15")
     fix(ann(), kiln, 1, :fire)
     decide_on(auditor(), kiln, 1, :fire, :accepted)
-    expect audit_due(kiln) == "2028-01-03" and whole_schedule().overdue.is_empty()
+    expect audit_due(kiln) == "2028-01-03" and whole_schedule(auditor()).overdue.is_empty()
     go_to("05-31")
     expect deadlines_at(kiln) == ["wages by 2027-05-30, overdue since 2027-05-31"]
     expect audit_due(kiln) == "2027-11-29"
@@ -138,7 +138,7 @@ test "a later visit moves no deadline, and the weeks count from it" {
       == "2028-03-02"
     expect deadlines_at(kiln) == ["fire by 2027-03-31, overdue since 2027-04-01", wages_in_time]
     expect audit_due(kiln) == "2027-07-22"
-    withdraw_visit(kiln, 2)
+    withdraw_visit(auditor(), kiln, 2)
     expect audit_due(kiln) == "2027-05-27"
   })
 }
@@ -176,7 +176,7 @@ test "a repeat's deadline goes by its raised rating, and a correction works it o
       "Problems that came back brought the points' day forward by 6 weeks. Without them, the points would give Apr 18, 2028.",
     ]
 
-    correct_visit(kiln, 2, "2027-06-01", [(:fire, :minor)])
+    correct_visit(auditor(), kiln, 2, on: "2027-06-01", found: [(:fire, :minor)])
     expect deadlines_at(kiln) == ["fire by 2027-07-01"] and audit_due(kiln) == "2028-04-18"
   })
 }
@@ -199,9 +199,9 @@ test "findings become overdue at the factory's midnight, and never put its audit
   play(() => {
     dhaka = dhaka_factory()
     go_to("03-31", at: "17:59")
-    expect whole_schedule().overdue.is_empty()
+    expect whole_schedule(auditor()).overdue.is_empty()
     go_to("03-31", at: "18:00")
-    expect whole_schedule().overdue.size == 8 and audit_due(dhaka) == "2027-03-29"
+    expect whole_schedule(auditor()).overdue.size == 8 and audit_due(dhaka) == "2027-03-29"
     expect auditor().send(Server.factories.one(dhaka)).next_audit?.causes == some([])
   })
 }

@@ -1,11 +1,8 @@
-import calls { Edit }
 import test_tabs { BrowserTab, css }
 import server/scenarios
 import ./examples { Example, add_other_factories, example }
-import ./factories
-import ./helpers { add_factory, decide_on, fix, joined, record_visit }
+import ./helpers { add_factory, decide_on, fix, joined, record_visit, retire }
 import ./main { play }
-import ./records { Details }
 
 with scenarios, test_tabs
 
@@ -70,12 +67,7 @@ test "the totals count today and the thirtieth day as due, and leave out a retir
       record_visit(ines, add_factory(ines, visited), visited, [])
     }
 
-    details = ines.send(Server.factories.one(mill)).details
-    _ = ines.send(Server.factories.update(mill, Edit.of(details, Details {
-      ..details,
-      is_retired: true,
-    })))
-
+    retire(ines, mill)
     expect ines.open_tab("/").texts(css(".stats dd")) == ["1", "2", "1", "0"]
   })
 }

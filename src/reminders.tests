@@ -233,12 +233,12 @@ test "a deadline that a correction brings back isn't reminded of again, but a ne
   play(() => {
     kiln = visited_kiln()
     expect early_on("04-01") == [late]
-    correct_visit(kiln, 1, "2027-03-05", [(:fire, :major)])
+    correct_visit(auditor(), kiln, 1, on: "2027-03-05", found: [(:fire, :major)])
     expect in_an_hour() == [near]
-    correct_visit(kiln, 1, "2027-03-01", [(:fire, :major)])
+    correct_visit(auditor(), kiln, 1, on: "2027-03-01", found: [(:fire, :major)])
     expect in_an_hour() == []
 
-    withdraw_visit(kiln, 1)
+    withdraw_visit(auditor(), kiln, 1)
     record_visit(auditor(), kiln, "2027-03-01", [(:fire, :major)])
     expect in_an_hour() == [late]
   })

@@ -1,16 +1,19 @@
 import tasks
 import test_tabs { BrowserTab, css }
 import server/scenarios { TestClient, move_clock, wait }
-import ../share/schedule { day }
 import ./factories
 import ./findings
 import ./helpers {
-  auditor, decide_on, fix, invited, making_fire_major, mill_with_finding, no_photos, record_visit,
-  report, scored, standing_of, visited_kiln,
+  auditor, correct_visit, correcting, decide_on, fix, fixing, invited, mill_with_finding, no_photos,
+  record_visit, report, scored, standing_of, visited_kiln, withdraw_visit, withdrawing,
 }
 import ./main { play }
 
 with scenarios
+
+fn make_fire_major(edit filled: Checklist) {
+  filled.checks[0] = Check { topic: :fire, severity: :major, note: "Two exits are locked." }
+}
 
 test "a corrected visit is scored again, and says that it was corrected" {
   play(() => {
@@ -20,7 +23,7 @@ test "a corrected visit is scored again, and says that it was corrected" {
     record_visit(auditor, mill, "2027-03-01", [(:fire, :minor)])
     expect report(ann, mill, 2).corrected_by is none
 
-    _ = auditor.send(making_fire_major(auditor, mill, 2))
+    correct_visit(auditor, mill, 2, found: [(:fire, :major)])
     expect scored(ann, mill, 2) == ["fire critical, from visit 2"]
     expect report(ann, mill, 2).corrected_by == "Admin"
   })
@@ -48,17 +51,11 @@ test "a correction doesn't turn what its visit saw into a repeat of a later fix"
   })
 }
 
-fn move_visit(auditor: TestClient, factory_id: Str, number: Int, to: Str) {
-  CorrectionForm { form, saved } = auditor.send(Server.reports.correction_form(factory_id, number))
-  moved = Edit.of(saved, Checklist { ..saved, day: day(to) })
-  _ = auditor.send(Server.reports.correct(factory_id, Seen.of(form.past), moved))
-}
-
 test "a visit that's moved to a day after a fix was accepted counts that fix" {
   play(() => {
     (auditor, ann, mill) = mill_with_fix_after_visit()
     move_clock(24h)
-    move_visit(auditor, mill, 2, "2027-03-02")
+    correct_visit(auditor, mill, 2, on: "2027-03-02")
     expect scored(ann, mill, 2) == ["fire major, from visit 2"]
   })
 }
@@ -69,7 +66,7 @@ test "putting a visit's day right doesn't make it a repeat of a fix that came af
     fix(ann, mill, 1, :fire)
     record_visit(auditor, mill, "2027-02-28", [(:fire, :major)])  // It was really today.
     decide_on(auditor, mill, 1, :fire, :accepted)
-    move_visit(auditor, mill, 2, "2027-03-01")
+    correct_visit(auditor, mill, 2, on: "2027-03-01")
     expect scored(ann, mill, 2) == ["fire major, from visit 1"]
   })
 }
@@ -78,8 +75,8 @@ test "a visit that's moved past a fix by mistake, and then back, is scored as it
   play(() => {
     (auditor, ann, mill) = mill_with_fix_after_visit()
     move_clock(24h)
-    move_visit(auditor, mill, 2, "2027-03-02")
-    move_visit(auditor, mill, 2, "2027-03-01")
+    correct_visit(auditor, mill, 2, on: "2027-03-02")
+    correct_visit(auditor, mill, 2, on: "2027-03-01")
     expect scored(ann, mill, 2) == ["fire minor, from visit 1"]
   })
 }
@@ -88,7 +85,7 @@ test "a visit that someone else corrects keeps its own auditor" {
   play(() => {
     (_, ann, mill) = mill_with_finding()
     ines = invited("Ines", :auditor).0
-    _ = ines.send(making_fire_major(ines, mill, 1))
+    correct_visit(ines, mill, 1, found: [(:fire, :major)])
     corrected = report(ann, mill, 1)
     expect corrected.auditor == "Admin" and corrected.corrected_by == "Ines"
   })
@@ -99,12 +96,12 @@ test "a correction is refused if a fix has been accepted since its form was open
     (auditor, ann, mill) = mill_with_finding()
     fix(ann, mill, 1, :fire)
     record_visit(auditor, mill, "2027-02-15", [])
-    correction = making_fire_major(auditor, mill, 2)
+    correction = correcting(auditor, mill, 2, make_fire_major)
     decide_on(auditor, mill, 1, :fire, :accepted)
     expect auditor.send(correction) fails e and e.message.contains("have changed since you began")
     expect scored(ann, mill, 2) == ["fire minor, from visit 1"]
 
-    _ = auditor.send(making_fire_major(auditor, mill, 2))
+    correct_visit(auditor, mill, 2, found: [(:fire, :major)])
     expect scored(ann, mill, 2) == ["fire major, from visit 1"]
   })
 }
@@ -112,11 +109,9 @@ test "a correction is refused if a fix has been accepted since its form was open
 test "a correction doesn't undo one that was saved since its form was opened" {
   play(() => {
     (auditor, ann, mill) = mill_with_finding()
-    CorrectionForm { form, saved } = auditor.send(Server.reports.correction_form(mill, 1))
-    rewording = Edit.of(saved, Checklist { ..saved, summary: "A quiet day." })
-    _ = auditor.send(making_fire_major(auditor, mill, 1))
-    expect auditor.send(Server.reports.correct(mill, Seen.of(form.past), rewording)) fails e
-      and e.code == "changed_elsewhere"
+    rewording = correcting(auditor, mill, 1, filled => { filled.summary = "A quiet day." })
+    correct_visit(auditor, mill, 1, found: [(:fire, :major)])
+    expect auditor.send(rewording) fails e and e.code == "changed_elsewhere"
     expect scored(ann, mill, 1) == ["fire major, from visit 1"]
   })
 }
@@ -125,7 +120,7 @@ test "withdrawing a visit takes back all that it did" {
   play(() => {
     (auditor, ann, mill) = mill_with_finding()
     record_visit(auditor, mill, "2027-03-01", [(:fire, :major), (:wages, :minor)])
-    auditor.send(Server.reports.withdraw(Seen.of(report(auditor, mill, 2))))
+    withdraw_visit(auditor, mill, 2)
     expect report(ann, mill, 1).is_latest
     expect standing_of(ann, mill, 1, :fire).line.severity == :minor
     expect standing_of(ann, mill, 2, :wages) fails e and e.kind is :not_found
@@ -135,11 +130,11 @@ test "withdrawing a visit takes back all that it did" {
 test "a visit is settled once it has been answered, or followed by another" {
   play(() => {
     (auditor, ann, mill) = mill_with_finding()
-    seen = report(auditor, mill, 1)
-    correction = making_fire_major(auditor, mill, 1)
+    (seen, withdrawal) = (report(auditor, mill, 1), withdrawing(auditor, mill, 1))
+    correction = correcting(auditor, mill, 1, make_fire_major)
     expect seen.remedy is :correct_or_withdraw and report(ann, mill, 1).remedy is :nothing
     expect ann.send(correction) fails e and e.kind is :forbidden
-    expect ann.send(Server.reports.withdraw(Seen.of(seen))) fails e and e.kind is :forbidden
+    expect ann.send(withdrawal) fails e and e.kind is :forbidden
 
     is_answered = each(true, false)
     if is_answered {
@@ -152,8 +147,7 @@ test "a visit is settled once it has been answered, or followed by another" {
     expect report(auditor, mill, 1).remedy
       == if is_answered { :withdraw_answered(1) } else { :nothing }
     expect auditor.send(correction) fails e and e.message.contains(reason)
-    expect auditor.send(Server.reports.withdraw(Seen.of(seen))) fails e
-      and e.message.contains(reason)
+    expect auditor.send(withdrawal) fails e and e.message.contains(reason)
   })
 }
 
@@ -163,7 +157,7 @@ test "if a visit is withdrawn as its finding is answered, just one of the two is
     seen = Seen.of(standing_of(ann, mill, 1, :fire))
     requests = [
       ann.new_call(Server.findings.send_fix(seen, "Done.", no_photos)),
-      auditor.new_call(Server.reports.withdraw(Seen.of(report(auditor, mill, 1)))),
+      auditor.new_call(withdrawing(auditor, mill, 1)),
     ]
 
     replies = simulate(only: [], () => tasks.map(requests, request => request.send()))
@@ -180,12 +174,11 @@ test "if a visit is withdrawn as its finding is answered, just one of the two is
 test "a screen from before a correction can't answer the finding, or withdraw the visit" {
   play(() => {
     (auditor, ann, mill) = mill_with_finding()
-    sending =
-      Server.findings.send_fix(Seen.of(standing_of(ann, mill, 1, :fire)), "Done.", no_photos)
-    withdrawing = Server.reports.withdraw(Seen.of(report(auditor, mill, 1)))
-    _ = auditor.send(making_fire_major(auditor, mill, 1))
+    sending = fixing(ann, mill, 1, :fire)
+    withdrawal = withdrawing(auditor, mill, 1)
+    correct_visit(auditor, mill, 1, found: [(:fire, :major)])
     expect ann.send(sending) fails e and e.code == "changed_elsewhere"
-    expect auditor.send(withdrawing) fails e and e.code == "changed_elsewhere"
+    expect auditor.send(withdrawal) fails e and e.code == "changed_elsewhere"
   })
 }
 
@@ -268,7 +261,7 @@ test "a draft of a correction stays out of a visit that takes its visit's place"
     tab.type("Wages: what you saw", "No payslips.")
     wait(5s)
     tab.click("How it works")
-    auditor.send(Server.reports.withdraw(Seen.of(report(auditor, mill, 1))))
+    withdraw_visit(auditor, mill, 1)
     record_visit(auditor, mill, "2027-02-20", [(:hours, :minor)])
 
     tab.visit("/factories/{mill}/visits/1/correct")
@@ -295,7 +288,7 @@ test "a withdrawn visit's draft stays out of one that's recorded for the same da
     tab = start_correcting(auditor(), kiln)
     tab.click("Kiln")
     recorder = if is_by_another { invited("ines", :auditor).0 } else { auditor() }
-    recorder.send(Server.reports.withdraw(Seen.of(report(recorder, kiln, 1))))
+    withdraw_visit(recorder, kiln, 1)
     record_visit(recorder, kiln, "2027-03-01", [(:hours, :minor)])
 
     tab.visit("/factories/{kiln}/visits/1")
@@ -323,9 +316,9 @@ test "an unsaved correction is there for just as long as its own visit stands" w
     if absence is :offline { tab.set_network(:offline) }
 
     is_replaced = meanwhile is not (:nothing | :corrected_day)
-    if meanwhile is :corrected_day { move_visit(auditor, mill, 1, "2027-02-02") }
+    if meanwhile is :corrected_day { correct_visit(auditor, mill, 1, on: "2027-02-02") }
     if is_replaced {
-      auditor.send(Server.reports.withdraw(Seen.of(report(auditor, mill, 1))))
+      withdraw_visit(auditor, mill, 1)
       on = if meanwhile is :replaced_other_day { "2027-02-20" } else { "2027-02-01" }
       topic: Topic = if meanwhile is :replaced_alike { :fire } else { :hours }
       record_visit(auditor, mill, on, [(topic, :minor)], note: "An exit is blocked.")
@@ -351,8 +344,8 @@ test "an unsaved correction is there for just as long as its own visit stands" w
 test "a correction can't be saved to a visit that has replaced its own, however alike they are" {
   play(() => {
     (auditor, ann, mill) = mill_with_finding()
-    correction = making_fire_major(auditor, mill, 1)
-    auditor.send(Server.reports.withdraw(Seen.of(report(auditor, mill, 1))))
+    correction = correcting(auditor, mill, 1, make_fire_major)
+    withdraw_visit(auditor, mill, 1)
     record_visit(auditor, mill, "2027-02-01", [(:fire, :minor)], note: "An exit is blocked.")
     expect auditor.send(correction) fails e and e.message.contains("have changed since you began")
     expect scored(ann, mill, 1) == ["fire minor, from visit 1"]

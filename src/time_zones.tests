@@ -3,8 +3,8 @@ import test_tabs { css }
 import server/scenarios { TestClient, move_clock }
 import ./factories
 import ./helpers {
-  Zone, decide_on, fix, making_fire_major, mill_with_finding, record_visit, scored, set_time_zone,
-  withdrawing,
+  Zone, correct_visit, decide_on, fix, mill_with_finding, record_visit, scored, set_time_zone,
+  withdraw_answered_visit,
 }
 import ./main { play }
 
@@ -52,7 +52,7 @@ test "a fix that follows a change of time zone is still watched for two visits" 
 test "a change of time zone doesn't stop a visit from being corrected" {
   play(() => {
     (auditor, ann, mill) = mill_moved_west()
-    _ = auditor.send(making_fire_major(auditor, mill, 2))
+    correct_visit(auditor, mill, 2, found: [(:fire, :major), (:wages, :minor)])
     expect scored(ann, mill, 2) == ["fire major, from visit 1", "wages minor, from visit 2"]
   })
 }
@@ -74,7 +74,7 @@ test "a withdrawal has its factory's day, which a change of time zone doesn't go
     fix(ann, mill, 1, :fire)
     move_clock(90m)
     set_time_zone(admin, mill, Zone.kiribati.iana_name)
-    admin.send(withdrawing(admin, mill, 1))
+    withdraw_answered_visit(admin, mill, 1)
     set_time_zone(admin, mill, Zone.samoa.iana_name)
     page = admin.send(Server.factories.one(mill))
     expect "{page.withdrawals[0].day}" == "2027-03-02" and "{page.today}" == "2027-03-02"

@@ -8,8 +8,8 @@ import ../share/topics { Topic }
 import ./examples { Example, example }
 import ./factories
 import ./helpers {
-  add_factory, ann, auditor, auditor_and_mill, contact_at, decide_on, fix, go_to, invited,
-  mill_with_finding, record_visit, recording, scored, visited_kiln,
+  add_factory, ann, auditor, auditor_and_mill, contact_at, decide_on, filled_in, fix, go_to,
+  invited, mill_with_finding, record_visit, recording, scored, visited_kiln,
 }
 import ./main { play }
 import ./records { Details }
@@ -67,7 +67,7 @@ test "a factory can't record a visit, or read another's" {
   play(() => {
     (auditor, mill) = auditor_and_mill()
     record_visit(auditor, mill, "2027-02-01", [(:fire, :major)])
-    clean_visit = recording(auditor, mill, "2027-03-01", [])
+    clean_visit = recording(auditor, mill, filled_in("2027-03-01", []))
     expect contact_at(mill, "ann").send(clean_visit) fails e and e.kind is :forbidden
 
     bo = contact_at(add_factory(auditor, "Forge"), "bo")
@@ -81,7 +81,7 @@ test "of two auditors who record a visit at once, one is told that things have c
   play(() => {
     (first, mill) = auditor_and_mill()
     auditors = [first, invited("ines", :auditor).0]
-    saves = ["2027-02-28", "2027-03-01"].map(on => recording(auditors[0], mill, on, []))
+    saves = ["2027-02-28", "2027-03-01"].map(on => recording(auditors[0], mill, filled_in(on, [])))
     replies = simulate(only: [], () => tasks.map_index(2, i => auditors[i].post_call(saves[i])))
     expect replies.count(reply => reply.status() == 200) == 1
     expect replies.count(reply => reply.contains("have changed since you began")) == 1
@@ -91,7 +91,7 @@ test "of two auditors who record a visit at once, one is told that things have c
 test "a visit is recorded once, even if it's sent again after the server is killed" {
   play(() => {
     (auditor, mill) = auditor_and_mill()
-    save = recording(auditor, mill, "2027-03-01", [(:fire, :major)])
+    save = recording(auditor, mill, filled_in("2027-03-01", [(:fire, :major)]))
     same_call = auditor.with_header("idempotency-key", "visit")
     expect same_call.send(save) == 1
     kill()
@@ -159,9 +159,8 @@ test "the form has each open finding's last words, and the rating on its badge" 
       Check { topic: :wages, severity: :minor, note: "May's payslips are late too." },
     ]
 
-    seen = Seen.of(auditor().send(Server.visits.blank_form(kiln)).past)
     filled = Checklist { day: day("2027-06-01"), checks }
-    _ = auditor().send(Server.visits.record(kiln, seen, filled))
+    _ = auditor().send(recording(auditor(), kiln, filled))
 
     go_to("06-02")
     tab = auditor().open_tab("/factories/{kiln}/new-visit")

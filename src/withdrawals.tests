@@ -13,8 +13,9 @@ import ../share/topics { Topic }
 import ./factories { ListedWithdrawal }
 import ./findings
 import ./helpers {
-  add_factory, contact_at, decide_on, fix, invited, making_fire_major, no_photos, one_photo,
-  record_visit, report, scored, signed_in, standing_of, withdrawing,
+  add_factory, contact_at, correct_visit, decide_on, fix, invited, no_photos, one_photo,
+  record_visit, report, scored, signed_in, standing_of, whole_schedule, withdraw_answered_visit,
+  withdraw_visit, withdrawing, withdrawing_answered,
 }
 import ./main { play }
 import ./overview { Schedule }
@@ -38,14 +39,9 @@ fn mistake(also_found: List<(Topic, Severity)> = []) -> Mistake {
   Mistake { admin, ines, ann, kiln }
 }
 
-fn schedule_of(auditor: TestClient) -> Schedule {
-  :schedule(whole) = auditor.send(Server.overview.home()) else panic("they're an auditor")
-  whole
-}
-
 // The first factory's points, the day that they give, and its next audit.
 fn outlook(auditor: TestClient) -> Text {
-  row = copy schedule_of(auditor).rows[0]
+  row = copy whole_schedule(auditor).rows[0]
   points = row.points else panic("it has had a visit")
   next = auditor.send(Server.factories.one(row.id)).next_audit else panic("it's audited")
   expect row.due == next.due
@@ -72,7 +68,7 @@ test "an admin withdraws an answered visit, and only its entry is left" {
       and ann.get(photo).status() == 200
     wait(24h)
     since = checkpoint()
-    admin.send(withdrawing(admin, kiln, 2))
+    withdraw_answered_visit(admin, kiln, 2)
     wait(1m)
     [mail] = since.outgoing_calls("MAIL ann@example.com") else panic("she's mailed once")
     expect mail.contains("Your audit report has been withdrawn.")
@@ -83,7 +79,7 @@ test "an admin withdraws an answered visit, and only its entry is left" {
     }
 
     expect outlook(ines) == "1, by points 2027-09-16, due 2027-07-01"
-      and schedule_of(ines).waiting.is_empty()
+      and whole_schedule(ines).waiting.is_empty()
     expect ann.send(Server.factories.one(kiln)).open_findings.map(it => it.line.topic) == [:wages]
     for reader in [ann, ines] {
       expect report(reader, kiln, 2) fails e and e.kind is :not_found
@@ -102,7 +98,7 @@ test "a withdrawn visit's photo is erased from the disk" {
   play(() => {
     Mistake { admin, kiln, .. } = mistake()
     expect count_files_containing("our own exit") == 1
-    admin.send(withdrawing(admin, kiln, 2))
+    withdraw_answered_visit(admin, kiln, 2)
     wait(10m)
     expect count_files_containing("our own exit") == 0
   })
@@ -119,21 +115,23 @@ fn withdraw_with(admin: TestClient, kiln: Str, reason: Str) -> scenarios.Reply {
 test "nobody but an admin with a reason withdraws an answered visit, and nobody corrects one" {
   play(() => {
     Mistake { admin, ines, ann, kiln } = mistake()
-    plainly = Server.reports.withdraw(Seen.of(report(ines, kiln, 2)))
+    plainly = withdrawing(ines, kiln, 2)
     expect ann.send(plainly) fails e and e.kind is :forbidden
     for person in [ines, admin] {
       expect person.send(plainly) fails e and e.message.contains("An admin can withdraw it")
     }
 
-    expect ann.send(withdrawing(admin, kiln, 2)) fails e and e.kind is :forbidden
-    expect ines.send(withdrawing(admin, kiln, 2)) fails e and e.message.starts_with("Only an admin")
+    expect ann.send(withdrawing_answered(admin, kiln, 2)) fails e and e.kind is :forbidden
+    expect ines.send(withdrawing_answered(admin, kiln, 2)) fails e
+      and e.message.starts_with("Only an admin")
     for reason in ["", " \n", "\u{200B}", "e".repeat(2_001)] {
       expect withdraw_with(admin, kiln, reason).contains("Give a reason")
     }
 
-    expect making_fire_major(admin, kiln, 2) fails e and e.message.contains("can't be corrected")
+    expect correct_visit(admin, kiln, 2, found: [(:fire, :major)]) fails e
+      and e.message.contains("can't be corrected")
     expect outlook(ines) == "7, by points 2027-09-29, due 2027-07-07"
-      and schedule_of(ines).waiting.size == 1
+      and whole_schedule(ines).waiting.size == 1
     expect entries(ines, kiln).is_empty()
 
     expect withdraw_with(admin, kiln, "é".repeat(2_000)).status() == 200
@@ -146,7 +144,7 @@ test "a visit that takes a withdrawn one's number inherits nothing from it" {
     decide_on(ines, kiln, 2, :fire, :accepted)
     expect ann.send(Server.factories.one(kiln)).watched == [:fire]
     move_clock(24h)
-    admin.send(withdrawing(admin, kiln, 2))
+    withdraw_answered_visit(admin, kiln, 2)
     expect ann.send(Server.factories.one(kiln)).watched.is_empty()
 
     move_clock(24h)
@@ -169,7 +167,7 @@ test "an earlier finding goes back to its rating, and keeps a fix that was sent 
     fix(ann, kiln, 1, :wages)
     expect outlook(ines).starts_with("9,")
     move_clock(24h)
-    admin.send(withdrawing(admin, kiln, 2))
+    withdraw_answered_visit(admin, kiln, 2)
     expect entries(ines, kiln) == [the_entry]
 
     wages = standing_of(ann, kiln, 1, :wages)
@@ -185,13 +183,14 @@ test "an earlier visit can be withdrawn once the later ones have been" {
     Mistake { admin, ines, kiln, .. } = mistake()
     move_clock(24h)
     record_visit(ines, kiln, "2027-01-08", [])
-    expect admin.send(withdrawing(admin, kiln, 2)) fails e and e.message.contains("Only the latest")
-    expect admin.send(withdrawing(admin, kiln, 3)) fails e
+    expect admin.send(withdrawing_answered(admin, kiln, 2)) fails e
+      and e.message.contains("Only the latest")
+    expect admin.send(withdrawing_answered(admin, kiln, 3)) fails e
       and e.message.contains("hasn't been answered")
 
-    ines.send(Server.reports.withdraw(Seen.of(report(ines, kiln, 3))))
+    withdraw_visit(ines, kiln, 3)
     expect entries(ines, kiln).is_empty()
-    admin.send(withdrawing(admin, kiln, 2))
+    withdraw_answered_visit(admin, kiln, 2)
     expect outlook(ines) == "1, by points 2027-09-16, due 2027-07-01"
       and entries(ines, kiln) == [the_entry]
   })
@@ -199,7 +198,7 @@ test "an earlier visit can be withdrawn once the later ones have been" {
 
 // Withdraws visit 2, and records one that reads just the same.
 fn replace_visit(admin: TestClient, kiln: Str) {
-  admin.send(withdrawing(admin, kiln, 2))
+  withdraw_answered_visit(admin, kiln, 2)
   found: List<(Topic, Severity)> = [(:fire, :major), (:hiring, :major)]
   record_visit(admin, kiln, "2027-01-06", found, note: "Seen at Forge.")
 }
@@ -229,7 +228,7 @@ test "if a fix is sent as its visit is withdrawn, just one of the two is saved" 
     seen = Seen.of(standing_of(ann, kiln, 2, :hiring))
     saved = send_together([
       ann.new_call(Server.findings.send_fix(seen, "Nor is this.", no_photos)),
-      admin.new_call(withdrawing(admin, kiln, 2)),
+      admin.new_call(withdrawing_answered(admin, kiln, 2)),
     ])
 
     expect saved[0] != saved[1]
@@ -243,8 +242,8 @@ test "two withdrawals and a decision at once leave one entry, and no decision" {
     Mistake { admin, ines, kiln, .. } = mistake()
     seen = Seen.of(standing_of(ines, kiln, 2, :fire))
     saved = send_together([
-      admin.new_call(withdrawing(admin, kiln, 2)),
-      admin.new_call(withdrawing(admin, kiln, 2)),
+      admin.new_call(withdrawing_answered(admin, kiln, 2)),
+      admin.new_call(withdrawing_answered(admin, kiln, 2)),
       ines.new_call(Server.findings.decide(seen, :accepted, "")),
     ])
 
@@ -259,7 +258,7 @@ test "a withdrawal that meets a crash or a bad disk is saved whole or not at all
   play(() => {
     Mistake { admin, ines, kiln, .. } = mistake()
     decide_on(ines, kiln, 2, :fire, :accepted)
-    request = admin.new_call(withdrawing(admin, kiln, 2))
+    request = admin.new_call(withdrawing_answered(admin, kiln, 2))
     reply = simulate(() => request.send())
     rows = ["visits", "fixes", "reviews", "withdrawals"].map(name => stored_rows(name).size)
     expect rows == [1, 0, 0, 1] or (rows == [2, 1, 1, 0] and reply.end is not :status(200))
@@ -316,8 +315,8 @@ test "the entries are listed newest first, even when no visit is left" with test
   play(() => {
     Mistake { admin, ann, kiln, .. } = mistake()
     fix(ann, kiln, 1, :wages)
-    admin.send(withdrawing(admin, kiln, 2))
-    admin.send(withdrawing(admin, kiln, 1, reason: "Only a trial."))
+    withdraw_answered_visit(admin, kiln, 2)
+    withdraw_answered_visit(admin, kiln, 1, reason: "Only a trial.")
     tab = admin.open_tab("/factories/{kiln}")
     expect tab.has_text(css("main"), "There hasn't been a visit yet.")
     expect tab.texts(css(".withdrawals p")) == ["Only a trial.", "Meant for Forge."]
