@@ -1,8 +1,6 @@
-import test_tabs { BrowserTab, css, open_tab }
-import server/scenarios {
-  Checkpoint, TestClient, anonymous, as_user, becomes_true, checkpoint, last_as_reply, wait,
-}
-import ./helpers { joined, sign_in_by_form, signed_in }
+import test_tabs { css, open_tab }
+import server/scenarios { anonymous, checkpoint, wait }
+import ./helpers { all_mail, joined, sign_in_by_form, signed_in }
 import ./main { play }
 
 test "signing in takes the right password, which its owner can change" with scenarios, test_tabs {
@@ -29,7 +27,7 @@ test "nobody joins without an invitation" with scenarios, test_tabs {
     reply = anonymous().post("/_calls/account/join", "\{{fields}{code}}")
     expect reply.status() == 403 and reply.text_at("message") == "You need an invitation to join."
     wait(1h)
-    expect since.outgoing_calls("MAIL").is_empty()
+    expect all_mail(since).is_empty()
     expect anonymous().send(Server.account.sign_in("bo@example.com", "a-password")) fails _
   })
 }

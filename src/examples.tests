@@ -1,6 +1,5 @@
 // Two visits of one auditor's work, for the tests of what the screens show. The figures that
 // those expect were worked out by hand from the comments here.
-import calls { Seen }
 import server/scenarios { TestClient, move_clock }
 import ../share/checklist { Check, Checklist }
 import ../share/schedule { day }

@@ -8,8 +8,8 @@ import ./factories
 import ./findings
 import ./helpers {
   Zone, ann, audit_due, auditor, correct_visit, deadlines_at, decide_on, extending, fix, go_to,
-  invited, new_doors, record_visit, report, set_time_zone, visited_kiln, withdraw_answered_visit,
-  withdraw_visit, withdrawing,
+  invited, mail_to, new_doors, record_visit, report, set_time_zone, visited_kiln,
+  withdraw_answered_visit, withdraw_visit, withdrawing,
 }
 import ./main { play }
 
@@ -61,7 +61,7 @@ test "an extension moves the audit back and is mailed, and goes with a withdrawn
     since = checkpoint()
     auditor().send(extending(kiln, "2027-06-30"))
     wait(1m)
-    [mail] = since.outgoing_calls("MAIL ann@example.com") else panic("she's mailed once")
+    [mail] = mail_to("ann", since) else panic("she's mailed once")
     expect mail.contains("A deadline has been extended.")
     expect since.places_reached("doors").is_empty()
 

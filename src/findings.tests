@@ -1,11 +1,11 @@
 import tasks
 import test_tabs { BrowserTab, css }
-import server/scenarios { TestClient, becomes_true, checkpoint, move_clock, wait }
+import server/scenarios { becomes_true, checkpoint, move_clock, wait }
 import ./examples { Example, example }
 import ./factories
 import ./helpers {
-  add_factory, contact_at, decide_on, fix, fixing, invited, mill_with_finding, record_visit, scored,
-  signed_in, standing_of,
+  add_factory, all_mail, contact_at, decide_on, fix, fixing, invited, mill_with_finding,
+  record_visit, scored, signed_in, standing_of,
 }
 import ./main { play }
 import ./people
@@ -256,7 +256,7 @@ test "a decision's note that's too long is refused, and stays whole in its box" 
     press_decision(tab, verdict)
     wait(1m)
     expect standing_of(ann, mill, 1, :fire).status is :in_review
-    expect since.outgoing_calls("MAIL").is_empty()
+    expect all_mail(since).is_empty()
     expect tab.is_visible("Keep this to 2,000 characters.")
     expect tab.value("Your note to the factory") == note
 

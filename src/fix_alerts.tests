@@ -1,12 +1,12 @@
 // The days were worked out by hand, and are in 2027.
-import calls { Edit, Seen }
 import tasks
 import test_tabs { css, open_tab }
 import server/scenarios { Checkpoint, checkpoint, kill, set_peer, start, wait }
 import ./helpers {
-  add_factory, ann, audit_due, contact_at, correct_visit, deadlines_at, decide_on, extending, fix,
-  fixing, go_to, id_of, invited, moving, one_photo, record_visit, retire, set_time_zone,
-  sign_in_by_form, signed_in, standing_of, visited_kiln, withdraw_answered_visit,
+  add_factory, all_mail, ann, audit_due, contact_at, correct_visit, deadlines_at, decide_on,
+  extending, fix, fixing, go_to, id_of, invited, mail_to, message_ids, moving, once_relay_is_back,
+  one_photo, record_visit, retire, set_time_zone, sign_in_by_form, signed_in, standing_of,
+  visited_kiln, withdraw_answered_visit,
 }
 import ./main { play }
 import ./people
@@ -23,29 +23,20 @@ fn staff_and_kiln(name: Str = "Kiln") -> Text {
 
 // Who has been mailed about a fix, and what they were told, in alphabetical order.
 fn alerts(since: Checkpoint) -> List<Text> {
-  ["admin", "al", "ann", "bea", "dee"]
-    .flat_map(name => {
-      since.outgoing_calls("MAIL {name}@example.com").filter_map(mail => {
-        subject = mail.header("subject")
-        some(
-          Text("{name}: {try subject.strip_prefix("A fix is waiting: ")}. {mail.body.lines()[0]}")
-        )
-      })
-    })
-    .sorted()
+  ["admin", "al", "ann", "bea", "dee"].flat_map(name => alerts_to(name, since)).sorted()
+}
+
+fn alerts_to(name: Str, since: Checkpoint) -> List<Text> {
+  mail_to(name, since).filter_map(mail => {
+    subject = mail.header("subject")
+    some(Text("{name}: {try subject.strip_prefix("A fix is waiting: ")}. {mail.body.lines()[0]}"))
+  })
 }
 
 fn alerts_for_fix(kiln: Str, raised_at: Int, topic: Topic) -> List<Text> {
   since = checkpoint()
   fix(ann(), kiln, raised_at, topic)
   wait(1m)
-  alerts(since)
-}
-
-fn alerts_once_relay_is_back() -> List<Text> {
-  since = checkpoint()
-  set_peer("smtp", :ok)
-  wait(1h)
   alerts(since)
 }
 
@@ -67,7 +58,7 @@ test "a fix brings its auditor one mail, with a link and none of what was sent" 
     kill()
     start([])
     wait(1h)
-    [mail] = since.outgoing_calls("MAIL") else panic("nobody else is mailed, and Al only once")
+    [mail] = all_mail(since) else panic("nobody else is mailed, and Al only once")
     expect mail.header("subject") == "A fix is waiting: Fire safety at Kiln"
     expect mail.header("content-type").starts_with("text/plain")
     expect mail.body.lines() == [
@@ -101,8 +92,8 @@ test "each late fix has its own mail, whoever returned the one before" {
     expect audit_due(kiln) == "2027-05-27"
 
     // A mailbox would hide the second if it had the same id.
-    ids = since.outgoing_calls("MAIL al@example.com").map(mail => mail.header("message-id"))
-    expect Set.of(ids).size == 2
+    ids = message_ids(mail_to("al", since))
+    expect ids.size == 2
   })
 }
 
@@ -188,7 +179,7 @@ test "mail that's held up outlasts a restart, and only goes if its fix is still 
       record_visit(signed_in("al"), kiln, "2027-03-01", [(:fire, :major), (:wages, :minor)])
     }
 
-    expect alerts_once_relay_is_back() == if is_withdrawn { [] } else { ["al: {wages} {in_time}"] }
+    expect alerts(once_relay_is_back()) == if is_withdrawn { [] } else { ["al: {wages} {in_time}"] }
   })
 }
 
@@ -207,7 +198,7 @@ test "mail that's held up doesn't take a later fix for its own" {
 
     fix(ann(), kiln, 1, :fire)
     reader = if is_withdrawn { "bea" } else { "al" }
-    expect alerts_once_relay_is_back() == ["{reader}: {fire} {in_time}"]
+    expect alerts(once_relay_is_back()) == ["{reader}: {fire} {in_time}"]
   })
 }
 
@@ -222,7 +213,7 @@ test "a week's trouble at the relay loses no mail, and changes no deadline or au
     wait(7 * 24h)
     expect deadlines_at(kiln) == ["fire by 2027-03-31", "wages by 2027-05-30"]
     expect audit_due(kiln) == "2028-01-03"
-    expect alerts_once_relay_is_back() == ["al: {fire} {in_time}"]
+    expect alerts(once_relay_is_back()) == ["al: {fire} {in_time}"]
   })
 }
 
@@ -234,7 +225,7 @@ test "mail that's held up gives the rating and the deadline as they are when it 
     fix(ann(), kiln, 1, :wages)
     record_visit(signed_in("bea"), kiln, "2027-06-01", [(:wages, :major)])
     signed_in("bea").send(extending(kiln, "2027-06-05", topic: :wages))
-    expect alerts_once_relay_is_back()
+    expect alerts(once_relay_is_back())
       == ["al: Wages at Kiln. The finding is major, and its deadline is 5 June 2027. {in_time}"]
   })
 }
@@ -280,7 +271,7 @@ test "an auditor who's now another factory's contact learns nothing of this one'
     give_role("al", :contact)
     _ = admin.send(moving(id_of(admin, "al"), none, add_factory(admin, "Forge")))
     if not is_held_up { fix(ann(), kiln, 1, :fire) }
-    expect alerts_once_relay_is_back() == about_fire(["admin", "dee"])
+    expect alerts(once_relay_is_back()) == about_fire(["admin", "dee"])
   })
 }
 
@@ -307,7 +298,7 @@ test "mail that's held up passes to the admins if its reader leaves meanwhile" {
       }
     }
 
-    expect alerts_once_relay_is_back() == match meanwhile {
+    expect alerts(once_relay_is_back()) == match meanwhile {
       :nothing => about_fire(["admin", "dee"])
       :dee_disabled | :dee_demoted => about_fire(["admin"])
       :bea_takes_over => about_fire(["bea"])
@@ -325,13 +316,12 @@ test "an admin who takes over from two gets their held-up mail under one id" {
     wait(1h)
     give_role("bea", :admin)
     for name in ["admin", "dee"] { disable(name, admin: "bea") }
-    since = checkpoint()
-    expect Set.of(alerts_once_relay_is_back()) == Set.of(about_fire(["bea"]))
-    expect Set.of(since.outgoing_calls("MAIL").map(mail => mail.header("message-id"))).size == 1
+    since = once_relay_is_back()
+    expect Set.of(alerts(since)) == Set.of(about_fire(["bea"]))
+    expect message_ids(all_mail(since)).size == 1
   })
 }
 
-// The relay may be handed a mail twice, and its id then lets the mailbox drop the second.
 test "through a crash or a bad disk, a fix has its mail just if it was saved" {
   set_time_limit(3m)
   readers: List<Text> = each(["al"], ["admin", "dee"])
@@ -347,14 +337,14 @@ test "through a crash or a bad disk, a fix has its mail just if it was saved" {
     })
 
     wait(1h)
-    ids = since.outgoing_calls("MAIL").map(mail => mail.header("message-id"))
+    ids = message_ids(all_mail(since))
     mailed: List<Text> = if standing_of(ann(), kiln, 1, :fire).fixes_sent == 1 {
       readers
     } else {
       []
     }
 
-    expect Set.of(ids).size == mailed.size
+    expect ids.size == mailed.size
     expect Set.of(alerts(since)) == Set.of(about_fire(mailed))
   })
 }

@@ -8,7 +8,7 @@ import calls { Edit, ExportCall, Seen }
 import test_tabs { BrowserTab }
 import time
 import server/scenarios {
-  Checkpoint, TestClient, anonymous, as_user, becomes_true, checkpoint, last_as_reply, move_clock,
+  Checkpoint, OutgoingCall, TestClient, anonymous, as_user, becomes_true, checkpoint, move_clock,
   set_peer, wait,
 }
 import ../share/checklist { Check, Checklist }
@@ -335,23 +335,42 @@ pub fn go_to(month_and_day: Str, at: Str = "09:00") {
 }
 
 // ## Mail
+// `since` is a `checkpoint()` from before the mail was sent. Each list has the oldest first.
 
-// Returns the code from the link in the newest mail to them.
-pub fn code_in_link(name: Str, since: Checkpoint) -> Text {
-  to_them: Text = "MAIL {name.lower_ascii()}@example.com"
-  expect becomes_true(20s, () => not since.outgoing_calls(to_them).is_empty())
-  line = copy last_as_reply(since.outgoing_calls(to_them)).body.lines()[0]
-  Text(line.cut('#').1 else panic("the mail starts with a link"))
+pub fn all_mail(since: Checkpoint) -> List<OutgoingCall> { since.outgoing_calls("MAIL") }
+
+pub fn mail_to(name: Str, since: Checkpoint) -> List<OutgoingCall> {
+  since.outgoing_calls("MAIL {name}@example.com")
+}
+
+// The text of the newest mail to them.
+pub fn last_mail_to(name: Str, since: Checkpoint) -> Text {
+  copy (mail_to(name, since).last() else panic("they've been mailed")).body
+}
+
+// The first sentence of each mail to a contact, which is also its subject.
+pub fn told_to(name: Str, since: Checkpoint) -> List<Text> {
+  mail_to(name, since).map(mail => Text(mail.body.cut('.').0))
 }
 
 pub const near = "A finding's deadline is near"
 pub const late = "A finding is overdue"
 pub const both = "A finding is overdue, and another's deadline is near"
 
-// What each reminder said, leaving out other mail.
 pub fn reminders_to(name: Str, since: Checkpoint) -> List<Text> {
-  mails = since.outgoing_calls("MAIL {name}@example.com")
-  mails.map(mail => Text(mail.body.cut('.').0)).filter(said => said.starts_with("A finding"))
+  told_to(name, since).filter(said => said.starts_with("A finding"))
+}
+
+// Waits for a mail with a link to choose a password, and returns the link's code.
+pub fn code_in_link(name: Str, since: Checkpoint) -> Text {
+  expect becomes_true(20s, () => not mail_to(name, since).is_empty())
+  link = copy last_mail_to(name, since).lines()[0]
+  Text(link.cut('#').1 else panic("the mail starts with a link"))
+}
+
+// The relay may be handed a mail twice. A mailbox shows one mail for each of these.
+pub fn message_ids(mails: [OutgoingCall]) -> Set<Text> {
+  Set.of(mails.map(mail => mail.header("message-id")))
 }
 
 // Each try fails, on days that are spread over the whole time.
@@ -362,10 +381,14 @@ pub fn keep_failing_for(days: Int) {
   }
 }
 
-// The first sentence of each mail that Ann gets within two hours of the relay's return.
-pub fn once_relay_is_back() -> List<Text> {
+// Brings the relay back, and returns that moment. What was held up has to come within an hour, and
+// nothing more in the hour after.
+pub fn once_relay_is_back() -> Checkpoint {
   since = checkpoint()
   set_peer("smtp", :ok)
-  wait(2h)
-  since.outgoing_calls("MAIL ann@example.com").map(mail => Text(mail.body.cut('.').0)).sorted()
+  wait(1h)
+  later = checkpoint()
+  wait(1h)
+  expect all_mail(later).is_empty()
+  since
 }

@@ -1,6 +1,6 @@
 // Plays made-up histories through the real server, and compares each visit with a plain model. The
 // model counts visits where the app compares days, and shares none of its code.
-import calls { Edit, Seen }
+import calls
 import zone { format }
 import server/scenarios { TestClient, checkpoint, move_clock, wait }
 import ../share/checklist { Check, Checklist }
@@ -8,9 +8,9 @@ import ../share/ratings { Severity }
 import ../share/schedule
 import ./factories { ListedWithdrawal }
 import ./helpers {
-  Zone, auditor_and_mill, both, contact_at, correcting, decide_on, extending, fix, late, near,
-  record_visit, recording, reminders_to, set_time_zone, signed_in, standing_of, whole_schedule,
-  withdraw_answered_visit, withdraw_visit,
+  Zone, auditor_and_mill, both, contact_at, correcting, decide_on, extending, fix, late, mail_to,
+  near, record_visit, recording, reminders_to, set_time_zone, signed_in, standing_of,
+  whole_schedule, withdraw_answered_visit, withdraw_visit,
 }
 import ./main { play }
 import ./visits
@@ -445,7 +445,7 @@ fn answer_both(edit diary: Diary, auditor: TestClient, ann: TestClient, mill: St
       diary.fixes.push(open.visit)
       diary.steps.push(step)
       wait(1s)
-      [mail] = since.outgoing_calls("MAIL admin@example.com") else panic("a fix has one mail")
+      [mail] = mail_to("admin", since) else panic("a fix has one mail")
       expect mail.body.lines()[0] == diary.alert(t)
       expect mail.body.ends_with("/findings/{open.visit}/{two_topics[t].name}\n")
     }

@@ -1,6 +1,5 @@
 // Visits that are written up after a fix has been accepted. Each scene starts from Kiln's first
 // visit (helpers.tests), and the days were worked out by hand.
-import calls { Edit, Seen }
 import test_tabs { css }
 import server/scenarios
 import ../share/ratings { Severity }

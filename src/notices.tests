@@ -1,8 +1,8 @@
-import calls { Seen }
-import server/scenarios { Checkpoint, checkpoint, last_as_reply, set_peer, wait }
+import server/scenarios { Checkpoint, checkpoint, set_peer, wait }
 import ./helpers {
   add_factory, contact_at, correct_visit, decide_on, extending, fix, invited, keep_failing_for,
-  mill_with_finding, moving, once_relay_is_back, record_visit, retire, withdraw_visit,
+  last_mail_to, mail_to, mill_with_finding, moving, once_relay_is_back, record_visit, retire,
+  told_to, withdraw_visit,
 }
 import ./main { play }
 import ./people
@@ -10,13 +10,9 @@ import ./records { Verdict }
 
 with scenarios
 
-fn mail_count(name: Str, since: Checkpoint) -> Int {
-  since.outgoing_calls("MAIL {name}@example.com").size
-}
-
-fn last_mail_to_ann(since: Checkpoint) -> Text {
+fn read_after_a_minute(since: Checkpoint) -> Text {
   wait(1m)
-  copy last_as_reply(since.outgoing_calls("MAIL ann@example.com")).body
+  last_mail_to("ann", since)
 }
 
 test "a factory's contacts hear of a decision and a visit, but not what was written" {
@@ -26,15 +22,15 @@ test "a factory's contacts hear of a decision and a visit, but not what was writ
     since = checkpoint()
     verdict = each(Verdict.accepted, Verdict.returned)
     decide_on(auditor, mill, 1, :fire, verdict, note: "A private note.")
-    expect last_mail_to_ann(since).starts_with("Your fix has been {verdict.name}.")
+    expect read_after_a_minute(since).starts_with("Your fix has been {verdict.name}.")
 
     record_visit(auditor, mill, "2027-03-01", [(:wages, :major)])
-    expect last_mail_to_ann(since).lines() == [
+    expect read_after_a_minute(since).lines() == [
       "Your audit report is ready. Sign in to see where your factory stands:",
       "",
       "https://app.example/factories/{mill}",
     ]
-    expect mail_count("ann", since) == 2
+    expect mail_to("ann", since).size == 2
   })
 }
 
@@ -45,7 +41,7 @@ test "each of a factory's contacts is mailed" {
     since = checkpoint()
     record_visit(auditor, mill, "2027-03-01", [])
     wait(1m)
-    expect ["ann", "bo"].map(name => mail_count(name, since)) == [1, 1]
+    expect ["ann", "bo"].map(name => mail_to(name, since).size) == [1, 1]
   })
 }
 
@@ -54,13 +50,13 @@ test "a correction and a withdrawal are each mailed as what they are" {
     (auditor, _, mill) = mill_with_finding()
     since = checkpoint()
     correct_visit(auditor, mill, 1, found: [(:fire, :major)])
-    expect last_mail_to_ann(since).starts_with("Your audit report has been corrected.")
+    expect read_after_a_minute(since).starts_with("Your audit report has been corrected.")
 
     // The second time, this changes nothing.
     correct_visit(auditor, mill, 1, found: [(:fire, :major)])
     withdraw_visit(auditor, mill, 1)
-    expect last_mail_to_ann(since).starts_with("Your audit report has been withdrawn.")
-    expect mail_count("ann", since) == 2
+    expect read_after_a_minute(since).starts_with("Your audit report has been withdrawn.")
+    expect mail_to("ann", since).size == 2
   })
 }
 
@@ -73,10 +69,8 @@ test "mail that was held up isn't sent to a contact who has left the factory mea
     wait(1m)
     _ = auditor.send(moving(bo_id, mill, each(some(forge), none)))
 
-    since = checkpoint()
-    set_peer("smtp", :ok)
-    wait(1h)
-    expect ["ann", "bo"].map(name => mail_count(name, since)) == [1, 0]
+    since = once_relay_is_back()
+    expect ["ann", "bo"].map(name => mail_to(name, since).size) == [1, 0]
   })
 }
 
@@ -100,7 +94,8 @@ test "whatever holds up any kind of news, it's tried for 30 days, unless the rel
 
     keep_failing_for(30)
     wait(1h)
-    expect once_relay_is_back() == if trouble is :status(550) { [] } else { [Text(news.subject)] }
+    expect told_to("ann", once_relay_is_back())
+      == if trouble is :status(550) { [] } else { [Text(news.subject)] }
   })
 }
 
@@ -112,6 +107,6 @@ test "nothing is mailed to another factory, or to someone who has been disabled"
     since = checkpoint()
     record_visit(auditor, mill, "2027-03-01", [])
     wait(1m)
-    expect ["ann", "bo", "cy"].map(name => mail_count(name, since)) == [1, 0, 0]
+    expect ["ann", "bo", "cy"].map(name => mail_to(name, since).size) == [1, 0, 0]
   })
 }

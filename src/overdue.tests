@@ -1,8 +1,7 @@
 // Deadlines, through the server and the page. The days were worked out by hand, and are in 2027
 // unless they say otherwise.
-import calls { Edit, Seen }
 import test_tabs { css }
-import server/scenarios { TestClient, move_clock, wait }
+import server/scenarios
 import ../share/topics { Topic }
 import ./factories
 import ./helpers {

@@ -1,4 +1,4 @@
-import test_tabs { css, open_tab }
+import test_tabs { css }
 import server/scenarios { TestClient, anonymous, checkpoint, wait }
 import ./factories
 import ./helpers { add_factory, code_in_link, id_of, invited, moving, signed_in }

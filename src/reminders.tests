@@ -1,12 +1,11 @@
 // Each scene starts from Kiln's first visit (helpers.tests), so fire's deadline is March 31.
-import server/scenarios {
-  Checkpoint, checkpoint, kill, last_as_reply, move_clock, set_peer, start, wait,
-}
+import server/scenarios { checkpoint, kill, set_peer, start, wait }
 import ../share/topics { Topic }
 import ./helpers {
-  add_factory, ann, auditor, both, contact_at, correct_visit, decide_on, dhaka_factory, extending,
-  fix, go_to, invited, keep_failing_for, late, near, once_relay_is_back, record_visit, reminders_to,
-  retire, set_time_zone, visited_kiln, withdraw_visit,
+  add_factory, all_mail, ann, auditor, both, contact_at, correct_visit, decide_on, dhaka_factory,
+  extending, fix, go_to, invited, keep_failing_for, last_mail_to, late, mail_to, message_ids, near,
+  once_relay_is_back, record_visit, reminders_to, retire, set_time_zone, told_to, visited_kiln,
+  withdraw_visit,
 }
 import ./main { play }
 import ./people
@@ -47,12 +46,12 @@ test "a silent factory is reminded once before its deadline and once after, and 
     expect early_on("03-24") == [near] and after_restart() == []
     expect early_on("03-25") == [] and early_on("03-31") == []
     expect early_on("04-01") == [late] and after_restart() == [] and early_on("04-02") == []
-    expect last_as_reply(since.outgoing_calls("MAIL ann@example.com")).body.lines() == [
+    expect last_mail_to("ann", since).lines() == [
       "A finding is overdue. Sign in to see where your factory stands:",
       "",
       "https://app.example/factories/{kiln}",
     ]
-    expect since.outgoing_calls("MAIL").size == 2
+    expect all_mail(since).size == 2
   })
 }
 
@@ -144,8 +143,7 @@ test "a reminder that the mail relay held up is only sent if it still applies" {
     if meanwhile is :fix_sent { fix(ann(), kiln, 1, :fire) }
     if meanwhile is :retired { retire(auditor(), kiln) }
     if meanwhile is :deadline_passed { go_to("04-01") }
-    set_peer("smtp", :ok)
-    expect in_an_hour() == match meanwhile {
+    expect reminders_to("ann", once_relay_is_back()) == match meanwhile {
       :nothing => [near]
       :fix_sent | :retired => []
       :deadline_passed => [late]
@@ -169,7 +167,7 @@ test "a reminder outlasts ten days without a relay, and a restart, if it still a
     kill()
     start([])
     wait(6 * 24h)
-    expect once_relay_is_back()
+    expect told_to("ann", once_relay_is_back())
       == [Text(if is_fixed { "Your fix has been accepted" } else { late })]
     expect early_on("04-12") == []
   })
@@ -184,7 +182,7 @@ test "after twenty days without a relay, a contact hears of a return and that th
     set_peer("smtp", :down)
     decide_on(auditor(), kiln, 1, :fire, :returned)
     wait(20 * 24h)
-    expect once_relay_is_back() == [late, "Your fix has been returned"]
+    expect told_to("ann", once_relay_is_back()).sorted() == [late, "Your fix has been returned"]
   })
 }
 
@@ -198,7 +196,7 @@ test "whatever holds up a reminder, it's tried for as long as it applies" {
     set_peer("smtp", trouble)
     go_to(from)
     keep_failing_for(days)
-    expect once_relay_is_back() == [Text(expected)]
+    expect told_to("ann", once_relay_is_back()) == [Text(expected)]
   })
 }
 
@@ -207,7 +205,7 @@ test "a reminder that the relay refuses isn't tried again" {
     _ = visited_kiln()
     set_peer("smtp", :status(550))
     _ = early_on("04-01")
-    expect once_relay_is_back() == []
+    expect told_to("ann", once_relay_is_back()) == []
   })
 }
 
@@ -244,7 +242,6 @@ test "a deadline that a correction brings back isn't reminded of again, but a ne
   })
 }
 
-// The relay may be handed a mail twice, and its id then lets the mailbox drop the second.
 test "a reminder that meets a crash or a bad disk is neither lost nor made twice" {
   set_time_limit(2m)
   play(() => {
@@ -255,8 +252,8 @@ test "a reminder that meets a crash or a bad disk is neither lost nor made twice
     since = checkpoint()
     simulate(() => wait(10s))
     wait(1h)
-    ids = since.outgoing_calls("MAIL ann@example.com").map(mail => mail.header("message-id"))
-    expect Set.of(ids).size == 1 and ids[0] != ""
+    ids = message_ids(mail_to("ann", since))
+    expect ids.size == 1 and not ids.has("")
     expect reminders_to("ann", since).all(said => said == late)
   })
 }

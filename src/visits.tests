@@ -1,7 +1,6 @@
-import calls { ExportCall }
 import tasks
 import test_tabs { BrowserTab, css }
-import server/scenarios { TestClient, kill, start, wait }
+import server/scenarios { kill, start, wait }
 import ../share/ratings { Severity }
 import ../share/schedule { day }
 import ../share/topics { Topic }

@@ -4,8 +4,7 @@ import json
 import tasks
 import test_tabs { css }
 import server/scenarios {
-  TestClient, checkpoint, count_files_containing, kill, last_as_reply, move_clock, start,
-  stored_rows, wait,
+  TestClient, checkpoint, count_files_containing, kill, move_clock, start, stored_rows, wait,
 }
 import ../share/ratings { Severity }
 import ../share/schedule { day }
@@ -13,12 +12,12 @@ import ../share/topics { Topic }
 import ./factories { ListedWithdrawal }
 import ./findings
 import ./helpers {
-  add_factory, contact_at, correct_visit, decide_on, fix, invited, no_photos, one_photo,
+  add_factory, contact_at, correct_visit, decide_on, fix, invited, mail_to, no_photos, one_photo,
   record_visit, report, scored, signed_in, standing_of, whole_schedule, withdraw_answered_visit,
   withdraw_visit, withdrawing, withdrawing_answered,
 }
 import ./main { play }
-import ./overview { Schedule }
+import ./overview
 import ./reports
 
 with scenarios
@@ -70,7 +69,7 @@ test "an admin withdraws an answered visit, and only its entry is left" {
     since = checkpoint()
     withdraw_answered_visit(admin, kiln, 2)
     wait(1m)
-    [mail] = since.outgoing_calls("MAIL ann@example.com") else panic("she's mailed once")
+    [mail] = mail_to("ann", since) else panic("she's mailed once")
     expect mail.contains("Your audit report has been withdrawn.")
     expect since.places_reached("Forge").is_empty()
     if each(false, true) {
