@@ -8,7 +8,7 @@ import ./factories
 import ./findings
 import ./helpers {
   Zone, ann, audit_due, auditor, correct_visit, deadlines_at, decide_on, extending, fix, go_to,
-  invited, mail_to, new_doors, record_visit, report, set_time_zone, visited_kiln,
+  invited, mail_to, new_doors, record_visit, report, set_time_zone, subjects_to, visited_kiln,
   withdraw_answered_visit, withdraw_visit, withdrawing,
 }
 import ./main { play }
@@ -74,6 +74,25 @@ test "an extension moves the audit back and is mailed, and goes with a withdrawn
     withdraw_visit(auditor(), kiln, 1)
     record_visit(auditor(), kiln, "2027-03-01", [(:fire, :major), (:wages, :minor)])
     expect audit_due(kiln) == "2027-05-27" and stored_rows("extensions").is_empty()
+  })
+}
+
+test "an extension with a reason of one word is saved, and is mailed once" with test_tabs {
+  play(() => {
+    kiln = visited_kiln()
+    go_to("04-05")
+    wait(1h)
+    expect audit_due(kiln) == "2027-05-27"
+    since = checkpoint()
+    auditor().send(extending(kiln, "2027-04-30", reason: "Rain."))
+    wait(1m)
+    kill()
+    start([])
+    wait(1h)
+    expect subjects_to("ann", since) == ["A deadline has been extended"]
+    expect fire_deadline(kiln) == "fire by 2027-04-30" and audit_due(kiln) == "2028-01-03"
+    tab = ann().open_tab("/factories/{kiln}/findings/1/fire")
+    expect tab.texts(css(".story li:last-child p")) == ["Rain."]
   })
 }
 

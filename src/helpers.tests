@@ -309,8 +309,9 @@ pub fn extending(
   until: Str,
   raised_at: Int = 1,
   topic: Topic = :fire,
+  reason: Str = new_doors,
 ) -> ExportCall<()> {
-  Server.extensions.extend(Seen.of(extendable(factory_id, raised_at, topic)), day(until), new_doors)
+  Server.extensions.extend(Seen.of(extendable(factory_id, raised_at, topic)), day(until), reason)
 }
 
 pub const no_photos = Photos { files: [] }
@@ -346,6 +347,10 @@ pub fn mail_to(name: Str, since: Checkpoint) -> List<OutgoingCall> {
 // The text of the newest mail to them.
 pub fn last_mail_to(name: Str, since: Checkpoint) -> Text {
   copy (mail_to(name, since).last() else panic("they've been mailed")).body
+}
+
+pub fn subjects_to(name: Str, since: Checkpoint) -> List<Text> {
+  mail_to(name, since).map(mail => mail.header("subject"))
 }
 
 // The first sentence of each mail to a contact, which is also its subject.

@@ -114,6 +114,23 @@ test "a fix that's accepted after a visit was saved only counts if that's record
   })
 }
 
+test "a correction only takes in such a fix while its visit is on a day after the acceptance" {
+  play(() => {
+    kiln = kiln_with_wages_fix("03-05")
+    go_to("03-10")
+    record_wages(kiln, "03-10")
+    accept_wages_fix(kiln)
+
+    correct_visit(auditor(), kiln, 2, on: "2027-03-11")
+    expect scored(ann(), kiln, 2) == carried_over and points_day(kiln) == "2027-12-16"
+    correct_visit(auditor(), kiln, 2, on: "2027-03-12")
+    expect scored(ann(), kiln, 2) == repeated and points_day(kiln) == "2027-11-05"
+    expect deadlines_at(kiln)[0] == "wages by 2027-03-26"
+    correct_visit(auditor(), kiln, 2, on: "2027-03-10")
+    expect scored(ann(), kiln, 2) == carried_over and points_day(kiln) == "2027-12-15"
+  })
+}
+
 test "an earlier fix that was returned doesn't make a later one count sooner" {
   play(() => {
     kiln = kiln_with_wages_fix("03-05")

@@ -116,6 +116,16 @@ test "a correction doesn't undo one that was saved since its form was opened" {
   })
 }
 
+test "a correction is stopped if the day of a visit with an open finding has moved meanwhile" {
+  play(() => {
+    (auditor, _, mill) = mill_with_finding()
+    record_visit(auditor, mill, "2027-02-15", [])
+    correction = correcting(auditor, mill, 2, make_fire_major)
+    correct_visit(auditor, mill, 2, on: "2027-02-16")
+    expect auditor.send(correction) fails e and e.message.contains("have changed since you began")
+  })
+}
+
 test "withdrawing a visit takes back all that it did" {
   play(() => {
     (auditor, ann, mill) = mill_with_finding()

@@ -12,9 +12,9 @@ import ../share/topics { Topic }
 import ./factories { ListedWithdrawal }
 import ./findings
 import ./helpers {
-  add_factory, contact_at, correct_visit, decide_on, fix, invited, mail_to, no_photos, one_photo,
-  record_visit, report, scored, signed_in, standing_of, whole_schedule, withdraw_answered_visit,
-  withdraw_visit, withdrawing, withdrawing_answered,
+  add_factory, ann, auditor, contact_at, correct_visit, decide_on, edit_factory, fix, invited,
+  mail_to, no_photos, one_photo, record_visit, report, scored, signed_in, standing_of, visited_kiln,
+  whole_schedule, withdraw_answered_visit, withdraw_visit, withdrawing, withdrawing_answered,
 }
 import ./main { play }
 import ./overview
@@ -90,6 +90,30 @@ test "an admin withdraws an answered visit, and only its entry is left" {
     expect entries(ines, kiln) == [the_entry] and entries(ann, kiln).is_empty()
     expect not ann.post_call(Server.overview.home()).contains("Forge")
     expect not ann.post_call(Server.factories.one(kiln)).contains("Forge")
+  })
+}
+
+test "editing a factory after a withdrawal shows its contact nothing of the reason" {
+  play(() => {
+    kiln = visited_kiln()
+    ines = invited("ines", :auditor).0
+    fix(ann(), kiln, 1, :fire)
+    since = checkpoint()
+    withdraw_answered_visit(auditor(), kiln, 1, reason: "Meant for Forge.")
+    edit_factory(ines, kiln, details => { details.name = "Kiln Works" })
+    wait(1m)
+
+    details = ann().send(Server.factories.one(kiln)).details
+    expect details.name == "Kiln Works" and details.place == "Porto, Portugal"
+    replies = [
+      ann().post_call(Server.overview.home()),
+      ann().post_call(Server.factories.list()),
+      ann().post_call(Server.factories.one(kiln)),
+    ]
+
+    expect replies.all(reply => reply.contains("Kiln Works") and not reply.contains("Forge"))
+    expect since.places_reached("Forge").is_empty()
+    expect entries(ines, kiln).map(entry => entry.reason) == ["Meant for Forge."]
   })
 }
 
