@@ -10,8 +10,7 @@ import ../share/scoring { Line, VisitNumber }
 import ../share/topics { Topic }
 import ./access { Viewer }
 import ./history { Finding }
-import ./mail_settings { Mailer }
-import ./notices
+import ./mailing { Mailer }
 import ./roles { Role }
 import ./state { database, State }
 
@@ -43,31 +42,22 @@ pub fn tell_auditor(edit tx: Tx, auditor_id: Str, fix: FixId) {
   Alerts {}.add(edit tx, fix.factory_id, Alert { fix, user_id: auditor_id })
 }
 
-// Runs until the server stops. account_mail logs what's wrong with the settings. A fix can wait for
-// months, and its mail is tried for as long.
-pub fn send_all() {
-  (mailer, site_url) = (mail_settings.mailer(), mail_settings.site_url()) catch _ { return }
-  options = jobs.Options { give_up: :not_ever }
-  Alerts {}.run(
-    database,
-    :one_peer,
-    job => send(mailer, site_url, job.value),
-    pass_on,
-    options: options,
-  )
+pub fn send_all(mailer: Mailer, give_up: jobs.GiveUp) {
+  options = jobs.Options { give_up }
+  Alerts {}.run(database, :one_peer, job => send(mailer, job.value), pass_on, options: options)
 }
 
 type Outcome = mailed | no_longer_waiting | reader_has_left
 
 // An alert may have been held up for days, so this goes by how things stand now.
-fn send(mailer: Mailer, site_url: Href, alert: Alert) -> Outcome {
+fn send(mailer: Mailer, alert: Alert) -> Outcome {
   // No factory learns of another's findings by this mail, and nor does anyone who's disabled.
-  claim before notices.mail_member(_, _, reader, _, _) {
+  claim before Mailer.send(_, _, reader, _, _) {
     not reader.disabled and reader.role >= Role.auditor.rank()
   }
 
-  claim before notices.mail_member(_, _, _, _, _) { still_waiting returned some(_) }
-  claim if succeeds and result is :mailed { notices.mail_member returned _ }
+  claim before Mailer.send(_, _, _, _, _) { still_waiting returned some(_) }
+  claim if succeeds and result is :mailed { Mailer.send returned _ }
 
   // So trouble with mail can't change a deadline, the points or the next audit.
   claim never uses saved_state.Store except [
@@ -85,12 +75,13 @@ fn send(mailer: Mailer, site_url: Href, alert: Alert) -> Outcome {
   factory = viewer.factory(db)
   sent_on = finding.attempts[fix.attempt - 1].fix.sent_on(factory)
   subject: Text = "A fix is waiting: {fix.topic.title} at {factory.details.name}"
-  link: Href = "{site_url}/factories/{fix.factory_id}/findings/{fix.raised_at}/{fix.topic.name}"
+  link: Href =
+    "{mailer.site_url}/factories/{fix.factory_id}/findings/{fix.raised_at}/{fix.topic.name}"
   text = text_for(finding.line, finding.deadline(factory).day, sent_on, link)
 
   // Two admins who leave can each pass this on to the same new one, whose mailbox then shows one.
   idempotency_key: Text = "{link} {fix.attempt} {fix.sent_at} {user_id}"
-  notices.mail_member(mailer, idempotency_key, member, subject, text)
+  mailer.send(idempotency_key, member, subject, text)
   :mailed
 }
 

@@ -11,7 +11,7 @@ import server/members
 import server/password_reset
 import ./access
 import ./account
-import ./account_mail
+import ./mailing
 import ./records { Name }
 import ./roles
 import ./roles { Role }
@@ -75,7 +75,7 @@ export mutation invite(
   role: Role,
   factory_id: Text? = none,
 ) -> After<Invitation, ()> {
-  account_mail.check_can_send()
+  mailing.check_can_send()
   After(Invitation { name, email, role, factory_id })
 }
 
@@ -101,7 +101,7 @@ Invitation is backend.Change {
 
 // This takes only an id, so that a screen that's behind can't undo a change to their access.
 export mutation send_new_link(_: Staff, id: Text) -> After<NewLink, ()> {
-  account_mail.check_can_send()
+  mailing.check_can_send()
   After(NewLink { id })
 }
 

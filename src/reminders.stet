@@ -6,8 +6,7 @@ import server/jobs
 import server/private_rows { Private }
 import ./access
 import ./history
-import ./mail_settings { Mailer }
-import ./notices
+import ./mailing { Mailer }
 import ./records { Reminder, Urgency }
 import ./state { database, FindingKey, State }
 
@@ -69,27 +68,22 @@ fn that_apply(db: State, viewer: access.Viewer, today: Date) -> List<Reminder> {
   })
 }
 
-// Runs until the server stops. account_mail logs what's wrong with the settings.
-pub fn send_all() {
-  (mailer, site_url) = (mail_settings.mailer(), mail_settings.site_url()) catch _ { return }
-
-  // A letter is tried for as long as it applies. `:not_ever` would also keep trying one that the
-  // relay has refused, so this gives a century instead.
-  options = jobs.Options { give_up: :after(36_525 * 24h) }
+pub fn send_all(mailer: Mailer, give_up: jobs.GiveUp) {
+  options = jobs.Options { give_up }
 
   // allow(mass-assignment): only queue_new writes a letter, and its reminders are only compared.
-  Letters {}.run_calls(database, :one_peer, job => send(mailer, site_url, job), options: options)
+  Letters {}.run_calls(database, :one_peer, job => send(mailer, job), options: options)
 }
 
 // A letter may have been held up for days, so this leaves out whatever no longer applies. It
 // never goes by an earlier day than its own, or a clock that's set back would lose it for good.
-fn send(mailer: Mailer, site_url: Href, job: jobs.Job<Letter>) {
+fn send(mailer: Mailer, job: jobs.Job<Letter>) {
   Letter { user_id, factory_id, day, reminders } = job.value
   (db, viewer) = (database.state(), access.viewer_for_jobs(factory_id))
   current = that_apply(db, viewer, max(day, viewer.factory(db).today(Clock.now())))
   urgencies = reminders.filter(it => current.has(it)).map(it => it.urgency)
   subject = subject_for(urgencies.has(:overdue), urgencies.has(:near)) else return
-  notices.mail_contact(mailer, site_url, job.idempotency_key, user_id, factory_id, subject)
+  mailer.send_to_contact(job.idempotency_key, user_id, factory_id, subject)
 }
 
 table subject_for(has_overdue: Bool, has_near: Bool) -> Str? {

@@ -3,12 +3,10 @@ import server/backend
 import server/http
 import server/verbs { Verbs }
 import ./account
-import ./account_mail
 import ./extensions
 import ./factories
 import ./findings
-import ./fix_alerts
-import ./notices
+import ./mail_queues
 import ./overview
 import ./people
 import ./photos
@@ -38,11 +36,8 @@ pub fn add(edit router: backend.Router) {
   visits.add_routes(edit router)
   router.stream("GET /photos/:factory_id/:raised_at/:topic_name/:attempt/:index", photos.send)
   backend.add_sign_out(edit router, database)
-  router.background(() => account_mail.send_links(database))
-  router.background(() => notices.send_all())
-  router.background(() => fix_alerts.send_all())
   router.background(() => reminders.queue_all())
-  router.background(() => reminders.send_all())
+  mail_queues.add_senders(edit router)
 }
 
 // Says who sent each request.
