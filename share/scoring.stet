@@ -1,6 +1,7 @@
 // Turns what an auditor saw into a visit's scored lines. The server saves the answer, and the page
 // uses the same code to show it beforehand.
 import time { Date }
+import ./made_fixes { AcceptedFix, FixState }
 import ./ratings { Rating, Severity }
 import ./schedule { VisitDay }
 import ./topics { Topic }
@@ -21,29 +22,8 @@ pub fn Line.rating(self) -> Rating { ratings.rating(@severity, is_repeat: @repea
 
 pub fn Line.points(self) -> Size { @rating().points }
 
-// A finding as it last counted, and the days that a fix for it was accepted and had been sent. It
-// may have been accepted after a visit that's being corrected was saved. If so, the finding stays
-// open at that visit on any day up to `open_through`.
-pub data Earlier {
-  line: Line,
-  fixed_on: Date? = none,
-  sent_on: Date? = none,
-  open_through: Date? = none,
-  is_settled: Bool = false,  // A visit has counted it as fixed, so no later one reopens it.
-}
-
-// A problem that's seen after the factory said that it had gone has come back, however long the
-// auditor took to accept that.
-fn Earlier.is_fixed_by(self, day: Date) -> Bool {
-  fixed = @fixed_on else return false
-  fixed <= day or (@sent_on is some(sent) and sent < day)
-}
-
-fn Earlier.is_open_on(self, day: Date) -> Bool {
-  if @fixed_on is none { return true }
-  if @is_settled { return false }
-  not @is_fixed_by(day) or (@open_through is some(last) and day <= last)
-}
+// A finding from an earlier visit, as it last counted. made_fixes.stet explains `fix`.
+pub data Earlier { line: Line, fix: FixState }
 
 // All that a visit's score depends on. Both lists have the oldest first.
 pub data Past {
@@ -60,9 +40,8 @@ pub fn Past.next_number(self) -> VisitNumber { @visit_days.size + 1 }
 // The day of the visit before last. With fewer than two visits, every fix is recent enough.
 pub fn Past.watched_since(self) -> Date? { @visit_days.get(@visit_days.size - 2) }
 
-// A visit may be written up days later, so what matters is how things stood on its own day.
 pub fn Past.open_finding(self, topic: Topic, day: Date) -> Earlier? {
-  @findings.last_where(earlier => earlier.line.topic == topic and earlier.is_open_on(day))
+  @findings.last_where(earlier => earlier.line.topic == topic and earlier.fix.leaves_open_on(day))
 }
 
 // The finding that a new one on this topic would repeat. How long a topic is watched goes by the
@@ -70,10 +49,10 @@ pub fn Past.open_finding(self, topic: Topic, day: Date) -> Earlier? {
 pub fn Past.watched_finding(self, topic: Topic, day: Date) -> Earlier? {
   since = @watched_since()
   @findings.last_where(earlier => {
-    fixed = earlier.fixed_on else return false
+    fix = earlier.fix.accepted() else return false
     earlier.line.topic == topic
-      and earlier.is_fixed_by(day)
-      and (since is not some(start) or start <= fixed)
+      and fix.is_made_by(day)
+      and (since is not some(start) or start <= fix.accepted_on)
   })
 }
 
@@ -153,25 +132,30 @@ pub fn points_without_repeats(lines: [Line]) -> Size {
 
 // ## The rules as NOTES.md has them, for the claims above
 
+pub spec fn accepted_fix_of(earlier: Earlier) -> AcceptedFix? {
+  match earlier.fix {
+    :unsettled(fix, _) => fix
+    :settled(fix) => fix
+  }
+}
+
 pub spec fn was_made_by(earlier: Earlier, day: Date) -> Bool {
-  earlier.fixed_on is some(fixed)
-    and (fixed <= day or (earlier.sent_on is some(sent) and sent < day))
+  accepted_fix_of(earlier) is some(fix) and (fix.accepted_on <= day or fix.sent_on < day)
 }
 
 pub spec fn was_open(earlier: Earlier, topic: Topic, day: Date) -> Bool {
-  was_left_out = earlier.fixed_on is not none and earlier.is_settled
-  was_counted = earlier.open_through is some(last) and day <= last
+  is_kept_open = earlier.fix is :unsettled(_, some(last)) and day <= last
   earlier.line.topic == topic
-    and not was_left_out
-    and (was_counted or not was_made_by(earlier, day))
+    and earlier.fix is not :settled(_)
+    and (is_kept_open or not was_made_by(earlier, day))
 }
 
 pub spec fn was_fixed_lately(past: Past, earlier: Earlier, topic: Topic, day: Date) -> Bool {
   visits = past.visit_days.size
   earlier.line.topic == topic
-    and earlier.fixed_on is some(fixed)
+    and accepted_fix_of(earlier) is some(fix)
     and was_made_by(earlier, day)
-    and (visits < 2 or past.visit_days[visits - 2] <= fixed)
+    and (visits < 2 or past.visit_days[visits - 2] <= fix.accepted_on)
 }
 
 // A factory isn't blamed for a repeat unless one of its fixes on that topic has been accepted, and
@@ -185,20 +169,20 @@ pub proof fn no_repeat_without_a_fix(past: Past, day: Date, topic: Topic, seen: 
     any earlier in past.findings {
       earlier.line.topic == topic
         and earlier.line.raised_at == number
-        and earlier.fixed_on is some(fixed)
-        and (fixed <= day or (earlier.sent_on is some(sent) and sent < day))
+        and accepted_fix_of(earlier) is some(fix)
+        and (fix.accepted_on <= day or fix.sent_on < day)
     }
   }
 }
 
 // A factory can't earn a clean visit by ignoring a finding. It can still lose fewer points that way
-// than by a fix that doesn't last (NOTES.md).
+// than by a fix that doesn't last.
 pub proof fn an_ignored_finding_spoils_a_clean_visit(
   past: Past,
   day: Date,
   seen: Map<Topic, Severity>,
 ) {
-  require any earlier in past.findings { earlier.fixed_on is none }
+  require any earlier in past.findings { accepted_fix_of(earlier) is none }
   claim points(past.score(day, seen)) > 0
 }
 
@@ -209,7 +193,7 @@ pub proof fn an_ignored_finding_keeps_its_points(
   seen: Map<Topic, Severity>,
   ignored: Earlier,
 ) {
-  require past.findings.has(ignored), ignored.fixed_on is none
+  require past.findings.has(ignored), accepted_fix_of(ignored) is none
   require every other in past.findings {
     other == ignored or not was_open(other, ignored.line.topic, day)
   }

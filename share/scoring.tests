@@ -1,11 +1,13 @@
 import ./schedule { day }
 
 // Visits on the first of January, February and so on, and a fire finding from the first of them.
+// Any fix for it was sent and accepted on one day.
 fn past_with_fire(visits: Int, severity: Severity, fixed_on: Str?) -> Past {
   line = Line { topic: :fire, raised_at: 1, severity }
+  accepted = fixed_on.map(text => AcceptedFix { sent_on: day(text), accepted_on: day(text) })
   Past {
     visit_days: List.filled_by(visits, i => day("2027-{(i + 1).zero_pad(2)}-01")),
-    findings: [Earlier { line, fixed_on: fixed_on.map(text => day(text)) }],
+    findings: [Earlier { line, fix: :unsettled(accepted, none) }],
   }
 }
 

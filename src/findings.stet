@@ -96,7 +96,7 @@ fn precedent(so_far: History, repeat: Finding) -> Precedent? {
   raised_at = try repeat.line.repeat_of
   earlier = try so_far.finding(raised_at, repeat.line.topic)
   fix = try earlier.attempts.last()?.fix.text
-  fixed_on = try earlier.fixed_on()
+  fixed_on = try earlier.accepted_on()
   is_after_visit = repeat.raised_on < fixed_on
   Precedent { raised_at, note: earlier.first_note, fix, fixed_on, is_after_visit }
 }

@@ -1,6 +1,7 @@
 // One factory's visits, and the findings that they add up to.
 import time { Date }
 import ../share/deadlines { Deadline, MoreTime, SentFix }
+import ../share/made_fixes { AcceptedFix }
 import ../share/next_audit { NextAudit, Overdue }
 import ../share/ratings { Rating }
 import ../share/schedule
@@ -35,7 +36,7 @@ pub fn Finding.status(self) -> Status {
   if review.verdict is :accepted { :fixed } else { :returned }
 }
 
-pub fn Finding.fixed_on(self) -> Date? {
+pub fn Finding.accepted_on(self) -> Date? {
   // A fix that's waiting, or that was returned, never closes a finding or makes a later one a
   // repeat.
   claim (result is not none) == (@attempts.last()?.review?.verdict == :accepted)
@@ -48,9 +49,9 @@ pub fn Finding.acceptance(self) -> Review? {
   if review.verdict is :accepted { review } else { none }
 }
 
-// The day that its accepted fix was sent.
-pub fn Finding.fix_sent_on(self, factory: Factory) -> Date? {
-  if @acceptance() is none { none } else { @attempts.last()?.fix.known_day(factory) }
+pub fn Finding.accepted_fix(self, factory: Factory) -> AcceptedFix? {
+  accepted_on = try @accepted_on()
+  AcceptedFix { sent_on: try @attempts.last()?.fix.sent_on(factory), accepted_on }
 }
 
 // Deadlines aren't saved, but worked out from what has happened. Only an open finding has one.
@@ -76,26 +77,40 @@ pub fn Finding.deadline(self, factory: Factory) -> Deadline {
   deadlines.deadline(@raised_on, @raised_as, fixes, more_time)
 }
 
-// The latest day that `visit` can be corrected to without taking in a fix that came after it.
+// The latest day that `visit` can be corrected to without taking in a fix that came after it. It's
+// none if a correction needn't keep this finding open (share/made_fixes.stet).
 pub fn Finding.open_through(self, visit: Visit) -> Date? {
   is_counted =
     visit.lines.any(line => line.raised_at == @line.raised_at and line.topic == @line.topic)
-  if @acceptance() is some(review) {
-    // A visit that left out the finding by the day of this acceptance was saved after it, even if
-    // the clock has been set back.
-    if visit.recorded_at is some(recorded)
-        and recorded <= review.decided_at
-        and if is_counted { visit.day < review.day } else { review.day < visit.day } {
-      return review.day
-    }
+  if is_counted { @stays_open_through(visit) } else { @reopens_through(visit) }
+}
 
-    // An older row doesn't say when it was saved, so it only goes by the day of the acceptance.
-    if visit.recorded_at is none and is_counted and visit.day < review.day {
-      return review.day.plus_days(-1)
-    }
+// The visit counted this finding, so a correction does too, unless it moves the visit to a later
+// day.
+fn Finding.stays_open_through(self, visit: Visit) -> Date? {
+  review = @acceptance() else return visit.day
+  if review.day <= visit.day { return visit.day }
+  match saved_first(visit, review) {
+    :acceptance => visit.day
+    :visit => review.day
+    :unknown => review.day.plus_days(-1)  // By the days alone, a fix counts once it's accepted.
   }
+}
 
-  if is_counted { visit.day } else { none }
+// The visit counted this finding's fix as made. If it was saved first, that's only because it has
+// been moved past the acceptance, so moving it back reopens the finding. If it isn't past the
+// acceptance, it was saved second, even if a clock that was set back says otherwise.
+fn Finding.reopens_through(self, visit: Visit) -> Date? {
+  review = try @acceptance()
+  if saved_first(visit, review) is :visit and review.day < visit.day { review.day } else { none }
+}
+
+type SavedFirst = visit | acceptance | unknown
+
+// This goes by the server's clock. An older visit doesn't say when it was saved.
+fn saved_first(visit: Visit, acceptance: Review) -> SavedFirst {
+  recorded = visit.recorded_at else return :unknown
+  if recorded <= acceptance.decided_at { :visit } else { :acceptance }
 }
 
 // Both lists have the oldest first. A visit that's being corrected is left out of them.
@@ -176,20 +191,18 @@ pub fn History.past(self, factory: Factory) -> Past {
 
   Past {
     visit_days: @visits.map(visit => visit.day),
-    findings: @findings.map(it => @earlier(it, it.fix_sent_on(factory))),
+    findings: @findings.map(it => @earlier(it, it.accepted_fix(factory))),
     recorded_at: @being_corrected?.recorded_at,
   }
 }
 
-pub fn History.earlier(self, finding: Finding, sent_on: Date?) -> Earlier {
-  open_through = if @being_corrected is some(visit) { finding.open_through(visit) } else { none }
-  Earlier {
-    line: finding.line,
-    fixed_on: finding.fixed_on(),
-    sent_on,
-    open_through,
-    is_settled: finding.counted_at < @visits.size,
+pub fn History.earlier(self, finding: Finding, accepted: AcceptedFix?) -> Earlier {
+  if accepted is some(fix) and finding.counted_at < @visits.size {
+    return Earlier { line: finding.line, fix: :settled(fix) }
   }
+
+  open_through = if @being_corrected is some(visit) { finding.open_through(visit) } else { none }
+  Earlier { line: finding.line, fix: :unsettled(accepted, open_through) }
 }
 
 // The latest day that a visit, a fix, a decision, an extension or a withdrawal has.
@@ -266,8 +279,8 @@ pub spec fn History.gives_earlier(
 ) -> Bool {
   opaque
 
-  finding.fix_sent_on(factory) returns _
-    and earlier == @earlier(finding, finding.fix_sent_on(factory))
+  finding.accepted_fix(factory) returns _
+    and earlier == @earlier(finding, finding.accepted_fix(factory))
 }
 
 // Each finding is a line of the latest visit that counted it. None is missing, or listed twice.

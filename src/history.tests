@@ -21,10 +21,10 @@ type Answer = ignored | sent | returned | accepted
 data Turn { seen: Severity?, answer: Answer }
 
 data OpenFinding { visit: Int, is_major: Bool, repeat_of: Int?, last_seen_on: Int }
-data AcceptedFix { visit: Int, day: Int, visits_since: Int = 0 }
+data LatestFix { visit: Int, day: Int, visits_since: Int = 0 }
 
 // One topic. Days are counted from the start of the scene.
-data Model { open: OpenFinding? = none, fix: AcceptedFix? = none }
+data Model { open: OpenFinding? = none, fix: LatestFix? = none }
 
 // Returns the topic's points at this visit.
 fn Model.visit(edit self, number: Int, day: Int, seen: Severity?) -> Int {
@@ -46,7 +46,7 @@ fn Model.visit(edit self, number: Int, day: Int, seen: Severity?) -> Int {
 
 fn Model.accept(edit self, day: Int) {
   closed = @open.take() else panic("only an open finding has a fix")
-  @fix = AcceptedFix { visit: closed.visit, day }
+  @fix = LatestFix { visit: closed.visit, day }
 }
 
 fn answer(

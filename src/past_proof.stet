@@ -1,6 +1,6 @@
 // Proves that `History.past` is a true summary of a factory's saved rows. None of this is ever run.
 import time { Date }
-import ../share/scoring { Earlier, Line, Past, VisitNumber }
+import ../share/scoring { Earlier, Line, Past, VisitNumber, accepted_fix_of }
 import ./history { Finding, History }
 import ./records { Factory, Visit }
 import ./state { FixKey, State, VisitKey }
@@ -26,13 +26,13 @@ pub spec fn sums_up(past: Past, db: State, factory_id: Text, number: VisitNumber
 spec fn is_as_saved(earlier: Earlier, db: State, factory_id: Text, number: VisitNumber) -> Bool {
   earlier.line.raised_at < number
     and has_days_of_fix(earlier, db, factory_id)
-    and if earlier.is_settled {
-      earlier.fixed_on is not none and not db.lines(factory_id, number - 1).has(earlier.line)
-    } else {
-      db.lines(factory_id, number - 1).has(earlier.line) and every day: Date {
-        (earlier.open_through is some(through) and day <= through)
-          == db.stays_open((factory_id, number), day, earlier.line)
-      }
+    and match earlier.fix {
+      :settled(_) => not db.lines(factory_id, number - 1).has(earlier.line)
+      :unsettled(_, open_through) => db.lines(factory_id, number - 1).has(earlier.line)
+        and every day: Date {
+          (open_through is some(through) and day <= through)
+            == db.stays_open((factory_id, number), day, earlier.line)
+        }
     }
 }
 
@@ -41,7 +41,8 @@ spec fn has_days_of_fix(earlier: Earlier, db: State, factory_id: Text) -> Bool {
     every since: Date? {
       db.has_accepted_fix(factory_id, earlier.line.raised_at, earlier.line.topic, day, since)
         == (scoring.was_made_by(earlier, day)
-          and (since is not some(start) or (earlier.fixed_on is some(fixed) and start <= fixed)))
+          and (since is not some(start)
+            or (accepted_fix_of(earlier) is some(fix) and start <= fix.accepted_on)))
     }
   }
 }
@@ -57,8 +58,8 @@ proof fn days_of_fix_are_right(
   require db.is_sound(),
     db.factory(factory_id) == factory,
     finding.has_attempts_from(db, factory_id)
-  require earlier.line == finding.line, earlier.fixed_on == finding.fixed_on()
-  require earlier.sent_on == finding.fix_sent_on(factory)
+  require earlier.line == finding.line, finding.accepted_fix(factory) returns _
+  require accepted_fix_of(earlier) == finding.accepted_fix(factory)
   claim has_days_of_fix(earlier, db, factory_id)
   claim finding.acceptance()
     == db.acceptance(factory_id, finding.line.raised_at, finding.line.topic)
@@ -74,15 +75,15 @@ proof fn days_of_fix_are_right(
   }
 
   latest: FixKey = (factory_id, raised_at, topic, finding.attempts.size)
-  prove if earlier.fixed_on is not none { db.sent_on(latest) == earlier.sent_on }
-  prove if earlier.fixed_on is not none {
+  prove if accepted_fix_of(earlier) is some(fix) { db.sent_on(latest) == fix.sent_on }
+  prove if accepted_fix_of(earlier) is not none {
     db.accepted_fix(factory_id, raised_at, finding.line.topic) == latest
   }
 
   prove every day: Date {
     every since: Date? {
       db.was_fixed(factory_id, raised_at, finding.line.topic, day, since)
-        == state.accepts(finding.acceptance(), earlier.sent_on, day, since)
+        == state.accepts(finding.acceptance(), accepted_fix_of(earlier)?.sent_on, day, since)
     }
   } by {
     unfold State.was_fixed
@@ -131,7 +132,7 @@ proof fn finding_is_as_saved(
 
   if finding.counted_at < last {
     prove not state.counts(db.lines(factory_id, finding.counted_at + 1), finding.line)
-    prove earlier.fixed_on is not none
+    prove accepted_fix_of(earlier) is not none
   } else if so_far.being_corrected is some(saved) {
     prove state.counts(saved.lines, finding.line) == saved.lines.any(
       it => it.raised_at == finding.line.raised_at and it.topic == finding.line.topic

@@ -86,9 +86,10 @@ pub fn accepts(decision: Review?, sent_on: Date?, day: Date, since: Date?) -> Bo
     and (since is not some(start) or start <= review.day)
 }
 
+// The checks' own version of `Fix.sent_on`. It's none where that would panic.
 pub fn State.sent_on(self, key: FixKey) -> Date? {
   fix = try @fix(key)
-  if @factory(key.0) is some(factory) { fix.known_day(factory) } else { fix.day }
+  if fix.day is none { @factory(key.0)?.day_by_clock(fix.sent_at) } else { fix.day }
 }
 
 // What stays true of a fix once a visit on `day` has counted it as made. An older fix has no day

@@ -34,7 +34,7 @@ pub fn Factory.today(self, now: Moment) -> Date {
 }
 
 // None if its time zone is unknown.
-fn Factory.day_by_clock(self, at: Moment) -> Date? {
+pub fn Factory.day_by_clock(self, at: Moment) -> Date? {
   claim never panics
 
   tzdata.load(@details.time_zone else "UTC")?.to_local(at).date
@@ -74,12 +74,7 @@ pub data Fix {
 }
 
 pub fn Fix.sent_on(self, factory: Factory) -> Date {
-  @known_day(factory) else panic(zone_was_checked)
-}
-
-// The same for proofs, which need it not to panic. It's none if it goes by an unknown time zone.
-pub fn Fix.known_day(self, factory: Factory) -> Date? {
-  if @day is none { factory.day_by_clock(@sent_at) } else { @day }
+  @day else factory.day_by_clock(@sent_at) else panic(zone_was_checked)
 }
 
 pub type Verdict = accepted | returned

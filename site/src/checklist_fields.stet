@@ -70,24 +70,23 @@ pub view ChecklistFields(edit draft: Draft<Checklist>, sheet: VisitForm, childre
 // shows.
 fn warning(past: Past, topic: Topic, day: Date, line: Line?) -> Text? {
   if past.open_finding(topic, day) is some(open) and line is some(counted) {
-    if open.fixed_on is some(fixed) {
-      if fixed <= day {
+    if open.fix.accepted() is some(fix) {
+      if fix.accepted_on <= day {
         return "Still open at this visit, which was saved before its fix was accepted. It counts once."
       }
 
-      return "Still open on this day, since its fix was accepted on {locale.date(fixed)}. It counts once."
+      return "Still open on this day, since its fix was accepted on {locale.date(fix.accepted_on)}. It counts once."
     }
 
     return "Still open from visit {open.line.raised_at}, and rated {counted.rating().name}. It counts once."
   }
 
-  watched = try past.watched_finding(topic, day)
-  fixed = try watched.fixed_on
-  if day < fixed and watched.sent_on is some(sent) {
-    return "Counts as fixed, since its fix was sent on {locale.date(sent)} and has been accepted. A finding here would be a repeat."
+  fix = try past.watched_finding(topic, day)?.fix.accepted()
+  if day < fix.accepted_on {
+    return "Counts as fixed, since its fix was sent on {locale.date(fix.sent_on)} and has been accepted. A finding here would be a repeat."
   }
 
-  "Fixed on {locale.date(fixed)}. A finding here would be a repeat."
+  "Fixed on {locale.date(fix.accepted_on)}. A finding here would be a repeat."
 }
 
 // Such a finding is called major, but the button that agrees with that is Minor.
