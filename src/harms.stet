@@ -85,7 +85,7 @@ pub proof fn no_problem_is_saved_as_fixed(db: State, key: VisitKey, visit: Visit
   earlier_fixes_were_returned(db, fix)
   prove every line in visit.lines {
     if line.raised_at == fix.1 and line.topic.name == fix.2 {
-      not db.was_fixed(key.0, line.raised_at, line.topic, visit.day)
+      not db.finds_fix_made_by(key.0, line.raised_at, line.topic, visit.day)
     }
   }
 }

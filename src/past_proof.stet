@@ -39,7 +39,7 @@ spec fn is_as_saved(earlier: Earlier, db: State, factory_id: Text, number: Visit
 spec fn has_days_of_fix(earlier: Earlier, db: State, factory_id: Text) -> Bool {
   every day: Date {
     every since: Date? {
-      db.has_accepted_fix(factory_id, earlier.line.raised_at, earlier.line.topic, day, since)
+      db.has_fix_made_by(factory_id, earlier.line.raised_at, earlier.line.topic, day, since)
         == (scoring.was_made_by(earlier, day)
           and (since is not some(start)
             or (accepted_fix_of(earlier) is some(fix) and start <= fix.accepted_on)))
@@ -82,11 +82,11 @@ proof fn days_of_fix_are_right(
 
   prove every day: Date {
     every since: Date? {
-      db.was_fixed(factory_id, raised_at, finding.line.topic, day, since)
-        == state.accepts(finding.acceptance(), accepted_fix_of(earlier)?.sent_on, day, since)
+      db.finds_fix_made_by(factory_id, raised_at, finding.line.topic, day, since)
+        == state.counts_as_made(finding.acceptance(), accepted_fix_of(earlier)?.sent_on, day, since)
     }
   } by {
-    unfold State.was_fixed
+    unfold State.finds_fix_made_by
   }
 }
 

@@ -24,7 +24,7 @@ pub fn State.lines(self, factory_id: Str, number: Int) -> List<Line> {
   @visit(factory_id, number)?.lines else []
 }
 
-// The fix that closed a finding, if one has.
+// The key of the fix that closed a finding, if one has.
 pub fn State.accepted_fix(self, factory_id: Str, raised_at: VisitNumber, topic: Topic) -> FixKey? {
   claim never panics
   claim if result is some(key) {
@@ -61,8 +61,11 @@ pub fn State.acceptance(self, factory_id: Str, raised_at: VisitNumber, topic: To
   @review(try @accepted_fix(factory_id, raised_at, topic))
 }
 
-// Whether a fix for this finding counts as made by `day`, and wasn't accepted before `since`.
-pub fn State.was_fixed(
+// ## Whether a fix counts as made
+// share/made_fixes.stet explains the rule. Nothing here may call it.
+
+// Works out `has_fix_made_by`, which only a proof can use.
+pub fn State.finds_fix_made_by(
   self,
   factory_id: Str,
   raised_at: VisitNumber,
@@ -72,14 +75,14 @@ pub fn State.was_fixed(
 ) -> Bool {
   claim never panics
   claim if @is_sound() {
-    result == @has_accepted_fix(factory_id, raised_at, topic, day, since)
+    result == @has_fix_made_by(factory_id, raised_at, topic, day, since)
   }
 
   @accepted_fix(factory_id, raised_at, topic) is some(key)
-    and accepts(@review(key), @sent_on(key), day, since)
+    and counts_as_made(@review(key), @sent_on(key), day, since)
 }
 
-pub fn accepts(decision: Review?, sent_on: Date?, day: Date, since: Date?) -> Bool {
+pub fn counts_as_made(decision: Review?, sent_on: Date?, day: Date, since: Date?) -> Bool {
   decision is some(review)
     and review.verdict == :accepted
     and (review.day <= day or (sent_on is some(sent) and sent < day))
@@ -92,9 +95,8 @@ pub fn State.sent_on(self, key: FixKey) -> Date? {
   if fix.day is none { @factory(key.0)?.day_by_clock(fix.sent_at) } else { fix.day }
 }
 
-// What stays true of a fix once a visit on `day` has counted it as made. An older fix has no day
-// saved, and a new time zone can move that.
-pub fn State.may_have_been_made_by(self, key: FixKey, day: Date) -> Bool {
+// `has_fix_made_by_or_undated` says why a fix with no day saved passes.
+pub fn State.is_made_by_or_undated(self, key: FixKey, day: Date) -> Bool {
   @review(key) is some(review)
     and review.verdict == :accepted
     and (review.day <= day or @fix(key)?.day is not some(sent) or sent < day)
@@ -126,7 +128,7 @@ pub fn State.has_fair_repeats(self, key: VisitKey, visit: Visit) -> Bool {
   visit.lines.all(line => {
     earlier = line.repeat_of else return true
     @accepted_fix(key.0, earlier, line.topic) is some(fix)
-      and @may_have_been_made_by(fix, visit.day)
+      and @is_made_by_or_undated(fix, visit.day)
   })
 }
 
@@ -143,11 +145,11 @@ pub fn State.is_marked_if_due(self, key: VisitKey, day: Date, line: Line) -> Boo
   (factory_id, number) = key
   since: Date? = @visit(factory_id, number - 2)?.day
   if line.repeat_of is some(earlier) {
-    return earlier < number and @was_fixed(factory_id, earlier, line.topic, day, since)
+    return earlier < number and @finds_fix_made_by(factory_id, earlier, line.topic, day, since)
   }
 
   for earlier in 0..number {
-    if @was_fixed(factory_id, earlier, line.topic, day, since) { return false }
+    if @finds_fix_made_by(factory_id, earlier, line.topic, day, since) { return false }
   }
 
   true
@@ -162,7 +164,7 @@ pub fn State.counts_open_once(self, key: VisitKey, visit: Visit) -> Bool {
   last_lines = @lines(factory_id, number - 1)
   carries_what_is_open = last_lines.all(line => {
     is_open = @stays_open(key, visit.day, line)
-      or not @was_fixed(factory_id, line.raised_at, line.topic, visit.day)
+      or not @finds_fix_made_by(factory_id, line.raised_at, line.topic, visit.day)
     counts(visit.lines, line) == is_open
   })
 

@@ -154,7 +154,7 @@ proof fn line_passes(db: State, key: VisitKey, visit: Visit, line: Line) {
   }
 
   claim if line.repeat_of is some(number) {
-    db.may_have_had_fix(key.0, number, line.topic, visit.day)
+    db.has_fix_made_by_or_undated(key.0, number, line.topic, visit.day)
   }
 
   state.saved_visit_is_sound(db, key.0, key.1 - 1)
@@ -204,7 +204,7 @@ proof fn due_lines_mark_repeats(db: State, key: VisitKey, visit: Visit) {
   prove every line in visit.lines {
     (if line.raised_at == key.1 { db.is_right_repeat(key, visit.day, line) })
       and if line.repeat_of is some(number) {
-        db.may_have_had_fix(key.0, number, line.topic, visit.day)
+        db.has_fix_made_by_or_undated(key.0, number, line.topic, visit.day)
       }
   } by {
     line_passes(db, key, visit, line)

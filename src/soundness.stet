@@ -25,16 +25,19 @@ pub spec fn State.is_sound_visit(self, key: VisitKey, visit: Visit) -> Bool {
       line.raised_at == key.1 or counts(@lines(key.0, key.1 - 1), line)
     })
     and (every line in @lines(key.0, key.1 - 1) {
-      counts(visit.lines, line) or @may_have_had_fix(key.0, line.raised_at, line.topic, visit.day)
+      counts(visit.lines, line)
+        or @has_fix_made_by_or_undated(key.0, line.raised_at, line.topic, visit.day)
     })
     and every line in visit.lines {
       if line.repeat_of is some(earlier) {
-        earlier < line.raised_at and @may_have_had_fix(key.0, earlier, line.topic, visit.day)
+        earlier < line.raised_at
+          and @has_fix_made_by_or_undated(key.0, earlier, line.topic, visit.day)
       }
     }
 }
 
-pub spec fn State.has_accepted_fix(
+// A fix for this finding counts as made by `day`, and wasn't accepted before `since`.
+pub spec fn State.has_fix_made_by(
   self,
   factory_id: Str,
   raised_at: VisitNumber,
@@ -45,7 +48,7 @@ pub spec fn State.has_accepted_fix(
   opaque
 
   any attempt: Size {
-    accepts(
+    counts_as_made(
       @review((factory_id, raised_at, topic.name, attempt)),
       @sent_on((factory_id, raised_at, topic.name, attempt)),
       day,
@@ -54,7 +57,9 @@ pub spec fn State.has_accepted_fix(
   }
 }
 
-pub spec fn State.may_have_had_fix(
+// This is weaker than `has_fix_made_by`: an accepted fix with no day saved passes, whenever it was
+// sent. A new time zone can move such a fix's day, so only this stays true of a saved visit.
+pub spec fn State.has_fix_made_by_or_undated(
   self,
   factory_id: Str,
   raised_at: VisitNumber,
@@ -62,7 +67,7 @@ pub spec fn State.may_have_had_fix(
   day: Date,
 ) -> Bool {
   any attempt: Size {
-    @may_have_been_made_by((factory_id, raised_at, topic.name, attempt), day)
+    @is_made_by_or_undated((factory_id, raised_at, topic.name, attempt), day)
   }
 }
 
@@ -75,7 +80,7 @@ pub spec fn State.is_watched(
   raised_at: VisitNumber,
 ) -> Bool {
   raised_at < key.1
-    and @has_accepted_fix(key.0, raised_at, topic, day, @visit(key.0, key.1 - 2)?.day)
+    and @has_fix_made_by(key.0, raised_at, topic, day, @visit(key.0, key.1 - 2)?.day)
 }
 
 pub spec fn State.is_right_repeat(self, key: VisitKey, day: Date, line: Line) -> Bool {
@@ -87,7 +92,7 @@ pub spec fn State.is_right_repeat(self, key: VisitKey, day: Date, line: Line) ->
 }
 
 pub spec fn State.is_open_at(self, key: VisitKey, day: Date, line: Line) -> Bool {
-  @stays_open(key, day, line) or not @has_accepted_fix(key.0, line.raised_at, line.topic, day, none)
+  @stays_open(key, day, line) or not @has_fix_made_by(key.0, line.raised_at, line.topic, day, none)
 }
 
 // These two say what `marks_due_repeats` and `counts_open_once` answer. Those may load a time zone,
@@ -172,7 +177,7 @@ pub proof fn rightly_scored_is_sound(db: State, key: VisitKey, visit: Visit) {
   claim db.is_sound_visit(key, visit)
 
   unfold State.is_sound_visit
-  unfold State.has_accepted_fix
+  unfold State.has_fix_made_by
   if key.1 > 0 {
     saved_visit_is_sound(db, key.0, key.1 - 1)
     lines_come_from_where_they_say(db, key.0, key.1 - 1)
