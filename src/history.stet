@@ -280,7 +280,7 @@ pub spec fn History.gives_earlier(
   opaque
 
   finding.accepted_fix(factory) returns _
-    and earlier == @earlier(finding, finding.accepted_fix(factory))
+    and if finding.accepted_fix(factory) returns accepted { earlier == @earlier(finding, accepted) }
 }
 
 // Each finding is a line of the latest visit that counted it. None is missing, or listed twice.
