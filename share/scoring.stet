@@ -26,14 +26,7 @@ pub fn Line.points(self) -> Size { @rating().points }
 pub data Earlier { line: Line, fix: FixState }
 
 // All that a visit's score depends on. Both lists have the oldest first.
-pub data Past {
-  visit_days: List<Date> = [],
-  findings: List<Earlier> = [],
-
-  // For a correction, when its visit was first saved. A withdrawn visit's number is used again, and
-  // this tells the two apart.
-  recorded_at: Moment? = none,
-}
+pub data Past { visit_days: List<Date> = [], findings: List<Earlier> = [] }
 
 pub fn Past.next_number(self) -> VisitNumber { @visit_days.size + 1 }
 

@@ -17,7 +17,7 @@ import ./helpers {
 import ./main { play }
 import ./people
 import ./records { Details }
-import ./reports
+import ./reports { Correctable }
 
 // This fails if one factory can see or change another's rows, or use what's only for auditors. It
 // finds each export by itself.
@@ -147,9 +147,11 @@ fn pry_into(outsiders: [TestClient], standing: Standing) {
     _ = outsider.post_call(Server.findings.send_fix(Seen.of(standing), "Done.", no_photos))
     seen = Seen.of(Extendable { standing, deadline: day("2027-05-02") })
     _ = outsider.post_call(Server.extensions.extend(seen, day("2027-06-30"), "It takes time."))
-    past = Seen.of(Past { recorded_at: standing.recorded_at })
+    visit = Seen.of(Correctable { past: Past {}, recorded_at: standing.recorded_at })
     clean = Checklist { day: day("2027-02-01"), checks: [] }
-    _ = outsider.post_call(Server.reports.correct(standing.factory_id, past, Edit.of(clean, clean)))
+    _ = outsider.post_call(
+      Server.reports.correct(standing.factory_id, visit, Edit.of(clean, clean))
+    )
   }
 }
 

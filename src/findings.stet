@@ -8,6 +8,7 @@ import ../share/checklist { Note }
 import ../share/deadlines { Deadline }
 import ../share/scoring { Line, VisitNumber }
 import ../share/topics { Topic }
+import ../share/visit_stamps { VisitStamp }
 import ./access { Viewer }
 import ./fix_alerts { FixId }
 import ./history { Finding, History, Status }
@@ -21,7 +22,7 @@ import ./story { Event }
 pub data Standing {
   factory_id: Text,
   line: Line,
-  recorded_at: Moment?,  // A withdrawn visit's number is used again, and this tells the two apart.
+  recorded_at: VisitStamp,  // so that a stale screen can't answer the next visit's finding
   note: Text,
   status: Status,
   fixes_sent: Size,

@@ -23,7 +23,7 @@ import ./findings { Photos, Standing }
 import ./overview { Schedule }
 import ./people
 import ./records { Details, Verdict }
-import ./reports { CorrectionForm, Report }
+import ./reports { Correctable, CorrectionForm, Report }
 import ./reset
 import ./roles { Role }
 import ./visits
@@ -203,10 +203,12 @@ pub fn correcting(
   number: Int,
   change: fn(edit Checklist),
 ) -> ExportCall<Checklist> {
-  CorrectionForm { form, saved } = auditor.send(Server.reports.correction_form(factory_id, number))
+  CorrectionForm { form, saved, recorded_at } =
+    auditor.send(Server.reports.correction_form(factory_id, number))
   var corrected = copy saved
   change(edit corrected)
-  Server.reports.correct(factory_id, Seen.of(form.past), Edit.of(saved, corrected))
+  seen = Seen.of(Correctable { past: form.past, recorded_at })
+  Server.reports.correct(factory_id, seen, Edit.of(saved, corrected))
 }
 
 // Changes just the parts that are given. `found` takes the place of all that the visit had found.

@@ -7,6 +7,7 @@ import ../share/ratings { Rating }
 import ../share/schedule
 import ../share/scoring { Earlier, Line, Past, VisitNumber }
 import ../share/topics { Topic }
+import ../share/visit_stamps { VisitStamp }
 import ./access { Attempt, Viewer }
 import ./records { Extension, Factory, Review, Visit, Withdrawal }
 import ./state { State }
@@ -15,8 +16,8 @@ pub data Finding {
   line: Line,               // how it counted at its latest visit
   counted_at: VisitNumber,  // which visit that was
   raised_on: Date,
-  raised_as: Rating,     // Its deadline goes by this, whatever a later visit rates it.
-  recorded_at: Moment?,  // when the visit that raised it was first saved
+  raised_as: Rating,        // Its deadline goes by this, whatever a later visit rates it.
+  recorded_at: VisitStamp,  // of the visit that raised it
   first_note: Text,
   note: Text,  // what the auditor wrote when they last saw it
   attempts: List<Attempt> = [],
@@ -192,7 +193,6 @@ pub fn History.past(self, factory: Factory) -> Past {
   Past {
     visit_days: @visits.map(visit => visit.day),
     findings: @findings.map(it => @earlier(it, it.accepted_fix(factory))),
-    recorded_at: @being_corrected?.recorded_at,
   }
 }
 

@@ -53,7 +53,9 @@ pub data Visit {
   observations: List<Observation>,
   lines: List<Line>,
   corrected_by: Text? = none,
-  recorded_at: Moment? = none,  // when it was first saved, which older rows don't say
+
+  // When it was first saved, which older rows don't say. This is also its VisitStamp.
+  recorded_at: Moment? = none,
 }
 
 pub fn Visit.observation(self, topic: Topic) -> Observation? {

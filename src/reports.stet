@@ -6,6 +6,7 @@ import server/private_rows { Private }
 import ../share/checklist { Check, Checklist }
 import ../share/scoring { Line, Past, VisitNumber }
 import ../share/topics { Topic }
+import ../share/visit_stamps { VisitStamp }
 import ./access { Viewer }
 import ./account
 import ./history
@@ -111,7 +112,10 @@ fn checklist_of(visit: Visit) -> Checklist {
   Checklist { day: visit.day, summary: visit.summary, checks }
 }
 
-pub data CorrectionForm { form: VisitForm, saved: Checklist }
+pub data CorrectionForm { form: VisitForm, saved: Checklist, recorded_at: VisitStamp }
+
+// All that a correction goes by. The stamp keeps it out of a visit that has replaced its own.
+pub data Correctable { past: Past, recorded_at: VisitStamp }
 
 export query correction_form(
   staff: Staff,
@@ -121,9 +125,9 @@ export query correction_form(
   number: VisitNumber,
 ) -> CorrectionForm {
   viewer = access.viewer(db, User.of_staff(staff), factory_id)
-  saved = checklist_of(visit_to_change(db, viewer, number))
+  visit = visit_to_change(db, viewer, number)
   form = VisitForm(viewer.factory(db), now, history.load_without_latest(db, viewer))
-  CorrectionForm { form, saved }
+  CorrectionForm { form, saved: checklist_of(visit), recorded_at: visit.recorded_at }
 }
 
 export mutation correct(
@@ -131,13 +135,13 @@ export mutation correct(
   edit db: State,
   edit tx: Tx,
   factory_id: Text,
-  seen: Seen<Past>,
+  seen: Seen<Correctable>,
   change: Edit<Checklist>,
 ) -> Checklist {
   // A visit that changes keeps who recorded it and when, says who corrected it, and has what they
   // entered.
-  claim if succeeds and db.visit(factory_id, seen.value.next_number()) is some(visit) {
-    (old db).visit(factory_id, seen.value.next_number()) is some(saved)
+  claim if succeeds and db.visit(factory_id, seen.value.past.next_number()) is some(visit) {
+    (old db).visit(factory_id, seen.value.past.next_number()) is some(saved)
       and (visit == saved
         or (visit.auditor_id == saved.auditor_id
           and visit.recorded_at == saved.recorded_at
@@ -146,11 +150,12 @@ export mutation correct(
   }
 
   viewer = access.viewer(db, User.of_staff(staff), factory_id)
-  number = seen.value.next_number()
+  number = seen.value.past.next_number()
   saved = visit_to_change(db, viewer, number)
   (factory, so_far) = (viewer.factory(db), history.load_without_latest(db, viewer))
   past = so_far.past(factory)
-  seen.check_unchanged(past, message: visits.past_has_changed)
+  current = Correctable { past, recorded_at: saved.recorded_at }
+  seen.check_unchanged(current, message: visits.past_has_changed)
 
   today = factory.today(tx.now)
   var visit = visits.scored_visit(change.over(checklist_of(saved)), past, today, saved.auditor_id)

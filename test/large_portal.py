@@ -90,7 +90,8 @@ def check_largest_correction(auditor, factory_id):
     saved = opened["saved"]
     corrected = {**saved, "summary": note, "checks": [{**check, "note": note} for check in saved["checks"]]}
     change = {"was": saved, "now": corrected}
-    auditor.call("reports/correct", factory_id=factory_id, seen=opened["form"]["past"], change=change)
+    seen = {"past": opened["form"]["past"], "recorded_at": opened["recorded_at"]}
+    auditor.call("reports/correct", factory_id=factory_id, seen=seen, change=change)
     report = auditor.call("reports/one", factory_id=factory_id, number=len(VISIT_DAYS))
     assert [seen["note"] for seen in report["observations"]] == [note] * len(TOPICS)
 

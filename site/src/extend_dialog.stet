@@ -17,6 +17,7 @@ pub view ExtendButton(standing: Standing, deadline: Date, today: Date) {
   if @is_open {
     <Dialog aria-label="More time" on.close={@is_open = false}>
       <h2>"Extend the deadline"</h2>
+      // The key is the visit's stamp, so the form starts afresh if that visit is replaced.
       <form
         key={standing.recorded_at}
         on.submit={

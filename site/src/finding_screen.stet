@@ -4,6 +4,7 @@ import icons { Icon }
 import locale
 import ../../share/scoring { Line, VisitNumber }
 import ../../share/topics { Topic }
+import ../../share/visit_stamps
 import ../../src/findings { FindingPage, Precedent, Standing }
 import ../../src/story { Event, Happening }
 import ./answer_forms { FixForm, ReviewForm }
@@ -55,12 +56,14 @@ view FindingScreen(
 
 view NextStep(finding: FindingPage) {
   live decision = calls.deciding_on(finding.standing)
-  live visit = finding.standing.recorded_at
+
+  // With this key, what was typed about a withdrawn finding stays out of the next visit's.
+  live stamp = finding.standing.recorded_at
 
   match finding.standing.status {
-    :needs_fix | :returned if finding.may_fix => <FixForm key={@visit} seen={@decision.seen}/>
+    :needs_fix | :returned if finding.may_fix => <FixForm key={@stamp} seen={@decision.seen}/>
     :needs_fix | :returned => <p class="alert">"Waiting for the factory to describe a fix."</p>
-    :in_review if finding.review_refusal is none => <ReviewForm key={@visit} seen={@decision.seen}/>
+    :in_review if finding.review_refusal is none => <ReviewForm key={@stamp} seen={@decision.seen}/>
     :in_review if finding.may_fix => <p class="alert">
       "Waiting for the auditor to review the fix."
     </p>
@@ -98,11 +101,12 @@ view EventItem(standing: Standing, happened: Event) {
   </li>
 }
 
-// The server ignores `v`. It keeps a browser from showing a withdrawn visit's photo in its place.
+// A browser goes on showing the picture that it has for an address, so this ends in the visit's
+// stamp. The server ignores that.
 fn photo_address(standing: Standing, attempt: Size, index: Size) -> Url {
   Standing { factory_id, line, recorded_at, .. } = standing
-  version = recorded_at?.ms() else 0
-  "/photos/{factory_id}/{line.raised_at}/{line.topic.name}/{attempt}/{index}?v={version}"
+  stamp = visit_stamps.as_number(recorded_at)
+  "/photos/{factory_id}/{line.raised_at}/{line.topic.name}/{attempt}/{index}?v={stamp}"
 }
 
 fn headline(what: Happening) -> Text {

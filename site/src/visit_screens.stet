@@ -8,7 +8,8 @@ import ../../share/checklist { Check, Checklist }
 import ../../share/schedule { VisitDay }
 import ../../share/scoring { VisitNumber }
 import ../../share/topics { Topic }
-import ../../src/reports
+import ../../share/visit_stamps
+import ../../src/reports { Correctable }
 import ../../src/visits
 import ./checklist_fields { ChecklistFields }
 import ./labels
@@ -64,28 +65,29 @@ view NewVisit(factory_id: Text) at "/factories/{factory_id}/new-visit" in Shell 
   </form>
 }
 
-const correction_of = "correction of "
-
 view CorrectVisit(
   factory_id: Text,
   number: VisitNumber,
 ) at "/factories/{factory_id}/visits/{number}/correct" in Shell {
   live correction = await Server.reports.correction_form(factory_id, number)
-  live decision = calls.deciding_on(@correction.form.past)
+  live decision = calls.deciding_on(Correctable {
+    past: @correction.form.past,
+    recorded_at: @correction.recorded_at,
+  })
+
   var draft = Draft.of(@correction.saved)
 
-  // A withdrawn visit's number and day may be used again, so a draft goes by when its visit was
-  // first saved. Only an older row doesn't say, and whatever replaces that one does.
-  live saved_ms = @correction.form.past.recorded_at?.ms() else 0
+  // The form and its draft go by this, so both start afresh if the visit is replaced.
+  live stamp = visit_stamps.as_number(@correction.recorded_at)
 
-  // The layout would otherwise list a withdrawn visit's draft as unsaved typing.
+  // The layout would otherwise list a withdrawn visit's draft as unsaved typing. Only earlier
+  // stamps go, since this tab may be behind another that has a draft for the next visit.
   task forget_withdrawn_drafts {
-    restart on @saved_ms
+    restart on @stamp
 
     for other in drafts.all {
-      other_ms = other.place.cut_text(correction_of).1?.to_int() else continue
       is_here = other.path == "/factories/{factory_id}/visits/{number}/correct"
-      if is_here and other_ms < @saved_ms { drafts.discard(other) }
+      if is_here and stamp_of(other) is some(theirs) and theirs < @stamp { drafts.discard(other) }
     }
   }
 
@@ -99,13 +101,13 @@ view CorrectVisit(
   <form
     class="full"
     edits={edit @draft}
-    key={@saved_ms}
+    key={@stamp}
     on.submit={
       await Server.reports.correct(factory_id, @decision.seen, form)
       router.push("/factories/{factory_id}/visits/{number}")
     }
   >
-    <drafts.Autosave name="{correction_of}{@saved_ms}"/>
+    <drafts.Autosave name="{correction_of}{@stamp}"/>
     <ChecklistFields draft={edit @draft} sheet={@correction.form}>
       <button class="primary">"Save the correction"</button>
       <button
@@ -120,6 +122,13 @@ view CorrectVisit(
     </ChecklistFields>
   </form>
 }
+
+// A correction's draft is named by this and its stamp. Drafts on people's devices have it already.
+const correction_of = "correction of "
+
+// Stet doesn't give a draft's name, so this relies on `place` ending in it, which isn't documented.
+// If that changed, a withdrawn visit's draft would stay listed, and src/reports.tests would fail.
+fn stamp_of(draft: drafts.Summary) -> Int? { draft.place.cut_text(correction_of).1?.to_int() }
 
 fn confirm_discard() -> Bool {
   await dialog.confirm(
