@@ -1,4 +1,8 @@
-// A visit's report, and putting right one that was entered wrongly.
+// A visit's report, and the steps that correcting and withdrawing it share. Those two are parts of
+// this module, which keeps their calls at /_calls/reports/.
+part corrections
+part withdrawals
+
 import calls { Edit, Seen }
 import time { Date }
 import server/backend { Now, Staff, Tx, User }
@@ -70,8 +74,10 @@ fn remedy(db: State, viewer: Viewer, user: User, number: VisitNumber) -> Remedy 
   if access.is_admin(user) { :withdraw_answered(fixes) } else { :ask_an_admin }
 }
 
+// ## For a correction or a withdrawal
+
 // A visit can't change once a later one rests on it.
-fn latest_visit(db: State, viewer: Viewer, number: VisitNumber) -> Visit {
+fn visit_if_latest(db: State, viewer: Viewer, number: VisitNumber) -> Visit {
   claim if succeeds {
     db.visit(viewer.factory_id(), number) == result
       and db.visit(viewer.factory_id(), number + 1) is none
@@ -85,14 +91,15 @@ fn latest_visit(db: State, viewer: Viewer, number: VisitNumber) -> Visit {
   visit
 }
 
-fn visit_to_change(db: State, viewer: Viewer, number: VisitNumber) -> Visit {
+// Once a finding that it raised has a fix, only `withdraw_answered` can change it.
+fn visit_if_latest_and_unanswered(db: State, viewer: Viewer, number: VisitNumber) -> Visit {
   claim if succeeds {
     db.visit(viewer.factory_id(), number) == result
       and db.visit(viewer.factory_id(), number + 1) is none
       and state.is_unanswered(db.fixes, viewer.factory_id(), number)
   }
 
-  visit = latest_visit(db, viewer, number)
+  visit = visit_if_latest(db, viewer, number)
   if fix_count(db, viewer, number) > 0 {
     fail calls.invalid(
       "The factory has answered this visit's findings, so it can't be corrected. An admin can withdraw it, with a reason."
@@ -100,76 +107,6 @@ fn visit_to_change(db: State, viewer: Viewer, number: VisitNumber) -> Visit {
   }
 
   visit
-}
-
-// What the auditor entered, with a row for every topic.
-fn checklist_of(visit: Visit) -> Checklist {
-  checks = Topic.all.map(topic => {
-    seen = visit.observation(topic)
-    Check { topic, severity: seen?.severity, note: seen?.note else "" }
-  })
-
-  Checklist { day: visit.day, summary: visit.summary, checks }
-}
-
-pub data CorrectionForm { form: VisitForm, saved: Checklist, recorded_at: VisitStamp }
-
-// All that a correction goes by. The stamp keeps it out of a visit that has replaced its own.
-pub data Correctable { past: Past, recorded_at: VisitStamp }
-
-export query correction_form(
-  staff: Staff,
-  db: State,
-  now: Now,
-  factory_id: Text,
-  number: VisitNumber,
-) -> CorrectionForm {
-  viewer = access.viewer(db, User.of_staff(staff), factory_id)
-  visit = visit_to_change(db, viewer, number)
-  form = VisitForm(viewer.factory(db), now, history.load_without_latest(db, viewer))
-  CorrectionForm { form, saved: checklist_of(visit), recorded_at: visit.recorded_at }
-}
-
-export mutation correct(
-  staff: Staff,
-  edit db: State,
-  edit tx: Tx,
-  factory_id: Text,
-  seen: Seen<Correctable>,
-  change: Edit<Checklist>,
-) -> Checklist {
-  // A visit that changes keeps who recorded it and when, says who corrected it, and has what they
-  // entered.
-  claim if succeeds and db.visit(factory_id, seen.value.past.next_number()) is some(visit) {
-    (old db).visit(factory_id, seen.value.past.next_number()) is some(saved)
-      and (visit == saved
-        or (visit.auditor_id == saved.auditor_id
-          and visit.recorded_at == saved.recorded_at
-          and visit.corrected_by == tx.user_id
-          and visits.is_as_entered(visit, change.over(checklist_of(saved)))))
-  }
-
-  viewer = access.viewer(db, User.of_staff(staff), factory_id)
-  number = seen.value.past.next_number()
-  saved = visit_to_change(db, viewer, number)
-  (factory, so_far) = (viewer.factory(db), history.load_without_latest(db, viewer))
-  past = so_far.past(factory)
-  current = Correctable { past, recorded_at: saved.recorded_at }
-  seen.check_unchanged(current, message: visits.past_has_changed)
-
-  today = factory.today(tx.now)
-  var visit = visits.scored_visit(change.over(checklist_of(saved)), past, today, saved.auditor_id)
-  if checklist_of(visit) != checklist_of(saved) {
-    visit.corrected_by = tx.user_id
-    visit.recorded_at = saved.recorded_at
-    key: VisitKey = (factory_id, number)
-    proof scoring_proof.scored_visit_passes(db, key, factory, so_far, past, visit)
-    visits.save(edit db, key, visit)
-    clear_removed_findings(edit db, key, visit.lines)
-    notices.tell_contacts(db, edit tx, factory_id, :visit_corrected)
-  }
-
-  checklist_of(visit)
 }
 
 // A later finding can have the same visit number and topic, and mustn't inherit any extensions or
@@ -188,80 +125,4 @@ fn clear_removed_findings(edit db: State, key: VisitKey, lines: [Line]) {
     _ = db.extensions.remove_range(:under((key.0, key.1, topic.name)))
     db.reminders.remove((key.0, key.1, topic.name))
   }
-}
-
-// For a visit that should never have been recorded, as when it's under the wrong factory.
-export mutation withdraw(staff: Staff, edit db: State, edit tx: Tx, seen: Seen<Report>) {
-  (user, factory_id, number) = (User.of_staff(staff), seen.value.factory_id, seen.value.number)
-  _ = visit_to_change(db, access.viewer(db, user, factory_id), number)
-  seen.check_unchanged(one(user, db, factory_id, number))
-  db.visits.remove((factory_id, number))
-  clear_removed_findings(edit db, (factory_id, number), [])
-  notices.tell_contacts(db, edit tx, factory_id, :visit_withdrawn)
-}
-
-// The same for one that has been answered. Its findings' fixes go too, and an entry says so. The
-// store frees their photos.
-export mutation withdraw_answered(
-  staff: Staff,
-  edit db: State,
-  edit tx: Tx,
-  seen: Seen<Report>,
-  reason: Reason,
-) {
-  spec withdrawn = (seen.value.factory_id, seen.value.number)
-
-  // The visit goes, with each fix and decision for the findings that it raised, and no other.
-  claim if succeeds {
-    db.visits.row(withdrawn) is none and db.visits.differs_only_at(old db.visits, withdrawn)
-  }
-
-  claim every key: FixKey {
-    if succeeds and (key.0, key.1) == withdrawn {
-      db.fixes.row(key) is none and db.reviews.row(key) is none
-    } else {
-      identical(db.fixes.row(key), (old db).fixes.row(key))
-        and identical(db.reviews.row(key), (old db).reviews.row(key))
-    }
-  }
-
-  // Only the entries gain any text, so no other table gets a copy of the reason.
-  claim identical(db.names, old db.names)
-    and identical(db.factories, old db.factories)
-    and identical(db.contacts, old db.contacts)
-
-  claim every key: ExtensionKey {
-    identical(db.extensions.row(key), (old db).extensions.row(key))
-      or (db.extensions.row(key) is none and (key.0, key.1) == withdrawn)
-  }
-
-  (user, factory_id, number) = (User.of_staff(staff), seen.value.factory_id, seen.value.number)
-  if not access.is_admin(user) {
-    fail calls.forbidden("Only an admin can withdraw a visit that has been answered.")
-  }
-
-  viewer = access.viewer(db, user, factory_id)
-  visit = latest_visit(db, viewer, number)
-  seen.check_unchanged(one(user, db, factory_id, number))
-  fixes_removed = fix_count(db, viewer, number)
-  if fixes_removed == 0 {
-    fail calls.invalid("This visit hasn't been answered, so withdraw it without a reason.")
-  }
-
-  entry = Withdrawal {
-    number,
-    visit_day: visit.day,
-    admin_id: tx.user_id,
-    day: viewer.factory(db).today(tx.now),
-    reason,
-    fixes_removed,
-  }
-
-  position = db.withdrawals.count_under(factory_id) + 1
-  db.withdrawals.insert((factory_id, position), Private(factory_id, entry))
-  db.visits.remove((factory_id, number))
-  _ = db.fixes.remove_range(:under((factory_id, number)))
-  _ = db.reviews.remove_range(:under((factory_id, number)))
-  clear_removed_findings(edit db, (factory_id, number), [])
-  notices.tell_contacts(db, edit tx, factory_id, :visit_withdrawn)
 }

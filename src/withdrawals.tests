@@ -1,4 +1,4 @@
-// Withdrawing a visit that has been answered. The figures were worked out by hand.
+// The figures were worked out by hand.
 import calls { Seen }
 import json
 import tasks
@@ -13,14 +13,48 @@ import ./factories { ListedWithdrawal }
 import ./findings
 import ./helpers {
   add_factory, ann, auditor, contact_at, correct_visit, decide_on, edit_factory, fix, invited,
-  mail_to, no_photos, one_photo, record_visit, report, scored, signed_in, standing_of, visited_kiln,
-  whole_schedule, withdraw_answered_visit, withdraw_visit, withdrawing, withdrawing_answered,
+  mail_to, mill_with_finding, no_photos, one_photo, record_visit, report, scored, signed_in,
+  standing_of, visited_kiln, whole_schedule, withdraw_answered_visit, withdraw_visit, withdrawing,
+  withdrawing_answered,
 }
 import ./main { play }
 import ./overview
 import ./reports
 
 with scenarios
+
+test "withdrawing a visit takes back all that it did" {
+  play(() => {
+    (auditor, ann, mill) = mill_with_finding()
+    record_visit(auditor, mill, "2027-03-01", [(:fire, :major), (:wages, :minor)])
+    withdraw_visit(auditor, mill, 2)
+    expect report(ann, mill, 1).is_latest
+    expect standing_of(ann, mill, 1, :fire).line.severity == :minor
+    expect standing_of(ann, mill, 2, :wages) fails e and e.kind is :not_found
+  })
+}
+
+test "if a visit is withdrawn as its finding is answered, just one of the two is saved" {
+  play(() => {
+    (auditor, ann, mill) = mill_with_finding()
+    seen = Seen.of(standing_of(ann, mill, 1, :fire))
+    requests = [
+      ann.new_call(Server.findings.send_fix(seen, "Done.", no_photos)),
+      auditor.new_call(withdrawing(auditor, mill, 1)),
+    ]
+
+    replies = simulate(only: [], () => tasks.map(requests, request => request.send()))
+    statuses = ann.send(Server.factories.one(mill)).open_findings.map(finding => finding.status)
+    if replies[0].status() == 200 {
+      expect replies[1].contains("has answered") and statuses == [:in_review]
+    } else {
+      expect replies[0].contains("can't find that finding")
+      expect replies[1].status() == 200 and statuses.is_empty()
+    }
+  })
+}
+
+// ## A visit that has been answered
 
 data Mistake { admin: TestClient, ines: TestClient, ann: TestClient, kiln: Text }
 

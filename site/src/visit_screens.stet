@@ -127,7 +127,8 @@ view CorrectVisit(
 const correction_of = "correction of "
 
 // Stet doesn't give a draft's name, so this relies on `place` ending in it, which isn't documented.
-// If that changed, a withdrawn visit's draft would stay listed, and src/reports.tests would fail.
+// If that changed, a withdrawn visit's draft would stay listed, and src/corrections.tests would
+// fail.
 fn stamp_of(draft: drafts.Summary) -> Int? { draft.place.cut_text(correction_of).1?.to_int() }
 
 fn confirm_discard() -> Bool {

@@ -1,11 +1,9 @@
 import tasks
 import test_tabs { BrowserTab, css }
 import server/scenarios { TestClient, move_clock, wait }
-import ./factories
-import ./findings
 import ./helpers {
-  auditor, correct_visit, correcting, decide_on, fix, fixing, invited, mill_with_finding, no_photos,
-  record_visit, report, scored, standing_of, visited_kiln, withdraw_visit, withdrawing,
+  auditor, correct_visit, correcting, decide_on, fix, fixing, invited, mill_with_finding,
+  record_visit, report, scored, visited_kiln, withdraw_visit, withdrawing,
 }
 import ./main { play }
 
@@ -126,17 +124,6 @@ test "a correction is stopped if the day of a visit with an open finding has mov
   })
 }
 
-test "withdrawing a visit takes back all that it did" {
-  play(() => {
-    (auditor, ann, mill) = mill_with_finding()
-    record_visit(auditor, mill, "2027-03-01", [(:fire, :major), (:wages, :minor)])
-    withdraw_visit(auditor, mill, 2)
-    expect report(ann, mill, 1).is_latest
-    expect standing_of(ann, mill, 1, :fire).line.severity == :minor
-    expect standing_of(ann, mill, 2, :wages) fails e and e.kind is :not_found
-  })
-}
-
 test "a visit is settled once it has been answered, or followed by another" {
   play(() => {
     (auditor, ann, mill) = mill_with_finding()
@@ -158,26 +145,6 @@ test "a visit is settled once it has been answered, or followed by another" {
       == if is_answered { :withdraw_answered(1) } else { :nothing }
     expect auditor.send(correction) fails e and e.message.contains(reason)
     expect auditor.send(withdrawal) fails e and e.message.contains(reason)
-  })
-}
-
-test "if a visit is withdrawn as its finding is answered, just one of the two is saved" {
-  play(() => {
-    (auditor, ann, mill) = mill_with_finding()
-    seen = Seen.of(standing_of(ann, mill, 1, :fire))
-    requests = [
-      ann.new_call(Server.findings.send_fix(seen, "Done.", no_photos)),
-      auditor.new_call(withdrawing(auditor, mill, 1)),
-    ]
-
-    replies = simulate(only: [], () => tasks.map(requests, request => request.send()))
-    statuses = ann.send(Server.factories.one(mill)).open_findings.map(finding => finding.status)
-    if replies[0].status() == 200 {
-      expect replies[1].contains("has answered") and statuses == [:in_review]
-    } else {
-      expect replies[0].contains("can't find that finding")
-      expect replies[1].status() == 200 and statuses.is_empty()
-    }
   })
 }
 
