@@ -19,7 +19,7 @@
 
 ### Repeats
 - A fix **counts as made** at a visit if it was accepted before that visit was first saved, and was either sent before the visit's day or accepted by that day. Otherwise its finding was still open there. So no new visit saves a problem as already fixed, if it was seen after the day that its fix was sent.
-- A correction leaves that as it was, unless it moves the visit. It then goes by the new day, and only takes in a fix that was accepted after the visit was first saved if the new day is after that acceptance.
+- A correction keeps open every finding that its visit counted, unless it moves the visit to a later day. Otherwise it goes by the corrected day, and takes in a fix that was accepted after the visit was first saved only if that day is after the acceptance.
 - A new finding is a repeat just when a fix on its topic, at that factory, counts as made and was accepted on or after the day of the visit before last. The finding's own age doesn't matter. So a topic is watched at the two visits after the day of the acceptance, and at any earlier one that counts the fix as made.
 - A repeat is rated one step above what the auditor chose, however often it has come back, so it always costs more points. A repeated major is *critical*, which an auditor can't choose by hand.
 

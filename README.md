@@ -1,100 +1,78 @@
 # The Finding That Came Back
 
-A portal for a traveling auditor and the factories that they visit. The auditor records findings against twelve fixed topics. Each factory answers its own with a description and photos, which the auditor is told of by mail, and accepts or returns. A problem that comes back after an accepted fix is rated a step higher. Every finding has a deadline, with reminders by mail, and one that's overdue brings the auditor back sooner. Each factory is shown when its next audit is due and why. NOTES.md has the rules.
+This is a portal for a traveling auditor and the factories that they visit. It makes a problem that comes back after being fixed count more heavily, and shows each factory when its next audit is due and why.
 
-## Starting it
-It's written in Stet, and needs Node 22.15 or later to develop. The tests also use Chromium and Python 3.
+At each visit, the auditor goes through twelve fixed topics, and records each problem as a minor or major **finding**. Someone at the factory, its **contact**, answers with a **fix**, which the auditor accepts or returns. A finding is **open** until a fix is accepted, and is **overdue** if it misses its deadline. If the problem comes back within two visits of its fix, it's a **repeat**, and is rated a step higher.
 
-    ADMIN_EMAIL=you@example.com ADMIN_PASSWORD='a long password' stet run --watch
+A minor finding is worth 1 point, a major one 3, and a repeated major one, which is called critical, 6. The next audit is due 52 weeks after a visit, less 2 weeks for each point. An overdue finding can bring it sooner. NOTES.md has all of the rules.
 
-Sign in at http://127.0.0.1:8081, and set your name under your account. Then add a factory, invite its contact, and record a visit. `stet run` prints each mail, with the contact's link, in place of sending it. To see a repeat today, date the first visit in the past, accept a fix, and record a second visit on the same topic.
+## Trying it
+The portal is written in Stet, and needs Node 22.15 or later to develop. Start it from this folder:
 
-    stet test --scripts    # the tests, and the scripts that run the built server
-    stet prove             # the claims
+    ADMIN_EMAIL=you@example.com ADMIN_PASSWORD='a long password' stet run
+
+That adds an **admin**, who is an auditor with a few more rights. Mail is printed in the terminal, and isn't sent.
+
+1. Open http://127.0.0.1:8080, and sign in with that address and password.
+2. Press **Add a factory**. Enter "Kiln" and "Porto, Portugal", leave the time zone blank, and press **Add**.
+3. Press **Invite a contact**. Enter "Ann" and "ann@example.com", and press **Invite**.
+4. Press **Record a visit**, and move its day back by one. Beside Fire safety, press **Major** and write "The east exit is blocked." Press **Save the visit**. The report shows **3 points**, and a wait of **46 weeks**.
+5. In a private window, open the link from Ann's invitation in the terminal. Choose a password, and sign in as ann@example.com. Open Fire safety, write "We cleared the exit.", and press **Send to the auditor**.
+6. Back in the first window, go to **Factories**, and open "Fire safety at Kiln" under Fixes to review. Press **Accept fix**, and then **Accept**.
+7. Go to Kiln, press **Record a visit**, and leave its day as it is. Beside Fire safety, press **Major** and write "The exit is blocked again." Press **Save the visit**. The finding is now a **Critical repeat**, so the report shows **6 points**, and a wait of **40 weeks**.
+
+## Working on it
+The server is in src/, the page is in site/, and the scoring that both use is in share/. AGENTS.md says where to start. The tests also use Chromium and Python 3.
+
+    stet test --scripts    # runs the tests, and the scripts that use the built server
+    stet prove             # checks the proofs
     stet accept            # records the saved types, after they change
 
-- share/ has the scoring, the deadlines and the schedule, which the server and the page both use. Start at share/scoring.stet.
-- src/ is the server. src/state.stet has the tables and their rules, and src/access.stet says who may see and do what. The longer proofs are in harms.stet, soundness.stet, past_proof.stet, scoring_proof.stet and privacy.stet, and none of those is run.
-- site/ is the page, which starts in site/src/app.stet.
+`stet run --watch` follows your edits, and serves the page on port 8081. Links in mail still say 8080, so change that as you open them.
 
-## What's proved
-The proofs say what can never be saved or shown. They rely on Stet's store and sign-in working as documented. That a fair request is accepted, and then really saved, is only tested. So is working out which day it is at a factory.
+## What's proved, and what's only tested
+A proved rule holds for every input, where a test only tries some. The proofs say what can never be saved or sent, so it's only tested that a fair request is accepted and really saved. They rely on Stet's storage and sign-in, and on data that this portal has kept from the start. Nothing about the page is proved, and nor is working out which day it is at a factory.
 
-**Visits and fixes.** Each save also checks these. They hold in a store that this app has kept since it was new, and nothing checks rows that were converted or put there some other way.
-- A new finding is a repeat just when a fix on its topic, at that factory, was accepted on or after the day of the visit before last, and was either accepted by the day of this visit or sent before it. It points to an earlier finding that had such a fix.
-- A new visit never counts a finding whose accepted fix was sent before the visit's day. So it never saves a problem as already fixed, if that was seen after the day that its fix was sent.
-- A finding with no accepted fix counts exactly once at every later visit. It makes no second finding, and doesn't become a repeat.
-- A visit counts every topic that the auditor saw a problem on. A new finding has the severity that they chose. An open one is raised just when they rate it major, and is never lowered.
-- Visits are in the order of their days, and none is saved for a day that hasn't come at its factory.
-- Only the latest visit is corrected or withdrawn. It can't be corrected once a finding that it raised has been answered.
-- A correction keeps the open findings that its visit carried over, unless it moves the visit to a later day.
-- A correction ignores a fix that was accepted after its visit was first saved, unless it moves the visit past the day of that acceptance. Which came first goes by the server's clock, unless the visit's score already shows that the fix did. This isn't proved for visits from before the app noted when each was saved.
-- A fix answers a finding that exists, and only once each earlier fix for it has been returned.
-- No fix or decision outlasts the visit that raised its finding, so a later visit with that number inherits none.
+**Repeats.** It's proved that a new finding is a repeat just when a fix on its topic, at that factory, was accepted on or after the day of the visit before last, and was either sent before this visit's day or accepted by it. A finding with no accepted fix counts exactly once at every later visit, and never becomes a repeat. No new visit saves a problem as already fixed if it was seen after the day that its fix was sent. Every problem that the auditor enters is counted, and an open one is never rated lower.
 
-**What's saved.** These cover the ways to save that the app has today. That a fix keeps its words and photos and has the right day is only tested, and so is a decision's note.
-- A visit has the day, summary and findings that its auditor entered. A corrected one keeps its auditor and when it was first saved, and says who corrected it.
-- A decision has the verdict that was given, its moment, and the factory's day.
-- An extension has the day and reason that were entered, for the finding that was named. That day is from the factory's today to 365 days ahead. That it's after the deadline, and that the finding is open, is only tested.
-- An extension changes none of a factory's other records, so it changes no points, and doesn't count as answering the finding.
-- An admin's withdrawal of an answered visit removes that visit, and the fixes and decisions of the findings that it raised. It leaves every other visit, fix and decision as it was. That the screens then show the factory as if the visit had never been recorded is only tested.
+**Points and deadlines.** The sums for the next audit and for a deadline are proved to follow NOTES.md. A repeat always costs more points, and a finding is never overdue while a fix that was sent in time waits for the auditor. It's only tested that the ratings are worth 1, 3 and 6 points, that each sum is given the right visit, findings, fixes and extensions, and that a late fix doesn't move the day that a finding became overdue.
 
-**Points and the next audit.** The sums are proved for any findings. That each screen gives them the right visit and the right overdue findings is only tested, as is that the ratings are worth 1, 3 and 6 points.
-- The points' day is 52 weeks after the latest visit, less two weeks for each of its points, but at least four weeks after it.
-- A repeat costs more points than a first finding of the same severity. It brings the points' day forward, unless that's already at four weeks.
-- A finding that's ignored keeps at least the points that it had. It can still cost less than a fix that doesn't last.
-- The audit is due on the earliest of the points' day and the days that overdue findings call for. A finding is given as a cause just when it set that earlier day.
-- Being overdue never puts an audit off, or brings it to less than 8 weeks after the latest visit.
-- No audit is due at a factory that's no longer audited.
+**Records.** It's proved that visits are in order and never in the future, and that a visit, a verdict or an extension of a deadline is saved as it was entered. Only the latest visit can be corrected, or **withdrawn** as a mistake, and it can't be corrected once one of its new findings has been answered. A correction doesn't take in a fix that was accepted after the visit was saved, unless it moves the visit past that acceptance. That goes by the server's clock, and isn't proved for old visits that don't say when they were saved. A fix or a decision is never changed, and only goes when an admin withdraws the visit that raised its finding. That always leaves an **entry** with the admin's reason, for auditors to read. It's only tested that a fix keeps its words, photos and day, that a decision's note and a withdrawal's reason are kept, and that only an open finding is extended, to a later day.
 
-**Deadlines.** The sums are proved for any fixes and extensions. That each finding's sum is given the right visit, rating, fixes and extensions is only tested.
-- A deadline is the latest of these: the usual 90, 30 or 14 days, each extension, and 14 days after the return of a first fix that was in time.
-- A finding is never overdue while a fix that was sent by the deadline waits for the auditor.
-- Otherwise it's overdue from the day after the deadline, or from the return of a fix that was in time, if that's later. That the return's day still stands once a late fix follows is only tested.
-- With no fix or extension, a finding becomes overdue between 15 and 91 days after its visit.
+**Who may change what.** It's proved that only an auditor edits a factory, says who belongs to it, changes its visits or extends its deadlines. Only its own contacts send its fixes, and only an auditor who didn't write a fix, and doesn't belong to that factory, accepts or returns it. Who may invite people or give them roles is only tested.
 
-**Mail about a fix.** That the mail outlasts a restart, reaches the right person and says the right things is only tested, and so is its passing to the admins.
-- Saving a fix asks for one mail, and names the auditor who recorded the visit that raised its finding. A fix that's refused asks for none.
-- The mail only goes to an auditor or an admin who isn't disabled.
-- Each try first checks that the fix is still waiting. Someone may still accept or return it while the mail is on its way.
-- Sending the mail, failing to, or passing it on changes none of a factory's records.
+**Privacy.** It's proved that no reply to a contact depends on another factory's records, on whether that factory exists, or on a withdrawal's entry. That leaves out people's names, who belongs where or is disabled, signing in, mail, how long a reply takes, the counter that a factory's id starts with, and a few lines that pass on requests for photos, fixes and contacts' names. It's only tested that an auditor's change never copies a secret, such as a withdrawal's reason, into a contact's own records. A test fails if a contact can make a call that has no such proof and isn't listed as left out.
 
-**Who may change what.** These go by each person's role. Who may invite people or give them a role is only tested.
-- Only an auditor adds or edits a factory, says who belongs to one, or records, corrects or withdraws a visit.
-- Only a factory's own contact sends a fix for it.
-- Only an auditor who didn't write a fix, and isn't that factory's contact, accepts or returns it.
-- Only an auditor extends a deadline, and in their own name. An extension is never changed, and is only removed once its finding has been.
-- No fix or decision is ever changed. One is only removed when an admin withdraws the visit that raised its finding, and that always leaves an entry.
-- A withdrawal's entry has the visit's day, the admin, the factory's day and how many fixes went. It's never changed or removed. That it has the reason as it was typed is only tested.
+**Mail.** It's proved that a saved fix queues one mail and a refused one none. That mail only goes to an auditor or an admin who isn't disabled, is only tried while the fix waits, and changes no records. What any mail says, that it reaches the right person, and that it outlasts restarts and outages are only tested.
 
-**Who may see what.** A factory's records are its details, visits, fixes, decisions, extensions, reminders and withdrawals' entries.
-- A factory's records are only opened for auditors and its own contacts. The exceptions are the checks at each save, and the jobs for reminders and for mail about a fix. What those jobs mail is only tested.
-- No reply or refusal to a contact depends on another factory's records, or on whether that factory exists. Nor does one depend on a withdrawal's entry, even at their own factory. That covers what their screens ask for, which photo they get, sending a fix, trying to decide on one, and changing their name.
+**Checked at every save, and not proved.** Only an auditor sets someone else's name, and a finding's reminders last just as long as it does. A removed finding leaves no extension behind.
 
-These two have limits:
-- They don't show that an auditor's change never copies such things into a contact's own records. That a withdrawal's reason stays out of those is only tested.
-- They don't cover people's names, who belongs where or is disabled, signing in, mail, how long a reply takes, or the counter that a factory's id starts with.
-- For photos, sending a fix and the names of a factory's contacts, a few lines that pass the request on are outside the proof.
-- New code could tell how many visits and entries a factory has, or which topics it has answered, had extended or been reminded of, without opening its records. So a test fails for any route that a contact can call, until src/privacy.stet has a proof for it or src/privacy.tests lists it as left out, with the reason.
+**The tests** run the real page against the real server, with stale screens, people acting at once, crashes and changes of time zone. They compare made-up histories of many months with a plain model of the rules. A script tries 200 factories with 2,400 overdue findings, the largest correction and fix, 365 extensions, and a withdrawal of 221 fixes.
 
-## What's only checked or tested
-- **Checked at every save, and not proved:** that only an auditor sets someone else's name, that a removed finding leaves no extension or reminder behind, and that a reminder isn't forgotten before then.
-- **Tested against a plain model:** made-up histories, with late write-ups, corrections, withdrawals of answered and unanswered visits, changes of time zone, fixes that are accepted before and after a visit on its day, and fixes that are accepted between a visit and its write-up. The model also checks that a repeat points to the latest fix, and which topics are shown as watched. It lives through each day of histories that run for months, and checks each deadline, extension and reminder, what's overdue, the next audit, what each fix's mail says, and the last words that the visit's form is given.
-- **Tested:** that no route tells one factory about another or its people, that a withdrawal's reason reaches no contact or mail, which contacts a factory's page names, roles and invitations, the figures on each screen, stale screens, people acting at once, lost replies, crashes, time zones, that an unsaved correction stays with its own visit, the form's warnings, the limits on text and photos, that a long text is never cut short, mail, that reminders outlast restarts and an outage of 1,000 days, that a contact's other news outlasts one of 30 days, and that mail about a fix outlasts restarts and a week's outage. REVIEWS.md has one way in which an outage loses a fix's mail (bug 2), and one in which it repeats a reminder (bug 6). A script runs 200 factories with 2,400 overdue findings, the largest correction, the largest fix and its mail, 365 extensions and a withdrawal of 221 fixes through the built server.
-- Nothing about the page is proved.
-
-## Good to know
+## Limits
+**Visits**
 - Only a factory's latest visit can be withdrawn. To reach an earlier one, withdraw the later ones first, and then record them again. Any fixes for their findings go with them.
 - A fix that's accepted on a visit's day, before the visit is saved, counts as having come first. So if the auditor saw the problem that morning, it's a repeat, and they can't overrule it.
 - A problem that the auditor saw can still end up "Fixed", if its fix was sent on or after the visit's day, or accepted after the visit was saved. It then counts once at that visit, and has no deadline. If the fix was sent before the visit's day, withdrawing the visit and recording it again makes the problem an open repeat.
-- Deadlines are worked out from what's saved, so findings from before there were any have them too. After that upgrade, old findings may be overdue at once, and their factories get one reminder each.
-- The server looks for reminders every quarter of an hour. If it crashes just as the relay takes a mail, it hands that mail over again with the same id, and some mailboxes then show both. An admin who takes over from several others while a fix's mail is held up can get copies in the same way.
-- An invitation, or a link to reset a password, is only tried for three days. If the relay was down for longer, invite them again, or have them ask for another link.
-- Mail about a fix is tried every ten minutes or so for as long as the fix waits, even if the relay refuses the address. The log says so, and disabling that auditor passes it to the admins.
-- Admins can demote or disable each other. Auditors can invite, move and disable contacts.
-- Photos are kept as they were sent, including any place or time that the camera saved in them. Each person can upload 2 GB in all, and that's only freed when an admin withdraws the visit that a photo answered.
+- Ignoring a finding can cost less than a fix that doesn't last. An open major one stays at 3 points, and one that comes back is 6.
+- Findings from before the portal had deadlines have them too. They may be overdue at once, and their factories then get one reminder each.
+- Pressing Enter in a visit's day saves the visit.
 - A visit's form is kept on the device while it's being filled in or corrected, but opening and saving it need a connection.
-- The page uses Stet's look, data table, dialogs, menus, toasts, combobox, uploads and zoomable. It leaves out the upload queue, since a fix and its photos are saved in one call, and relative times, since days are counted by the factory's clock and not the reader's.
+
+**Mail**
+- The server looks for reminders every quarter of an hour. A contact who's invited after a reminder doesn't get it.
+- An invitation, or a link to reset a password, is only tried for three days. If the mail relay was down for longer, send a new link, or have them ask for another.
+- Mail about a fix is tried every ten minutes or so for as long as the fix waits, even if the relay refuses the address. The log says so, and disabling that auditor passes it to the admins. An admin can be mailed about fixes before accepting their invitation.
+- In an outage, a fix's mail can go to nobody if an admin loses their role and regains it. A reminder can come twice if its visit is recorded again, and news can arrive out of order.
+- If the server crashes just as the relay takes a mail, it sends that again with the same id, and some mailboxes show both. An admin who takes over from several others during an outage can get copies in the same way. A fix may also be decided while its mail is on the way.
+
+**People and factories**
+- Admins can demote or disable each other. Auditors can invite, move and disable contacts.
+- Anyone can take another's name under their own account, and the records then show it.
+- The time zone "Etc/GMT+6" is six hours behind UTC, and not ahead. Some big cities, such as Mumbai and Beijing, find no zone, so try another city with the same clock.
+- Photos are kept as they were sent, including any place or time that the camera saved in them. Each person can upload 2 GB in all, and that's only freed when an admin withdraws the visit that a photo answered.
+
+The page uses Stet's look, data table, dialogs, menus, toasts, combobox, uploads and zoomable. It leaves out the upload queue, since a fix and its photos are saved in one call, and relative times, since days are counted by the factory's clock and not the reader's.
 
 ## Putting it online
 Stet's pages are experimental.
