@@ -123,7 +123,7 @@ view CorrectVisit(
   </form>
 }
 
-// A correction's draft is named by this and its stamp. Drafts on people's devices have it already.
+// A correction's draft is named by this and its stamp. Changing it would strand the saved drafts.
 const correction_of = "correction of "
 
 // Stet doesn't give a draft's name, so this relies on `place` ending in it, which isn't documented.
